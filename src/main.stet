@@ -1,0 +1,36 @@
+// floodcast --listen HOST:PORT [--data FOLDER]
+//
+// A UDP server that turns upstream river readings into a village's expected flood time and depth.
+// README.md describes the protocol.
+import cli
+import net
+import serving
+import tasks
+import server/config
+import server/saved_state
+import ./server
+import ./state { database }
+
+data Options is cli.Cli {
+  listen: net.Address,  // where to receive datagrams
+  data: cli.File?,      // the folder that holds the readings (data by default)
+}
+
+fn serve_until_stopped(address: net.Address) {
+  _serving = serving.begin()
+  socket = net.listen_udp(address.host, address.port)
+  Console.line("listening on {address}")
+  was_told_to_stop =
+    tasks.cancel_when(() => server.serve(socket), () => { _ = Signal.wait_for_term() })
+  if not was_told_to_stop { fail config.exit_error(1, "the socket failed") }
+}
+
+// The exit code is 2 for a bad setting, 3 if the data is in use, 4 if it's damaged, and 1 for any
+// other failure.
+fn main() {
+  options = cli.read<Options>("floodcast")
+  data: Path = options.data?.path() else "data"
+  with saved_state.Store = database.open_in(data) {
+    database.upkeep().run(() => serve_until_stopped(options.listen))
+  }
+}

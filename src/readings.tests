@@ -1,0 +1,20 @@
+test "readings are kept in order of time, however they arrive" (minutes: List<u8>) {
+  var series = Series {}
+  for minute in minutes { series.record(Reading { at: minute, level: 20 }) }
+
+  expect series.readings.map(reading => Int(reading.at))
+    == Set.of(minutes).keys().sorted().map(minute => Int(minute))
+}
+
+test "only a higher revision changes a reading" {
+  mistyped = Reading { at: 60, level: 210.5 }
+  corrected = Reading { at: 60, level: 21.05, revision: 1 }
+  var series = Series {}
+  series.record(mistyped)
+  expect series.record(Reading { at: 60, level: 21.05 }) fails Conflict {}
+
+  series.record(corrected)
+  series.record(corrected)
+  expect series.record(mistyped) fails Conflict {}
+  expect series.readings == [corrected]
+}

@@ -1,0 +1,22 @@
+// The saved data, which is each gauge's readings.
+import server/saved_state
+import server/store
+import ./readings { Reading, Series }
+
+pub type State { gauges: store.Table<Text, Series> = store.Table() }
+
+pub State is store.Tables
+
+pub State is saved_state.Stored {
+  fn rules(_before: State, _after: State, edit _tx: saved_state.Tx) {}
+}
+
+pub const database = saved_state.Database<State>.new()
+
+pub fn State.series(self, gauge: Str) -> Series { @gauges.get(gauge) else Series.new() }
+
+pub fn State.record(edit self, gauge: Str, reading: Reading) {
+  var series = @series(gauge)
+  series.record(reading)
+  @gauges.put(gauge, series)
+}

@@ -1,0 +1,15 @@
+// Heights and times. Each one's range is checked where it's read, from a datagram or a file.
+
+pub type Metres = Decimal(2)
+
+// A height above the map's datum, of water, ground or anything that's built on it.
+pub type Level = Metres where -500 <= it <= 9_000
+
+// A whole minute, counted from 1970 in UTC. The range ends with the year 9999.
+pub type Minute = Int where 0 <= it <= 4_223_371_679
+
+// Returns the minute that a moment falls in.
+pub fn minute_of(moment: Moment) -> Minute? { Minute.of(moment.ms().floor_div(60_000)) }
+
+expect minute_of(Moment.from_ms(119_999)) == 1
+expect minute_of(Moment.from_ms(-1)) is none
