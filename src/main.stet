@@ -1,27 +1,36 @@
-// floodcast --listen HOST:PORT [--data FOLDER]
+// GAUGE_KEY=SECRET floodcast --listen HOST:PORT [--data FOLDER]
 //
 // A UDP server that turns upstream river readings into a village's expected flood time and depth.
 // README.md describes the protocol.
 import cli
 import net
 import serving
+import settings
 import tasks
 import server/config
 import server/saved_state
 import ./server
 import ./state { database }
 
+const min_key_size = 16
+
 data Options is cli.Cli {
   listen: net.Address,  // where to receive datagrams
   data: cli.File?,      // the folder that holds the readings (data by default)
 }
 
-fn serve_until_stopped(address: net.Address) {
+// Anyone who sees one signed report could guess a short key.
+fn gauge_key() -> settings.Secret {
+  if settings.secret("GAUGE_KEY") is some(key) and key.expose().size >= min_key_size { return key }
+  fail config.exit_error(2, "GAUGE_KEY has to be a secret of at least {min_key_size} bytes")
+}
+
+fn serve_until_stopped(address: net.Address, setup: server.Setup) {
   _serving = serving.begin()
   socket = net.listen_udp(address.host, address.port)
   Console.line("listening on {address}")
   was_told_to_stop =
-    tasks.cancel_when(() => server.serve(socket), () => { _ = Signal.wait_for_term() })
+    tasks.cancel_when(() => server.serve(socket, setup), () => { _ = Signal.wait_for_term() })
   if not was_told_to_stop { fail config.exit_error(1, "the socket failed") }
 }
 
@@ -29,8 +38,9 @@ fn serve_until_stopped(address: net.Address) {
 // other failure.
 fn main() {
   options = cli.read<Options>("floodcast")
+  setup = server.Setup { key: gauge_key() }
   data: Path = options.data?.path() else "data"
   with saved_state.Store = database.open_in(data) {
-    database.upkeep().run(() => serve_until_stopped(options.listen))
+    database.upkeep().run(() => serve_until_stopped(options.listen, setup))
   }
 }

@@ -1,4 +1,6 @@
 // These tests run the real main on a simulated network, disk and clock.
+import codec
+import sha256
 import time
 import server/scenarios {
   checkpoint, power_loss, send_sigterm, set_disk_fault, start, udp_connect_to, write_bytes,
@@ -6,8 +8,10 @@ import server/scenarios {
 
 with scenarios
 
+const test_key = "a key for the tests"
+
 fn with_server(scenario: fn()) {
-  scenarios.run(main, settings: ["--listen", "127.0.0.1:8090"], scenario)
+  scenarios.run(main, settings: ["GAUGE_KEY={test_key}", "--listen", "127.0.0.1:8090"], scenario)
 }
 
 // Sends a datagram, and returns the reply, which is empty if there wasn't one.
@@ -21,8 +25,12 @@ fn time_ago(age: Duration) -> Text {
   time.format(Moment.from_ms(checkpoint().at / 60_000 * 60_000) - age)
 }
 
+fn signed(message: Str, key: Str = test_key) -> Text {
+  "{message} {codec.hex(sha256.hmac_bytes(key, message))}"
+}
+
 fn report(gauge: Str, at: Str, metres: Str, revision: Int = 0, client: Str = "gauge") -> Text {
-  send("LEVEL {gauge} {at} {metres} {revision}", client)
+  send(signed("LEVEL {gauge} {at} {metres} {revision}"), client)
 }
 
 test "a confirmed reading survives a power failure" {
@@ -74,6 +82,32 @@ test "a reading that's malformed or from the future is refused" {
     expect report("upper", "1969-12-31T23:59:00Z", "21") == "ERR malformed"
     expect report("upper", time_ago(1h), "21", revision: 65_536) == "ERR malformed"
     expect report("upper", time_ago(-2m), "21") == "ERR future"
+  })
+}
+
+test "a reading that's unsigned, altered or signed with another key changes nothing" {
+  with_server(() => {
+    at = time_ago(1h)
+    message = "LEVEL upper {at} 21.50 0"
+    genuine = signed(message)
+    forgeries: List<Text> = [
+      "LEVEL",
+      message,
+      signed(message, key: "somebody else's key"),
+      genuine.replace("21.50", "11.50"),
+      genuine[..genuine.size - 2],
+    ]
+    for forgery in forgeries { expect send(forgery) == "ERR signature" }
+
+    expect send("{signed("LEVEL upper {at} 22.00 0")}\r\n") == "OK upper {at}"
+  })
+}
+
+test "the server won't start without a long enough key" {
+  scenarios.run(main, autostart: false, () => {
+    since = checkpoint()
+    start(["GAUGE_KEY={each("", "fifteen bytes..")}", "--listen", "127.0.0.1:8090"])
+    expect since.exit_codes() == [2] and since.was_logged("GAUGE_KEY")
   })
 }
 

@@ -1,14 +1,25 @@
-// Takes in a gauge's reading: `LEVEL gauge time metres revision`.
+// Takes in a gauge's reading: `LEVEL gauge time metres revision signature`.
+import codec
 import error
+import settings
+import sha256
 import time
 import server/rules
 import ./readings { Conflict, Reading }
 import ./state { database }
 import ./units { Level, Metres, Minute }
 
-type Refusal = malformed | future | conflict | unsaved
+type Refusal = signature | malformed | future | conflict | unsaved
 
 data Report { gauge: Text, reading: Reading }
+
+// A report's last word is the HMAC-SHA-256, in hex, of all that comes before that word's space.
+// Returns the part that was signed, or none if the signature is wrong.
+fn signed_part(line: Str, key: settings.Secret) -> Str? {
+  (message, last_word) = line.trim_end().cut_last(' ')
+  signature = try codec.from_hex(try last_word)
+  if sha256.verify(key.expose(), message, signature) { message } else { none }
+}
 
 fn parse(line: Str) -> Report? {
   [_, gauge, timestamp, metres, revision] = line.words().list() else return none
@@ -36,8 +47,9 @@ fn save(report: Report) fails Refusal {
   }
 }
 
-fn accept(line: Str, now: Minute) -> Report fails Refusal {
-  report = parse(line) else fail :malformed
+fn accept(line: Str, key: settings.Secret, now: Minute) -> Report fails Refusal {
+  message = signed_part(line, key) else fail :signature
+  report = parse(message) else fail :malformed
 
   // A reading with a mistyped date would otherwise pass for a fresh one when that date came.
   if report.reading.at > now { fail :future }
@@ -46,7 +58,7 @@ fn accept(line: Str, now: Minute) -> Report fails Refusal {
 }
 
 // Replies OK only once the reading is on disk.
-pub fn respond(line: Str, now: Minute) -> Text {
-  report = accept(line, now) catch refusal { return "ERR {refusal.name}" }
+pub fn respond(line: Str, key: settings.Secret, now: Minute) -> Text {
+  report = accept(line, key, now) catch refusal { return "ERR {refusal.name}" }
   "OK {report.gauge} {time.format(Moment.from_seconds(report.reading.at * 60))}"
 }

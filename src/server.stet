@@ -1,24 +1,28 @@
 // Receives datagrams, and answers each one with at most one datagram.
 import net
+import settings
 import tasks
 import ./reports
 import ./units
 
 const max_request_size = 512
 
+// What the operator gave the server when it started.
+pub data Setup { key: settings.Secret }
+
 data Datagram { sender: net.Peer, bytes: List<u8> }
 
 // Returns none for anything but a request. Two servers that answered each other's errors would
 // never stop.
-fn respond(request: [u8]) -> Text? {
+fn respond(setup: Setup, request: [u8]) -> Text? {
   line = try request.utf8()
   command = try line.words().first()
   now = units.minute_of(Clock.now()) else panic("the clock is set between 1970 and 9999")
-  if command.equals_no_case_ascii("LEVEL") { reports.respond(line, now) } else { none }
+  if command.equals_no_case_ascii("LEVEL") { reports.respond(line, setup.key, now) } else { none }
 }
 
-fn handle(socket: net.Socket, datagram: Datagram) {
-  reply = respond(datagram.bytes) else return
+fn handle(socket: net.Socket, setup: Setup, datagram: Datagram) {
+  reply = respond(setup, datagram.bytes) else return
 
   // If the reply is lost, the client asks again.
   _ = Udp.reply(socket, datagram.sender, reply)
@@ -35,11 +39,11 @@ fn next_datagram(socket: net.Socket) -> tasks.Next<Datagram> {
 
 // Gives each datagram a task of its own, so that none waits while another is saved. Returns true if
 // it was canceled, and false if the socket failed.
-pub fn serve(socket: net.Socket) -> Bool {
+pub fn serve(socket: net.Socket, setup: Setup) -> Bool {
   tasks.workers<Datagram>(
     limits: tasks.request_limits,
     () => next_datagram(socket),
-    datagram => handle(socket, datagram),
+    datagram => handle(socket, setup, datagram),
   )
   tasks.is_canceled()
 }
