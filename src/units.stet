@@ -3,7 +3,8 @@
 pub type Metres = Decimal(2)
 
 // A height above the map's datum, of water, ground or anything that's built on it.
-pub type Level = Metres where -500 <= it <= 9_000
+pub type Level = Metres where lowest_level <= it <= 9_000
+pub const lowest_level: Metres = -500
 
 // A whole minute, counted from 1970 in UTC. The range ends with the year 9999.
 pub type Minute = Int where 0 <= it <= 4_223_371_679
