@@ -1,12 +1,13 @@
 // The readings of one gauge, which may arrive late, twice or out of order.
 import server/store
-import ./units { Level, Minute }
+import ./units { Level, Minute, Minutes }
 
 // A reading is corrected by sending it again with a higher revision.
 pub data Reading { at: Minute, level: Level, revision: u16 = 0 }
 
 // The readings are in order of time, with at most one for each minute.
 pub type Series { pub readonly readings: List<Reading> = [] }
+  claim every i in 1..@readings.size { @readings[i - 1].at < @readings[i].at }
 
 pub Series is store.Row
 
@@ -18,6 +19,11 @@ pub data Conflict {}
 // Adds or corrects a reading. Repeating one changes nothing, and neither does replaying one that
 // has since been corrected.
 pub fn Series.record(edit self, reading: Reading) fails Conflict {
+  claim if succeeds { @readings.has(reading) }
+  claim every held in old @readings {
+    @readings.has(held) or (succeeds and held.at == reading.at and held.revision < reading.revision)
+  }
+
   index = @readings.find_where(held => held.at >= reading.at) else @readings.size
   if index == @readings.size or @readings[index].at > reading.at {
     @readings.insert(index, reading)
@@ -26,4 +32,26 @@ pub fn Series.record(edit self, reading: Reading) fails Conflict {
   } else if reading != @readings[index] {
     fail Conflict {}
   }
+}
+
+// Whether a reading was taken at this minute, or at most `max_gap` before it.
+pub spec fn Series.covers(self, minute: Int, max_gap: Int) -> Bool {
+  any reading in @readings { reading.at <= minute <= reading.at + max_gap }
+}
+
+// Returns the first minute, from `since` on, for which a reading is missing.
+pub fn Series.first_gap(self, since: Int, max_gap: Minutes) -> Int {
+  claim result >= since and not @covers(result, max_gap)
+  claim every minute in since..result { @covers(minute, max_gap) }
+
+  var gap = since
+  for done, reading in @readings {
+    invariant gap >= since and every minute in since..gap { @covers(minute, max_gap) }
+    invariant every earlier in @readings[..done] { earlier.at + max_gap < gap }
+
+    if reading.at > gap { break }
+    gap = max(gap, reading.at + max_gap + 1)
+  }
+
+  gap
 }

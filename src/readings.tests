@@ -18,3 +18,12 @@ test "only a higher revision changes a reading" {
   expect series.record(mistyped) fails Conflict {}
   expect series.readings == [corrected]
 }
+
+test "a gap begins when a reading is overdue, even if later ones came" {
+  var series = Series {}
+  for at in [100, 160, 300] { series.record(Reading { at, level: 20 }) }
+
+  expect series.first_gap(99, max_gap: 60) == 99
+  expect series.first_gap(100, max_gap: 60) == 221
+  expect series.first_gap(300, max_gap: 60) == 361
+}

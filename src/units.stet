@@ -9,6 +9,9 @@ pub const lowest_level: Metres = -500
 // A whole minute, counted from 1970 in UTC. The range ends with the year 9999.
 pub type Minute = Int where 0 <= it <= 4_223_371_679
 
+// A length of time of up to a year.
+pub type Minutes = Int where 0 <= it <= 525_600
+
 // Returns the minute that a moment falls in.
 pub fn minute_of(moment: Moment) -> Minute? { Minute.of(moment.ms().floor_div(60_000)) }
 
