@@ -6,6 +6,9 @@ pub type Metres = Decimal(2)
 pub type Level = Metres where lowest_level <= it <= 9_000
 pub const lowest_level: Metres = -500
 
+// How far one level is below another.
+pub type Drop = Metres where 0 <= it <= 9_500
+
 // A whole minute, counted from 1970 in UTC. The range ends with the year 9999.
 pub type Minute = Int where 0 <= it <= 4_223_371_679
 

@@ -1,0 +1,194 @@
+// Carries gauge readings downstream, and compares them with what stands between the river and a
+// place. Nothing here knows about the map's geometry.
+import ./readings { Reading, Series }
+import ./units { Drop, Level, Metres, Minute, Minutes }
+
+// How long a change in the river's level takes to come downstream, and how much lower it is there.
+pub data Travel { fastest: Minutes, slowest: Minutes, fall: Drop } where fastest <= slowest
+
+// A way for water to get from a gauge to a place: down the river, and then over the lowest barrier.
+pub data Threat { gauge: Size, travel: Travel, barrier: Level }
+
+pub data Place { ground: Level, threats: List<Threat> }
+
+// A reading stands for the river's level at its gauge for `max_gap` after it was taken.
+pub data Gauge { series: Series, max_gap: Minutes }
+
+// What's known of the rivers. Water stays on the land for `drain_time` after the river has dropped.
+pub data Conditions { now: Minute, drain_time: Minutes, gauges: List<Gauge> }
+
+pub data Flood {
+  earliest: Int,  // The water arrives between these two minutes, which may have passed.
+  latest: Int,
+  depth: Metres,    // at its deepest
+  read_at: Minute,  // when the newest of the readings that cause it was taken
+}
+
+pub fn Conditions.has_gauges_for(self, place: Place) -> Bool {
+  place.threats.all(threat => threat.gauge < @gauges.size)
+}
+
+pub spec fn Conditions.readings_for(self, threat: Threat) -> [Reading] {
+  if threat.gauge < @gauges.size { @gauges[threat.gauge].series.readings } else { [] }
+}
+
+// Whether this reading's water tops the barrier and the ground, or comes within `margin` of doing
+// so, and hasn't yet drained.
+pub spec fn floods(
+  place: Place,
+  conditions: Conditions,
+  margin: Drop,
+  threat: Threat,
+  reading: Reading,
+) -> Bool {
+  gauge = conditions.gauges.get(threat.gauge) else return false
+  level = reading.level - threat.travel.fall + margin
+  drained_after = reading.at + gauge.max_gap + threat.travel.slowest + conditions.drain_time
+  level > threat.barrier and level > place.ground and conditions.now <= drained_after
+}
+
+// Returns the earliest minute whose river level, at this threat's gauge, could still wet the place.
+pub fn Conditions.memory_start(self, threat: Threat) -> Int {
+  @now - threat.travel.slowest - @drain_time
+}
+
+fn combine(a: Flood, b: Flood) -> Flood {
+  Flood {
+    earliest: min(a.earliest, b.earliest),
+    latest: min(a.latest, b.latest),
+    depth: max(a.depth, b.depth),
+    read_at: max(a.read_at, b.read_at),
+  }
+}
+
+// Returns the flood that would come to a place if the river were `margin` higher than was read.
+pub fn find(place: Place, conditions: Conditions, margin: Drop) -> Flood? {
+  require conditions.has_gauges_for(place)
+
+  // **No flood is missed.** Whichever reading floods the place, the forecast is at least that deep,
+  // and at least that early.
+  claim every threat in place.threats {
+    every reading in conditions.readings_for(threat) {
+      if floods(place, conditions, margin, threat, reading) {
+        allows_for(result, place, margin, threat, reading)
+      }
+    }
+  }
+
+  // **No flood is made up.** Its depth and its age each come from a reading that floods the place.
+  claim if result is some(flood) { is_founded(flood, place, conditions, margin) }
+
+  var found: Flood? = none
+  for done, threat in place.threats {
+    invariant every earlier in place.threats[..done] {
+      every reading in conditions.readings_for(earlier) {
+        if floods(place, conditions, margin, earlier, reading) {
+          allows_for(found, place, margin, earlier, reading)
+        }
+      }
+    }
+
+    invariant if found is some(flood) { is_founded(flood, place, conditions, margin) }
+
+    Gauge { series, max_gap } = conditions.gauges[threat.gauge]
+    travel = threat.travel
+
+    // The river may have risen at any time since the reading before, if there was one.
+    var rising_since = 0
+    for index, reading in series.readings {
+      invariant every earlier in place.threats[..done] {
+        every other in conditions.readings_for(earlier) {
+          if floods(place, conditions, margin, earlier, other) {
+            allows_for(found, place, margin, earlier, other)
+          }
+        }
+      }
+
+      invariant every other in series.readings[..index] {
+        if floods(place, conditions, margin, threat, other) {
+          allows_for(found, place, margin, threat, other)
+        }
+      }
+
+      invariant if found is some(flood) { is_founded(flood, place, conditions, margin) }
+      invariant rising_since == if index == 0 { 0 } else { series.readings[index - 1].at }
+
+      level = reading.level - travel.fall + margin
+      still_counts = reading.at + max_gap >= conditions.memory_start(threat)
+      if still_counts and level > max(threat.barrier, place.ground) {
+        surge = Flood {
+          earliest: rising_since + travel.fastest,
+          latest: reading.at + travel.slowest,
+          depth: level - place.ground,
+          read_at: reading.at,
+        }
+
+        found = if found is some(flood) { combine(flood, surge) } else { surge }
+      }
+
+      rising_since = reading.at
+    }
+  }
+
+  found
+}
+
+pub spec fn allows_for(
+  found: Flood?,
+  place: Place,
+  margin: Drop,
+  threat: Threat,
+  reading: Reading,
+) -> Bool {
+  found is some(flood)
+    and flood.depth >= reading.level - threat.travel.fall + margin - place.ground
+    and flood.earliest <= reading.at + threat.travel.fastest
+    and flood.latest <= reading.at + threat.travel.slowest
+    and flood.read_at >= reading.at
+}
+
+pub spec fn is_founded(flood: Flood, place: Place, conditions: Conditions, margin: Drop) -> Bool {
+  has_cause_of_depth = any threat in place.threats {
+    any reading in conditions.readings_for(threat) {
+      floods(place, conditions, margin, threat, reading)
+        and flood.depth == reading.level - threat.travel.fall + margin - place.ground
+    }
+  }
+
+  has_cause_of_age = any threat in place.threats {
+    any reading in conditions.readings_for(threat) {
+      floods(place, conditions, margin, threat, reading) and flood.read_at == reading.at
+    }
+  }
+
+  has_cause_of_depth and has_cause_of_age and flood.earliest <= flood.latest
+}
+
+// Whether each reading in `low` has one in `high`, of the same gauge and time, that's no lower.
+// `high` may have more readings too.
+pub spec fn is_no_lower(high: Conditions, low: Conditions) -> Bool {
+  high.now == low.now
+    and high.drain_time == low.drain_time
+    and high.gauges.size == low.gauges.size
+    and every index, gauge in low.gauges {
+      high.gauges[index].max_gap == gauge.max_gap and every reading in gauge.series.readings {
+        any other in high.gauges[index].series.readings {
+          other.at == reading.at and other.level >= reading.level
+        }
+      }
+    }
+}
+
+// **A higher river** never gives a shallower forecast.
+pub proof fn higher_is_never_shallower(
+  place: Place,
+  low: Conditions,
+  high: Conditions,
+  margin: Drop,
+) {
+  require low.has_gauges_for(place) and is_no_lower(high, low)
+
+  claim if find(place, low, margin) is some(before) {
+    find(place, high, margin) is some(after) and after.depth >= before.depth
+  }
+}

@@ -1,0 +1,24 @@
+// What several modules' tests share.
+import ./flood { Conditions, Gauge, Place, Threat, Travel }
+import ./readings { Reading, Series }
+import ./units { Level, Minute }
+
+// A gauge that's read at least hourly.
+pub fn gauge_with(levels: [(Minute, Level)]) -> Gauge {
+  var series = Series.new()
+  for (at, level) in levels { series.record(Reading { at, level }) }
+
+  Gauge { series, max_gap: 60 }
+}
+
+pub fn conditions_at(now: Minute, gauges: List<Gauge>) -> Conditions {
+  Conditions { now, drain_time: 100, gauges }
+}
+
+// Gauge 0 has to read over 21 to flood this place, and the water takes three to four hours.
+pub const village = Place {
+  ground: 18,
+  threats: [
+    Threat { gauge: 0, travel: Travel { fastest: 180, slowest: 240, fall: 1 }, barrier: 20 },
+  ],
+}
