@@ -1,0 +1,135 @@
+// Decides what to tell someone about a place, and says how old that news is.
+import ./flood { Conditions, Flood, Place, Threat }
+import ./units { Drop, Minute }
+
+pub type Outlook =
+  | flood(Flood)
+  | watch              // The river comes within the margin of flooding the place.
+  | unknown            // No reading floods the place, but a missing one might have.
+  | clear(until: Int)  // Water that the gauges haven't seen yet can't arrive before this minute.
+
+pub data Forecast {
+  outlook: Outlook,
+  read_at: Minute?,   // when the reading behind the outlook was taken
+  is_complete: Bool,  // whether no reading is missing
+}
+
+// Whether readings cover every minute whose water could be at the place now or on its way there. A
+// reading from the future means that the clock has been set back, and then no age can be trusted.
+pub spec fn is_observed(conditions: Conditions, threat: Threat) -> Bool {
+  gauge = conditions.gauges.get(threat.gauge) else return false
+  since = conditions.now - threat.travel.slowest - conditions.drain_time
+  (every minute in since..=conditions.now { gauge.series.covers(minute, gauge.max_gap) })
+    and gauge.series.readings.last() is some(newest)
+    and newest.at <= conditions.now
+}
+
+pub spec fn is_fully_observed(place: Place, conditions: Conditions) -> Bool {
+  place.threats.size > 0 and every threat in place.threats { is_observed(conditions, threat) }
+}
+
+pub spec fn any_reading_floods(place: Place, conditions: Conditions, margin: Drop) -> Bool {
+  any threat in place.threats {
+    any reading in conditions.readings_for(threat) {
+      flood.floods(place, conditions, margin, threat, reading)
+    }
+  }
+}
+
+fn last_read_at(conditions: Conditions, threat: Threat) -> Minute? {
+  conditions.gauges[threat.gauge].series.readings.last()?.at
+}
+
+fn has_no_gap(conditions: Conditions, threat: Threat) -> Bool {
+  require threat.gauge < conditions.gauges.size
+
+  claim result == is_observed(conditions, threat)
+
+  gauge = conditions.gauges[threat.gauge]
+  gauge.series.first_gap(conditions.memory_start(threat), gauge.max_gap) > conditions.now
+    and last_read_at(conditions, threat) is some(at)
+    and at <= conditions.now
+}
+
+// The news of a place is only as recent as its quietest gauge. Returns when that was last read, and
+// the soonest that any gauge's next rise could arrive, or none if a gauge has never been read.
+fn last_heard(place: Place, conditions: Conditions) -> (Minute, Int)? {
+  var heard: (Minute, Int)? = none
+  for threat in place.threats {
+    at = try last_read_at(conditions, threat)
+    next_rise = at + threat.travel.fastest
+    heard = if heard is some((stalest, soonest)) {
+      (min(stalest, at), min(soonest, next_rise))
+    } else {
+      (at, next_rise)
+    }
+  }
+
+  heard
+}
+
+pub fn for_place(place: Place, conditions: Conditions, margin: Drop) -> Forecast {
+  require conditions.has_gauges_for(place)
+
+  // A flood is forecast exactly when a reading causes one, whatever else is missing.
+  claim (result.outlook is :flood(_)) == any_reading_floods(place, conditions, 0)
+  claim if result.outlook is :flood(found) {
+    flood.find(place, conditions, 0) == found and result.read_at == found.read_at
+  }
+
+  // **The all-clear** is given exactly when no reading is missing, and none comes near a flood.
+  claim result.is_complete == is_fully_observed(place, conditions)
+  claim (result.outlook is :clear(_))
+    == (is_fully_observed(place, conditions) and not any_reading_floods(place, conditions, margin))
+
+  // It never looks fresher than the last reading of any gauge that it relies on.
+  claim if result.outlook is :clear(_) {
+    result.read_at is some(at) and every threat in place.threats {
+      any reading in conditions.readings_for(threat) { at <= reading.at }
+    }
+  }
+
+  is_complete =
+    not place.threats.is_empty() and place.threats.all(threat => has_no_gap(conditions, threat))
+  if flood.find(place, conditions, 0) is some(found) {
+    return Forecast { outlook: :flood(found), read_at: found.read_at, is_complete }
+  }
+
+  if flood.find(place, conditions, margin) is some(near_miss) {
+    return Forecast { outlook: :watch, read_at: near_miss.read_at, is_complete }
+  }
+
+  (read_at, until) = last_heard(place, conditions)
+    else return Forecast { outlook: :unknown, read_at: none, is_complete }
+
+  Forecast { outlook: if is_complete { :clear(until) } else { :unknown }, read_at, is_complete }
+}
+
+// **A higher river** never takes away a flood warning, or makes it shallower.
+pub proof fn higher_river_keeps_the_warning(
+  place: Place,
+  low: Conditions,
+  high: Conditions,
+  margin: Drop,
+) {
+  require low.has_gauges_for(place) and flood.is_no_lower(high, low)
+
+  claim if for_place(place, low, margin).outlook is :flood(before) {
+    for_place(place, high, margin).outlook is :flood(after) and after.depth >= before.depth
+  }
+}
+
+// **Silence** from any gauge whose water could reach the place rules out an all-clear.
+pub proof fn silence_is_never_clear(
+  place: Place,
+  conditions: Conditions,
+  margin: Drop,
+  threat: Threat,
+) {
+  require conditions.has_gauges_for(place) and place.threats.has(threat)
+  require every reading in conditions.readings_for(threat) {
+    reading.at + conditions.gauges[threat.gauge].max_gap < conditions.now
+  }
+
+  claim for_place(place, conditions, margin).outlook is not :clear(_)
+}
