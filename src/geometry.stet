@@ -1,0 +1,70 @@
+// Exact geometry on the map, in whole numbers, so that rounding can't open a leak in an embankment.
+
+// This limit keeps the products in `turn` from overflowing.
+const max_coordinate = 1_000_000_000
+
+pub type Coordinate = Int where -max_coordinate <= it <= max_coordinate
+
+// x grows to the east, and y to the south.
+pub data Point { x: Coordinate, y: Coordinate }
+
+pub data Segment { from: Point, to: Point }
+
+// Positive if the point is to one side of the segment's line, negative if it's to the other, and 0
+// if it's on it.
+fn Segment.turn(self, point: Point) -> Int {
+  (@to.x - @from.x) * (point.y - @from.y) - (@to.y - @from.y) * (point.x - @from.x)
+}
+
+// A point that's on the line is first nudged along the x axis, and far less along the y axis. The
+// sign of `nudge` says which way.
+fn Segment.has_on_right(self, point: Point, nudge: Int) -> Bool {
+  turn = @turn(point)
+  if turn != 0 { return turn > 0 }
+  if @to.y != @from.y { (@from.y - @to.y) * nudge > 0 } else { (@to.x - @from.x) * nudge > 0 }
+}
+
+// Whether this step goes from one side of the wall to the other. The step is taken to be a hair to
+// the south-east of where it is, so nothing is ever exactly on a wall, and nothing slips through a
+// corner where two walls meet.
+pub fn Segment.crosses(self, wall: Segment) -> Bool {
+  wall.has_on_right(@from, 1) != wall.has_on_right(@to, 1)
+    and @has_on_right(wall.from, -1) != @has_on_right(wall.to, -1)
+}
+
+// The larger of its width and its height.
+pub fn Segment.span(self) -> Int { max((@to.x - @from.x).abs(), (@to.y - @from.y).abs()) }
+
+// Returns the point that's `part / whole` of the way along, which may be past the end.
+pub fn Segment.point_at(self, part: Int, whole: Int) -> Point {
+  require whole > 0
+
+  Point {
+    x: @from.x + (@to.x - @from.x) * part / whole,
+    y: @from.y + (@to.y - @from.y) * part / whole,
+  }
+}
+
+// Returns evenly spaced points from one end to the other, at most `spacing` apart on either axis.
+pub fn Segment.samples(self, spacing: Int) -> List<Point> {
+  require spacing > 0
+
+  steps = max(@span().ceil_div(spacing), 1)
+  List.filled_by(steps + 1, step => @point_at(step, steps))
+}
+
+pub fn Point.squared_distance(self, other: Point) -> Int {
+  (@x - other.x) * (@x - other.x) + (@y - other.y) * (@y - other.y)
+}
+
+// Whether the point is inside the polygon that has these corners.
+pub fn Point.is_inside(self, corners: [Point]) -> Bool {
+  way_out = Segment { from: self, to: Point { x: max_coordinate, y: @y } }
+  var is_inside = false
+  for index, corner in corners {
+    side = Segment { from: corner, to: corners[(index + 1) % corners.size] }
+    if way_out.crosses(side) { is_inside = not is_inside }
+  }
+
+  is_inside
+}

@@ -1,0 +1,39 @@
+// So few values that points often fall on one another's lines and corners.
+type Small = Int where 0 <= it <= 4
+
+fn point(at: (Small, Small)) -> Point { Point { x: at.0, y: at.1 } }
+
+fn segment(from: (Small, Small), to: (Small, Small)) -> Segment {
+  Segment { from: point(from), to: point(to) }
+}
+
+test "a step crosses a wall only if it gets to the other side, within the wall's length" {
+  wall = segment((2, 0), (2, 3))
+  expect segment((0, 1), (4, 2)).crosses(wall)
+  expect not segment((0, 1), (1, 1)).crosses(wall)
+  expect not segment((0, 4), (4, 4)).crosses(wall)
+  expect not segment((2, 1), (2, 2)).crosses(wall)
+}
+
+test "a ring of walls is crossed an odd number of times exactly by a step that goes in or out" (
+  ring: List<(Small, Small)>,
+  from: (Small, Small),
+  to: (Small, Small),
+) {
+  corners = ring.map(corner => point(corner))
+  var crossings = 0
+  for index, corner in ring {
+    if segment(from, to).crosses(segment(corner, ring[(index + 1) % ring.size])) { crossings += 1 }
+  }
+
+  expect (crossings % 2 == 1) == (point(from).is_inside(corners) != point(to).is_inside(corners))
+}
+
+test "a polygon holds the points within it" {
+  triangle = [point((0, 0)), point((4, 0)), point((0, 4))]
+  expect point((1, 1)).is_inside(triangle) and not point((3, 3)).is_inside(triangle)
+}
+
+test "samples include both ends" {
+  expect segment((0, 4), (4, 0)).samples(3) == [point((0, 4)), point((2, 2)), point((4, 0))]
+}
