@@ -1,0 +1,146 @@
+// The height of the ground, cell by cell, read from an ESRI ASCII grid in degrees. Cells are
+// numbered row by row from the north-west corner.
+import ./geometry { Point }
+import ./units { Level, Metres }
+
+pub const max_cells = 1_000_000
+
+// The width of a cell, in a Point's units.
+pub const cell_size = 1_000
+
+// How far a Point may be from the grid's corner, in cells. An embankment may run off the map.
+const max_distance = 100_000
+
+pub data Position { latitude: F64, longitude: F64 }
+
+pub type Grid {
+  pub readonly ground: List<Level>,
+  columns: Int,
+  rows: Int,
+  north_west: Position,
+  cell_degrees: F64,
+}
+
+// Something is wrong with one of the operator's files.
+pub data BadMap { problem: Text }
+
+BadMap is Shown {
+  fn text(self) -> Text { @problem }
+}
+
+fn header_value(header: Map<Text, F64>, name: Str) -> F64 {
+  header.get(name) else fail BadMap { problem: "the grid's header has no {name}" }
+}
+
+fn header_count(header: Map<Text, F64>, name: Str) -> Int {
+  value = header_value(header, name)
+  if value.to_int(1, max_distance) is some(count) and F64(count) == value { return count }
+  fail BadMap { problem: "the grid's {name} has to be a whole number from 1 to {max_distance}" }
+}
+
+// The header places the grid by either the corner or the centre of its south-western cell.
+fn header_edge(header: Map<Text, F64>, axis: Str, cell_degrees: F64) -> F64 {
+  if header.get("{axis}llcenter") is some(centre) { return centre - cell_degrees / 2.0 }
+  header_value(header, "{axis}llcorner")
+}
+
+fn parse_height(word: Str, no_data: F64?) -> Level? {
+  height = try word.to_float()
+
+  // A hole in the survey could hide a low path, so it isn't guessed at.
+  if height == no_data { return none }
+  Level.of(try Metres.from_float(height, :half_even))
+}
+
+pub fn parse(text: Str) -> Grid fails BadMap {
+  words = text.words().list()
+  var header = Map<Text, F64>(), at = 0
+  while at + 1 < words.size and words[at][0].is_letter() {
+    header[words[at].lower_ascii()] = words[at + 1].to_float()
+      else fail BadMap { problem: "the grid's {words[at]} isn't a number" }
+    at += 2
+  }
+
+  columns = header_count(header, "ncols")
+  rows = header_count(header, "nrows")
+  if columns * rows > max_cells {
+    fail BadMap { problem: "the grid has over {max_cells} cells" }
+  }
+
+  if words.size - at != columns * rows {
+    fail BadMap { problem: "the grid has {words.size - at} heights for {columns * rows} cells" }
+  }
+
+  cell_degrees = header_value(header, "cellsize")
+  north_west = Position {
+    latitude: header_edge(header, "y", cell_degrees) + F64(rows) * cell_degrees,
+    longitude: header_edge(header, "x", cell_degrees),
+  }
+
+  is_in_degrees =
+    cell_degrees > 0.0 and north_west.latitude.abs() <= 90.0 and north_west.longitude.abs() <= 180.0
+  if not is_in_degrees {
+    fail BadMap { problem: "the grid's corner and cellsize have to be in degrees" }
+  }
+
+  no_data = header.get("nodata_value")
+  var ground = List<Level>()
+  for cell, word in words[at..] {
+    height = parse_height(word, no_data) else fail BadMap {
+      problem: "the grid has no usable height in row {cell / columns + 1}, column {cell % columns + 1}",
+    }
+
+    ground.push(height)
+  }
+
+  Grid { ground, columns, rows, north_west, cell_degrees }
+}
+
+// Returns none for a position that's nowhere near the grid.
+pub fn Grid.point_of(self, position: Position) -> Point? {
+  scale = F64(cell_size) / @cell_degrees
+  limit = max_distance * cell_size
+  Point {
+    x: try ((position.longitude - @north_west.longitude) * scale).round().to_int(-limit, limit),
+    y: try ((@north_west.latitude - position.latitude) * scale).round().to_int(-limit, limit),
+  }
+}
+
+pub fn Grid.contains(self, point: Point) -> Bool {
+  0 <= point.x <= @columns * cell_size and 0 <= point.y <= @rows * cell_size
+}
+
+pub fn Grid.centre(self, cell: Size) -> Point {
+  Point {
+    x: cell % @columns * cell_size + cell_size / 2,
+    y: cell / @columns * cell_size + cell_size / 2,
+  }
+}
+
+// Returns the cells whose centres are in this box, edges included.
+pub fn Grid.cells_between(self, north_west: Point, south_east: Point) -> List<Size> {
+  half = cell_size / 2
+  first_column = max((north_west.x - half).ceil_div(cell_size), 0)
+  last_column = min((south_east.x - half).floor_div(cell_size), @columns - 1)
+  first_row = max((north_west.y - half).ceil_div(cell_size), 0)
+  last_row = min((south_east.y - half).floor_div(cell_size), @rows - 1)
+  var cells = List<Size>()
+  for row in first_row..=last_row {
+    for column in first_column..=last_column { cells.push(row * @columns + column) }
+  }
+
+  cells
+}
+
+// Returns the cells whose centres are no further than `distance` from the point, on either axis.
+pub fn Grid.cells_near(self, point: Point, distance: Int) -> List<Size> {
+  @cells_between(
+    Point { x: point.x - distance, y: point.y - distance },
+    Point { x: point.x + distance, y: point.y + distance },
+  )
+}
+
+// Returns the cells that share a side or a corner with this one.
+pub fn Grid.neighbours(self, cell: Size) -> List<Size> {
+  @cells_near(@centre(cell), cell_size).filter(other => other != cell)
+}
