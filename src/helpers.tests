@@ -22,3 +22,10 @@ pub const village = Place {
     Threat { gauge: 0, travel: Travel { fastest: 180, slowest: 240, fall: 1 }, barrier: 20 },
   ],
 }
+
+// A grid with these rows of heights, whose cells are a thousandth of a degree wide.
+pub fn grid_text(rows: [Str]) -> Text {
+  header =
+    "ncols {rows[0].words().count()} nrows {rows.size} xllcorner 89 yllcorner 25 cellsize 0.001"
+  "{header}\n{rows.join("\n")}"
+}
