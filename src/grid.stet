@@ -118,7 +118,7 @@ pub fn Grid.centre(self, cell: Size) -> Point {
 }
 
 // Returns the cells whose centres are in this box, edges included.
-pub fn Grid.cells_between(self, north_west: Point, south_east: Point) -> List<Size> {
+fn Grid.cells_between(self, north_west: Point, south_east: Point) -> List<Size> {
   half = cell_size / 2
   first_column = max((north_west.x - half).ceil_div(cell_size), 0)
   last_column = min((south_east.x - half).floor_div(cell_size), @columns - 1)
@@ -143,4 +143,16 @@ pub fn Grid.cells_near(self, point: Point, distance: Int) -> List<Size> {
 // Returns the cells that share a side or a corner with this one.
 pub fn Grid.neighbours(self, cell: Size) -> List<Size> {
   @cells_near(@centre(cell), cell_size).filter(other => other != cell)
+}
+
+// Returns the cells whose centres are inside the polygon that has these corners.
+pub fn Grid.cells_inside(self, corners: [Point]) -> List<Size> {
+  var north_west = corners.first() else return []
+  var south_east = north_west
+  for Point { x, y } in corners {
+    north_west = Point { x: min(north_west.x, x), y: min(north_west.y, y) }
+    south_east = Point { x: max(south_east.x, x), y: max(south_east.y, y) }
+  }
+
+  @cells_between(north_west, south_east).filter(cell => @centre(cell).is_inside(corners))
 }

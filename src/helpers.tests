@@ -29,3 +29,6 @@ pub fn grid_text(rows: [Str]) -> Text {
     "ncols {rows[0].words().count()} nrows {rows.size} xllcorner 89 yllcorner 25 cellsize 0.001"
   "{header}\n{rows.join("\n")}"
 }
+
+pub const example_ground: Str = embed "../example/ground.asc"
+pub const example_map: Str = embed "../example/map.json"

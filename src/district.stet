@@ -1,0 +1,105 @@
+// All that's known of a district before any reading comes. The barriers are worked out once, at
+// startup, so a question only has to look them up.
+import ./barriers
+import ./flood { Place, Threat }
+import ./geometry { Point, Segment }
+import ./grid { BadMap, Grid, Position }
+import ./map_file { MapFile, Profile, Spot }
+import ./river { Feeds, Station }
+import ./terrain { Culvert, Terrain, Wall }
+import ./units { Drop, Level, Minutes }
+
+pub data GaugeSite { name: Text, max_gap: Minutes }
+
+// A part of the river that's on the map, and the barrier between it and each cell.
+data Reach { feeds: Feeds, barriers: List<Level?> }
+
+pub type District {
+  pub readonly gauges: List<GaugeSite>,
+  pub readonly drain_time: Minutes,
+  pub readonly margin: Drop,
+  terrain: Terrain,
+  reaches: List<Reach>,
+}
+
+fn point_of(ground: Grid, spot: Spot) -> Point {
+  (latitude, longitude) = spot
+  ground.point_of(Position { latitude, longitude })
+    else fail BadMap { problem: "{latitude}, {longitude} is nowhere near the grid" }
+}
+
+// Splits a line into straight pieces, each as high as the lower of its ends.
+fn pieces_of(ground: Grid, profile: Profile) -> List<(Segment, Level)> {
+  points = profile.map(((latitude, longitude, _)) => point_of(ground, (latitude, longitude)))
+  List.filled_by(profile.size - 1, i => {
+    (Segment { from: points[i], to: points[i + 1] }, min(profile[i].2, profile[i + 1].2))
+  })
+}
+
+fn culvert_end(terrain: Terrain, spot: Spot) -> Size {
+  terrain.cell_at(point_of(terrain.grid, spot))
+    else fail BadMap { problem: "the culvert at {spot.0}, {spot.1} doesn't open onto a cell" }
+}
+
+fn channel_cells(ground: Grid, station: Str, outline: [Spot]) -> List<Size> {
+  cells = ground.cells_inside(outline.map(spot => point_of(ground, spot)))
+  if cells.is_empty() {
+    fail BadMap { problem: "the channel of {station} holds no cell's centre" }
+  }
+
+  cells
+}
+
+pub fn District.new(take ground: Grid, map: MapFile) -> District fails BadMap {
+  var gauges = List<GaugeSite>(), stations = List<Station>(), channels = Map<Size, List<Size>>()
+  for index, entry in map.stations {
+    stations.push(Station { name: entry.name, gauge: entry.gauge.map(_ => gauges.size) })
+    if entry.gauge is some(gauge) {
+      gauges.push(GaugeSite { name: entry.name, max_gap: gauge.max_gap_minutes })
+    }
+
+    if entry.channel is some(outline) {
+      channels[index] = channel_cells(ground, entry.name, outline)
+    }
+  }
+
+  if channels.is_empty() {
+    fail BadMap { problem: "no station has a channel on the map" }
+  }
+
+  feeds = river.trace_feeds(stations, map.stretches)
+  walls = map.embankments
+    .flat_map(embankment => pieces_of(ground, embankment.crest))
+    .map(((line, crest)) => Wall { line, crest })
+  terrain = Terrain(ground, walls)
+  culverts = map.culverts.map(entry => Culvert {
+    from: culvert_end(terrain, entry.from),
+    to: culvert_end(terrain, entry.to),
+    sill: entry.sill,
+  })
+
+  water = Set.of(channels.values().flat_map(cells => cells))
+  links = terrain.links(culverts, water)
+  reaches = channels.map((station, cells) => Reach {
+    feeds: feeds[station],
+    barriers: barriers.lowest_barriers(links, cells),
+  })
+
+  District { gauges, drain_time: map.drain_minutes, margin: map.margin, terrain, reaches }
+}
+
+// Returns none for a position that's off the map.
+pub fn District.cell_at(self, position: Position) -> Size? {
+  @terrain.cell_at(try @terrain.grid.point_of(position))
+}
+
+// Every gauge above every reach that has a path to the cell is a threat to it.
+pub fn District.place(self, cell: Size) -> Place {
+  var threats = List<Threat>()
+  for reach in @reaches {
+    barrier = reach.barriers[cell] else continue
+    for gauge, travel in reach.feeds { threats.push(Threat { gauge, travel, barrier }) }
+  }
+
+  Place { ground: @terrain.grid.ground[cell], threats }
+}

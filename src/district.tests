@@ -1,0 +1,59 @@
+import json
+import ./flood { Travel }
+import ./helpers { example_ground, example_map, grid_text }
+
+fn district_of(map: Str, ground: Str = example_ground) -> District {
+  District(grid.parse(ground), json.decode_strict<MapFile>(map))
+}
+
+fn District.place_at(self, latitude: F64, longitude: F64) -> Place {
+  @place(@cell_at(Position { latitude, longitude }) else panic("it's on the map"))
+}
+
+fn barriers_of(place: Place) -> List<Level> { place.threats.map(threat => threat.barrier) }
+
+test "the example's village is reached around the end of its embankment" {
+  travel = Travel { fastest: 600, slowest: 720, fall: 2 }
+  expect district_of(example_map).place_at(25.315, 89.623)
+    == Place { ground: 20.4, threats: [Threat { gauge: 0, travel, barrier: 21.4 }] }
+}
+
+test "once the embankment is finished, the lowest way in is from the marsh, over the ridge" {
+  finished = example_map.replace("[25.305, 89.630", "[25.299, 89.630")
+  expect barriers_of(district_of(finished).place_at(25.315, 89.623)) == [22]
+}
+
+test "the marsh fills through its culvert, and the hollow in the upland is sheltered" {
+  district = district_of(example_map)
+  expect barriers_of(district.place_at(25.329, 89.615)) == [20.2]
+  expect district.place_at(25.308, 89.604).ground == 18.5
+  expect barriers_of(district.place_at(25.308, 89.604)) == [24]
+}
+
+test "land between two rivers is threatened by both, and land beyond one by just that one" {
+  map = `
+    {"drain_minutes": 0, "margin": 0, "stations": [
+    {"name": "west", "gauge": {"max_gap_minutes": 60},
+     "channel": [[25, 89], [25.001, 89], [25.001, 89.001], [25, 89.001]]},
+    {"name": "east", "gauge": {"max_gap_minutes": 60},
+     "channel": [[25, 89.004], [25.001, 89.004], [25.001, 89.005], [25, 89.005]]}]}
+    `
+  district = district_of(map, grid_text(["10 14 11 13 10 12"]))
+  expect district.place(2).threats.map(threat => (threat.gauge, threat.barrier))
+    == [(0, 14), (1, 13)]
+  expect district.place(5).threats.map(threat => (threat.gauge, threat.barrier)) == [(1, 12)]
+}
+
+fn problem_with(map: Str) -> Text {
+  _ = district_of(map) catch e { return "{e}" }
+  "none"
+}
+
+test "a map that makes no sense is refused" {
+  expect problem_with(example_map.replace("89.641", "89.634")).contains("holds no cell's centre")
+  expect problem_with(example_map.replace("89.629]", "89.7]")).contains("doesn't open onto a cell")
+  expect problem_with(example_map.replace("25.316", "1e9")).contains("nowhere near the grid")
+  expect problem_with(example_map.replace("360", "421")).contains("fastest_minutes")
+  expect problem_with(example_map.replace("ferry", "old ferry")).contains("one word")
+  expect problem_with(`{"drain_minutes": 0, "margin": 0, "stations": []}`).contains("no station")
+}

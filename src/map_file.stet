@@ -1,0 +1,30 @@
+// The operator's description of a district, as it's written in JSON. README.md explains each field.
+import json { Json }
+import ./river { Name, Stretch }
+import ./units { Drop, Level, Minutes }
+
+const max_stations = 64
+
+// A latitude and a longitude.
+pub type Spot = (F64, F64)
+
+// A line along the ground, with a height at each point.
+pub type Profile = List<(F64, F64, Level)> where it.size >= 2, "needs at least two points"
+
+pub data GaugeEntry { max_gap_minutes: Minutes }
+
+// A station's `channel` is the outline of the water that's at this station's level. A station
+// that's upstream of the map has none.
+pub data StationEntry { name: Name, gauge: GaugeEntry?, channel: List<Spot>? }
+
+pub data Embankment { crest: Profile }
+pub data CulvertEntry { from: Spot, to: Spot, sill: Level }
+
+pub data MapFile is Json {
+  drain_minutes: Minutes,
+  margin: Drop,
+  stations: List<StationEntry> where it.size <= max_stations,
+  stretches: List<Stretch> = [],
+  embankments: List<Embankment> = [],
+  culverts: List<CulvertEntry> = [],
+}
