@@ -103,3 +103,9 @@ pub fn District.place(self, cell: Size) -> Place {
 
   Place { ground: @terrain.grid.ground[cell], threats }
 }
+
+// Returns how many minutes a reading of this gauge can go on mattering, anywhere on the map.
+pub fn District.memory(self, gauge: Size) -> Int {
+  travel_times = @reaches.filter_map(reach => reach.feeds.get(gauge)?.slowest)
+  @gauges[gauge].max_gap + (travel_times.max() else 0) + @drain_time
+}

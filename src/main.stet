@@ -1,14 +1,18 @@
-// GAUGE_KEY=SECRET floodcast --listen HOST:PORT [--data FOLDER]
+// GAUGE_KEY=SECRET floodcast --listen HOST:PORT --ground FILE --map FILE [--data FOLDER]
 //
 // A UDP server that turns upstream river readings into a village's expected flood time and depth.
 // README.md describes the protocol.
 import cli
+import io
 import net
 import serving
 import settings
 import tasks
 import server/config
 import server/saved_state
+import ./district { District }
+import ./grid
+import ./map_file { MapFile }
 import ./server
 import ./state { database }
 
@@ -16,6 +20,8 @@ const min_key_size = 16
 
 data Options is cli.Cli {
   listen: net.Address,  // where to receive datagrams
+  ground: cli.File,     // the ground's heights, as an ESRI ASCII grid
+  map: cli.File,        // the river and what's built around it, as JSON
   data: cli.File?,      // the folder that holds the readings (data by default)
 }
 
@@ -23,6 +29,13 @@ data Options is cli.Cli {
 fn gauge_key() -> settings.Secret {
   if settings.secret("GAUGE_KEY") is some(key) and key.expose().size >= min_key_size { return key }
   fail config.exit_error(2, "GAUGE_KEY has to be a secret of at least {min_key_size} bytes")
+}
+
+fn load_district(options: Options) -> District {
+  map = settings.json_file<MapFile>(options.map.path())
+  District(grid.parse(io.read_text(options.ground.path())), map) catch e {
+    fail config.exit_error(2, "can't use the map: {e}")
+  }
 }
 
 fn serve_until_stopped(address: net.Address, setup: server.Setup) {
@@ -38,7 +51,7 @@ fn serve_until_stopped(address: net.Address, setup: server.Setup) {
 // other failure.
 fn main() {
   options = cli.read<Options>("floodcast")
-  setup = server.Setup { key: gauge_key() }
+  setup = server.Setup { key: gauge_key(), district: load_district(options) }
   data: Path = options.data?.path() else "data"
   with saved_state.Store = database.open_in(data) {
     database.upkeep().run(() => serve_until_stopped(options.listen, setup))

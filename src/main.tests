@@ -5,13 +5,35 @@ import time
 import server/scenarios {
   checkpoint, power_loss, send_sigterm, set_disk_fault, start, udp_connect_to, write_bytes,
 }
+import ./helpers { example_ground, example_map }
 
 with scenarios
 
 const test_key = "a key for the tests"
 
+// Installs the server with the example district's ground, without starting it.
+fn with_map(map: Str, scenario: fn()) {
+  files: List<(Str, [u8])> = [("ground.asc", example_ground), ("map.json", map)]
+  scenarios.run(main, autostart: false, files: files, scenario)
+}
+
+fn start_server(key: Str = test_key) {
+  start([
+    "GAUGE_KEY={key}",
+    "--listen",
+    "127.0.0.1:8090",
+    "--ground",
+    "ground.asc",
+    "--map",
+    "map.json",
+  ])
+}
+
 fn with_server(scenario: fn()) {
-  scenarios.run(main, settings: ["GAUGE_KEY={test_key}", "--listen", "127.0.0.1:8090"], scenario)
+  with_map(example_map, () => {
+    start_server()
+    scenario()
+  })
 }
 
 // Sends a datagram, and returns the reply, which is empty if there wasn't one.
@@ -36,21 +58,21 @@ fn report(gauge: Str, at: Str, metres: Str, revision: Int = 0, client: Str = "ga
 test "a confirmed reading survives a power failure" {
   with_server(() => {
     at = time_ago(1h)
-    expect report("upper", at, "21.50") == "OK upper {at}"
+    expect report("border", at, "21.50") == "OK border {at}"
 
     power_loss()
     start([])
-    expect report("upper", at, "21.40") == "ERR conflict"
-    expect report("upper", at, "21.50") == "OK upper {at}"
+    expect report("border", at, "21.40") == "ERR conflict"
+    expect report("border", at, "21.50") == "OK border {at}"
   })
 }
 
 test "whatever fails while a reading is saved, it's kept if it was confirmed" {
   with_server(() => {
     at = time_ago(1h)
-    reply = simulate(() => report("upper", at, "21.50"))
+    reply = simulate(() => report("border", at, "21.50"))
     if reply.starts_with("OK") {
-      expect report("upper", at, "21.40", client: "other") == "ERR conflict"
+      expect report("border", at, "21.40", client: "other") == "ERR conflict"
     }
   })
 }
@@ -58,7 +80,7 @@ test "whatever fails while a reading is saved, it's kept if it was confirmed" {
 test "a reading that can't be saved isn't confirmed" {
   with_server(() => {
     set_disk_fault(:full)
-    expect report("upper", time_ago(1h), "21.50") == "ERR unsaved"
+    expect report("border", time_ago(1h), "21.50") == "ERR unsaved"
   })
 }
 
@@ -67,28 +89,28 @@ test "of two different levels that are reported at once, just one is confirmed" 
     at = time_ago(1h)
     replies = simulate(
       only: [],
-      () => tasks.map(["21", "22"], level => report("upper", at, level, client: level)),
+      () => tasks.map(["21", "22"], level => report("border", at, level, client: level)),
     )
-    expect replies.sorted() == ["ERR conflict", "OK upper {at}"]
+    expect replies.sorted() == ["ERR conflict", "OK border {at}"]
   })
 }
 
 test "a reading that's malformed or from the future is refused" {
   with_server(() => {
     for metres in ["", "high", "21.505", "9000.01", "-500.01", "21 22"] {
-      expect report("upper", time_ago(1h), metres) == "ERR malformed"
+      expect report("border", time_ago(1h), metres) == "ERR malformed"
     }
 
-    expect report("upper", "1969-12-31T23:59:00Z", "21") == "ERR malformed"
-    expect report("upper", time_ago(1h), "21", revision: 65_536) == "ERR malformed"
-    expect report("upper", time_ago(-2m), "21") == "ERR future"
+    expect report("border", "1969-12-31T23:59:00Z", "21") == "ERR malformed"
+    expect report("border", time_ago(1h), "21", revision: 65_536) == "ERR malformed"
+    expect report("border", time_ago(-2m), "21") == "ERR future"
   })
 }
 
 test "a reading that's unsigned, altered or signed with another key changes nothing" {
   with_server(() => {
     at = time_ago(1h)
-    message = "LEVEL upper {at} 21.50 0"
+    message = "LEVEL border {at} 21.50 0"
     genuine = signed(message)
     forgeries: List<Text> = [
       "LEVEL",
@@ -99,15 +121,34 @@ test "a reading that's unsigned, altered or signed with another key changes noth
     ]
     for forgery in forgeries { expect send(forgery) == "ERR signature" }
 
-    expect send("{signed("LEVEL upper {at} 22.00 0")}\r\n") == "OK upper {at}"
+    expect send("{signed("LEVEL border {at} 22.00 0")}\r\n") == "OK border {at}"
   })
 }
 
 test "the server won't start without a long enough key" {
-  scenarios.run(main, autostart: false, () => {
+  with_map(example_map, () => {
     since = checkpoint()
-    start(["GAUGE_KEY={each("", "fifteen bytes..")}", "--listen", "127.0.0.1:8090"])
+    start_server(each("", "fifteen bytes.."))
     expect since.exit_codes() == [2] and since.was_logged("GAUGE_KEY")
+  })
+}
+
+test "the server won't start with a wrong map, or one with a misspelled field" {
+  (from, to, problem) = each(("culverts", "culvert", "culvert"), ("89.629]", "89.7]", "culvert at"))
+  with_map(example_map.replace(from, to), () => {
+    since = checkpoint()
+    start_server()
+    expect since.exit_codes() == [2] and since.was_logged(problem)
+  })
+}
+
+test "a reading is refused if it's of no gauge on the map, or too old to matter" {
+  with_server(() => {
+    expect report(each("ferry", "nowhere"), time_ago(1h), "21") == "ERR gauge"
+
+    // It stands for 4 hours, travels for up to 12, and takes 12 more to drain.
+    expect report("border", time_ago(28h), "21").starts_with("OK")
+    expect report("border", time_ago(28h + 1m), "21") == "ERR expired"
   })
 }
 

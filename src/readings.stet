@@ -34,6 +34,13 @@ pub fn Series.record(edit self, reading: Reading) fails Conflict {
   }
 }
 
+pub fn Series.forget_before(edit self, minute: Int) {
+  claim every held in old @readings { @readings.has(held) == (held.at >= minute) }
+
+  expired = @readings.find_where(held => held.at >= minute) else @readings.size
+  @readings.remove_range(0, expired)
+}
+
 // Whether a reading was taken at this minute, or at most `max_gap` before it.
 pub spec fn Series.covers(self, minute: Int, max_gap: Int) -> Bool {
   any reading in @readings { reading.at <= minute <= reading.at + max_gap }

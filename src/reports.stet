@@ -5,11 +5,12 @@ import settings
 import sha256
 import time
 import server/rules
+import ./district { District }
 import ./readings { Conflict, Reading }
 import ./state { database }
 import ./units { Level, Metres, Minute }
 
-type Refusal = signature | malformed | future | conflict | unsaved
+type Refusal = signature | malformed | gauge | future | expired | conflict | unsaved
 
 data Report { gauge: Text, reading: Reading }
 
@@ -32,10 +33,10 @@ fn parse(line: Str) -> Report? {
   Report { gauge, reading }
 }
 
-fn save(report: Report) fails Refusal {
+fn save(report: Report, memory: Int) fails Refusal {
   database.change(
     rules.no_caller(),
-    (state, _) => state.record(report.gauge, report.reading),
+    (state, _) => state.record(report.gauge, report.reading, memory),
   ) catch e {
     match e {
       Conflict(_) => fail Refusal.conflict
@@ -47,18 +48,22 @@ fn save(report: Report) fails Refusal {
   }
 }
 
-fn accept(line: Str, key: settings.Secret, now: Minute) -> Report fails Refusal {
+fn accept(line: Str, key: settings.Secret, district: District, now: Minute) -> Report
+    fails Refusal {
   message = signed_part(line, key) else fail :signature
   report = parse(message) else fail :malformed
+  gauge = district.gauges.find_where(site => site.name == report.gauge) else fail :gauge
+  memory = district.memory(gauge)
+  if report.reading.at < now - memory { fail :expired }
 
   // A reading with a mistyped date would otherwise pass for a fresh one when that date came.
   if report.reading.at > now { fail :future }
-  save(report)
+  save(report, memory)
   report
 }
 
 // Replies OK only once the reading is on disk.
-pub fn respond(line: Str, key: settings.Secret, now: Minute) -> Text {
-  report = accept(line, key, now) catch refusal { return "ERR {refusal.name}" }
+pub fn respond(line: Str, key: settings.Secret, district: District, now: Minute) -> Text {
+  report = accept(line, key, district, now) catch refusal { return "ERR {refusal.name}" }
   "OK {report.gauge} {time.format(Moment.from_seconds(report.reading.at * 60))}"
 }

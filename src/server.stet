@@ -2,13 +2,14 @@
 import net
 import settings
 import tasks
+import ./district { District }
 import ./reports
 import ./units
 
 const max_request_size = 512
 
 // What the operator gave the server when it started.
-pub data Setup { key: settings.Secret }
+pub data Setup { key: settings.Secret, district: District }
 
 data Datagram { sender: net.Peer, bytes: List<u8> }
 
@@ -18,7 +19,11 @@ fn respond(setup: Setup, request: [u8]) -> Text? {
   line = try request.utf8()
   command = try line.words().first()
   now = units.minute_of(Clock.now()) else panic("the clock is set between 1970 and 9999")
-  if command.equals_no_case_ascii("LEVEL") { reports.respond(line, setup.key, now) } else { none }
+  if command.equals_no_case_ascii("LEVEL") {
+    reports.respond(line, setup.key, setup.district, now)
+  } else {
+    none
+  }
 }
 
 fn handle(socket: net.Socket, setup: Setup, datagram: Datagram) {

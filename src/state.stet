@@ -15,8 +15,10 @@ pub const database = saved_state.Database<State>.new()
 
 pub fn State.series(self, gauge: Str) -> Series { @gauges.get(gauge) else Series.new() }
 
-pub fn State.record(edit self, gauge: Str, reading: Reading) {
+// Also drops the readings that are more than `memory` minutes older than this one.
+pub fn State.record(edit self, gauge: Str, reading: Reading, memory: Int) {
   var series = @series(gauge)
   series.record(reading)
+  series.forget_before(reading.at - memory)
   @gauges.put(gauge, series)
 }
