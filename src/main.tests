@@ -3,7 +3,8 @@ import codec
 import sha256
 import time
 import server/scenarios {
-  checkpoint, power_loss, send_sigterm, set_disk_fault, start, udp_connect_to, write_bytes,
+  checkpoint, power_loss, send_sigterm, set_disk_fault, start, move_clock, udp_connect_to,
+  write_bytes,
 }
 import ./helpers { example_ground, example_map }
 
@@ -55,6 +56,101 @@ fn report(gauge: Str, at: Str, metres: Str, revision: Int = 0, client: Str = "ga
   send(signed("LEVEL {gauge} {at} {metres} {revision}"), client)
 }
 
+// The example's village floods when the gauge at the border reads over 23.40.
+const village = "WHEN 25.315 89.623"
+
+// Reports a day of low water, every three hours until an hour ago.
+fn report_quiet_day(except: Int? = none) {
+  for i in 0..9 {
+    if i != except {
+      expect report("border", time_ago(1h + 3h * i), "21").starts_with("OK")
+    }
+  }
+}
+
+test "a flood comes, passes the gauge, arrives and drains" {
+  with_server(() => {
+    expect send(village) == "UNKNOWN age=unknown readings=missing"
+    report_quiet_day()
+    expect send(village) == "CLEAR age=1h for=9h"
+
+    _ = report("border", time_ago(30m), "23.20")
+    expect send(village) == "WATCH age=30m"
+
+    _ = report("border", time_ago(0m), "23.65")
+    expect send(village) == "FLOOD age=0m arrives=9h30m-12h depth=1.25m"
+
+    // The hollow in the upland is lower than the village, but the water has no way in.
+    expect send("WHEN 25.308 89.604") == "CLEAR age=0m for=10h"
+
+    for hours in 3..=27 by 3 {
+      move_clock(3h)
+      _ = report("border", time_ago(0m), "21")
+      expect send(village).starts_with("FLOOD age={hours}h ")
+    }
+
+    expect send(village) == "FLOOD age=27h arrives=now depth=1.25m"
+    move_clock(2h)
+    expect send(village) == "CLEAR age=2h for=8h"
+  })
+}
+
+test "a lost reading or a silent gauge takes away the all-clear" {
+  with_server(() => {
+    report_quiet_day(except: 4)
+    expect send(village) == "UNKNOWN age=1h readings=missing"
+
+    _ = report("border", time_ago(13h), "21")
+    expect send(village).starts_with("CLEAR")
+
+    move_clock(3h + 1m)
+    expect send(village) == "UNKNOWN age=4h1m readings=missing"
+  })
+}
+
+test "correcting a mistyped reading ends its false alarm, and a replay doesn't bring it back" {
+  with_server(() => {
+    report_quiet_day()
+    at = time_ago(0m)
+    _ = report("border", at, "27")
+    expect send(village).starts_with("FLOOD")
+
+    _ = report("border", at, "21", revision: 1)
+    expect report("border", at, "27") == "ERR conflict"
+    expect send(village).starts_with("CLEAR")
+  })
+}
+
+test "a question may ask for a short reply, and be typed loosely" {
+  with_server(() => {
+    _ = report("border", time_ago(20m), "23.65")
+    expect send("{village} 0") == "FLOOD age=20m"
+    expect send("when 25.315000001, 89.623 30\r\n") == "FLOOD age=20m readings=missing"
+  })
+}
+
+test "a question that can't be answered still gets a warning and an age" {
+  with_server(() => {
+    report_quiet_day()
+    for question in ["WHEN", "WHEN 25.315", "WHEN here now", "{village} -1", "{village} 9 9"] {
+      expect send(question) == "UNKNOWN age=unknown error=malformed"
+    }
+
+    for question in ["WHEN 89.623 25.315", "WHEN 25.3321 89.623", "WHEN 1e300 0"] {
+      expect send(question) == "UNKNOWN age=unknown error=off-map"
+    }
+  })
+}
+
+test "questions are answered while the disk is stuck or full" {
+  with_server(() => {
+    report_quiet_day()
+    set_disk_fault(each(:slow(10s), :full))
+    (_, answer) = tasks.all(() => report("border", time_ago(0m), "21"), () => send(village))
+    expect answer.starts_with("CLEAR age=1h")
+  })
+}
+
 test "a confirmed reading survives a power failure" {
   with_server(() => {
     at = time_ago(1h)
@@ -62,6 +158,7 @@ test "a confirmed reading survives a power failure" {
 
     power_loss()
     start([])
+    expect send(village) == "UNKNOWN age=1h readings=missing"
     expect report("border", at, "21.40") == "ERR conflict"
     expect report("border", at, "21.50") == "OK border {at}"
   })

@@ -3,7 +3,9 @@ import net
 import settings
 import tasks
 import ./district { District }
+import ./questions
 import ./reports
+import ./state { database }
 import ./units
 
 const max_request_size = 512
@@ -19,10 +21,10 @@ fn respond(setup: Setup, request: [u8]) -> Text? {
   line = try request.utf8()
   command = try line.words().first()
   now = units.minute_of(Clock.now()) else panic("the clock is set between 1970 and 9999")
-  if command.equals_no_case_ascii("LEVEL") {
-    reports.respond(line, setup.key, setup.district, now)
-  } else {
-    none
+  match command.upper_ascii() {
+    "WHEN" => questions.respond(line, setup.district, database.state(), now)
+    "LEVEL" => reports.respond(line, setup.key, setup.district, now)
+    else => none
   }
 }
 

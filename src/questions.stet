@@ -1,0 +1,56 @@
+// Answers someone who asks about a place: `WHEN latitude longitude [max_bytes]`.
+import ./district { District }
+import ./flood { Conditions, Gauge }
+import ./forecast { Forecast }
+import ./grid { Position }
+import ./reply
+import ./state { State }
+import ./units { Minute }
+
+// What IPv4 and UDP add to each datagram.
+const header_size = 28
+
+data Question { position: Position, max_size: Int? }
+
+fn parse_position(latitude: Str, longitude: Str) -> Position? {
+  Position { latitude: try latitude.to_float(), longitude: try longitude.to_float() }
+}
+
+fn parse(line: Str) -> Question? {
+  spaced = line.replace(",", " ")  // A phone's map app writes a position with a comma in it.
+  match spaced.words().list() {
+    [_, north, east] => Question { position: try parse_position(north, east), max_size: none }
+    [_, north, east, size] => Question {
+      position: try parse_position(north, east),
+      max_size: try size.parse_digits(10),
+    }
+    else => none
+  }
+}
+
+// A sender's address can be forged. So that the server is of little use for swamping someone else,
+// a reply takes at most three times as many bytes on the network as its request did.
+fn size_allowed(request_size: Size) -> Int { 3 * (request_size + header_size) - header_size }
+
+fn conditions_in(district: District, state: State, now: Minute) -> Conditions {
+  gauges =
+    district.gauges.map(site => Gauge { series: state.series(site.name), max_gap: site.max_gap })
+  Conditions { now, drain_time: district.drain_time, gauges }
+}
+
+// Even a refusal begins as a forecast does, so that no client can take it for an all-clear.
+fn refuse(reason: Str, now: Minute, max_size: Int) -> Text {
+  no_news = Forecast { outlook: :unknown, read_at: none, is_complete: false }
+  reply.compose(no_news, now, ["error={reason}"], max_size)
+}
+
+pub fn respond(line: Str, district: District, state: State, now: Minute) -> Text {
+  allowed = size_allowed(line.size)
+  question = parse(line) else return refuse("malformed", now, allowed)
+  max_size = min(question.max_size else allowed, allowed)
+  cell = district.cell_at(question.position) else return refuse("off-map", now, max_size)
+
+  conditions = conditions_in(district, state, now)
+  here = forecast.for_place(district.place(cell), conditions, district.margin)
+  reply.compose(here, now, reply.place_details(here, now), max_size)
+}
