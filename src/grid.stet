@@ -156,3 +156,9 @@ pub fn Grid.cells_inside(self, corners: [Point]) -> List<Size> {
 
   @cells_between(north_west, south_east).filter(cell => @centre(cell).is_inside(corners))
 }
+
+// Returns the cells that share a side with this one.
+pub fn Grid.side_neighbours(self, cell: Size) -> List<Size> {
+  @neighbours(cell)
+    .filter(other => other / @columns == cell / @columns or other % @columns == cell % @columns)
+}

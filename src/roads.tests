@@ -1,0 +1,44 @@
+import ./geometry { Point }
+import ./helpers { grid_text }
+import ./terrain { Wall }
+
+// Cells 0 to 4 are above cells 5 to 9, and a river runs through cells 3 and 8.
+fn fields(walls: List<Wall> = []) -> Terrain {
+  Terrain(grid.parse(grid_text(["11 12 13 5 14", "15 16 17 5 18"])), walls)
+}
+
+fn line(from: (Int, Int), to: (Int, Int)) -> Segment {
+  Segment { from: Point { x: from.0, y: from.1 }, to: Point { x: to.0, y: to.1 } }
+}
+
+// Each road runs along the northern row, from the middle of one cell to the middle of another.
+fn way_from(start: Size, plans: [(Str, Int, Int)]) -> Way? {
+  laid = plans.map(((shelter, from, to)) => {
+    lay_road(fields(), shelter, [(line((from * 1_000 + 500, 500), (to * 1_000 + 500, 500)), 20)])
+  })
+
+  Roads(fields(), laid, Set.of<Size>([3, 8])).way_from(fields(), start)
+}
+
+fn Way.summary(self) -> Text {
+  "{@footings.map(footing => "{footing.cell}@{footing.surface}").join(" ")} {@shelter}"
+}
+
+test "the way is a walk at ground level, and then just the rest of the road" {
+  expect way_from(6, [("school", 2, 0)])?.summary() == "6@16.00 1@20.00 0@20.00 school"
+}
+
+test "the nearest road is taken" {
+  expect way_from(7, [("school", 0, 0), ("mosque", 1, 1)])?.shelter == "mosque"
+}
+
+test "a river is crossed only by a bridge" {
+  expect way_from(9, [("school", 2, 0)]) is none
+  expect way_from(9, [("school", 4, 2)])?.summary() == "9@18.00 4@20.00 3@20.00 2@20.00 school"
+}
+
+test "a road that's hemmed in between embankments counts the cells on both sides" {
+  walls = [900, 1_100].map(y => Wall { line: line((0, y), (3_000, y)), crest: 20 })
+  road = lay_road(fields(walls), "school", [(line((400, 1_000), (400, 1_000)), 19)])
+  expect road.summary().starts_with("0@19.00 5@19.00")
+}
