@@ -15,5 +15,8 @@
   ],
   "culverts": [
     {"from": [25.329, 89.631], "to": [25.329, 89.629], "sill": 20.2}
+  ],
+  "roads": [
+    {"shelter": "High-School", "surface": [[25.315, 89.623, 22.0], [25.323, 89.623, 22.0], [25.327, 89.623, 20.6], [25.327, 89.603, 24.0]]}
   ]
 }

@@ -4,10 +4,11 @@ import ./barriers
 import ./flood { Place, Threat }
 import ./geometry { Point, Segment }
 import ./grid { BadMap, Grid, Position }
-import ./map_file { MapFile, Profile, Spot }
+import ./map_file { MapFile, Profile, RoadEntry, Spot }
 import ./river { Feeds, Station }
+import ./roads { Footing, Roads, Way }
 import ./terrain { Culvert, Terrain, Wall }
-import ./units { Drop, Level, Minutes }
+import ./units { Drop, Level, lowest_level, Minutes }
 
 pub data GaugeSite { name: Text, max_gap: Minutes }
 
@@ -20,6 +21,7 @@ pub type District {
   pub readonly margin: Drop,
   terrain: Terrain,
   reaches: List<Reach>,
+  roads: Roads,
 }
 
 fn point_of(ground: Grid, spot: Spot) -> Point {
@@ -48,6 +50,17 @@ fn channel_cells(ground: Grid, station: Str, outline: [Spot]) -> List<Size> {
   }
 
   cells
+}
+
+fn road_of(terrain: Terrain, entry: RoadEntry) -> Way {
+  pieces = pieces_of(terrain.grid, entry.surface)
+  if not pieces.all(
+    ((line, _)) => terrain.grid.contains(line.from) and terrain.grid.contains(line.to)
+  ) {
+    fail BadMap { problem: "a road to {entry.shelter} leaves the map" }
+  }
+
+  roads.lay_road(terrain, entry.shelter, pieces)
 }
 
 pub fn District.new(take ground: Grid, map: MapFile) -> District fails BadMap {
@@ -79,13 +92,21 @@ pub fn District.new(take ground: Grid, map: MapFile) -> District fails BadMap {
   })
 
   water = Set.of(channels.values().flat_map(cells => cells))
+  network = Roads(terrain, map.roads.map(entry => road_of(terrain, entry)), water)
   links = terrain.links(culverts, water)
   reaches = channels.map((station, cells) => Reach {
     feeds: feeds[station],
     barriers: barriers.lowest_barriers(links, cells),
   })
 
-  District { gauges, drain_time: map.drain_minutes, margin: map.margin, terrain, reaches }
+  District {
+    gauges,
+    drain_time: map.drain_minutes,
+    margin: map.margin,
+    terrain,
+    reaches,
+    roads: network,
+  }
 }
 
 // Returns none for a position that's off the map.
@@ -93,15 +114,32 @@ pub fn District.cell_at(self, position: Position) -> Size? {
   @terrain.cell_at(try @terrain.grid.point_of(position))
 }
 
-// Every gauge above every reach that has a path to the cell is a threat to it.
-pub fn District.place(self, cell: Size) -> Place {
+// Every gauge above a reach is a threat, if `barrier_from` finds a path from that reach.
+fn District.threats(self, barrier_from: fn(Reach) -> Level?) -> List<Threat> {
   var threats = List<Threat>()
   for reach in @reaches {
-    barrier = reach.barriers[cell] else continue
+    barrier = barrier_from(reach) else continue
     for gauge, travel in reach.feeds { threats.push(Threat { gauge, travel, barrier }) }
   }
 
-  Place { ground: @terrain.grid.ground[cell], threats }
+  threats
+}
+
+pub fn District.place(self, cell: Size) -> Place {
+  Place { ground: @terrain.grid.ground[cell], threats: @threats(reach => reach.barriers[cell]) }
+}
+
+// Returns the level above which this reach puts water on any of these footings.
+fn Reach.level_that_cuts(self, footings: [Footing]) -> Level? {
+  footings.filter_map(footing => max(try @barriers[footing.cell], footing.surface)).min()
+}
+
+// Returns the cell's shelter, and the whole way there as one place, which floods when any part of
+// the way does. That place has no ground of its own, so a depth there means nothing.
+pub fn District.way_to_shelter(self, cell: Size) -> (Text, Place)? {
+  way = try @roads.way_from(@terrain, cell)
+  threats = @threats(reach => reach.level_that_cuts(way.footings))
+  (way.shelter, Place { ground: lowest_level, threats })
 }
 
 // Returns how many minutes a reading of this gauge can go on mattering, anywhere on the map.

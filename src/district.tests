@@ -30,6 +30,22 @@ test "the marsh fills through its culvert, and the hollow in the upland is shelt
   expect barriers_of(district.place_at(25.308, 89.604)) == [24]
 }
 
+test "a way is cut at its weakest point, and what lies behind the traveller doesn't count" {
+  district = district_of(example_map)
+
+  // From the village the road dips into the marsh. From the fields there's a walk first, which is
+  // lower but better protected. A walk in the marsh is cut sooner, and the upland avoids it.
+  cases: List<(F64, F64, Level)> = [
+    (25.315, 89.623, 20.6),
+    (25.311, 89.619, 20.6),
+    (25.331, 89.615, 20.2),
+    (25.325, 89.605, 24),
+  ]
+  (latitude, longitude, level) = each(cases)
+  cell = district.cell_at(Position { latitude, longitude }) else panic("it's on the map")
+  expect district.way_to_shelter(cell) is some(("High-School", way)) and barriers_of(way) == [level]
+}
+
 test "land between two rivers is threatened by both, and land beyond one by just that one" {
   map = `
     {"drain_minutes": 0, "margin": 0, "stations": [
@@ -53,6 +69,7 @@ test "a map that makes no sense is refused" {
   expect problem_with(example_map.replace("89.641", "89.634")).contains("holds no cell's centre")
   expect problem_with(example_map.replace("89.629]", "89.7]")).contains("doesn't open onto a cell")
   expect problem_with(example_map.replace("25.316", "1e9")).contains("nowhere near the grid")
+  expect problem_with(example_map.replace("89.603", "89.599")).contains("leaves the map")
   expect problem_with(example_map.replace("360", "421")).contains("fastest_minutes")
   expect problem_with(example_map.replace("ferry", "old ferry")).contains("one word")
   expect problem_with(`{"drain_minutes": 0, "margin": 0, "stations": []}`).contains("no station")

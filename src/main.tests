@@ -56,8 +56,10 @@ fn report(gauge: Str, at: Str, metres: Str, revision: Int = 0, client: Str = "ga
   send(signed("LEVEL {gauge} {at} {metres} {revision}"), client)
 }
 
-// The example's village floods when the gauge at the border reads over 23.40.
+// The example's village floods when the gauge at the border reads over 23.40, and its road is cut
+// over 22.60.
 const village = "WHEN 25.315 89.623"
+const school = "shelter=High-School"
 
 // Reports a day of low water, every three hours until an hour ago.
 fn report_quiet_day(except: Int? = none) {
@@ -70,18 +72,18 @@ fn report_quiet_day(except: Int? = none) {
 
 test "a flood comes, passes the gauge, arrives and drains" {
   with_server(() => {
-    expect send(village) == "UNKNOWN age=unknown readings=missing"
+    expect send(village) == "UNKNOWN age=unknown readings=missing road=unknown {school}"
     report_quiet_day()
-    expect send(village) == "CLEAR age=1h for=9h"
+    expect send(village) == "CLEAR age=1h for=9h road=open {school}"
 
     _ = report("border", time_ago(30m), "23.20")
-    expect send(village) == "WATCH age=30m"
+    expect send(village) == "WATCH age=30m road=cut:9h {school}"
 
     _ = report("border", time_ago(0m), "23.65")
-    expect send(village) == "FLOOD age=0m arrives=9h30m-12h depth=1.25m"
+    expect send(village) == "FLOOD age=0m arrives=9h30m-12h depth=1.25m road=cut:9h {school}"
 
     // The hollow in the upland is lower than the village, but the water has no way in.
-    expect send("WHEN 25.308 89.604") == "CLEAR age=0m for=10h"
+    expect send("WHEN 25.308 89.604") == "CLEAR age=0m for=10h road=open {school}"
 
     for hours in 3..=27 by 3 {
       move_clock(3h)
@@ -89,22 +91,47 @@ test "a flood comes, passes the gauge, arrives and drains" {
       expect send(village).starts_with("FLOOD age={hours}h ")
     }
 
-    expect send(village) == "FLOOD age=27h arrives=now depth=1.25m"
+    expect send(village) == "FLOOD age=27h arrives=now depth=1.25m road=cut:now {school}"
     move_clock(2h)
-    expect send(village) == "CLEAR age=2h for=8h"
+    expect send(village) == "CLEAR age=2h for=8h road=open {school}"
+  })
+}
+
+test "the road can be cut while the village stays dry" {
+  with_server(() => {
+    report_quiet_day()
+    _ = report("border", time_ago(30m), "22.60")
+    expect send(village) == "CLEAR age=30m for=9h30m road=watch {school}"
+
+    _ = report("border", time_ago(0m), "22.61")
+    expect send(village) == "CLEAR age=0m for=10h road=cut:9h30m {school}"
+    expect send("WHEN 25.315 89.639").ends_with(" road=none")
+  })
+}
+
+test "a reply is at most three times its request on the network" {
+  with_map(example_map.replace("High-School", "S".repeat(40)), () => {
+    start_server()
+    _ = report("border", time_ago(20m), "23.65")
+    for padding in 0..10 {
+      question = "{village} 999{" ".repeat(padding)}"
+      reply = send(question)
+      expect reply.size + 28 <= 3 * (question.size + 28) and reply.contains("road=cut:now")
+      expect reply.contains("shelter") == (padding >= 1)
+    }
   })
 }
 
 test "a lost reading or a silent gauge takes away the all-clear" {
   with_server(() => {
     report_quiet_day(except: 4)
-    expect send(village) == "UNKNOWN age=1h readings=missing"
+    expect send(village) == "UNKNOWN age=1h readings=missing road=unknown {school}"
 
     _ = report("border", time_ago(13h), "21")
     expect send(village).starts_with("CLEAR")
 
     move_clock(3h + 1m)
-    expect send(village) == "UNKNOWN age=4h1m readings=missing"
+    expect send(village) == "UNKNOWN age=4h1m readings=missing road=unknown {school}"
   })
 }
 
@@ -158,7 +185,7 @@ test "a confirmed reading survives a power failure" {
 
     power_loss()
     start([])
-    expect send(village) == "UNKNOWN age=1h readings=missing"
+    expect send(village) == "UNKNOWN age=1h readings=missing road=unknown {school}"
     expect report("border", at, "21.40") == "ERR conflict"
     expect report("border", at, "21.50") == "OK border {at}"
   })

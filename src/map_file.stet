@@ -20,6 +20,9 @@ pub data StationEntry { name: Name, gauge: GaugeEntry?, channel: List<Spot>? }
 pub data Embankment { crest: Profile }
 pub data CulvertEntry { from: Spot, to: Spot, sill: Level }
 
+// A road ends at its shelter.
+pub data RoadEntry { shelter: Name, surface: Profile }
+
 pub data MapFile is Json {
   drain_minutes: Minutes,
   margin: Drop,
@@ -27,4 +30,5 @@ pub data MapFile is Json {
   stretches: List<Stretch> = [],
   embankments: List<Embankment> = [],
   culverts: List<CulvertEntry> = [],
+  roads: List<RoadEntry> = [],
 }

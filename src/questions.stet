@@ -38,6 +38,12 @@ fn conditions_in(district: District, state: State, now: Minute) -> Conditions {
   Conditions { now, drain_time: district.drain_time, gauges }
 }
 
+fn road_details(district: District, cell: Size, conditions: Conditions) -> List<Text> {
+  (shelter, way) = district.way_to_shelter(cell) else return ["road=none"]
+  status = reply.road_status(forecast.for_place(way, conditions, district.margin), conditions.now)
+  ["road={status}", "shelter={shelter}"]
+}
+
 // Even a refusal begins as a forecast does, so that no client can take it for an all-clear.
 fn refuse(reason: Str, now: Minute, max_size: Int) -> Text {
   no_news = Forecast { outlook: :unknown, read_at: none, is_complete: false }
@@ -52,5 +58,6 @@ pub fn respond(line: Str, district: District, state: State, now: Minute) -> Text
 
   conditions = conditions_in(district, state, now)
   here = forecast.for_place(district.place(cell), conditions, district.margin)
-  reply.compose(here, now, reply.place_details(here, now), max_size)
+  details = reply.place_details(here, now) + road_details(district, cell, conditions)
+  reply.compose(here, now, details, max_size)
 }

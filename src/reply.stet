@@ -51,6 +51,22 @@ pub fn place_details(forecast: Forecast, now: Minute) -> List<Text> {
   details
 }
 
+// `way` is the forecast for the way to a shelter. It counts as cut from the earliest that any water
+// may be on it.
+pub fn road_status(way: Forecast, now: Minute) -> Text {
+  claim (result == "open") == (way.outlook is :clear(_))
+
+  match way.outlook {
+    :flood(flood) => {
+      may_be_sooner = not way.is_complete and flood.earliest > now
+      "cut:{time_until(flood.earliest, now)}{if may_be_sooner { "-or-sooner" } else { "" }}"
+    }
+    :watch => "watch"
+    :unknown => "unknown"
+    :clear(_) => "open"
+  }
+}
+
 // Returns the warning and its age, and then as many of the details as fit in `max_size` bytes.
 pub fn compose(forecast: Forecast, now: Minute, details: [Text], max_size: Int) -> Text {
   spec headline = "{warning(forecast.outlook)} age={age(forecast.read_at, now)}"

@@ -39,3 +39,10 @@ test "a short reply drops whole details from the end, and never a caveat before 
   for size in 30..48 { expect short(size) == "FLOOD age=20m readings=missing" }
   expect short(48) == "FLOOD age=20m readings=missing arrives=45m-3h20m"
 }
+
+test "a road's time is qualified when readings are missing" {
+  way = Forecast { outlook: :flood(coming), read_at: 980, is_complete: true }
+  expect road_status(way, 1_000) == "cut:45m"
+  expect road_status(Forecast { ..way, is_complete: false }, 1_000) == "cut:45m-or-sooner"
+  expect road_status(Forecast { ..way, is_complete: false }, 1_045) == "cut:now"
+}
