@@ -110,6 +110,13 @@ pub fn Grid.contains(self, point: Point) -> Bool {
   0 <= point.x <= @columns * cell_size and 0 <= point.y <= @rows * cell_size
 }
 
+pub fn Grid.ground_at(self, point: Point) -> Level {
+  require @contains(point)
+
+  // The eastern and southern edges belong to the last column and row.
+  @ground[min(point.y / cell_size, @rows - 1) * @columns + min(point.x / cell_size, @columns - 1)]
+}
+
 pub fn Grid.centre(self, cell: Size) -> Point {
   Point {
     x: cell % @columns * cell_size + cell_size / 2,

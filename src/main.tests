@@ -38,9 +38,9 @@ fn with_server(scenario: fn()) {
 }
 
 // Sends a datagram, and returns the reply, which is empty if there wasn't one.
-fn send(request: [u8], client: Str = "phone") -> Text {
+fn send(request: [u8], client: Str = "phone", patience: Duration = 2s) -> Text {
   udp_connect_to(client, 8090)
-  write_bytes(client, request, 2s).bytes().utf8_lossy()
+  write_bytes(client, request, patience).bytes().utf8_lossy()
 }
 
 // The start of the minute that it was on the server's clock that long ago.
@@ -52,8 +52,9 @@ fn signed(message: Str, key: Str = test_key) -> Text {
   "{message} {codec.hex(sha256.hmac_bytes(key, message))}"
 }
 
+// This waits longer than a question does, since a simulated disk may take seconds to sync.
 fn report(gauge: Str, at: Str, metres: Str, revision: Int = 0, client: Str = "gauge") -> Text {
-  send(signed("LEVEL {gauge} {at} {metres} {revision}"), client)
+  send(signed("LEVEL {gauge} {at} {metres} {revision}"), client, patience: 10s)
 }
 
 // The example's village floods when the gauge at the border reads over 23.40, and its road is cut

@@ -13,6 +13,8 @@ pub State is saved_state.Stored {
 
 pub const database = saved_state.Database<State>.new()
 
+pub fn State.new() -> State { State {} }
+
 pub fn State.series(self, gauge: Str) -> Series { @gauges.get(gauge) else Series.new() }
 
 // Also drops the readings that are more than `memory` minutes older than this one.

@@ -51,7 +51,7 @@ pub fn Terrain.cell_at(self, point: Point) -> Size? {
 fn Terrain.link_by(self, from: Size, point: Point, to: Size) -> Link {
   crest =
     max(@crest_between(from, point) else lowest_level, @crest_between(to, point) else lowest_level)
-  Link { to, sill: max(@grid.ground[to], crest) }
+  Link { to, sill: max(max(@grid.ground_at(point), @grid.ground[to]), crest) }
 }
 
 // A dip or a breach that's narrower than a cell can fall between the straight links. So links also

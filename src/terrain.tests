@@ -46,6 +46,11 @@ test "water goes around the end of an embankment" {
   expect barrier_at_home([wall((2_000, 0), (2_000, 2_200))]) == 12
 }
 
+test "an embankment that ends against high ground has no way around" {
+  rows = ["10 12 11", "10 12 11", "10 20 20"]
+  expect barrier_at_home([wall((2_000, 0), (2_000, 2_000))], rows: rows) == 15
+}
+
 test "a breach or a dip is found even if it's a hundredth of a cell wide" {
   y = each(0..29) * 100 + 37
   sides: List<Wall> = [wall((2_000, 0), (2_000, y)), wall((2_000, y + 10), (2_000, 3_000))]

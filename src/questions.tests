@@ -1,0 +1,73 @@
+// These tests follow a question from the map's files and the readings to the words of its reply.
+import json
+import ./helpers { grid_text }
+import ./map_file { MapFile }
+import ./readings { Reading }
+import ./units { Level }
+
+type Height = Int where 0 <= it <= 9
+
+// The grid is 4 cells wide and 3 high. A river fills its western column, and an embankment with a
+// crest of 6 runs between the next two columns, past the first two rows.
+fn district_on(ground: [Height; 12]) -> District {
+  rows = ground.chunks(4).map(row => row.map(height => "{height}").join(" "))
+  map = `
+    {"drain_minutes": 0, "margin": 0,
+     "stations": [{"name": "ghat", "gauge": {"max_gap_minutes": 60},
+                   "channel": [[25, 89], [25.003, 89], [25.003, 89.001], [25, 89.001]]}],
+     "embankments": [{"crest": [[25.004, 89.002, 6], [25.001, 89.002, 6]]}]}
+    `
+  District(grid.parse(grid_text(rows.map(row => row[..]))), json.decode<MapFile>(map))
+}
+
+// A slow model, from the spec's words: water spreads from the river to any cell that it touches and
+// is higher than. Where the embankment is in the way, it has to top that too.
+fn cells_under_water(ground: [Height; 12], level: Int) -> Set<Int> {
+  var reached = Set.of([0, 4, 8])
+  for _ in 0..12 {
+    for from in reached.keys() {
+      for to in 0..12 {
+        touches = (from / 4 - to / 4).abs() <= 1 and (from % 4 - to % 4).abs() <= 1
+        is_walled = from % 4 + to % 4 == 3 and max(from, to) < 8
+        if touches and level > ground[to] and (level > 6 or not is_walled) { reached.add(to) }
+      }
+    }
+  }
+
+  reached.retain(cell => level > ground[cell])
+  reached
+}
+
+fn ask_about(cell: Int, district: District, state: State, now: Minute) -> Text {
+  respond("WHEN 25.00{2 - cell / 4}5 89.00{cell % 4}5", district, state, now)
+}
+
+test "every reply agrees with pouring water over the map" (ground: [Height; 12], level: Height) {
+  district = district_on(ground)
+  wet = cells_under_water(ground, level)
+  var state = State.new()
+  state.record("ghat", Reading { at: 1_000, level: Level(level) }, memory: 60)
+  for cell in 0..12 {
+    fresh = ask_about(cell, district, state, now: 1_060)
+    if wet.has(cell) {
+      expect fresh == "FLOOD age=1h arrives=now depth={level - ground[cell]}.00m road=none"
+    } else {
+      expect fresh == "CLEAR age=1h for=0m road=none"
+    }
+
+    expect ask_about(cell, district, state, now: 1_061)
+      == "UNKNOWN age=1h1m readings=missing road=none"
+  }
+}
+
+test "whatever is asked, the reply has a warning and an age, and with no readings it's not clear" (
+  north: Text,
+  east: F64,
+  size: Int?,
+) {
+  district = district_on([0; 12])
+  ending = if size is some(bytes) { " {bytes}" } else { "" }
+  for question in ["WHEN {north} {east}{ending}", "WHEN 25.001 89.002{ending}"] {
+    expect respond(question, district, State.new(), 1_000).starts_with("UNKNOWN age=unknown")
+  }
+}
