@@ -1,0 +1,86 @@
+#!/usr/bin/env python3
+"""Runs the built server on the largest grid, and asks it questions from many phones at once.
+
+Pass a number of stations to try more than the default. Each has a gauge and a reach of its own."""
+import hmac, json, os, random, socket, subprocess, sys, time
+
+SIDE, CELL, KEY = 1000, 0.001, b"a key for this test"
+STATIONS = int(sys.argv[1]) if len(sys.argv) > 1 else 4
+ADDRESS = ("127.0.0.1", int(os.environ["PORT"]))
+
+
+def write_district():
+    """Rough ground, with a river along its eastern edge behind an embankment of 5,000 pieces."""
+    rng = random.Random(1)
+    with open("ground.asc", "w") as out:
+        out.write(f"ncols {SIDE} nrows {SIDE} xllcorner 89 yllcorner 25 cellsize {CELL}\n")
+        for _ in range(SIDE):
+            out.write(" ".join(f"{rng.uniform(18, 21):.2f}" for _ in range(SIDE)) + "\n")
+
+    def station(i):
+        north, south = 26 - i / STATIONS, 26 - (i + 1) / STATIONS
+        channel = [[north, 89.99], [north, 90], [south, 90], [south, 89.99]]
+        return {"name": f"s{i}", "gauge": {"max_gap_minutes": 60}, "channel": channel}
+
+    def stretch(i):
+        return {"from": f"s{i}", "to": f"s{i + 1}", "fastest_minutes": 10, "slowest_minutes": 15, "fall": 0.05}
+
+    district = {
+        "drain_minutes": 2880,
+        "margin": 0.3,
+        "stations": [station(i) for i in range(STATIONS)],
+        "stretches": [stretch(i) for i in range(STATIONS - 1)],
+        "embankments": [{"crest": [[25 + i / 5000, rng.uniform(89.98, 89.981), 23] for i in range(5001)]}],
+        "roads": [{"shelter": "School", "surface": [[25.001, 89.9, 22], [25.001, 89.001, 22]]}],
+    }
+    with open("map.json", "w") as out:
+        json.dump(district, out)
+
+
+def connect():
+    client = socket.socket(socket.AF_INET, socket.SOCK_DGRAM)
+    client.settimeout(30)
+    client.connect(ADDRESS)
+    return client
+
+
+def report(client, gauge, minutes_ago, level):
+    at = time.strftime("%Y-%m-%dT%H:%M:00Z", time.gmtime(time.time() - 60 * minutes_ago))
+    message = f"LEVEL s{gauge} {at} {level} 0".encode()
+    client.send(message + b" " + hmac.new(KEY, message, "sha256").hexdigest().encode())
+    reply = client.recv(512)
+    assert reply.startswith(b"OK"), reply
+
+
+def ask_from_many_phones(warning, detail):
+    rng, phones, began = random.Random(2), [connect() for _ in range(50)], time.time()
+    for _ in range(20):
+        for phone in phones:
+            phone.send(f"WHEN {rng.uniform(25, 26):.5f} {rng.uniform(89, 89.97):.5f}".encode())
+        for phone in phones:
+            reply = phone.recv(512).decode()
+            assert reply.startswith(f"{warning} age=") and detail in reply, reply
+    print(f"1000 replies of {warning} took {time.time() - began:.2f} s")
+
+
+write_district()
+began = time.time()
+options = ["--listen", "%s:%d" % ADDRESS, "--ground", "ground.asc", "--map", "map.json"]
+server = subprocess.Popen([os.environ["PROGRAM"], *options], env={"GAUGE_KEY": KEY}, stdout=subprocess.PIPE)
+try:
+    assert server.stdout.readline().startswith(b"listening")
+    print(f"startup took {time.time() - began:.1f} s")
+    ask_from_many_phones("UNKNOWN", "road=unknown")
+
+    feed = connect()
+    for gauge in range(STATIONS):
+        for minutes_ago in range(2880 + 15 * (STATIONS - gauge), 0, -15):
+            report(feed, gauge, minutes_ago, "22.00")
+    ask_from_many_phones("CLEAR", "road=open")
+
+    report(feed, 0, 0, "23.50")
+    ask_from_many_phones("FLOOD", "road=cut:")
+    server.terminate()
+    assert server.wait(30) == 0
+finally:
+    server.kill()
