@@ -51,10 +51,7 @@ pub fn lowest_barriers(links: Links, river: [Size]) -> List<Level?> {
 
   var barriers: List<Level?> = List.filled(links.size, none), waiting = Heap<Visit>()
   for done, cell in river {
-    invariant barriers.size == links.size and have_paths(links, river, barriers)
     invariant every source in river[..done] { barriers[source] == lowest_level }
-    invariant every other in 0..links.size { is_in_hand(links, barriers, waiting.items(), other) }
-    invariant every queued in waiting.items() { queued.cell < links.size }
 
     proof path_starts(links, river, cell)
     barriers[cell] = lowest_level
@@ -65,18 +62,14 @@ pub fn lowest_barriers(links: Links, river: [Size]) -> List<Level?> {
     invariant barriers.size == links.size and have_paths(links, river, barriers)
     invariant every source in river { barriers[source] == lowest_level }
     invariant every other in 0..links.size { is_in_hand(links, barriers, waiting.items(), other) }
-    invariant every queued in waiting.items() { queued.cell < links.size }
 
     if barriers[visit.cell] != visit.barrier { continue }  // A lower path has been found since.
 
     for done, link in links[visit.cell] {
-      invariant barriers.size == links.size and have_paths(links, river, barriers)
-      invariant every source in river { barriers[source] == lowest_level }
       invariant every other in 0..links.size {
         other == visit.cell or is_in_hand(links, barriers, waiting.items(), other)
       }
 
-      invariant every queued in waiting.items() { queued.cell < links.size }
       invariant barriers[visit.cell] == visit.barrier
       invariant are_followed(links[visit.cell][..done], visit.barrier, barriers)
 

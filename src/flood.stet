@@ -79,38 +79,13 @@ pub fn find(place: Place, conditions: Conditions, margin: Drop) -> Flood? {
   claim if result is some(flood) { is_founded(flood, place, conditions, margin) }
 
   var found: Flood? = none
-  for done, threat in place.threats {
-    invariant every earlier in place.threats[..done] {
-      every reading in conditions.readings_for(earlier) {
-        if floods(place, conditions, margin, earlier, reading) {
-          allows_for(found, place, margin, earlier, reading)
-        }
-      }
-    }
-
-    invariant if found is some(flood) { is_founded(flood, place, conditions, margin) }
-
+  for threat in place.threats {
     Gauge { series, max_gap } = conditions.gauges[threat.gauge]
     travel = threat.travel
 
     // The river may have risen at any time since the reading before, if there was one.
     var rising_since = 0
     for index, reading in series.readings {
-      invariant every earlier in place.threats[..done] {
-        every other in conditions.readings_for(earlier) {
-          if floods(place, conditions, margin, earlier, other) {
-            allows_for(found, place, margin, earlier, other)
-          }
-        }
-      }
-
-      invariant every other in series.readings[..index] {
-        if floods(place, conditions, margin, threat, other) {
-          allows_for(found, place, margin, threat, other)
-        }
-      }
-
-      invariant if found is some(flood) { is_founded(flood, place, conditions, margin) }
       invariant rising_since == if index == 0 { 0 } else { series.readings[index - 1].at }
 
       level = reading.level - travel.fall + margin

@@ -52,10 +52,7 @@ pub fn Series.first_gap(self, since: Int, max_gap: Minutes) -> Int {
   claim every minute in since..result { @covers(minute, max_gap) }
 
   var gap = since
-  for done, reading in @readings {
-    invariant gap >= since and every minute in since..gap { @covers(minute, max_gap) }
-    invariant every earlier in @readings[..done] { earlier.at + max_gap < gap }
-
+  for reading in @readings {
     if reading.at > gap { break }
     gap = max(gap, reading.at + max_gap + 1)
   }

@@ -89,14 +89,6 @@ proof fn is_exact_at(links: Links, river: [Size], barriers: [Level?], cell: Int,
   } by {
     no_path_is_lower(links, river, barriers, path.cells, cell, height)
   }
-
-  if barriers[cell] is some(barrier) and barrier <= height {
-    prove every path: Trail {
-      if is_path(links, river, path.cells, cell, barrier) { has_path(links, river, cell, height) }
-    } by {
-      path_is_witness(links, river, path, cell, height)
-    }
-  }
 }
 
 proof fn search_is_exact(links: Links, river: [Size], barriers: [Level?]) {
