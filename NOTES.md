@@ -5,7 +5,9 @@ SPEC.md is a short brief. These are the choices that its owner is likeliest to w
 
 - **Who supplies the readings?** Whoever holds one shared key, in signed datagrams. Anyone may ask for a forecast.
 - **How long is water taken to stay?** The brief doesn't say, and land doesn't dry as the river drops. So a high reading goes on counting for a draining time that the map sets.
-- **Should water lose height or time as it crosses land?** Here it loses neither, and no embankment ever breaks. So the depth is the most that the forecast level could give, and the arrival window is when the river tops the barrier.
+- **Should water lose height or time as it crosses land?** Here it loses neither, and no embankment ever breaks. So the depth is the most that the forecast level could give, and the arrival window is when the river tops the barrier. On a long map this overstates the flood downstream, since water that leaves the river upstream keeps its level.
+- **Should a nearer gauge overrule one further up?** Here it doesn't. The highest forecast from any gauge stands, flows aren't added where rivers join, and one silent gauge takes the all-clear from every place that its water has any path to.
+- **Should a cut road change the warning?** Here the warning is about the place alone, so the shortest reply can be CLEAR while the road is cut.
 
 ## What must always hold
 1. With travel times unchanged, a higher river never gives me a shallower forecast.
@@ -14,3 +16,17 @@ SPEC.md is a short brief. These are the choices that its owner is likeliest to w
 4. A crest that has passed the gauge is still in my forecast until it has passed me and drained.
 5. Even the shortest reply tells me the warning and its age.
 6. Nobody without the key can change a reading, and a reading that was confirmed isn't lost in a crash.
+
+## Other rules
+- Times are whole minutes. Two readings of a gauge in the same minute are the same reading.
+- A reading counts for its gauge's `max_gap_minutes`, plus the slowest travel time, plus the draining time. After that it may be deleted, and if the gauge has stayed silent, its FLOOD becomes UNKNOWN.
+- A gap takes away the all-clear until its water would have passed and drained, or until late readings fill it. A new server needs that much history too.
+- The window opens at the reading before the first high one, plus the fastest travel time, since the river may have risen at any time between them. It closes at the first high one, plus the slowest.
+- A reading that couldn't be saved isn't used.
+- While the clock is earlier than a gauge's newest reading, that gauge gives no all-clear.
+- Water has to be above a barrier to pass it. It moves between cells that share a side or a corner, and doesn't cross another station's channel.
+- Each piece of an embankment or a road is as high as the lower of its ends. No water goes around an embankment's end that's off the map.
+- A position takes the height of the nearest cell on its own side of every embankment. If there's none within a cell's width, it's reported as off the map.
+- The way to shelter is the shortest walk to any road, without crossing a channel, and then the rest of that road, even if another would stay open longer. Any water on it cuts it.
+- A datagram gets no reply if it's over 512 bytes, isn't UTF-8, or doesn't begin with WHEN or LEVEL, in capitals or not.
+- Replies aren't signed or encrypted.
