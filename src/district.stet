@@ -5,9 +5,10 @@ import ./flood { Place, Threat }
 import ./geometry { Point, Segment }
 import ./grid { BadMap, Grid, Position }
 import ./map_file { MapFile, Profile, RoadEntry, Spot }
+import ./patches { Wall }
 import ./river { Feeds, Station }
 import ./roads { Footing, Roads, Way }
-import ./terrain { Culvert, Terrain, Wall }
+import ./terrain { Culvert, Terrain }
 import ./units { Drop, Level, lowest_level, Minutes }
 
 pub data GaugeSite { name: Text, max_gap: Minutes }

@@ -1,4 +1,5 @@
 // Exact geometry on the map, in whole numbers, so that rounding can't open a leak in an embankment.
+import ./fraction { Fraction }
 
 // This limit keeps the products in `turn` from overflowing.
 const max_coordinate = 1_000_000_000
@@ -30,6 +31,48 @@ fn Segment.has_on_right(self, point: Point, nudge: Int) -> Bool {
 pub fn Segment.crosses(self, wall: Segment) -> Bool {
   wall.has_on_right(@from, 1) != wall.has_on_right(@to, 1)
     and @has_on_right(wall.from, -1) != @has_on_right(wall.to, -1)
+}
+
+// The same segment, with its western end first.
+pub fn Segment.eastward(self) -> Segment {
+  if @from.x <= @to.x { self } else { Segment { from: @to, to: @from } }
+}
+
+// Whether the point is south of the segment's line, once it's moved a hair to the south-east.
+pub fn Segment.is_north_of(self, point: Point) -> Bool {
+  require @from.x < @to.x
+
+  @has_on_right(point, 1)
+}
+
+// Returns the y of the segment's line at this x.
+pub fn Segment.y_at(self, x: Fraction) -> Fraction {
+  require @from.x != @to.x
+
+  width = x.denominator * (@to.x - @from.x)
+  along = x.numerator - x.denominator * @from.x
+  fraction.ratio(width * @from.y + along * (@to.y - @from.y), width)
+}
+
+// Returns the x at which two segments meet, or none if they don't or if they're parallel.
+pub fn Segment.meeting_x(self, other: Segment) -> Fraction? {
+  (before, after) = (i128(other.turn(@from)), i128(other.turn(@to)))
+  are_apart = before.sign() == after.sign() or @turn(other.from).sign() == @turn(other.to).sign()
+  if are_apart { return none }
+  fraction.ratio(before * @to.x - after * @from.x, before - after)
+}
+
+// Whether the segment has any point in this box, edges included.
+pub fn Segment.touches(self, north_west: Point, south_east: Point) -> Bool {
+  north_east = Point { x: south_east.x, y: north_west.y }
+  south_west = Point { x: north_west.x, y: south_east.y }
+  corners = [north_west, north_east, south_west, south_east]
+  min(@from.x, @to.x) <= south_east.x
+    and max(@from.x, @to.x) >= north_west.x
+    and min(@from.y, @to.y) <= south_east.y
+    and max(@from.y, @to.y) >= north_west.y
+    and corners.any(corner => @turn(corner) <= 0)
+    and corners.any(corner => @turn(corner) >= 0)
 }
 
 // The larger of its width and its height.

@@ -37,3 +37,19 @@ test "a polygon holds the points within it" {
 test "samples include both ends" {
   expect segment((0, 4), (4, 0)).samples(3) == [point((0, 4)), point((2, 2)), point((4, 0))]
 }
+
+test "segments meet where they cross or touch, and not where only their lines would" {
+  diagonal = segment((0, 0), (3, 3))
+  expect diagonal.meeting_x(segment((0, 1), (2, 0))) is some(x)
+    and x.equals(fraction.ratio(2, 3))
+    and diagonal.y_at(x).equals(x)
+  expect diagonal.meeting_x(segment((4, 0), (2, 2))) is some(x) and x.equals(fraction.whole(2))
+  expect diagonal.meeting_x(each(segment((4, 0), (3, 1)), segment((1, 1), (4, 4)))) is none
+}
+
+test "a segment touches a box even at a corner, but not by passing near it" {
+  (north_west, south_east) = (point((2, 2)), point((3, 3)))
+  expect segment((0, 4), (4, 0)).touches(north_west, south_east)
+  expect not segment((0, 3), (3, 0)).touches(north_west, south_east)
+  expect not segment((0, 0), (1, 1)).touches(north_west, south_east)
+}

@@ -1,6 +1,6 @@
 import ./geometry { Point }
 import ./helpers { grid_text }
-import ./terrain { Wall }
+import ./patches { Wall }
 
 // Cells 0 to 4 are above cells 5 to 9, and a river runs through cells 3 and 8.
 fn fields(walls: List<Wall> = []) -> Terrain {

@@ -5,10 +5,8 @@
 import ./barriers { Link, Links }
 import ./geometry { Point, Segment }
 import ./grid { cell_size, Grid }
+import ./patches { Wall }
 import ./units { Level, lowest_level }
-
-// One straight piece of an embankment.
-pub data Wall { line: Segment, crest: Level }
 
 // A sluice, a pipe or a canal that's too narrow to show in the grid. Water runs either way.
 pub data Culvert { from: Size, to: Size, sill: Level }
@@ -56,11 +54,12 @@ fn Terrain.link_by(self, from: Size, point: Point, to: Size) -> Link {
 
 // A dip or a breach that's narrower than a cell can fall between the straight links. So links also
 // pass through the middle of each wall, and just beyond each of its ends.
-fn Wall.weak_points(self) -> List<Point> {
-  span = @line.span()
+fn weak_points(wall: Wall) -> List<Point> {
+  line = wall.line
+  span = line.span()
   if span == 0 { return [] }
   clearance = 2
-  [@line.point_at(-clearance, span), @line.point_at(1, 2), @line.point_at(span + clearance, span)]
+  [line.point_at(-clearance, span), line.point_at(1, 2), line.point_at(span + clearance, span)]
 }
 
 // No link leads into a cell of `river`, because water that gets there takes the river's own level.
@@ -69,7 +68,7 @@ pub fn Terrain.links(self, culverts: [Culvert], river: Set<Size>) -> Links {
     @grid.neighbours(from).map(to => @link_by(from, @grid.centre(to), to))
   })
 
-  for point in @walls.flat_map(wall => wall.weak_points()) {
+  for point in @walls.flat_map(wall => weak_points(wall)) {
     if not @grid.contains(point) { continue }  // An embankment that reaches the map's edge holds.
     around = @grid.cells_near(point, cell_size)
     for from in around {

@@ -1,0 +1,41 @@
+fn wall(from: (Int, Int), to: (Int, Int), crest: Level = 15) -> Wall {
+  line = Segment { from: Point { x: from.0, y: from.1 }, to: Point { x: to.0, y: to.1 } }
+  Wall { line, crest }
+}
+
+// The grid's first cell. The patch at its centre is 0, and the others are numbered from 100.
+fn split_by(walls: List<Wall>) -> Patches { Patches(Point { x: 500, y: 500 }, walls, 0, 100) }
+
+fn Patches.lowest_overflow(self) -> Level? { @overflows.filter_map(each => each.crest).min() }
+
+test "a wall splits a cell only if it leaves no way around" {
+  expect split_by([]).extra_count == 0
+  expect split_by([wall((200, 0), (300, 999))]).extra_count == 0
+  expect split_by([wall((0, 0), (1_000, 0)), wall((0, 0), (0, 1_000))]).extra_count == 0
+
+  split = split_by([wall((200, 0), (300, 1_000))])
+  expect split.at(Point { x: 249, y: 500 }) == 100 and split.at(Point { x: 250, y: 500 }) == 0
+  expect Set.of(split.overflows)
+    == Set.of([Passage { from: 0, to: 100, crest: 15 }, Passage { from: 100, to: 0, crest: 15 }])
+}
+
+test "walls that cross enclose what's between them, even if that's far smaller than a unit" {
+  far = 99_999_999
+  triangle: List<Wall> = [
+    wall((-far, 300 - far), (far, 300 + far)),
+    wall((-far, 901 + far), (far, 901 - far)),
+    wall((-far, 600), (far, 601)),
+  ]
+  expect split_by(triangle).extra_count == 6
+}
+
+test "where walls coincide the highest counts, and along a line the lowest" {
+  (x, y) = each((0, 100), (100, 0), (100, 100), (100, 37))
+  whole_way = wall((400 - 9 * x, 400 - 9 * y), (400 + 9 * x, 400 + 9 * y), crest: 12)
+  first_half = wall((400, 400), whole_way.line.from.pair(), crest: 14)
+  second_half = wall((400, 400), whole_way.line.to.pair(), crest: 13)
+  expect split_by([first_half, whole_way]).lowest_overflow() == 12
+  expect split_by([first_half, whole_way, second_half]).lowest_overflow() == 13
+}
+
+fn Point.pair(self) -> (Int, Int) { (@x, @y) }
