@@ -110,11 +110,11 @@ pub fn Grid.contains(self, point: Point) -> Bool {
   0 <= point.x <= @columns * cell_size and 0 <= point.y <= @rows * cell_size
 }
 
-pub fn Grid.ground_at(self, point: Point) -> Level {
+pub fn Grid.cell_holding(self, point: Point) -> Size {
   require @contains(point)
 
   // The eastern and southern edges belong to the last column and row.
-  @ground[min(point.y / cell_size, @rows - 1) * @columns + min(point.x / cell_size, @columns - 1)]
+  min(point.y / cell_size, @rows - 1) * @columns + min(point.x / cell_size, @columns - 1)
 }
 
 pub fn Grid.centre(self, cell: Size) -> Point {
@@ -122,6 +122,12 @@ pub fn Grid.centre(self, cell: Size) -> Point {
     x: cell % @columns * cell_size + cell_size / 2,
     y: cell / @columns * cell_size + cell_size / 2,
   }
+}
+
+// Returns a cell's north-western and south-eastern corners.
+pub fn Grid.corners(self, cell: Size) -> (Point, Point) {
+  (x, y) = (cell % @columns * cell_size, cell / @columns * cell_size)
+  (Point { x, y }, Point { x: x + cell_size, y: y + cell_size })
 }
 
 // Returns the cells whose centres are in this box, edges included.

@@ -121,6 +121,12 @@ fn blockages_at_x(walls: [Wall], x: Fraction) -> List<Blockage> {
     .map(wall => blockage(wall.line.from.y, wall.line.to.y, wall.crest))
 }
 
+fn blockages_at_y(walls: [Wall], y: Int) -> List<Blockage> {
+  walls
+    .filter(wall => wall.line.from.y == y and wall.line.to.y == y)
+    .map(wall => blockage(wall.line.from.x, wall.line.to.x, wall.crest))
+}
+
 // Returns the lowest crest on this part of a side, or none if any of it is open. The crest can only
 // drop where a wall ends.
 fn lowest_crest(from: Fraction, to: Fraction, blockages: [Blockage]) -> Level? {
@@ -223,6 +229,75 @@ pub fn Patches.new(
   Patches { north_west, walls, slices, extra_count: numbers.size - 1, overflows: overflows.keys() }
 }
 
+pub fn Patches.undivided(centre: Point, cell: Size) -> Patches { Patches(centre, [], cell, 0) }
+
 // Returns the patch that holds a point of the cell. One that's on a wall is taken to be a hair to
 // the south-east.
 pub fn Patches.at(self, point: Point) -> Size { patch_in(@slices, point) }
+
+// Returns the middle of the side that's one step `east` or `south`, or the corner if it's both.
+// Each step is -1, 0 or 1.
+fn Patches.rim(self, east: Int, south: Int) -> Point {
+  half = cell_size / 2
+  Point { x: @north_west.x + half + east * half, y: @north_west.y + half + south * half }
+}
+
+// Returns the frontages on one side of the cell, from the north or the west.
+fn Patches.side(self, east: Int, south: Int) -> List<Frontage> {
+  if east < 0 { return @slices[0].frontages(border => border.west_y) }
+  if east > 0 {
+    return @slices[@slices.size - 1].frontages(border => border.east_y)
+  }
+
+  @slices.map(slice => {
+    plot = slice.plots[if south < 0 { 0 } else { slice.plots.size - 1 }]
+    Frontage { from: slice.west, to: slice.east, patch: plot.patch }
+  })
+}
+
+fn patch_at_end(side: [Frontage], toward: Int) -> Size {
+  side[if toward < 0 { 0 } else { side.size - 1 }].patch
+}
+
+// Returns the highest wall that leaves a corner into the cell that lies `east` and `south` of it,
+// or along that cell's sides.
+fn Patches.crest_leaving(self, corner: Point, east: Int, south: Int) -> Level? {
+  @walls
+    .filter(
+      wall => wall.line.touches(corner, corner) and [wall.line.from, wall.line.to].any(end => {
+        end != corner and (end.x - corner.x) * east >= 0 and (end.y - corner.y) * south >= 0
+      })
+    )
+    .map(wall => wall.crest)
+    .max()
+}
+
+// Water gets across a corner by way of either of the other two cells there. It needn't top their
+// ground, but it has to top any wall that it would meet.
+fn Patches.passages_by_corner(self, other: Patches, east: Int, south: Int) -> List<Passage> {
+  corner = @rim(east, south)
+  along_row = Passage {
+    from: patch_at_end(@side(east, 0), south),
+    to: patch_at_end(other.side(0, -south), -east),
+    crest: @crest_leaving(corner, east, -south),
+  }
+
+  along_column = Passage {
+    from: patch_at_end(@side(0, south), east),
+    to: patch_at_end(other.side(-east, 0), -south),
+    crest: @crest_leaving(corner, -east, south),
+  }
+
+  [along_row, along_column]
+}
+
+// Returns every way from this cell's patches to those of one that shares a side or a corner.
+pub fn Patches.passages_to(self, other: Patches) -> List<Passage> {
+  east = (other.north_west.x - @north_west.x).sign()
+  south = (other.north_west.y - @north_west.y).sign()
+  if east != 0 and south != 0 { return @passages_by_corner(other, east, south) }
+
+  Point { x, y } = @rim(east, south)
+  blockages = if east != 0 { blockages_at_x(@walls, whole(x)) } else { blockages_at_y(@walls, y) }
+  passages_across(@side(east, south), other.side(-east, -south), blockages)
+}

@@ -71,3 +71,45 @@ test "whatever is asked, the reply has a warning and an age, and with no reading
     expect respond(question, district, State.new(), 1_000).starts_with("UNKNOWN age=unknown")
   }
 }
+
+// The grid's western column is a channel, whose gauge reads 22 at minute 1,000. Each line of
+// latitudes and longitudes is an embankment with a crest of 24.
+fn ask_in_spate(question: Str, rows: [Str], crests: [List<(F64, F64)>]) -> Text {
+  embankments = crests.map(line => {
+    `{"crest": ` + "{line.map(((north, east)) => [north, east, 24.0])}" + `}`
+  })
+
+  map = `
+    {"drain_minutes": 0, "margin": 0, "embankments": [EMBANKMENTS],
+     "stations": [{"name": "ghat", "gauge": {"max_gap_minutes": 60},
+                   "channel": [[25, 89], [25.1, 89], [25.1, 89.001], [25, 89.001]]}]}
+    `.replace("EMBANKMENTS", embankments.join(", "))
+  var state = State.new()
+  state.record("ghat", Reading { at: 1_000, level: 22 }, memory: 60)
+  respond(question, District(grid.parse(grid_text(rows)), json.decode<MapFile>(map)), state, 1_000)
+}
+
+const flooded = "FLOOD age=0m arrives=now depth=3.00m road=none"
+const dry = "CLEAR age=0m for=0m road=none"
+
+test "water gets through a breach beside a bend, until it's closed" {
+  rows = ["15 19 19 19 19 19 19 19 19 19"; 12]
+  north: List<(F64, F64)> = [(25.013, 89.00499), (25.00984, 89.00242), (25.00979, 89.00244)]
+  south: List<(F64, F64)> = [(25.0097, 89.00247), (25.00418, 89.00456), (24.999, 89.00245)]
+  expect ask_in_spate("WHEN 25.0055 89.0085", rows, [north, south]) == flooded
+  expect ask_in_spate("WHEN 25.0055 89.0085", rows, [north + south]) == dry
+}
+
+const beside_upland = ["15 19 19 19 19", "15 19 19 19 19", "15 26 26 26 19"]
+
+const short_of_upland: List<(F64, F64)> = [
+  (25.004, 89.0012),
+  (25.00145, 89.0012),
+  (25.00145, 89.0042),
+]
+
+test "water follows a strip between an embankment and high ground, until that's closed" {
+  spur: List<(F64, F64)> = [(25.00145, 89.003), (25.001, 89.003)]
+  expect ask_in_spate("WHEN 25.0025 89.0025", beside_upland, [short_of_upland]) == flooded
+  expect ask_in_spate("WHEN 25.0025 89.0025", beside_upland, [short_of_upland, spur]) == dry
+}

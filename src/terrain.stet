@@ -1,11 +1,12 @@
-// The ground and its embankments, and the links between cells that water can run along.
+// The ground and its embankments, and the links that water can run along.
 //
-// An embankment is much thinner than a cell, so it doesn't raise any ground. It raises the sill of
-// each link that crosses it.
+// An embankment is much thinner than a cell, so it doesn't raise any ground. It splits cells into
+// patches, and raises the sill of each link that crosses it. The patch at a cell's centre has the
+// cell's number, and the other patches are numbered after the last cell.
 import ./barriers { Link, Links }
 import ./geometry { Point, Segment }
 import ./grid { cell_size, Grid }
-import ./patches { Wall }
+import ./patches { Passage, Patches, Wall }
 import ./units { Level, lowest_level }
 
 // A sluice, a pipe or a canal that's too narrow to show in the grid. Water runs either way.
@@ -13,11 +14,12 @@ pub data Culvert { from: Size, to: Size, sill: Level }
 
 pub type Terrain {
   pub readonly grid: Grid,
-  walls: List<Wall>,
   walls_near: Map<Size, List<Wall>>,  // every wall that passes within a cell's width of its centre
+  walled: Map<Size, Patches>,         // the cells that a wall touches
+  extra_cells: List<Size>,            // the cell of each patch that isn't at a centre
 }
 
-pub fn Terrain.new(take grid: Grid, take walls: List<Wall>) -> Terrain {
+pub fn Terrain.new(take grid: Grid, walls: [Wall]) -> Terrain {
   var walls_near = Map<Size, List<Wall>>()
   for wall in walls {
     for sample in wall.line.samples(cell_size / 2) {
@@ -28,7 +30,30 @@ pub fn Terrain.new(take grid: Grid, take walls: List<Wall>) -> Terrain {
     }
   }
 
-  Terrain { grid, walls, walls_near }
+  var walled = Map<Size, Patches>(), extra_cells = List<Size>()
+  for cell, near in walls_near {
+    (north_west, south_east) = grid.corners(cell)
+    touching = near.filter(wall => wall.line.touches(north_west, south_east))
+    if touching.is_empty() { continue }
+    split = Patches(grid.centre(cell), touching, cell, grid.ground.size + extra_cells.size)
+    extra_cells.grow_by(split.extra_count, cell)
+    walled[cell] = split
+  }
+
+  Terrain { grid, walls_near, walled, extra_cells }
+}
+
+pub fn Terrain.cell_of(self, patch: Size) -> Size {
+  if patch < @grid.ground.size { patch } else { @extra_cells[patch - @grid.ground.size] }
+}
+
+pub fn Terrain.ground_of(self, patch: Size) -> Level { @grid.ground[@cell_of(patch)] }
+
+pub fn Terrain.patch_at(self, point: Point) -> Size {
+  require @grid.contains(point)
+
+  cell = @grid.cell_holding(point)
+  if @walled.get(cell) is some(split) { split.at(point) } else { cell }
 }
 
 // Returns the highest crest between a cell's centre and a point that's within a cell's width of it.
@@ -45,36 +70,40 @@ pub fn Terrain.cell_at(self, point: Point) -> Size? {
   try same_side.min_by(cell => @grid.centre(cell).squared_distance(point))
 }
 
-// Returns the link from one cell to another by way of a point near both.
-fn Terrain.link_by(self, from: Size, point: Point, to: Size) -> Link {
-  crest =
-    max(@crest_between(from, point) else lowest_level, @crest_between(to, point) else lowest_level)
-  Link { to, sill: max(max(@grid.ground_at(point), @grid.ground[to]), crest) }
+// Returns the ways from one cell to a neighbour, or none if no wall touches either.
+fn Terrain.walled_passages(self, from: Size, to: Size) -> List<Passage>? {
+  if @walled.get(from) is some(near) {
+    if @walled.get(to) is some(far) { return near.passages_to(far) }
+    return near.passages_to(Patches.undivided(@grid.centre(to), to))
+  }
+
+  far = try @walled.get(to)
+  Patches.undivided(@grid.centre(from), from).passages_to(far)
 }
 
-// A dip or a breach that's narrower than a cell can fall between the straight links. So links also
-// pass through the middle of each wall, and just beyond each of its ends.
-fn weak_points(wall: Wall) -> List<Point> {
-  line = wall.line
-  span = line.span()
-  if span == 0 { return [] }
-  clearance = 2
-  [line.point_at(-clearance, span), line.point_at(1, 2), line.point_at(span + clearance, span)]
+fn Terrain.add_links(self, edit links: Links, passages: [Passage]) {
+  for Passage { from, to, crest } in passages {
+    links[from].push_unique(Link { to, sill: max(@ground_of(to), crest else lowest_level) })
+  }
 }
 
-// No link leads into a cell of `river`, because water that gets there takes the river's own level.
+// Returns the links that leave each patch. None leads into a patch of `river`, because water that
+// gets there takes the river's own level.
 pub fn Terrain.links(self, culverts: [Culvert], river: Set<Size>) -> Links {
-  var links = List.filled_by(@grid.ground.size, from => {
-    @grid.neighbours(from).map(to => @link_by(from, @grid.centre(to), to))
-  })
-
-  for point in @walls.flat_map(wall => weak_points(wall)) {
-    if not @grid.contains(point) { continue }  // An embankment that reaches the map's edge holds.
-    around = @grid.cells_near(point, cell_size)
-    for from in around {
-      for to in around { links[from].push(@link_by(from, point, to)) }
+  var links = List.filled(@grid.ground.size + @extra_cells.size, List<Link>())
+  for from in 0..@grid.ground.size {
+    neighbours = @grid.neighbours(from)
+    links[from].reserve(neighbours.size)
+    for to in neighbours {
+      if @walled_passages(from, to) is some(passages) {
+        @add_links(edit links, passages)
+      } else {
+        links[from].push(Link { to, sill: @grid.ground[to] })
+      }
     }
   }
+
+  for _, split in @walled { @add_links(edit links, split.overflows) }
 
   for Culvert { from, to, sill } in culverts {
     links[from].push(Link { to, sill })
