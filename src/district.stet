@@ -4,16 +4,16 @@ import ./barriers
 import ./flood { Place, Threat }
 import ./geometry { Point, Segment }
 import ./grid { BadMap, Grid, Position }
-import ./map_file { MapFile, Profile, RoadEntry, Spot }
+import ./map_file { CulvertEntry, MapFile, Profile, RoadEntry, Spot }
 import ./patches { Wall }
 import ./river { Feeds, Station }
 import ./roads { Footing, Roads, Way }
-import ./terrain { Culvert, Terrain }
+import ./terrain { Culvert, Site, Terrain }
 import ./units { Drop, Level, lowest_level, Minutes }
 
 pub data GaugeSite { name: Text, max_gap: Minutes }
 
-// A part of the river that's on the map, and the barrier between it and each cell.
+// A part of the river that's on the map, and the barrier between it and each patch.
 data Reach { feeds: Feeds, barriers: List<Level?> }
 
 pub type District {
@@ -21,6 +21,7 @@ pub type District {
   pub readonly drain_time: Minutes,
   pub readonly margin: Drop,
   terrain: Terrain,
+  water: Set<Size>,  // the cells of every channel
   reaches: List<Reach>,
   roads: Roads,
 }
@@ -39,9 +40,15 @@ fn pieces_of(ground: Grid, profile: Profile) -> List<(Segment, Level)> {
   })
 }
 
-fn culvert_end(terrain: Terrain, spot: Spot) -> Size {
-  terrain.cell_at(point_of(terrain.grid, spot))
+fn culvert_end(terrain: Terrain, water: Set<Size>, spot: Spot) -> Site {
+  terrain.site_at(point_of(terrain.grid, spot), water)
     else fail BadMap { problem: "the culvert at {spot.0}, {spot.1} doesn't open onto a cell" }
+}
+
+fn culverts_of(terrain: Terrain, water: Set<Size>, entry: CulvertEntry) -> List<Culvert> {
+  inlet = culvert_end(terrain, water, entry.from)
+  outlet = culvert_end(terrain, water, entry.to)
+  inlet.patches.flat_map(from => outlet.patches.map(to => Culvert { from, to, sill: entry.sill }))
 }
 
 fn channel_cells(ground: Grid, station: Str, outline: [Spot]) -> List<Size> {
@@ -86,13 +93,8 @@ pub fn District.new(take ground: Grid, map: MapFile) -> District fails BadMap {
     .flat_map(embankment => pieces_of(ground, embankment.crest))
     .map(((line, crest)) => Wall { line, crest })
   terrain = Terrain(ground, walls)
-  culverts = map.culverts.map(entry => Culvert {
-    from: culvert_end(terrain, entry.from),
-    to: culvert_end(terrain, entry.to),
-    sill: entry.sill,
-  })
-
   water = Set.of(channels.values().flat_map(cells => cells))
+  culverts = map.culverts.flat_map(entry => culverts_of(terrain, water, entry))
   network = Roads(terrain, map.roads.map(entry => road_of(terrain, entry)), water)
   links = terrain.links(culverts, water)
   reaches = channels.map((station, cells) => Reach {
@@ -105,14 +107,15 @@ pub fn District.new(take ground: Grid, map: MapFile) -> District fails BadMap {
     drain_time: map.drain_minutes,
     margin: map.margin,
     terrain,
+    water,
     reaches,
     roads: network,
   }
 }
 
 // Returns none for a position that's off the map.
-pub fn District.cell_at(self, position: Position) -> Size? {
-  @terrain.cell_at(try @terrain.grid.point_of(position))
+pub fn District.site_at(self, position: Position) -> Site? {
+  @terrain.site_at(try @terrain.grid.point_of(position), @water)
 }
 
 // Every gauge above a reach is a threat, if `barrier_from` finds a path from that reach.
@@ -126,8 +129,11 @@ fn District.threats(self, barrier_from: fn(Reach) -> Level?) -> List<Threat> {
   threats
 }
 
-pub fn District.place(self, cell: Size) -> Place {
-  Place { ground: @terrain.grid.ground[cell], threats: @threats(reach => reach.barriers[cell]) }
+pub fn District.place(self, site: Site) -> Place {
+  Place {
+    ground: site.patches.map(patch => @terrain.ground_of(patch)).min() else panic("it has a patch"),
+    threats: @threats(reach => site.patches.filter_map(patch => reach.barriers[patch]).min()),
+  }
 }
 
 // Returns the level above which this reach puts water on any of these footings.
@@ -135,10 +141,10 @@ fn Reach.level_that_cuts(self, footings: [Footing]) -> Level? {
   footings.filter_map(footing => max(try @barriers[footing.cell], footing.surface)).min()
 }
 
-// Returns the cell's shelter, and the whole way there as one place, which floods when any part of
+// Returns the site's shelter, and the whole way there as one place, which floods when any part of
 // the way does. That place has no ground of its own, so a depth there means nothing.
-pub fn District.way_to_shelter(self, cell: Size) -> (Text, Place)? {
-  way = try @roads.way_from(@terrain, cell)
+pub fn District.way_to_shelter(self, site: Site) -> (Text, Place)? {
+  way = try @roads.way_from(@terrain, site.cell)
   threats = @threats(reach => reach.level_that_cuts(way.footings))
   (way.shelter, Place { ground: lowest_level, threats })
 }

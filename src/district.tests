@@ -7,7 +7,7 @@ fn district_of(map: Str, ground: Str = example_ground) -> District {
 }
 
 fn District.place_at(self, latitude: F64, longitude: F64) -> Place {
-  @place(@cell_at(Position { latitude, longitude }) else panic("it's on the map"))
+  @place(@site_at(Position { latitude, longitude }) else panic("it's on the map"))
 }
 
 fn barriers_of(place: Place) -> List<Level> { place.threats.map(threat => threat.barrier) }
@@ -42,8 +42,8 @@ test "a way is cut at its weakest point, and what lies behind the traveller does
     (25.325, 89.605, 24),
   ]
   (latitude, longitude, level) = each(cases)
-  cell = district.cell_at(Position { latitude, longitude }) else panic("it's on the map")
-  expect district.way_to_shelter(cell) is some(("High-School", way)) and barriers_of(way) == [level]
+  site = district.site_at(Position { latitude, longitude }) else panic("it's on the map")
+  expect district.way_to_shelter(site) is some(("High-School", way)) and barriers_of(way) == [level]
 }
 
 test "land between two rivers is threatened by both, and land beyond one by just that one" {
@@ -55,9 +55,10 @@ test "land between two rivers is threatened by both, and land beyond one by just
      "channel": [[25, 89.004], [25.001, 89.004], [25.001, 89.005], [25, 89.005]]}]}
     `
   district = district_of(map, grid_text(["10 14 11 13 10 12"]))
-  expect district.place(2).threats.map(threat => (threat.gauge, threat.barrier))
+  expect district.place_at(25.0005, 89.0025).threats.map(threat => (threat.gauge, threat.barrier))
     == [(0, 14), (1, 13)]
-  expect district.place(5).threats.map(threat => (threat.gauge, threat.barrier)) == [(1, 12)]
+  expect district.place_at(25.0005, 89.0055).threats.map(threat => (threat.gauge, threat.barrier))
+    == [(1, 12)]
 }
 
 fn problem_with(map: Str) -> Text {
@@ -73,4 +74,25 @@ test "a map that makes no sense is refused" {
   expect problem_with(example_map.replace("360", "421")).contains("fastest_minutes")
   expect problem_with(example_map.replace("ferry", "old ferry")).contains("one word")
   expect problem_with(`{"drain_minutes": 0, "margin": 0, "stations": []}`).contains("no station")
+}
+
+// Two embankments run between the second cell and the third, with a strip between them.
+const twin_banks = `
+  {"drain_minutes": 0, "margin": 0,
+   "stations": [{"name": "ghat", "gauge": {"max_gap_minutes": 60},
+                 "channel": [[25, 89], [25.001, 89], [25.001, 89.001], [25, 89.001]]}],
+   "embankments": [{"crest": [[24.9, 89.0017, 24], [25.1, 89.0017, 24]]},
+                   {"crest": [[24.9, 89.0019, 25], [25.1, 89.0019, 25]]}],
+   "culverts": [{"from": [25.0005, 89.0016], "to": [25.0005, 89.0018], "sill": 20}]}
+  `
+
+test "a culvert opens into the strip that its end is in" {
+  district = district_of(twin_banks, grid_text(["15 19 19"]))
+  expect barriers_of(district.place_at(25.0005, 89.0018)) == [20]
+  expect barriers_of(district.place_at(25.0005, 89.0025)) == [25]
+}
+
+test "a culvert's inlet on the river's side is wet, even in a cell that's high" {
+  map = twin_banks.replace("89.0016]", "89.0011]").replace("89.0017", "89.0012")
+  expect barriers_of(district_of(map, grid_text(["15 23 19"])).place_at(25.0005, 89.0018)) == [20]
 }

@@ -5,6 +5,7 @@ import ./forecast { Forecast }
 import ./grid { Position }
 import ./reply
 import ./state { State }
+import ./terrain { Site }
 import ./units { Minute }
 
 // What IPv4 and UDP add to each datagram.
@@ -34,12 +35,12 @@ fn size_allowed(request_size: Size) -> Int { 3 * (request_size + header_size) - 
 
 fn conditions_in(district: District, state: State, now: Minute) -> Conditions {
   gauges =
-    district.gauges.map(site => Gauge { series: state.series(site.name), max_gap: site.max_gap })
+    district.gauges.map(gauge => Gauge { series: state.series(gauge.name), max_gap: gauge.max_gap })
   Conditions { now, drain_time: district.drain_time, gauges }
 }
 
-fn road_details(district: District, cell: Size, conditions: Conditions) -> List<Text> {
-  (shelter, way) = district.way_to_shelter(cell) else return ["road=none"]
+fn road_details(district: District, site: Site, conditions: Conditions) -> List<Text> {
+  (shelter, way) = district.way_to_shelter(site) else return ["road=none"]
   status = reply.road_status(forecast.for_place(way, conditions, district.margin), conditions.now)
   ["road={status}", "shelter={shelter}"]
 }
@@ -54,10 +55,10 @@ pub fn respond(line: Str, district: District, state: State, now: Minute) -> Text
   allowed = size_allowed(line.size)
   question = parse(line) else return refuse("malformed", now, allowed)
   max_size = min(question.max_size else allowed, allowed)
-  cell = district.cell_at(question.position) else return refuse("off-map", now, max_size)
+  site = district.site_at(question.position) else return refuse("off-map", now, max_size)
 
   conditions = conditions_in(district, state, now)
-  here = forecast.for_place(district.place(cell), conditions, district.margin)
-  details = reply.place_details(here, now) + road_details(district, cell, conditions)
+  here = forecast.for_place(district.place(site), conditions, district.margin)
+  details = reply.place_details(here, now) + road_details(district, site, conditions)
   reply.compose(here, now, details, max_size)
 }

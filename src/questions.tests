@@ -113,3 +113,30 @@ test "water follows a strip between an embankment and high ground, until that's 
   expect ask_in_spate("WHEN 25.0025 89.0025", beside_upland, [short_of_upland]) == flooded
   expect ask_in_spate("WHEN 25.0025 89.0025", beside_upland, [short_of_upland, spur]) == dry
 }
+
+test "a house in that strip is flooded, though the nearest cell on its side is the high ground" {
+  expect ask_in_spate("WHEN 25.0012 89.0025", beside_upland, [short_of_upland]) == flooded
+  expect ask_in_spate("WHEN 25.0009 89.0025", beside_upland, [short_of_upland]) == dry
+}
+
+fn due_north(longitude: F64) -> List<(F64, F64)> { [(24.9, longitude), (25.1, longitude)] }
+
+test "a house on the river's side is as low as the foreshore, though it's in a high cell" {
+  rows = ["15 19 23 19"]
+  expect ask_in_spate("WHEN 25.0005 89.0021", rows, [due_north(89.0022)]) == flooded
+  expect ask_in_spate("WHEN 25.0005 89.0023", rows, [due_north(89.0022)]) == dry
+}
+
+test "a house behind an embankment in the channel's cell isn't as low as the riverbed" {
+  (rows, question) = (["15 19", "15 19"], "WHEN 25.0015 89.0009")
+  expect ask_in_spate(question, rows, [due_north(89.0008)]) == dry
+  expect ask_in_spate(question, rows, [[(25.1, 89.0008), (25.001, 89.0008)]]) == flooded
+}
+
+test "a house that's hemmed in between embankments floods only if its own strip does" {
+  (rows, question) = (["15 19 19"], "WHEN 25.0005 89.002")
+  expect ask_in_spate(question, rows, [due_north(89.0019), due_north(89.0021)]) == dry
+
+  breached: List<(F64, F64)> = [(25.1, 89.0019), (25.0001, 89.0019)]
+  expect ask_in_spate(question, rows, [breached, due_north(89.0021)]) == flooded
+}

@@ -12,6 +12,9 @@ import ./units { Level, lowest_level }
 // A sluice, a pipe or a canal that's too narrow to show in the grid. Water runs either way.
 pub data Culvert { from: Size, to: Size, sill: Level }
 
+// The patches whose water wets a point, and the cell from which a walk from there starts.
+pub data Site { patches: List<Size>, cell: Size }
+
 pub type Terrain {
   pub readonly grid: Grid,
   walls_near: Map<Size, List<Wall>>,  // every wall that passes within a cell's width of its centre
@@ -68,6 +71,21 @@ pub fn Terrain.cell_at(self, point: Point) -> Size? {
   if not @grid.contains(point) { return none }
   same_side = @grid.cells_near(point, cell_size).filter(cell => @crest_between(cell, point) is none)
   try same_side.min_by(cell => @grid.centre(cell).squared_distance(point))
+}
+
+// The grid doesn't say which side of an embankment a cell's height was measured on. So in a cell
+// that a wall touches, a point counts both its own patch and the nearest cell on its side. But the
+// land in a cell of `river` isn't as low as the riverbed. Returns none off the map.
+pub fn Terrain.site_at(self, point: Point, river: Set<Size>) -> Site? {
+  if not @grid.contains(point) { return none }
+  (own_cell, patch) = (@grid.cell_holding(point), @patch_at(point))
+  cell = @cell_at(point) else return Site { patches: [patch], cell: own_cell }
+  is_riverside = river.has(own_cell) and patch != own_cell
+  if patch == cell or is_riverside or not @walled.has(own_cell) {
+    return Site { patches: [cell], cell }
+  }
+
+  Site { patches: [patch, cell], cell }
 }
 
 // Returns the ways from one cell to a neighbour, or none if no wall touches either.
