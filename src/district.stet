@@ -8,7 +8,7 @@ import ./map_file { CulvertEntry, MapFile, Profile, RoadEntry, Spot }
 import ./patches { Wall }
 import ./river { Feeds, Station }
 import ./roads { Footing, Roads, Way }
-import ./terrain { Culvert, Site, Terrain }
+import ./terrain { Culvert, joints, Site, Terrain }
 import ./units { Drop, Level, lowest_level, Minutes }
 
 pub data GaugeSite { name: Text, max_gap: Minutes }
@@ -92,7 +92,8 @@ pub fn District.new(take ground: Grid, map: MapFile) -> District fails BadMap {
   walls = map.embankments
     .flat_map(embankment => pieces_of(ground, embankment.crest))
     .map(((line, crest)) => Wall { line, crest })
-  terrain = Terrain(ground, walls)
+  joined_walls = walls + joints(ground, walls)
+  terrain = Terrain(ground, joined_walls)
   water = Set.of(channels.values().flat_map(cells => cells))
   culverts = map.culverts.flat_map(entry => culverts_of(terrain, water, entry))
   network = Roads(terrain, map.roads.map(entry => road_of(terrain, entry)), water)

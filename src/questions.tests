@@ -140,3 +140,16 @@ test "a house that's hemmed in between embankments floods only if its own strip 
   breached: List<(F64, F64)> = [(25.1, 89.0019), (25.0001, 89.0019)]
   expect ask_in_spate(question, rows, [breached, due_north(89.0021)]) == flooded
 }
+
+test "an embankment that ends on a slanting one is joined to it, however the two are rounded" {
+  rows = ["15 19 19 19"; 3]
+  slanting: List<(F64, F64)> = [(25.0031, 89.0013004), (25.0003, 89.0041007)]
+  along = F64(each(30..=60)) / 97.0
+  junction = (25.0031 - 0.0028 * along, 89.0013004 + 0.0028003 * along)
+  expect ask_in_spate("WHEN 25.0001 89.0035", rows, [slanting, [(24.999, 89.002), junction]]) == dry
+
+  // A gap of a two-hundredth of a cell is still a breach.
+  short = (junction.0 - 0.000005, junction.1)
+  expect ask_in_spate("WHEN 25.0001 89.0035", rows, [slanting, [(24.999, 89.002), short]])
+    == flooded
+}

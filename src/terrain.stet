@@ -22,7 +22,7 @@ pub type Terrain {
   extra_cells: List<Size>,            // the cell of each patch that isn't at a centre
 }
 
-pub fn Terrain.new(take grid: Grid, walls: [Wall]) -> Terrain {
+fn walls_by_cell(grid: Grid, walls: [Wall]) -> Map<Size, List<Wall>> {
   var walls_near = Map<Size, List<Wall>>()
   for wall in walls {
     for sample in wall.line.samples(cell_size / 2) {
@@ -33,6 +33,41 @@ pub fn Terrain.new(take grid: Grid, walls: [Wall]) -> Terrain {
     }
   }
 
+  walls_near
+}
+
+// Whether this short step, from the end of a wall, gets to the side of another that slants.
+fn reaches_side_of(step: Segment, line: Segment) -> Bool {
+  Segment { from, to } = line
+  from.x != to.x
+    and from.y != to.y
+    and step.to != from
+    and step.to != to
+    and not line.touches(step.from, step.from)
+    and step.meeting_x(line) is not none
+}
+
+// Rounding to whole units can leave a wall just short of a slanting one that it ends on. Returns
+// the pieces that close those gaps, which are at most a unit wide on either axis.
+pub fn joints(grid: Grid, walls: [Wall]) -> List<Wall> {
+  walls_near = walls_by_cell(grid, walls)
+  var found = List<Wall>()
+  for Wall { line, crest } in walls {
+    for end in [line.from, line.to].filter(point => grid.contains(point)) {
+      for (east, south) in [(-1, -1), (-1, 1), (1, -1), (1, 1)] {
+        step = Segment { from: end, to: Point { x: end.x + east, y: end.y + south } }
+        if walls_near[grid.cell_holding(end)].any(other => reaches_side_of(step, other.line)) {
+          found.push(Wall { line: step, crest })
+        }
+      }
+    }
+  }
+
+  found
+}
+
+pub fn Terrain.new(take grid: Grid, walls: [Wall]) -> Terrain {
+  walls_near = walls_by_cell(grid, walls)
   var walled = Map<Size, Patches>(), extra_cells = List<Size>()
   for cell, near in walls_near {
     (north_west, south_east) = grid.corners(cell)
