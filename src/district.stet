@@ -7,7 +7,7 @@ import ./grid { BadMap, Grid, Position }
 import ./map_file { CulvertEntry, MapFile, Profile, RoadEntry, Spot }
 import ./patches { Wall }
 import ./river { Feeds, Station }
-import ./roads { Footing, Roads, Way }
+import ./roads { Footing, Road, Roads }
 import ./terrain { Culvert, joints, Site, Terrain }
 import ./units { Drop, Level, lowest_level, Minutes }
 
@@ -60,7 +60,7 @@ fn channel_cells(ground: Grid, station: Str, outline: [Spot]) -> List<Size> {
   cells
 }
 
-fn road_of(terrain: Terrain, entry: RoadEntry) -> Way {
+fn road_of(terrain: Terrain, entry: RoadEntry) -> Road {
   pieces = pieces_of(terrain.grid, entry.surface)
   if not pieces.all(
     ((line, _)) => terrain.grid.contains(line.from) and terrain.grid.contains(line.to)
@@ -139,13 +139,13 @@ pub fn District.place(self, site: Site) -> Place {
 
 // Returns the level above which this reach puts water on any of these footings.
 fn Reach.level_that_cuts(self, footings: [Footing]) -> Level? {
-  footings.filter_map(footing => max(try @barriers[footing.cell], footing.surface)).min()
+  footings.filter_map(footing => max(try @barriers[footing.patch], footing.surface)).min()
 }
 
 // Returns the site's shelter, and the whole way there as one place, which floods when any part of
 // the way does. That place has no ground of its own, so a depth there means nothing.
 pub fn District.way_to_shelter(self, site: Site) -> (Text, Place)? {
-  way = try @roads.way_from(@terrain, site.cell)
+  way = try @roads.way_from(@terrain, site)
   threats = @threats(reach => reach.level_that_cuts(way.footings))
   (way.shelter, Place { ground: lowest_level, threats })
 }

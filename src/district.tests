@@ -96,3 +96,31 @@ test "a culvert's inlet on the river's side is wet, even in a cell that's high" 
   map = twin_banks.replace("89.0016]", "89.0011]").replace("89.0017", "89.0012")
   expect barriers_of(district_of(map, grid_text(["15 23 19"])).place_at(25.0005, 89.0018)) == [20]
 }
+
+fn level_that_cuts_way(latitude: F64, road: Str) -> List<Level> {
+  // The strip runs from east to west here, and is open to the river. The fields are shut off from
+  // it.
+  map = `
+    {"drain_minutes": 0, "margin": 0,
+     "stations": [{"name": "ghat", "gauge": {"max_gap_minutes": 60},
+                   "channel": [[25, 89], [25.003, 89], [25.003, 89.001], [25, 89.001]]}],
+     "embankments": [{"crest": [[25.1, 89.001, 24], [25.0019, 89.001, 24], [25.0019, 89.1, 24]]},
+                     {"crest": [[24.9, 89.001, 24], [25.0018, 89.001, 24], [25.0018, 89.1, 24]]}],
+     "roads": [{"shelter": "School", "surface": ROAD}]}
+    `
+  district = district_of(map.replace("ROAD", road), grid_text(["15 19 19"; 3]))
+  site = district.site_at(Position { latitude, longitude: 89.0025 }) else panic("it's on the map")
+  (_, way) = district.way_to_shelter(site) else panic("there's a road")
+  barriers_of(way)
+}
+
+test "water in a narrow strip cuts a road or a walk that crosses it, and no other" {
+  across = "[[25.0025, 89.0025, 20], [25.0005, 89.0025, 20]]"
+  expect level_that_cuts_way(25.0025, across) == [20]
+  expect level_that_cuts_way(25.0005, across) == [24]
+
+  beyond = "[[25.0005, 89.0025, 20], [25.0005, 89.0015, 20]]"
+  expect level_that_cuts_way(25.0025, beyond) == [19]
+  expect level_that_cuts_way(25.00185, beyond) == [19]
+  expect level_that_cuts_way(25.0015, beyond) == [24]
+}

@@ -301,3 +301,37 @@ pub fn Patches.passages_to(self, other: Patches) -> List<Passage> {
   blockages = if east != 0 { blockages_at_x(@walls, whole(x)) } else { blockages_at_y(@walls, y) }
   passages_across(@side(east, south), other.side(-east, -south), blockages)
 }
+
+// Returns the patches that a line passes through. Where it runs along a wall or the cell's edge,
+// it's taken to be a hair to the south-east.
+pub fn Patches.along(self, segment: Segment) -> List<Size> {
+  line = segment.eastward()
+  is_upright = line.from.x == line.to.x
+  var found = List<Size>()
+  for slice in @slices {
+    (west, east) = (greater(slice.west, whole(line.from.x)), lesser(slice.east, whole(line.to.x)))
+    is_in_slice = if is_upright {
+      west.equals(east) and west.is_less(slice.east)
+    } else {
+      west.is_less(east)
+    }
+
+    if not is_in_slice { continue }
+
+    ends = if is_upright {
+      [(west, whole(line.from.y)), (east, whole(line.to.y))]
+    } else {
+      [(west, line.y_at(west)), (east, line.y_at(east))]
+    }
+
+    for Plot { north, south, patch } in slice.plots {
+      clears_north = ends.any(((x, y)) => north.line.y_at(x).is_less(y))
+        or ends.all(((x, y)) => north.line.y_at(x).equals(y))
+      if clears_north and ends.any(((x, y)) => y.is_less(south.line.y_at(x))) {
+        _ = found.push_unique(patch)
+      }
+    }
+  }
+
+  found
+}

@@ -39,3 +39,30 @@ test "where walls coincide the highest counts, and along a line the lowest" {
 }
 
 fn Point.pair(self) -> (Int, Int) { (@x, @y) }
+
+// So few values that lines often run along the walls and through their ends.
+type Fifth = Int where 0 <= it <= 5
+type Stroke = (Fifth, Fifth, Fifth, Fifth)
+
+fn wall_of(stroke: Stroke) -> Wall {
+  wall((200 * stroke.0, 200 * stroke.1), (200 * stroke.2, 200 * stroke.3))
+}
+
+test "a line passes through the patch of each point along it" (strokes: [Stroke; 5], path: Stroke) {
+  split = split_by(strokes.map(stroke => wall_of(stroke)))
+  line = wall_of(path).line
+  passed = split.along(line)
+  for step in 1..200 {
+    point = line.point_at(step, 200)
+    is_on_a_wall = split.walls.any(each => each.line.touches(point, point))
+    if point.x < 1_000 and point.y < 1_000 and not is_on_a_wall {
+      expect passed.has(split.at(point))
+    }
+  }
+}
+
+test "a line doesn't pass through a patch that it only touches, or has on its north-west" {
+  split = split_by([wall((0, 400), (1_000, 400)), wall((400, 0), (400, 1_000))])
+  expect split.along(wall((400, 400), each((900, 400), (400, 900), (900, 900))).line) == [0]
+  expect split.along(wall((100, 100), (900, 900)).line).size == 2
+}

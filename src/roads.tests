@@ -17,11 +17,12 @@ fn way_from(start: Size, plans: [(Str, Int, Int)]) -> Way? {
     lay_road(fields(), shelter, [(line((from * 1_000 + 500, 500), (to * 1_000 + 500, 500)), 20)])
   })
 
-  Roads(fields(), laid, Set.of<Size>([3, 8])).way_from(fields(), start)
+  Roads(fields(), laid, Set.of<Size>([3, 8]))
+    .way_from(fields(), Site { patches: [start], cell: start })
 }
 
 fn Way.summary(self) -> Text {
-  "{@footings.map(footing => "{footing.cell}@{footing.surface}").join(" ")} {@shelter}"
+  "{@footings.map(footing => "{footing.patch}@{footing.surface}").join(" ")} {@shelter}"
 }
 
 test "the way is a walk at ground level, and then just the rest of the road" {
@@ -40,5 +41,10 @@ test "a river is crossed only by a bridge" {
 test "a road that's hemmed in between embankments counts the cells on both sides" {
   walls = [900, 1_100].map(y => Wall { line: line((0, y), (3_000, y)), crest: 20 })
   road = lay_road(fields(walls), "school", [(line((400, 1_000), (400, 1_000)), 19)])
-  expect road.summary().starts_with("0@19.00 5@19.00")
+  expect road.way.summary().starts_with("0@19.00 5@19.00")
+}
+
+test "a road counts a cell whose corner it clips" {
+  road = lay_road(fields(), "school", [(line((900, 850), (1_150, 1_100)), 19)])
+  expect road.way.summary() == "0@19.00 1@19.00 6@19.00 school"
 }

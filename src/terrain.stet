@@ -94,6 +94,16 @@ pub fn Terrain.patch_at(self, point: Point) -> Size {
   if @walled.get(cell) is some(split) { split.at(point) } else { cell }
 }
 
+pub fn Terrain.is_walled(self, cell: Size) -> Bool { @walled.has(cell) }
+
+// Returns the patches that a step passes through.
+pub fn Terrain.patches_along(self, step: Segment) -> List<Size> {
+  @grid.cells_near(step.from, step.span() + cell_size / 2).flat_map(cell => {
+    if @walled.get(cell) is some(split) { return split.along(step) }
+    Patches.undivided(@grid.centre(cell), cell).along(step)
+  })
+}
+
 // Returns the highest crest between a cell's centre and a point that's within a cell's width of it.
 fn Terrain.crest_between(self, cell: Size, point: Point) -> Level? {
   step = Segment { from: @grid.centre(cell), to: point }
