@@ -1,22 +1,26 @@
 // These tests run the real main on a simulated network, disk and clock.
 import codec
+import random
 import sha256
 import time
 import server/scenarios {
   checkpoint, power_loss, send_sigterm, set_disk_fault, start, move_clock, udp_connect_to,
   write_bytes,
 }
-import ./helpers { example_ground, example_map }
+import ./basin_model { Basin, ModelReading }
+import ./helpers { example_ground, example_map, grid_text }
 
 with scenarios
 
 const test_key = "a key for the tests"
 
-// Installs the server with the example district's ground, without starting it.
-fn with_map(map: Str, scenario: fn()) {
-  files: List<(Str, [u8])> = [("ground.asc", example_ground), ("map.json", map)]
+// Installs the server, without starting it.
+fn with_district(ground: Str, map: Str, scenario: fn()) {
+  files: List<(Str, [u8])> = [("ground.asc", ground), ("map.json", map)]
   scenarios.run(main, autostart: false, files: files, scenario)
 }
+
+fn with_map(map: Str, scenario: fn()) { with_district(example_ground, map, scenario) }
 
 fn start_server(key: Str = test_key) {
   start([
@@ -289,5 +293,116 @@ test "the server stops cleanly when it's told to" {
     since = checkpoint()
     send_sigterm()
     expect since.exit_codes() == [0]
+  })
+}
+
+fn minute_now() -> Int { checkpoint().at / 60_000 }
+
+// Reports a reading to both the server and the model. It's mostly low water, and mostly on time.
+fn report_at_random(edit basin: Basin, station: Int, edit rng: random.Rng) {
+  oldest = basin.oldest_accepted(station)
+  age = if rng.below(10) == 0 { [rng.below(oldest), oldest, oldest + 1][rng.below(3)] } else { 0 }
+  level = if rng.below(12) == 0 { 12 + rng.below(7) } else { 10 }
+  at = minute_now() - age
+  if basin.readings.any(reading => reading.station == station and reading.at == at) { return }
+
+  stamp = time_ago(1m * age)
+  reply = report("s{station}", stamp, "{level}")
+  expect reply == if age > oldest { "ERR expired" } else { "OK s{station} {stamp}" }
+  if age <= oldest { basin.readings.push(ModelReading { station, at, level }) }
+}
+
+test "with any gauges and reaches, every reply agrees with a model that forgets nothing" (
+  seed: u32,
+) {
+  set_time_limit(120s)
+  var rng = random.new(seed)
+  var basin = basin_model.random_basin(edit rng)
+  ground = grid_text([basin.ground.map(height => "{height}").join(" ")])
+  with_district(ground, basin.map_text(), () => {
+    start_server()
+    for _ in 0..30 {
+      for station, entry in copy basin.stations {
+        if entry.max_gap is not none and rng.below(15) > 0 {
+          report_at_random(edit basin, station, edit rng)
+        }
+      }
+
+      if rng.below(30) == 0 {
+        power_loss()
+        start([])
+      }
+
+      move_clock(1m * rng.below(32))
+      for cell in [rng.below(10), rng.below(10)] {
+        expect send("WHEN 25.0005 89.00{cell}5") == basin.reply(cell, minute_now())
+      }
+    }
+  })
+}
+
+// Two gauges feed the town's reach, and the village's is ten hours further down. The first gauge
+// may be silent for four hours, but the second for just one, and a station without one lies
+// between.
+const two_rivers = `
+  {"drain_minutes": 60, "margin": 0,
+   "stations": [
+     {"name": "border", "gauge": {"max_gap_minutes": 240}},
+     {"name": "ferry"},
+     {"name": "hill", "gauge": {"max_gap_minutes": 60}},
+     {"name": "town", "channel": [[25, 89], [26, 89], [26, 89.001], [25, 89.001]]},
+     {"name": "village", "channel": [[25, 89.004], [26, 89.004], [26, 89.005], [25, 89.005]]}],
+   "stretches": [
+     {"from": "border", "to": "ferry", "fastest_minutes": 40, "slowest_minutes": 60, "fall": 0.5},
+     {"from": "ferry", "to": "town", "fastest_minutes": 40, "slowest_minutes": 60, "fall": 0.5},
+     {"from": "hill", "to": "town", "fastest_minutes": 70, "slowest_minutes": 90, "fall": 3},
+     {"from": "town", "to": "village", "fastest_minutes": 540, "slowest_minutes": 600, "fall": 1}]}
+  `
+
+const town = "WHEN 25.0005 89.0015"
+const far_village = "WHEN 25.0005 89.0055"
+
+fn report_both_low(age: Duration) {
+  for gauge in ["border", "hill"] { expect report(gauge, time_ago(age), "16").starts_with("OK") }
+}
+
+// Starts the server with 13 hours of low water, of which the last reading is an hour old.
+fn with_two_rivers(scenario: fn()) {
+  with_district(grid_text(["15 19 30 30 15 18"]), two_rivers, () => {
+    start_server()
+    for hours in reverse 1..14 { report_both_low(1h * hours) }
+
+    scenario()
+  })
+}
+
+test "a crest is kept until it has passed the furthest village, though it has left the nearest" {
+  with_two_rivers(() => {
+    _ = report("border", time_ago(1m), "22")
+    for hours in 0..=17 {
+      report_both_low(0m)
+      expect send(town).starts_with(if hours < 4 + 2 + 1 { "FLOOD" } else { "CLEAR" })
+      expect send(far_village).starts_with(if hours < 4 + 12 + 1 { "FLOOD" } else { "CLEAR" })
+      move_clock(1h)
+    }
+  })
+}
+
+test "each gauge is overdue by its own limit" {
+  with_two_rivers(() => {
+    expect send(town) == "CLEAR age=1h for=10m road=none"
+    move_clock(1m)
+    expect send(town) == "UNKNOWN age=1h1m readings=missing road=none"
+
+    _ = report("hill", time_ago(0m), "16")
+    expect send(town) == "CLEAR age=1h1m for=19m road=none"
+  })
+}
+
+test "a gauge's reading travels by its own stretches" {
+  with_two_rivers(() => {
+    _ = report("hill", time_ago(0m), "23.50")
+    expect send(town) == "FLOOD age=0m arrives=10m-1h30m depth=1.50m road=none"
+    expect send(far_village) == "FLOOD age=0m arrives=9h10m-11h30m depth=1.50m road=none"
   })
 }

@@ -1,0 +1,220 @@
+// A slow model of a whole district, written from NOTES.md, which shares nothing with the server. It
+// never deletes a reading. Its map is one row of cells, and its heights are whole metres.
+import random
+
+pub data ModelStation { max_gap: Int?, column: Int? }  // of its gauge and its channel
+pub data ModelStretch { from: Int, to: Int, fastest: Int, slowest: Int, fall: Int }
+pub data ModelReading { station: Int, at: Int, level: Int }
+
+// One road runs east along the whole row, at the height `road`.
+pub data Basin {
+  ground: List<Int>,
+  stations: List<ModelStation>,
+  stretches: List<ModelStretch>,
+  drain: Int,
+  road: Int,
+  readings: List<ModelReading> = [],
+}
+
+const margin = 1
+
+// Five stations on rivers that may join and split, with gauges and channels here and there.
+pub fn random_basin(edit rng: random.Rng) -> Basin {
+  var stations = List<ModelStation>(), stretches = List<ModelStretch>(), columns = [0, 2, 4, 6, 8]
+  rng.shuffle(edit columns)
+  for to in 0..5 {
+    for from in 0..to {
+      if rng.below(5) >= 2 { continue }
+      fastest = rng.below(60)
+      slowest = fastest + rng.below(60)
+      stretches.push(ModelStretch { from, to, fastest, slowest, fall: rng.below(2) })
+    }
+
+    has_gauge = rng.below(3) == 0 or not stretches.any(stretch => stretch.to == to)
+    stations.push(ModelStation {
+      max_gap: if has_gauge { [30, 55, 130][rng.below(3)] } else { none },
+      column: if to == 4 or rng.below(2) == 0 { columns[to] } else { none },
+    })
+  }
+
+  ground = List.filled_by(10, _ => 12 + rng.below(4))
+  Basin { ground, stations, stretches, drain: rng.below(60), road: 12 + rng.below(4) }
+}
+
+pub fn Basin.map_text(self) -> Text {
+  var stations = List<Text>()
+  for index, ModelStation { max_gap, column } in @stations {
+    var fields = "\"name\": \"s{index}\""
+    if max_gap is some(gap) { fields.add(", \"gauge\": \{\"max_gap_minutes\": {gap}}") }
+    if column is some(x) {
+      (west, east) = ("89.00{x}1", "89.00{x}9")
+      fields.add(", \"channel\": [[25, {west}], [26, {west}], [26, {east}], [25, {east}]]")
+    }
+
+    stations.push("\{{fields}}")
+  }
+
+  stretches = @stretches.map(each => """
+    \{"from": "s{each.from}", "to": "s{each.to}", "fall": {each.fall},
+     "fastest_minutes": {each.fastest}, "slowest_minutes": {each.slowest}}
+    """)
+
+  """
+    \{"drain_minutes": {@drain}, "margin": {margin},
+     "stations": [{stations.join(", ")}], "stretches": [{stretches.join(", ")}],
+     "roads": [\{"shelter": "S", "surface": [[25.0005, 89.0005, {@road}], [25.0005, 89.0095, {@road}]]}]}
+    """
+}
+
+// Returns each way down the river from one station to another, as one stretch.
+fn Basin.routes(self, from: Int, to: Int) -> List<ModelStretch> {
+  if from == to {
+    return [ModelStretch { from, to, fastest: 0, slowest: 0, fall: 0 }]
+  }
+
+  @stretches.filter(first => first.from == from).flat_map(first => {
+    @routes(first.to, to).map(rest => ModelStretch {
+      from,
+      to,
+      fastest: first.fastest + rest.fastest,
+      slowest: first.slowest + rest.slowest,
+      fall: first.fall + rest.fall,
+    })
+  })
+}
+
+// How many minutes old a reading may be when it's reported.
+pub fn Basin.oldest_accepted(self, station: Int) -> Int {
+  var slowest = 0
+  for to, other in @stations {
+    if other.column is none { continue }
+    for route in @routes(station, to) { slowest = max(slowest, route.slowest) }
+  }
+
+  (@stations[station].max_gap else panic("it has a gauge")) + slowest + @drain
+}
+
+// Returns the highest ground from a channel to a cell, or none if another channel is in the way.
+fn Basin.barrier(self, channel: Int, cell: Int) -> Int? {
+  var highest = 0
+  for column in min(channel, cell)..=max(channel, cell) {
+    if column == channel { continue }
+    if @stations.any(station => station.column == column) { return none }
+    highest = max(highest, @ground[column])
+  }
+
+  highest
+}
+
+// A gauge whose water can get to a place, if it reads more than `floods_above`.
+data Source { station: Int, max_gap: Int, fastest: Int, slowest: Int, fall: Int, floods_above: Int }
+
+fn Basin.sources(self, cells: [Int], surface: Int) -> List<Source> {
+  var sources = List<Source>()
+  for to, reach in @stations {
+    channel = reach.column else continue
+    barrier = cells.filter_map(cell => @barrier(channel, cell)).min() else continue
+    for station, gauge in @stations {
+      max_gap = gauge.max_gap else continue
+      routes = @routes(station, to)
+      fall = routes.map(route => route.fall).min() else continue
+      fastest = routes.map(route => route.fastest).min() else continue
+      slowest = routes.map(route => route.slowest).max() else continue
+      floods_above = max(barrier, surface) + fall
+      sources.push(Source { station, max_gap, fastest, slowest, fall, floods_above })
+    }
+  }
+
+  sources
+}
+
+fn Basin.times_read(self, source: Source) -> List<Int> {
+  @readings.filter(reading => reading.station == source.station).map(reading => reading.at)
+}
+
+data Surge { opens: Int, closes: Int, level: Int, read_at: Int }
+
+fn Basin.surges(self, sources: [Source], rise: Int, now: Int) -> List<Surge> {
+  sources.flat_map(source => {
+    @readings
+      .filter(
+        reading => reading.station == source.station
+          and reading.level + rise > source.floods_above
+          and now - reading.at <= source.max_gap + source.slowest + @drain
+      )
+      .map(reading => Surge {
+        opens: (@times_read(source).filter(at => at < reading.at).max() else 0) + source.fastest,
+        closes: reading.at + source.slowest,
+        level: reading.level - source.fall,
+        read_at: reading.at,
+      })
+  })
+}
+
+fn Basin.lacks_readings(self, sources: [Source], now: Int) -> Bool {
+  for source in sources {
+    times = @times_read(source)
+    for minute in now - source.slowest - @drain..=now {
+      if not times.any(at => 0 <= minute - at <= source.max_gap) { return true }
+    }
+  }
+
+  false
+}
+
+fn spell(minutes: Int) -> Text {
+  hours = if minutes >= 60 { "{minutes / 60}h" } else { "" }
+  if minutes > 0 and minutes % 60 == 0 { hours } else { "{hours}{minutes % 60}m" }
+}
+
+fn spell_wait(minutes: Int) -> Text {
+  if minutes > 0 { spell(minutes) } else { "now" }
+}
+
+fn least(numbers: [Int]) -> Int { numbers.min() else panic("there's at least one") }
+
+fn Basin.about_home(self, cell: Int, now: Int) -> Text {
+  sources = @sources([cell], @ground[cell])
+  caveat = if @lacks_readings(sources, now) { " readings=missing" } else { "" }
+  surges = @surges(sources, 0, now)
+  if surges.max_by(surge => surge.level) is some(highest) {
+    age = least(surges.map(surge => now - surge.read_at))
+    opens = spell_wait(least(surges.map(surge => surge.opens - now)))
+    closes = spell_wait(least(surges.map(surge => surge.closes - now)))
+    window = if closes == "now" { closes } else { "{opens}-{closes}" }
+    return "FLOOD age={spell(age)}{caveat} arrives={window} depth={highest.level - @ground[cell]}.00m"
+  }
+
+  if @surges(sources, margin, now).map(surge => now - surge.read_at).min() is some(age) {
+    return "WATCH age={spell(age)}{caveat}"
+  }
+
+  var age = 0, waits = List<Int>()
+  for source in sources {
+    newest = @times_read(source).max() else return "UNKNOWN age=unknown{caveat}"
+    age = max(age, now - newest)
+    waits.push(max(newest + source.fastest - now, 0))
+  }
+
+  if caveat != "" { return "UNKNOWN age={spell(age)}{caveat}" }
+  "CLEAR age={spell(age)} for={spell(least(waits))}"
+}
+
+fn Basin.about_road(self, cell: Int, now: Int) -> Text {
+  sources = @sources(List.filled_by(@ground.size - cell, step => cell + step), @road)
+  is_unsure = @lacks_readings(sources, now)
+  if @surges(sources, 0, now).map(surge => surge.opens - now).min() is some(wait) {
+    return if is_unsure and wait > 0 {
+      "cut:{spell(wait)}-or-sooner"
+    } else {
+      "cut:{spell_wait(wait)}"
+    }
+  }
+
+  if not @surges(sources, margin, now).is_empty() { return "watch" }
+  if is_unsure { "unknown" } else { "open" }
+}
+
+pub fn Basin.reply(self, cell: Int, now: Int) -> Text {
+  "{@about_home(cell, now)} road={@about_road(cell, now)} shelter=S"
+}
