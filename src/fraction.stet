@@ -15,6 +15,8 @@ pub fn ratio(numerator: i128, denominator: i128) -> Fraction {
 // turned upside down, as in Euclid's algorithm.
 pub fn Fraction.is_less(self, other: Fraction) -> Bool {
   claim result == (@numerator * other.denominator < other.numerator * @denominator)
+  claim terminates
+  decreases @denominator + other.denominator
 
   if @numerator.checked_mul(other.denominator) is some(left)
       and other.numerator.checked_mul(@denominator) is some(right) {
@@ -31,6 +33,8 @@ pub fn Fraction.is_less(self, other: Fraction) -> Bool {
 
   inverted = Fraction { numerator: @denominator, denominator: rest }
   other_inverted = Fraction { numerator: other.denominator, denominator: other_rest }
+
+  // allow(deep-input): on 128 bits, Euclid's algorithm takes fewer than 200 steps
   other_inverted.is_less(inverted)
 }
 
