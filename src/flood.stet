@@ -47,6 +47,12 @@ pub spec fn floods(
   level > threat.barrier and level > place.ground and conditions.now <= drained_after
 }
 
+// The soonest that the water which this reading measured could arrive. With no reading before it,
+// there's no telling how long the river has been high.
+pub spec fn Conditions.soonest_arrival(self, threat: Threat, index: Int) -> Int {
+  (@readings_for(threat).get(index - 1)?.at else 0) + threat.travel.fastest
+}
+
 // Returns the earliest minute whose river level, at this threat's gauge, could still wet the place.
 pub fn Conditions.memory_start(self, threat: Threat) -> Int {
   @now - threat.travel.slowest - @drain_time
@@ -77,6 +83,19 @@ pub fn find(place: Place, conditions: Conditions, margin: Drop) -> Flood? {
 
   // **No flood is made up.** Its depth and its age each come from a reading that floods the place.
   claim if result is some(flood) { is_founded(flood, place, conditions, margin) }
+
+  // **The window opens early enough.** The river may have risen just after the reading before a
+  // high one, and its water may come at the fastest.
+  claim every threat in place.threats {
+    every index, reading in conditions.readings_for(threat) {
+      if floods(place, conditions, margin, threat, reading) {
+        result is some(flood) and flood.earliest <= conditions.soonest_arrival(threat, index)
+      }
+    }
+  }
+
+  // **Neither end of the window is made up,** so a window that always began now wouldn't do.
+  claim if result is some(flood) { has_founded_window(flood, place, conditions, margin) }
 
   var found: Flood? = none
   for threat in place.threats {
@@ -137,6 +156,29 @@ pub spec fn is_founded(flood: Flood, place: Place, conditions: Conditions, margi
   }
 
   has_cause_of_depth and has_cause_of_age and flood.earliest <= flood.latest
+}
+
+pub spec fn has_founded_window(
+  flood: Flood,
+  place: Place,
+  conditions: Conditions,
+  margin: Drop,
+) -> Bool {
+  has_cause_of_opening = any threat in place.threats {
+    any index, reading in conditions.readings_for(threat) {
+      floods(place, conditions, margin, threat, reading)
+        and flood.earliest == conditions.soonest_arrival(threat, index)
+    }
+  }
+
+  has_cause_of_closing = any threat in place.threats {
+    any reading in conditions.readings_for(threat) {
+      floods(place, conditions, margin, threat, reading)
+        and flood.latest == reading.at + threat.travel.slowest
+    }
+  }
+
+  has_cause_of_opening and has_cause_of_closing
 }
 
 // Whether each reading in `low` has one in `high`, of the same gauge and time, that's no lower.

@@ -1,5 +1,6 @@
 // Decides what to tell someone about a place, and says how old that news is.
 import ./flood { Conditions, Flood, Place, Threat }
+import ./readings
 import ./units { Drop, Minute }
 
 pub type Outlook =
@@ -34,6 +35,11 @@ pub spec fn any_reading_floods(place: Place, conditions: Conditions, margin: Dro
       flood.floods(place, conditions, margin, threat, reading)
     }
   }
+}
+
+// The river may have risen just after its newest reading, and its water may come at the fastest.
+pub spec fn next_rise_arrives(conditions: Conditions, threat: Threat) -> Int {
+  (conditions.readings_for(threat).last()?.at else 0) + threat.travel.fastest
 }
 
 fn last_read_at(conditions: Conditions, threat: Threat) -> Minute? {
@@ -89,6 +95,12 @@ pub fn for_place(place: Place, conditions: Conditions, margin: Drop) -> Forecast
     }
   }
 
+  // **The time to wait** ends exactly when the first rise that no gauge has seen yet could arrive.
+  claim if result.outlook is :clear(until) {
+    (every threat in place.threats { until <= next_rise_arrives(conditions, threat) })
+      and any threat in place.threats { until == next_rise_arrives(conditions, threat) }
+  }
+
   is_complete =
     not place.threats.is_empty() and place.threats.all(threat => has_no_gap(conditions, threat))
   if flood.find(place, conditions, 0) is some(found) {
@@ -132,4 +144,49 @@ pub proof fn silence_is_never_clear(
   }
 
   claim for_place(place, conditions, margin).outlook is not :clear(_)
+}
+
+// Whether `later` is what's known after time has passed. Each gauge still has its newest reading of
+// `before`, and any reading that's new to it was taken since that one.
+pub spec fn has_moved_on(later: Conditions, before: Conditions) -> Bool {
+  later.now >= before.now
+    and later.drain_time == before.drain_time
+    and later.gauges.size == before.gauges.size
+    and every index, gauge in before.gauges {
+      later.gauges[index].max_gap == gauge.max_gap
+        and if gauge.series.readings.last() is some(newest) {
+          later.gauges[index].series.readings.has(newest)
+            and every reading in later.gauges[index].series.readings {
+              gauge.series.readings.has(reading) or reading.at > newest.at
+            }
+        }
+    }
+}
+
+// **An all-clear's time is safe to wait.** Whatever the gauges read next, no later forecast has the
+// water arriving before that time is up.
+pub proof fn no_flood_comes_sooner_than_promised(
+  place: Place,
+  before: Conditions,
+  later: Conditions,
+  margin: Drop,
+) {
+  require before.has_gauges_for(place) and has_moved_on(later, before)
+
+  claim if for_place(place, before, margin).outlook is :clear(until)
+      and for_place(place, later, margin).outlook is :flood(found) {
+    found.earliest >= until
+  }
+
+  if for_place(place, before, margin).outlook is :clear(until) {
+    prove every threat in place.threats {
+      every index, reading in later.readings_for(threat) {
+        if flood.floods(place, later, 0, threat, reading) {
+          later.soonest_arrival(threat, index) >= until
+        }
+      }
+    } by {
+      readings.are_in_order(later.gauges[threat.gauge].series)
+    }
+  }
 }

@@ -30,6 +30,24 @@ fn time_until(minute: Int, now: Minute) -> Text {
 
 // Returns what a reply says of the place itself, after the warning and its age.
 pub fn place_details(forecast: Forecast, now: Minute) -> List<Text> {
+  // **The times** that are worded are the forecast's own, counted from now.
+  claim if forecast.outlook is :clear(until) {
+    result.last() == "for={length_of_time(max(until - now, 0))}"
+  }
+
+  claim if forecast.outlook is :flood(flood) {
+    result.has(
+      if flood.latest <= now {
+        "arrives=now"
+      } else {
+        "arrives={time_until(flood.earliest, now)}-{time_until(flood.latest, now)}"
+      }
+    ) and result.last() == "depth={flood.depth}m"
+  }
+
+  // **A missing reading** is the first thing that's said, so no cut keeps a figure without it.
+  claim if not forecast.is_complete { result.first() == "readings=missing" }
+
   // This comes first, since with readings missing the water may be sooner or deeper than is said.
   var details: List<Text> = if forecast.is_complete { [] } else { ["readings=missing"] }
   match forecast.outlook {

@@ -46,3 +46,18 @@ test "a road's time is qualified when readings are missing" {
   expect road_status(Forecast { ..way, is_complete: false }, 1_000) == "cut:45m-or-sooner"
   expect road_status(Forecast { ..way, is_complete: false }, 1_045) == "cut:now"
 }
+
+// Reads "2h", "5m" or "2h5m".
+fn minutes_in(text: Str) -> Int? {
+  (hours, rest) = text.cut('h')
+  minutes = rest else return (try text.strip_suffix("m")).to_int()
+  60 * (try hours.to_int())
+    + if minutes == "" { 0 } else { try (try minutes.strip_suffix("m")).to_int() }
+}
+
+test "a time reads back as the minutes that it stands for" (from: Minute, minutes: u16) {
+  expect minutes_in(length_of_time(minutes)) == Int(minutes)
+  wait = time_until(from + minutes, from)
+  expect if minutes == 0 { wait == "now" } else { minutes_in(wait) == Int(minutes) }
+  expect time_until(from - minutes, from) == "now"
+}
