@@ -1,10 +1,10 @@
 // All that's known of a district before any reading comes. The barriers are worked out once, at
 // startup, so a question only has to look them up.
 import ./barriers
-import ./flood { Place, Threat }
+import ./flood { Place, Threat, Travel }
 import ./geometry { Point, Segment }
 import ./grid { BadMap, Grid, Position }
-import ./map_file { CulvertEntry, MapFile, Profile, RoadEntry, Spot }
+import ./map_file { CulvertEntry, MapFile, Profile, RoadEntry, Spot, StationEntry }
 import ./patches { Wall }
 import ./river { Feeds, Station }
 import ./roads { Footing, Road, Roads }
@@ -71,14 +71,36 @@ fn road_of(terrain: Terrain, entry: RoadEntry) -> Road {
   roads.lay_road(terrain, entry.shelter, pieces)
 }
 
-pub fn District.new(take ground: Grid, map: MapFile) -> District fails BadMap {
-  var gauges = List<GaugeSite>(), stations = List<Station>(), channels = Map<Size, List<Size>>()
-  for index, entry in map.stations {
+// Whether the station has a gauge's number just if the map gives it a gauge, and that number leads
+// to its own name and its own limit.
+spec fn is_numbered(station: Station, entry: StationEntry, gauges: [GaugeSite]) -> Bool {
+  gauge = entry.gauge else return station.name == entry.name and station.gauge is none
+  station.name == entry.name
+    and station.gauge is some(number)
+    and number < gauges.size
+    and gauges[number].name == entry.name
+    and gauges[number].max_gap == gauge.max_gap_minutes
+}
+
+fn number_gauges(entries: [StationEntry]) -> (List<Station>, List<GaugeSite>) {
+  claim result.0.size == entries.size
+  claim every index, entry in entries { is_numbered(result.0[index], entry, result.1) }
+
+  var stations = List<Station>(), gauges = List<GaugeSite>()
+  for entry in entries {
     stations.push(Station { name: entry.name, gauge: entry.gauge.map(_ => gauges.size) })
     if entry.gauge is some(gauge) {
       gauges.push(GaugeSite { name: entry.name, max_gap: gauge.max_gap_minutes })
     }
+  }
 
+  (stations, gauges)
+}
+
+pub fn District.new(take ground: Grid, map: MapFile) -> District fails BadMap {
+  (stations, gauges) = number_gauges(map.stations)
+  var channels = Map<Size, List<Size>>()
+  for index, entry in map.stations {
     if entry.channel is some(outline) {
       channels[index] = channel_cells(ground, entry.name, outline)
     }
@@ -119,11 +141,40 @@ pub fn District.site_at(self, position: Position) -> Site? {
   @terrain.site_at(try @terrain.grid.point_of(position), @water)
 }
 
-// Every gauge above a reach is a threat, if `barrier_from` finds a path from that reach.
-fn District.threats(self, barrier_from: fn(Reach) -> Level?) -> List<Threat> {
+// Whether this gauge's water passes some reach, and takes this long to get there.
+pub spec fn District.carries(self, gauge: Size, travel: Travel) -> Bool {
+  any reach in @reaches { reach.feeds.get(gauge) == travel }
+}
+
+// Whether the threats include each gauge above each reach that has a path to this patch, with a
+// barrier that's no higher than it takes to put water on a surface there.
+pub spec fn District.are_all_threats(self, threats: [Threat], patch: Size, surface: Level) -> Bool {
+  every reach in @reaches {
+    if patch < reach.barriers.size and reach.barriers[patch] is some(barrier) {
+      every gauge, travel in reach.feeds {
+        any threat in threats {
+          threat.gauge == gauge
+            and threat.travel == travel
+            and threat.barrier <= max(barrier, surface)
+        }
+      }
+    }
+  }
+}
+
+// Returns the level above which this reach puts water on any of these footings.
+fn Reach.level_that_wets(self, footings: [Footing]) -> Level? {
+  footings.filter_map(footing => max(try @barriers[footing.patch], footing.surface)).min()
+}
+
+// Every gauge above a reach is a threat, if there's a path from that reach to any of the footings.
+fn District.threats(self, footings: [Footing]) -> List<Threat> {
+  claim every footing in footings { @are_all_threats(result, footing.patch, footing.surface) }
+  claim every threat in result { @carries(threat.gauge, threat.travel) }
+
   var threats = List<Threat>()
   for reach in @reaches {
-    barrier = barrier_from(reach) else continue
+    barrier = reach.level_that_wets(footings) else continue
     for gauge, travel in reach.feeds { threats.push(Threat { gauge, travel, barrier }) }
   }
 
@@ -131,27 +182,40 @@ fn District.threats(self, barrier_from: fn(Reach) -> Level?) -> List<Threat> {
 }
 
 pub fn District.place(self, site: Site) -> Place {
+  // **No gauge is left out,** and none is given another's travel.
+  claim every patch in site.patches { @are_all_threats(result.threats, patch, lowest_level) }
+  claim every threat in result.threats { @carries(threat.gauge, threat.travel) }
+
   Place {
     ground: site.patches.map(patch => @terrain.ground_of(patch)).min() else panic("it has a patch"),
-    threats: @threats(reach => site.patches.filter_map(patch => reach.barriers[patch]).min()),
+    threats: @threats(site.patches.map(patch => Footing { patch, surface: lowest_level })),
   }
-}
-
-// Returns the level above which this reach puts water on any of these footings.
-fn Reach.level_that_cuts(self, footings: [Footing]) -> Level? {
-  footings.filter_map(footing => max(try @barriers[footing.patch], footing.surface)).min()
 }
 
 // Returns the site's shelter, and the whole way there as one place, which floods when any part of
 // the way does. That place has no ground of its own, so a depth there means nothing.
 pub fn District.way_to_shelter(self, site: Site) -> (Text, Place)? {
+  claim if result is some((_, place)) {
+    @roads.way_from(@terrain, site) is some(way)
+      and place.ground == lowest_level
+      and (every footing in way.footings {
+        @are_all_threats(place.threats, footing.patch, footing.surface)
+      })
+      and every threat in place.threats { @carries(threat.gauge, threat.travel) }
+  }
+
   way = try @roads.way_from(@terrain, site)
-  threats = @threats(reach => reach.level_that_cuts(way.footings))
-  (way.shelter, Place { ground: lowest_level, threats })
+  (way.shelter, Place { ground: lowest_level, threats: @threats(way.footings) })
 }
 
 // Returns how many minutes a reading of this gauge can go on mattering, anywhere on the map.
 pub fn District.memory(self, gauge: Size) -> Int {
+  claim every travel: Travel {
+    if @carries(gauge, travel) {
+      result >= @gauges[gauge].max_gap + travel.slowest + @drain_time
+    }
+  }
+
   travel_times = @reaches.filter_map(reach => reach.feeds.get(gauge)?.slowest)
   @gauges[gauge].max_gap + (travel_times.max() else 0) + @drain_time
 }

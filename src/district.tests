@@ -1,5 +1,4 @@
 import json
-import ./flood { Travel }
 import ./helpers { example_ground, example_map, grid_text }
 
 fn district_of(map: Str, ground: Str = example_ground) -> District {

@@ -1,8 +1,9 @@
 // Answers someone who asks about a place: `WHEN latitude longitude [max_bytes]`.
 import ./district { District }
-import ./flood { Conditions, Gauge }
+import ./flood { Conditions, Gauge, Place, Threat }
 import ./forecast { Forecast }
 import ./grid { Position }
+import ./readings { Reading }
 import ./reply
 import ./state { State }
 import ./terrain { Site }
@@ -34,6 +35,14 @@ fn parse(line: Str) -> Question? {
 fn size_allowed(request_size: Size) -> Int { 3 * (request_size + header_size) - header_size }
 
 fn conditions_in(district: District, state: State, now: Minute) -> Conditions {
+  // Each gauge has its own readings, and its own limit on the gaps between them.
+  claim result.now == now and result.drain_time == district.drain_time
+  claim result.gauges.size == district.gauges.size
+  claim every number, gauge in district.gauges {
+    result.gauges[number].max_gap == gauge.max_gap
+      and result.gauges[number].series == state.series(gauge.name)
+  }
+
   gauges =
     district.gauges.map(gauge => Gauge { series: state.series(gauge.name), max_gap: gauge.max_gap })
   Conditions { now, drain_time: district.drain_time, gauges }
@@ -61,4 +70,22 @@ pub fn respond(line: Str, district: District, state: State, now: Minute) -> Text
   here = forecast.for_place(district.place(site), conditions, district.margin)
   details = reply.place_details(here, now) + road_details(district, site, conditions)
   reply.compose(here, now, details, max_size)
+}
+
+// **A crest is kept until it has passed.** A reading that's older than its gauge's memory floods no
+// place in the district, and fills no gap that matters to one, so deleting it takes away neither.
+pub proof fn old_readings_are_spent(
+  district: District,
+  state: State,
+  now: Minute,
+  place: Place,
+  threat: Threat,
+  reading: Reading,
+) {
+  require threat.gauge < district.gauges.size and district.carries(threat.gauge, threat.travel)
+  require reading.at < now - district.memory(threat.gauge)
+
+  spec conditions = conditions_in(district, state, now)
+  claim not flood.floods(place, conditions, district.margin, threat, reading)
+  claim reading.at + conditions.gauges[threat.gauge].max_gap < conditions.memory_start(threat)
 }

@@ -2,7 +2,6 @@
 import json
 import ./helpers { grid_text }
 import ./map_file { MapFile }
-import ./readings { Reading }
 import ./units { Level }
 
 type Height = Int where 0 <= it <= 9

@@ -19,6 +19,16 @@ pub fn State.series(self, gauge: Str) -> Series { @gauges.get(gauge) else Series
 
 // Also drops the readings that are more than `memory` minutes older than this one.
 pub fn State.record(edit self, gauge: Str, reading: Reading, memory: Int) {
+  // **Nothing else is lost.** A reading goes only if it's that old, or if this one corrects it.
+  claim if succeeds and memory >= 0 { @series(gauge).readings.has(reading) }
+  claim every held in (old self).series(gauge).readings {
+    @series(gauge).readings.has(held)
+      or held.at < reading.at - memory
+      or (held.at == reading.at and held.revision < reading.revision)
+  }
+
+  claim every other: Text { other == gauge or @series(other) == (old self).series(other) }
+
   var series = @series(gauge)
   series.record(reading)
   series.forget_before(reading.at - memory)
