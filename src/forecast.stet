@@ -42,6 +42,21 @@ pub spec fn next_rise_arrives(conditions: Conditions, threat: Threat) -> Int {
   (conditions.readings_for(threat).last()?.at else 0) + threat.travel.fastest
 }
 
+pub spec fn is_soonest(until: Int, threats: [Threat], conditions: Conditions) -> Bool {
+  (every threat in threats { until <= next_rise_arrives(conditions, threat) })
+    and any threat in threats { until == next_rise_arrives(conditions, threat) }
+}
+
+// Whether each of these gauges has been read since `at`, and one was last read just then.
+pub spec fn is_quietest(at: Int, threats: [Threat], conditions: Conditions) -> Bool {
+  (every threat in threats {
+    conditions.readings_for(threat).last() is some(newest) and at <= newest.at
+  })
+    and any threat in threats {
+      conditions.readings_for(threat).last() is some(newest) and at == newest.at
+    }
+}
+
 fn last_read_at(conditions: Conditions, threat: Threat) -> Minute? {
   conditions.gauges[threat.gauge].series.readings.last()?.at
 }
@@ -60,8 +75,20 @@ fn has_no_gap(conditions: Conditions, threat: Threat) -> Bool {
 // The news of a place is only as recent as its quietest gauge. Returns when that was last read, and
 // the soonest that any gauge's next rise could arrive, or none if a gauge has never been read.
 fn last_heard(place: Place, conditions: Conditions) -> (Minute, Int)? {
+  require conditions.has_gauges_for(place)
+
+  claim (result is none)
+    == (place.threats.is_empty()
+      or any threat in place.threats { conditions.readings_for(threat).is_empty() })
+  claim if result is some((at, _)) { is_quietest(at, place.threats, conditions) }
+  claim if result is some((_, until)) { is_soonest(until, place.threats, conditions) }
+
   var heard: (Minute, Int)? = none
-  for threat in place.threats {
+  for done, threat in place.threats {
+    invariant (heard is none) == (done == 0)
+    invariant if heard is some((at, _)) { is_quietest(at, place.threats[..done], conditions) }
+    invariant if heard is some((_, until)) { is_soonest(until, place.threats[..done], conditions) }
+
     at = try last_read_at(conditions, threat)
     next_rise = at + threat.travel.fastest
     heard = if heard is some((stalest, soonest)) {
@@ -95,11 +122,17 @@ pub fn for_place(place: Place, conditions: Conditions, margin: Drop) -> Forecast
     }
   }
 
-  // **The time to wait** ends exactly when the first rise that no gauge has seen yet could arrive.
-  claim if result.outlook is :clear(until) {
-    (every threat in place.threats { until <= next_rise_arrives(conditions, threat) })
-      and any threat in place.threats { until == next_rise_arrives(conditions, threat) }
+  // **The age** is that of the quietest gauge, or with a warning, of the newest reading behind it.
+  claim if result.outlook is :clear(_) | :unknown and result.read_at is some(at) {
+    is_quietest(at, place.threats, conditions)
   }
+
+  claim if result.outlook is :watch {
+    flood.find(place, conditions, margin) is some(near_miss) and result.read_at == near_miss.read_at
+  }
+
+  // **The time to wait** ends exactly when the first rise that no gauge has seen yet could arrive.
+  claim if result.outlook is :clear(until) { is_soonest(until, place.threats, conditions) }
 
   is_complete =
     not place.threats.is_empty() and place.threats.all(threat => has_no_gap(conditions, threat))

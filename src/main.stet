@@ -13,10 +13,14 @@ import server/saved_state
 import ./district { District }
 import ./grid
 import ./map_file { MapFile }
+import ./reports
 import ./server
 import ./state { database }
 
 const min_key_size = 16
+
+// The saved readings change only by way of the function that checks a report's signature.
+claim never uses saved_state.Database.change except [reports.accept]
 
 data Options is cli.Cli {
   listen: net.Address,  // where to receive datagrams

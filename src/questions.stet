@@ -60,7 +60,29 @@ fn refuse(reason: Str, now: Minute, max_size: Int) -> Text {
   reply.compose(no_news, now, ["error={reason}"], max_size)
 }
 
+pub spec fn is_up_to_date(district: District, state: State, number: Size, now: Minute) -> Bool {
+  district.gauges.get(number) is some(gauge) and state.series(gauge.name).covers(now, gauge.max_gap)
+}
+
 pub fn respond(line: Str, district: District, state: State, now: Minute) -> Text {
+  // **Every reply** begins with the warning for the place that was asked about, and its age.
+  claim if parse(line) is some(question) and district.site_at(question.position) is some(site) {
+    here =
+      forecast.for_place(district.place(site), conditions_in(district, state, now), district.margin)
+    result.starts_with("{reply.warning(here.outlook)} age={reply.age(here.read_at, now)}")
+  } else {
+    result.starts_with("UNKNOWN age=unknown")
+  }
+
+  // **No all-clear is sent** while a gauge that threatens the place is overdue by its own limit.
+  claim if result.starts_with("CLEAR") {
+    parse(line) is some(question)
+      and district.site_at(question.position) is some(site)
+      and every threat in district.place(site).threats {
+        is_up_to_date(district, state, threat.gauge, now)
+      }
+  }
+
   allowed = size_allowed(line.size)
   question = parse(line) else return refuse("malformed", now, allowed)
   max_size = min(question.max_size else allowed, allowed)
@@ -68,6 +90,16 @@ pub fn respond(line: Str, district: District, state: State, now: Minute) -> Text
 
   conditions = conditions_in(district, state, now)
   here = forecast.for_place(district.place(site), conditions, district.margin)
+  prove every threat in district.place(site).threats {
+    if here.outlook is :clear(_) { is_up_to_date(district, state, threat.gauge, now) }
+  } by {
+    prove forecast.is_observed(conditions, threat)
+    prove conditions.gauges[threat.gauge].series.covers(
+      now,
+      conditions.gauges[threat.gauge].max_gap,
+    )
+  }
+
   details = reply.place_details(here, now) + road_details(district, site, conditions)
   reply.compose(here, now, details, max_size)
 }

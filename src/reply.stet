@@ -91,6 +91,7 @@ pub fn compose(forecast: Forecast, now: Minute, details: [Text], max_size: Int) 
 
   // **The shortest reply** still has the warning and its age, and only they may go over the size.
   claim result.starts_with(headline)
+  claim result.starts_with("CLEAR") == (forecast.outlook is :clear(_))
   claim result.size <= max_size or result == headline
 
   var reply = "{warning(forecast.outlook)} age={age(forecast.read_at, now)}"

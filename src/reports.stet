@@ -5,6 +5,7 @@ import settings
 import sha256
 import time
 import server/rules
+import server/saved_state
 import ./district { District }
 import ./readings { Conflict, Reading }
 import ./state { database }
@@ -17,6 +18,12 @@ data Report { gauge: Text, reading: Reading }
 // A report's last word is the HMAC-SHA-256, in hex, of all that comes before that word's space.
 // Returns the part that was signed, or none if the signature is wrong.
 fn signed_part(line: Str, key: settings.Secret) -> Str? {
+  claim if result is some(message) {
+    line.trim_end().cut_last(' ').1 is some(word)
+      and codec.from_hex(word) is some(signature)
+      and sha256.verify(key.expose(), message, signature)
+  }
+
   (message, last_word) = line.trim_end().cut_last(' ')
   signature = try codec.from_hex(try last_word)
   if sha256.verify(key.expose(), message, signature) { message } else { none }
@@ -34,6 +41,8 @@ fn parse(line: Str) -> Report? {
 }
 
 fn save(report: Report, memory: Int) fails Refusal {
+  claim if succeeds { saved_state.Database.change returned _ }
+
   database.change(
     rules.no_caller(),
     (state, _) => state.record(report.gauge, report.reading, memory),
@@ -50,6 +59,19 @@ fn save(report: Report, memory: Int) fails Refusal {
 
 fn accept(line: Str, key: settings.Secret, district: District, now: Minute) -> Report
     fails Refusal {
+  // **What's saved** is what the signed part says. It's of a gauge on the map, isn't from the
+  // future, and is kept for that gauge's own memory.
+  claim before save(report, memory) {
+    signed_part(line, key) is some(message)
+      and parse(message) == report
+      and report.reading.at <= now
+      and any number, gauge in district.gauges {
+        gauge.name == report.gauge and memory == district.memory(number)
+      }
+  }
+
+  claim if succeeds { save(result, _) returned _ }
+
   message = signed_part(line, key) else fail :signature
   report = parse(message) else fail :malformed
   gauge = district.gauges.find_where(site => site.name == report.gauge) else fail :gauge
@@ -64,6 +86,8 @@ fn accept(line: Str, key: settings.Secret, district: District, now: Minute) -> R
 
 // Replies OK only once the reading is on disk.
 pub fn respond(line: Str, key: settings.Secret, district: District, now: Minute) -> Text {
+  claim if result.starts_with("OK") { accept returned _ }
+
   report = accept(line, key, district, now) catch refusal { return "ERR {refusal.name}" }
   "OK {report.gauge} {time.format(Moment.from_seconds(report.reading.at * 60))}"
 }

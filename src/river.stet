@@ -44,38 +44,151 @@ fn either(a: Travel, b: Travel) -> Travel {
   }
 }
 
+// Whether each gauge that feeds the top of a stretch feeds the bottom too, with a window that's
+// wide enough for water that comes this way, and with no more fall than that water has.
+pub spec fn is_carried(top: Feeds, stretch: Stretch, bottom: Feeds) -> Bool {
+  every gauge, so_far in top { allows_for(bottom, gauge, so_far, stretch) }
+}
+
+pub spec fn allows_for(feeds: Feeds, gauge: Size, so_far: Travel, stretch: Stretch) -> Bool {
+  feeds.get(gauge) is some(travel)
+    and travel.fastest <= so_far.fastest + stretch.fastest_minutes
+    and travel.slowest >= so_far.slowest + stretch.slowest_minutes
+    and travel.fall <= so_far.fall + stretch.fall
+}
+
+spec fn is_widened(before: Feeds, after: Feeds) -> Bool {
+  every gauge, was in before {
+    after.get(gauge) is some(travel)
+      and travel.fastest <= was.fastest
+      and travel.slowest >= was.slowest
+      and travel.fall <= was.fall
+  }
+}
+
+fn carry_down(top: Feeds, stretch: Stretch, edit bottom: Feeds) fails BadMap {
+  claim if succeeds {
+    is_carried(top, stretch, bottom) and is_widened(old bottom, bottom)
+  }
+
+  for gauge, so_far in top {
+    invariant is_widened(old bottom, bottom)
+    invariant every done, its in top { _rest.has(done) or allows_for(bottom, done, its, stretch) }
+
+    travel = followed_by(so_far, stretch) else fail BadMap {
+      problem: "the stretches down to {stretch.to} take too long or fall too far",
+    }
+
+    bottom[gauge] = either(travel, bottom.get(gauge) else travel)
+  }
+}
+
+// Returns a station's feeds, given those of the stations that are listed before it.
+fn feeds_at(station: Station, earlier: [Station], traced: [Feeds], stretches: [Stretch]) -> Feeds
+    fails BadMap {
+  require traced.size == earlier.size
+
+  claim if succeeds {
+    every other in earlier { other.name != station.name }
+  }
+
+  claim if succeeds and station.gauge is some(own) {
+    result.get(own) is some(travel) and travel.fastest == 0 and travel.fall == 0
+  }
+
+  claim if succeeds {
+    every stretch in stretches {
+      if stretch.to == station.name {
+        any from, top in earlier {
+          top.name == stretch.from and is_carried(traced[from], stretch, result)
+        }
+      }
+    }
+  }
+
+  name = station.name
+  if earlier.any(other => other.name == name) {
+    fail BadMap { problem: "two stations are called {name}" }
+  }
+
+  var feeds = Feeds()
+  if station.gauge is some(own) { feeds[own] = no_travel }
+
+  for done, stretch in stretches {
+    invariant if station.gauge is some(own) {
+      feeds.get(own) is some(travel) and travel.fastest == 0 and travel.fall == 0
+    }
+
+    invariant every other in stretches[..done] {
+      if other.to == name {
+        any from, top in earlier {
+          top.name == other.from and is_carried(traced[from], other, feeds)
+        }
+      }
+    }
+
+    if stretch.to != name { continue }
+    from = earlier.find_where(other => other.name == stretch.from)
+      else fail BadMap { problem: "{stretch.from} has to be a station that's listed before {name}" }
+
+    carry_down(traced[from], stretch, edit feeds)
+  }
+
+  // A river that nobody measures would never raise a warning.
+  if feeds.is_empty() {
+    fail BadMap { problem: "there's no gauge at or above {name}" }
+  }
+
+  feeds
+}
+
 // Returns the feeds of each station. Stations are listed from upstream down, so there's no cycle.
 pub fn trace_feeds(stations: [Station], stretches: [Stretch]) -> List<Feeds> fails BadMap {
+  claim if succeeds {
+    result.size == stations.size and every index, station in stations {
+      if station.gauge is some(own) {
+        result[index].get(own) is some(travel) and travel.fastest == 0 and travel.fall == 0
+      }
+    }
+  }
+
+  // **Every stretch carries every gauge above it.**
+  claim if succeeds {
+    every stretch in stretches {
+      every from, top in stations {
+        every to, bottom in stations {
+          if top.name == stretch.from and bottom.name == stretch.to {
+            is_carried(result[from], stretch, result[to])
+          }
+        }
+      }
+    }
+  }
+
   if stretches.first_where(stretch => not stations.any(station => station.name == stretch.to))
       is some(stray) {
     fail BadMap { problem: "a stretch leads to {stray.to}, which isn't a station" }
   }
 
-  var traced = Map<Text, Feeds>()
-  for Station { name, gauge } in stations {
-    if traced.has(name) { fail BadMap { problem: "two stations are called {name}" } }
-    var feeds = Feeds()
-    if gauge is some(own) { feeds[own] = no_travel }
+  var traced = List<Feeds>()
+  for index, station in stations {
+    invariant traced.size == index
+    invariant every i in 0..index {
+      every j in 0..i { stations[i].name != stations[j].name }
+    }
 
-    for stretch in stretches.filter(stretch => stretch.to == name) {
-      upstream = traced.get(stretch.from) else fail BadMap {
-        problem: "{stretch.from} has to be a station that's listed before {name}",
-      }
-
-      for source, so_far in upstream {
-        travel = followed_by(so_far, stretch)
-          else fail BadMap { problem: "the stretches down to {name} take too long or fall too far" }
-        feeds[source] = either(travel, feeds.get(source) else travel)
+    invariant every to in 0..index {
+      every stretch in stretches {
+        if stretch.to == stations[to].name {
+          any from in 0..to {
+            stations[from].name == stretch.from and is_carried(traced[from], stretch, traced[to])
+          }
+        }
       }
     }
 
-    // A river that nobody measures would never raise a warning.
-    if feeds.is_empty() {
-      fail BadMap { problem: "there's no gauge at or above {name}" }
-    }
-
-    traced[name] = feeds
+    traced.push(feeds_at(station, stations[..index], traced, stretches))
   }
 
-  traced.values()
+  traced
 }
