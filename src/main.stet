@@ -22,6 +22,9 @@ const min_key_size = 16
 // The saved readings change only by way of the function that checks a report's signature.
 claim never uses saved_state.Database.change except [reports.accept]
 
+// The key is read only to check its length, and to check a signature.
+claim never uses settings.Secret.expose except [gauge_key, reports.signed_part]
+
 data Options is cli.Cli {
   listen: net.Address,  // where to receive datagrams
   ground: cli.File,     // the ground's heights, as an ESRI ASCII grid

@@ -406,3 +406,37 @@ test "a gauge's reading travels by its own stretches" {
     expect send(far_village) == "FLOOD age=0m arrives=9h10m-11h30m depth=1.50m road=none"
   })
 }
+
+test "whatever the key is, someone without it gets the same replies" {
+  key = each(test_key, "another key, which is longer")
+  with_map(example_map, () => {
+    since = checkpoint()
+    start_server(key)
+    message = "LEVEL border {time_ago(1h)} 25.00 0"
+    for forgery in [
+      message,
+      "{message} 00",
+      signed(message, key: key[..15]),
+      signed("LEVEL x", key: ""),
+    ] {
+      expect send(forgery) == "ERR signature"
+    }
+
+    expect send(village) == "UNKNOWN age=unknown readings=missing road=unknown {school}"
+    expect not since.was_logged(key)
+  })
+}
+
+test "readings that are reported at once are all kept, even if the power then fails" {
+  with_two_rivers(() => {
+    senders = [("border", 10m), ("border", 20m), ("hill", 10m), ("hill", 20m)]
+    replies = simulate(only: [], () => tasks.map(senders, ((gauge, age)) => {
+      report(gauge, time_ago(age), "17", client: "{gauge}-{age}")
+    }))
+
+    expect replies.all(reply => reply.starts_with("OK"))
+    power_loss()
+    start([])
+    for (gauge, age) in senders { expect report(gauge, time_ago(age), "18") == "ERR conflict" }
+  })
+}

@@ -71,6 +71,7 @@ fn accept(line: Str, key: settings.Secret, district: District, now: Minute) -> R
   }
 
   claim if succeeds { save(result, _) returned _ }
+  claim if signed_part(line, key) is none { fails Refusal.signature }
 
   message = signed_part(line, key) else fail :signature
   report = parse(message) else fail :malformed
@@ -87,6 +88,9 @@ fn accept(line: Str, key: settings.Secret, district: District, now: Minute) -> R
 // Replies OK only once the reading is on disk.
 pub fn respond(line: Str, key: settings.Secret, district: District, now: Minute) -> Text {
   claim if result.starts_with("OK") { accept returned _ }
+
+  // **The key stays secret.** Whatever it is, a report that's wrongly signed gets the same reply.
+  claim if signed_part(line, key) is none { result == "ERR signature" }
 
   report = accept(line, key, district, now) catch refusal { return "ERR {refusal.name}" }
   "OK {report.gauge} {time.format(Moment.from_seconds(report.reading.at * 60))}"
