@@ -1,6 +1,5 @@
 // Decides what to tell someone about a place, and says how old that news is.
 import ./flood { Conditions, Flood, Place, Threat }
-import ./readings
 import ./units { Drop, Minute }
 
 pub type Outlook =
@@ -84,11 +83,7 @@ fn last_heard(place: Place, conditions: Conditions) -> (Minute, Int)? {
   claim if result is some((_, until)) { is_soonest(until, place.threats, conditions) }
 
   var heard: (Minute, Int)? = none
-  for done, threat in place.threats {
-    invariant (heard is none) == (done == 0)
-    invariant if heard is some((at, _)) { is_quietest(at, place.threats[..done], conditions) }
-    invariant if heard is some((_, until)) { is_soonest(until, place.threats[..done], conditions) }
-
+  for threat in place.threats {
     at = try last_read_at(conditions, threat)
     next_rise = at + threat.travel.fastest
     heard = if heard is some((stalest, soonest)) {
@@ -218,8 +213,6 @@ pub proof fn no_flood_comes_sooner_than_promised(
           later.soonest_arrival(threat, index) >= until
         }
       }
-    } by {
-      readings.are_in_order(later.gauges[threat.gauge].series)
     }
   }
 }

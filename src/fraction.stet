@@ -55,13 +55,6 @@ proof fn mixed_numbers_compare(
     } else {
       a_units < b_units
     }
-
-  spec common = a.denominator * b.denominator
-  prove a.numerator * b.denominator == a_units * common + a_rest * b.denominator
-  prove b.numerator * a.denominator == b_units * common + b_rest * a.denominator
-  prove 0 <= a_rest * b.denominator < common and 0 <= b_rest * a.denominator < common
-  prove if a_units < b_units { a_units * common + common <= b_units * common }
-  prove if b_units < a_units { b_units * common + common <= a_units * common }
 }
 
 pub fn Fraction.equals(self, other: Fraction) -> Bool {

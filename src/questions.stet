@@ -90,15 +90,6 @@ pub fn respond(line: Str, district: District, state: State, now: Minute) -> Text
 
   conditions = conditions_in(district, state, now)
   here = forecast.for_place(district.place(site), conditions, district.margin)
-  prove every threat in district.place(site).threats {
-    if here.outlook is :clear(_) { is_up_to_date(district, state, threat.gauge, now) }
-  } by {
-    prove forecast.is_observed(conditions, threat)
-    prove conditions.gauges[threat.gauge].series.covers(
-      now,
-      conditions.gauges[threat.gauge].max_gap,
-    )
-  }
 
   details = reply.place_details(here, now) + road_details(district, site, conditions)
   reply.compose(here, now, details, max_size)

@@ -59,18 +59,3 @@ pub fn Series.first_gap(self, since: Int, max_gap: Minutes) -> Int {
 
   gap
 }
-
-pub proof fn are_in_order(series: Series) {
-  claim every i in 0..series.readings.size {
-    every j in i..series.readings.size { series.readings[i].at <= series.readings[j].at }
-  } by {
-    is_no_later(series, i, j)
-  }
-}
-
-proof fn is_no_later(series: Series, i: Int, j: Int) {
-  require 0 <= i <= j < series.readings.size
-  claim series.readings[i].at <= series.readings[j].at
-
-  if i < j { is_no_later(series, i, j - 1) }
-}

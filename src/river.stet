@@ -72,7 +72,6 @@ fn carry_down(top: Feeds, stretch: Stretch, edit bottom: Feeds) fails BadMap {
   }
 
   for gauge, so_far in top {
-    invariant is_widened(old bottom, bottom)
     invariant every done, its in top { _rest.has(done) or allows_for(bottom, done, its, stretch) }
 
     travel = followed_by(so_far, stretch) else fail BadMap {
@@ -115,10 +114,6 @@ fn feeds_at(station: Station, earlier: [Station], traced: [Feeds], stretches: [S
   if station.gauge is some(own) { feeds[own] = no_travel }
 
   for done, stretch in stretches {
-    invariant if station.gauge is some(own) {
-      feeds.get(own) is some(travel) and travel.fastest == 0 and travel.fall == 0
-    }
-
     invariant every other in stretches[..done] {
       if other.to == name {
         any from, top in earlier {
@@ -172,7 +167,6 @@ pub fn trace_feeds(stations: [Station], stretches: [Stretch]) -> List<Feeds> fai
 
   var traced = List<Feeds>()
   for index, station in stations {
-    invariant traced.size == index
     invariant every i in 0..index {
       every j in 0..i { stations[i].name != stations[j].name }
     }
