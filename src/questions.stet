@@ -49,6 +49,13 @@ fn conditions_in(district: District, state: State, now: Minute) -> Conditions {
 }
 
 fn road_details(district: District, site: Site, conditions: Conditions) -> List<Text> {
+  // **A road is open** exactly when no reading of its own gauges is missing, or comes near wetting
+  // it.
+  claim (result.first() == "road=open")
+    == (district.way_to_shelter(site) is some((_, way))
+      and forecast.is_fully_observed(way, conditions)
+      and not forecast.any_reading_floods(way, conditions, district.margin))
+
   (shelter, way) = district.way_to_shelter(site) else return ["road=none"]
   status = reply.road_status(forecast.for_place(way, conditions, district.margin), conditions.now)
   ["road={status}", "shelter={shelter}"]
