@@ -8,7 +8,7 @@ import server/rules
 import server/saved_state
 import ./district { District }
 import ./readings { Conflict, Reading }
-import ./state { database }
+import ./state { database, State }
 import ./units { Level, Metres, Minute }
 
 type Refusal = signature | malformed | gauge | future | expired | conflict | unsaved
@@ -41,6 +41,10 @@ fn parse(line: Str) -> Report? {
 }
 
 fn save(report: Report, memory: Int) fails Refusal {
+  claim before State.record(_, gauge, reading, kept_for) {
+    gauge == report.gauge and reading == report.reading and kept_for == memory
+  }
+
   claim if succeeds { saved_state.Database.change returned _ }
 
   database.change(
