@@ -6,6 +6,7 @@ SPEC.md is a short brief. These are the choices that its owner is likeliest to w
 - **Who supplies the readings?** Whoever holds one shared key, in signed datagrams. Anyone may ask for a forecast.
 - **How long is water taken to stay?** The brief doesn't say, and land doesn't dry as the river drops. So a high reading goes on counting for a draining time that the map sets.
 - **Should water lose height or time as it crosses land?** Here it loses neither, and no embankment ever breaks. So the depth is the most that the forecast level could give, and the arrival window is when the river tops the barrier. On a long map this overstates the flood downstream, since water that leaves the river upstream keeps its level.
+- **Should a very narrow gap count as a breach?** Here it does, and lets through as much as a wide one. So an embankment that's drawn just short of high ground protects nothing behind it, and the map has to be drawn with care.
 - **Should a nearer gauge overrule one further up?** Here it doesn't. The highest forecast from any gauge stands, flows aren't added where rivers join, and one silent gauge takes the all-clear from every place that its water has any path to.
 - **Should a cut road change the warning?** Here the warning is about the place alone, so the shortest reply can be CLEAR while the road is cut.
 
@@ -24,10 +25,11 @@ SPEC.md is a short brief. These are the choices that its owner is likeliest to w
 - The window opens at the reading before the first high one, plus the fastest travel time, since the river may have risen at any time between them. It closes at the first high one, plus the slowest.
 - A reading that couldn't be saved isn't used.
 - While the clock is earlier than a gauge's newest reading, that gauge gives no all-clear.
-- Water has to be above a barrier to pass it. It moves between cells that share a side or a corner, and doesn't cross another station's channel.
+- Water has to be above a barrier to pass it. It moves between cells that share a side or a corner, and doesn't cross another station's channel. A cell is level throughout, so water follows any strip of it that an embankment leaves open. At a corner it needn't top the other two cells' ground, but has to top any embankment that it meets there.
+- Where an embankment divides a channel's cell, only the part that holds the centre is the channel.
 - Each piece of an embankment or a road is as high as the lower of its ends. No water goes around an embankment's end that's off the map.
 - Positions are rounded to a thousandth of a cell, and any gap that's left lets water through. But an embankment that ends within that distance of the side of a slanting one is joined to it.
 - A position takes the height of the nearest cell on its own side of every embankment, within a cell's width. If an embankment touches the position's own cell, the ground that it stands on counts too, and the lower gives the depth. That's left out behind an embankment in a channel's cell, whose height is the riverbed's, unless there's no other cell to use. A culvert's ends are placed in the same way.
-- The way to shelter is the shortest walk to any road, without crossing a channel, and then the rest of that road, even if another would stay open longer. Any water on it cuts it.
+- The way to shelter is the shortest walk to any road, without crossing a channel, and then the rest of that road, even if another would stay open longer. Any water on it cuts it, even in a narrow strip between embankments.
 - A datagram gets no reply if it's over 512 bytes, isn't UTF-8, or doesn't begin with WHEN or LEVEL, in capitals or not.
 - Replies aren't signed or encrypted.

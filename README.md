@@ -61,17 +61,37 @@ The reply is `OK gauge time` once the reading is on disk. Otherwise it's `ERR` a
 | `margin` | How near to a flood, in metres, the river has to come for a WATCH. |
 | `stations` | Up to 64 named points on the rivers, from upstream down. One may have a `gauge`, whose readings are missing if they're more than `max_gap_minutes` apart. Keep that under twice the usual interval, so that one lost reading is noticed. One that's on the map has a `channel`, which outlines its part of the river from bank to bank. |
 | `stretches` | The river `from` one station `to` another, with its `fastest_minutes`, its `slowest_minutes`, and the `fall` of its surface. |
-| `embankments` | Each `crest` is a line of `[latitude, longitude, height]`. Leave a gap for a breach. |
+| `embankments` | Each `crest` is a line of `[latitude, longitude, height]`. Leave a gap for a breach. Any gap counts, so run an embankment right into the high ground or the embankment that it ends against. |
 | `culverts` | Sluices, pipes and narrow canals, `from` one position `to` another, with the height of their `sill`. |
 | `roads` | Each `surface` is a line like a crest, which ends at the road's `shelter`. |
 
 On a million cells with 4 reaches, the server took 2 s and 240 MB to start, and answered about 20,000 questions a second. With 64 reaches, each with a gauge that's read every 15 minutes, that was 16 s, 770 MB and 300 a second.
 
 ## What's proved
+**The forecast,** given a place's barriers and travel times:
 - With travel times unchanged, higher readings, or more of them, never take away a flood warning or make it shallower.
-- Given the links between cells, the barrier that's found for a cell is exactly the lowest on any path from the river.
-- Given a place's barriers and travel times, a flood is forecast exactly when a reading that hasn't yet drained tops both the barrier and the ground. The depth is the greatest that such a reading gives, and the window opens and closes no later than that of any such reading.
-- Given the same, the all-clear comes exactly when no reading comes within the margin, and each of the place's gauges has no gap in all the time whose water could still matter, and no reading that's ahead of the clock. Only that outlook is worded `CLEAR`, or `open` for a road.
-- However short a reply to a question has to be, it begins with the warning and the age.
+- A flood is forecast exactly when a reading that hasn't yet drained tops both the barrier and the ground. The depth is the greatest that such a reading gives.
+- The window opens at the soonest that any such reading's water could come, counting from the reading before it at the fastest travel. It closes when the first of them must have come, at the slowest.
+- The all-clear comes exactly when no reading comes within the margin, and each of the place's gauges has no gap in all the time whose water could still matter, and no reading that's ahead of the clock. A road is `open` on exactly the same terms.
+- The time in `for=` ends exactly when a rise just after some gauge's newest reading could first arrive. Whatever the gauges read next, no later forecast has the water arriving sooner, unless older readings are corrected or filled in.
+- An all-clear is as old as its quietest gauge, and a warning as old as the newest reading that raises it.
 
-The rest is only tested, partly against slow models that pour water over small maps. That includes reading the map, making links from its ground and embankments, adding up travel times, placing a position, finding the way to shelter, and passing all of those to the proved parts. It also includes how early the window opens, the figures in a reply's words, signatures, and that confirmed readings survive a crash.
+**From the map to a place:**
+- Given the links, the barrier that's found is exactly the lowest on any path from the river. Making the links is only tested.
+- Every stretch carries each gauge above it, with a window that's wide enough for that stretch, and no more fall than it has. That the window is no wider, and the fall no less, is only tested.
+- Each gauge is judged by its own readings and its own `max_gap_minutes`.
+- Given each reach's gauges and barriers, no gauge whose water has a path to a home, or to its way to shelter, is left out, or given a higher barrier or another gauge's travel times. Handing each reach its gauges and barriers at startup is only tested, and so is that a place's barrier isn't too low.
+
+**Replies and readings:**
+- However short a reply to a question has to be, it begins with the warning for that place and its age. It's never `CLEAR` while one of the place's gauges is overdue.
+- The details for `arrives=`, `depth=` and `for=` are made from the forecast's own figures. Spelling minutes as `2h5m`, the time in `road=cut:`, and which details fit in the reply are only tested.
+- Saving a reading removes only the one that it corrects, and those of its gauge that are too old to flood any place or to fill a gap that matters.
+- A reading is saved only if its signature is right, and is confirmed only after the store has taken it. The key is read only to check its length and a signature, and a wrong signature always gets `ERR signature`.
+
+The proofs take the store's library on trust, and say nothing of a call that panics. Indexes and arithmetic that aren't proved safe are checked at run time. If such a check fails, the datagram gets no reply, or the server doesn't start.
+
+## What's only tested
+- **That no low path around an embankment is overlooked, and none is made up.** Each cell is split exactly into the patches that its embankments keep apart. Those are compared with a separate model, on random embankments that bend, cross, touch and overlap.
+- **The whole server, from the map to the reply.** It's compared with a model that never deletes a reading, on random rivers with several unlike gauges and reaches, late and lost readings, and power failures. That model's map is one row of cells, with no embankments.
+- Reading the map, questions and reports, placing a position and finding its ground's height, and finding the way to shelter.
+- That a valid report is accepted, and that a confirmed reading survives a crash.

@@ -1,5 +1,6 @@
 // Finds the lowest barrier along any path from the river to each cell of the map. A path's barrier
-// is its highest sill, so an embankment is only as good as the lowest way around it.
+// is its highest sill, so an embankment is only as good as the lowest way around it. Where
+// embankments split a cell, each of its patches is a cell of its own here.
 part proofs/barriers
 
 import ./units { Level, lowest_level }

@@ -97,7 +97,6 @@ pub fn respond(line: Str, district: District, state: State, now: Minute) -> Text
 
   conditions = conditions_in(district, state, now)
   here = forecast.for_place(district.place(site), conditions, district.margin)
-
   details = reply.place_details(here, now) + road_details(district, site, conditions)
   reply.compose(here, now, details, max_size)
 }
