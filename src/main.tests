@@ -196,13 +196,31 @@ test "a confirmed reading survives a power failure" {
   })
 }
 
+// A simulation may end while the server is still restarting, and a datagram that's sent then is
+// lost.
+fn wait_until_listening() { expect scenarios.becomes_true(10s, () => send("WHEN") != "") }
+
 test "whatever fails while a reading is saved, it's kept if it was confirmed" {
   with_server(() => {
     at = time_ago(1h)
     reply = simulate(() => report("border", at, "21.50"))
     if reply.starts_with("OK") {
+      wait_until_listening()
       expect report("border", at, "21.40", client: "other") == "ERR conflict"
     }
+  })
+}
+
+test "a reading is kept if the server is killed just after confirming it" {
+  with_server(() => {
+    at = time_ago(1h)
+    reply = simulate(
+      replay: "crash(end_of_work, 1), order(75392973)",
+      () => report("border", at, "21.50"),
+    )
+    expect reply == "OK border {at}"
+    wait_until_listening()
+    expect report("border", at, "21.40", client: "other") == "ERR conflict"
   })
 }
 
