@@ -96,6 +96,17 @@ test "a culvert's inlet on the river's side is wet, even in a cell that's high" 
   expect barriers_of(district_of(map, grid_text(["15 23 19"])).place_at(25.0005, 89.0018)) == [20]
 }
 
+test "a culvert takes water through a ridge, though its inlet is in the ridge's own cell" {
+  map = `
+    {"drain_minutes": 0, "margin": 0,
+     "stations": [{"name": "ghat", "gauge": {"max_gap_minutes": 60},
+                   "channel": [[25, 89], [25.001, 89], [25.001, 89.001], [25, 89.001]]}],
+     "culverts": [{"from": [25.0005, 89.0021], "to": [25.0005, OUTLET], "sill": 20}]}
+    `.replace("OUTLET", each("89.0029", "89.0035"))
+  district = district_of(map, grid_text(["15 19 23 19"]))
+  expect barriers_of(district.place_at(25.0005, 89.0035)) == [20]
+}
+
 fn level_that_cuts_way(latitude: F64, road: Str) -> List<Level> {
   // The strip runs from east to west here, and is open to the river. The fields are shut off from
   // it.
