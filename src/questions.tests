@@ -5,30 +5,47 @@ import ./map_file { MapFile }
 import ./units { Level }
 
 type Height = Int where 0 <= it <= 9
+type Cell = Int where 0 <= it < 12
+
+// A culvert between the centres of two cells, which may be the same one.
+data Pipe { from: Cell, to: Cell, sill: Height }
+
+fn latitude_of(cell: Int) -> Text { "25.00{2 - cell / 4}5" }
+fn longitude_of(cell: Int) -> Text { "89.00{cell % 4}5" }
+
+fn Pipe.entry(self) -> Text {
+  ends = [@from, @to].map(cell => "[{latitude_of(cell)}, {longitude_of(cell)}]")
+  "\{\"from\": {ends[0]}, \"to\": {ends[1]}, \"sill\": {@sill}}"
+}
 
 // The grid is 4 cells wide and 3 high. A river fills its western column, and an embankment with a
 // crest of 6 runs between the next two columns, past the first two rows.
-fn district_on(ground: [Height; 12]) -> District {
+fn district_on(ground: [Height; 12], pipes: [Pipe] = []) -> District {
   rows = ground.chunks(4).map(row => row.map(height => "{height}").join(" "))
   map = `
     {"drain_minutes": 0, "margin": 0,
      "stations": [{"name": "ghat", "gauge": {"max_gap_minutes": 60},
                    "channel": [[25, 89], [25.003, 89], [25.003, 89.001], [25, 89.001]]}],
-     "embankments": [{"crest": [[25.004, 89.002, 6], [25.001, 89.002, 6]]}]}
-    `
+     "embankments": [{"crest": [[25.004, 89.002, 6], [25.001, 89.002, 6]]}],
+     "culverts": [PIPES]}
+    `.replace("PIPES", pipes.map(pipe => pipe.entry()).join(", "))
   District(grid.parse(grid_text(rows.map(row => row[..]))), json.decode<MapFile>(map))
 }
 
 // A slow model, from the spec's words: water spreads from the river to any cell that it touches and
-// is higher than. Where the embankment is in the way, it has to top that too.
-fn cells_under_water(ground: [Height; 12], level: Int) -> Set<Int> {
+// is higher than. Where the embankment is in the way, it has to top that too. Water that's
+// above a culvert's sill runs in at either end and out at the other, however high their cells are.
+fn cells_under_water(ground: [Height; 12], level: Int, pipes: [Pipe]) -> Set<Int> {
+  running = pipes.filter(pipe => level > pipe.sill)
   var reached = Set.of([0, 4, 8])
   for _ in 0..12 {
     for from in reached.keys() {
       for to in 0..12 {
         touches = (from / 4 - to / 4).abs() <= 1 and (from % 4 - to % 4).abs() <= 1
         is_walled = from % 4 + to % 4 == 3 and max(from, to) < 8
-        if touches and level > ground[to] and (level > 6 or not is_walled) { reached.add(to) }
+        has_room = level > ground[to] or running.any(pipe => pipe.from == to or pipe.to == to)
+        is_piped = running.any(pipe => [(from, to), (to, from)].has((pipe.from, pipe.to)))
+        if is_piped or (touches and has_room and (level > 6 or not is_walled)) { reached.add(to) }
       }
     }
   }
@@ -38,12 +55,17 @@ fn cells_under_water(ground: [Height; 12], level: Int) -> Set<Int> {
 }
 
 fn ask_about(cell: Int, district: District, state: State, now: Minute) -> Text {
-  respond("WHEN 25.00{2 - cell / 4}5 89.00{cell % 4}5", district, state, now)
+  respond("WHEN {latitude_of(cell)} {longitude_of(cell)}", district, state, now)
 }
 
-test "every reply agrees with pouring water over the map" (ground: [Height; 12], level: Height) {
-  district = district_on(ground)
-  wet = cells_under_water(ground, level)
+test "every reply agrees with pouring water over the map, with or without culverts" (
+  ground: [Height; 12],
+  level: Height,
+  drawn: [Pipe; 3],
+) {
+  pipes = drawn[..each(0..=3)]
+  district = district_on(ground, pipes)
+  wet = cells_under_water(ground, level, pipes)
   var state = State.new()
   state.record("ghat", Reading { at: 1_000, level: Level(level) }, memory: 60)
   for cell in 0..12 {
