@@ -26,6 +26,7 @@ SPEC.md is a short brief. These are the choices that its owner is likeliest to w
 - A reading that couldn't be saved isn't used.
 - While the clock is earlier than a gauge's newest reading, that gauge gives no all-clear.
 - Water has to be above a barrier to pass it. It moves between cells that share a side or a corner, and doesn't cross another station's channel. A cell is level throughout, so water follows any strip of it that an embankment leaves open. At a corner it needn't top the other two cells' ground, but has to top any embankment that it meets there.
+- Water that's above a culvert's sill runs into and out of the cells at its ends, however high they are, but not across an embankment there. So a culvert that ends in a ridge's cell opens the ridge at that height. A house in such a cell keeps its own ground.
 - Where an embankment divides a channel's cell, only the part that holds the centre is the channel.
 - Each piece of an embankment or a road is as high as the lower of its ends. No water goes around an embankment's end that's off the map.
 - Positions are rounded to a thousandth of a cell, and any gap that's left lets water through. But an embankment that ends within that distance of the side of a slanting one is joined to it.

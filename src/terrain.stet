@@ -144,29 +144,41 @@ fn Terrain.walled_passages(self, from: Size, to: Size) -> List<Passage>? {
   Patches.undivided(@grid.centre(from), from).passages_to(far)
 }
 
-fn Terrain.add_links(self, edit links: Links, passages: [Passage]) {
+// Returns the height above which water gets into each patch. However high a cell is, its ground
+// dips to the sill of any culvert that opens there.
+fn Terrain.floors(self, culverts: [Culvert]) -> List<Level> {
+  var floors = List.filled_by(@grid.ground.size + @extra_cells.size, patch => @ground_of(patch))
+  for Culvert { from, to, sill } in culverts {
+    for end in [from, to] { floors[end] = min(floors[end], sill) }
+  }
+
+  floors
+}
+
+fn add_links(edit links: Links, passages: [Passage], floors: [Level]) {
   for Passage { from, to, crest } in passages {
-    links[from].push_unique(Link { to, sill: max(@ground_of(to), crest else lowest_level) })
+    links[from].push_unique(Link { to, sill: max(floors[to], crest else lowest_level) })
   }
 }
 
 // Returns the links that leave each patch. None leads into a patch of `river`, because water that
 // gets there takes the river's own level.
 pub fn Terrain.links(self, culverts: [Culvert], river: Set<Size>) -> Links {
-  var links = List.filled(@grid.ground.size + @extra_cells.size, List<Link>())
+  floors = @floors(culverts)
+  var links = List.filled(floors.size, List<Link>())
   for from in 0..@grid.ground.size {
     neighbours = @grid.neighbours(from)
     links[from].reserve(neighbours.size)
     for to in neighbours {
       if @walled_passages(from, to) is some(passages) {
-        @add_links(edit links, passages)
+        add_links(edit links, passages, floors)
       } else {
-        links[from].push(Link { to, sill: @grid.ground[to] })
+        links[from].push(Link { to, sill: floors[to] })
       }
     }
   }
 
-  for _, split in @walled { @add_links(edit links, split.overflows) }
+  for _, split in @walled { add_links(edit links, split.overflows, floors) }
 
   for Culvert { from, to, sill } in culverts {
     links[from].push(Link { to, sill })
