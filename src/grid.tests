@@ -51,3 +51,13 @@ test "no position far from the grid is placed on it" (latitude: F64, longitude: 
     grid.point_of(Position { latitude, longitude }) is some(point) and grid.contains(point)
   expect not is_placed or (24.99 < latitude < 25.01 and 89.49 < longitude < 89.51)
 }
+
+fn flat(side: Int) -> Grid {
+  Grid { ..parse(sample), ground: List.filled(side * side, Level(0)), columns: side, rows: side }
+}
+
+test "a long river's cells are found quickly, however finely its banks are drawn" {
+  west_bank = List.filled_by(20_001, i => Point { x: 50 * i - 1_200, y: 50 * i })
+  east_bank = west_bank.reversed().map(point => Point { ..point, x: point.x + 2_400 })
+  expect flat(1_000).cells_inside(west_bank + east_bank).size == 3 * 1_000 - 2
+}
