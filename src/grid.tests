@@ -61,3 +61,16 @@ test "a long river's cells are found quickly, however finely its banks are drawn
   east_bank = west_bank.reversed().map(point => Point { ..point, x: point.x + 2_400 })
   expect flat(1_000).cells_inside(west_bank + east_bank).size == 3 * 1_000 - 2
 }
+
+// A quarter of a cell, so that corners and sides often fall on centres. Some are off the grid.
+type Quarters = Int where -4 <= it <= 20
+type Shift = Int where -1 <= it <= 1
+
+test "the cells inside any outline are those whose centres are" (
+  ring: List<(Quarters, Quarters)>,
+  shift: Shift,
+) {
+  (grid, corners) = (flat(4), ring.map(((x, y)) => Point { x: 250 * x + shift, y: 250 * y }))
+  expect grid.cells_inside(corners)
+    == List.filled_by(16, cell => cell).filter(cell => grid.centre(cell).is_inside(corners))
+}

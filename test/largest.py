@@ -2,20 +2,22 @@
 """Runs the built server on the largest grid, and asks it questions from many phones at once.
 
 Pass a number of stations to try more than the default. Each has a gauge and a reach of its own."""
-import hmac, json, os, random, socket, subprocess, sys, time
+import contextlib, hmac, json, math, os, random, select, socket, subprocess, sys, time
 
 SIDE, CELL, KEY = 1000, 0.001, b"a key for this test"
 STATIONS = int(sys.argv[1]) if len(sys.argv) > 1 else 4
 ADDRESS = ("127.0.0.1", int(os.environ["PORT"]))
 
 
-def write_district():
-    """Rough ground, with a river along its eastern edge behind an embankment of 5,000 pieces."""
-    rng = random.Random(1)
+def write_rough_ground(rng):
     with open("ground.asc", "w") as out:
         out.write(f"ncols {SIDE} nrows {SIDE} xllcorner 89 yllcorner 25 cellsize {CELL}\n")
         for _ in range(SIDE):
             out.write(" ".join(f"{rng.uniform(18, 21):.2f}" for _ in range(SIDE)) + "\n")
+
+
+def embanked_district(rng):
+    """A river along the eastern edge, behind an embankment of 5,000 pieces."""
 
     def station(i):
         north, south = 26 - i / STATIONS, 26 - (i + 1) / STATIONS
@@ -25,7 +27,7 @@ def write_district():
     def stretch(i):
         return {"from": f"s{i}", "to": f"s{i + 1}", "fastest_minutes": 10, "slowest_minutes": 15, "fall": 0.05}
 
-    district = {
+    return {
         "drain_minutes": 2880,
         "margin": 0.3,
         "stations": [station(i) for i in range(STATIONS)],
@@ -33,8 +35,41 @@ def write_district():
         "embankments": [{"crest": [[25 + i / 5000, rng.uniform(89.98, 89.981), 23] for i in range(5001)]}],
         "roads": [{"shelter": "School", "surface": [[25.001, 89.9, 22], [25.001, 89.001, 22]]}],
     }
+
+
+def surveyed_district():
+    """A river that winds from corner to corner. Every line on the map has 50,000 points."""
+
+    def line(offset, *height):
+        parts = (i / 50_000 for i in range(50_000))
+        return [[25 + part, 89.02 + 0.95 * part + 0.008 * math.sin(60 * part) + offset, *height] for part in parts]
+
+    return {
+        "drain_minutes": 0,
+        "margin": 0.3,
+        "stations": [{"name": "s0", "gauge": {"max_gap_minutes": 60}, "channel": line(0) + line(0.01)[::-1]}],
+        "embankments": [{"crest": line(-0.002, 23)}],
+        "roads": [{"shelter": "School", "surface": line(-0.004, 22)}],
+    }
+
+
+@contextlib.contextmanager
+def serving(district):
     with open("map.json", "w") as out:
         json.dump(district, out)
+
+    began = time.time()
+    options = ["--listen", "%s:%d" % ADDRESS, "--ground", "ground.asc", "--map", "map.json"]
+    server = subprocess.Popen([os.environ["PROGRAM"], *options], env={"GAUGE_KEY": KEY}, stdout=subprocess.PIPE)
+    try:
+        assert select.select([server.stdout], [], [], 60)[0], "it didn't start within a minute"
+        assert server.stdout.readline().startswith(b"listening")
+        print(f"startup took {time.time() - began:.1f} s")
+        yield
+        server.terminate()
+        assert server.wait(30) == 0
+    finally:
+        server.kill()
 
 
 def connect():
@@ -63,13 +98,9 @@ def ask_from_many_phones(warning, detail):
     print(f"1000 replies of {warning} took {time.time() - began:.2f} s")
 
 
-write_district()
-began = time.time()
-options = ["--listen", "%s:%d" % ADDRESS, "--ground", "ground.asc", "--map", "map.json"]
-server = subprocess.Popen([os.environ["PROGRAM"], *options], env={"GAUGE_KEY": KEY}, stdout=subprocess.PIPE)
-try:
-    assert server.stdout.readline().startswith(b"listening")
-    print(f"startup took {time.time() - began:.1f} s")
+rng = random.Random(1)
+write_rough_ground(rng)
+with serving(embanked_district(rng)):
     ask_from_many_phones("UNKNOWN", "road=unknown")
 
     feed = connect()
@@ -80,7 +111,7 @@ try:
 
     report(feed, 0, 0, "23.50")
     ask_from_many_phones("FLOOD", "road=cut:")
-    server.terminate()
-    assert server.wait(30) == 0
-finally:
-    server.kill()
+
+# The high reading is still in the data folder.
+with serving(surveyed_district()):
+    ask_from_many_phones("FLOOD", "depth=")
