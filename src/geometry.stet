@@ -100,14 +100,39 @@ pub fn Point.squared_distance(self, other: Point) -> Int {
   (@x - other.x) * (@x - other.x) + (@y - other.y) * (@y - other.y)
 }
 
-// Whether the point is inside the polygon that has these corners.
-pub fn Point.is_inside(self, corners: [Point]) -> Bool {
-  way_out = Segment { from: self, to: Point { x: max_coordinate, y: @y } }
-  var is_inside = false
-  for index, corner in corners {
-    side = Segment { from: corner, to: corners[(index + 1) % corners.size] }
-    if way_out.crosses(side) { is_inside = not is_inside }
+// Returns the sides of the polygon that has these corners.
+pub fn sides_of(corners: [Point]) -> List<Segment> {
+  List.filled_by(corners.size, i => {
+    Segment { from: corners[i], to: corners[(i + 1) % corners.size] }
+  })
+}
+
+// Returns the parts that lie inside a polygon of `count` lines, which run east at y = `first` and
+// every `spacing` after it. A part holds its western end but not its eastern one, since a point is
+// taken to be a hair to the south-east.
+pub fn spans_inside(corners: [Point], first: Int, spacing: Int, count: Int) -> List<Segment> {
+  require spacing > 0
+
+  var crossings = List<Point>()
+  for side in sides_of(corners) {
+    (top, bottom) = if side.from.y < side.to.y {
+      (side.from, side.to)
+    } else {
+      (side.to, side.from)
+    }
+
+    first_line = max((top.y - first).ceil_div(spacing), 0)
+    end_line = min((bottom.y - first).ceil_div(spacing), count)
+    for line in first_line..end_line {
+      y = first + line * spacing
+      x = top.x + ((bottom.x - top.x) * (y - top.y)).ceil_div(bottom.y - top.y)
+      crossings.push(Point { x, y })
+    }
   }
 
-  is_inside
+  // Each line goes in as often as it comes out.
+  crossings.sort_by(point => (point.y, point.x))
+  crossings.chunks(2)
+    .map(pair => Segment { from: pair[0], to: pair[1] })
+    .filter(span => span.from != span.to)
 }

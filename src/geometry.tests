@@ -1,3 +1,5 @@
+import ./helpers { is_inside }
+
 // So few values that points often fall on one another's lines and corners.
 type Small = Int where 0 <= it <= 4
 
@@ -26,12 +28,12 @@ test "a ring of walls is crossed an odd number of times exactly by a step that g
     if segment(from, to).crosses(segment(corner, ring[(index + 1) % ring.size])) { crossings += 1 }
   }
 
-  expect (crossings % 2 == 1) == (point(from).is_inside(corners) != point(to).is_inside(corners))
+  expect (crossings % 2 == 1) == (is_inside(point(from), corners) != is_inside(point(to), corners))
 }
 
 test "a polygon holds the points within it" {
   triangle = [point((0, 0)), point((4, 0)), point((0, 4))]
-  expect point((1, 1)).is_inside(triangle) and not point((3, 3)).is_inside(triangle)
+  expect is_inside(point((1, 1)), triangle) and not is_inside(point((3, 3)), triangle)
 }
 
 test "samples include both ends" {

@@ -160,14 +160,8 @@ pub fn Grid.neighbours(self, cell: Size) -> List<Size> {
 
 // Returns the cells whose centres are inside the polygon that has these corners.
 pub fn Grid.cells_inside(self, corners: [Point]) -> List<Size> {
-  var north_west = corners.first() else return []
-  var south_east = north_west
-  for Point { x, y } in corners {
-    north_west = Point { x: min(north_west.x, x), y: min(north_west.y, y) }
-    south_east = Point { x: max(south_east.x, x), y: max(south_east.y, y) }
-  }
-
-  @cells_between(north_west, south_east).filter(cell => @centre(cell).is_inside(corners))
+  geometry.spans_inside(corners, cell_size / 2, cell_size, @rows)
+    .flat_map(span => @cells_between(span.from, Point { ..span.to, x: span.to.x - 1 }))
 }
 
 // Returns the cells that share a side with this one.

@@ -1,3 +1,5 @@
+import ./helpers { is_inside }
+
 const sample = """
   ncols 3
   nrows 2
@@ -72,5 +74,5 @@ test "the cells inside any outline are those whose centres are" (
 ) {
   (grid, corners) = (flat(4), ring.map(((x, y)) => Point { x: 250 * x + shift, y: 250 * y }))
   expect grid.cells_inside(corners)
-    == List.filled_by(16, cell => cell).filter(cell => grid.centre(cell).is_inside(corners))
+    == List.filled_by(16, cell => cell).filter(cell => is_inside(grid.centre(cell), corners))
 }

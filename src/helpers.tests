@@ -1,5 +1,6 @@
 // What several modules' tests share.
 import ./flood { Conditions, Gauge, Place, Threat, Travel }
+import ./geometry { Point, Segment }
 import ./readings { Reading, Series }
 import ./units { Level, Minute }
 
@@ -28,6 +29,12 @@ pub fn grid_text(rows: [Str]) -> Text {
   header =
     "ncols {rows[0].words().count()} nrows {rows.size} xllcorner 89 yllcorner 25 cellsize 0.001"
   "{header}\n{rows.join("\n")}"
+}
+
+// Whether the point is inside the polygon that has these corners.
+pub fn is_inside(point: Point, corners: [Point]) -> Bool {
+  way_out = Segment { from: point, to: Point { x: 1_000_000_000, y: point.y } }
+  geometry.sides_of(corners).count(side => way_out.crosses(side)) % 2 == 1
 }
 
 pub const example_ground: Str = embed "../example/ground.asc"
