@@ -2,6 +2,7 @@
 import json
 import ./helpers { grid_text }
 import ./map_file { MapFile }
+import ./sketch { Sketch }
 import ./units { Level }
 
 type Height = Int where 0 <= it <= 9
@@ -173,4 +174,16 @@ test "an embankment that ends on a slanting one is joined to it, however the two
   short = (junction.0 - 0.000005, junction.1)
   expect ask_in_spate("WHEN 25.0001 89.0035", rows, [slanting, [(24.999, 89.002), short]])
     == flooded
+}
+
+// The river holds the centre of just one cell, in the north. It then passes east of the centres,
+// through a ridge and into the lowland.
+const narrow_river = Sketch {
+  rows: ["23 19 23", "23 23 23", "23 23 23", "19 19 19", "19 19 19"],
+  channel: [(1_300, 0), (1_700, 0), (1_900, 1_500), (1_900, 5_000), (1_600, 5_000), (1_600, 1_500)],
+}
+
+test "a river floods its banks where it's too narrow to hold a cell's centre" {
+  expect narrow_river.reply((2_500, 3_500)) == flooded
+  expect narrow_river.reply((2_500, 3_500), level: 19) == dry
 }
