@@ -1,8 +1,9 @@
 // These tests follow a question from the map's files and the readings to the words of its reply.
 import json
+import random
 import ./helpers { grid_text }
 import ./map_file { MapFile }
-import ./sketch { Sketch }
+import ./sketch { dots_along, Sketch, winding_river }
 import ./units { Level }
 
 type Height = Int where 0 <= it <= 9
@@ -186,4 +187,51 @@ const narrow_river = Sketch {
 test "a river floods its banks where it's too narrow to hold a cell's centre" {
   expect narrow_river.reply((2_500, 3_500)) == flooded
   expect narrow_river.reply((2_500, 3_500), level: 19) == dry
+}
+
+test "however narrow a river is, it floods all the low ground that it runs through" (seed: u32) {
+  var rng = random.new(seed)
+  river = winding_river(edit rng)
+  ground = List.filled_by(36, _ => if rng.below(3) == 0 { "19" } else { "23" })
+  district = Sketch { rows: ground.chunks(6).map(row => row.join(" ")), channel: river.outline() }
+  houses = [-1, 0, 1].flat_map(side => dots_along(river.beside(side * (river.half_width - 10))))
+  for i, reply in district.replies_both_ways(houses) {
+    (x, y) = houses[i % houses.size]
+    expect reply == if ground[y / 1_000 * 6 + x / 1_000] == "19" { flooded } else { dry }
+  }
+}
+
+test "however narrow a river is, it floods the land between its embankments, and none behind" (
+  seed: u32,
+) {
+  var rng = random.new(seed)
+  river = winding_river(edit rng)
+
+  // The embankments may stand on the very banks. Ridges run across the map, in every other row.
+  setback = river.half_width + each(0, 40)
+  district = Sketch {
+    rows: List.filled_by(6, row => ["23 ", "19 "][row % 2].repeat(6)),
+    channel: river.outline(),
+    crests: [river.beside(-setback), river.beside(setback)],
+  }
+
+  between = dots_along(river.course).filter(((_, y)) => y / 1_000 % 2 == 1)
+  expect district.replies_both_ways(between).all(reply => reply == flooded)
+
+  behind = [-1, 1].flat_map(side => dots_along(river.beside(side * (setback + 20))))
+  expect district.replies_both_ways(behind).all(reply => reply == dry)
+}
+
+test "a narrow channel that's drawn a little over an embankment doesn't flood what's behind it" {
+  // The bend's tip moves across a quarter of a cell.
+  tip = 2_000 + 5 * each(0..50)
+  course: List<(Int, Int)> = [(500, -1_000), (500, 500), (tip, 2_070), (500, 3_700), (500, 6_000)]
+  river = sketch.Winding { course, half_width: 100 }
+  district = Sketch {
+    rows: List.filled(5, "19 19 19 19 19"),
+    channel: river.beside(-100) + river.beside(110).reversed(),
+    crests: [river.beside(100)],
+  }
+
+  expect district.reply((4_500, 4_500)) == dry
 }

@@ -1,5 +1,7 @@
 // A district that's drawn in a Point's units, and asked about by latitude and longitude.
+import random
 import ./district { District }
+import ./geometry { Point, Segment }
 import ./grid
 import ./helpers { grid_text }
 import ./map_file { Embankment, GaugeEntry, MapFile, Profile, RoadEntry, Spot, StationEntry }
@@ -45,7 +47,7 @@ fn Sketch.map(self) -> MapFile {
 }
 
 // Returns the reply for each house, just after the river was read at this level.
-pub fn Sketch.replies(self, houses: [Dot], level: Level = 22) -> List<Text> {
+fn Sketch.replies(self, houses: [Dot], level: Level = 22) -> List<Text> {
   district = District(grid.parse(grid_text(@rows.map(row => row[..]))), @map())
   var state = State.new()
   state.record("ghat", Reading { at: 1_000, level }, memory: 60)
@@ -56,3 +58,46 @@ pub fn Sketch.replies(self, houses: [Dot], level: Level = 22) -> List<Text> {
 }
 
 pub fn Sketch.reply(self, house: Dot, level: Level = 22) -> Text { @replies([house], level)[0] }
+
+// A river that winds from north to south across a grid of 6 by 6 cells. It may be much narrower
+// than a cell, but it holds one centre, as a map's channel has to.
+pub data Winding { course: List<Dot>, half_width: Int }
+
+pub fn winding_river(edit rng: random.Rng) -> Winding {
+  var course: List<Dot> = [(2_500, -1_000), (2_500, 500)]
+  for row in 1..=6 { course.push((1_500 + rng.below(3_000), 1_000 * row + 300 + rng.below(400))) }
+
+  Winding { course, half_width: 20 + rng.below([60, 600][rng.below(2)]) }
+}
+
+// Returns the line that runs this far east of the river's middle.
+pub fn Winding.beside(self, east: Int) -> List<Dot> { @course.map(((x, y)) => (x + east, y)) }
+
+pub fn Winding.outline(self) -> List<Dot> { @beside(-@half_width) + @beside(@half_width).reversed() }
+
+// Returns dots all along a line, but none that's off the grid or on the edge of a cell.
+pub fn dots_along(line: [Dot]) -> List<Dot> {
+  points = line.map(((x, y)) => Point { x, y })
+  List.filled_by(points.size - 1, i => Segment { from: points[i], to: points[i + 1] })
+    .flat_map(piece => piece.samples(300))
+    .map(point => (Int(point.x), Int(point.y)))
+    .filter(((x, y)) => [x, y].all(at => 0 < at < 6_000 and at % 1_000 != 0))
+}
+
+// Returns the same district with its rows as columns, so that a river runs from west to east.
+fn Sketch.transposed(self) -> Sketch {
+  heights = @rows.map(row => row.words().list())
+  Sketch {
+    rows: List.filled_by(heights[0].size, x => heights.map(row => row[x]).join(" ")),
+    channel: transposed(@channel),
+    crests: @crests.map(line => transposed(line)),
+    roads: @roads.map(line => transposed(line)),
+  }
+}
+
+fn transposed(dots: [Dot]) -> List<Dot> { dots.map(((x, y)) => (y, x)) }
+
+// Returns the replies for these houses, and then for the same ones with the district transposed.
+pub fn Sketch.replies_both_ways(self, houses: [Dot], level: Level = 22) -> List<Text> {
+  @replies(houses, level) + @transposed().replies(transposed(houses), level)
+}
