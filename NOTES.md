@@ -27,7 +27,8 @@ SPEC.md is a short brief. These are the choices that its owner is likeliest to w
 - While the clock is earlier than a gauge's newest reading, that gauge gives no all-clear.
 - Water has to be above a barrier to pass it. It moves between cells that share a side or a corner, and doesn't cross another station's channel. A cell is level throughout, so water follows any strip of it that an embankment leaves open. At a corner it needn't top the other two cells' ground, but has to top any embankment that it meets there.
 - Water that's above a culvert's sill runs into and out of the cells at its ends, however high they are, but not across an embankment there. So a culvert that ends in a ridge's cell opens the ridge at that height. A house in such a cell keeps its own ground.
-- Where an embankment divides a channel's cell, only the part that holds the centre is the channel.
+- A channel's cells are those whose centres are inside its outline. Where an embankment divides one, only the part that holds the centre is the channel.
+- A channel also floods any other cell that it runs through, once it's above that cell's ground. Within about a cell of an embankment, that's only where the middle of the river runs, which is looked for every quarter of a cell.
 - Each piece of an embankment or a road is as high as the lower of its ends. No water goes around an embankment's end that's off the map.
 - Positions are rounded to a thousandth of a cell, and any gap that's left lets water through. But an embankment that ends within that distance of the side of a slanting one is joined to it.
 - A position takes the height of the nearest cell on its own side of every embankment, within a cell's width. If an embankment touches the position's own cell, the ground that it stands on counts too, and the lower gives the depth. That's left out behind an embankment in a channel's cell, whose height is the riverbed's, unless there's no other cell to use. A culvert's ends are placed in the same way.

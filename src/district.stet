@@ -1,6 +1,7 @@
 // All that's known of a district before any reading comes. The barriers are worked out once, at
 // startup, so a question only has to look them up.
 import ./barriers
+import ./channel { Channel }
 import ./flood { Place, Threat, Travel }
 import ./geometry { Point, Segment }
 import ./grid { BadMap, Grid, Position }
@@ -51,13 +52,14 @@ fn culverts_of(terrain: Terrain, water: Set<Size>, entry: CulvertEntry) -> List<
   inlet.patches.flat_map(from => outlet.patches.map(to => Culvert { from, to, sill: entry.sill }))
 }
 
-fn channel_cells(ground: Grid, station: Str, outline: [Spot]) -> List<Size> {
-  cells = ground.cells_inside(outline.map(spot => point_of(ground, spot)))
+fn channel_of(ground: Grid, station: Size, name: Str, spots: [Spot]) -> Channel {
+  outline = spots.map(spot => point_of(ground, spot))
+  cells = ground.cells_inside(outline)
   if cells.is_empty() {
-    fail BadMap { problem: "the channel of {station} holds no cell's centre" }
+    fail BadMap { problem: "the channel of {name} holds no cell's centre" }
   }
 
-  cells
+  Channel { station, outline, cells }
 }
 
 fn road_of(terrain: Terrain, entry: RoadEntry) -> Road {
@@ -99,10 +101,10 @@ fn number_gauges(entries: [StationEntry]) -> (List<Station>, List<GaugeSite>) {
 
 pub fn District.new(take ground: Grid, map: MapFile) -> District fails BadMap {
   (stations, gauges) = number_gauges(map.stations)
-  var channels = Map<Size, List<Size>>()
+  var channels = List<Channel>()
   for index, entry in map.stations {
     if entry.channel is some(outline) {
-      channels[index] = channel_cells(ground, entry.name, outline)
+      channels.push(channel_of(ground, index, entry.name, outline))
     }
   }
 
@@ -116,13 +118,13 @@ pub fn District.new(take ground: Grid, map: MapFile) -> District fails BadMap {
     .map(((line, crest)) => Wall { line, crest })
   joined_walls = walls + joints(ground, walls)
   terrain = Terrain(ground, joined_walls)
-  water = Set.of(channels.values().flat_map(cells => cells))
+  water = Set.of(channels.flat_map(each => each.cells))
   culverts = map.culverts.flat_map(entry => culverts_of(terrain, water, entry))
   network = Roads(terrain, map.roads.map(entry => road_of(terrain, entry)), water)
-  links = terrain.links(culverts, water)
-  reaches = channels.map((station, cells) => Reach {
-    feeds: feeds[station],
-    barriers: barriers.lowest_barriers(links, cells),
+  links = terrain.links(culverts, water, channels.map(each => each.patches_in(terrain)))
+  reaches = List.filled_by(channels.size, i => Reach {
+    feeds: feeds[channels[i].station],
+    barriers: barriers.lowest_barriers(links, channels[i].cells + [terrain.patch_count() + i]),
   })
 
   District {

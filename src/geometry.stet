@@ -33,6 +33,13 @@ pub fn Segment.crosses(self, wall: Segment) -> Bool {
     and @has_on_right(wall.from, -1) != @has_on_right(wall.to, -1)
 }
 
+// Returns as much of this step as comes before it crosses the wall.
+pub fn Segment.stopped_by(self, wall: Segment) -> Segment {
+  if not @crosses(wall) { return self }
+  (before, after) = (wall.turn(@from).abs(), wall.turn(@to).abs())
+  Segment { from: @from, to: @point_at(before, before + after) }
+}
+
 // The same segment, with its western end first.
 pub fn Segment.eastward(self) -> Segment {
   if @from.x <= @to.x { self } else { Segment { from: @to, to: @from } }
@@ -95,6 +102,8 @@ pub fn Segment.samples(self, spacing: Int) -> List<Point> {
   steps = max(@span().ceil_div(spacing), 1)
   List.filled_by(steps + 1, step => @point_at(step, steps))
 }
+
+pub fn Point.transposed(self) -> Point { Point { x: @y, y: @x } }
 
 pub fn Point.squared_distance(self, other: Point) -> Int {
   (@x - other.x) * (@x - other.x) + (@y - other.y) * (@y - other.y)

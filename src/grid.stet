@@ -1,6 +1,6 @@
 // The height of the ground, cell by cell, read from an ESRI ASCII grid in degrees. Cells are
 // numbered row by row from the north-west corner.
-import ./geometry { Point }
+import ./geometry { Point, Segment }
 import ./units { Level, Metres }
 
 pub const max_cells = 1_000_000
@@ -153,6 +153,13 @@ pub fn Grid.cells_near(self, point: Point, distance: Int) -> List<Size> {
   )
 }
 
+// Returns every cell whose centre is within a cell's width of the line, and some a little further.
+pub fn Grid.cells_beside(self, line: Segment) -> Set<Size> {
+  Set.of(
+    line.samples(cell_size / 2).flat_map(sample => @cells_near(sample, cell_size + cell_size / 2))
+  )
+}
+
 // Returns the cells that share a side or a corner with this one.
 pub fn Grid.neighbours(self, cell: Size) -> List<Size> {
   @cells_near(@centre(cell), cell_size).filter(other => other != cell)
@@ -162,6 +169,19 @@ pub fn Grid.neighbours(self, cell: Size) -> List<Size> {
 pub fn Grid.cells_inside(self, corners: [Point]) -> List<Size> {
   geometry.spans_inside(corners, cell_size / 2, cell_size, @rows)
     .flat_map(span => @cells_between(span.from, Point { ..span.to, x: span.to.x - 1 }))
+}
+
+// Rules the grid with lines that run east and south, and returns the parts inside this polygon.
+pub fn Grid.spans_across(self, corners: [Point], spacing: Int) -> List<Segment> {
+  eastward = geometry.spans_inside(corners, spacing / 2, spacing, @rows * cell_size / spacing)
+  transposed = corners.map(corner => corner.transposed())
+  southward = geometry.spans_inside(
+    transposed,
+    spacing / 2,
+    spacing,
+    @columns * cell_size / spacing,
+  ).map(span => Segment { from: span.from.transposed(), to: span.to.transposed() })
+  eastward + southward
 }
 
 // Returns the cells that share a side with this one.

@@ -65,7 +65,9 @@ pub data Winding { course: List<Dot>, half_width: Int }
 
 pub fn winding_river(edit rng: random.Rng) -> Winding {
   var course: List<Dot> = [(2_500, -1_000), (2_500, 500)]
-  for row in 1..=6 { course.push((1_500 + rng.below(3_000), 1_000 * row + 300 + rng.below(400))) }
+  for row in 1..=6 {
+    course.push((1_500 + rng.below(3_000), 1_000 * row + 300 + rng.below(400)))
+  }
 
   Winding { course, half_width: 20 + rng.below([60, 600][rng.below(2)]) }
 }
@@ -73,12 +75,15 @@ pub fn winding_river(edit rng: random.Rng) -> Winding {
 // Returns the line that runs this far east of the river's middle.
 pub fn Winding.beside(self, east: Int) -> List<Dot> { @course.map(((x, y)) => (x + east, y)) }
 
-pub fn Winding.outline(self) -> List<Dot> { @beside(-@half_width) + @beside(@half_width).reversed() }
+pub fn Winding.outline(self) -> List<Dot> {
+  @beside(-@half_width) + @beside(@half_width).reversed()
+}
 
 // Returns dots all along a line, but none that's off the grid or on the edge of a cell.
 pub fn dots_along(line: [Dot]) -> List<Dot> {
   points = line.map(((x, y)) => Point { x, y })
-  List.filled_by(points.size - 1, i => Segment { from: points[i], to: points[i + 1] })
+  List
+    .filled_by(points.size - 1, i => Segment { from: points[i], to: points[i + 1] })
     .flat_map(piece => piece.samples(300))
     .map(point => (Int(point.x), Int(point.y)))
     .filter(((x, y)) => [x, y].all(at => 0 < at < 6_000 and at % 1_000 != 0))

@@ -25,12 +25,7 @@ pub type Terrain {
 fn walls_by_cell(grid: Grid, walls: [Wall]) -> Map<Size, List<Wall>> {
   var walls_near = Map<Size, List<Wall>>()
   for wall in walls {
-    for sample in wall.line.samples(cell_size / 2) {
-      for cell in grid.cells_near(sample, cell_size + cell_size / 2) {
-        edit near = walls_near.get_or_insert(cell, [])
-        if near.last() != wall { near.push(wall) }
-      }
-    }
+    for cell in grid.cells_beside(wall.line) { walls_near.get_or_insert(cell, []).push(wall) }
   }
 
   walls_near
@@ -81,6 +76,8 @@ pub fn Terrain.new(take grid: Grid, walls: [Wall]) -> Terrain {
   Terrain { grid, walls_near, walled, extra_cells }
 }
 
+pub fn Terrain.patch_count(self) -> Size { @grid.ground.size + @extra_cells.size }
+
 pub fn Terrain.cell_of(self, patch: Size) -> Size {
   if patch < @grid.ground.size { patch } else { @extra_cells[patch - @grid.ground.size] }
 }
@@ -95,6 +92,8 @@ pub fn Terrain.patch_at(self, point: Point) -> Size {
 }
 
 pub fn Terrain.is_walled(self, cell: Size) -> Bool { @walled.has(cell) }
+
+pub fn Terrain.has_wall_near(self, cell: Size) -> Bool { @walls_near.has(cell) }
 
 // Returns the patches that a step passes through.
 pub fn Terrain.patches_along(self, step: Segment) -> List<Size> {
@@ -147,7 +146,7 @@ fn Terrain.walled_passages(self, from: Size, to: Size) -> List<Passage>? {
 // Returns the height above which water gets into each patch. However high a cell is, its ground
 // dips to the sill of any culvert that opens there.
 fn Terrain.floors(self, culverts: [Culvert]) -> List<Level> {
-  var floors = List.filled_by(@grid.ground.size + @extra_cells.size, patch => @ground_of(patch))
+  var floors = List.filled_by(@patch_count(), patch => @ground_of(patch))
   for Culvert { from, to, sill } in culverts {
     for end in [from, to] { floors[end] = min(floors[end], sill) }
   }
@@ -162,8 +161,14 @@ fn add_links(edit links: Links, passages: [Passage], floors: [Level]) {
 }
 
 // Returns the links that leave each patch. None leads into a patch of `river`, because water that
-// gets there takes the river's own level.
-pub fn Terrain.links(self, culverts: [Culvert], river: Set<Size>) -> Links {
+// gets there takes the river's own level. After the last patch comes one source for each of
+// `streams`, which is linked to the patches that it runs through.
+pub fn Terrain.links(
+  self,
+  culverts: [Culvert],
+  river: Set<Size>,
+  streams: [Set<Size>] = [],
+) -> Links {
   floors = @floors(culverts)
   var links = List.filled(floors.size, List<Link>())
   for from in 0..@grid.ground.size {
@@ -184,6 +189,8 @@ pub fn Terrain.links(self, culverts: [Culvert], river: Set<Size>) -> Links {
     links[from].push(Link { to, sill })
     links[to].push(Link { to: from, sill })
   }
+
+  for stream in streams { links.push(stream.map(to => Link { to, sill: floors[to] })) }
 
   for edit outgoing in links { outgoing.retain(link => not river.has(link.to)) }
 

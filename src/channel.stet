@@ -1,0 +1,71 @@
+// Where a station's part of the river lies on the grid. A river can be narrower than a cell, so the
+// cells whose centres it holds don't tell all of it.
+import ./geometry { Point, Segment }
+import ./grid { cell_size, Grid }
+import ./terrain { Terrain }
+
+// How far apart the middle of a river is looked for.
+const survey_spacing = cell_size / 4
+
+// `cells` are those whose centres are inside the outline.
+pub data Channel { station: Size, outline: List<Point>, cells: List<Size> }
+
+// The sides of channels' outlines, by each cell whose centre they pass within a cell's width of.
+pub type Banks { near: Map<Size, List<Segment>> }
+
+pub fn Banks.new(grid: Grid, channels: [Channel]) -> Banks {
+  var near = Map<Size, List<Segment>>()
+  for channel in channels {
+    for side in geometry.sides_of(channel.outline) {
+      for cell in grid.cells_beside(side) { near.get_or_insert(cell, []).push(side) }
+    }
+  }
+
+  Banks { near }
+}
+
+// Returns how far the water goes from one point toward another, which is half a cell away at most.
+fn Banks.water_toward(self, grid: Grid, from: Point, to: Point) -> Point {
+  var way = Segment { from, to }
+  if @near.get(grid.cell_holding(from)) is some(sides) {
+    for side in sides { way = way.stopped_by(side) }
+  }
+
+  way.to
+}
+
+// Returns a point in the middle of the river, given a line from one bank to another.
+fn Banks.midstream(self, grid: Grid, span: Segment) -> Point? {
+  middle = span.point_at(1, 2)
+  if span.span() < 2 or not grid.contains(middle) { return none }
+
+  // The line may just graze one bank, so the point is centred the other way too.
+  (east, south) = if span.from.y == span.to.y { (0, cell_size / 2) } else { (cell_size / 2, 0) }
+  across = Segment {
+    from: @water_toward(grid, middle, Point { x: middle.x - east, y: middle.y - south }),
+    to: @water_toward(grid, middle, Point { x: middle.x + east, y: middle.y + south }),
+  }
+
+  centred = across.point_at(1, 2)
+  if grid.contains(centred) { centred } else { none }
+}
+
+// Returns the patches that the river runs through, and floods once it's above their ground. Near an
+// embankment just its middle counts, since a bank that's drawn along one may stray behind it.
+pub fn Channel.patches_in(self, terrain: Terrain) -> Set<Size> {
+  grid = terrain.grid
+  banks = Banks(grid, [self])
+  var patches = Set<Size>()
+  for cell, sides in banks.near {
+    (north_west, south_east) = grid.corners(cell)
+    if not terrain.has_wall_near(cell) and sides.any(side => side.touches(north_west, south_east)) {
+      patches.add(cell)
+    }
+  }
+
+  for span in grid.spans_across(@outline, survey_spacing) {
+    if banks.midstream(grid, span) is some(point) { patches.add(terrain.patch_at(point)) }
+  }
+
+  patches
+}
