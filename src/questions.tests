@@ -235,3 +235,35 @@ test "a narrow channel that's drawn a little over an embankment doesn't flood wh
 
   expect district.reply((4_500, 4_500)) == dry
 }
+
+test "a raised road isn't open to someone who would have to wade to it" {
+  district = Sketch {
+    rows: List.filled(3, "15 19 19 23"),
+    channel: [(0, 0), (1_000, 0), (1_000, 3_000), (0, 3_000)],
+    roads: [[(2_500, 500), (2_500, 2_500)]],
+  }
+
+  expect district.reply((3_500, 1_500)) == "CLEAR age=0m for=0m road=cut:now shelter=S0"
+  expect district.reply((2_100, 1_500)).ends_with("depth=3.00m road=cut:now shelter=S0")
+}
+
+const open = "CLEAR age=0m for=0m road=open shelter=S0"
+
+test "a road along the river is reached from the land, on an embankment or on the bare bank" {
+  on_embankment = Sketch {
+    rows: List.filled(3, "19 19 15"),
+    channel: [(2_000, 0), (3_000, 0), (3_000, 3_000), (2_000, 3_000)],
+    crests: [[(2_000, 0), (2_000, 3_000)]],
+    roads: [[(2_000, 500), (2_000, 2_500)]],
+  }
+
+  expect on_embankment.reply((500, 1_500)) == open
+
+  on_bank = Sketch {
+    rows: List.filled(3, "19 19 15"),
+    channel: [(2_300, 0), (3_000, 0), (3_000, 3_000), (2_300, 3_000)],
+    roads: [[(2_100, 500), (2_100, 2_500)]],
+  }
+
+  expect on_bank.reply((500, 1_500), level: 17) == open
+}
