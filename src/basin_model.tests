@@ -109,18 +109,20 @@ fn Basin.barrier(self, channel: Int, cell: Int) -> Int? {
 // A gauge whose water can get to a place, if it reads more than `floods_above`.
 data Source { station: Int, max_gap: Int, fastest: Int, slowest: Int, fall: Int, floods_above: Int }
 
-fn Basin.sources(self, cells: [Int], surface: Int) -> List<Source> {
+// Each of the spots is a cell, and the height of what's stood on there.
+fn Basin.sources(self, spots: [(Int, Int)]) -> List<Source> {
   var sources = List<Source>()
   for to, reach in @stations {
     channel = reach.column else continue
-    barrier = cells.filter_map(cell => @barrier(channel, cell)).min() else continue
+    barrier = spots.filter_map(((cell, height)) => max(try @barrier(channel, cell), height)).min()
+      else continue
     for station, gauge in @stations {
       max_gap = gauge.max_gap else continue
       routes = @routes(station, to)
       fall = routes.map(route => route.fall).min() else continue
       fastest = routes.map(route => route.fastest).min() else continue
       slowest = routes.map(route => route.slowest).max() else continue
-      floods_above = max(barrier, surface) + fall
+      floods_above = barrier + fall
       sources.push(Source { station, max_gap, fastest, slowest, fall, floods_above })
     }
   }
@@ -174,7 +176,7 @@ fn spell_wait(minutes: Int) -> Text {
 fn least(numbers: [Int]) -> Int { numbers.min() else panic("there's at least one") }
 
 fn Basin.about_home(self, cell: Int, now: Int) -> Text {
-  sources = @sources([cell], @ground[cell])
+  sources = @sources([(cell, @ground[cell])])
   caveat = if @lacks_readings(sources, now) { " readings=missing" } else { "" }
   surges = @surges(sources, 0, now)
   if surges.max_by(surge => surge.level) is some(highest) {
@@ -201,7 +203,8 @@ fn Basin.about_home(self, cell: Int, now: Int) -> Text {
 }
 
 fn Basin.about_road(self, cell: Int, now: Int) -> Text {
-  sources = @sources(List.filled_by(@ground.size - cell, step => cell + step), @road)
+  along_road = List.filled_by(@ground.size - cell, step => (cell + step, @road))
+  sources = @sources([(cell, @ground[cell])] + along_road)
   is_unsure = @lacks_readings(sources, now)
   if @surges(sources, 0, now).map(surge => surge.opens - now).min() is some(wait) {
     return if is_unsure and wait > 0 {

@@ -267,3 +267,48 @@ test "a road along the river is reached from the land, on an embankment or on th
 
   expect on_bank.reply((500, 1_500), level: 17) == open
 }
+
+test "a raised road is open exactly when all the ground from the house to it is dry" (seed: u32) {
+  var rng = random.new(seed)
+  ground = List.filled_by(36, _ => if rng.below(3) == 0 { "19" } else { "23" })
+  road_column = 1 + rng.below(5)
+  road_x = 1_000 * road_column + 10 + rng.below(980)
+  district = Sketch {
+    rows: ground.chunks(6).map(row => row.join(" ")),
+    channel: [(0, 0), (1_000, 0), (1_000, 6_000), (0, 6_000)],
+    roads: [[(road_x, 0), (road_x, 6_000)]],
+  }
+
+  houses = List.filled_by(30, i => {
+    (1_000 * (1 + i % 5) + 1 + rng.below(999), 1_000 * (i / 5) + 1 + rng.below(999))
+  })
+
+  replies = district.replies_both_ways(houses)
+  for i, reply in replies {
+    (row, column) = (i / 5, 1 + i % 5)
+    on_the_way = replies[5 * row + min(column, road_column) - 1..5 * row + max(column, road_column)]
+    status = if on_the_way.any(other => other.starts_with("FLOOD")) { "cut:now" } else { "open" }
+    expect reply.ends_with(" road={status} shelter=S0")
+  }
+}
+
+// A winding river with an embankment on each side, and a road along the whole of one of them.
+// `side` is -1 for the western one, and 1 for the eastern.
+fn with_crest_road(river: sketch.Winding, setback: Int, side: Int) -> Sketch {
+  Sketch {
+    rows: List.filled(6, "19 19 19 19 19 19"),
+    channel: river.outline(),
+    crests: [river.beside(-setback), river.beside(setback)],
+    roads: [river.beside(side * setback)],
+  }
+}
+
+test "a road on an embankment is open to all the land behind it, whichever way it runs" (
+  seed: u32,
+) {
+  var rng = random.new(seed)
+  river = winding_river(edit rng).within_grid()
+  (setback, side) = (river.half_width + each(0, 40, 700), each(-1, 1))
+  houses = river.centres_beyond(side * (setback + 1))
+  expect with_crest_road(river, setback, side).replies_both_ways(houses).all(reply => reply == open)
+}

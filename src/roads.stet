@@ -95,6 +95,13 @@ pub fn Roads.new(terrain: Terrain, roads: [Road], river: Set<Size>) -> Roads {
 
 // Returns none if no road can be reached on foot.
 pub fn Roads.way_from(self, terrain: Terrain, start: Site) -> Way? {
+  // **The way begins at the door,** on the ground, however near or high the road is.
+  claim if result is some(way) {
+    every patch in start.patches {
+      way.footings.has(Footing { patch, surface: terrain.ground_of(patch) })
+    }
+  }
+
   var cell = start.cell
   var footings =
     start.patches.filter(patch => patch != start.cell).map(patch => on_the_ground(terrain, patch))

@@ -3,7 +3,7 @@ import random
 import ./district { District }
 import ./geometry { Point, Segment }
 import ./grid
-import ./helpers { grid_text }
+import ./helpers { grid_text, is_inside }
 import ./map_file { Embankment, GaugeEntry, MapFile, Profile, RoadEntry, Spot, StationEntry }
 import ./questions
 import ./readings { Reading }
@@ -77,6 +77,23 @@ pub fn Winding.beside(self, east: Int) -> List<Dot> { @course.map(((x, y)) => (x
 
 pub fn Winding.outline(self) -> List<Dot> {
   @beside(-@half_width) + @beside(@half_width).reversed()
+}
+
+// Returns the same river, but ending at the grid's northern and southern edges.
+pub fn Winding.within_grid(self) -> Winding {
+  var course = copy @course[..@course.size - 1]
+  course[0].1 = 0
+  course.push((course[course.size - 1].0, 6_000))
+  Winding { ..self, course }
+}
+
+// Returns the cells' centres that are further from the river than the line `east` of its middle.
+pub fn Winding.centres_beyond(self, east: Int) -> List<Dot> {
+  far = 9_000 * east.sign()
+  land = (@beside(east) + [(far, 6_000), (far, 0)]).map(((x, y)) => Point { x, y })
+  List
+    .filled_by(36, cell => (cell % 6 * 1_000 + 500, cell / 6 * 1_000 + 500))
+    .filter(((x, y)) => is_inside(Point { x, y }, land))
 }
 
 // Returns dots all along a line, but none that's off the grid or on the edge of a cell.
