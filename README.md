@@ -63,7 +63,7 @@ The reply is `OK gauge time` once the reading is on disk. Otherwise it's `ERR` a
 | `stretches` | The river `from` one station `to` another, with its `fastest_minutes`, its `slowest_minutes`, and the `fall` of its surface. |
 | `embankments` | Each `crest` is a line of `[latitude, longitude, height]`. Leave a gap for a breach. Any gap counts, so run an embankment right into the high ground or the embankment that it ends against. |
 | `culverts` | Sluices, pipes and narrow canals, `from` one position `to` another, with the height of their `sill`. |
-| `roads` | Each `surface` is a line like a crest, which ends at the road's `shelter`. |
+| `roads` | Each `surface` is a line like a crest, which ends at the road's `shelter`. Give a road on an embankment the crest's own positions, since one that's drawn on the river's side is reached through the water there. |
 
 On a million cells with 4 reaches, the server took 2 s and 240 MB to start, and answered about 20,000 questions a second. With 64 reaches, each with a gauge that's read every 15 minutes, that was 16 s, 770 MB and 300 a second.
 

@@ -24,6 +24,12 @@ pub fn Banks.new(grid: Grid, channels: [Channel]) -> Banks {
   Banks { near }
 }
 
+// Whether a walk goes into a river and out again. It has to stay within a cell's width of the
+// centre of `cell`.
+pub fn Banks.lie_across(self, walk: Segment, cell: Size) -> Bool {
+  @near.get(cell) is some(sides) and sides.count(side => walk.crosses(side)) >= 2
+}
+
 // Returns how far the water goes from one point toward another, which is half a cell away at most.
 fn Banks.water_toward(self, grid: Grid, from: Point, to: Point) -> Point {
   var way = Segment { from, to }

@@ -1,7 +1,7 @@
 // All that's known of a district before any reading comes. The barriers are worked out once, at
 // startup, so a question only has to look them up.
 import ./barriers
-import ./channel { Channel }
+import ./channel { Banks, Channel }
 import ./flood { Place, Threat, Travel }
 import ./geometry { Point, Segment }
 import ./grid { BadMap, Grid, Position }
@@ -62,7 +62,7 @@ fn channel_of(ground: Grid, station: Size, name: Str, spots: [Spot]) -> Channel 
   Channel { station, outline, cells }
 }
 
-fn road_of(terrain: Terrain, entry: RoadEntry) -> Road {
+fn road_of(terrain: Terrain, banks: Banks, entry: RoadEntry) -> Road {
   pieces = pieces_of(terrain.grid, entry.surface)
   if not pieces.all(
     ((line, _)) => terrain.grid.contains(line.from) and terrain.grid.contains(line.to)
@@ -70,7 +70,7 @@ fn road_of(terrain: Terrain, entry: RoadEntry) -> Road {
     fail BadMap { problem: "a road to {entry.shelter} leaves the map" }
   }
 
-  roads.lay_road(terrain, entry.shelter, pieces)
+  roads.lay_road(terrain, banks, entry.shelter, pieces)
 }
 
 // Whether the station has a gauge's number just if the map gives it a gauge, and that number leads
@@ -120,7 +120,8 @@ pub fn District.new(take ground: Grid, map: MapFile) -> District fails BadMap {
   terrain = Terrain(ground, joined_walls)
   water = Set.of(channels.flat_map(each => each.cells))
   culverts = map.culverts.flat_map(entry => culverts_of(terrain, water, entry))
-  network = Roads(terrain, map.roads.map(entry => road_of(terrain, entry)), water)
+  banks = Banks(terrain.grid, channels)
+  network = Roads(terrain, map.roads.map(entry => road_of(terrain, banks, entry)), water)
   links = terrain.links(culverts, water, channels.map(each => each.patches_in(terrain)))
   reaches = List.filled_by(channels.size, i => Reach {
     feeds: feeds[channels[i].station],

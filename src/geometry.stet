@@ -95,6 +95,12 @@ pub fn Segment.point_at(self, part: Int, whole: Int) -> Point {
   }
 }
 
+pub fn Segment.nearest_to(self, point: Point) -> Point {
+  whole = @from.squared_distance(@to)
+  part = (point.x - @from.x) * (@to.x - @from.x) + (point.y - @from.y) * (@to.y - @from.y)
+  if whole == 0 { @from } else { @point_at(part.clamp(0, whole), whole) }
+}
+
 // Returns evenly spaced points from one end to the other, at most `spacing` apart on either axis.
 pub fn Segment.samples(self, spacing: Int) -> List<Point> {
   require spacing > 0

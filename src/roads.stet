@@ -1,46 +1,84 @@
 // The way from each cell to a shelter: on foot to the nearest road, and then along it to its end.
-import ./geometry { Segment }
+import ./channel { Banks }
+import ./geometry { Point, Segment }
 import ./grid { cell_size }
 import ./terrain { Site, Terrain }
 import ./units { Level }
+
+// A walk ends this far short of a road's line. Rounding can move the line by nearly as much, and
+// would otherwise take the walk over an embankment that the road is on.
+const verge = 5
 
 // A patch on the way, and the height at which people cross it.
 pub data Footing { patch: Size, surface: Level }
 
 pub data Way { shelter: Text, footings: List<Footing> }
 
-// `entries` has each cell from which the road is joined, and how many footings lie behind it.
-pub data Road { way: Way, entries: Map<Size, Size> }
+// The straight walk from a cell's centre to a road, and how many of the road's footings lie behind
+// the place where it gets there.
+data Approach { walk: Segment, squared_distance: Int, passed: Size }
+
+// `approaches` has each cell whose centre is within a cell's width of the road, on the same bank.
+// So a walk from centre to centre never crosses a road.
+pub type Road { way: Way, approaches: Map<Size, Approach> }
+
+// Returns none if this step of a road is too far away, or across a river.
+fn approach_to(
+  step: Segment,
+  passed: Size,
+  cell: Size,
+  terrain: Terrain,
+  banks: Banks,
+) -> Approach? {
+  centre = terrain.grid.centre(cell)
+  direct = Segment { from: centre, to: step.nearest_to(centre) }
+  squared_distance = centre.squared_distance(direct.to)
+  distance = squared_distance.isqrt()
+  if distance > cell_size + verge { return none }
+
+  end = if distance > verge { direct.point_at(distance - verge, distance) } else { centre }
+  walk = Segment { from: centre, to: end }
+  if banks.lie_across(walk, cell) { none } else { Approach { walk, squared_distance, passed } }
+}
+
+// In a corner between embankments, no cell may be on the road's side. Then all those near count.
+fn cells_under(terrain: Terrain, point: Point) -> List<Size> {
+  if terrain.cell_at(point) is some(cell) {
+    [cell]
+  } else {
+    terrain.grid.cells_near(point, cell_size)
+  }
+}
 
 // Returns a road, from straight pieces that have to be on the map.
-pub fn lay_road(terrain: Terrain, shelter: Str, pieces: [(Segment, Level)]) -> Road {
-  var footings = List<Footing>(), entries = Map<Size, Size>()
+pub fn lay_road(terrain: Terrain, banks: Banks, shelter: Str, pieces: [(Segment, Level)]) -> Road {
+  var footings = List<Footing>(), approaches = Map<Size, Approach>()
   for (line, surface) in pieces {
     points = line.samples(cell_size / 2)
-    for index, point in points {
-      // In a corner between embankments, no cell may be on the road's side. Then all those near
-      // count.
-      cells: List<Size> = if terrain.cell_at(point) is some(cell) {
-        [cell]
-      } else {
-        terrain.grid.cells_near(point, cell_size)
-      }
+    for i in 1..points.size {
+      step = Segment { from: points[i - 1], to: points[i] }
 
-      for cell in cells {
-        tread(edit footings, Footing { patch: cell, surface })
-        _ = entries.get_or_insert(cell, footings.size - 1)
-      }
+      // A strip between embankments, or the corner of a cell, can lie between the step's ends.
+      patches = cells_under(terrain, step.from)
+        + terrain.patches_along(step)
+        + cells_under(terrain, step.to)
+      tread(edit footings, Footing { patch: patches[0], surface })
+      passed = footings.size - 1
+      for patch in patches { tread(edit footings, Footing { patch, surface }) }
 
-      // A strip between embankments, or the corner of a cell, can lie between two samples.
-      if points.get(index + 1) is some(next) {
-        for patch in terrain.patches_along(Segment { from: point, to: next }) {
-          tread(edit footings, Footing { patch, surface })
+      for cell in terrain.grid.cells_near(step.point_at(1, 2), cell_size + cell_size / 2) {
+        approach = approach_to(step, passed, cell, terrain, banks) else continue
+        if approaches.get(cell) is some(best)
+            and best.squared_distance < approach.squared_distance {
+          continue
         }
+
+        approaches[cell] = approach
       }
     }
   }
 
-  Road { way: Way { shelter, footings }, entries }
+  Road { way: Way { shelter, footings }, approaches }
 }
 
 fn tread(edit footings: List<Footing>, footing: Footing) {
@@ -51,46 +89,59 @@ fn on_the_ground(terrain: Terrain, patch: Size) -> Footing {
   Footing { patch, surface: terrain.ground_of(patch) }
 }
 
-// A climb is a walk that passes through other patches than those at the two cells' centres.
-type Step = walk_to(Size) | climb_to(Size) | join(road: Size, footing: Size)
+// Returns the other patches that a straight walk to or from a cell's centre passes through. The
+// height of a cell of `river` is the riverbed's, so its bank is taken to be as high as this cell.
+fn footings_on(walk: Segment, cell: Size, terrain: Terrain, river: Set<Size>) -> List<Footing> {
+  terrain.patches_along(walk).filter(patch => patch != cell).map(patch => {
+    ground = terrain.ground_of(patch)
+    is_bank = river.has(terrain.cell_of(patch))
+    Footing { patch, surface: if is_bank { max(ground, terrain.ground_of(cell)) } else { ground } }
+  })
+}
+
+type Step = walk_to(Size) | join(road: Size, footing: Size)
 
 pub type Roads {
   ways: List<Way>,
+  river: Set<Size>,
   next_steps: List<Step?>,
-  climbs: Map<Size, List<Footing>>,  // those other patches, by the cell that the climb starts from
-}
-
-fn footings_between(terrain: Terrain, from: Size, to: Size) -> List<Footing> {
-  if not terrain.is_walled(from) and not terrain.is_walled(to) { return [] }
-  terrain.patches_along(Segment { from: terrain.grid.centre(from), to: terrain.grid.centre(to) })
-    .filter(patch => patch != from and patch != to)
-    .map(patch => on_the_ground(terrain, patch))
+  // The other patches on a cell's step, if it leads to a road or may cross an embankment.
+  crossed: Map<Size, List<Footing>>,
 }
 
 // Searches outward from the roads. Nobody walks through `river`, though a road may bridge it. Where
 // roads overlap, the first is taken.
 pub fn Roads.new(terrain: Terrain, roads: [Road], river: Set<Size>) -> Roads {
-  var next_steps: List<Step?> = List.filled(terrain.grid.ground.size, none), reached = Deque<Size>()
+  var approaches = List<(Size, Size, Approach)>()
   for number, road in roads {
-    for cell, index in road.entries {
-      if next_steps[cell] is not none { continue }
-      next_steps[cell] = :join(number, index)
-      if not river.has(cell) { reached.push_back(cell) }
-    }
+    for cell, approach in road.approaches { approaches.push((cell, number, approach)) }
   }
 
-  var climbs = Map<Size, List<Footing>>()
+  // Starting with the shortest keeps the whole search in order of distance.
+  approaches.sort_by_int(((_, _, approach)) => approach.squared_distance)
+  var next_steps: List<Step?> = List.filled(terrain.grid.ground.size, none), reached = Deque<Size>()
+  var crossed = Map<Size, List<Footing>>()
+  for (cell, number, approach) in approaches {
+    if next_steps[cell] is not none { continue }
+    next_steps[cell] = :join(number, approach.passed)
+    crossed[cell] = footings_on(approach.walk, cell, terrain, river)
+    if not river.has(cell) { reached.push_back(cell) }
+  }
+
   while reached.pop_front() is some(cell) {
     for beside in terrain.grid.side_neighbours(cell) {
       if next_steps[beside] is not none or river.has(beside) { continue }
-      between = footings_between(terrain, beside, cell)
-      next_steps[beside] = if between.is_empty() { :walk_to(cell) } else { :climb_to(cell) }
-      if not between.is_empty() { climbs[beside] = between }
+      walk = Segment { from: terrain.grid.centre(beside), to: terrain.grid.centre(cell) }
+      next_steps[beside] = :walk_to(cell)
+      if terrain.is_walled(beside) or terrain.is_walled(cell) {
+        crossed[beside] = footings_on(walk, beside, terrain, river)
+      }
+
       reached.push_back(beside)
     }
   }
 
-  Roads { ways: roads.map(road => road.way), next_steps, climbs }
+  Roads { ways: roads.map(road => road.way), river, next_steps, crossed }
 }
 
 // Returns none if no road can be reached on foot.
@@ -103,19 +154,14 @@ pub fn Roads.way_from(self, terrain: Terrain, start: Site) -> Way? {
   }
 
   var cell = start.cell
-  var footings =
-    start.patches.filter(patch => patch != start.cell).map(patch => on_the_ground(terrain, patch))
+  setting_out = Segment { from: start.point, to: terrain.grid.centre(cell) }
+  var footings = start.patches.map(patch => on_the_ground(terrain, patch))
+  footings.append(footings_on(setting_out, cell, terrain, @river))
   loop {
+    tread(edit footings, on_the_ground(terrain, cell))
+    if @crossed.get(cell) is some(others) { footings.extend(others) }
     match try @next_steps[cell] {
-      :walk_to(next) => {
-        footings.push(on_the_ground(terrain, cell))
-        cell = next
-      }
-      :climb_to(next) => {
-        footings.push(on_the_ground(terrain, cell))
-        footings.extend(@climbs[cell])
-        cell = next
-      }
+      :walk_to(next) => cell = next
       :join(number, index) => {
         road = @ways[number]
         footings.extend(road.footings[index..])

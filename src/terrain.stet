@@ -12,8 +12,8 @@ import ./units { Level, lowest_level }
 // A sluice, a pipe or a canal that's too narrow to show in the grid. Water runs either way.
 pub data Culvert { from: Size, to: Size, sill: Level }
 
-// The patches whose water wets a point, and the cell from which a walk from there starts.
-pub data Site { patches: List<Size>, cell: Size }
+// A point, the patches whose water wets it, and the cell whose centre a walk from there makes for.
+pub data Site { point: Point, patches: List<Size>, cell: Size }
 
 pub type Terrain {
   pub readonly grid: Grid,
@@ -123,13 +123,13 @@ pub fn Terrain.cell_at(self, point: Point) -> Size? {
 pub fn Terrain.site_at(self, point: Point, river: Set<Size>) -> Site? {
   if not @grid.contains(point) { return none }
   (own_cell, patch) = (@grid.cell_holding(point), @patch_at(point))
-  cell = @cell_at(point) else return Site { patches: [patch], cell: own_cell }
+  cell = @cell_at(point) else return Site { point, patches: [patch], cell: own_cell }
   is_riverside = river.has(own_cell) and patch != own_cell
   if patch == cell or is_riverside or not @walled.has(own_cell) {
-    return Site { patches: [cell], cell }
+    return Site { point, patches: [cell], cell }
   }
 
-  Site { patches: [patch, cell], cell }
+  Site { point, patches: [patch, cell], cell }
 }
 
 // Returns the ways from one cell to a neighbour, or none if no wall touches either.
