@@ -312,3 +312,13 @@ test "a road on an embankment is open to all the land behind it, whichever way i
   houses = river.centres_beyond(side * (setback + 1))
   expect with_crest_road(river, setback, side).replies_both_ways(houses).all(reply => reply == open)
 }
+
+test "a road beyond a narrow river can't be reached on foot, and one on this side can" {
+  west: List<sketch.Dot> = [(200, 3_500), (200, 4_500)]
+  one_road = Sketch { ..narrow_river, roads: [west] }
+  expect one_road.reply((2_500, 3_500), level: 18) == dry
+
+  // This house is on the eastern bank, though its cell's centre is on the western one.
+  two_roads = Sketch { ..narrow_river, roads: [west, [(3_000, 0), (3_000, 100)]] }
+  expect two_roads.reply((1_950, 3_500), level: 18).ends_with("road=open shelter=S1")
+}
