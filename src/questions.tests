@@ -322,3 +322,22 @@ test "a road beyond a narrow river can't be reached on foot, and one on this sid
   two_roads = Sketch { ..narrow_river, roads: [west, [(3_000, 0), (3_000, 100)]] }
   expect two_roads.reply((1_950, 3_500), level: 18).ends_with("road=open shelter=S1")
 }
+
+test "with no bridge, a road is reached from its own side of any river, and never from the other" (
+  seed: u32,
+) {
+  var rng = random.new(seed)
+  river = winding_river(edit rng).within_grid()
+  district = Sketch {
+    rows: List.filled(6, "19 19 19 19 19 19"),
+    channel: river.outline(),
+    roads: [[(200, 0), (200, 6_000)]],
+  }
+
+  this_side = river.centres_beyond(-river.half_width - 1)
+  expect district.replies_both_ways(this_side, level: 18).all(reply => reply == open)
+
+  far_side =
+    river.centres_beyond(river.half_width + 1) + dots_along(river.beside(river.half_width + 20))
+  expect district.replies_both_ways(far_side, level: 18).all(reply => reply == dry)
+}
