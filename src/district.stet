@@ -121,7 +121,7 @@ pub fn District.new(take ground: Grid, map: MapFile) -> District fails BadMap {
   water = Set.of(channels.flat_map(each => each.cells))
   culverts = map.culverts.flat_map(entry => culverts_of(terrain, water, entry))
   banks = Banks(terrain.grid, channels)
-  network = Roads(terrain, map.roads.map(entry => road_of(terrain, banks, entry)), water)
+  network = Roads(terrain, map.roads.map(entry => road_of(terrain, banks, entry)), water, banks)
   links = terrain.links(culverts, water, channels.map(each => each.patches_in(terrain)))
   reaches = List.filled_by(channels.size, i => Reach {
     feeds: feeds[channels[i].station],

@@ -1,7 +1,7 @@
 // The way from each cell to a shelter: on foot to the nearest road, and then along it to its end.
 import ./channel { Banks }
 import ./geometry { Point, Segment }
-import ./grid { cell_size }
+import ./grid { cell_size, Grid }
 import ./terrain { Site, Terrain }
 import ./units { Level }
 
@@ -104,14 +104,15 @@ type Step = walk_to(Size) | join(road: Size, footing: Size)
 pub type Roads {
   ways: List<Way>,
   river: Set<Size>,
+  banks: Banks,
   next_steps: List<Step?>,
   // The other patches on a cell's step, if it leads to a road or may cross an embankment.
   crossed: Map<Size, List<Footing>>,
 }
 
-// Searches outward from the roads. Nobody walks through `river`, though a road may bridge it. Where
-// roads overlap, the first is taken.
-pub fn Roads.new(terrain: Terrain, roads: [Road], river: Set<Size>) -> Roads {
+// Searches outward from the roads. Nobody walks through a cell of `river` or from bank to bank,
+// though a road may be a bridge. Where roads overlap, the first is taken.
+pub fn Roads.new(terrain: Terrain, roads: [Road], river: Set<Size>, take banks: Banks) -> Roads {
   var approaches = List<(Size, Size, Approach)>()
   for number, road in roads {
     for cell, approach in road.approaches { approaches.push((cell, number, approach)) }
@@ -132,6 +133,7 @@ pub fn Roads.new(terrain: Terrain, roads: [Road], river: Set<Size>) -> Roads {
     for beside in terrain.grid.side_neighbours(cell) {
       if next_steps[beside] is not none or river.has(beside) { continue }
       walk = Segment { from: terrain.grid.centre(beside), to: terrain.grid.centre(cell) }
+      if banks.lie_across(walk, cell) { continue }
       next_steps[beside] = :walk_to(cell)
       if terrain.is_walled(beside) or terrain.is_walled(cell) {
         crossed[beside] = footings_on(walk, beside, terrain, river)
@@ -141,7 +143,17 @@ pub fn Roads.new(terrain: Terrain, roads: [Road], river: Set<Size>) -> Roads {
     }
   }
 
-  Roads { ways: roads.map(road => road.way), river, next_steps, crossed }
+  Roads { ways: roads.map(road => road.way), river, banks, next_steps, crossed }
+}
+
+// Returns the site's cell, or if a narrow river is in the way, the nearest on the site's own bank.
+fn Roads.first_cell(self, grid: Grid, start: Site) -> Size? {
+  nearby = grid.cells_near(start.point, cell_size)
+    .filter(cell => not @river.has(cell))
+    .sorted_by(cell => grid.centre(cell).squared_distance(start.point))
+  ([start.cell] + nearby).first_where(cell => {
+    not @banks.lie_across(Segment { from: start.point, to: grid.centre(cell) }, cell)
+  })
 }
 
 // Returns none if no road can be reached on foot.
@@ -153,7 +165,7 @@ pub fn Roads.way_from(self, terrain: Terrain, start: Site) -> Way? {
     }
   }
 
-  var cell = start.cell
+  var cell = try @first_cell(terrain.grid, start)
   setting_out = Segment { from: start.point, to: terrain.grid.centre(cell) }
   var footings = start.patches.map(patch => on_the_ground(terrain, patch))
   footings.append(footings_on(setting_out, cell, terrain, @river))

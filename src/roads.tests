@@ -24,7 +24,7 @@ fn way_from(start: Size, plans: [(Str, Int, Int)]) -> Way? {
     ])
   })
 
-  Roads(fields(), laid, Set.of<Size>([3, 8]))
+  Roads(fields(), laid, Set.of<Size>([3, 8]), banks())
     .way_from(fields(), Site { point: fields().grid.centre(start), patches: [start], cell: start })
 }
 
