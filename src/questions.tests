@@ -341,3 +341,37 @@ test "with no bridge, a road is reached from its own side of any river, and neve
     river.centres_beyond(river.half_width + 1) + dots_along(river.beside(river.half_width + 20))
   expect district.replies_both_ways(far_side, level: 18).all(reply => reply == dry)
 }
+
+test "a road on the far bank is out of reach, even if it's within a cell's width" {
+  district = Sketch { ..narrow_river, roads: [[(2_000, 3_000), (2_000, 5_000)]] }
+  expect district.reply((1_500, 3_500), level: 18) == dry
+  expect district.reply((2_500, 3_500), level: 18) == open
+}
+
+test "the nearer of two roads is taken, even if it's nearer by less than a cell" {
+  (x, shelter) = each((7_300, "S1"), (7_450, "S0"))
+  district = Sketch {
+    rows: ["15 19 19 19 19 19 19 19"],
+    channel: [(0, 0), (1_000, 0), (1_000, 1_000), (0, 1_000)],
+    roads: [[(1_600, 0), (1_600, 1_000)], [(x, 0), (x, 1_000)]],
+  }
+
+  expect district.reply((4_500, 500), level: 18).ends_with("shelter={shelter}")
+}
+
+test "water between a house and its own cell's centre cuts its way" {
+  // The house is hemmed in, and a strip just south of it is open to the river.
+  district = Sketch {
+    rows: List.filled(3, "15 19 19"),
+    channel: [(0, 0), (1_000, 0), (1_000, 3_000), (0, 3_000)],
+    crests: [
+      [(1_000, 900), (3_000, 900)],
+      [(1_000, 0), (1_000, 1_100), (3_000, 1_100)],
+      [(1_000, 3_000), (1_000, 1_200), (3_000, 1_200)],
+    ],
+    roads: [[(1_500, 2_500), (2_500, 2_500)]],
+  }
+
+  expect district.reply((2_500, 1_050)) == "CLEAR age=0m for=0m road=cut:now shelter=S0"
+  expect district.reply((2_500, 1_300)) == open
+}

@@ -64,6 +64,13 @@ test "a culvert lets water under an embankment" {
   expect barrier_at_home([wall((2_000, 0), (2_000, 3_000))], [culvert]) == 11.5
 }
 
+test "water gets into a culvert on the river's side of an embankment, in a cell that's high" {
+  rows = ["10 20 11"; 3]
+  walls: List<Wall> = [wall((1_200, 0), (1_200, 3_000))]
+  inlet = terrain_of(rows, walls).patch_at(Point { x: 1_100, y: 1_500 })
+  expect barrier_at_home(walls, [Culvert { from: inlet, to: home, sill: 11.5 }], rows) == 11.5
+}
+
 test "water from one river doesn't cross another" {
   links = terrain_of(flat, []).links([], Set.of<Size>([0, 1, 4, 7]))
   found = barriers.lowest_barriers(links, [0])
