@@ -59,13 +59,13 @@ The reply is `OK gauge time` once the reading is on disk. Otherwise it's `ERR` a
 |-|-|
 | `drain_minutes` | How long water stays on the land after the river drops. |
 | `margin` | How near to a flood, in metres, the river has to come for a WATCH. |
-| `stations` | Up to 64 named points on the rivers, from upstream down. One may have a `gauge`, whose readings are missing if they're more than `max_gap_minutes` apart. Keep that under twice the usual interval, so that one lost reading is noticed. One that's on the map has a `channel`, which outlines its part of the river from bank to bank. |
+| `stations` | Up to 64 named points on the rivers, from upstream down. One may have a `gauge`, whose readings are missing if they're more than `max_gap_minutes` apart. Keep that under twice the usual interval, so that one lost reading is noticed. One that's on the map has a `channel`, which outlines its part of the river from bank to bank. It may be narrower than a cell, but has to hold at least one cell's centre. Keep it on the river's side of the embankments. |
 | `stretches` | The river `from` one station `to` another, with its `fastest_minutes`, its `slowest_minutes`, and the `fall` of its surface. |
 | `embankments` | Each `crest` is a line of `[latitude, longitude, height]`. Leave a gap for a breach. Any gap counts, so run an embankment right into the high ground or the embankment that it ends against. |
 | `culverts` | Sluices, pipes and narrow canals, `from` one position `to` another, with the height of their `sill`. |
 | `roads` | Each `surface` is a line like a crest, which ends at the road's `shelter`. Give a road on an embankment the crest's own positions, since one that's drawn on the river's side is reached through the water there. |
 
-On a million cells with 4 reaches, the server took 2 s and 240 MB to start, and answered about 20,000 questions a second. With 64 reaches, each with a gauge that's read every 15 minutes, that was 16 s, 770 MB and 300 a second.
+On a million cells with 4 reaches, the server took 2 s and 240 MB to start, and answered about 20,000 questions a second. With 64 reaches, each with a gauge that's read every 15 minutes, that was 16 s, 830 MB and 300 a second.
 
 ## What's proved
 **The forecast,** given a place's barriers and travel times:
@@ -81,10 +81,11 @@ On a million cells with 4 reaches, the server took 2 s and 240 MB to start, and 
 - Every stretch carries each gauge above it, with a window that's wide enough for that stretch, and no more fall than it has. That the window is no wider, and the fall no less, is only tested.
 - Each gauge is judged by its own readings and its own `max_gap_minutes`.
 - Given each reach's gauges and barriers, no gauge whose water has a path to a home, or to its way to shelter, is left out, or given a higher barrier or another gauge's travel times. Handing each reach its gauges and barriers at startup is only tested, and so is that a place's barrier isn't too low.
+- The way to shelter always counts the ground at the house, however near or high the road is. Finding the rest of the way is only tested.
 
 **Replies and readings:**
-- However short a reply to a question has to be, it begins with the warning for that place and its age. It's never `CLEAR` while one of the place's gauges is overdue.
-- The details for `arrives=`, `depth=` and `for=` are made from the forecast's own figures. Spelling minutes as `2h5m`, the time in `road=cut:`, and which details fit in the reply are only tested.
+- However short a reply to a question has to be, it begins with a warning and an age. It says `FLOOD` or `CLEAR` exactly when that place's forecast does, and never `CLEAR` while one of the place's gauges is overdue. Telling `WATCH` from `UNKNOWN` is only tested, and so is turning a reading's time into the figure in `age=`.
+- The details for `arrives=`, `depth=` and `for=` are made from the forecast's own figures. Spelling minutes as `2h5m`, the time in `road=cut:`, and putting the details into the reply, `road=` included, are only tested.
 - Saving a reading removes only the one that it corrects, and those of its gauge that are too old to flood any place or to fill a gap that matters.
 - A reading is saved only if its signature is right, and is confirmed only after the store has taken it. The key is read only to check its length and a signature, and a wrong signature always gets `ERR signature`.
 
@@ -92,6 +93,8 @@ The proofs take the store's library on trust, and say nothing of a call that pan
 
 ## What's only tested
 - **That no low path around an embankment is overlooked, and none is made up.** Each cell is split exactly into the patches that its embankments keep apart. Those are compared with a separate model, on random embankments that bend, cross, touch and overlap.
+- **That water gets through culverts, and out of rivers that are narrower than a cell.** Both are tried on random maps.
+- **That the walk to a road counts all the ground that it crosses, and crosses no river.** It's tried on random raised roads, roads on embankments and winding rivers.
 - **The whole server, from the map to the reply.** It's compared with a model that never deletes a reading, on random rivers with several unlike gauges and reaches, late and lost readings, and power failures. That model's map is one row of cells, with no embankments.
-- Reading the map, questions and reports, placing a position and finding its ground's height, and finding the way to shelter.
+- Reading the map, questions and reports, and placing a position and finding its ground's height.
 - That a valid report is accepted, and that a confirmed reading survives a crash.
