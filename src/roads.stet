@@ -14,31 +14,33 @@ pub data Footing { patch: Size, surface: Level }
 
 pub data Way { shelter: Text, footings: List<Footing> }
 
-// The straight walk from a cell's centre to a road, and how many of the road's footings lie behind
-// the place where it gets there.
-data Approach { walk: Segment, squared_distance: Int, passed: Size }
+// A part of a road that's at most half a cell long, and how many of the road's footings lie behind
+// its end.
+data Leg { line: Segment, surface: Level, passed: Size }
+
+// The straight walk from a cell's centre to a road, and what's left of the leg that it gets to.
+data Approach { walk: Segment, squared_distance: Int, rest: Leg }
 
 // `approaches` has each cell whose centre is within a cell's width of the road, on the same bank.
 // So a walk from centre to centre never crosses a road.
 pub type Road { way: Way, approaches: Map<Size, Approach> }
 
-// Returns none if this step of a road is too far away, or across a river.
-fn approach_to(
-  step: Segment,
-  passed: Size,
-  cell: Size,
-  terrain: Terrain,
-  banks: Banks,
-) -> Approach? {
+// Returns none if the leg is too far away, or across a river.
+fn approach_to(leg: Leg, cell: Size, terrain: Terrain, banks: Banks) -> Approach? {
   centre = terrain.grid.centre(cell)
-  direct = Segment { from: centre, to: step.nearest_to(centre) }
+  direct = Segment { from: centre, to: leg.line.nearest_to(centre) }
   squared_distance = centre.squared_distance(direct.to)
   distance = squared_distance.isqrt()
   if distance > cell_size + verge { return none }
 
   end = if distance > verge { direct.point_at(distance - verge, distance) } else { centre }
   walk = Segment { from: centre, to: end }
-  if banks.lie_across(walk, cell) { none } else { Approach { walk, squared_distance, passed } }
+  if banks.lie_across(walk, cell) { return none }
+  Approach {
+    walk,
+    squared_distance,
+    rest: Leg { ..leg, line: Segment { ..leg.line, from: direct.to } },
+  }
 }
 
 // In a corner between embankments, no cell may be on the road's side. Then all those near count.
@@ -50,6 +52,14 @@ fn cells_under(terrain: Terrain, point: Point) -> List<Size> {
   }
 }
 
+// A strip between embankments, or the corner of a cell, can lie between a leg's ends.
+fn footings_under(line: Segment, surface: Level, terrain: Terrain) -> List<Footing> {
+  var patches =
+    cells_under(terrain, line.from) + terrain.patches_along(line) + cells_under(terrain, line.to)
+  patches.dedup()
+  patches.map(patch => Footing { patch, surface })
+}
+
 // Returns a road, from straight pieces that have to be on the map.
 pub fn lay_road(terrain: Terrain, banks: Banks, shelter: Str, pieces: [(Segment, Level)]) -> Road {
   var footings = List<Footing>(), approaches = Map<Size, Approach>()
@@ -57,17 +67,11 @@ pub fn lay_road(terrain: Terrain, banks: Banks, shelter: Str, pieces: [(Segment,
     points = line.samples(cell_size / 2)
     for i in 1..points.size {
       step = Segment { from: points[i - 1], to: points[i] }
+      for footing in footings_under(step, surface, terrain) { tread(edit footings, footing) }
 
-      // A strip between embankments, or the corner of a cell, can lie between the step's ends.
-      patches = cells_under(terrain, step.from)
-        + terrain.patches_along(step)
-        + cells_under(terrain, step.to)
-      tread(edit footings, Footing { patch: patches[0], surface })
-      passed = footings.size - 1
-      for patch in patches { tread(edit footings, Footing { patch, surface }) }
-
+      leg = Leg { line: step, surface, passed: footings.size }
       for cell in terrain.grid.cells_near(step.point_at(1, 2), cell_size + cell_size / 2) {
-        approach = approach_to(step, passed, cell, terrain, banks) else continue
+        approach = approach_to(leg, cell, terrain, banks) else continue
         if approaches.get(cell) is some(best)
             and best.squared_distance < approach.squared_distance {
           continue
@@ -124,8 +128,10 @@ pub fn Roads.new(terrain: Terrain, roads: [Road], river: Set<Size>, take banks: 
   var crossed = Map<Size, List<Footing>>()
   for (cell, number, approach) in approaches {
     if next_steps[cell] is not none { continue }
-    next_steps[cell] = :join(number, approach.passed)
-    crossed[cell] = footings_on(approach.walk, cell, terrain, river)
+    Approach { walk, rest, .. } = approach
+    next_steps[cell] = :join(number, rest.passed)
+    crossed[cell] =
+      footings_on(walk, cell, terrain, river) + footings_under(rest.line, rest.surface, terrain)
     if not river.has(cell) { reached.push_back(cell) }
   }
 

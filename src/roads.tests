@@ -36,6 +36,10 @@ test "the way is a walk at ground level, and then just the rest of the road" {
   expect way_from(6, [("school", 2, 0)])?.summary() == "6@16.00 1@12.00 1@20.00 0@20.00 school"
 }
 
+test "none of the road counts that's behind the place where it's joined, even at its very end" {
+  expect way_from(2, [("school", 0, 2)])?.summary() == "2@13.00 2@20.00 school"
+}
+
 test "the nearest road is taken" {
   expect way_from(7, [("school", 0, 0), ("mosque", 1, 1)])?.shelter == "mosque"
 }
