@@ -458,3 +458,38 @@ test "readings that are reported at once are all kept, even if the power then fa
     for (gauge, age) in senders { expect report(gauge, time_ago(age), "18") == "ERR conflict" }
   })
 }
+
+// The tests from here on have a grid of three equal rows, and channels that fill whole columns.
+// Those are counted from 1. `more` is any other field, with a comma after it.
+fn channel_at(name: Str, column: Int, more: Str = "") -> Text {
+  (west, east) = ("89.00{column - 1}", "89.00{column}")
+  outline = "[[25, {west}], [25.003, {west}], [25.003, {east}], [25, {east}]]"
+  "\{\"name\": \"{name}\", {more} \"channel\": {outline}}"
+}
+
+fn with_columns(row: Str, stations: [Text], stretches: [Text], scenario: fn()) {
+  map = """
+    \{"drain_minutes": 720, "margin": 0.30,
+     "stations": [{stations.join(", ")}], "stretches": [{stretches.join(", ")}]}
+    """
+  with_district(grid_text([row, row, row]), map, scenario)
+}
+
+test "a decimal comma in the longitude doesn't get another place's answer" {
+  gauged = channel_at("main", 3, `"gauge": {"max_gap_minutes": 240},`)
+  with_columns("24 19 15", [gauged], [], () => {
+    start_server()
+
+    // Older readings than these have expired, since the gauge is in the channel itself.
+    for hours in 3..=15 by 3 {
+      expect report("main", time_ago(1h * hours), "17").starts_with("OK")
+    }
+
+    expect report("main", time_ago(0m), "22.00").starts_with("OK")
+    for question in ["WHEN 25.0015 89,0015", "WHEN 25.0015 89, 0015", "WHEN 25.0015,89.0015,60"] {
+      expect send(question) == "UNKNOWN age=unknown error=malformed"
+    }
+
+    expect send("WHEN 25.0015, 89.0015 0") == "FLOOD age=0m"
+  })
+}
