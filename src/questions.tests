@@ -95,6 +95,25 @@ test "whatever is asked, the reply has a warning and an age, and with no reading
   }
 }
 
+const spacings = [" ", " \t ", ",", ", ", " ,", "\t,\t", ",,"]
+
+test "however it's spaced, a question is about the place that was meant, or it's refused" {
+  // Of the cells in this row, only the one at 89.0015 floods.
+  district = district_on([9, 9, 9, 9, 9, 0, 9, 9, 9, 9, 9, 9])
+  var state = State.new()
+  state.record("ghat", Reading { at: 1_000, level: 5 }, memory: 60)
+  (point, between) = (each(".", ",", ", ", " ,"), each(spacings))
+  limit = if each(true, false) { "{each(spacings)}15" } else { "" }
+  question = "WHEN 25.0015{between}89{point}0015{limit}{each("", ",", " \r\n")}"
+  reply = respond(question, district, state, 1_000)
+  if point == "." and not limit.has(',') {
+    expect reply
+      == if limit == "" { "FLOOD age=0m arrives=now depth=5.00m road=none" } else { "FLOOD age=0m" }
+  } else {
+    expect reply == "UNKNOWN age=unknown error=malformed"
+  }
+}
+
 // The grid's western column is a channel, whose gauge reads 22 at minute 1,000. Each line of
 // latitudes and longitudes is an embankment with a crest of 24.
 fn ask_in_spate(question: Str, rows: [Str], crests: [List<(F64, F64)>]) -> Text {
