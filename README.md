@@ -28,7 +28,7 @@ Build it with `stet build`, and start it on the made-up district in example/. Th
 The village's embankment is high enough, but the water goes around its southern end. Readings are kept in the folder that `--data` names, which is data by default.
 
 ## Asking
-Send `WHEN latitude longitude`, in decimal degrees. If no reply comes, send it again. Use a new socket for each question, so that a late reply isn't taken for the next one's. Times in a reply count from when it was sent.
+Send `WHEN latitude longitude`, in decimal degrees, with decimal points. A comma may stand between the two. If no reply comes, send it again. Use a new socket for each question, so that a late reply isn't taken for the next one's. Times in a reply count from when it was sent.
 
 | The reply | Means |
 |-|-|
@@ -45,7 +45,7 @@ Send `WHEN latitude longitude`, in decimal degrees. If no reply comes, send it a
 | `shelter=High-School` | Where that road leads. |
 | `error=off-map` | With UNKNOWN. The other is `error=malformed`. |
 
-Add a number to the question to limit the reply to that many bytes. Details are dropped from the end, but never the warning or its age. So that forged requests can't be used to swamp someone, a reply is also kept to three times its request's size, counting 28 bytes of headers on each. To make room for a long shelter name, pad the question with spaces.
+Add a number to the question to limit the reply to that many bytes. A comma before that number makes the question malformed, since `89,0015` may be meant as a longitude. Details are dropped from the end, but never the warning or its age. So that forged requests can't be used to swamp someone, a reply is also kept to three times its request's size, counting 28 bytes of headers on each. To make room for a long shelter name, pad the question with spaces.
 
 ## Supplying readings
 Send `LEVEL gauge time metres revision signature`. The time is RFC 3339, and the level has at most two decimal places. The revision is 0, or a higher number to correct a reading. The signature is the HMAC-SHA-256, in hex, of all that comes before its space, under GAUGE_KEY. Sending a reading twice or late does no harm, so repeat it until there's a reply.

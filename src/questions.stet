@@ -22,9 +22,11 @@ fn parse(line: Str) -> Question? {
   spaced = line.replace(",", " ")  // A phone's map app writes a position with a comma in it.
   match spaced.words().list() {
     [_, north, east] => Question { position: try parse_position(north, east), max_size: none }
-    [_, north, east, size] => Question {
-      position: try parse_position(north, east),
-      max_size: try size.parse_digits(10),
+    [_, north, east, size] => {
+      // A comma after the longitude may be a decimal one, and then this is another place.
+      size_start = spaced.trim_end().size - size.size
+      if line[..size_start].trim_end().ends_with(",") { return none }
+      Question { position: try parse_position(north, east), max_size: try size.parse_digits(10) }
     }
     else => none
   }
