@@ -467,6 +467,18 @@ fn channel_at(name: Str, column: Int, more: Str = "") -> Text {
   "\{\"name\": \"{name}\", {more} \"channel\": {outline}}"
 }
 
+// `more` is any other field of the gauge, with a comma after it.
+fn gauge_at(name: Str, more: Str = "") -> Text {
+  "\{\"name\": \"{name}\", \"gauge\": \{{more} \"max_gap_minutes\": 240}}"
+}
+
+fn stretch(from: Str, to: Str, minutes: (Int, Int) = (600, 720), fall: Int = 0) -> Text {
+  """
+    \{"from": "{from}", "to": "{to}", "fall": {fall},
+     "fastest_minutes": {minutes.0}, "slowest_minutes": {minutes.1}}
+    """
+}
+
 fn with_columns(row: Str, stations: [Text], stretches: [Text], scenario: fn()) {
   map = """
     \{"drain_minutes": 720, "margin": 0.30,
@@ -491,5 +503,30 @@ test "a decimal comma in the longitude doesn't get another place's answer" {
     }
 
     expect send("WHEN 25.0015, 89.0015 0") == "FLOOD age=0m"
+  })
+}
+
+test "the server won't start with a gauge whose water gets to no channel" {
+  stations: List<Text> = [
+    gauge_at("up"),
+    gauge_at("lost"),
+    `{"name": "sink"}`,
+    channel_at("main", 1),
+  ]
+  to_main = stretch("up", "main")
+  dead_end = each<List<Text>>([], [stretch("lost", "sink")])
+  with_columns("15 19 19", stations, [to_main, stretch("up", "sink")] + dead_end, () => {
+    since = checkpoint()
+    start_server()
+    expect since.exit_codes() == [2] and since.was_logged("lost")
+  })
+}
+
+test "a gauge with no channel of its own is used once a stretch leads to one" {
+  stations: List<Text> = [gauge_at("up"), gauge_at("lost"), channel_at("main", 1)]
+  with_columns("15 19 19", stations, [stretch("up", "main"), stretch("lost", "main")], () => {
+    start_server()
+    expect report("lost", time_ago(0m), "25.00").starts_with("OK")
+    expect send("WHEN 25.0015 89.0015").starts_with("FLOOD")
   })
 }
