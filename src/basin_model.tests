@@ -83,6 +83,19 @@ fn Basin.routes(self, from: Int, to: Int) -> List<ModelStretch> {
   })
 }
 
+// Returns the first station whose gauge has no way down to a channel.
+pub fn Basin.lost_gauge(self) -> Int? {
+  for from, station in @stations {
+    is_used = any to, other in @stations {
+      other.column is not none and not @routes(from, to).is_empty()
+    }
+
+    if station.max_gap is not none and not is_used { return from }
+  }
+
+  none
+}
+
 // How many minutes old a reading may be when it's reported.
 pub fn Basin.oldest_accepted(self, station: Int) -> Int {
   var slowest = 0

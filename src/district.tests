@@ -1,4 +1,6 @@
 import json
+import random
+import ./basin_model
 import ./helpers { example_ground, example_map, grid_text }
 
 fn district_of(map: Str, ground: Str = example_ground) -> District {
@@ -60,8 +62,8 @@ test "land between two rivers is threatened by both, and land beyond one by just
     == [(1, 12)]
 }
 
-fn problem_with(map: Str) -> Text {
-  _ = district_of(map) catch e { return "{e}" }
+fn problem_with(map: Str, ground: Str = example_ground) -> Text {
+  _ = district_of(map, ground) catch e { return "{e}" }
   "none"
 }
 
@@ -73,6 +75,19 @@ test "a map that makes no sense is refused" {
   expect problem_with(example_map.replace("360", "421")).contains("fastest_minutes")
   expect problem_with(example_map.replace("ferry", "old ferry")).contains("one word")
   expect problem_with(`{"drain_minutes": 0, "margin": 0, "stations": []}`).contains("no station")
+}
+
+test "any rivers are refused just if a gauge's water gets to no channel, and it's named" (
+  seed: u32,
+) {
+  var rng = random.new(seed)
+  basin = basin_model.random_basin(edit rng)
+  problem = problem_with(basin.map_text(), grid_text(["15 ".repeat(10)]))
+  if basin.lost_gauge() is some(station) {
+    expect problem.ends_with(" s{station}")
+  } else {
+    expect problem == "none"
+  }
 }
 
 // Two embankments run between the second cell and the third, with a strip between them.
