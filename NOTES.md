@@ -9,7 +9,6 @@ SPEC.md is a short brief. These are the choices that its owner is likeliest to w
 - **Should CLEAR be sent when unseen water could already have come?** Here it is, with `for=0m`, if a gauge's travel time is shorter than its `max_gap_minutes`. The shortest reply drops `for=`.
 - **Should readings have a port of their own?** Here they share one with questions, and nobody's pace is limited. On the largest map with 64 reaches, 2,000 questions a second crowded out about 7 reports in 10.
 - **How high is a bank in a channel's cell?** Here it's the riverbed's height. So a house there, or one on the foreshore whose nearest cell on its side is the channel's, gets FLOOD at an ordinary level, and water can run along behind an embankment there past high ground. A finer grid narrows this.
-- **Should a gauge that feeds no channel be refused?** Here its readings are confirmed and never used, so a stretch that's left out of the map isn't noticed if the reach has another gauge.
 - **Who supplies the readings?** Whoever holds one shared key, in signed datagrams. Anyone may ask for a forecast.
 - **How long is water taken to stay?** The brief doesn't say, and land doesn't dry as the river drops. So a high reading goes on counting for a draining time that the map sets.
 - **Should water lose height or time as it crosses land?** Here it loses neither, and no embankment ever breaks. So the depth is the most that the forecast level could give, and the arrival window is when the river tops the barrier. On a long map this overstates the flood downstream, since water that leaves the river upstream keeps its level.

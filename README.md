@@ -59,7 +59,7 @@ The reply is `OK gauge time` once the reading is on disk. Otherwise it's `ERR` a
 |-|-|
 | `drain_minutes` | How long water stays on the land after the river drops. |
 | `margin` | How near to a flood, in metres, the river has to come for a WATCH. |
-| `stations` | Up to 64 named points on the rivers, from upstream down. One may have a `gauge`, whose readings are missing if they're more than `max_gap_minutes` apart. Keep that under twice the usual interval, so that one lost reading is noticed. One that's on the map has a `channel`, which outlines its part of the river from bank to bank. It may be narrower than a cell, but has to hold at least one cell's centre. Keep it on the river's side of the embankments. |
+| `stations` | Up to 64 named points on the rivers, from upstream down. One may have a `gauge`, whose readings are missing if they're more than `max_gap_minutes` apart. Keep that under twice the usual interval, so that one lost reading is noticed. The server won't start if a gauge's water gets to no channel, at its own station or down the stretches. A station that's on the map has a `channel`, which outlines its part of the river from bank to bank. It may be narrower than a cell, but has to hold at least one cell's centre. Keep it on the river's side of the embankments. |
 | `stretches` | The river `from` one station `to` another, with its `fastest_minutes`, its `slowest_minutes`, and the `fall` of its surface. |
 | `embankments` | Each `crest` is a line of `[latitude, longitude, height]`. Leave a gap for a breach. Any gap counts, so run an embankment right into the high ground or the embankment that it ends against. |
 | `culverts` | Sluices, pipes and narrow canals, `from` one position `to` another, with the height of their `sill`. |

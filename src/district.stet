@@ -108,11 +108,18 @@ pub fn District.new(take ground: Grid, map: MapFile) -> District fails BadMap {
     }
   }
 
+  feeds = river.trace_feeds(stations, map.stretches)
+  for number, gauge in gauges {
+    // Its readings would be confirmed, and then warn nobody.
+    if not channels.any(each => feeds[each.station].has(number)) {
+      fail BadMap { problem: "no station has a channel at or below the gauge {gauge.name}" }
+    }
+  }
+
   if channels.is_empty() {
     fail BadMap { problem: "no station has a channel on the map" }
   }
 
-  feeds = river.trace_feeds(stations, map.stretches)
   walls = map.embankments
     .flat_map(embankment => pieces_of(ground, embankment.crest))
     .map(((line, crest)) => Wall { line, crest })

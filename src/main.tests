@@ -336,6 +336,8 @@ test "with any gauges and reaches, every reply agrees with a model that forgets 
   set_time_limit(120s)
   var rng = random.new(seed)
   var basin = basin_model.random_basin(edit rng)
+  while basin.lost_gauge() is not none { basin = basin_model.random_basin(edit rng) }
+
   ground = grid_text([basin.ground.map(height => "{height}").join(" ")])
   with_district(ground, basin.map_text(), () => {
     start_server()
