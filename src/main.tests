@@ -481,12 +481,24 @@ fn stretch(from: Str, to: Str, minutes: (Int, Int) = (600, 720), fall: Int = 0) 
     """
 }
 
-fn with_columns(row: Str, stations: [Text], stretches: [Text], scenario: fn()) {
-  map = """
+fn map_of(stations: [Text], stretches: [Text]) -> Text {
+  """
     \{"drain_minutes": 720, "margin": 0.30,
      "stations": [{stations.join(", ")}], "stretches": [{stretches.join(", ")}]}
     """
-  with_district(grid_text([row, row, row]), map, scenario)
+}
+
+fn with_columns(row: Str, stations: [Text], stretches: [Text], scenario: fn()) {
+  with_district(grid_text([row, row, row]), map_of(stations, stretches), scenario)
+}
+
+fn ask_about(column: Int) -> Text { send("WHEN 25.0015 89.00{column - 1}5") }
+
+// Reports a level every three hours, from 27 hours ago.
+fn report_steady(gauge: Str, metres: Str, until_hours_ago: Int = 3) {
+  for hours in until_hours_ago..=27 by 3 {
+    expect report(gauge, time_ago(1h * hours), metres).starts_with("OK")
+  }
 }
 
 test "a decimal comma in the longitude doesn't get another place's answer" {
@@ -529,6 +541,70 @@ test "a gauge with no channel of its own is used once a stretch leads to one" {
   with_columns("15 19 19", stations, [stretch("up", "main"), stretch("lost", "main")], () => {
     start_server()
     expect report("lost", time_ago(0m), "25.00").starts_with("OK")
-    expect send("WHEN 25.0015 89.0015").starts_with("FLOOD")
+    expect ask_about(2).starts_with("FLOOD")
+  })
+}
+
+const lowest_is_12 = `"lowest_level": 12.00,`
+
+fn one_river(more: Str) -> Text {
+  map_of([gauge_at("up", more), channel_at("main", 1)], [stretch("up", "main")])
+}
+
+// Starts the server with low water, of which the last reading is six hours old.
+fn with_overdue_gauge(more: Str, scenario: fn()) {
+  with_district(grid_text(["15 19 19"; 3]), one_river(more), () => {
+    start_server()
+    report_steady("up", "17.00", until_hours_ago: 6)
+    scenario()
+  })
+}
+
+fn restart_with(map: Str) {
+  send_sigterm()
+  scenarios.write_file("map.json", map)
+  start([])
+}
+
+test "a dead sensor's report is refused, and gives no all-clear" {
+  with_overdue_gauge(lowest_is_12, () => {
+    at = time_ago(3h)
+    for metres in ["-99.99", "11.99"] { expect report("up", at, metres) == "ERR low" }
+    expect ask_about(2) == "UNKNOWN age=6h readings=missing road=none"
+
+    expect report("up", at, "12.00") == "OK up {at}"
+    expect ask_about(2) == "CLEAR age=3h for=7h road=none"
+  })
+}
+
+test "a saved reading counts as missing for as long as the map puts it too low" {
+  with_overdue_gauge("", () => {
+    at = time_ago(3h)
+    expect report("up", at, "0.00") == "OK up {at}"
+    expect ask_about(2) == "CLEAR age=3h for=7h road=none"
+
+    restart_with(one_river(lowest_is_12))
+    expect ask_about(2) == "UNKNOWN age=6h readings=missing road=none"
+
+    // It's still saved, even once the gauge's readings have been written again.
+    expect report("up", at, "17.00") == "ERR conflict"
+    expect report("up", time_ago(7h), "17.00").starts_with("OK")
+    restart_with(one_river(""))
+    expect ask_about(2) == "CLEAR age=3h for=7h road=none"
+  })
+}
+
+test "a report that's too low corrects nothing, and only a conflict is found after that" {
+  with_overdue_gauge(lowest_is_12, () => {
+    at = time_ago(3h)
+    expect report("up", at, "22.00") == "OK up {at}"
+    for revision in [0, 1] { expect report("up", at, "0.00", revision) == "ERR low" }
+    expect ask_about(2).starts_with("FLOOD")
+
+    expect send("LEVEL up {at} 0.00 1 00") == "ERR signature"
+    expect report("up", at, "-500.01") == "ERR malformed"
+    expect report("main", at, "0.00") == "ERR gauge"
+    expect report("up", time_ago(-2m), "0.00") == "ERR future"
+    expect report("up", time_ago(29h), "0.00") == "ERR expired"
   })
 }

@@ -11,7 +11,8 @@ pub type Spot = (F64, F64)
 // A line along the ground, with a height at each point.
 pub type Profile = List<(F64, F64, Level)> where it.size >= 2, "needs at least two points"
 
-pub data GaugeEntry { max_gap_minutes: Minutes }
+// A level below `lowest_level` is taken to come from a dead sensor.
+pub data GaugeEntry { max_gap_minutes: Minutes, lowest_level: Level? = none }
 
 // A station's `channel` is the outline of the water that's at this station's level. A station
 // that's upstream of the map has none.
