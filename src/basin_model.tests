@@ -2,7 +2,9 @@
 // never deletes a reading. Its map is one row of cells, and its heights are whole metres.
 import random
 
-pub data ModelStation { max_gap: Int?, column: Int? }  // of its gauge and its channel
+// `max_gap` and `lowest` are its gauge's, and `column` is its channel's.
+pub data ModelStation { max_gap: Int?, column: Int?, lowest: Int? = none }
+
 pub data ModelStretch { from: Int, to: Int, fastest: Int, slowest: Int, fall: Int }
 pub data ModelReading { station: Int, at: Int, level: Int }
 
@@ -41,11 +43,25 @@ pub fn random_basin(edit rng: random.Rng) -> Basin {
   Basin { ground, stations, stretches, drain: rng.below(60), road: 12 + rng.below(4) }
 }
 
+pub fn Basin.draw_lowest_levels(edit self, edit rng: random.Rng) {
+  for edit station in @stations {
+    station.lowest = if rng.below(3) == 0 { none } else { 8 + rng.below(3) }
+  }
+}
+
+pub fn Basin.is_too_low(self, station: Int, level: Int) -> Bool {
+  @stations[station].lowest is some(lowest) and level < lowest
+}
+
 pub fn Basin.map_text(self) -> Text {
   var stations = List<Text>()
-  for index, ModelStation { max_gap, column } in @stations {
+  for index, ModelStation { max_gap, column, lowest } in @stations {
     var fields = "\"name\": \"s{index}\""
-    if max_gap is some(gap) { fields.add(", \"gauge\": \{\"max_gap_minutes\": {gap}}") }
+    floor = if lowest is some(level) { ", \"lowest_level\": {level}" } else { "" }
+    if max_gap is some(gap) {
+      fields.add(", \"gauge\": \{\"max_gap_minutes\": {gap}{floor}}")
+    }
+
     if column is some(x) {
       (west, east) = ("89.00{x}1", "89.00{x}9")
       fields.add(", \"channel\": [[25, {west}], [26, {west}], [26, {east}], [25, {east}]]")
@@ -143,18 +159,23 @@ fn Basin.sources(self, spots: [(Int, Int)]) -> List<Source> {
   sources
 }
 
+fn Basin.believed(self, source: Source) -> List<ModelReading> {
+  @readings.filter(
+    each => each.station == source.station and not @is_too_low(each.station, each.level)
+  )
+}
+
 fn Basin.times_read(self, source: Source) -> List<Int> {
-  @readings.filter(reading => reading.station == source.station).map(reading => reading.at)
+  @believed(source).map(reading => reading.at)
 }
 
 data Surge { opens: Int, closes: Int, level: Int, read_at: Int }
 
 fn Basin.surges(self, sources: [Source], rise: Int, now: Int) -> List<Surge> {
   sources.flat_map(source => {
-    @readings
+    @believed(source)
       .filter(
-        reading => reading.station == source.station
-          and reading.level + rise > source.floods_above
+        reading => reading.level + rise > source.floods_above
           and now - reading.at <= source.max_gap + source.slowest + @drain
       )
       .map(reading => Surge {

@@ -12,7 +12,8 @@ import ./roads { Footing, Road, Roads }
 import ./terrain { Culvert, joints, Site, Terrain }
 import ./units { Drop, Level, lowest_level, Minutes }
 
-pub data GaugeSite { name: Text, max_gap: Minutes }
+// A reading below `lowest` counts as missing.
+pub data GaugeSite { name: Text, max_gap: Minutes, lowest: Level }
 
 // A part of the river that's on the map, and the barrier between it and each patch.
 data Reach { feeds: Feeds, barriers: List<Level?> }
@@ -74,7 +75,7 @@ fn road_of(terrain: Terrain, banks: Banks, entry: RoadEntry) -> Road {
 }
 
 // Whether the station has a gauge's number just if the map gives it a gauge, and that number leads
-// to its own name and its own limit.
+// to its own name and its own limits.
 spec fn is_numbered(station: Station, entry: StationEntry, gauges: [GaugeSite]) -> Bool {
   gauge = entry.gauge else return station.name == entry.name and station.gauge is none
   station.name == entry.name
@@ -82,6 +83,7 @@ spec fn is_numbered(station: Station, entry: StationEntry, gauges: [GaugeSite]) 
     and number < gauges.size
     and gauges[number].name == entry.name
     and gauges[number].max_gap == gauge.max_gap_minutes
+    and gauges[number].lowest == (gauge.lowest_level else lowest_level)
 }
 
 fn number_gauges(entries: [StationEntry]) -> (List<Station>, List<GaugeSite>) {
@@ -92,7 +94,8 @@ fn number_gauges(entries: [StationEntry]) -> (List<Station>, List<GaugeSite>) {
   for entry in entries {
     stations.push(Station { name: entry.name, gauge: entry.gauge.map(_ => gauges.size) })
     if entry.gauge is some(gauge) {
-      gauges.push(GaugeSite { name: entry.name, max_gap: gauge.max_gap_minutes })
+      lowest = gauge.lowest_level else lowest_level
+      gauges.push(GaugeSite { name: entry.name, max_gap: gauge.max_gap_minutes, lowest })
     }
   }
 

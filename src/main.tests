@@ -320,14 +320,20 @@ fn minute_now() -> Int { checkpoint().at / 60_000 }
 fn report_at_random(edit basin: Basin, station: Int, edit rng: random.Rng) {
   oldest = basin.oldest_accepted(station)
   age = if rng.below(10) == 0 { [rng.below(oldest), oldest, oldest + 1][rng.below(3)] } else { 0 }
-  level = if rng.below(12) == 0 { 12 + rng.below(7) } else { 10 }
+  level = if rng.below(12) == 0 { 12 + rng.below(7) } else { [8, 9].get(rng.below(16)) else 10 }
   at = minute_now() - age
   if basin.readings.any(reading => reading.station == station and reading.at == at) { return }
 
   stamp = time_ago(1m * age)
   reply = report("s{station}", stamp, "{level}")
-  expect reply == if age > oldest { "ERR expired" } else { "OK s{station} {stamp}" }
-  if age <= oldest { basin.readings.push(ModelReading { station, at, level }) }
+  if age > oldest {
+    expect reply == "ERR expired"
+  } else if basin.is_too_low(station, level) {
+    expect reply == "ERR low"
+  } else {
+    expect reply == "OK s{station} {stamp}"
+    basin.readings.push(ModelReading { station, at, level })
+  }
 }
 
 test "with any gauges and reaches, every reply agrees with a model that forgets nothing" (
@@ -338,6 +344,7 @@ test "with any gauges and reaches, every reply agrees with a model that forgets 
   var basin = basin_model.random_basin(edit rng)
   while basin.lost_gauge() is not none { basin = basin_model.random_basin(edit rng) }
 
+  basin.draw_lowest_levels(edit rng)
   ground = grid_text([basin.ground.map(height => "{height}").join(" ")])
   with_district(ground, basin.map_text(), () => {
     start_server()
@@ -350,6 +357,8 @@ test "with any gauges and reaches, every reply agrees with a model that forgets 
 
       if rng.below(30) == 0 {
         power_loss()
+        basin.draw_lowest_levels(edit rng)
+        scenarios.write_file("map.json", basin.map_text())
         start([])
       }
 

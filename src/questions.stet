@@ -37,12 +37,14 @@ fn parse(line: Str) -> Question? {
 fn size_allowed(request_size: Size) -> Int { 3 * (request_size + header_size) - header_size }
 
 fn conditions_in(district: District, state: State, now: Minute) -> Conditions {
-  // Each gauge has its own readings, and its own limit on the gaps between them.
+  // Each gauge has its own limit on the gaps between its readings. Those are just the saved ones
+  // that aren't below its lowest level.
   claim result.now == now and result.drain_time == district.drain_time
   claim result.gauges.size == district.gauges.size
   claim every number, gauge in district.gauges {
     result.gauges[number].max_gap == gauge.max_gap
-      and result.gauges[number].series == state.series(gauge.name)
+      and result.gauges[number].series.readings
+        == state.series(gauge.name).readings.filter(reading => reading.level >= gauge.lowest)
   }
 
   gauges =
@@ -70,7 +72,9 @@ fn refuse(reason: Str, now: Minute, max_size: Int) -> Text {
 }
 
 pub spec fn is_up_to_date(district: District, state: State, number: Size, now: Minute) -> Bool {
-  district.gauges.get(number) is some(gauge) and state.series(gauge.name).covers(now, gauge.max_gap)
+  district.gauges.get(number) is some(gauge) and any reading in state.series(gauge.name).readings {
+    reading.level >= gauge.lowest and reading.at <= now <= reading.at + gauge.max_gap
+  }
 }
 
 pub fn respond(line: Str, district: District, state: State, now: Minute) -> Text {
@@ -83,7 +87,8 @@ pub fn respond(line: Str, district: District, state: State, now: Minute) -> Text
     result.starts_with("UNKNOWN age=unknown")
   }
 
-  // **No all-clear is sent** while a gauge that threatens the place is overdue by its own limit.
+  // **No all-clear is sent** while a gauge that threatens the place is overdue by its own limit,
+  // whatever it has sent from below its lowest level.
   claim if result.starts_with("CLEAR") {
     parse(line) is some(question)
       and district.site_at(question.position) is some(site)

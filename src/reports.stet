@@ -64,13 +64,15 @@ fn save(report: Report, memory: Int) fails Refusal {
 fn accept(line: Str, key: settings.Secret, district: District, now: Minute) -> Report
     fails Refusal {
   // **What's saved** is what the signed part says. It's of a gauge on the map, isn't from the
-  // future, and is kept for that gauge's own memory.
+  // future or below that gauge's lowest level, and is kept for that gauge's own memory.
   claim before save(report, memory) {
     signed_part(line, key) is some(message)
       and parse(message) == report
       and report.reading.at <= now
       and any number, gauge in district.gauges {
-        gauge.name == report.gauge and memory == district.memory(number)
+        gauge.name == report.gauge
+          and report.reading.level >= gauge.lowest
+          and memory == district.memory(number)
       }
   }
 
