@@ -4,7 +4,6 @@
 SPEC.md is a short brief. These are the choices that its owner is likeliest to want changed.
 
 - **Should one river's flood cross another station's channel?** Here it doesn't, even if it's 6 m above that channel's own level. So land beyond a tributary can be CLEAR while the main river pours into that tributary. The other choice is to let the water cross, which gives more false alarms.
-- **Should an impossible reading count as missing?** Here any level from -500 m up is believed, so a dead sensor that sends 0.00 or -99.99 gives CLEAR. The map could give each gauge a lowest believable level.
 - **Should a high reading that can't be saved still take away the all-clear?** Here it doesn't. With a full disk, replies stay CLEAR until that gauge is overdue.
 - **Should CLEAR be sent when unseen water could already have come?** Here it is, with `for=0m`, if a gauge's travel time is shorter than its `max_gap_minutes`. The shortest reply drops `for=`.
 - **Should readings have a port of their own?** Here they share one with questions, and nobody's pace is limited. On the largest map with 64 reaches, 2,000 questions a second crowded out about 7 reports in 10.
@@ -23,6 +22,7 @@ SPEC.md is a short brief. These are the choices that its owner is likeliest to w
 4. A crest that has passed the gauge is still in my forecast until it has passed me and drained.
 5. Even the shortest reply tells me the warning and its age.
 6. Nobody without the key can change a reading, and a reading that was confirmed isn't lost in a crash.
+7. A reading below its gauge's lowest level never helps to give me an all-clear.
 
 ## Other rules
 - Times are whole minutes. Two readings of a gauge in the same minute are the same reading.
@@ -30,6 +30,8 @@ SPEC.md is a short brief. These are the choices that its owner is likeliest to w
 - A gap takes away the all-clear until its water would have passed and drained, or until late readings fill it. A new server needs that much history too.
 - The window opens at the reading before the first high one, plus the fastest travel time, since the river may have risen at any time between them. It closes at the first high one, plus the slowest.
 - A reading that couldn't be saved isn't used.
+- A saved reading that the map puts below its gauge's `lowest_level` is still kept, so it takes a higher revision to replace it.
+- A report that's wrong in several ways gets the first of `signature`, `malformed`, `gauge`, `future` or `expired`, `low` and `conflict`.
 - While the clock is earlier than a gauge's newest reading, that gauge gives no all-clear.
 - Water has to be above a barrier to pass it. It moves between cells that share a side or a corner, and doesn't cross another station's channel. A cell is level throughout, so water follows any strip of it that an embankment leaves open. At a corner it needn't top the other two cells' ground, but has to top any embankment that it meets there.
 - Water that's above a culvert's sill runs into and out of the cells at its ends, however high they are, but not across an embankment there. So a culvert that ends in a ridge's cell opens the ridge at that height. A house in such a cell keeps its own ground.

@@ -50,7 +50,7 @@ Add a number to the question to limit the reply to that many bytes. A comma befo
 ## Supplying readings
 Send `LEVEL gauge time metres revision signature`. The time is RFC 3339, and the level has at most two decimal places. The revision is 0, or a higher number to correct a reading. The signature is the HMAC-SHA-256, in hex, of all that comes before its space, under GAUGE_KEY. Sending a reading twice or late does no harm, so repeat it until there's a reply.
 
-The reply is `OK gauge time` once the reading is on disk. Otherwise it's `ERR` and one of `signature`, `malformed`, `gauge` (not on the map), `future`, `expired` (too old to matter), `conflict` (it needs a higher revision) or `unsaved` (try again).
+The reply is `OK gauge time` once the reading is on disk. Otherwise it's `ERR` and one of `signature`, `malformed`, `gauge` (not on the map), `future`, `expired` (too old to matter), `low` (below the gauge's `lowest_level`, even if it's a correction), `conflict` (it needs a higher revision) or `unsaved` (try again).
 
 ## The map
 `--ground` is an ESRI ASCII grid in degrees, with no holes and up to a million cells. `--map` is JSON, like example/map.json. Positions are `[latitude, longitude]`, and all heights and readings are in metres above one datum. Restart the server after changing either file.
@@ -59,7 +59,7 @@ The reply is `OK gauge time` once the reading is on disk. Otherwise it's `ERR` a
 |-|-|
 | `drain_minutes` | How long water stays on the land after the river drops. |
 | `margin` | How near to a flood, in metres, the river has to come for a WATCH. |
-| `stations` | Up to 64 named points on the rivers, from upstream down. One may have a `gauge`, whose readings are missing if they're more than `max_gap_minutes` apart. Keep that under twice the usual interval, so that one lost reading is noticed. The server won't start if a gauge's water gets to no channel, at its own station or down the stretches. A station that's on the map has a `channel`, which outlines its part of the river from bank to bank. It may be narrower than a cell, but has to hold at least one cell's centre. Keep it on the river's side of the embankments. |
+| `stations` | Up to 64 named points on the rivers, from upstream down. One may have a `gauge`, whose readings are missing if they're more than `max_gap_minutes` apart. Keep that under twice the usual interval, so that one lost reading is noticed. **Give every gauge a `lowest_level`,** a little below the lowest that its river ever falls, or a dead sensor's 0.00 or -99.99 is believed and gives CLEAR. A report below it is refused, and a saved reading counts as missing for as long as the map puts it below. The server won't start if a gauge's water gets to no channel, at its own station or down the stretches. A station that's on the map has a `channel`, which outlines its part of the river from bank to bank. It may be narrower than a cell, but has to hold at least one cell's centre. Keep it on the river's side of the embankments. |
 | `stretches` | The river `from` one station `to` another, with its `fastest_minutes`, its `slowest_minutes`, and the `fall` of its surface. |
 | `embankments` | Each `crest` is a line of `[latitude, longitude, height]`. Leave a gap for a breach. Any gap counts, so run an embankment right into the high ground or the embankment that it ends against. |
 | `culverts` | Sluices, pipes and narrow canals, `from` one position `to` another, with the height of their `sill`. |
@@ -79,15 +79,15 @@ On a million cells with 4 reaches, the server took 2 s and 240 MB to start, and 
 **From the map to a place:**
 - Given the links, the barrier that's found is exactly the lowest on any path from the river. Making the links is only tested.
 - Every stretch carries each gauge above it, with a window that's wide enough for that stretch, and no more fall than it has. That the window is no wider, and the fall no less, is only tested.
-- Each gauge is judged by its own readings and its own `max_gap_minutes`.
+- Each gauge is judged by its own `max_gap_minutes`, and by just those of its own saved readings that aren't below its `lowest_level`.
 - Given each reach's gauges and barriers, no gauge whose water has a path to a home, or to its way to shelter, is left out, or given a higher barrier or another gauge's travel times. Handing each reach its gauges and barriers at startup is only tested, and so is that a place's barrier isn't too low.
 - The way to shelter always counts the ground at the house, however near or high the road is. Finding the rest of the way is only tested.
 
 **Replies and readings:**
-- However short a reply to a question has to be, it begins with a warning and an age. It says `FLOOD` or `CLEAR` exactly when that place's forecast does, and never `CLEAR` while one of the place's gauges is overdue. Telling `WATCH` from `UNKNOWN` is only tested, and so is turning a reading's time into the figure in `age=`.
+- However short a reply to a question has to be, it begins with a warning and an age. It says `FLOOD` or `CLEAR` exactly when that place's forecast does, and never `CLEAR` while one of the place's gauges is overdue, whatever it has sent from below its `lowest_level`. Telling `WATCH` from `UNKNOWN` is only tested, and so is turning a reading's time into the figure in `age=`.
 - The details for `arrives=`, `depth=` and `for=` are made from the forecast's own figures. Spelling minutes as `2h5m`, the time in `road=cut:`, and putting the details into the reply, `road=` included, are only tested.
 - Saving a reading removes only the one that it corrects, and those of its gauge that are too old to flood any place or to fill a gap that matters.
-- A reading is saved only if its signature is right, and is confirmed only after the store has taken it. The key is read only to check its length and a signature, and a wrong signature always gets `ERR signature`.
+- A reading is saved only if its signature is right and it isn't below its gauge's `lowest_level`, and is confirmed only after the store has taken it. The key is read only to check its length and a signature, and a wrong signature always gets `ERR signature`.
 
 The proofs take the store's library on trust, and say nothing of a call that panics. Indexes and arithmetic that aren't proved safe are checked at run time. If such a check fails, the datagram gets no reply, or the server doesn't start.
 
@@ -95,6 +95,6 @@ The proofs take the store's library on trust, and say nothing of a call that pan
 - **That no low path around an embankment is overlooked, and none is made up.** Each cell is split exactly into the patches that its embankments keep apart. Those are compared with a separate model, on random embankments that bend, cross, touch and overlap.
 - **That water gets through culverts, and out of rivers that are narrower than a cell.** Both are tried on random maps.
 - **That the walk to a road counts all the ground that it crosses, and crosses no river.** It's tried on random raised roads, roads on embankments and winding rivers.
-- **The whole server, from the map to the reply.** It's compared with a model that never deletes a reading, on random rivers with several unlike gauges and reaches, late and lost readings, and power failures. That model's map is one row of cells, with no embankments.
+- **The whole server, from the map to the reply.** It's compared with a model that never deletes a reading, on random rivers with several unlike gauges and reaches, late, lost and too low readings, and power failures. That model's map is one row of cells, with no embankments.
 - Reading the map, questions and reports, and placing a position and finding its ground's height.
 - That a valid report is accepted, and that a confirmed reading survives a crash.

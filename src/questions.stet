@@ -47,8 +47,15 @@ fn conditions_in(district: District, state: State, now: Minute) -> Conditions {
         == state.series(gauge.name).readings.filter(reading => reading.level >= gauge.lowest)
   }
 
-  gauges =
-    district.gauges.map(gauge => Gauge { series: state.series(gauge.name), max_gap: gauge.max_gap })
+  claim every number, gauge in result.gauges {
+    gauge.series.covers(now, gauge.max_gap) == is_up_to_date(district, state, number, now)
+  }
+
+  gauges = district.gauges.map(gauge => Gauge {
+    series: state.series(gauge.name).at_or_above(gauge.lowest),
+    max_gap: gauge.max_gap,
+  })
+
   Conditions { now, drain_time: district.drain_time, gauges }
 }
 
@@ -106,6 +113,19 @@ pub fn respond(line: Str, district: District, state: State, now: Minute) -> Text
   here = forecast.for_place(district.place(site), conditions, district.margin)
   details = reply.place_details(here, now) + road_details(district, site, conditions)
   reply.compose(here, now, details, max_size)
+}
+
+// **A higher river** is still no lower once the readings that are too low have been left out.
+pub proof fn higher_readings_stay_higher(district: District, low: State, high: State, now: Minute) {
+  require every gauge in district.gauges {
+    every reading in low.series(gauge.name).readings {
+      any other in high.series(gauge.name).readings {
+        other.at == reading.at and other.level >= reading.level
+      }
+    }
+  }
+
+  claim flood.is_no_lower(conditions_in(district, high, now), conditions_in(district, low, now))
 }
 
 // **A crest is kept until it has passed.** A reading that's older than its gauge's memory floods no

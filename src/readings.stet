@@ -41,6 +41,13 @@ pub fn Series.forget_before(edit self, minute: Int) {
   @readings.remove_range(0, expired)
 }
 
+pub fn Series.at_or_above(take self, lowest: Level) -> Series {
+  claim result.readings == (old @readings).filter(reading => reading.level >= lowest)
+
+  @readings.retain(reading => reading.level >= lowest)
+  self
+}
+
 // Whether a reading was taken at this minute, or at most `max_gap` before it.
 pub spec fn Series.covers(self, minute: Int, max_gap: Int) -> Bool {
   any reading in @readings { reading.at <= minute <= reading.at + max_gap }

@@ -11,7 +11,7 @@ import ./readings { Conflict, Reading }
 import ./state { database, State }
 import ./units { Level, Metres, Minute }
 
-type Refusal = signature | malformed | gauge | future | expired | conflict | unsaved
+type Refusal = signature | malformed | gauge | future | expired | low | conflict | unsaved
 
 data Report { gauge: Text, reading: Reading }
 
@@ -87,6 +87,7 @@ fn accept(line: Str, key: settings.Secret, district: District, now: Minute) -> R
 
   // A reading with a mistyped date would otherwise pass for a fresh one when that date came.
   if report.reading.at > now { fail :future }
+  if report.reading.level < district.gauges[gauge].lowest { fail :low }
   save(report, memory)
   report
 }

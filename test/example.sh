@@ -29,6 +29,7 @@ for hours in 24 21 18 15 12 9 6 3; do
 done
 expect "$(ask)" "CLEAR age=3h* road=open shelter=High-School"
 expect "$(GAUGE_KEY="somebody else's key" "$example/report.sh" "$PORT" border now 30)" "ERR signature"
+expect "$("$example/report.sh" "$PORT" border now -99.99)" "ERR low"
 expect "$("$example/report.sh" "$PORT" border "20 minutes ago" 23.65)" "OK border *"
 
 kill -KILL "$server"
