@@ -617,3 +617,81 @@ test "a report that's too low corrects nothing, and only a conflict is found aft
     expect report("up", time_ago(29h), "0.00") == "ERR expired"
   })
 }
+
+// A khal lies between the main river and the fourth column, and a ridge between that and the sixth.
+fn with_khal(scenario: fn()) {
+  stations: List<Text> = [
+    gauge_at("up"),
+    gauge_at("hill"),
+    channel_at("main", 1),
+    channel_at("khal", 3),
+  ]
+  stretches: List<Text> = [stretch("up", "main"), stretch("hill", "khal")]
+  with_columns("15 19 15 19 24 18", stations, stretches, () => {
+    start_server()
+    report_steady("hill", "16.00")
+    scenario()
+  })
+}
+
+fn report_spate() { expect report("up", time_ago(0m), "22.00").starts_with("OK") }
+
+test "a small river doesn't stop a big flood, though a ridge does" {
+  with_khal(() => {
+    report_steady("up", "17.00")
+    expect ask_about(4) == "CLEAR age=3h for=7h road=none"
+
+    report_spate()
+    expect ask_about(4) == "FLOOD age=0m arrives=7h-12h depth=3.00m road=none"
+    expect ask_about(6) == "CLEAR age=3h for=7h road=none"
+  })
+}
+
+test "land beyond a small river isn't clear until the big one has been heard from" {
+  with_khal(() => {
+    expect ask_about(4) == "UNKNOWN age=unknown readings=missing road=none"
+  })
+}
+
+test "the main river backs up its tributary" {
+  stations: List<Text> = [
+    gauge_at("up"),
+    gauge_at("hill"),
+    channel_at("khal", 2),
+    channel_at("main", 1),
+  ]
+  stretches: List<Text> = [
+    stretch("up", "main"),
+    stretch("hill", "khal"),
+    stretch("khal", "main", (60, 60)),
+  ]
+  with_columns("15 15 19", stations, stretches, () => {
+    start_server()
+    report_steady("up", "17.00")
+    report_steady("hill", "16.00")
+    report_spate()
+    expect ask_about(3) == "FLOOD age=0m arrives=7h-12h depth=3.00m road=none"
+  })
+}
+
+test "water that backs up to a fork goes down the other branch only by its stretch" {
+  stations: List<Text> = [
+    gauge_at("up"),
+    channel_at("fork", 2),
+    channel_at("main", 1),
+    channel_at("branch", 3),
+  ]
+  stretches: List<Text> = [
+    stretch("up", "fork"),
+    stretch("fork", "main", (60, 60)),
+    stretch("fork", "branch", (60, 60), fall: 2),
+  ]
+  with_columns("15 15 15 16", stations, stretches, () => {
+    start_server()
+    report_steady("up", "17.00")
+    expect ask_about(4) == "CLEAR age=3h for=8h road=none"
+
+    report_spate()
+    expect ask_about(4) == "FLOOD age=0m arrives=8h-13h depth=4.00m road=none"
+  })
+}
