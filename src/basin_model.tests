@@ -22,7 +22,8 @@ const margin = 1
 
 // Five stations on rivers that may join and split, with gauges and channels here and there.
 pub fn random_basin(edit rng: random.Rng) -> Basin {
-  var stations = List<ModelStation>(), stretches = List<ModelStretch>(), columns = [0, 2, 4, 6, 8]
+  var stations = List<ModelStation>(), stretches = List<ModelStretch>()
+  var columns = List.filled_by(10, column => column)
   rng.shuffle(edit columns)
   for to in 0..5 {
     for from in 0..to {
@@ -123,13 +124,21 @@ pub fn Basin.oldest_accepted(self, station: Int) -> Int {
   (@stations[station].max_gap else panic("it has a gauge")) + slowest + @drain
 }
 
-// Returns the highest ground from a channel to a cell, or none if another channel is in the way.
+// Whether both columns are channels, and the second is downstream of the first.
+fn Basin.flows_down(self, top: Int, bottom: Int) -> Bool {
+  from = @stations.find_where(station => station.column == top) else return false
+  to = @stations.find_where(station => station.column == bottom) else return false
+  not @routes(from, to).is_empty()
+}
+
+// Returns the highest ground from a channel to a cell, or none if the way goes down a river.
 fn Basin.barrier(self, channel: Int, cell: Int) -> Int? {
-  var highest = 0
-  for column in min(channel, cell)..=max(channel, cell) {
-    if column == channel { continue }
-    if @stations.any(station => station.column == column) { return none }
-    highest = max(highest, @ground[column])
+  var highest = 0, column = channel
+  while column != cell {
+    next = column + (cell - column).sign()
+    if @flows_down(channel, next) or @flows_down(column, next) { return none }
+    highest = max(highest, @ground[next])
+    column = next
   }
 
   highest

@@ -47,7 +47,7 @@ test "a way is cut at its weakest point, and what lies behind the traveller does
   expect district.way_to_shelter(site) is some(("High-School", way)) and barriers_of(way) == [level]
 }
 
-test "land between two rivers is threatened by both, and land beyond one by just that one" {
+test "land between two rivers is threatened by both, and so is land beyond one" {
   map = `
     {"drain_minutes": 0, "margin": 0, "stations": [
     {"name": "west", "gauge": {"max_gap_minutes": 60},
@@ -59,7 +59,97 @@ test "land between two rivers is threatened by both, and land beyond one by just
   expect district.place_at(25.0005, 89.0025).threats.map(threat => (threat.gauge, threat.barrier))
     == [(0, 14), (1, 13)]
   expect district.place_at(25.0005, 89.0055).threats.map(threat => (threat.gauge, threat.barrier))
-    == [(1, 12)]
+    == [(0, 14), (1, 12)]
+}
+
+// Four stations on a grid of 5 by 5 cells. Each has a gauge, and a channel that fills a block of
+// cells, which no other shares.
+data Delta { ground: List<Int>, blocks: List<List<Int>>, stretches: List<(Int, Int)> }
+
+fn random_delta(edit rng: random.Rng) -> Delta {
+  var blocks = List<List<Int>>(), stretches = List<(Int, Int)>()
+  while blocks.size < 4 {
+    (length, step) = (1 + rng.below(4), [1, 5][rng.below(2)])
+    first = rng.below(6 - length) * step + rng.below(5) * (6 - step)
+    block = List.filled_by(length, i => first + i * step)
+    if blocks.any(other => other.any(cell => block.has(cell))) { continue }
+    for from in 0..blocks.size {
+      if rng.below(3) == 0 { stretches.push((from, blocks.size)) }
+    }
+
+    blocks.push(block)
+  }
+
+  Delta { ground: List.filled_by(25, _ => 1 + rng.below(6)), blocks, stretches }
+}
+
+fn Delta.district(self) -> District {
+  stations = List.filled_by(@blocks.size, i => {
+    (first, last) = (@blocks[i][0], @blocks[i][@blocks[i].size - 1])
+    (north, south) = (25.005 - F64(first / 5) / 1e3, 25.004 - F64(last / 5) / 1e3)
+    (west, east) = (89.0 + F64(first % 5) / 1e3, 89.001 + F64(last % 5) / 1e3)
+    StationEntry {
+      name: "s{i}",
+      gauge: map_file.GaugeEntry { max_gap_minutes: 60 },
+      channel: [(north, west), (north, east), (south, east), (south, west)],
+    }
+  })
+
+  stretches = @stretches.map(((from, to)) => {
+    river.Stretch { from: "s{from}", to: "s{to}", fastest_minutes: 9, slowest_minutes: 9, fall: 0 }
+  })
+
+  rows = @ground.chunks(5).map(row => row.map(height => "{height}").join(" "))
+  map = MapFile { drain_minutes: 0, margin: 0, stations, stretches }
+  District(grid.parse(grid_text(rows.map(row => row[..]))), map)
+}
+
+fn Delta.is_downstream(self, lower: Int, upper: Int) -> Bool {
+  @stretches.any(((from, to)) => from == upper and (to == lower or @is_downstream(lower, to)))
+}
+
+// A slow model, from the ticket's words. Returns the cells that one channel's water gets into.
+fn Delta.pour(self, start: Int, level: Int) -> Set<Int> {
+  var reached = Set.of(@blocks[start]), spreading = copy @blocks[start]
+  while spreading.pop() is some(from) {
+    for to in 0..25 {
+      touches = (from / 5 - to / 5).abs() <= 1 and (from % 5 - to % 5).abs() <= 1
+      if not touches or level <= @ground[to] or reached.has(to) { continue }
+      var wetted: List<Int> = [to]
+      if @blocks.find_where(block => block.has(to)) is some(entered) {
+        left = @blocks.find_where(block => block.has(from)) else start
+        if @is_downstream(entered, start) or @is_downstream(entered, left) { continue }
+        wetted = @blocks[entered]
+      }
+
+      reached.extend(wetted)
+      spreading.extend(wetted)
+    }
+  }
+
+  reached
+}
+
+test "each channel's water gets to just the places that pouring it over other rivers does" (
+  seed: u32,
+) {
+  var rng = random.new(seed)
+  delta = random_delta(edit rng)
+  district = delta.district()
+  places = List.filled_by(25, cell => {
+    district.place_at(25.0045 - F64(cell / 5) / 1e3, 89.0005 + F64(cell % 5) / 1e3)
+  })
+
+  for start in 0..4 {
+    for level in 1..=7 {
+      reached = delta.pour(start, level)
+      for cell, place in places {
+        // Just the water that starts at a gauge's own station takes no time.
+        own = place.threats.filter(threat => threat.gauge == start and threat.travel.fastest == 0)
+        expect own.any(threat => Level(level) > threat.barrier) == reached.has(cell)
+      }
+    }
+  }
 }
 
 fn problem_with(map: Str, ground: Str = example_ground) -> Text {

@@ -241,6 +241,31 @@ test "however narrow a river is, it floods the land between its embankments, and
   expect district.replies_both_ways(behind).all(reply => reply == dry)
 }
 
+test "a flood fills the whole of any khal that it meets, and cuts the roads along it" (seed: u32) {
+  var rng = random.new(seed)
+  khal = winding_river(edit rng)
+
+  // The main river is one cell in the west, and floods that whole row. Ridges lie between the rows.
+  row = rng.below(6)
+  (north, south) = (1_000 * row, 1_000 * row + 1_000)
+  district = Sketch {
+    rows: List.filled_by(6, other => ["19 ", "23 "][(other + row) % 2].repeat(6)),
+    channel: [(0, north), (800, north), (800, south), (0, south)],
+    khals: [khal.outline()],
+  }
+
+  houses = dots_along(khal.course)
+  for i, reply in district.replies_both_ways(houses) {
+    expect reply == if (houses[i % houses.size].1 / 1_000 + row) % 2 == 0 { flooded } else { dry }
+  }
+
+  // This house is on a ridge, and the walk to its road goes down into a row that only the khal
+  // floods.
+  (ridge, hollow) = ((north + 3_500) % 6_000, (north + 2_000) % 6_000 + 500)
+  with_road = Sketch { ..district, roads: [[(5_400, hollow), (5_600, hollow)]] }
+  expect with_road.reply((5_500, ridge)) == "CLEAR age=0m for=0m road=cut:now shelter=S0"
+}
+
 test "a narrow channel that's drawn a little over an embankment doesn't flood what's behind it" {
   // The bend's tip moves across a quarter of a cell.
   tip = 2_000 + 5 * each(0..50)

@@ -13,11 +13,13 @@ import ./units { Level }
 pub type Dot = (Int, Int)
 
 // Its embankments and roads are all 24 m high. The roads lead to the shelters S0, S1 and so on.
+// `khals` are the channels of other stations, whose gauges read 0.
 pub data Sketch {
   rows: List<Text>,
   channel: List<Dot>,
   crests: List<List<Dot>> = [],
   roads: List<List<Dot>> = [],
+  khals: List<List<Dot>> = [],
 }
 
 fn Sketch.spot(self, dot: Dot) -> Spot {
@@ -29,16 +31,17 @@ fn Sketch.profile(self, line: [Dot]) -> Profile {
 }
 
 fn Sketch.map(self) -> MapFile {
-  station = StationEntry {
-    name: "ghat",
+  outlines = [@channel] + @khals
+  stations = List.filled_by(outlines.size, i => StationEntry {
+    name: "s{i}",
     gauge: GaugeEntry { max_gap_minutes: 60 },
-    channel: @channel.map(dot => @spot(dot)),
-  }
+    channel: outlines[i].map(dot => @spot(dot)),
+  })
 
   MapFile {
     drain_minutes: 0,
     margin: 0,
-    stations: [station],
+    stations,
     embankments: @crests.map(line => Embankment { crest: @profile(line) }),
     roads: List.filled_by(@roads.size, i => {
       RoadEntry { shelter: "S{i}", surface: @profile(@roads[i]) }
@@ -50,7 +53,11 @@ fn Sketch.map(self) -> MapFile {
 fn Sketch.replies(self, houses: [Dot], level: Level = 22) -> List<Text> {
   district = District(grid.parse(grid_text(@rows.map(row => row[..]))), @map())
   var state = State.new()
-  state.record("ghat", Reading { at: 1_000, level }, memory: 60)
+  state.record("s0", Reading { at: 1_000, level }, memory: 60)
+  for i in 1..=@khals.size {
+    state.record("s{i}", Reading { at: 1_000, level: 0 }, memory: 60)
+  }
+
   houses.map(house => {
     (latitude, longitude) = @spot(house)
     questions.respond("WHEN {latitude} {longitude}", district, state, 1_000)
@@ -114,6 +121,7 @@ fn Sketch.transposed(self) -> Sketch {
     channel: transposed(@channel),
     crests: @crests.map(line => transposed(line)),
     roads: @roads.map(line => transposed(line)),
+    khals: @khals.map(line => transposed(line)),
   }
 }
 
