@@ -3,7 +3,6 @@
 ## Open questions
 SPEC.md is a short brief. These are the choices that its owner is likeliest to want changed.
 
-- **Should one river's flood cross another station's channel?** Here it doesn't, even if it's 6 m above that channel's own level. So land beyond a tributary can be CLEAR while the main river pours into that tributary. The other choice is to let the water cross, which gives more false alarms.
 - **Should a high reading that can't be saved still take away the all-clear?** Here it doesn't. With a full disk, replies stay CLEAR until that gauge is overdue.
 - **Should CLEAR be sent when unseen water could already have come?** Here it is, with `for=0m`, if a gauge's travel time is shorter than its `max_gap_minutes`. The shortest reply drops `for=`.
 - **Should readings have a port of their own?** Here they share one with questions, and nobody's pace is limited. On the largest map with 64 reaches, 2,000 questions a second crowded out about 7 reports in 10.
@@ -23,6 +22,7 @@ SPEC.md is a short brief. These are the choices that its owner is likeliest to w
 5. Even the shortest reply tells me the warning and its age.
 6. Nobody without the key can change a reading, and a reading that was confirmed isn't lost in a crash.
 7. A reading below its gauge's lowest level never helps to give me an all-clear.
+8. If water has a path to my home or my road, another river lying across that path never hides it.
 
 ## Other rules
 - Times are whole minutes. Two readings of a gauge in the same minute are the same reading.
@@ -33,10 +33,12 @@ SPEC.md is a short brief. These are the choices that its owner is likeliest to w
 - A saved reading that the map puts below its gauge's `lowest_level` is still kept, so it takes a higher revision to replace it.
 - A report that's wrong in several ways gets the first of `signature`, `malformed`, `gauge`, `future` or `expired`, `low` and `conflict`.
 - While the clock is earlier than a gauge's newest reading, that gauge gives no all-clear.
-- Water has to be above a barrier to pass it. It moves between cells that share a side or a corner, and doesn't cross another station's channel. A cell is level throughout, so water follows any strip of it that an embankment leaves open. At a corner it needn't top the other two cells' ground, but has to top any embankment that it meets there.
+- Water has to be above a barrier to pass it. It moves between cells that share a side or a corner. A cell is level throughout, so water follows any strip of it that an embankment leaves open. At a corner it needn't top the other two cells' ground, but has to top any embankment that it meets there.
 - Water that's above a culvert's sill runs into and out of the cells at its ends, however high they are, but not across an embankment there. So a culvert that ends in a ridge's cell opens the ridge at that height. A house in such a cell keeps its own ground.
 - A channel's cells are those whose centres are inside its outline. Where an embankment divides one, only the part that holds the centre is the channel.
 - A channel also floods any other cell that it runs through, once it's above that cell's ground. Within about a cell of an embankment, that's only where the middle of the river runs, which is looked for every quarter of a cell.
+- Water gets into another station's channel from that same ground, or by topping one of the channel's cells. A cell that the outline only runs along the edge of isn't a way in.
+- Water in a channel's cell is in that channel, so going on from there into the next is passing straight, as is going by a culvert between them. Water that has come out onto the land between them isn't.
 - Each piece of an embankment or a road is as high as the lower of its ends. No water goes around an embankment's end that's off the map.
 - Positions are rounded to a thousandth of a cell, and any gap that's left lets water through. But an embankment that ends within that distance of the side of a slanting one is joined to it.
 - A position takes the height of the nearest cell on its own side of every embankment, within a cell's width. If an embankment touches the position's own cell, the ground that it stands on counts too, and the lower gives the depth. That's left out behind an embankment in a channel's cell, whose height is the riverbed's, unless there's no other cell to use. A culvert's ends are placed in the same way.

@@ -65,6 +65,12 @@ The reply is `OK gauge time` once the reading is on disk. Otherwise it's `ERR` a
 | `culverts` | Sluices, pipes and narrow canals, `from` one position `to` another, with the height of their `sill`. |
 | `roads` | Each `surface` is a line like a crest, which ends at the road's `shelter`. Give a road on an embankment the crest's own positions, since one that's drawn on the river's side is reached through the water there. |
 
+### Where rivers meet
+Water gets into another station's channel whenever it gets into any ground that the channel runs through. It keeps its level and its times, fills that whole channel, and goes on over its banks or into the next channel. So a big flood crosses a khal or backs up a tributary, and its gauges have to be heard from before the land there is CLEAR. Where a khal passes a sluice, end its channel at the embankment and give the sluice as a culvert.
+
+**The way down a river is by the stretches alone,** with their fall and their time. Water never enters a channel that's downstream, by one or more stretches, of the one that it started from. Nor does it pass straight from any channel into one that's downstream of that. So a flood that spills into another river isn't followed down that river to its next channel. Places there are warned only if the water can also get to them another way, or once that river's own gauges read high.
+
+### Size
 On a million cells with 4 reaches, the server took 2 s and 240 MB to start, and answered about 20,000 questions a second. With 64 reaches, each with a gauge that's read every 15 minutes, that was 16 s, 830 MB and 300 a second.
 
 ## What's proved

@@ -56,22 +56,37 @@ fn Banks.midstream(self, grid: Grid, span: Segment) -> Point? {
   if grid.contains(centred) { centred } else { none }
 }
 
-// Returns the patches that the river runs through, and floods once it's above their ground. Near an
-// embankment just its middle counts, since a bank that's drawn along one may stray behind it.
-pub fn Channel.patches_in(self, terrain: Terrain) -> Set<Size> {
+// Whether a bank runs through this cell, and not just along its edge.
+fn Banks.run_through(self, grid: Grid, cell: Size) -> Bool {
+  (north_west, south_east) = grid.corners(cell)
+  @near.get(cell) is some(sides) and sides.any(side => {
+    side.touches(north_west.moved(1, 1), south_east.moved(-1, -1))
+  })
+}
+
+// The patches that a channel lies on. Near an embankment just the river's middle counts, since a
+// bank that's drawn along one may stray behind it.
+pub type Course {
+  pub readonly patches: Set<Size>,  // its own cells, and all else that it runs through
+  pub readonly touched: Set<Size>,  // what it runs through or beside, and floods above their ground
+}
+
+pub fn Course.new(channel: Channel, terrain: Terrain) -> Course {
   grid = terrain.grid
-  banks = Banks(grid, [self])
-  var patches = Set<Size>()
+  banks = Banks(grid, [channel])
+  var patches = Set.of(channel.cells), touched = Set<Size>()
   for cell, sides in banks.near {
+    if terrain.has_wall_near(cell) { continue }
     (north_west, south_east) = grid.corners(cell)
-    if not terrain.has_wall_near(cell) and sides.any(side => side.touches(north_west, south_east)) {
-      patches.add(cell)
-    }
+    if sides.any(side => side.touches(north_west, south_east)) { touched.add(cell) }
+    if banks.run_through(grid, cell) { patches.add(cell) }
   }
 
-  for span in grid.spans_across(@outline, survey_spacing) {
-    if banks.midstream(grid, span) is some(point) { patches.add(terrain.patch_at(point)) }
+  for span in grid.spans_across(channel.outline, survey_spacing) {
+    patch = terrain.patch_at(banks.midstream(grid, span) else continue)
+    patches.add(patch)
+    touched.add(patch)
   }
 
-  patches
+  Course { patches, touched }
 }

@@ -1,13 +1,14 @@
 // All that's known of a district before any reading comes. The barriers are worked out once, at
 // startup, so a question only has to look them up.
-import ./barriers
-import ./channel { Banks, Channel }
+import ./barriers { Links }
+import ./channel { Banks, Channel, Course }
+import ./crossings
 import ./flood { Place, Threat, Travel }
 import ./geometry { Point, Segment }
 import ./grid { BadMap, Grid, Position }
 import ./map_file { CulvertEntry, MapFile, Profile, RoadEntry, Spot, StationEntry }
 import ./patches { Wall }
-import ./river { Feeds, Station }
+import ./river { Feeds, Station, Stretch }
 import ./roads { Footing, Road, Roads }
 import ./terrain { Culvert, joints, Site, Terrain }
 import ./units { Drop, Level, lowest_level, Minutes }
@@ -15,8 +16,12 @@ import ./units { Drop, Level, lowest_level, Minutes }
 // A reading below `lowest` counts as missing.
 pub data GaugeSite { name: Text, max_gap: Minutes, lowest: Level }
 
-// A part of the river that's on the map, and the barrier between it and each patch.
-data Reach { feeds: Feeds, barriers: List<Level?> }
+// A part of the river that's on the map.
+data Reach {
+  feeds: Feeds,
+  barriers: List<Level?>,  // between it and each patch, on paths that enter no other reach
+  fills: List<Level?>,     // the level above which its water fills each reach
+}
 
 pub type District {
   pub readonly gauges: List<GaugeSite>,
@@ -102,6 +107,42 @@ fn number_gauges(entries: [StationEntry]) -> (List<Station>, List<GaugeSite>) {
   (stations, gauges)
 }
 
+// Returns the channels that are downstream of each.
+fn channels_below(
+  channels: [Channel],
+  stations: [Station],
+  stretches: [Stretch],
+) -> List<Set<Size>> {
+  channels.map(top => {
+    below = river.stations_below(top.station, stations, stretches)
+    Set.of(below.filter_map(station => channels.find_where(each => each.station == station)))
+  })
+}
+
+fn reaches_of(
+  channels: [Channel],
+  downstream: [Set<Size>],
+  feeds: [Feeds],
+  terrain: Terrain,
+  culverts: [Culvert],
+) -> List<Reach> {
+  courses = channels.map(each => Course(each, terrain))
+  var links = terrain.links(culverts, courses.map(course => course.touched))
+  inlets = crossings.cut_inlets(edit links, channels, courses)
+  var reaches = List<Reach>(), between = Links()
+  for i, each in channels {
+    reached = barriers.lowest_barriers(links, each.cells + [terrain.patch_count() + i])
+    between.push(crossings.links_from(reached, downstream[i], inlets))
+    reaches.push(Reach { feeds: feeds[each.station], barriers: reached, fills: [] })
+  }
+
+  for i, edit reach in reaches {
+    reach.fills = crossings.filling_levels(between, i, downstream[i])
+  }
+
+  reaches
+}
+
 pub fn District.new(take ground: Grid, map: MapFile) -> District fails BadMap {
   (stations, gauges) = number_gauges(map.stations)
   var channels = List<Channel>()
@@ -132,11 +173,8 @@ pub fn District.new(take ground: Grid, map: MapFile) -> District fails BadMap {
   culverts = map.culverts.flat_map(entry => culverts_of(terrain, water, entry))
   banks = Banks(terrain.grid, channels)
   network = Roads(terrain, map.roads.map(entry => road_of(terrain, banks, entry)), water, banks)
-  links = terrain.links(culverts, water, channels.map(each => each.patches_in(terrain)))
-  reaches = List.filled_by(channels.size, i => Reach {
-    feeds: feeds[channels[i].station],
-    barriers: barriers.lowest_barriers(links, channels[i].cells + [terrain.patch_count() + i]),
-  })
+  downstream = channels_below(channels, stations, map.stretches)
+  reaches = reaches_of(channels, downstream, feeds, terrain, culverts)
 
   District {
     gauges,
@@ -159,16 +197,24 @@ pub spec fn District.carries(self, gauge: Size, travel: Travel) -> Bool {
   any reach in @reaches { reach.feeds.get(gauge) == travel }
 }
 
-// Whether the threats include each gauge above each reach that has a path to this patch, with a
-// barrier that's no higher than it takes to put water on a surface there.
+// Whether the threats include each gauge above this reach, with a barrier that's no higher than
+// this.
+spec fn Reach.is_among(self, threats: [Threat], barrier: Level) -> Bool {
+  every gauge, travel in @feeds {
+    any threat in threats {
+      threat.gauge == gauge and threat.travel == travel and threat.barrier <= barrier
+    }
+  }
+}
+
+// Whether the threats include each gauge above each reach that has a path to this patch, directly
+// or by filling another, with a barrier that's no higher than it takes to wet a surface there.
 pub spec fn District.are_all_threats(self, threats: [Threat], patch: Size, surface: Level) -> Bool {
-  every reach in @reaches {
+  every number, reach in @reaches {
     if patch < reach.barriers.size and reach.barriers[patch] is some(barrier) {
-      every gauge, travel in reach.feeds {
-        any threat in threats {
-          threat.gauge == gauge
-            and threat.travel == travel
-            and threat.barrier <= max(barrier, surface)
+      reach.is_among(threats, max(barrier, surface)) and every other in @reaches {
+        if number < other.fills.size and other.fills[number] is some(sill) {
+          other.is_among(threats, max(sill, max(barrier, surface)))
         }
       }
     }
@@ -180,14 +226,26 @@ fn Reach.level_that_wets(self, footings: [Footing]) -> Level? {
   footings.filter_map(footing => max(try @barriers[footing.patch], footing.surface)).min()
 }
 
+// Returns the level above which this reach's water gets to a place, given that of each reach's.
+fn Reach.level_by_any_way(self, own: Level?, levels: [Level?]) -> Level? {
+  var lowest = own
+  for number, level in levels {
+    by_that_way = max(@fills[number] else continue, level else continue)
+    lowest = min(by_that_way, lowest else by_that_way)
+  }
+
+  lowest
+}
+
 // Every gauge above a reach is a threat, if there's a path from that reach to any of the footings.
 fn District.threats(self, footings: [Footing]) -> List<Threat> {
   claim every footing in footings { @are_all_threats(result, footing.patch, footing.surface) }
   claim every threat in result { @carries(threat.gauge, threat.travel) }
 
+  levels = @reaches.map(reach => reach.level_that_wets(footings))
   var threats = List<Threat>()
-  for reach in @reaches {
-    barrier = reach.level_that_wets(footings) else continue
+  for number, reach in @reaches {
+    barrier = reach.level_by_any_way(levels[number], levels) else continue
     for gauge, travel in reach.feeds { threats.push(Threat { gauge, travel, barrier }) }
   }
 

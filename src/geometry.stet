@@ -109,6 +109,8 @@ pub fn Segment.samples(self, spacing: Int) -> List<Point> {
   List.filled_by(steps + 1, step => @point_at(step, steps))
 }
 
+pub fn Point.moved(self, east: Int, south: Int) -> Point { Point { x: @x + east, y: @y + south } }
+
 pub fn Point.transposed(self) -> Point { Point { x: @y, y: @x } }
 
 pub fn Point.squared_distance(self, other: Point) -> Int {

@@ -186,3 +186,17 @@ pub fn trace_feeds(stations: [Station], stretches: [Stretch]) -> List<Feeds> fai
 
   traced
 }
+
+// Returns the stations that one or more stretches lead down to from this one. They have to be
+// listed from upstream down.
+pub fn stations_below(top: Size, stations: [Station], stretches: [Stretch]) -> Set<Size> {
+  var below = Set<Size>(), passed = Set.of<Text>([stations[top].name])
+  for index, station in stations {
+    if stretches.any(stretch => stretch.to == station.name and passed.has(stretch.from)) {
+      below.add(index)
+      passed.add(station.name)
+    }
+  }
+
+  below
+}

@@ -160,15 +160,9 @@ fn add_links(edit links: Links, passages: [Passage], floors: [Level]) {
   }
 }
 
-// Returns the links that leave each patch. None leads into a patch of `river`, because water that
-// gets there takes the river's own level. After the last patch comes one source for each of
+// Returns the links that leave each patch. After the last patch comes one source for each of
 // `streams`, which is linked to the patches that it runs through.
-pub fn Terrain.links(
-  self,
-  culverts: [Culvert],
-  river: Set<Size>,
-  streams: [Set<Size>] = [],
-) -> Links {
+pub fn Terrain.links(self, culverts: [Culvert], streams: [Set<Size>] = []) -> Links {
   floors = @floors(culverts)
   var links = List.filled(floors.size, List<Link>())
   for from in 0..@grid.ground.size {
@@ -191,8 +185,6 @@ pub fn Terrain.links(
   }
 
   for stream in streams { links.push(stream.map(to => Link { to, sill: floors[to] })) }
-
-  for edit outgoing in links { outgoing.retain(link => not river.has(link.to)) }
 
   links
 }

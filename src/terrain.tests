@@ -17,7 +17,7 @@ fn terrain_of(rows: [Str], walls: List<Wall>) -> Terrain {
 
 fn barrier_at_home(walls: List<Wall>, culverts: [Culvert] = [], rows: [Str] = flat) -> Level? {
   river: List<Size> = [0, 3, 6]
-  links = terrain_of(rows, walls).links(culverts, Set.of(river))
+  links = terrain_of(rows, walls).links(culverts)
   barriers.lowest_barriers(links, river)[home]
 }
 
@@ -69,12 +69,6 @@ test "water gets into a culvert on the river's side of an embankment, in a cell 
   walls: List<Wall> = [wall((1_200, 0), (1_200, 3_000))]
   inlet = terrain_of(rows, walls).patch_at(Point { x: 1_100, y: 1_500 })
   expect barrier_at_home(walls, [Culvert { from: inlet, to: home, sill: 11.5 }], rows) == 11.5
-}
-
-test "water from one river doesn't cross another" {
-  links = terrain_of(flat, []).links([], Set.of<Size>([0, 1, 4, 7]))
-  found = barriers.lowest_barriers(links, [0])
-  expect found[6] == 10 and found[home] is none
 }
 
 test "a house on the river's side of an embankment isn't counted as behind it" {
@@ -177,7 +171,7 @@ fn rough_rows(edit rng: random.Rng, size: Int) -> List<Text> {
 // Returns the level above which water from one point covers each of some others.
 fn Terrain.levels_at(self, source: Point, points: [Point]) -> List<Level?> {
   start = @patch_at(source)
-  found = barriers.lowest_barriers(@links([], Set()), [start])
+  found = barriers.lowest_barriers(@links([]), [start])
   points.map(point => found[@patch_at(point)].map(barrier => max(barrier, @ground_of(start))))
 }
 

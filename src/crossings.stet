@@ -1,0 +1,62 @@
+// How one channel's water gets into others, over land or straight from one into the next. It fills
+// each that it gets into, and goes on from there just as that channel's own water would.
+import ./barriers { Link, Links }
+import ./channel { Channel, Course }
+import ./units { Level, lowest_level }
+
+// Water that has got to `from` runs into a channel once it's above the sill. `from` is a patch or a
+// channel's source, as in `Terrain.links`, and `is_on_land` says that it's in no channel.
+pub data Inlet { from: Size, sill: Level, is_on_land: Bool }
+
+// Takes out every link into a channel's cell, and returns the ways into each channel.
+pub fn cut_inlets(edit links: Links, channels: [Channel], courses: [Course]) -> List<List<Inlet>> {
+  var owners = Map<Size, List<Size>>()
+  for number, channel in channels {
+    for cell in channel.cells { owners.get_or_insert(cell, []).push(number) }
+  }
+
+  first_source = links.size - channels.size
+  var inlets = courses.map(course => {
+    course.patches.map(from => Inlet { from, sill: lowest_level, is_on_land: not owners.has(from) })
+  })
+
+  for from, edit outgoing in links {
+    for Link { to, sill } in outgoing {
+      entered = owners.get(to) else continue
+      left: read List<Size>? = owners.get(from)
+      for number in entered {
+        if left is some(others) and others.has(number) { continue }
+        inlets[number].push(Inlet { from, sill, is_on_land: from < first_source and left is none })
+      }
+    }
+
+    outgoing.retain(link => not owners.has(link.to))
+  }
+
+  inlets
+}
+
+// Returns a link to each channel that one channel's water gets into without crossing a third.
+// `reached` is that channel's barriers, and `downstream` has the channels below it.
+pub fn links_from(reached: [Level?], downstream: Set<Size>, inlets: [List<Inlet>]) -> List<Link> {
+  var links = List<Link>()
+  for to, ways_in in inlets {
+    is_downstream = downstream.has(to)
+    sills = ways_in.filter_map(inlet => {
+      // The way straight down a river is left to the stretches.
+      if is_downstream and not inlet.is_on_land { return none }
+      max(try reached[inlet.from], inlet.sill)
+    })
+
+    if sills.min() is some(sill) { links.push(Link { to, sill }) }
+  }
+
+  links
+}
+
+// Returns the level above which the water that starts in one channel fills each, or none if it
+// never does. `links` lead from channel to channel, and `downstream` has those below the first.
+pub fn filling_levels(links: Links, start: Size, downstream: Set<Size>) -> List<Level?> {
+  allowed = links.map(outgoing => outgoing.filter(link => not downstream.has(link.to)))
+  barriers.lowest_barriers(allowed, [start])
+}
