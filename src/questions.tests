@@ -266,6 +266,33 @@ test "a flood fills the whole of any khal that it meets, and cuts the roads alon
   expect with_road.reply((5_500, ridge)) == "CLEAR age=0m for=0m road=cut:now shelter=S0"
 }
 
+// A khal leaves the river, whose eastern bank is at `bank`, and cuts through a ridge to the
+// lowland.
+fn khal_through_ridge(bank: Int, mouth: Int) -> Sketch {
+  Sketch {
+    rows: List.filled(3, "15 23 23 19"),
+    channel: [(0, 0), (bank, 0), (bank, 3_000), (0, 3_000)],
+    khals: [
+      [
+        (mouth, 1_400),
+        (1_450, 1_100),
+        (3_600, 1_450),
+        (3_600, 1_550),
+        (1_450, 1_200),
+        (mouth, 1_500),
+      ],
+    ],
+  }
+}
+
+test "a river backs up a narrow khal that joins it in high ground, but not one that stops short" {
+  bank = each(1_000, 1_200)
+  house = (3_500, 2_500)
+  expect khal_through_ridge(bank, bank - each(0, 50)).replies_both_ways([house])
+    == [flooded, flooded]
+  expect khal_through_ridge(bank, bank + 20).replies_both_ways([house]) == [dry, dry]
+}
+
 test "a narrow channel that's drawn a little over an embankment doesn't flood what's behind it" {
   // The bend's tip moves across a quarter of a cell.
   tip = 2_000 + 5 * each(0..50)
