@@ -293,6 +293,61 @@ test "a river backs up a narrow khal that joins it in high ground, but not one t
   expect khal_through_ridge(bank, bank + 20).replies_both_ways([house]) == [dry, dry]
 }
 
+test "however narrow a river is, a flood backs up it from one channel into the next" (seed: u32) {
+  var rng = random.new(seed)
+  (north, south) = winding_river(edit rng).cut_at(2 + rng.below(4))
+  whole = sketch.Winding { ..north, course: north.course + south.course[1..] }
+  setback = whole.half_width + each(0, 40, 9_000)
+  district = Sketch {
+    rows: List.filled_by(6, row => ["19 ", "23 ", "23 ", "23 ", "23 ", "23 "][row].repeat(6)),
+    channel: south.outline(),
+    khals: [north.outline()],
+    crests: [whole.beside(-setback), whole.beside(setback)],
+  }
+
+  expect district.replies_both_ways([(2_500, 500)]) == [flooded, flooded]
+}
+
+test "a khal that ends on a slanting bank is joined to it, unless an embankment is between" (
+  seed: u32,
+) {
+  var rng = random.new(seed)
+  (top, bottom) = (1_000 + rng.below(400), 1_000 + rng.below(400))
+  bank: List<sketch.Dot> = [(top, 0), (bottom, 3_000)]
+  (y, width) = (1_100 + rng.below(600), 20 + rng.below(200))
+  mouth = [y + width, y].map(at => (top + (bottom - top) * at / 3_000 + rng.below(2), at))
+  district = Sketch {
+    rows: List.filled(3, "15 23 23 19"),
+    channel: bank + [(0, 3_000), (0, 0)],
+    khals: [mouth + [(3_600, 1_450), (3_600, 1_550)]],
+  }
+
+  house = (3_500, 2_500)
+  expect district.replies_both_ways([house]) == [flooded, flooded]
+
+  // The embankment may be drawn a little to either side of the bank.
+  shift = each(-10, 0, 10)
+  closed = Sketch { ..district, crests: [bank.map(((x, at)) => (x + shift, at))] }
+  expect closed.replies_both_ways([house]) == [dry, dry]
+
+  // One that leaves a gap at the mouth doesn't close it.
+  gapped = Sketch { ..district, crests: [[bank[0], mouth[1]], [mouth[0], bank[1]]] }
+  expect gapped.replies_both_ways([house]) == [flooded, flooded]
+}
+
+test "a flood in a khal doesn't go straight down it, where its narrow channels join" {
+  upper: List<sketch.Dot> = [(1_400, 400), (3_300, 400), (3_300, 600), (1_400, 600)]
+  lower: List<sketch.Dot> = [(3_300, 400), (5_600, 400), (5_600, 600), (3_300, 600)]
+  district = Sketch {
+    rows: ["15 19 23 23 23 19"],
+    channel: [(0, 0), (1_000, 0), (1_000, 1_000), (0, 1_000)],
+    khals: [upper, lower],
+  }
+
+  expect district.reply((5_500, 900)) == flooded
+  expect Sketch { ..district, stretches: [(1, 2)] }.reply((5_500, 900)) == dry
+}
+
 test "a narrow channel that's drawn a little over an embankment doesn't flood what's behind it" {
   // The bend's tip moves across a quarter of a cell.
   tip = 2_000 + 5 * each(0..50)

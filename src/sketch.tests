@@ -7,19 +7,22 @@ import ./helpers { grid_text, is_inside }
 import ./map_file { Embankment, GaugeEntry, MapFile, Profile, RoadEntry, Spot, StationEntry }
 import ./questions
 import ./readings { Reading }
+import ./river { Stretch }
 import ./state { State }
 import ./units { Level }
 
 pub type Dot = (Int, Int)
 
 // Its embankments and roads are all 24 m high. The roads lead to the shelters S0, S1 and so on.
-// `khals` are the channels of other stations, whose gauges read 0.
+// `khals` are the channels of other stations, whose gauges read 0. A stretch joins two stations by
+// their numbers, in which the khals follow the channel's 0.
 pub data Sketch {
   rows: List<Text>,
   channel: List<Dot>,
   crests: List<List<Dot>> = [],
   roads: List<List<Dot>> = [],
   khals: List<List<Dot>> = [],
+  stretches: List<(Int, Int)> = [],
 }
 
 fn Sketch.spot(self, dot: Dot) -> Spot {
@@ -42,6 +45,9 @@ fn Sketch.map(self) -> MapFile {
     drain_minutes: 0,
     margin: 0,
     stations,
+    stretches: @stretches.map(((from, to)) => {
+      Stretch { from: "s{from}", to: "s{to}", fastest_minutes: 0, slowest_minutes: 0, fall: 0 }
+    }),
     embankments: @crests.map(line => Embankment { crest: @profile(line) }),
     roads: List.filled_by(@roads.size, i => {
       RoadEntry { shelter: "S{i}", surface: @profile(@roads[i]) }
@@ -94,6 +100,14 @@ pub fn Winding.within_grid(self) -> Winding {
   Winding { ..self, course }
 }
 
+// Returns the northern and southern parts of the river, which each hold a centre. They meet at one
+// of its bends, from 2 to 5.
+pub fn Winding.cut_at(self, bend: Int) -> (Winding, Winding) {
+  north = Winding { ..self, course: @course[..=bend] }
+  south = Winding { ..self, course: @course[bend..6] + [(2_500, 5_500), (2_500, 7_000)] }
+  (north, south)
+}
+
 // Returns the cells' centres that are further from the river than the line `east` of its middle.
 pub fn Winding.centres_beyond(self, east: Int) -> List<Dot> {
   far = 9_000 * east.sign()
@@ -122,6 +136,7 @@ fn Sketch.transposed(self) -> Sketch {
     crests: @crests.map(line => transposed(line)),
     roads: @roads.map(line => transposed(line)),
     khals: @khals.map(line => transposed(line)),
+    stretches: @stretches,
   }
 }
 
