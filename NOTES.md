@@ -38,7 +38,8 @@ SPEC.md is a short brief. These are the choices that its owner is likeliest to w
 - A channel's cells are those whose centres are inside its outline. Where an embankment divides one, only the part that holds the centre is the channel.
 - A channel also floods any other cell that it runs through, once it's above that cell's ground. Within about a cell of an embankment, that's only where the middle of the river runs, which is looked for every quarter of a cell.
 - Water gets into another station's channel from that same ground, or by topping one of the channel's cells. A cell that the outline only runs along the edge of isn't a way in.
-- Water in a channel's cell is in that channel, so going on from there into the next is passing straight, as is going by a culvert between them. Water that has come out onto the land between them isn't.
+- Channels whose outlines touch or overlap, to within two thousandths of a cell, are open to each other there, however high the land is. Water only has to top any embankment between them, and the ground of a cell that one of them fills completely.
+- Water in a channel's cell is in that channel, so going on from there into the next is passing straight, as is going by a culvert between them or where their outlines meet. Water that has come out onto the land between them isn't.
 - Each piece of an embankment or a road is as high as the lower of its ends. No water goes around an embankment's end that's off the map.
 - Positions are rounded to a thousandth of a cell, and any gap that's left lets water through. But an embankment that ends within that distance of the side of a slanting one is joined to it.
 - A position takes the height of the nearest cell on its own side of every embankment, within a cell's width. If an embankment touches the position's own cell, the ground that it stands on counts too, and the lower gives the depth. That's left out behind an embankment in a channel's cell, whose height is the riverbed's, unless there's no other cell to use. A culvert's ends are placed in the same way.

@@ -66,7 +66,7 @@ The reply is `OK gauge time` once the reading is on disk. Otherwise it's `ERR` a
 | `roads` | Each `surface` is a line like a crest, which ends at the road's `shelter`. Give a road on an embankment the crest's own positions, since one that's drawn on the river's side is reached through the water there. |
 
 ### Where rivers meet
-Water gets into another station's channel whenever it gets into any ground that the channel runs through. It keeps its level and its times, fills that whole channel, and goes on over its banks or into the next channel. So a big flood crosses a khal or backs up a tributary, and its gauges have to be heard from before the land there is CLEAR. Where a khal passes a sluice, end its channel at the embankment and give the sluice as a culvert.
+Water gets into another station's channel whenever it gets into any ground that the channel runs through. It keeps its level and its times, fills that whole channel, and goes on over its banks or into the next channel. So a big flood crosses a khal or backs up a tributary, and its gauges have to be heard from before the land there is CLEAR. Draw a tributary's channel right up to the river's, so that they're joined even through a high bank. But a channel that's drawn across an embankment, even slightly, can take water past it. So where a khal has a sluice, end its channel at the embankment, and give the sluice as a culvert.
 
 **The way down a river is by the stretches alone,** with their fall and their time. Water never enters a channel that's downstream, by one or more stretches, of the one that it started from. Nor does it pass straight from any channel into one that's downstream of that. So a flood that spills into another river isn't followed down that river to its next channel. Places there are warned only if the water can also get to them another way, or once that river's own gauges read high.
 

@@ -3,9 +3,13 @@
 import ./geometry { Point, Segment }
 import ./grid { cell_size, Grid }
 import ./terrain { Terrain }
+import ./units { Level, lowest_level }
 
 // How far apart the middle of a river is looked for.
 const survey_spacing = cell_size / 4
+
+// Rounding can leave an outline this far short of a slanting one that it ends on.
+const slack = 2
 
 // `cells` are those whose centres are inside the outline.
 pub data Channel { station: Size, outline: List<Point>, cells: List<Size> }
@@ -64,11 +68,30 @@ fn Banks.run_through(self, grid: Grid, cell: Size) -> Bool {
   })
 }
 
+// Returns the points at which a short step, which starts on the map, crosses or touches a bank.
+fn Banks.meetings(self, grid: Grid, step: Segment) -> List<Point> {
+  var points = List<Point>()
+  sides = @near.get(grid.cell_holding(step.from)) else return points
+  for side in sides {
+    if step.crosses(side) { points.push(step.stopped_by(side).to) }
+    for point in [step.from, step.point_at(1, 2)] {
+      if side.touches(point.moved(-slack, -slack), point.moved(slack, slack)) {
+        points.push_unique(point)
+      }
+    }
+  }
+
+  points.filter(point => grid.contains(point))
+}
+
 // The patches that a channel lies on. Near an embankment just the river's middle counts, since a
 // bank that's drawn along one may stray behind it.
 pub type Course {
   pub readonly patches: Set<Size>,  // its own cells, and all else that it runs through
   pub readonly touched: Set<Size>,  // what it runs through or beside, and floods above their ground
+  banks: Banks,
+  steps: List<Segment>,                // its outline, in short pieces that start on the map
+  open_water: Map<Size, List<Point>>,  // points in the river and clear of its banks, by their cell
 }
 
 pub fn Course.new(channel: Channel, terrain: Terrain) -> Course {
@@ -82,11 +105,44 @@ pub fn Course.new(channel: Channel, terrain: Terrain) -> Course {
     if banks.run_through(grid, cell) { patches.add(cell) }
   }
 
-  for span in grid.spans_across(channel.outline, survey_spacing) {
-    patch = terrain.patch_at(banks.midstream(grid, span) else continue)
-    patches.add(patch)
-    touched.add(patch)
+  var open_water = Map<Size, List<Point>>()
+  for cell in channel.cells {
+    if banks.near.has(cell) { open_water[cell] = [grid.centre(cell)] }
   }
 
-  Course { patches, touched }
+  for span in grid.spans_across(channel.outline, survey_spacing) {
+    point = banks.midstream(grid, span) else continue
+    patch = terrain.patch_at(point)
+    patches.add(patch)
+    touched.add(patch)
+    open_water.get_or_insert(grid.cell_holding(point), []).push(point)
+  }
+
+  steps = geometry.sides_of(channel.outline).flat_map(side => {
+    points = side.samples(survey_spacing)
+    List
+      .filled_by(points.size - 1, i => Segment { from: points[i], to: points[i + 1] })
+      .filter(step => grid.contains(step.from))
+  })
+
+  Course { patches, touched, banks, steps, open_water }
+}
+
+// Returns what water has to top between the river and a point on its outline, or none if there's
+// no open water near it. A cell's height is only surely the riverbed's if no bank runs through it.
+fn Course.sill_at(self, point: Point, terrain: Terrain) -> Level? {
+  grid = terrain.grid
+  nearby = grid.cells_near(point, cell_size).flat_map(cell => @open_water.get(cell) else [])
+  nearest = try nearby.min_by(other => other.squared_distance(point))
+  cell = grid.cell_holding(nearest)
+  bed = if @banks.run_through(grid, cell) { lowest_level } else { terrain.ground_of(cell) }
+  max(bed, terrain.crest_along(Segment { from: nearest, to: point }) else lowest_level)
+}
+
+// Returns the level above which water passes, either way, where this outline runs into the other.
+pub fn Course.junction_with(self, other: Course, terrain: Terrain) -> Level? {
+  @steps
+    .flat_map(step => other.banks.meetings(terrain.grid, step))
+    .filter_map(point => max(try @sill_at(point, terrain), try other.sill_at(point, terrain)))
+    .min()
 }

@@ -2,6 +2,7 @@
 // each that it gets into, and goes on from there just as that channel's own water would.
 import ./barriers { Link, Links }
 import ./channel { Channel, Course }
+import ./terrain { Terrain }
 import ./units { Level, lowest_level }
 
 // Water that has got to `from` runs into a channel once it's above the sill. `from` is a patch or a
@@ -34,6 +35,19 @@ pub fn cut_inlets(edit links: Links, channels: [Channel], courses: [Course]) -> 
   }
 
   inlets
+}
+
+// Channels whose outlines meet are open to each other, however high the land around them is.
+pub fn add_junctions(edit inlets: List<List<Inlet>>, courses: [Course], terrain: Terrain) {
+  for one, course in courses {
+    for another, other in courses {
+      if one == another { continue }
+      sill = course.junction_with(other, terrain) else continue
+      for (from, to) in [(one, another), (another, one)] {
+        inlets[to].push(Inlet { from: terrain.patch_count() + from, sill, is_on_land: false })
+      }
+    }
+  }
 }
 
 // Returns a link to each channel that one channel's water gets into without crossing a third.

@@ -128,7 +128,8 @@ fn reaches_of(
 ) -> List<Reach> {
   courses = channels.map(each => Course(each, terrain))
   var links = terrain.links(culverts, courses.map(course => course.touched))
-  inlets = crossings.cut_inlets(edit links, channels, courses)
+  var inlets = crossings.cut_inlets(edit links, channels, courses)
+  crossings.add_junctions(edit inlets, courses, terrain)
   var reaches = List<Reach>(), between = Links()
   for i, each in channels {
     reached = barriers.lowest_barriers(links, each.cells + [terrain.patch_count() + i])

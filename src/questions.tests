@@ -325,14 +325,25 @@ test "a khal that ends on a slanting bank is joined to it, unless an embankment 
   house = (3_500, 2_500)
   expect district.replies_both_ways([house]) == [flooded, flooded]
 
-  // The embankment may be drawn a little to either side of the bank.
-  shift = each(-10, 0, 10)
+  // The river's bank may be drawn a little behind the embankment.
+  shift = each(-10, 0)
   closed = Sketch { ..district, crests: [bank.map(((x, at)) => (x + shift, at))] }
   expect closed.replies_both_ways([house]) == [dry, dry]
 
   // One that leaves a gap at the mouth doesn't close it.
   gapped = Sketch { ..district, crests: [[bank[0], mouth[1]], [mouth[0], bank[1]]] }
   expect gapped.replies_both_ways([house]) == [flooded, flooded]
+}
+
+test "an embankment across a khal's mouth holds until the river is above it" {
+  district = Sketch {
+    ..khal_through_ridge(1_200, 1_200),
+    rows: List.filled(3, "15 30 30 19"),
+    crests: [[(1_200, 0), (1_200, 3_000)]],
+  }
+
+  expect district.reply((3_500, 2_500), level: 24) == dry
+  expect district.reply((3_500, 2_500), level: 25).starts_with("FLOOD")
 }
 
 test "a flood in a khal doesn't go straight down it, where its narrow channels join" {

@@ -109,6 +109,16 @@ fn Terrain.crest_between(self, cell: Size, point: Point) -> Level? {
   (try @walls_near.get(cell)).filter(wall => step.crosses(wall.line)).map(wall => wall.crest).max()
 }
 
+// Returns the highest crest that's crossed by a step between two points on the map.
+pub fn Terrain.crest_along(self, step: Segment) -> Level? {
+  step.samples(cell_size)
+    .filter_map(point => {
+      walls = try @walls_near.get(@grid.cell_holding(point))
+      walls.filter(wall => step.crosses(wall.line)).map(wall => wall.crest).max()
+    })
+    .max()
+}
+
 // Returns the nearest cell that's on the point's own side of every embankment. The cell that the
 // point lies in won't do, since a house on the river's side may share it with protected land.
 pub fn Terrain.cell_at(self, point: Point) -> Size? {
