@@ -84,9 +84,10 @@ On a million cells with 4 reaches, the server took 2 s and 240 MB to start, and 
 
 **From the map to a place:**
 - Given the links, the barrier that's found is exactly the lowest on any path from the river. Making the links is only tested.
+- Given the links between channels, a flood goes on from each channel that it fills, and never fills one that's downstream of where it started. Making those links is only tested, and so are finding which channels are downstream and keeping water from passing straight into them.
 - Every stretch carries each gauge above it, with a window that's wide enough for that stretch, and no more fall than it has. That the window is no wider, and the fall no less, is only tested.
 - Each gauge is judged by its own `max_gap_minutes`, and by just those of its own saved readings that aren't below its `lowest_level`.
-- Given each reach's gauges and barriers, no gauge whose water has a path to a home, or to its way to shelter, is left out, or given a higher barrier or another gauge's travel times. Handing each reach its gauges and barriers at startup is only tested, and so is that a place's barrier isn't too low.
+- Given each reach's gauges, its barriers and the levels at which it fills the others, no gauge whose water has a path to a home or to its way to shelter, directly or through other channels, is left out, or given a higher barrier or another gauge's travel times. Handing each reach those at startup is only tested, and so is that a place's barrier isn't too low.
 - The way to shelter always counts the ground at the house, however near or high the road is. Finding the rest of the way is only tested.
 
 **Replies and readings:**
@@ -100,7 +101,9 @@ The proofs take the store's library on trust, and say nothing of a call that pan
 ## What's only tested
 - **That no low path around an embankment is overlooked, and none is made up.** Each cell is split exactly into the patches that its embankments keep apart. Those are compared with a separate model, on random embankments that bend, cross, touch and overlap.
 - **That water gets through culverts, and out of rivers that are narrower than a cell.** Both are tried on random maps.
+- **That a flood gets into just the channels that it should.** It's compared with pouring water over random maps of four channels, and tried on winding khals and on narrow channels that join in high ground.
 - **That the walk to a road counts all the ground that it crosses, and crosses no river.** It's tried on random raised roads, roads on embankments and winding rivers.
 - **The whole server, from the map to the reply.** It's compared with a model that never deletes a reading, on random rivers with several unlike gauges and reaches, late, lost and too low readings, and power failures. That model's map is one row of cells, with no embankments.
 - Reading the map, questions and reports, and placing a position and finding its ground's height.
+- That a map is refused if a gauge's water gets to no channel.
 - That a valid report is accepted, and that a confirmed reading survives a crash.

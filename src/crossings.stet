@@ -71,6 +71,23 @@ pub fn links_from(reached: [Level?], downstream: Set<Size>, inlets: [List<Inlet>
 // Returns the level above which the water that starts in one channel fills each, or none if it
 // never does. `links` lead from channel to channel, and `downstream` has those below the first.
 pub fn filling_levels(links: Links, start: Size, downstream: Set<Size>) -> List<Level?> {
+  claim result.size == links.size
+
+  // **No water is taken down its own river** without the stretches' fall and time.
+  claim every channel, level in result {
+    if downstream.has(channel) and channel != start { level is none }
+  }
+
+  // **No other channel stops it.** It goes on from each that it fills, by every link.
+  claim result[start] == lowest_level
+  claim every from, outgoing in links {
+    every link in outgoing {
+      if result[from] is some(level) and not downstream.has(link.to) {
+        result[link.to] is some(next) and next <= max(level, link.sill)
+      }
+    }
+  }
+
   allowed = links.map(outgoing => outgoing.filter(link => not downstream.has(link.to)))
   barriers.lowest_barriers(allowed, [start])
 }

@@ -229,6 +229,13 @@ fn Reach.level_that_wets(self, footings: [Footing]) -> Level? {
 
 // Returns the level above which this reach's water gets to a place, given that of each reach's.
 fn Reach.level_by_any_way(self, own: Level?, levels: [Level?]) -> Level? {
+  claim if own is some(level) { result is some(found) and found <= level }
+  claim every number, its in levels {
+    if its is some(level) and number < @fills.size and @fills[number] is some(sill) {
+      result is some(found) and found <= max(sill, level)
+    }
+  }
+
   var lowest = own
   for number, level in levels {
     by_that_way = max(@fills[number] else continue, level else continue)
@@ -246,6 +253,12 @@ fn District.threats(self, footings: [Footing]) -> List<Threat> {
   levels = @reaches.map(reach => reach.level_that_wets(footings))
   var threats = List<Threat>()
   for number, reach in @reaches {
+    invariant every done in 0..number {
+      if @reaches[done].level_by_any_way(levels[done], levels) is some(level) {
+        @reaches[done].is_among(threats, level)
+      }
+    }
+
     barrier = reach.level_by_any_way(levels[number], levels) else continue
     for gauge, travel in reach.feeds { threats.push(Threat { gauge, travel, barrier }) }
   }
