@@ -38,7 +38,8 @@ def embanked_district(rng):
 
 
 def surveyed_district():
-    """A river that winds from corner to corner. Every line on the map has 50,000 points."""
+    """A river that winds from corner to corner, with a khal along its western bank that has no
+    readings. Every line on the map has 50,000 points."""
 
     def line(offset, *height):
         parts = (i / 50_000 for i in range(50_000))
@@ -47,10 +48,24 @@ def surveyed_district():
     return {
         "drain_minutes": 0,
         "margin": 0.3,
-        "stations": [{"name": "s0", "gauge": {"max_gap_minutes": 60}, "channel": line(0) + line(0.01)[::-1]}],
+        "stations": [
+            {"name": "s0", "gauge": {"max_gap_minutes": 60}, "channel": line(0) + line(0.01)[::-1]},
+            {"name": "khal", "gauge": {"max_gap_minutes": 60}, "channel": line(-0.0005) + line(0)[::-1]},
+        ],
         "embankments": [{"crest": line(-0.002, 23)}],
         "roads": [{"shelter": "School", "surface": line(-0.004, 22)}],
     }
+
+
+def braided_district():
+    """Rivers that run side by side across the whole map, with the first in the east."""
+
+    def station(i):
+        west = 89.995 - 0.99 * i / STATIONS
+        channel = [[25, west], [26, west], [26, west + 0.002], [25, west + 0.002]]
+        return {"name": f"r{i}" if i else "s0", "gauge": {"max_gap_minutes": 60}, "channel": channel}
+
+    return {"drain_minutes": 0, "margin": 0.3, "stations": [station(i) for i in range(STATIONS)]}
 
 
 @contextlib.contextmanager
@@ -114,4 +129,8 @@ with serving(embanked_district(rng)):
 
 # The high reading is still in the data folder.
 with serving(surveyed_district()):
+    ask_from_many_phones("FLOOD", "depth=")
+
+# The first river's flood crosses all the others, which have no readings.
+with serving(braided_district()):
     ask_from_many_phones("FLOOD", "depth=")
