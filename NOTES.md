@@ -1,19 +1,5 @@
 # Notes
 
-## Open questions
-SPEC.md is a short brief. These are the choices that its owner is likeliest to want changed.
-
-- **Should a high reading that can't be saved still take away the all-clear?** Here it doesn't. With a full disk, replies stay CLEAR until that gauge is overdue.
-- **Should CLEAR be sent when unseen water could already have come?** Here it is, with `for=0m`, if a gauge's travel time is shorter than its `max_gap_minutes`. The shortest reply drops `for=`.
-- **Should readings have a port of their own?** Here they share one with questions, and nobody's pace is limited. On the largest map with 64 reaches, 2,000 questions a second crowded out about 7 reports in 10.
-- **How high is a bank in a channel's cell?** Here it's the riverbed's height. So a house there, or one on the foreshore whose nearest cell on its side is the channel's, gets FLOOD at an ordinary level, and water can run along behind an embankment there past high ground. A finer grid narrows this.
-- **Who supplies the readings?** Whoever holds one shared key, in signed datagrams. Anyone may ask for a forecast.
-- **How long is water taken to stay?** The brief doesn't say, and land doesn't dry as the river drops. So a high reading goes on counting for a draining time that the map sets.
-- **Should water lose height or time as it crosses land?** Here it loses neither, and no embankment ever breaks. So the depth is the most that the forecast level could give, and the arrival window is when the river tops the barrier. On a long map this overstates the flood downstream, since water that leaves the river upstream keeps its level.
-- **Should a very narrow gap count as a breach?** Here it does, and lets through as much as a wide one. So an embankment that's drawn just short of high ground protects nothing behind it, and the map has to be drawn with care.
-- **Should a nearer gauge overrule one further up?** Here it doesn't. The highest forecast from any gauge stands, flows aren't added where rivers join, and one silent gauge takes the all-clear from every place that its water has any path to.
-- **Should a cut road change the warning?** Here the warning is about the place alone, so the shortest reply can be CLEAR while the road is cut.
-
 ## What must always hold
 1. With travel times unchanged, a higher river never gives me a shallower forecast.
 2. My ground floods in the model only when water has a path to it, and a low path around an embankment is never overlooked.
@@ -26,16 +12,22 @@ SPEC.md is a short brief. These are the choices that its owner is likeliest to w
 
 ## Other rules
 - Times are whole minutes. Two readings of a gauge in the same minute are the same reading.
-- A reading counts for its gauge's `max_gap_minutes`, plus the slowest travel time, plus the draining time. After that it may be deleted, and if the gauge has stayed silent, its FLOOD becomes UNKNOWN.
+- Land doesn't dry as the river drops, but after the map's draining time. So a reading counts for its gauge's `max_gap_minutes`, plus the slowest travel time, plus the draining time. After that it may be deleted, and if the gauge has stayed silent, its FLOOD becomes UNKNOWN.
 - A gap takes away the all-clear until its water would have passed and drained, or until late readings fill it. A new server needs that much history too.
 - The window opens at the reading before the first high one, plus the fastest travel time, since the river may have risen at any time between them. It closes at the first high one, plus the slowest.
-- A reading that couldn't be saved isn't used.
+- CLEAR is sent even when unseen water could already have come. It then has `for=0m`, which the shortest reply drops.
+- A nearer gauge doesn't overrule one further up. The highest forecast stands, flows aren't added where rivers join, and one silent gauge takes the all-clear from every place that its water has any path to.
+- The warning is about the place alone, so the shortest reply can be CLEAR while the road is cut.
+- A reading that couldn't be saved isn't used, however high it is. With a full disk, replies stay CLEAR until that gauge is overdue.
 - A saved reading that the map puts below its gauge's `lowest_level` is still kept, so it takes a higher revision to replace it.
 - A report that's wrong in several ways gets the first of `signature`, `malformed`, `gauge`, `future` or `expired`, `low` and `conflict`.
 - While the clock is earlier than a gauge's newest reading, that gauge gives no all-clear.
 - Water has to be above a barrier to pass it. It moves between cells that share a side or a corner. A cell is level throughout, so water follows any strip of it that an embankment leaves open. At a corner it needn't top the other two cells' ground, but has to top any embankment that it meets there.
+- Water loses neither height nor time as it crosses land, and no embankment ever breaks. So the depth is the most that the forecast level could give, and the window is when the river tops the barrier.
+- The narrowest gap in an embankment lets through as much as a wide one.
 - Water that's above a culvert's sill runs into and out of the cells at its ends, however high they are, but not across an embankment there. So a culvert that ends in a ridge's cell opens the ridge at that height. A house in such a cell keeps its own ground.
 - A channel's cells are those whose centres are inside its outline. Where an embankment divides one, only the part that holds the centre is the channel.
+- A bank in a channel's cell is as low as the riverbed. So a house there, or one on the foreshore whose nearest cell on its side is the channel's, gets FLOOD at an ordinary level, and water can run along behind an embankment there.
 - A channel also floods any other cell that it runs through, once it's above that cell's ground. Within about a cell of an embankment, that's only where the middle of the river runs, which is looked for every quarter of a cell.
 - Water gets into another station's channel from that same ground, or by topping one of the channel's cells. A cell that the outline only runs along the edge of isn't a way in.
 - Channels whose outlines touch or overlap, to within two thousandths of a cell, are open to each other there, however high the land is. Water only has to top any embankment between them, and the ground of a cell that one of them fills completely.
@@ -46,4 +38,5 @@ SPEC.md is a short brief. These are the choices that its owner is likeliest to w
 - The way to shelter is the shortest walk to any road, without crossing a channel, and then the rest of that road, even if another would stay open longer. Any water on it cuts it, even in a narrow strip between embankments, or on the ground at the house or right beside a raised road.
 - The walk goes to the centre of the position's cell, or the nearest on its own bank, then north, south, east or west from centre to centre, and straight to the road once that's within a cell's width. Where it crosses the bank in a channel's cell, that's taken to be as high as the cell beside it.
 - A datagram gets no reply if it's over 512 bytes, isn't UTF-8, or doesn't begin with WHEN or LEVEL, in capitals or not.
+- Reports and questions share one port, and nobody's pace is limited. Whoever holds the one shared key may report for any gauge, and anyone may ask.
 - Replies aren't signed or encrypted.

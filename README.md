@@ -48,7 +48,9 @@ Send `WHEN latitude longitude`, in decimal degrees, with decimal points. A comma
 Add a number to the question to limit the reply to that many bytes. A comma before that number makes the question malformed, since `89,0015` may be meant as a longitude. Details are dropped from the end, but never the warning or its age. So that forged requests can't be used to swamp someone, a reply is also kept to three times its request's size, counting 28 bytes of headers on each. To make room for a long shelter name, pad the question with spaces.
 
 ## Supplying readings
-Send `LEVEL gauge time metres revision signature`. The time is RFC 3339, and the level has at most two decimal places. The revision is 0, or a higher number to correct a reading. The signature is the HMAC-SHA-256, in hex, of all that comes before its space, under GAUGE_KEY. Sending a reading twice or late does no harm, so repeat it until there's a reply.
+Send `LEVEL gauge time metres revision signature`. The time is RFC 3339, and the level has at most two decimal places. The revision is 0, or a higher number to correct a reading. The signature is the HMAC-SHA-256, in hex, of all that comes before its space, under GAUGE_KEY. Sending a reading twice or late does no harm.
+
+**Senders must repeat a report until there's a reply.** Reports share their port with questions, so a crowd of questions can push them out, just when they matter most. On the largest map with 64 reaches, 2,000 questions a second pushed out about 7 reports in 10.
 
 The reply is `OK gauge time` once the reading is on disk. Otherwise it's `ERR` and one of `signature`, `malformed`, `gauge` (not on the map), `future`, `expired` (too old to matter), `low` (below the gauge's `lowest_level`, even if it's a correction), `conflict` (it needs a higher revision) or `unsaved` (try again).
 

@@ -198,8 +198,7 @@ pub spec fn District.carries(self, gauge: Size, travel: Travel) -> Bool {
   any reach in @reaches { reach.feeds.get(gauge) == travel }
 }
 
-// Whether the threats include each gauge above this reach, with a barrier that's no higher than
-// this.
+// Whether the threats include each gauge above this reach, with at most this barrier.
 spec fn Reach.is_among(self, threats: [Threat], barrier: Level) -> Bool {
   every gauge, travel in @feeds {
     any threat in threats {
@@ -227,7 +226,8 @@ fn Reach.level_that_wets(self, footings: [Footing]) -> Level? {
   footings.filter_map(footing => max(try @barriers[footing.patch], footing.surface)).min()
 }
 
-// Returns the level above which this reach's water gets to a place, given that of each reach's.
+// Returns the level above which this reach's water gets to a place, directly or by filling another.
+// `own` and `levels` are those for the direct way, from this reach and from each.
 fn Reach.level_by_any_way(self, own: Level?, levels: [Level?]) -> Level? {
   claim if own is some(level) { result is some(found) and found <= level }
   claim every number, its in levels {
