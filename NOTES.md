@@ -1,14 +1,18 @@
 # Notes
 
+## Open questions
+- With `follow_valley`, water that gets behind an embankment far downstream, and then runs back up behind it, is told at the upstream level and times. That's deeper and sooner than it could be. It's what the rule for each cell says, and errs toward a warning, so it stands. Should such water stay as low and as late as where it got in?
+
 ## What must always hold
 1. With travel times unchanged, a higher river never gives me a shallower forecast.
 2. My ground floods in the model only when water has a path to it, and a low path around an embankment is never overlooked.
 3. Missing readings never give me an all-clear, for my home or for my road.
-4. A crest that has passed the gauge is still in my forecast until it has passed me and drained.
+4. A crest that has passed the gauge is still in my forecast until it has passed me and drained. With `follow_valley`, that's until it has passed my part of the valley.
 5. Even the shortest reply tells me the warning and its age.
 6. Nobody without the key can change a reading, and a reading that was confirmed isn't lost in a crash.
 7. A reading below its gauge's lowest level never helps to give me an all-clear.
 8. If water has a path to my home or my road, another river lying across that path never hides it.
+9. Following the valley never gives me CLEAR, or an open road, where I wouldn't have had it without.
 
 ## Other rules
 - Times are whole minutes. Two readings of a gauge in the same minute are the same reading.
@@ -23,7 +27,7 @@
 - A report that's wrong in several ways gets the first of `signature`, `malformed`, `gauge`, `future` or `expired`, `low` and `conflict`.
 - While the clock is earlier than a gauge's newest reading, that gauge gives no all-clear.
 - Water has to be above a barrier to pass it. It moves between cells that share a side or a corner. A cell is level throughout, so water follows any strip of it that an embankment leaves open. At a corner it needn't top the other two cells' ground, but has to top any embankment that it meets there.
-- Water loses neither height nor time as it crosses land, and no embankment ever breaks. So the depth is the most that the forecast level could give, and the window is when the river tops the barrier.
+- No embankment ever breaks, and without `follow_valley`, water loses neither height nor time as it crosses land. So the depth is the most that the forecast level could give, and the window is when the river tops the barrier.
 - The narrowest gap in an embankment lets through as much as a wide one.
 - Water that's above a culvert's sill runs into and out of the cells at its ends, however high they are, but not across an embankment there. So a culvert that ends in a ridge's cell opens the ridge at that height. A house in such a cell keeps its own ground.
 - A channel's cells are those whose centres are inside its outline. Where an embankment divides one, only the part that holds the centre is the channel.
@@ -40,3 +44,13 @@
 - A datagram gets no reply if it's over 512 bytes, isn't UTF-8, or doesn't begin with WHEN or LEVEL, in capitals or not.
 - Reports and questions share one port, and nobody's pace is limited. Whoever holds the one shared key may report for any gauge, and anyone may ask.
 - Replies aren't signed or encrypted.
+
+## Other rules with `follow_valley`
+- For the water that starts from one channel, each cell is beside the nearest of that channel and those downstream of it. That's measured in cells, from centre to centre, to the nearest cell that a channel runs through, and not just along the edge of. A tie goes to the station that's listed first.
+- In each cell, the water is lower and later by the stretches from its own channel to the one that the cell is beside, whichever way it came. Where stretches split and rejoin, that's the least fall and the widest window.
+- Each step over ground, an embankment or a sill is judged by the level in the cell that it enters. Where two outlines meet, that's the cell with the nearest open water of the channel that's entered.
+- A place has the level and the times of the cell that gives it its ground. If two cells give the same ground, it's the one that the position is in. Those times also decide `for=`, how long a crest stays, and how long a gap matters.
+- Each part of the way to shelter is judged in its own cell, and `road=cut:` is the earliest of them.
+- A place that doesn't get FLOOD gets WATCH if the lowered water comes within the margin, or if it would get FLOOD or WATCH without `follow_valley`. So does a road. The age is that of the newest reading that comes within the margin either way, even if an older one gives `ponded=`.
+- `ponded=` is the depth without `follow_valley`, and lasts only as long as that FLOOD would. It's left out when it's no more than `depth=`.
+- A map is refused if the least fall from a gauge, by way of any channel, is over 9,500 m, even if another branch falls less.
