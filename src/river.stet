@@ -27,12 +27,20 @@ pub type Feeds = Map<Size, Travel>
 
 const no_travel = Travel { fastest: 0, slowest: 0, fall: 0 }
 
-fn followed_by(travel: Travel, stretch: Stretch) -> Travel? {
+fn Stretch.travel(self) -> Travel {
+  Travel { fastest: @fastest_minutes, slowest: @slowest_minutes, fall: @fall }
+}
+
+fn followed_by(travel: Travel, next: Travel) -> Travel? {
   Travel {
-    fastest: try Minutes.of(travel.fastest + stretch.fastest_minutes),
-    slowest: try Minutes.of(travel.slowest + stretch.slowest_minutes),
-    fall: try Drop.of(travel.fall + stretch.fall),
+    fastest: try Minutes.of(travel.fastest + next.fastest),
+    slowest: try Minutes.of(travel.slowest + next.slowest),
+    fall: try Drop.of(travel.fall + next.fall),
   }
+}
+
+fn too_far_to(station: Str) -> BadMap {
+  BadMap { problem: "the stretches down to {station} take too long or fall too far" }
 }
 
 // Where a river splits and joins again, allow for the water coming by either branch.
@@ -74,10 +82,7 @@ fn carry_down(top: Feeds, stretch: Stretch, edit bottom: Feeds) fails BadMap {
   for gauge, so_far in top {
     invariant every done, its in top { _rest.has(done) or allows_for(bottom, done, its, stretch) }
 
-    travel = followed_by(so_far, stretch) else fail BadMap {
-      problem: "the stretches down to {stretch.to} take too long or fall too far",
-    }
-
+    travel = followed_by(so_far, stretch.travel()) else fail too_far_to(stretch.to)
     bottom[gauge] = either(travel, bottom.get(gauge) else travel)
   }
 }
@@ -199,4 +204,39 @@ pub fn stations_below(top: Size, stations: [Station], stretches: [Stretch]) -> S
   }
 
   below
+}
+
+// The water that has passed one station, when it gets to another. `fall` is from the first station,
+// and `feeds` has the whole travel from each gauge.
+pub data Descent { fall: Drop, feeds: Feeds }
+
+// Returns the descent from the station `top`, which has these feeds, to itself and to each station
+// below it, by name. Stations have to be listed from upstream down.
+pub fn descents_from(
+  top: Station,
+  feeds: Feeds,
+  stations: [Station],
+  stretches: [Stretch],
+) -> Map<Text, Descent> fails BadMap {
+  var travels = Map.of_pairs<Text, Travel>([(top.name, no_travel)])
+  for Station { name, .. } in stations {
+    for stretch in stretches {
+      if stretch.to != name { continue }
+      so_far = travels.get(stretch.from) else continue
+      travel = followed_by(so_far, stretch.travel()) else fail too_far_to(name)
+      travels[name] = either(travel, travels.get(name) else travel)
+    }
+  }
+
+  var descents = Map<Text, Descent>()
+  for name, onward in travels {
+    var carried = Feeds()
+    for gauge, so_far in feeds {
+      carried[gauge] = followed_by(so_far, onward) else fail too_far_to(name)
+    }
+
+    descents[name] = Descent { fall: onward.fall, feeds: carried }
+  }
+
+  descents
 }

@@ -45,3 +45,40 @@ test "a river that makes no sense is refused" {
     [stretch("top", "a", slowest: 525_600), stretch("a", "b")],
   ).contains("too long")
 }
+
+const fork_and_loop: List<Station> = [
+  station("top", 0),
+  station("fork"),
+  station("loop"),
+  station("bottom"),
+]
+
+fn descents_from_fork(stretches: [Stretch]) -> Map<Text, Descent> {
+  feeds = trace_feeds(fork_and_loop, stretches)
+  descents_from(fork_and_loop[1], feeds[1], fork_and_loop, stretches)
+}
+
+test "water that has passed a station goes on by the least fall and the widest window from there" {
+  descents = descents_from_fork([
+    stretch("loop", "bottom"),
+    stretch("fork", "loop"),
+    stretch("fork", "bottom", 30, 40, 2.5),
+    stretch("top", "fork"),
+    stretch("top", "bottom", 1, 999, 0),
+  ])
+  expect descents.keys() == ["fork", "loop", "bottom"]
+  expect descents.values().map(descent => descent.fall) == [0, 1, 2]
+  expect descents["fork"].feeds.get(0) == Travel { fastest: 60, slowest: 90, fall: 1 }
+  expect descents["bottom"].feeds.get(0) == Travel { fastest: 90, slowest: 270, fall: 3 }
+}
+
+test "a descent that falls too far is refused, though another way there falls less" {
+  stretches = [
+    stretch("top", "fork", fall: 9_000),
+    stretch("fork", "loop"),
+    stretch("top", "loop"),
+    stretch("loop", "bottom", fall: 500),
+  ]
+  expect problem_with(fork_and_loop, stretches) == "none"
+  expect descents_from_fork(stretches) fails BadMap { .. }
+}
