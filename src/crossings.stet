@@ -3,7 +3,7 @@
 import ./barriers { Link, Links }
 import ./channel { Channel, Course }
 import ./terrain { Terrain }
-import ./units { Level, lowest_level }
+import ./units { Barrier, Level, lowest_level }
 
 // Water that has got to `from` runs into a channel once it's above the sill. `from` is a patch or a
 // channel's source, as in `Terrain.links`, and `is_on_land` says that it's in no channel.
@@ -52,7 +52,7 @@ pub fn add_junctions(edit inlets: List<List<Inlet>>, courses: [Course], terrain:
 
 // Returns a link to each channel that one channel's water gets into without crossing a third.
 // `reached` is that channel's barriers, and `downstream` has the channels below it.
-pub fn links_from(reached: [Level?], downstream: Set<Size>, inlets: [List<Inlet>]) -> List<Link> {
+pub fn links_from(reached: [Barrier?], downstream: Set<Size>, inlets: [List<Inlet>]) -> List<Link> {
   var links = List<Link>()
   for to, ways_in in inlets {
     is_downstream = downstream.has(to)
@@ -70,7 +70,7 @@ pub fn links_from(reached: [Level?], downstream: Set<Size>, inlets: [List<Inlet>
 
 // Returns the level above which the water that starts in one channel fills each, or none if it
 // never does. `links` lead from channel to channel, and `downstream` has those below the first.
-pub fn filling_levels(links: Links, start: Size, downstream: Set<Size>) -> List<Level?> {
+pub fn filling_levels(links: Links, start: Size, downstream: Set<Size>) -> List<Barrier?> {
   claim result.size == links.size
 
   // **No water is taken down its own river** without the stretches' fall and time.

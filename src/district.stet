@@ -11,7 +11,7 @@ import ./patches { Wall }
 import ./river { Feeds, Station, Stretch }
 import ./roads { Footing, Road, Roads }
 import ./terrain { Culvert, joints, Site, Terrain }
-import ./units { Drop, Level, lowest_level, Minutes }
+import ./units { Barrier, Drop, Level, lowest_level, Minutes }
 
 // A reading below `lowest` counts as missing.
 pub data GaugeSite { name: Text, max_gap: Minutes, lowest: Level }
@@ -19,8 +19,8 @@ pub data GaugeSite { name: Text, max_gap: Minutes, lowest: Level }
 // A part of the river that's on the map.
 data Reach {
   feeds: Feeds,
-  barriers: List<Level?>,  // between it and each patch, on paths that enter no other reach
-  fills: List<Level?>,     // the level above which its water fills each reach
+  barriers: List<Barrier?>,  // between it and each patch, on paths that enter no other reach
+  fills: List<Barrier?>,     // the level above which its water fills each reach
 }
 
 pub type District {
@@ -199,7 +199,7 @@ pub spec fn District.carries(self, gauge: Size, travel: Travel) -> Bool {
 }
 
 // Whether the threats include each gauge above this reach, with at most this barrier.
-spec fn Reach.is_among(self, threats: [Threat], barrier: Level) -> Bool {
+spec fn Reach.is_among(self, threats: [Threat], barrier: Barrier) -> Bool {
   every gauge, travel in @feeds {
     any threat in threats {
       threat.gauge == gauge and threat.travel == travel and threat.barrier <= barrier
@@ -222,13 +222,13 @@ pub spec fn District.are_all_threats(self, threats: [Threat], patch: Size, surfa
 }
 
 // Returns the level above which this reach puts water on any of these footings.
-fn Reach.level_that_wets(self, footings: [Footing]) -> Level? {
+fn Reach.level_that_wets(self, footings: [Footing]) -> Barrier? {
   footings.filter_map(footing => max(try @barriers[footing.patch], footing.surface)).min()
 }
 
 // Returns the level above which this reach's water gets to a place, directly or by filling another.
 // `own` and `levels` are those for the direct way, from this reach and from each.
-fn Reach.level_by_any_way(self, own: Level?, levels: [Level?]) -> Level? {
+fn Reach.level_by_any_way(self, own: Barrier?, levels: [Barrier?]) -> Barrier? {
   claim if own is some(level) { result is some(found) and found <= level }
   claim every number, its in levels {
     if its is some(level) and number < @fills.size and @fills[number] is some(sill) {

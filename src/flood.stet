@@ -1,13 +1,13 @@
 // Carries gauge readings downstream, and compares them with what stands between the river and a
 // place. Nothing here knows about the map's geometry.
 import ./readings { Reading, Series }
-import ./units { Drop, Level, Metres, Minute, Minutes }
+import ./units { Barrier, Drop, Level, Metres, Minute, Minutes }
 
 // How long a change in the river's level takes to come downstream, and how much lower it is there.
 pub data Travel { fastest: Minutes, slowest: Minutes, fall: Drop } where fastest <= slowest
 
 // A way for water to get from a gauge to a place: down the river, and then over the lowest barrier.
-pub data Threat { gauge: Size, travel: Travel, barrier: Level }
+pub data Threat { gauge: Size, travel: Travel, barrier: Barrier }
 
 pub data Place { ground: Level, threats: List<Threat> }
 

@@ -9,6 +9,10 @@ pub const lowest_level: Metres = -500
 // How far one level is below another.
 pub type Drop = Metres where 0 <= it <= 9_500
 
+// A level that water has to be above. If the water falls on its way, it may be past the highest
+// Level.
+pub type Barrier = Metres where lowest_level <= it <= 18_500
+
 // A whole minute, counted from 1970 in UTC. The range ends with the year 9999.
 pub type Minute = Int where 0 <= it <= 4_223_371_679
 
