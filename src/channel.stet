@@ -128,21 +128,27 @@ pub fn Course.new(channel: Channel, terrain: Terrain) -> Course {
   Course { patches, touched, banks, steps, open_water }
 }
 
-// Returns what water has to top between the river and a point on its outline, or none if there's
-// no open water near it. A cell's height is only surely the riverbed's if no bank runs through it.
-fn Course.sill_at(self, point: Point, terrain: Terrain) -> Level? {
+// Returns the cell with the river's nearest open water to a point on its outline, and what water
+// has to top between the two, or none if there's no open water near it. A cell's height is only
+// surely the riverbed's if no bank runs through it.
+fn Course.sill_at(self, point: Point, terrain: Terrain) -> (Size, Level)? {
   grid = terrain.grid
   nearby = grid.cells_near(point, cell_size).flat_map(cell => @open_water.get(cell) else [])
   nearest = try nearby.min_by(other => other.squared_distance(point))
   cell = grid.cell_holding(nearest)
   bed = if @banks.run_through(grid, cell) { lowest_level } else { terrain.ground_of(cell) }
-  max(bed, terrain.crest_along(Segment { from: nearest, to: point }) else lowest_level)
+  (cell, max(bed, terrain.crest_along(Segment { from: nearest, to: point }) else lowest_level))
 }
 
-// Returns the level above which water passes, either way, where this outline runs into the other.
-pub fn Course.junction_with(self, other: Course, terrain: Terrain) -> Level? {
-  @steps
-    .flat_map(step => other.banks.meetings(terrain.grid, step))
-    .filter_map(point => max(try @sill_at(point, terrain), try other.sill_at(point, terrain)))
-    .min()
+// Water passes either way between these cells of two channels, once it's above the sill.
+pub data Junction { cell: Size, other_cell: Size, sill: Level }
+
+// Returns the places where this outline runs into the other.
+pub fn Course.junctions_with(self, other: Course, terrain: Terrain) -> Set<Junction> {
+  meetings = @steps.flat_map(step => other.banks.meetings(terrain.grid, step))
+  Set.of(meetings.filter_map(point => {
+    (cell, sill) = try @sill_at(point, terrain)
+    (other_cell, other_sill) = try other.sill_at(point, terrain)
+    Junction { cell, other_cell, sill: max(sill, other_sill) }
+  }))
 }

@@ -1,13 +1,14 @@
 // How one channel's water gets into others, over land or straight from one into the next. It fills
 // each that it gets into, and goes on from there just as that channel's own water would.
 import ./barriers { Link, Links }
-import ./channel { Channel, Course }
+import ./channel { Channel, Course, Junction }
 import ./terrain { Terrain }
 import ./units { Barrier, Level, lowest_level }
 
-// Water that has got to `from` runs into a channel once it's above the sill. `from` is a patch or a
-// channel's source, as in `Terrain.links`, and `is_on_land` says that it's in no channel.
-pub data Inlet { from: Size, sill: Level, is_on_land: Bool }
+// Water that has got to `from` runs into a channel, at the patch `to`, once it's above the sill.
+// `from` is a patch or a channel's source, as in `Terrain.links`, and `is_on_land` says that it's
+// in no channel.
+pub data Inlet { from: Size, to: Size, sill: Level, is_on_land: Bool }
 
 // Takes out every link into a channel's cell, and returns the ways into each channel.
 pub fn cut_inlets(edit links: Links, channels: [Channel], courses: [Course]) -> List<List<Inlet>> {
@@ -18,7 +19,12 @@ pub fn cut_inlets(edit links: Links, channels: [Channel], courses: [Course]) -> 
 
   first_source = links.size - channels.size
   var inlets = courses.map(course => {
-    course.patches.map(from => Inlet { from, sill: lowest_level, is_on_land: not owners.has(from) })
+    course.patches.map(from => Inlet {
+      from,
+      to: from,
+      sill: lowest_level,
+      is_on_land: not owners.has(from),
+    })
   })
 
   for from, edit outgoing in links {
@@ -27,7 +33,12 @@ pub fn cut_inlets(edit links: Links, channels: [Channel], courses: [Course]) -> 
       left: read List<Size>? = owners.get(from)
       for number in entered {
         if left is some(others) and others.has(number) { continue }
-        inlets[number].push(Inlet { from, sill, is_on_land: from < first_source and left is none })
+        inlets[number].push(Inlet {
+          from,
+          to,
+          sill,
+          is_on_land: from < first_source and left is none,
+        })
       }
     }
 
@@ -42,9 +53,15 @@ pub fn add_junctions(edit inlets: List<List<Inlet>>, courses: [Course], terrain:
   for one, course in courses {
     for another, other in courses {
       if one == another { continue }
-      sill = course.junction_with(other, terrain) else continue
-      for (from, to) in [(one, another), (another, one)] {
-        inlets[to].push(Inlet { from: terrain.patch_count() + from, sill, is_on_land: false })
+      for Junction { cell, other_cell, sill } in course.junctions_with(other, terrain) {
+        for (left, entered, to) in [(one, another, other_cell), (another, one, cell)] {
+          inlets[entered].push(Inlet {
+            from: terrain.patch_count() + left,
+            to,
+            sill,
+            is_on_land: false,
+          })
+        }
       }
     }
   }
