@@ -10,13 +10,19 @@ import ./units { Barrier, Level, lowest_level }
 // in no channel.
 pub data Inlet { from: Size, to: Size, sill: Level, is_on_land: Bool }
 
-// Takes out every link into a channel's cell, and returns the ways into each channel.
-pub fn cut_inlets(edit links: Links, channels: [Channel], courses: [Course]) -> List<List<Inlet>> {
+// Returns the channels that hold each cell.
+fn owners_of(channels: [Channel]) -> Map<Size, List<Size>> {
   var owners = Map<Size, List<Size>>()
   for number, channel in channels {
     for cell in channel.cells { owners.get_or_insert(cell, []).push(number) }
   }
 
+  owners
+}
+
+// Takes out every link into a channel's cell, and returns the ways into each channel.
+pub fn cut_inlets(edit links: Links, channels: [Channel], courses: [Course]) -> List<List<Inlet>> {
+  owners = owners_of(channels)
   first_source = links.size - channels.size
   var inlets = courses.map(course => {
     course.patches.map(from => Inlet {
@@ -107,4 +113,47 @@ pub fn filling_levels(links: Links, start: Size, downstream: Set<Size>) -> List<
 
   allowed = links.map(outgoing => outgoing.filter(link => not downstream.has(link.to)))
   barriers.lowest_barriers(allowed, [start])
+}
+
+// Puts the inlets back among the links, so that one search can follow water from channel to
+// channel. Each leads to a gate, which is numbered after the sources, and from there to its
+// channel's source. Returns the patch at which each gate enters its channel.
+pub fn join_channels(
+  edit links: Links,
+  channels: [Channel],
+  downstream: [Set<Size>],
+  inlets: [List<Inlet>],
+) -> List<Size> {
+  owners = owners_of(channels)
+  first_source = links.size - channels.size
+  var gates = List<Size>()
+  for entered, channel in channels {
+    source = first_source + entered
+    links[source].append(channel.cells.map(to => Link { to, sill: lowest_level }))
+    var gate_at = Map<Size, Size>()
+    for Inlet { from, to, sill, is_on_land } in inlets[entered] {
+      // The way straight down a river is left to the stretches. A cell can be in several channels,
+      // so a way on from it is given to each of their sources that may take it.
+      starts: List<Size> = if is_on_land {
+        [from]
+      } else {
+        left: List<Size> = owners.get(from) else [from - first_source]
+        left
+          .filter(number => number != entered and not downstream[number].has(entered))
+          .map(number => first_source + number)
+      }
+
+      for start in starts {
+        gate = gate_at.get_or_insert(to, links.size)
+        if gate == links.size {
+          links.push([Link { to: source, sill: lowest_level }])
+          gates.push(to)
+        }
+
+        links[start].push(Link { to: gate, sill })
+      }
+    }
+  }
+
+  gates
 }

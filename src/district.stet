@@ -2,16 +2,17 @@
 // startup, so a question only has to look them up.
 import ./barriers { Links }
 import ./channel { Banks, Channel, Course }
-import ./crossings
+import ./crossings { Inlet }
 import ./flood { Place, Threat, Travel }
 import ./geometry { Point, Segment }
 import ./grid { BadMap, Grid, Position }
 import ./map_file { CulvertEntry, MapFile, Profile, RoadEntry, Spot, StationEntry }
 import ./patches { Wall }
-import ./river { Feeds, Station, Stretch }
+import ./river { Descent, Feeds, Station, Stretch }
 import ./roads { Footing, Road, Roads }
 import ./terrain { Culvert, joints, Site, Terrain }
 import ./units { Barrier, Drop, Level, lowest_level, Minutes }
+import ./valley { Target, Valley }
 
 // A reading below `lowest` counts as missing.
 pub data GaugeSite { name: Text, max_gap: Minutes, lowest: Level }
@@ -30,6 +31,7 @@ pub type District {
   terrain: Terrain,
   water: Set<Size>,  // the cells of every channel
   reaches: List<Reach>,
+  valleys: List<Valley>,  // one for each reach, or none unless the map follows the valley
   roads: Roads,
 }
 
@@ -119,17 +121,27 @@ fn channels_below(
   })
 }
 
+// Returns the descent from each channel to each, if that's itself or downstream.
+fn descents_between(
+  channels: [Channel],
+  feeds: [Feeds],
+  stations: [Station],
+  stretches: [Stretch],
+) -> List<List<Descent?>> {
+  channels.map(top => {
+    descents = river.descents_from(stations[top.station], feeds[top.station], stations, stretches)
+    channels.map(each => descents.get(stations[each.station].name))
+  })
+}
+
 fn reaches_of(
   channels: [Channel],
   downstream: [Set<Size>],
   feeds: [Feeds],
   terrain: Terrain,
-  culverts: [Culvert],
+  links: Links,
+  inlets: [List<Inlet>],
 ) -> List<Reach> {
-  courses = channels.map(each => Course(each, terrain))
-  var links = terrain.links(culverts, courses.map(course => course.touched))
-  var inlets = crossings.cut_inlets(edit links, channels, courses)
-  crossings.add_junctions(edit inlets, courses, terrain)
   var reaches = List<Reach>(), between = Links()
   for i, each in channels {
     reached = barriers.lowest_barriers(links, each.cells + [terrain.patch_count() + i])
@@ -175,7 +187,17 @@ pub fn District.new(take ground: Grid, map: MapFile) -> District fails BadMap {
   banks = Banks(terrain.grid, channels)
   network = Roads(terrain, map.roads.map(entry => road_of(terrain, banks, entry)), water, banks)
   downstream = channels_below(channels, stations, map.stretches)
-  reaches = reaches_of(channels, downstream, feeds, terrain, culverts)
+  courses = channels.map(each => Course(each, terrain))
+  var links = terrain.links(culverts, courses.map(course => course.touched))
+  var inlets = crossings.cut_inlets(edit links, channels, courses)
+  crossings.add_junctions(edit inlets, courses, terrain)
+  reaches = reaches_of(channels, downstream, feeds, terrain, links, inlets)
+  var valleys = List<Valley>()
+  if map.follow_valley {
+    descents = descents_between(channels, feeds, stations, map.stretches)
+    gates = crossings.join_channels(edit links, channels, downstream, inlets)
+    valleys = valley.valleys_of(terrain, courses, descents, links, gates)
+  }
 
   District {
     gauges,
@@ -184,6 +206,7 @@ pub fn District.new(take ground: Grid, map: MapFile) -> District fails BadMap {
     terrain,
     water,
     reaches,
+    valleys,
     roads: network,
   }
 }
@@ -275,6 +298,14 @@ pub fn District.place(self, site: Site) -> Place {
     ground: site.patches.map(patch => @terrain.ground_of(patch)).min() else panic("it has a patch"),
     threats: @threats(site.patches.map(patch => Footing { patch, surface: lowest_level })),
   }
+}
+
+// Returns the same place for water that follows the valley, or none if the map's water doesn't.
+pub fn District.place_in_valley(self, site: Site) -> Place? {
+  if @valleys.is_empty() { return none }
+  judged_in = site.patches.min_by(patch => @terrain.ground_of(patch)) else panic("it has a patch")
+  targets = site.patches.map(patch => Target { patch, surface: lowest_level, judged_in })
+  Place { ground: @terrain.ground_of(judged_in), threats: valley.threats(@valleys, targets) }
 }
 
 // Returns the site's shelter, and the whole way there as one place, which floods when any part of

@@ -11,6 +11,11 @@ fn District.place_at(self, latitude: F64, longitude: F64) -> Place {
   @place(@site_at(Position { latitude, longitude }) else panic("it's on the map"))
 }
 
+fn District.in_valley_at(self, latitude: F64, longitude: F64) -> Place {
+  site = @site_at(Position { latitude, longitude }) else panic("it's on the map")
+  @place_in_valley(site) else panic("the map follows the valley")
+}
+
 fn barriers_of(place: Place) -> List<Level> { place.threats.map(threat => threat.barrier) }
 
 test "the example's village is reached around the end of its embankment" {
@@ -63,8 +68,16 @@ test "land between two rivers is threatened by both, and so is land beyond one" 
 }
 
 // Four stations on a grid of 5 by 5 cells. Each has a gauge, and a channel that fills a block of
-// cells, which no other shares.
-data Delta { ground: List<Int>, blocks: List<List<Int>>, stretches: List<(Int, Int)> }
+// cells, which no other shares. `falls` has each stretch's fall, and `pipes` are culverts between
+// two cells, with their sills.
+data Delta {
+  ground: List<Int>,
+  blocks: List<List<Int>>,
+  stretches: List<(Int, Int)>,
+  falls: List<Int>,
+  pipes: List<(Int, Int, Int)> = [],
+  follows_valley: Bool = false,
+}
 
 fn random_delta(edit rng: random.Rng) -> Delta {
   var blocks = List<List<Int>>(), stretches = List<(Int, Int)>()
@@ -80,7 +93,12 @@ fn random_delta(edit rng: random.Rng) -> Delta {
     blocks.push(block)
   }
 
-  Delta { ground: List.filled_by(25, _ => 1 + rng.below(6)), blocks, stretches }
+  ground = List.filled_by(25, _ => 1 + rng.below(6))
+  Delta { ground, blocks, stretches, falls: stretches.map(_ => rng.below(3)) }
+}
+
+fn centre_of(cell: Int) -> Spot {
+  (25.0045 - F64(cell / 5) / 1e3, 89.0005 + F64(cell % 5) / 1e3)
 }
 
 fn Delta.district(self) -> District {
@@ -95,12 +113,31 @@ fn Delta.district(self) -> District {
     }
   })
 
-  stretches = @stretches.map(((from, to)) => {
-    river.Stretch { from: "s{from}", to: "s{to}", fastest_minutes: 9, slowest_minutes: 9, fall: 0 }
+  stretches = List.filled_by(@stretches.size, i => {
+    (from, to) = @stretches[i]
+    river.Stretch {
+      from: "s{from}",
+      to: "s{to}",
+      fastest_minutes: 9,
+      slowest_minutes: 9,
+      fall: Drop(@falls[i]),
+    }
+  })
+
+  culverts = @pipes.map(((from, to, sill)) => {
+    CulvertEntry { from: centre_of(from), to: centre_of(to), sill: Level(sill) }
   })
 
   rows = @ground.chunks(5).map(row => row.map(height => "{height}").join(" "))
-  map = MapFile { drain_minutes: 0, margin: 0, stations, stretches }
+  map = MapFile {
+    drain_minutes: 0,
+    margin: 0,
+    follow_valley: @follows_valley,
+    stations,
+    stretches,
+    culverts,
+  }
+
   District(grid.parse(grid_text(rows.map(row => row[..]))), map)
 }
 
@@ -108,13 +145,46 @@ fn Delta.is_downstream(self, lower: Int, upper: Int) -> Bool {
   @stretches.any(((from, to)) => from == upper and (to == lower or @is_downstream(lower, to)))
 }
 
+// Returns the fall and the minutes of each way down the river from one station to another.
+fn Delta.routes(self, from: Int, to: Int) -> List<(Int, Int)> {
+  if from == to { return [(0, 0)] }
+  var routes = List<(Int, Int)>()
+  for i, (top, bottom) in @stretches {
+    if top != from { continue }
+    for (fall, minutes) in @routes(bottom, to) { routes.push((fall + @falls[i], minutes + 9)) }
+  }
+
+  routes
+}
+
+// Returns how much lower and later one channel's water is in a cell.
+fn Delta.descent(self, start: Int, cell: Int) -> Travel {
+  var nearest = (Int.max_value(), start)
+  for number, block in @blocks {
+    if not @follows_valley or @routes(start, number).is_empty() { continue }
+    for to in block {
+      nearest = min(nearest, ((to / 5 - cell / 5).pow(2) + (to % 5 - cell % 5).pow(2), number))
+    }
+  }
+
+  routes = @routes(start, nearest.1)
+  times = routes.map(route => route.1).sorted()
+  fall = routes.map(route => route.0).sorted()[0]
+  Travel { fastest: times[0], slowest: times[times.size - 1], fall: Drop(fall) }
+}
+
 // A slow model, from the ticket's words. Returns the cells that one channel's water gets into.
 fn Delta.pour(self, start: Int, level: Int) -> Set<Int> {
+  descents = List.filled_by(25, cell => @descent(start, cell))
   var reached = Set.of(@blocks[start]), spreading = copy @blocks[start]
   while spreading.pop() is some(from) {
     for to in 0..25 {
       touches = (from / 5 - to / 5).abs() <= 1 and (from % 5 - to % 5).abs() <= 1
-      if not touches or level <= @ground[to] or reached.has(to) { continue }
+      there = Level(level) - descents[to].fall
+      running = @pipes.filter(((a, b, sill)) => (a == to or b == to) and there > Level(sill))
+      has_room = there > Level(@ground[to]) or not running.is_empty()
+      is_piped = running.any(((a, b, _)) => a == from or b == from)
+      if not (is_piped or (touches and has_room)) or reached.has(to) { continue }
       var wetted: List<Int> = [to]
       if @blocks.find_where(block => block.has(to)) is some(entered) {
         left = @blocks.find_where(block => block.has(from)) else start
@@ -147,6 +217,42 @@ test "each channel's water gets to just the places that pouring it over other ri
         // Just the water that starts at a gauge's own station takes no time.
         own = place.threats.filter(threat => threat.gauge == start and threat.travel.fastest == 0)
         expect own.any(threat => Level(level) > threat.barrier) == reached.has(cell)
+      }
+    }
+  }
+}
+
+test "following the valley, each place has the level and times that pouring the water gives it" (
+  seed: u32,
+) {
+  var rng = random.new(seed)
+  pipes = List.filled_by(rng.below(3), _ => (rng.below(25), rng.below(25), rng.below(6)))
+  delta = Delta { ..random_delta(edit rng), pipes, follows_valley: true }
+  district = delta.district()
+  for gauge in 0..4 {
+    for level in 1..=13 {
+      // The gauge's water comes down the stretches to each channel below it, and spreads from each.
+      var expected = List.filled(25, Set<Travel>())
+      for start in 0..4 {
+        if delta.routes(gauge, start).is_empty() { continue }
+        down = delta.descent(gauge, delta.blocks[start][0])
+        for cell in delta.pour(start, level - delta.routes(gauge, start).sorted()[0].0) {
+          onward = delta.descent(start, cell)
+          expected[cell].add(Travel {
+            fastest: down.fastest + onward.fastest,
+            slowest: down.slowest + onward.slowest,
+            fall: down.fall + onward.fall,
+          })
+        }
+      }
+
+      for cell, travels in expected {
+        (latitude, longitude) = centre_of(cell)
+        found = district.in_valley_at(latitude, longitude).threats.filter(threat => {
+          threat.gauge == gauge and Level(level) - threat.travel.fall > threat.barrier
+        })
+
+        expect Set.of(found.map(threat => threat.travel)) == travels
       }
     }
   }

@@ -15,8 +15,8 @@ pub data Position { latitude: F64, longitude: F64 }
 
 pub type Grid {
   pub readonly ground: List<Level>,
-  columns: Int,
-  rows: Int,
+  pub readonly columns: Int,
+  pub readonly rows: Int,
   north_west: Position,
   cell_degrees: F64,
 }

@@ -27,6 +27,7 @@ pub data RoadEntry { shelter: Name, surface: Profile }
 pub data MapFile is Json {
   drain_minutes: Minutes,
   margin: Drop,
+  follow_valley: Bool = false,
   stations: List<StationEntry> where it.size <= max_stations,
   stretches: List<Stretch> = [],
   embankments: List<Embankment> = [],
