@@ -1,6 +1,6 @@
 // Decides what to tell someone about a place, and says how old that news is.
 import ./flood { Conditions, Flood, Place, Threat }
-import ./units { Drop, Minute }
+import ./units { Drop, Metres, Minute }
 
 pub type Outlook =
   | flood(Flood)
@@ -10,8 +10,9 @@ pub type Outlook =
 
 pub data Forecast {
   outlook: Outlook,
-  read_at: Minute?,   // when the reading behind the outlook was taken
-  is_complete: Bool,  // whether no reading is missing
+  read_at: Minute?,        // when the reading behind the outlook was taken
+  is_complete: Bool,       // whether no reading is missing
+  ponded: Metres? = none,  // how deep trapped water could get, if that's more than the outlook says
 }
 
 // Whether readings cover every minute whose water could be at the place now or on its way there. A
@@ -143,6 +144,46 @@ pub fn for_place(place: Place, conditions: Conditions, margin: Drop) -> Forecast
     else return Forecast { outlook: :unknown, read_at: none, is_complete }
 
   Forecast { outlook: if is_complete { :clear(until) } else { :unknown }, read_at, is_complete }
+}
+
+// `lowered` is the same place for water that follows the valley, if the map's does. Then the
+// forecast for `place` is a worst case, since water that's trapped can rise to the level that it
+// left the river at.
+pub fn with_valley(
+  place: Place,
+  lowered: Place?,
+  conditions: Conditions,
+  margin: Drop,
+) -> Forecast {
+  require conditions.has_gauges_for(place)
+  require if lowered is some(other) { conditions.has_gauges_for(other) }
+
+  worst = for_place(place, conditions, margin)
+  likely = for_place(lowered else return worst, conditions, margin)
+  is_complete = worst.is_complete and likely.is_complete
+  pond: Metres? = if worst.outlook is :flood(found) { found.depth } else { none }
+  if likely.outlook is :flood(found) {
+    ponded = if pond is some(depth) and depth > found.depth { pond } else { none }
+    return Forecast { ..likely, is_complete, ponded }
+  }
+
+  if flood.find(place, conditions, margin) is some(near_miss) {
+    read_at = if likely.outlook is :watch and likely.read_at is some(at) {
+      max(at, near_miss.read_at)
+    } else {
+      near_miss.read_at
+    }
+
+    return Forecast { outlook: :watch, read_at, is_complete, ponded: pond }
+  }
+
+  outlook: Outlook = if likely.outlook is :clear(_) and not is_complete {
+    :unknown
+  } else {
+    likely.outlook
+  }
+
+  Forecast { outlook, read_at: likely.read_at, is_complete }
 }
 
 // **A higher river** never takes away a flood warning, or makes it shallower.

@@ -42,7 +42,7 @@ test "a gauge that has never been read leaves the outlook unknown, but hides no 
   expect forecast_at(1_010, [gauge_with(steady(19)), gauge_with([])], between_rivers)
     == Forecast { outlook: :unknown, read_at: none, is_complete: false }
   expect forecast_at(1_010, [gauge_with(steady(22)), gauge_with([])], between_rivers)
-    is Forecast { outlook: :flood(_), read_at: some(1_000), is_complete: false }
+    is Forecast { outlook: :flood(_), read_at: some(1_000), is_complete: false, ponded: none }
 }
 
 test "an all-clear is as old as its quietest gauge" {
@@ -54,4 +54,56 @@ test "an all-clear is as old as its quietest gauge" {
 test "there's no all-clear after the clock is set back, or for a place that no gauge watches" {
   expect forecast_at(999, [gauge_with(steady(19))]).outlook == :unknown
   expect forecast_at(1_010, [], Place { ground: 18, threats: [] }).outlook == :unknown
+}
+
+// The village's water is a metre lower here, and two hours later. The gauge has to read over 22.
+const down_the_valley = Place {
+  ..village,
+  threats: [
+    Threat { gauge: 0, travel: Travel { fastest: 300, slowest: 360, fall: 2 }, barrier: 20 },
+  ],
+}
+
+// Hourly readings of 19 up to minute 1,000, apart from those that are given.
+fn valley_forecast(changes: [(Minute, Level)], lowered: Place = down_the_valley) -> Forecast {
+  levels = List.filled_by(10, hour => {
+    at = Minute(460 + 60 * hour)
+    changes.first_where(change => change.0 == at) else (at, Level(19))
+  })
+
+  with_valley(village, lowered, conditions_at(1_000, [gauge_with(levels)]), 0.30)
+}
+
+test "the valley gives the flood and the time to wait, and level water the ponded depth" {
+  expect valley_forecast([]).outlook == :clear(1_300)
+
+  forecast = valley_forecast([(1_000, 23)])
+  expect forecast.outlook
+    == :flood(Flood { earliest: 1_240, latest: 1_360, depth: 3, read_at: 1_000 })
+  expect forecast.ponded == 4
+  expect valley_forecast([(1_000, 23)], lowered: village).ponded is none
+}
+
+test "what only level water would flood or come near is to be watched" {
+  watch = Forecast { outlook: :watch, read_at: 1_000, is_complete: true }
+  expect valley_forecast([(1_000, 20.71)]) == watch
+  expect valley_forecast([(1_000, 22)]) == Forecast { ..watch, ponded: 3 }
+
+  // A newer reading that only comes within the margin gives the age.
+  expect valley_forecast([(880, 22), (940, 21)]) == Forecast { ..watch, read_at: 940, ponded: 3 }
+}
+
+test "a crest stays for the valley's times, after it would have drained without them" {
+  expect valley_forecast([(520, 23)]) is Forecast { outlook: :flood(_), ponded: none, .. }
+  expect valley_forecast([(520, 22)])
+    == Forecast { outlook: :watch, read_at: 520, is_complete: true }
+  expect valley_forecast([(520, 22), (700, 21)]).read_at == 700
+  expect valley_forecast([(460, 23)]).outlook is :clear(_)
+}
+
+test "a gap matters for the valley's times" {
+  conditions = conditions_at(1_000, [gauge_with(steady(19))])
+  expect with_valley(village, none, conditions, 0.30).outlook is :clear(_)
+  expect with_valley(village, down_the_valley, conditions, 0.30)
+    == Forecast { outlook: :unknown, read_at: 1_000, is_complete: false }
 }
