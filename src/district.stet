@@ -309,9 +309,10 @@ pub fn District.place_in_valley(self, site: Site) -> Place? {
 }
 
 // Returns the site's shelter, and the whole way there as one place, which floods when any part of
-// the way does. That place has no ground of its own, so a depth there means nothing.
-pub fn District.way_to_shelter(self, site: Site) -> (Text, Place)? {
-  claim if result is some((_, place)) {
+// the way does. That place has no ground of its own, so a depth there means nothing. Last is
+// the same place for water that follows the valley, if the map's does.
+pub fn District.way_to_shelter(self, site: Site) -> (Text, Place, Place?)? {
+  claim if result is some((_, place, _)) {
     @roads.way_from(@terrain, site) is some(way)
       and place.ground == lowest_level
       and (every footing in way.footings {
@@ -321,7 +322,16 @@ pub fn District.way_to_shelter(self, site: Site) -> (Text, Place)? {
   }
 
   way = try @roads.way_from(@terrain, site)
-  (way.shelter, Place { ground: lowest_level, threats: @threats(way.footings) })
+  place = Place { ground: lowest_level, threats: @threats(way.footings) }
+  if @valleys.is_empty() { return (way.shelter, place, none) }
+
+  targets = way.footings.map(each => Target {
+    patch: each.patch,
+    surface: each.surface,
+    judged_in: each.patch,
+  })
+
+  (way.shelter, place, Place { ground: lowest_level, threats: valley.threats(@valleys, targets) })
 }
 
 // Returns how many minutes a reading of this gauge can go on mattering, anywhere on the map.

@@ -49,7 +49,8 @@ test "a way is cut at its weakest point, and what lies behind the traveller does
   ]
   (latitude, longitude, level) = each(cases)
   site = district.site_at(Position { latitude, longitude }) else panic("it's on the map")
-  expect district.way_to_shelter(site) is some(("High-School", way)) and barriers_of(way) == [level]
+  expect district.way_to_shelter(site) is some(("High-School", way, none))
+    and barriers_of(way) == [level]
 }
 
 test "land between two rivers is threatened by both, and so is land beyond one" {
@@ -331,7 +332,7 @@ fn level_that_cuts_way(latitude: F64, road: Str) -> List<Level> {
     `
   district = district_of(map.replace("ROAD", road), grid_text(["15 19 19"; 3]))
   site = district.site_at(Position { latitude, longitude: 89.0025 }) else panic("it's on the map")
-  (_, way) = district.way_to_shelter(site) else panic("there's a road")
+  (_, way, _) = district.way_to_shelter(site) else panic("there's a road")
   barriers_of(way)
 }
 

@@ -37,6 +37,11 @@ pub spec fn any_reading_floods(place: Place, conditions: Conditions, margin: Dro
   }
 }
 
+// Whether no reading is missing, and none comes near a flood.
+pub spec fn is_safe(place: Place, conditions: Conditions, margin: Drop) -> Bool {
+  is_fully_observed(place, conditions) and not any_reading_floods(place, conditions, margin)
+}
+
 // The river may have risen just after its newest reading, and its water may come at the fastest.
 pub spec fn next_rise_arrives(conditions: Conditions, threat: Threat) -> Int {
   (conditions.readings_for(threat).last()?.at else 0) + threat.travel.fastest

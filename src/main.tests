@@ -695,3 +695,189 @@ test "water that backs up to a fork goes down the other branch only by its stret
     expect ask_about(4) == "FLOOD age=0m arrives=8h-13h depth=4.00m road=none"
   })
 }
+
+// The tests from here on have a valley of six rows and four columns, which are counted from 1 and
+// from the north-west. The channels `top`, `mid` and `low` run down its first column.
+const sloping = [
+  "10 20 20 20",
+  "10 20 20 20",
+  "10 19 19 19",
+  "10 19 19 19",
+  "10 18 18 18",
+  "10 18 18 18",
+]
+
+fn valley_channel(name: Str, rows: (Int, Int), column: Int = 1) -> Text {
+  (north, south) = ("25.00{7 - rows.0}", "25.00{6 - rows.1}")
+  (west, east) = ("89.00{column - 1}", "89.00{column}")
+  outline = "[[{south}, {west}], [{north}, {west}], [{north}, {east}], [{south}, {east}]]"
+  "\{\"name\": \"{name}\", \"channel\": {outline}}"
+}
+
+// `more` is any other field of the map, with a comma after it.
+fn valley_map(more: Str = "", mid_rows: (Int, Int) = (3, 4), has_khal: Bool = false) -> Text {
+  var stations: List<Text> = [
+    gauge_at("up"),
+    valley_channel("top", (1, 2)),
+    valley_channel("mid", mid_rows),
+    valley_channel("low", (5, 6)),
+  ]
+  var stretches: List<Text> = [
+    stretch("up", "top"),
+    stretch("top", "mid", (120, 180), fall: 1),
+    stretch("mid", "low", (120, 180), fall: 1),
+  ]
+  if has_khal {
+    stations.extend([gauge_at("hill"), valley_channel("khal", (1, 6), column: 3)])
+    stretches.push(stretch("hill", "khal"))
+  }
+
+  map_of(stations, stretches).replace(`"margin"`, "\"follow_valley\": true, {more} \"margin\"")
+}
+
+// Lets 33 hours of low water go by, with a reading every three hours, and the crest if there's one.
+fn live_through_history(has_khal: Bool, crest_hours_ago: Int? = none) {
+  for step in 0..11 {
+    level = if 33 - 3 * step == crest_hours_ago { "21.00" } else { "17.00" }
+    expect report("up", time_ago(0m), level).starts_with("OK")
+    if has_khal {
+      expect report("hill", time_ago(0m), "16.00").starts_with("OK")
+    }
+
+    move_clock(3h)
+  }
+}
+
+fn with_valley(rows: [Str], map: Str, newest: Str?, scenario: fn()) {
+  with_district(grid_text(rows), map, () => {
+    start_server()
+    live_through_history(has_khal: map.contains("khal"))
+    if newest is some(metres) { expect report("up", time_ago(0m), metres).starts_with("OK") }
+    scenario()
+  })
+}
+
+fn ask_in_valley(row: Int, column: Int, limit: Str = "") -> Text {
+  send("WHEN 25.00{6 - row}5 89.00{column - 1}5{limit}")
+}
+
+const at_the_bottom = "FLOOD age=0m arrives=11h-18h depth=1.00m"
+
+test "a flood is lower and later down the valley, for as long as the map says so" {
+  with_valley(sloping, valley_map(), none, () => {
+    expect ask_in_valley(6, 2) == "CLEAR age=3h for=11h road=none"
+
+    expect report("up", time_ago(0m), "21.00").starts_with("OK")
+    expect ask_in_valley(1, 2) == "FLOOD age=0m arrives=7h-12h depth=1.00m road=none"
+    expect ask_in_valley(3, 2) == "FLOOD age=0m arrives=9h-15h depth=1.00m road=none ponded=2.00m"
+    expect ask_in_valley(6, 2) == "{at_the_bottom} road=none ponded=3.00m"
+    expect ask_in_valley(6, 2, " 60") == "{at_the_bottom} road=none"
+
+    restart_with(valley_map().replace("true", "false"))
+    expect ask_in_valley(6, 2) == "FLOOD age=0m arrives=7h-12h depth=3.00m road=none"
+
+    restart_with(valley_map())
+    expect ask_in_valley(6, 2) == "{at_the_bottom} road=none ponded=3.00m"
+  })
+}
+
+test "the server won't start unless follow_valley is true or false" {
+  map = valley_map().replace("true", each(`"yes"`, `"true"`, "1", "null", "[]"))
+  with_district(grid_text(sloping), map, () => {
+    since = checkpoint()
+    start_server()
+    expect since.exit_codes() == [2] and since.was_logged("follow_valley")
+  })
+}
+
+test "a mound that only ponded water would cover is to be watched, and a higher one is clear" {
+  with_valley(sloping[..5] + ["10 18 19 21.5"], valley_map(), "21.00", () => {
+    expect ask_in_valley(6, 3) == "WATCH age=0m road=none ponded=2.00m"
+    expect ask_in_valley(6, 4) == "CLEAR age=0m for=14h road=none"
+  })
+}
+
+test "an embankment down the valley holds until the lowered water tops it" {
+  rows = ["10 20 24 24", "10 20 24 24", "10 19 24 24", "10 19 24 24"] + sloping[4..]
+  map = valley_map(`"embankments": [{"crest": [[24.9, 89.002, 19.5], [25.1, 89.002, 19.5]]}],`)
+  (metres, reply) = each(
+    ("21.00", "WATCH age=0m road=none ponded=3.00m"),
+    ("21.60", "FLOOD age=0m arrives=11h-18h depth=1.60m road=none ponded=3.60m"),
+  )
+  with_valley(rows, map, metres, () => { expect ask_in_valley(6, 3) == reply })
+}
+
+const high_bank = [
+  "10 20 20 20",
+  "10 20 20 20",
+  "10 24 19 19",
+  "10 24 19 19",
+  "10 24 18 18",
+  "10 24 18 18",
+]
+
+test "water that leaves the river at the top still falls as it comes down over the land" {
+  with_valley(high_bank, valley_map(), "21.00", () => {
+    expect ask_in_valley(6, 3) == "{at_the_bottom} road=none ponded=3.00m"
+  })
+}
+
+test "a crest stays until it has passed that part of the valley and drained" {
+  with_district(grid_text(high_bank), valley_map(), () => {
+    start_server()
+    live_through_history(has_khal: false, crest_hours_ago: 30)
+    expect ask_in_valley(6, 3) == "FLOOD age=30h arrives=now depth=1.00m road=none"
+
+    // It stands for 4 hours, travels for up to 18, and takes 12 more to drain.
+    for wait in [1h, 3h] {
+      move_clock(wait)
+      expect report("up", time_ago(0m), "17.00").starts_with("OK")
+    }
+
+    expect ask_in_valley(6, 3) == "FLOOD age=34h arrives=now depth=1.00m road=none"
+    move_clock(1m)
+    expect ask_in_valley(6, 3) == "CLEAR age=1m for=13h59m road=none"
+  })
+}
+
+fn with_school_road(surface: Str) -> Text {
+  valley_map("\"roads\": [\{\"shelter\": \"School\", \"surface\": {surface}}],")
+}
+
+test "a road up the valley is cut before the home floods" {
+  map = with_school_road("[[25.0005, 89.0025, 20.5], [25.0055, 89.0025, 20.5]]")
+  with_valley(sloping, map, "21.00", () => {
+    expect ask_in_valley(6, 3) == "{at_the_bottom} road=cut:7h shelter=School ponded=3.00m"
+    expect ask_in_valley(6, 3, " 79") == "{at_the_bottom} road=cut:7h shelter=School"
+    expect ask_in_valley(6, 3, " 66") == "{at_the_bottom} road=cut:7h"
+  })
+}
+
+test "a road that only ponded water would cut is to be watched" {
+  map = with_school_road("[[25.0005, 89.0035, 19.5], [25.0005, 89.0015, 19.5]]")
+  with_valley(sloping[..5] + ["10 18 18 21.5"], map, "21.00", () => {
+    expect ask_in_valley(6, 4) == "CLEAR age=0m for=14h road=watch shelter=School"
+  })
+}
+
+test "a flood that comes down a khal still falls with its own valley" {
+  rows = [
+    "10 20 15 20",
+    "10 20 15 20",
+    "10 19 15 19",
+    "10 19 15 19",
+    "10 18 15 18",
+    "10 18 15 18",
+  ]
+  with_valley(rows, valley_map(has_khal: true), "21.00", () => {
+    expect ask_in_valley(6, 4) == "{at_the_bottom} road=none ponded=3.00m"
+  })
+}
+
+test "a cell that's as near to two channels is beside the one that's listed first" {
+  rows = sloping[..2] + ["24 19 19 19"] + sloping[3..]
+  with_valley(rows, valley_map(mid_rows: (4, 4)), "21.00", () => {
+    expect ask_in_valley(3, 2) == "FLOOD age=0m arrives=7h-12h depth=2.00m road=none"
+    expect ask_in_valley(4, 2) == "FLOOD age=0m arrives=9h-15h depth=1.00m road=none ponded=2.00m"
+  })
+}

@@ -59,16 +59,24 @@ fn conditions_in(district: District, state: State, now: Minute) -> Conditions {
   Conditions { now, drain_time: district.drain_time, gauges }
 }
 
+fn forecast_at(district: District, site: Site, conditions: Conditions) -> Forecast {
+  lowered = district.place_in_valley(site)
+  forecast.with_valley(district.place(site), lowered, conditions, district.margin)
+}
+
 fn road_details(district: District, site: Site, conditions: Conditions) -> List<Text> {
   // **A road is open** exactly when no reading of its own gauges is missing, or comes near wetting
-  // it.
+  // it, both for level water and for any that follows the valley.
   claim (result.first() == "road=open")
-    == (district.way_to_shelter(site) is some((_, way))
-      and forecast.is_fully_observed(way, conditions)
-      and not forecast.any_reading_floods(way, conditions, district.margin))
+    == (district.way_to_shelter(site) is some((_, way, lowered))
+      and forecast.is_safe(way, conditions, district.margin)
+      and if lowered is some(other) { forecast.is_safe(other, conditions, district.margin) })
 
-  (shelter, way) = district.way_to_shelter(site) else return ["road=none"]
-  status = reply.road_status(forecast.for_place(way, conditions, district.margin), conditions.now)
+  (shelter, way, lowered) = district.way_to_shelter(site) else return ["road=none"]
+  status = reply.road_status(
+    forecast.with_valley(way, lowered, conditions, district.margin),
+    conditions.now,
+  )
   ["road={status}", "shelter={shelter}"]
 }
 
@@ -87,8 +95,12 @@ pub spec fn is_up_to_date(district: District, state: State, number: Size, now: M
 pub fn respond(line: Str, district: District, state: State, now: Minute) -> Text {
   // **Every reply** begins with the warning for the place that was asked about, and its age.
   claim if parse(line) is some(question) and district.site_at(question.position) is some(site) {
-    here =
-      forecast.for_place(district.place(site), conditions_in(district, state, now), district.margin)
+    here = forecast.with_valley(
+      district.place(site),
+      district.place_in_valley(site),
+      conditions_in(district, state, now),
+      district.margin,
+    )
     result.starts_with("{reply.warning(here.outlook)} age={reply.age(here.read_at, now)}")
   } else {
     result.starts_with("UNKNOWN age=unknown")
@@ -110,8 +122,9 @@ pub fn respond(line: Str, district: District, state: State, now: Minute) -> Text
   site = district.site_at(question.position) else return refuse("off-map", now, max_size)
 
   conditions = conditions_in(district, state, now)
-  here = forecast.for_place(district.place(site), conditions, district.margin)
-  details = reply.place_details(here, now) + road_details(district, site, conditions)
+  here = forecast_at(district, site, conditions)
+  var details = reply.place_details(here, now) + road_details(district, site, conditions)
+  if here.ponded is some(depth) { details.push("ponded={depth}m") }
   reply.compose(here, now, details, max_size)
 }
 
