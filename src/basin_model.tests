@@ -15,6 +15,7 @@ pub data Basin {
   stretches: List<ModelStretch>,
   drain: Int,
   road: Int,
+  follows_valley: Bool = false,
   readings: List<ModelReading> = [],
 }
 
@@ -77,7 +78,7 @@ pub fn Basin.map_text(self) -> Text {
     """)
 
   """
-    \{"drain_minutes": {@drain}, "margin": {margin},
+    \{"drain_minutes": {@drain}, "margin": {margin}, "follow_valley": {@follows_valley},
      "stations": [{stations.join(", ")}], "stretches": [{stretches.join(", ")}],
      "roads": [\{"shelter": "S", "surface": [[25.0005, 89.0005, {@road}], [25.0005, 89.0095, {@road}]]}]}
     """
@@ -131,13 +132,39 @@ fn Basin.flows_down(self, top: Int, bottom: Int) -> Bool {
   not @routes(from, to).is_empty()
 }
 
-// Returns the highest ground from a channel to a cell, or none if the way goes down a river.
-fn Basin.barrier(self, channel: Int, cell: Int) -> Int? {
+// Returns the least fall and the widest window of the ways from one station to another.
+fn Basin.travel(self, from: Int, to: Int) -> ModelStretch? {
+  routes = @routes(from, to)
+  ModelStretch {
+    from,
+    to,
+    fastest: try routes.map(route => route.fastest).min(),
+    slowest: try routes.map(route => route.slowest).max(),
+    fall: try routes.map(route => route.fall).min(),
+  }
+}
+
+// Returns the way from a station's channel to the one that a cell is beside.
+fn Basin.descent(self, from: Int, cell: Int) -> ModelStretch {
+  var nearest = (Int.max_value(), from)
+  for to, station in @stations {
+    if @follows_valley and station.column is some(column) and @travel(from, to) is not none {
+      nearest = min(nearest, ((column - cell).abs(), to))
+    }
+  }
+
+  @travel(from, nearest.1) else panic("it's the same station, or one downstream")
+}
+
+// Returns the level that a station's channel has to be above for its water to get to a cell, or
+// none if the way goes down a river.
+fn Basin.barrier(self, station: Int, cell: Int) -> Int? {
+  channel = try @stations[station].column
   var highest = 0, column = channel
   while column != cell {
     next = column + (cell - column).sign()
     if @flows_down(channel, next) or @flows_down(column, next) { return none }
-    highest = max(highest, @ground[next])
+    highest = max(highest, @ground[next] + @descent(station, next).fall)
     column = next
   }
 
@@ -150,22 +177,27 @@ data Source { station: Int, max_gap: Int, fastest: Int, slowest: Int, fall: Int,
 // Each of the spots is a cell, and the height of what's stood on there.
 fn Basin.sources(self, spots: [(Int, Int)]) -> List<Source> {
   var sources = List<Source>()
-  for to, reach in @stations {
-    channel = reach.column else continue
-    barrier = spots.filter_map(((cell, height)) => max(try @barrier(channel, cell), height)).min()
-      else continue
-    for station, gauge in @stations {
-      max_gap = gauge.max_gap else continue
-      routes = @routes(station, to)
-      fall = routes.map(route => route.fall).min() else continue
-      fastest = routes.map(route => route.fastest).min() else continue
-      slowest = routes.map(route => route.slowest).max() else continue
-      floods_above = barrier + fall
-      sources.push(Source { station, max_gap, fastest, slowest, fall, floods_above })
+  for to in 0..@stations.size {
+    for (cell, height) in spots {
+      barrier = @barrier(to, cell) else continue
+      onward = @descent(to, cell)
+      for station, gauge in @stations {
+        down = @travel(station, to) else continue
+        sources.push(Source {
+          station,
+          max_gap: gauge.max_gap else continue,
+          fastest: down.fastest + onward.fastest,
+          slowest: down.slowest + onward.slowest,
+          fall: down.fall + onward.fall,
+          floods_above: max(barrier, height + onward.fall) + down.fall,
+        })
+      }
     }
   }
 
-  sources
+  // Of those that differ in nothing else, the lowest is enough.
+  sources.sort_by(source => source.floods_above)
+  sources.group_by(source => Source { ..source, floods_above: 0 }).map((_, alike) => alike[0])
 }
 
 fn Basin.believed(self, source: Source) -> List<ModelReading> {
@@ -218,6 +250,19 @@ fn spell_wait(minutes: Int) -> Text {
 
 fn least(numbers: [Int]) -> Int { numbers.min() else panic("there's at least one") }
 
+fn Basin.without_valley(self) -> Basin { Basin { ..self, follows_valley: false } }
+
+// Returns the ages of the readings that come within the margin, with the valley or without it.
+fn Basin.near_misses(self, spots: [(Int, Int)], now: Int) -> List<Int> {
+  sources = @sources(spots) + @without_valley().sources(spots)
+  @surges(sources, margin, now).map(surge => now - surge.read_at)
+}
+
+fn Basin.depth(self, cell: Int, now: Int) -> Int {
+  surges = @surges(@sources([(cell, @ground[cell])]), 0, now)
+  surges.map(surge => surge.level - @ground[cell]).max() else 0
+}
+
 fn Basin.about_home(self, cell: Int, now: Int) -> Text {
   sources = @sources([(cell, @ground[cell])])
   caveat = if @lacks_readings(sources, now) { " readings=missing" } else { "" }
@@ -230,7 +275,7 @@ fn Basin.about_home(self, cell: Int, now: Int) -> Text {
     return "FLOOD age={spell(age)}{caveat} arrives={window} depth={highest.level - @ground[cell]}.00m"
   }
 
-  if @surges(sources, margin, now).map(surge => now - surge.read_at).min() is some(age) {
+  if @near_misses([(cell, @ground[cell])], now).min() is some(age) {
     return "WATCH age={spell(age)}{caveat}"
   }
 
@@ -247,7 +292,8 @@ fn Basin.about_home(self, cell: Int, now: Int) -> Text {
 
 fn Basin.about_road(self, cell: Int, now: Int) -> Text {
   along_road = List.filled_by(@ground.size - cell, step => (cell + step, @road))
-  sources = @sources([(cell, @ground[cell])] + along_road)
+  spots = [(cell, @ground[cell])] + along_road
+  sources = @sources(spots)
   is_unsure = @lacks_readings(sources, now)
   if @surges(sources, 0, now).map(surge => surge.opens - now).min() is some(wait) {
     return if is_unsure and wait > 0 {
@@ -257,10 +303,12 @@ fn Basin.about_road(self, cell: Int, now: Int) -> Text {
     }
   }
 
-  if not @surges(sources, margin, now).is_empty() { return "watch" }
+  if not @near_misses(spots, now).is_empty() { return "watch" }
   if is_unsure { "unknown" } else { "open" }
 }
 
 pub fn Basin.reply(self, cell: Int, now: Int) -> Text {
-  "{@about_home(cell, now)} road={@about_road(cell, now)} shelter=S"
+  ponded = @without_valley().depth(cell, now)
+  ending = if ponded > @depth(cell, now) { " ponded={ponded}.00m" } else { "" }
+  "{@about_home(cell, now)} road={@about_road(cell, now)} shelter=S{ending}"
 }

@@ -336,15 +336,14 @@ fn report_at_random(edit basin: Basin, station: Int, edit rng: random.Rng) {
   }
 }
 
-test "with any gauges and reaches, every reply agrees with a model that forgets nothing" (
-  seed: u32,
-) {
-  set_time_limit(120s)
+// Each power failure may bring another map.
+fn compare_with_model(seed: u32, may_follow_valley: Bool) {
   var rng = random.new(seed)
   var basin = basin_model.random_basin(edit rng)
   while basin.lost_gauge() is not none { basin = basin_model.random_basin(edit rng) }
 
   basin.draw_lowest_levels(edit rng)
+  basin.follows_valley = may_follow_valley
   ground = grid_text([basin.ground.map(height => "{height}").join(" ")])
   with_district(ground, basin.map_text(), () => {
     start_server()
@@ -358,6 +357,7 @@ test "with any gauges and reaches, every reply agrees with a model that forgets 
       if rng.below(30) == 0 {
         power_loss()
         basin.draw_lowest_levels(edit rng)
+        if may_follow_valley { basin.follows_valley = not basin.follows_valley }
         scenarios.write_file("map.json", basin.map_text())
         start([])
       }
@@ -368,6 +368,18 @@ test "with any gauges and reaches, every reply agrees with a model that forgets 
       }
     }
   })
+}
+
+test "with any gauges and reaches, every reply agrees with a model that forgets nothing" (
+  seed: u32,
+) {
+  set_time_limit(120s)
+  compare_with_model(seed, may_follow_valley: false)
+}
+
+test "so it does when the flood follows the valley, and as that's turned off and on" (seed: u32) {
+  set_time_limit(120s)
+  compare_with_model(seed, may_follow_valley: true)
 }
 
 // Two gauges feed the town's reach, and the village's is ten hours further down. The first gauge
