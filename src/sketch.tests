@@ -9,13 +9,14 @@ import ./questions
 import ./readings { Reading }
 import ./river { Stretch }
 import ./state { State }
-import ./units { Level }
+import ./units { Drop, Level }
 
 pub type Dot = (Int, Int)
 
 // Its embankments and roads are all 24 m high. The roads lead to the shelters S0, S1 and so on.
 // `khals` are the channels of other stations, whose gauges read 0. A stretch joins two stations by
-// their numbers, in which the khals follow the channel's 0.
+// their numbers, in which the khals follow the channel's 0. If the stretches have a `fall`, the
+// flood follows the valley.
 pub data Sketch {
   rows: List<Text>,
   channel: List<Dot>,
@@ -23,6 +24,7 @@ pub data Sketch {
   roads: List<List<Dot>> = [],
   khals: List<List<Dot>> = [],
   stretches: List<(Int, Int)> = [],
+  fall: Drop = 0,
 }
 
 fn Sketch.spot(self, dot: Dot) -> Spot {
@@ -33,7 +35,7 @@ fn Sketch.profile(self, line: [Dot]) -> Profile {
   line.map(dot => (@spot(dot).0, @spot(dot).1, Level(24)))
 }
 
-fn Sketch.map(self) -> MapFile {
+fn Sketch.map(self, follow_valley: Bool) -> MapFile {
   outlines = [@channel] + @khals
   stations = List.filled_by(outlines.size, i => StationEntry {
     name: "s{i}",
@@ -44,9 +46,10 @@ fn Sketch.map(self) -> MapFile {
   MapFile {
     drain_minutes: 0,
     margin: 0,
+    follow_valley,
     stations,
     stretches: @stretches.map(((from, to)) => {
-      Stretch { from: "s{from}", to: "s{to}", fastest_minutes: 0, slowest_minutes: 0, fall: 0 }
+      Stretch { from: "s{from}", to: "s{to}", fastest_minutes: 0, slowest_minutes: 0, fall: @fall }
     }),
     embankments: @crests.map(line => Embankment { crest: @profile(line) }),
     roads: List.filled_by(@roads.size, i => {
@@ -57,7 +60,18 @@ fn Sketch.map(self) -> MapFile {
 
 // Returns the reply for each house, just after the river was read at this level.
 fn Sketch.replies(self, houses: [Dot], level: Level = 22) -> List<Text> {
-  district = District(grid.parse(grid_text(@rows.map(row => row[..]))), @map())
+  in_valley = @replies_with(houses, level, follow_valley: true)
+
+  // The same paths exist either way, so a valley that doesn't fall changes nothing.
+  if @fall == 0 {
+    expect in_valley == @replies_with(houses, level, follow_valley: false)
+  }
+
+  in_valley
+}
+
+fn Sketch.replies_with(self, houses: [Dot], level: Level, follow_valley: Bool) -> List<Text> {
+  district = District(grid.parse(grid_text(@rows.map(row => row[..]))), @map(follow_valley))
   var state = State.new()
   state.record("s0", Reading { at: 1_000, level }, memory: 60)
   for i in 1..=@khals.size {
@@ -137,6 +151,7 @@ fn Sketch.transposed(self) -> Sketch {
     roads: @roads.map(line => transposed(line)),
     khals: @khals.map(line => transposed(line)),
     stretches: @stretches,
+    fall: @fall,
   }
 }
 
