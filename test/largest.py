@@ -16,7 +16,7 @@ def write_rough_ground(rng):
             out.write(" ".join(f"{rng.uniform(18, 21):.2f}" for _ in range(SIDE)) + "\n")
 
 
-def embanked_district(rng):
+def embanked_district(rng, fall=0.05):
     """A river along the eastern edge, behind an embankment of 5,000 pieces."""
 
     def station(i):
@@ -25,7 +25,7 @@ def embanked_district(rng):
         return {"name": f"s{i}", "gauge": {"max_gap_minutes": 60}, "channel": channel}
 
     def stretch(i):
-        return {"from": f"s{i}", "to": f"s{i + 1}", "fastest_minutes": 10, "slowest_minutes": 15, "fall": 0.05}
+        return {"from": f"s{i}", "to": f"s{i + 1}", "fastest_minutes": 10, "slowest_minutes": 15, "fall": fall}
 
     return {
         "drain_minutes": 2880,
@@ -57,6 +57,12 @@ def surveyed_district():
     }
 
 
+def valley_district(rng):
+    """The embanked district, with a road that runs down the whole valley, past every reach."""
+    road = {"shelter": "School", "surface": [[25.999, 89.9, 22], [25.001, 89.9, 22]]}
+    return {**embanked_district(rng, fall=0.02), "follow_valley": True, "roads": [road]}
+
+
 def braided_district():
     """Rivers that run side by side across the whole map, with the first in the east."""
 
@@ -81,6 +87,8 @@ def serving(district):
         assert server.stdout.readline().startswith(b"listening")
         print(f"startup took {time.time() - began:.1f} s")
         yield
+        with open(f"/proc/{server.pid}/status") as status:
+            print(*(" ".join(line.split()) for line in status if line.startswith("VmHWM")))
         server.terminate()
         assert server.wait(30) == 0
     finally:
@@ -128,9 +136,19 @@ with serving(embanked_district(rng)):
     ask_from_many_phones("FLOOD", "road=cut:")
 
 # The high reading is still in the data folder.
-with serving(surveyed_district()):
-    ask_from_many_phones("FLOOD", "depth=")
+with serving(valley_district(rng)):
+    ask_from_many_phones("FLOOD", "road=cut:")
 
-# The first river's flood crosses all the others, which have no readings.
-with serving(braided_district()):
-    ask_from_many_phones("FLOOD", "depth=")
+    # In the far south, the water is lower by every stretch's fall.
+    phone = connect()
+    phone.send(b"WHEN 25.0005 89.5005".ljust(60))
+    details = dict(word.split("=") for word in phone.recv(512).decode().split()[1:])
+    assert round(100 * (float(details["ponded"][:-1]) - float(details["depth"][:-1]))) == 2 * (STATIONS - 1), details
+
+for follow_valley in [False, True]:
+    with serving({**surveyed_district(), "follow_valley": follow_valley}):
+        ask_from_many_phones("FLOOD", "depth=")
+
+    # The first river's flood crosses all the others, which have no readings.
+    with serving({**braided_district(), "follow_valley": follow_valley}):
+        ask_from_many_phones("FLOOD", "depth=")
