@@ -216,9 +216,11 @@ pub fn District.site_at(self, position: Position) -> Site? {
   @terrain.site_at(try @terrain.grid.point_of(position), @water)
 }
 
-// Whether this gauge's water passes some reach, and takes this long to get there.
+// Whether this gauge's water passes some reach or some part of a valley, and takes this long to get
+// there.
 pub spec fn District.carries(self, gauge: Size, travel: Travel) -> Bool {
-  any reach in @reaches { reach.feeds.get(gauge) == travel }
+  (any reach in @reaches { reach.feeds.get(gauge) == travel })
+    or any each in @valleys { each.carries(gauge, travel) }
 }
 
 // Whether the threats include each gauge above this reach, with at most this barrier.
@@ -300,8 +302,24 @@ pub fn District.place(self, site: Site) -> Place {
   }
 }
 
+pub spec fn District.are_all_valley_threats(self, threats: [Threat], target: Target) -> Bool {
+  every each in @valleys { each.is_among(threats, target) }
+}
+
 // Returns the same place for water that follows the valley, or none if the map's water doesn't.
 pub fn District.place_in_valley(self, site: Site) -> Place? {
+  // **No gauge is left out,** and each has the travel to a patch that gives the place its ground.
+  claim (result is none) == @valleys.is_empty()
+  claim if result is some(place) {
+    (every threat in place.threats { @carries(threat.gauge, threat.travel) })
+      and (every patch in site.patches { place.ground <= @terrain.ground_of(patch) })
+      and any judged_in in site.patches {
+        place.ground == @terrain.ground_of(judged_in) and every patch in site.patches {
+          @are_all_valley_threats(place.threats, Target { patch, surface: lowest_level, judged_in })
+        }
+      }
+  }
+
   if @valleys.is_empty() { return none }
   judged_in = site.patches.min_by(patch => @terrain.ground_of(patch)) else panic("it has a patch")
   targets = site.patches.map(patch => Target { patch, surface: lowest_level, judged_in })
@@ -317,6 +335,21 @@ pub fn District.way_to_shelter(self, site: Site) -> (Text, Place, Place?)? {
       and place.ground == lowest_level
       and (every footing in way.footings {
         @are_all_threats(place.threats, footing.patch, footing.surface)
+      })
+      and every threat in place.threats { @carries(threat.gauge, threat.travel) }
+  }
+
+  // **Each part of the way** is judged in its own cell of the valley.
+  claim if result is some((_, _, lowered)) { (lowered is none) == @valleys.is_empty() }
+  claim if result is some((_, _, some(place))) {
+    @roads.way_from(@terrain, site) is some(way)
+      and place.ground == lowest_level
+      and (every each in way.footings {
+        @are_all_valley_threats(place.threats, Target {
+          patch: each.patch,
+          surface: each.surface,
+          judged_in: each.patch,
+        })
       })
       and every threat in place.threats { @carries(threat.gauge, threat.travel) }
   }
@@ -343,5 +376,6 @@ pub fn District.memory(self, gauge: Size) -> Int {
   }
 
   travel_times = @reaches.filter_map(reach => reach.feeds.get(gauge)?.slowest)
+    + @valleys.filter_map(each => each.slowest_from(gauge))
   @gauges[gauge].max_gap + (travel_times.max() else 0) + @drain_time
 }

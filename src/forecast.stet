@@ -116,6 +116,8 @@ pub fn for_place(place: Place, conditions: Conditions, margin: Drop) -> Forecast
   claim (result.outlook is :clear(_))
     == (is_fully_observed(place, conditions) and not any_reading_floods(place, conditions, margin))
 
+  claim result.ponded is none
+
   // It never looks fresher than the last reading of any gauge that it relies on.
   claim if result.outlook is :clear(_) {
     result.read_at is some(at) and every threat in place.threats {
@@ -163,6 +165,41 @@ pub fn with_valley(
   require conditions.has_gauges_for(place)
   require if lowered is some(other) { conditions.has_gauges_for(other) }
 
+  spec without = for_place(place, conditions, margin)
+  spec home = lowered else place
+  spec within = for_place(home, conditions, margin)
+
+  claim if lowered is none { result == without }
+
+  // **Following the valley never gives an all-clear** where there'd be none without.
+  claim if result.outlook is :clear(_) { without.outlook is :clear(_) }
+  claim (result.outlook is :clear(_))
+    == (is_safe(place, conditions, margin) and is_safe(home, conditions, margin))
+  claim result.is_complete == (without.is_complete and within.is_complete)
+
+  // **A flood and the time to wait** are the lowered water's, with its age.
+  claim (result.outlook is :flood(_)) == any_reading_floods(home, conditions, 0)
+  claim if result.outlook is :flood(_) | :clear(_) { result.outlook == within.outlook }
+  claim if result.outlook is not :watch { result.read_at == within.read_at }
+
+  // **Any other near miss,** of either water, is to be watched, and is as old as the newest.
+  claim (result.outlook is :flood(_) | :watch)
+    == (any_reading_floods(place, conditions, margin)
+      or any_reading_floods(home, conditions, margin))
+  claim if result.outlook is :watch {
+    result.read_at is some(at)
+      and [place, home].all(each => (flood.find(each, conditions, margin)?.read_at else 0) <= at)
+      and [place, home].any(each => flood.find(each, conditions, margin)?.read_at == at)
+  }
+
+  // **Ponded water** is as deep as the flood without the valley, unless the outlook says as much.
+  claim if without.outlook is :flood(pond)
+      and not (result.outlook is :flood(found) and found.depth >= pond.depth) {
+    result.ponded == pond.depth
+  } else {
+    result.ponded is none
+  }
+
   worst = for_place(place, conditions, margin)
   likely = for_place(lowered else return worst, conditions, margin)
   is_complete = worst.is_complete and likely.is_complete
@@ -191,18 +228,32 @@ pub fn with_valley(
   Forecast { outlook, read_at: likely.read_at, is_complete }
 }
 
-// **A higher river** never takes away a flood warning, or makes it shallower.
+// The greatest depth that a forecast tells of.
+pub spec fn deepest(forecast: Forecast) -> Metres {
+  max(forecast.ponded else 0, if forecast.outlook is :flood(found) { found.depth } else { 0 })
+}
+
+// **A higher river** never takes away a flood warning, or makes it or the ponded water shallower.
 pub proof fn higher_river_keeps_the_warning(
   place: Place,
+  lowered: Place?,
   low: Conditions,
   high: Conditions,
   margin: Drop,
 ) {
   require low.has_gauges_for(place) and flood.is_no_lower(high, low)
+  require if lowered is some(other) { low.has_gauges_for(other) }
 
-  claim if for_place(place, low, margin).outlook is :flood(before) {
-    for_place(place, high, margin).outlook is :flood(after) and after.depth >= before.depth
+  claim if with_valley(place, lowered, low, margin).outlook is :flood(before) {
+    with_valley(place, lowered, high, margin).outlook is :flood(after)
+      and after.depth >= before.depth
   }
+
+  claim deepest(with_valley(place, lowered, high, margin))
+    >= deepest(with_valley(place, lowered, low, margin))
+
+  flood.higher_is_never_shallower(place, low, high, 0)
+  flood.higher_is_never_shallower(lowered else place, low, high, 0)
 }
 
 // **Silence** from any gauge whose water could reach the place rules out an all-clear.
@@ -261,4 +312,23 @@ pub proof fn no_flood_comes_sooner_than_promised(
       }
     }
   }
+}
+
+// The same holds when the flood follows the valley.
+pub proof fn no_flood_comes_down_the_valley_sooner_than_promised(
+  place: Place,
+  lowered: Place,
+  before: Conditions,
+  later: Conditions,
+  margin: Drop,
+) {
+  require before.has_gauges_for(place) and before.has_gauges_for(lowered)
+  require has_moved_on(later, before)
+
+  claim if with_valley(place, lowered, before, margin).outlook is :clear(until)
+      and with_valley(place, lowered, later, margin).outlook is :flood(found) {
+    found.earliest >= until
+  }
+
+  no_flood_comes_sooner_than_promised(lowered, before, later, margin)
 }

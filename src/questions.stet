@@ -116,6 +116,17 @@ pub fn respond(line: Str, district: District, state: State, now: Minute) -> Text
       }
   }
 
+  // **Following the valley** never sends an all-clear that level water wouldn't get.
+  claim if result.starts_with("CLEAR") {
+    parse(line) is some(question)
+      and district.site_at(question.position) is some(site)
+      and forecast.is_safe(
+        district.place(site),
+        conditions_in(district, state, now),
+        district.margin,
+      )
+  }
+
   allowed = size_allowed(line.size)
   question = parse(line) else return refuse("malformed", now, allowed)
   max_size = min(question.max_size else allowed, allowed)

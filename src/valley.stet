@@ -6,9 +6,9 @@ import ./barriers { Links }
 import ./channel { Course }
 import ./flood { Threat, Travel }
 import ./nearest
-import ./river { Descent }
+import ./river { Descent, Feeds }
 import ./terrain { Terrain }
-import ./units { Barrier, Drop, Level }
+import ./units { Barrier, Drop, Level, Metres, Minutes }
 
 pub type Valley {
   descents: List<Descent>,   // to the water's own channel, and to each that's downstream
@@ -50,8 +50,54 @@ pub fn valleys_of(
   })
 }
 
+// Whether this gauge's water gets to some part of the valley with this travel.
+pub spec fn Valley.carries(self, gauge: Size, travel: Travel) -> Bool {
+  any descent in @descents { descent.feeds.get(gauge) == travel }
+}
+
+// Returns the longest that this gauge's water takes to get to any part of the valley.
+pub fn Valley.slowest_from(self, gauge: Size) -> Minutes? {
+  claim every travel: Travel {
+    if @carries(gauge, travel) { result is some(slowest) and slowest >= travel.slowest }
+  }
+
+  @descents.filter_map(descent => descent.feeds.get(gauge)?.slowest).max()
+}
+
+// The lowest barrier for each gauge and travel. A gauge's water mostly gets to a target with the
+// same travel whichever channel it left, so this is far shorter than a list of every way.
+type Lowest = Map<(Size, Travel), Barrier>
+
+// Whether the threats include each gauge whose water gets to the target by this valley, with the
+// travel to the target's own part of it, and a barrier that's no higher than it takes to wet it.
+pub spec fn Valley.is_among(self, threats: [Threat], target: Target) -> Bool {
+  if @level_that_wets(target) is some((number, level)) {
+    every gauge, travel in @descents[number].feeds {
+      any threat in threats {
+        threat.gauge == gauge and threat.travel == travel and threat.barrier <= level
+      }
+    }
+  }
+}
+
+// Returns the channel that a target is beside, and the level there above which it's wet.
+spec fn Valley.level_that_wets(self, target: Target) -> (Size, Metres)? {
+  if target.patch >= @barriers.size or target.judged_in >= @beside.size { return none }
+  barrier = @barriers[target.patch] else return none
+  number = @beside[target.judged_in]
+  descent = @descents.get(number) else return none
+  (Size(number), max(barrier - descent.fall, target.surface))
+}
+
 // Returns the lowest level, beside each of the valley's channels, that wets a target there.
 fn Valley.levels_that_wet(self, targets: [Target]) -> List<Barrier?> {
+  claim result.size == @descents.size
+  claim every target in targets {
+    if @level_that_wets(target) is some((number, level)) {
+      result[number] is some(found) and found <= level
+    }
+  }
+
   var levels: List<Barrier?> = List.filled(@descents.size, none)
   for Target { patch, surface, judged_in } in targets {
     barrier = @barriers[patch] else continue
@@ -63,18 +109,67 @@ fn Valley.levels_that_wet(self, targets: [Target]) -> List<Barrier?> {
   levels
 }
 
-// Returns the threats to any of the targets. A gauge's water mostly gets to a target with the same
-// travel whichever channel it left, and then just the lowest barrier is kept.
-pub fn threats(valleys: [Valley], targets: [Target]) -> List<Threat> {
-  var lowest = Map<(Size, Travel), Barrier>()
-  for valley in valleys {
-    for number, level in valley.levels_that_wet(targets) {
-      barrier = level else continue
-      for gauge, travel in valley.descents[number].feeds {
-        edit known = lowest.get_or_insert((gauge, travel), barrier)
-        known = min(known, barrier)
-      }
+spec fn holds(lowest: Lowest, feeds: Feeds, level: Metres) -> Bool {
+  every gauge, travel in feeds {
+    lowest.get((gauge, travel)) is some(found) and found <= level
+  }
+}
+
+spec fn is_lowered(before: Lowest, after: Lowest) -> Bool {
+  every key, was in before { after.get(key) is some(found) and found <= was }
+}
+
+fn add_feeds(edit lowest: Lowest, feeds: Feeds, barrier: Barrier) {
+  claim holds(lowest, feeds, barrier) and is_lowered(old lowest, lowest)
+  claim every key, _ in lowest { (old lowest).has(key) or feeds.get(key.0) == key.1 }
+
+  for gauge, travel in feeds {
+    edit known = lowest.get_or_insert((gauge, travel), barrier)
+    known = min(known, barrier)
+  }
+}
+
+spec fn Valley.is_held(self, lowest: Lowest, target: Target) -> Bool {
+  if @level_that_wets(target) is some((number, level)) {
+    holds(lowest, @descents[number].feeds, level)
+  }
+}
+
+fn Valley.add_threats(self, edit lowest: Lowest, targets: [Target]) {
+  claim is_lowered(old lowest, lowest) and every target in targets { @is_held(lowest, target) }
+  claim every key, _ in lowest { (old lowest).has(key) or @carries(key.0, key.1) }
+
+  levels = @levels_that_wet(targets)
+  for number, level in levels {
+    invariant every done in 0..number {
+      if levels[done] is some(barrier) { holds(lowest, @descents[done].feeds, barrier) }
     }
+
+    add_feeds(edit lowest, @descents[number].feeds, level else continue)
+  }
+}
+
+// Returns the threats to any of the targets.
+pub fn threats(valleys: [Valley], targets: [Target]) -> List<Threat> {
+  claim every valley in valleys {
+    every target in targets { valley.is_among(result, target) }
+  }
+
+  claim every threat in result {
+    any valley in valleys { valley.carries(threat.gauge, threat.travel) }
+  }
+
+  var lowest = Lowest()
+  for done, valley in valleys {
+    invariant every other in valleys[..done] {
+      every target in targets { other.is_held(lowest, target) }
+    }
+
+    invariant every key, _ in lowest {
+      any other in valleys { other.carries(key.0, key.1) }
+    }
+
+    valley.add_threats(edit lowest, targets)
   }
 
   lowest.map(((gauge, travel), barrier) => Threat { gauge, travel, barrier })
