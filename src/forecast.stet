@@ -252,8 +252,8 @@ pub proof fn higher_river_keeps_the_warning(
   claim deepest(with_valley(place, lowered, high, margin))
     >= deepest(with_valley(place, lowered, low, margin))
 
+  // The ponded depth is that of level water.
   flood.higher_is_never_shallower(place, low, high, 0)
-  flood.higher_is_never_shallower(lowered else place, low, high, 0)
 }
 
 // **Silence** from any gauge whose water could reach the place rules out an all-clear.

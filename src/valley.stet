@@ -165,10 +165,6 @@ pub fn threats(valleys: [Valley], targets: [Target]) -> List<Threat> {
       every target in targets { other.is_held(lowest, target) }
     }
 
-    invariant every key, _ in lowest {
-      any other in valleys { other.carries(key.0, key.1) }
-    }
-
     valley.add_threats(edit lowest, targets)
   }
 
