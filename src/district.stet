@@ -216,11 +216,13 @@ pub fn District.site_at(self, position: Position) -> Site? {
   @terrain.site_at(try @terrain.grid.point_of(position), @water)
 }
 
-// Whether this gauge's water passes some reach or some part of a valley, and takes this long to get
-// there.
+// Whether this gauge's water passes some reach, and takes this long to get there.
 pub spec fn District.carries(self, gauge: Size, travel: Travel) -> Bool {
-  (any reach in @reaches { reach.feeds.get(gauge) == travel })
-    or any each in @valleys { each.carries(gauge, travel) }
+  any reach in @reaches { reach.feeds.get(gauge) == travel }
+}
+
+pub spec fn District.carries_in_valley(self, gauge: Size, travel: Travel) -> Bool {
+  any each in @valleys { each.carries(gauge, travel) }
 }
 
 // Whether the threats include each gauge above this reach, with at most this barrier.
@@ -311,7 +313,7 @@ pub fn District.place_in_valley(self, site: Site) -> Place? {
   // **No gauge is left out,** and each has the travel to a patch that gives the place its ground.
   claim (result is none) == @valleys.is_empty()
   claim if result is some(place) {
-    (every threat in place.threats { @carries(threat.gauge, threat.travel) })
+    (every threat in place.threats { @carries_in_valley(threat.gauge, threat.travel) })
       and (every patch in site.patches { place.ground <= @terrain.ground_of(patch) })
       and any judged_in in site.patches {
         place.ground == @terrain.ground_of(judged_in) and every patch in site.patches {
@@ -351,7 +353,7 @@ pub fn District.way_to_shelter(self, site: Site) -> (Text, Place, Place?)? {
           judged_in: each.patch,
         })
       })
-      and every threat in place.threats { @carries(threat.gauge, threat.travel) }
+      and every threat in place.threats { @carries_in_valley(threat.gauge, threat.travel) }
   }
 
   way = try @roads.way_from(@terrain, site)
@@ -370,7 +372,7 @@ pub fn District.way_to_shelter(self, site: Site) -> (Text, Place, Place?)? {
 // Returns how many minutes a reading of this gauge can go on mattering, anywhere on the map.
 pub fn District.memory(self, gauge: Size) -> Int {
   claim every travel: Travel {
-    if @carries(gauge, travel) {
+    if @carries(gauge, travel) or @carries_in_valley(gauge, travel) {
       result >= @gauges[gauge].max_gap + travel.slowest + @drain_time
     }
   }

@@ -162,7 +162,9 @@ pub proof fn old_readings_are_spent(
   threat: Threat,
   reading: Reading,
 ) {
-  require threat.gauge < district.gauges.size and district.carries(threat.gauge, threat.travel)
+  require threat.gauge < district.gauges.size
+  require district.carries(threat.gauge, threat.travel)
+    or district.carries_in_valley(threat.gauge, threat.travel)
   require reading.at < now - district.memory(threat.gauge)
 
   spec conditions = conditions_in(district, state, now)
