@@ -377,7 +377,7 @@ test "with any gauges and reaches, every reply agrees with a model that forgets 
   compare_with_model(seed, may_follow_valley: false)
 }
 
-test "so it does when the flood follows the valley, and as that's turned off and on" (seed: u32) {
+test "every reply agrees with that model as following the valley is turned on and off" (seed: u32) {
   set_time_limit(120s)
   compare_with_model(seed, may_follow_valley: true)
 }

@@ -87,8 +87,6 @@ def serving(district):
         assert server.stdout.readline().startswith(b"listening")
         print(f"startup took {time.time() - began:.1f} s")
         yield
-        with open(f"/proc/{server.pid}/status") as status:
-            print(*(" ".join(line.split()) for line in status if line.startswith("VmHWM")))
         server.terminate()
         assert server.wait(30) == 0
     finally:
