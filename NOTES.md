@@ -53,4 +53,4 @@
 - Each part of the way to shelter is judged in its own cell, and `road=cut:` is the earliest of them.
 - A place that doesn't get FLOOD gets WATCH if the lowered water comes within the margin, or if it would get FLOOD or WATCH without `follow_valley`. So does a road. The age is that of the newest reading that comes within the margin either way, even if an older one gives `ponded=`.
 - `ponded=` is the depth without `follow_valley`, and lasts only as long as that FLOOD would. It's left out when it's no more than `depth=`.
-- A map is refused if the least fall from a gauge, by way of any channel, is over 9,500 m, even if another branch falls less.
+- A map is refused if the stretches from a gauge, by way of any channel, fall over 9,500 m in all, even if a branch that misses that channel falls less.

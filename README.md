@@ -33,7 +33,7 @@ Send `WHEN latitude longitude`, in decimal degrees, with decimal points. A comma
 | The reply | Means |
 |-|-|
 | `FLOOD` | Water is expected, or is there now. |
-| `WATCH` | The river comes within the map's margin of flooding the place. |
+| `WATCH` | The river comes within the map's margin of flooding the place, or only trapped water would flood it. |
 | `UNKNOWN` | No reading floods the place, but some are missing. **This isn't an all-clear.** |
 | `CLEAR` | No reading is missing, and none comes near flooding the place. |
 | `age=20m` | For FLOOD and WATCH, the age of the newest reading that raises the warning. Otherwise, how long the quietest gauge has been silent, or `unknown`. |
@@ -43,6 +43,7 @@ Send `WHEN latitude longitude`, in decimal degrees, with decimal points. A comma
 | `for=7h` | How long it would take a rise that no gauge has seen yet to arrive. |
 | `road=cut:7h` | The earliest that water may be on the way to shelter. It has `-or-sooner` if readings are missing. The others are `cut:now`, `watch`, `unknown`, `open`, and `none` if no road can be reached. |
 | `shelter=High-School` | Where that road leads. |
+| `ponded=4.99m` | Only with `follow_valley`. How deep the water could get if it's trapped, and rises to the level that it left the river at. It comes last, so a short reply drops it first. |
 | `error=off-map` | With UNKNOWN. The other is `error=malformed`. |
 
 Add a number to the question to limit the reply to that many bytes. A comma before that number makes the question malformed, since `89,0015` may be meant as a longitude. Details are dropped from the end, but never the warning or its age. So that forged requests can't be used to swamp someone, a reply is also kept to three times its request's size, counting 28 bytes of headers on each. To make room for a long shelter name, pad the question with spaces.
@@ -61,6 +62,7 @@ The reply is `OK gauge time` once the reading is on disk. Otherwise it's `ERR` a
 |-|-|
 | `drain_minutes` | How long water stays on the land after the river drops. |
 | `margin` | How near to a flood, in metres, the river has to come for a WATCH. |
+| `follow_valley` | Whether a flood gets lower and later as it goes down the valley, as is told below. It's `true` or `false`, and false if it's left out. |
 | `stations` | Up to 64 named points on the rivers, from upstream down. One may have a `gauge`, whose readings are missing if they're more than `max_gap_minutes` apart. Keep that under twice the usual interval, so that one lost reading is noticed. **Give every gauge a `lowest_level`,** a little below the lowest that its river ever falls, or a dead sensor's 0.00 or -99.99 is believed and gives CLEAR. A report below it is refused, and a saved reading counts as missing for as long as the map puts it below. The server won't start if a gauge's water gets to no channel, at its own station or down the stretches. A station that's on the map has a `channel`, which outlines its part of the river from bank to bank. It may be narrower than a cell, but has to hold at least one cell's centre. Keep it on the river's side of the embankments. |
 | `stretches` | The river `from` one station `to` another, with its `fastest_minutes`, its `slowest_minutes`, and the `fall` of its surface. |
 | `embankments` | Each `crest` is a line of `[latitude, longitude, height]`. Leave a gap for a breach. Any gap counts, so run an embankment right into the high ground or the embankment that it ends against. |
@@ -68,15 +70,26 @@ The reply is `OK gauge time` once the reading is on disk. Otherwise it's `ERR` a
 | `roads` | Each `surface` is a line like a crest, which ends at the road's `shelter`. Give a road on an embankment the crest's own positions, since one that's drawn on the river's side is reached through the water there. |
 
 ### Where rivers meet
-Water gets into another station's channel whenever it gets into any ground that the channel runs through. It keeps its level and its times, fills that whole channel, and goes on over its banks or into the next channel. So a big flood crosses a khal or backs up a tributary, and its gauges have to be heard from before the land there is CLEAR. Draw a tributary's channel right up to the river's, so that they're joined even through a high bank. But a channel that's drawn across an embankment, even slightly, can take water past it. So where a khal has a sluice, end its channel at the embankment, and give the sluice as a culvert.
+Water gets into another station's channel whenever it gets into any ground that the channel runs through. It keeps its own river's level and times, fills that whole channel, and goes on over its banks or into the next channel. So a big flood crosses a khal or backs up a tributary, and its gauges have to be heard from before the land there is CLEAR. Draw a tributary's channel right up to the river's, so that they're joined even through a high bank. But a channel that's drawn across an embankment, even slightly, can take water past it. So where a khal has a sluice, end its channel at the embankment, and give the sluice as a culvert.
 
 **The way down a river is by the stretches alone,** with their fall and their time. Water never enters a channel that's downstream, by one or more stretches, of the one that it started from. Nor does it pass straight from any channel into one that's downstream of that. So a flood that spills into another river isn't followed down that river to its next channel. Places there are warned only if the water can also get to them another way, or once that river's own gauges read high.
+
+### Following the valley
+Without `follow_valley`, a flood keeps the level and the times of the channel that it left, however far it spreads. **Turn it on if your land slopes with its river,** and the river is drawn as several channels with stretches between them. Otherwise places far downstream are told of water that's much too deep and too soon. The water falls in steps, one for each channel, so shorter channels give a truer slope. It can be changed at any restart, and saved readings are kept.
+
+With it on, each cell is beside the nearest of the channel that the water left and the channels downstream of that. There the water is lower by the stretches' fall to that channel, and later by their times, whichever way it came. That level decides whether it gets over the ground, an embankment or a sill into the cell, and gives `FLOOD`, `arrives=` and `depth=`. Those times also decide `for=`, how long a crest stays, and how long a gap matters. Each part of the way to shelter is judged in its own cell, so a road upstream can be cut before the home floods.
+
+Water that's trapped behind something can still rise to the level that it left the river at, so the answer without `follow_valley` stays as a worst case. A place or a road that only that would flood, or come near, gets `WATCH` or `road=watch`. If it would flood the place, `ponded=` gives its depth, unless that's no more than `depth=`. So `FLOOD … depth=1.00m … ponded=3.00m` means a metre if the water can run on down the valley, and up to three if it can't.
+
+**Time spent crossing the plain away from the river still isn't counted, and water that cuts across a bend may come sooner than is said.**
 
 ### Size
 On a million cells with 4 reaches, the server took 2 s and 240 MB to start, and answered about 20,000 questions a second. With 64 reaches, each with a gauge that's read every 15 minutes, that was 16 s, 830 MB and 300 a second.
 
+With `follow_valley`, and a road down the whole valley, 4 reaches took 2 s and 370 MB, and answered about 7,000 questions a second. For 64 reaches it was about 20 s, 1.6 GB and 150 a second, or 50 a second with a stretch between every two. 64 rivers side by side took 1.9 GB. Those times are on four cores. On one, the slowest of these maps took 40 s to start.
+
 ## What's proved
-**The forecast,** given a place's barriers and travel times:
+**The forecast,** given a place's barriers and travel times. With `follow_valley`, those are the lowered water's, and the next list says what's added:
 - With travel times unchanged, higher readings, or more of them, never take away a flood warning or make it shallower.
 - A flood is forecast exactly when a reading that hasn't yet drained tops both the barrier and the ground. The depth is the greatest that such a reading gives.
 - The window opens at the soonest that any such reading's water could come, counting from the reading before it at the fastest travel. It closes when the first of them must have come, at the slowest.
@@ -84,18 +97,24 @@ On a million cells with 4 reaches, the server took 2 s and 240 MB to start, and 
 - The time in `for=` ends exactly when a rise just after some gauge's newest reading could first arrive. Whatever the gauges read next, no later forecast has the water arriving sooner, unless older readings are corrected or filled in.
 - An all-clear is as old as its quietest gauge, and a warning as old as the newest reading that raises it.
 
+**With `follow_valley`,** given a place's barriers and travel times both with it and without:
+- A place is `CLEAR`, or a road `open`, exactly when it would be so both for the lowered water and without `follow_valley`. So following the valley never gives either where it wouldn't be given without.
+- A place that isn't flooded is to be watched exactly when a reading comes within the margin either way, and that warning is as old as the newest such reading.
+- The ponded depth is exactly the depth without `follow_valley`, and is given exactly when that's deeper than the forecast. A higher river never lowers the greater of the two. Putting `ponded=` into the reply is only tested.
+
 **From the map to a place:**
-- Given the links, the barrier that's found is exactly the lowest on any path from the river. Making the links is only tested.
-- Given the links between channels, a flood goes on from each channel that it fills, and never fills one that's downstream of where it started. Making those links is only tested, and so are finding which channels are downstream and keeping water from passing straight into them.
+- Given the links, and the water's fall in each cell, the barrier that's found is exactly the lowest on any path from the river. Making the links and finding the falls are only tested.
+- With `follow_valley`, given each channel's barriers and what each cell is beside, no gauge whose water has a path to a home or to its way to shelter is left out or given a higher barrier. It has the travel to a cell that gives the home its ground, and to each part of the way. Finding those barriers, travels and cells at startup is only tested.
+- Without `follow_valley`, and for ponded water, given the links between channels, a flood goes on from each channel that it fills, and never fills one that's downstream of where it started. Making those links is only tested, and so are finding which channels are downstream and keeping water from passing straight into them.
 - Every stretch carries each gauge above it, with a window that's wide enough for that stretch, and no more fall than it has. That the window is no wider, and the fall no less, is only tested.
 - Each gauge is judged by its own `max_gap_minutes`, and by just those of its own saved readings that aren't below its `lowest_level`.
-- Given each reach's gauges, its barriers and the levels at which it fills the others, no gauge whose water has a path to a home or to its way to shelter, directly or through other channels, is left out, or given a higher barrier or another gauge's travel times. Handing each reach those at startup is only tested, and so is that a place's barrier isn't too low.
+- Without `follow_valley`, and for ponded water, given each reach's gauges, its barriers and the levels at which it fills the others, no gauge whose water has a path to a home or to its way to shelter, directly or through other channels, is left out, or given a higher barrier or another gauge's travel times. Handing each reach those at startup is only tested, and so is that a place's barrier isn't too low.
 - The way to shelter always counts the ground at the house, however near or high the road is. Finding the rest of the way is only tested.
 
 **Replies and readings:**
 - However short a reply to a question has to be, it begins with a warning and an age. It says `FLOOD` or `CLEAR` exactly when that place's forecast does, and never `CLEAR` while one of the place's gauges is overdue, whatever it has sent from below its `lowest_level`. Telling `WATCH` from `UNKNOWN` is only tested, and so is turning a reading's time into the figure in `age=`.
 - The details for `arrives=`, `depth=` and `for=` are made from the forecast's own figures. Spelling minutes as `2h5m`, the time in `road=cut:`, and putting the details into the reply, `road=` included, are only tested.
-- Saving a reading removes only the one that it corrects, and those of its gauge that are too old to flood any place or to fill a gap that matters.
+- Saving a reading removes only the one that it corrects, and those of its gauge that are too old to flood any place or to fill a gap that matters, in any part of the valley.
 - A reading is saved only if its signature is right and it isn't below its gauge's `lowest_level`, and is confirmed only after the store has taken it. The key is read only to check its length and a signature, and a wrong signature always gets `ERR signature`.
 
 The proofs take the store's library on trust, and say nothing of a call that panics. Indexes and arithmetic that aren't proved safe are checked at run time. If such a check fails, the datagram gets no reply, or the server doesn't start.
@@ -104,8 +123,9 @@ The proofs take the store's library on trust, and say nothing of a call that pan
 - **That no low path around an embankment is overlooked, and none is made up.** Each cell is split exactly into the patches that its embankments keep apart. Those are compared with a separate model, on random embankments that bend, cross, touch and overlap.
 - **That water gets through culverts, and out of rivers that are narrower than a cell.** Both are tried on random maps.
 - **That a flood gets into just the channels that it should.** It's compared with pouring water over random maps of four channels, and tried on winding khals and on narrow channels that join in high ground.
+- **That a flood follows the valley.** Each place's level and times are compared with pouring water over random maps with falls, culverts and four channels, and the nearest channel with measuring to every cell. Embankments and narrow channels are tried on examples, and on random maps with no fall, where following the valley has to change nothing.
 - **That the walk to a road counts all the ground that it crosses, and crosses no river.** It's tried on random raised roads, roads on embankments and winding rivers.
-- **The whole server, from the map to the reply.** It's compared with a model that never deletes a reading, on random rivers with several unlike gauges and reaches, late, lost and too low readings, and power failures. That model's map is one row of cells, with no embankments.
+- **The whole server, from the map to the reply.** It's compared with a model that never deletes a reading, on random rivers with several unlike gauges and reaches, late, lost and too low readings, and power failures, with and without `follow_valley`. That model's map is one row of cells, with no embankments.
 - Reading the map, questions and reports, and placing a position and finding its ground's height.
 - That a map is refused if a gauge's water gets to no channel.
 - That a valid report is accepted, and that a confirmed reading survives a crash.
