@@ -1,7 +1,7 @@
 # Notes
 
 ## Open questions
-- With `follow_valley`, water that gets behind an embankment far downstream, and then runs back up behind it, is told at the upstream level and times. That's deeper and sooner than it could be. It's what the rule for each cell says, and errs toward a warning, so it stands. Should such water stay as low and as late as where it got in?
+- Should a suspect reading still raise a warning? The ticket for `highest_level` says that it counts as missing. But if that were all, with a `highest_level` of 25.00, a village that's told FLOOD at 25.00 would be told CLEAR at 25.01, against rule 1 and SPEC.md. So it's missing for the all-clear, but still warns as a reading of exactly `highest_level` would. The cost is that a slipped decimal point gives a false warning, up to that level, until it's corrected or has drained.
 
 ## What must always hold
 1. With travel times unchanged, a higher river never gives me a shallower forecast.
@@ -13,6 +13,8 @@
 7. A reading below its gauge's lowest level never helps to give me an all-clear.
 8. If water has a path to my home or my road, another river lying across that path never hides it.
 9. Following the valley never gives me CLEAR, or an open road, where I wouldn't have had it without.
+10. A suspect reading, which is one above its gauge's `highest_level`, never helps to give me an all-clear, for my home or my road.
+11. I'm never told of deeper water than a gauge's `highest_level` could give from that gauge.
 
 ## Other rules
 - Times are whole minutes. Two readings of a gauge in the same minute are the same reading.
@@ -24,8 +26,11 @@
 - The warning is about the place alone, so the shortest reply can be CLEAR while the road is cut.
 - A reading that couldn't be saved isn't used, however high it is. With a full disk, replies stay CLEAR until that gauge is overdue.
 - A saved reading that the map puts below its gauge's `lowest_level` is still kept, so it takes a higher revision to replace it.
+- A suspect reading fills no gap, and doesn't count for `for=`, or for the age of CLEAR or UNKNOWN. It brings `readings=missing` only if it leaves a gap, so a place that `highest_level` doesn't come near stays CLEAR until the gauge is overdue.
+- For FLOOD, WATCH and the road, and for their ages, times and depths, a suspect reading counts as one of exactly `highest_level`.
+- A suspect report with a higher revision replaces the saved reading, like any other correction.
 - A report that's wrong in several ways gets the first of `signature`, `malformed`, `gauge`, `future` or `expired`, `low` and `conflict`.
-- While the clock is earlier than a gauge's newest reading, that gauge gives no all-clear.
+- While the clock is earlier than a gauge's newest reading, even a suspect one, that gauge gives no all-clear.
 - Water has to be above a barrier to pass it. It moves between cells that share a side or a corner. A cell is level throughout, so water follows any strip of it that an embankment leaves open. At a corner it needn't top the other two cells' ground, but has to top any embankment that it meets there.
 - No embankment ever breaks, and without `follow_valley`, water loses neither height nor time as it crosses land. So the depth is the most that the forecast level could give, and the window is when the river tops the barrier.
 - The narrowest gap in an embankment lets through as much as a wide one.
