@@ -83,6 +83,8 @@ Water that's trapped behind something can still rise to the level that it left t
 
 **Time spent crossing the plain away from the river still isn't counted, and water that cuts across a bend may come sooner than is said.**
 
+Water that gets behind an embankment far downstream, and then runs back up behind it, is told at the upstream level and times. That's deeper and sooner than it could be, so it errs toward a warning.
+
 ### Size
 On a million cells with 4 reaches, the server took 2 s and 240 MB to start, and answered about 20,000 questions a second. With 64 reaches, each with a gauge that's read every 15 minutes, that was 16 s, 830 MB and 300 a second.
 
