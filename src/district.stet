@@ -11,11 +11,12 @@ import ./patches { Wall }
 import ./river { Descent, Feeds, Station, Stretch }
 import ./roads { Footing, Road, Roads }
 import ./terrain { Culvert, joints, Site, Terrain }
-import ./units { Barrier, Drop, Level, lowest_level, Minutes }
+import ./units { Barrier, Drop, highest_level, Level, lowest_level, Minutes }
 import ./valley { Target, Valley }
 
-// A reading below `lowest` counts as missing.
-pub data GaugeSite { name: Text, max_gap: Minutes, lowest: Level }
+// A reading below `lowest` counts as missing, and one above `highest` is suspect.
+pub data GaugeSite { name: Text, max_gap: Minutes, lowest: Level, highest: Level }
+  where lowest <= highest
 
 // A part of the river that's on the map.
 data Reach {
@@ -91,6 +92,7 @@ spec fn is_numbered(station: Station, entry: StationEntry, gauges: [GaugeSite]) 
     and gauges[number].name == entry.name
     and gauges[number].max_gap == gauge.max_gap_minutes
     and gauges[number].lowest == (gauge.lowest_level else lowest_level)
+    and gauges[number].highest == (gauge.highest_level else highest_level)
 }
 
 fn number_gauges(entries: [StationEntry]) -> (List<Station>, List<GaugeSite>) {
@@ -101,8 +103,12 @@ fn number_gauges(entries: [StationEntry]) -> (List<Station>, List<GaugeSite>) {
   for entry in entries {
     stations.push(Station { name: entry.name, gauge: entry.gauge.map(_ => gauges.size) })
     if entry.gauge is some(gauge) {
-      lowest = gauge.lowest_level else lowest_level
-      gauges.push(GaugeSite { name: entry.name, max_gap: gauge.max_gap_minutes, lowest })
+      gauges.push(GaugeSite {
+        name: entry.name,
+        max_gap: gauge.max_gap_minutes,
+        lowest: gauge.lowest_level else lowest_level,
+        highest: gauge.highest_level else highest_level,
+      })
     }
   }
 

@@ -893,3 +893,86 @@ test "a cell that's as near to two channels is beside the one that's listed firs
     expect ask_in_valley(4, 2) == "FLOOD age=0m arrives=9h-15h depth=1.00m road=none ponded=2.00m"
   })
 }
+
+// The tests from here on have one row of cells: a channel, a village that's 20 m high, and a hill.
+const lowland = "WHEN 25.0005 89.0015"
+const hill = "WHEN 25.0005 89.0025"
+const lowest_is_15 = `"lowest_level": 15.00,`
+
+fn up_to(highest: Str) -> Text { one_river("{lowest_is_15} \"highest_level\": {highest},") }
+
+fn with_hill(map: Str, until_hours_ago: Int, scenario: fn()) {
+  with_district(grid_text(["10 20 30"]), map, () => {
+    start_server()
+    report_steady("up", "17.00", until_hours_ago)
+    scenario()
+  })
+}
+
+fn report_suspect(age: Duration, metres: Str, revision: Int = 0) {
+  at = time_ago(age)
+  expect report("up", at, metres, revision) == "OK up {at} suspect"
+}
+
+test "a reading that's exactly at the highest level isn't suspect" {
+  with_hill(up_to("25.00"), 3, () => {
+    at = time_ago(0m)
+    expect report("up", at, "25.00") == "OK up {at}"
+    expect send(lowland) == "FLOOD age=0m arrives=7h-12h depth=5.00m road=none"
+    expect send(hill) == "CLEAR age=0m for=10h road=none"
+  })
+}
+
+test "a suspect report is saved, and is repeated and corrected like any other" {
+  with_hill(up_to("25.00"), 3, () => {
+    at = time_ago(0m)
+    for _ in 0..2 { report_suspect(0m, "210.00") }
+
+    power_loss()
+    start([])
+    expect report("up", at, "21.00") == "ERR conflict"
+    expect report("up", at, "21.00", revision: 1) == "OK up {at}"
+    expect report("up", at, "210.00") == "ERR conflict"
+    expect send(lowland) == "FLOOD age=0m arrives=7h-12h depth=1.00m road=none"
+    expect send(hill) == "CLEAR age=0m for=10h road=none"
+  })
+}
+
+test "a report that's too high gets any refusal that it would otherwise" {
+  with_hill(up_to("25.00"), 3, () => {
+    at = time_ago(0m)
+    expect report("up", time_ago(-1h), "210.00") == "ERR future"
+    expect report("up", time_ago(30h), "210.00") == "ERR expired"
+    expect send(signed("LEVEL up {at} 210.00 0", key: "somebody else's key")) == "ERR signature"
+    expect report("up", at, "14.99") == "ERR low"
+    expect report("up", at, "9000.01") == "ERR malformed"
+    expect report("main", at, "210.00") == "ERR gauge"
+    expect report("up", time_ago(3h), "210.00") == "ERR conflict"
+    set_disk_fault(:full)
+    expect report("up", at, "210.00") == "ERR unsaved"
+    expect send(lowland) == "CLEAR age=3h for=7h road=none"
+  })
+}
+
+test "the server won't start with a highest level that's below the lowest" {
+  with_district(grid_text(["10 20 30"]), up_to("14.99"), () => {
+    since = checkpoint()
+    start_server()
+    expect since.exit_codes() == [2] and since.was_logged("highest_level can't be below")
+  })
+}
+
+test "a highest level may equal the lowest, or stand alone, or be left out" {
+  (map, metres, ending) = each<(Text, Str, Str)>(
+    (up_to("15.00"), "15.00", ""),
+    (up_to("15.00"), "15.01", " suspect"),
+    (one_river(`"highest_level": 25.00,`), "-500.00", ""),
+    (one_river(`"highest_level": 25.00,`), "25.01", " suspect"),
+    (one_river(""), "9000.00", ""),
+  )
+  with_district(grid_text(["10 20 30"]), map, () => {
+    start_server()
+    at = time_ago(0m)
+    expect report("up", at, metres) == "OK up {at}{ending}"
+  })
+}

@@ -11,8 +11,17 @@ pub type Spot = (F64, F64)
 // A line along the ground, with a height at each point.
 pub type Profile = List<(F64, F64, Level)> where it.size >= 2, "needs at least two points"
 
-// A level below `lowest_level` is taken to come from a dead sensor.
-pub data GaugeEntry { max_gap_minutes: Minutes, lowest_level: Level? = none }
+// A level below `lowest_level` is taken to come from a dead sensor, and one above
+// `highest_level` may have been mistyped.
+pub data GaugeEntry {
+  max_gap_minutes: Minutes,
+  lowest_level: Level? = none,
+  highest_level: Level? = none,
+} where are_in_order(lowest_level, highest_level), "highest_level can't be below lowest_level"
+
+fn are_in_order(lowest: Level?, highest: Level?) -> Bool {
+  (lowest else units.lowest_level) <= (highest else units.highest_level)
+}
 
 // A station's `channel` is the outline of the water that's at this station's level. A station
 // that's upstream of the map has none.

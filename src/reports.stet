@@ -61,7 +61,8 @@ fn save(report: Report, memory: Int) fails Refusal {
   }
 }
 
-fn accept(line: Str, key: settings.Secret, district: District, now: Minute) -> Report
+// Returns the report that was saved, and whether it's suspect.
+fn accept(line: Str, key: settings.Secret, district: District, now: Minute) -> (Report, Bool)
     fails Refusal {
   // **What's saved** is what the signed part says. It's of a gauge on the map, isn't from the
   // future or below that gauge's lowest level, and is kept for that gauge's own memory.
@@ -76,7 +77,13 @@ fn accept(line: Str, key: settings.Secret, district: District, now: Minute) -> R
       }
   }
 
-  claim if succeeds { save(result, _) returned _ }
+  claim if succeeds { save(result.0, _) returned _ }
+  claim if succeeds {
+    any gauge in district.gauges {
+      gauge.name == result.0.gauge and result.1 == (result.0.reading.level > gauge.highest)
+    }
+  }
+
   claim if signed_part(line, key) is none { fails Refusal.signature }
 
   message = signed_part(line, key) else fail :signature
@@ -89,7 +96,7 @@ fn accept(line: Str, key: settings.Secret, district: District, now: Minute) -> R
   if report.reading.at > now { fail :future }
   if report.reading.level < district.gauges[gauge].lowest { fail :low }
   save(report, memory)
-  report
+  (report, report.reading.level > district.gauges[gauge].highest)
 }
 
 // Replies OK only once the reading is on disk.
@@ -99,6 +106,10 @@ pub fn respond(line: Str, key: settings.Secret, district: District, now: Minute)
   // **The key stays secret.** Whatever it is, a report that's wrongly signed gets the same reply.
   claim if signed_part(line, key) is none { result == "ERR signature" }
 
-  report = accept(line, key, district, now) catch refusal { return "ERR {refusal.name}" }
-  "OK {report.gauge} {time.format(Moment.from_seconds(report.reading.at * 60))}"
+  (report, is_suspect) = accept(line, key, district, now) catch refusal {
+    return "ERR {refusal.name}"
+  }
+
+  at = time.format(Moment.from_seconds(report.reading.at * 60))
+  "OK {report.gauge} {at}{if is_suspect { " suspect" } else { "" }}"
 }

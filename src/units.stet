@@ -3,8 +3,9 @@
 pub type Metres = Decimal(2)
 
 // A height above the map's datum, of water, ground or anything that's built on it.
-pub type Level = Metres where lowest_level <= it <= 9_000
+pub type Level = Metres where lowest_level <= it <= highest_level
 pub const lowest_level: Metres = -500
+pub const highest_level: Metres = 9_000
 
 // How far one level is below another.
 pub type Drop = Metres where 0 <= it <= 9_500
