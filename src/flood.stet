@@ -11,8 +11,10 @@ pub data Threat { gauge: Size, travel: Travel, barrier: Barrier }
 
 pub data Place { ground: Level, threats: List<Threat> }
 
-// A reading stands for the river's level at its gauge for `max_gap` after it was taken.
-pub data Gauge { series: Series, max_gap: Minutes }
+// A reading stands for the river's level at its gauge for `max_gap` after it was taken. One that's
+// above `highest` is suspect. It counts as missing, but the river may really be that high, so it
+// still floods whatever a reading of `highest` would.
+pub data Gauge { series: Series, max_gap: Minutes, highest: Level }
 
 // What's known of the rivers. Water stays on the land for `drain_time` after the river has dropped.
 pub data Conditions { now: Minute, drain_time: Minutes, gauges: List<Gauge> }
@@ -32,6 +34,12 @@ pub spec fn Conditions.readings_for(self, threat: Threat) -> [Reading] {
   if threat.gauge < @gauges.size { @gauges[threat.gauge].series.readings } else { [] }
 }
 
+// The level of this reading's water, once it has come down the river.
+pub spec fn Conditions.level_from(self, threat: Threat, reading: Reading) -> Metres {
+  highest = @gauges.get(threat.gauge)?.highest else reading.level
+  (if reading.level > highest { highest } else { reading.level }) - threat.travel.fall
+}
+
 // Whether this reading's water tops the barrier and the ground, or comes within `margin` of doing
 // so, and hasn't yet drained.
 pub spec fn floods(
@@ -42,7 +50,7 @@ pub spec fn floods(
   reading: Reading,
 ) -> Bool {
   gauge = conditions.gauges.get(threat.gauge) else return false
-  level = reading.level - threat.travel.fall + margin
+  level = conditions.level_from(threat, reading) + margin
   drained_after = reading.at + gauge.max_gap + threat.travel.slowest + conditions.drain_time
   level > threat.barrier and level > place.ground and conditions.now <= drained_after
 }
@@ -76,7 +84,7 @@ pub fn find(place: Place, conditions: Conditions, margin: Drop) -> Flood? {
   claim every threat in place.threats {
     every reading in conditions.readings_for(threat) {
       if floods(place, conditions, margin, threat, reading) {
-        allows_for(result, place, margin, threat, reading)
+        allows_for(result, place, conditions, margin, threat, reading)
       }
     }
   }
@@ -99,7 +107,7 @@ pub fn find(place: Place, conditions: Conditions, margin: Drop) -> Flood? {
 
   var found: Flood? = none
   for threat in place.threats {
-    Gauge { series, max_gap } = conditions.gauges[threat.gauge]
+    Gauge { series, max_gap, highest } = conditions.gauges[threat.gauge]
     travel = threat.travel
 
     // The river may have risen at any time since the reading before, if there was one.
@@ -107,7 +115,7 @@ pub fn find(place: Place, conditions: Conditions, margin: Drop) -> Flood? {
     for index, reading in series.readings {
       invariant rising_since == if index == 0 { 0 } else { series.readings[index - 1].at }
 
-      level = reading.level - travel.fall + margin
+      level = min(reading.level, highest) - travel.fall + margin
       still_counts = reading.at + max_gap >= conditions.memory_start(threat)
       if still_counts and level > max(threat.barrier, place.ground) {
         surge = Flood {
@@ -130,12 +138,13 @@ pub fn find(place: Place, conditions: Conditions, margin: Drop) -> Flood? {
 pub spec fn allows_for(
   found: Flood?,
   place: Place,
+  conditions: Conditions,
   margin: Drop,
   threat: Threat,
   reading: Reading,
 ) -> Bool {
   found is some(flood)
-    and flood.depth >= reading.level - threat.travel.fall + margin - place.ground
+    and flood.depth >= conditions.level_from(threat, reading) + margin - place.ground
     and flood.earliest <= reading.at + threat.travel.fastest
     and flood.latest <= reading.at + threat.travel.slowest
     and flood.read_at >= reading.at
@@ -145,7 +154,7 @@ pub spec fn is_founded(flood: Flood, place: Place, conditions: Conditions, margi
   has_cause_of_depth = any threat in place.threats {
     any reading in conditions.readings_for(threat) {
       floods(place, conditions, margin, threat, reading)
-        and flood.depth == reading.level - threat.travel.fall + margin - place.ground
+        and flood.depth == conditions.level_from(threat, reading) + margin - place.ground
     }
   }
 
@@ -188,11 +197,13 @@ pub spec fn is_no_lower(high: Conditions, low: Conditions) -> Bool {
     and high.drain_time == low.drain_time
     and high.gauges.size == low.gauges.size
     and every index, gauge in low.gauges {
-      high.gauges[index].max_gap == gauge.max_gap and every reading in gauge.series.readings {
-        any other in high.gauges[index].series.readings {
-          other.at == reading.at and other.level >= reading.level
+      high.gauges[index].max_gap == gauge.max_gap
+        and high.gauges[index].highest == gauge.highest
+        and every reading in gauge.series.readings {
+          any other in high.gauges[index].series.readings {
+            other.at == reading.at and other.level >= reading.level
+          }
         }
-      }
     }
 }
 

@@ -20,7 +20,9 @@ pub data Forecast {
 pub spec fn is_observed(conditions: Conditions, threat: Threat) -> Bool {
   gauge = conditions.gauges.get(threat.gauge) else return false
   since = conditions.now - threat.travel.slowest - conditions.drain_time
-  (every minute in since..=conditions.now { gauge.series.covers(minute, gauge.max_gap) })
+  (every minute in since..=conditions.now {
+    gauge.series.covers(minute, gauge.max_gap, gauge.highest)
+  })
     and gauge.series.readings.last() is some(newest)
     and newest.at <= conditions.now
 }
@@ -42,9 +44,15 @@ pub spec fn is_safe(place: Place, conditions: Conditions, margin: Drop) -> Bool 
   is_fully_observed(place, conditions) and not any_reading_floods(place, conditions, margin)
 }
 
-// The river may have risen just after its newest reading, and its water may come at the fastest.
+// When this threat's gauge last gave a reading that isn't suspect.
+pub spec fn last_believed(conditions: Conditions, threat: Threat) -> Minute? {
+  gauge = try conditions.gauges.get(threat.gauge)
+  gauge.series.readings.last_where(reading => not (reading.level > gauge.highest))?.at
+}
+
+// The river may have risen just after that reading, and its water may come at the fastest.
 pub spec fn next_rise_arrives(conditions: Conditions, threat: Threat) -> Int {
-  (conditions.readings_for(threat).last()?.at else 0) + threat.travel.fastest
+  (last_believed(conditions, threat) else 0) + threat.travel.fastest
 }
 
 pub spec fn is_soonest(until: Int, threats: [Threat], conditions: Conditions) -> Bool {
@@ -55,15 +63,13 @@ pub spec fn is_soonest(until: Int, threats: [Threat], conditions: Conditions) ->
 // Whether each of these gauges has been read since `at`, and one was last read just then.
 pub spec fn is_quietest(at: Int, threats: [Threat], conditions: Conditions) -> Bool {
   (every threat in threats {
-    conditions.readings_for(threat).last() is some(newest) and at <= newest.at
-  })
-    and any threat in threats {
-      conditions.readings_for(threat).last() is some(newest) and at == newest.at
-    }
+    last_believed(conditions, threat) is some(newest) and at <= newest
+  }) and any threat in threats { last_believed(conditions, threat) == at }
 }
 
 fn last_read_at(conditions: Conditions, threat: Threat) -> Minute? {
-  conditions.gauges[threat.gauge].series.readings.last()?.at
+  gauge = conditions.gauges[threat.gauge]
+  gauge.series.readings.last_where(reading => reading.level <= gauge.highest)?.at
 }
 
 fn has_no_gap(conditions: Conditions, threat: Threat) -> Bool {
@@ -72,19 +78,21 @@ fn has_no_gap(conditions: Conditions, threat: Threat) -> Bool {
   claim result == is_observed(conditions, threat)
 
   gauge = conditions.gauges[threat.gauge]
-  gauge.series.first_gap(conditions.memory_start(threat), gauge.max_gap) > conditions.now
-    and last_read_at(conditions, threat) is some(at)
-    and at <= conditions.now
+  gauge.series.first_gap(conditions.memory_start(threat), gauge.max_gap, gauge.highest)
+      > conditions.now
+    and gauge.series.readings.last() is some(newest)
+    and newest.at <= conditions.now
 }
 
 // The news of a place is only as recent as its quietest gauge. Returns when that was last read, and
 // the soonest that any gauge's next rise could arrive, or none if a gauge has never been read.
+// Suspect readings don't count.
 fn last_heard(place: Place, conditions: Conditions) -> (Minute, Int)? {
   require conditions.has_gauges_for(place)
 
   claim (result is none)
     == (place.threats.is_empty()
-      or any threat in place.threats { conditions.readings_for(threat).is_empty() })
+      or any threat in place.threats { last_believed(conditions, threat) is none })
   claim if result is some((at, _)) { is_quietest(at, place.threats, conditions) }
   claim if result is some((_, until)) { is_soonest(until, place.threats, conditions) }
 
@@ -121,7 +129,9 @@ pub fn for_place(place: Place, conditions: Conditions, margin: Drop) -> Forecast
   // It never looks fresher than the last reading of any gauge that it relies on.
   claim if result.outlook is :clear(_) {
     result.read_at is some(at) and every threat in place.threats {
-      any reading in conditions.readings_for(threat) { at <= reading.at }
+      any reading in conditions.readings_for(threat) {
+        reading.level <= conditions.gauges[threat.gauge].highest and at <= reading.at
+      }
     }
   }
 
@@ -256,7 +266,8 @@ pub proof fn higher_river_keeps_the_warning(
   flood.higher_is_never_shallower(place, low, high, 0)
 }
 
-// **Silence** from any gauge whose water could reach the place rules out an all-clear.
+// **Silence** from any gauge whose water could reach the place rules out an all-clear, and suspect
+// readings don't break it.
 pub proof fn silence_is_never_clear(
   place: Place,
   conditions: Conditions,
@@ -266,6 +277,7 @@ pub proof fn silence_is_never_clear(
   require conditions.has_gauges_for(place) and place.threats.has(threat)
   require every reading in conditions.readings_for(threat) {
     reading.at + conditions.gauges[threat.gauge].max_gap < conditions.now
+      or reading.level > conditions.gauges[threat.gauge].highest
   }
 
   claim for_place(place, conditions, margin).outlook is not :clear(_)
@@ -279,6 +291,7 @@ pub spec fn has_moved_on(later: Conditions, before: Conditions) -> Bool {
     and later.gauges.size == before.gauges.size
     and every index, gauge in before.gauges {
       later.gauges[index].max_gap == gauge.max_gap
+        and later.gauges[index].highest == gauge.highest
         and if gauge.series.readings.last() is some(newest) {
           later.gauges[index].series.readings.has(newest)
             and every reading in later.gauges[index].series.readings {

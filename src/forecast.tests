@@ -56,6 +56,25 @@ test "there's no all-clear after the clock is set back, or for a place that no g
   expect forecast_at(1_010, [], Place { ground: 18, threats: [] }).outlook == :unknown
 }
 
+test "a suspect reading in place of any one takes away the all-clear" {
+  var levels = steady(19)
+  levels[each(0..7)].1 = 20.01
+  expect forecast_at(1_010, [gauge_with(levels, highest: 20)]).outlook == :unknown
+}
+
+test "a gauge whose only readings are suspect has no age" {
+  expect forecast_at(1_010, [gauge_with(steady(190), highest: 20)])
+    == Forecast { outlook: :unknown, read_at: none, is_complete: false }
+}
+
+// Saving it may have deleted a crest that matters again at the earlier time.
+test "there's no all-clear while the clock is behind a suspect reading" {
+  gauges: List<Gauge> = [gauge_with(steady(19) + [(1_020, 190)], highest: 20)]
+  expect forecast_at(1_019, gauges).outlook == :unknown
+  expect forecast_at(1_020, gauges)
+    == Forecast { outlook: :clear(1_180), read_at: 1_000, is_complete: true }
+}
+
 // The village's water is a metre lower here, and two hours later. The gauge has to read over 22.
 const down_the_valley = Place {
   ..village,

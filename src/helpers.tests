@@ -2,14 +2,14 @@
 import ./flood { Conditions, Gauge, Place, Threat, Travel }
 import ./geometry { Point, Segment }
 import ./readings { Reading, Series }
-import ./units { Level, Minute }
+import ./units { highest_level, Level, Minute }
 
 // A gauge that's read at least hourly.
-pub fn gauge_with(levels: [(Minute, Level)]) -> Gauge {
+pub fn gauge_with(levels: [(Minute, Level)], highest: Level = highest_level) -> Gauge {
   var series = Series.new()
   for (at, level) in levels { series.record(Reading { at, level }) }
 
-  Gauge { series, max_gap: 60 }
+  Gauge { series, max_gap: 60, highest }
 }
 
 pub fn conditions_at(now: Minute, gauges: List<Gauge>) -> Conditions {

@@ -976,3 +976,66 @@ test "a highest level may equal the lowest, or stand alone, or be left out" {
     expect report("up", at, metres) == "OK up {at}{ending}"
   })
 }
+
+test "suspect readings count as missing" {
+  with_hill(up_to("25.00"), 6, () => {
+    report_suspect(3h, "25.01")
+    report_suspect(0m, "210.00")
+    expect send(hill) == "UNKNOWN age=6h readings=missing road=none"
+    expect send(lowland) == "FLOOD age=0m readings=missing arrives=4h-9h depth=5.00m road=none"
+  })
+}
+
+test "a river above the highest level is no shallower than at it, and no deeper" {
+  with_hill(up_to("25.00"), 3, () => {
+    report_suspect(0m, each("25.01", "210.00", "9000.00"))
+    expect send(lowland) == "FLOOD age=0m arrives=7h-12h depth=5.00m road=none"
+
+    // The hill is answered as if that reading had never come.
+    expect send(hill) == "CLEAR age=3h for=7h road=none"
+    move_clock(1h + 1m)
+    expect send(hill) == "UNKNOWN age=4h1m readings=missing road=none"
+  })
+}
+
+test "a mistyped correction doesn't turn a warning into an all-clear" {
+  (highest, warning) = each(
+    ("20.00", "WATCH age=0m road=none"),
+    ("22.00", "FLOOD age=0m arrives=7h-12h depth=2.00m road=none"),
+  )
+  with_hill(up_to(highest), 3, () => {
+    expect report("up", time_ago(0m), highest).starts_with("OK")
+    expect send(lowland) == warning
+
+    report_suspect(0m, "220.00", revision: 1)
+    expect send(lowland) == warning
+  })
+}
+
+test "a saved reading is judged by the highest level of the map in use" {
+  with_hill(one_river(lowest_is_15), 6, () => {
+    at = time_ago(0m)
+    flooded = "FLOOD age=0m readings=missing arrives=4h-12h depth=5.00m road=none"
+    expect report("up", at, "35.00") == "OK up {at}"
+    expect send(hill) == flooded
+
+    restart_with(up_to("25.00"))
+    expect send(hill) == "UNKNOWN age=6h readings=missing road=none"
+    report_suspect(0m, "35.00")
+
+    restart_with(up_to("40.00"))
+    expect send(hill) == flooded
+  })
+}
+
+test "a suspect reading ponds no deeper than the highest level, and cuts the road as that would" {
+  map = with_school_road("[[25.0005, 89.0025, 20.5], [25.0055, 89.0025, 20.5]]")
+  with_valley(
+    sloping,
+    map.replace(`"max_gap`, `"highest_level": 21.00, "max_gap`),
+    "210.00",
+    () => {
+      expect ask_in_valley(6, 3) == "{at_the_bottom} road=cut:7h shelter=School ponded=3.00m"
+    },
+  )
+}

@@ -37,23 +37,26 @@ fn parse(line: Str) -> Question? {
 fn size_allowed(request_size: Size) -> Int { 3 * (request_size + header_size) - header_size }
 
 fn conditions_in(district: District, state: State, now: Minute) -> Conditions {
-  // Each gauge has its own limit on the gaps between its readings. Those are just the saved ones
-  // that aren't below its lowest level.
+  // Each gauge has its own highest level, and its own limit on the gaps between its readings. Those
+  // are just the saved ones that aren't below its lowest level.
   claim result.now == now and result.drain_time == district.drain_time
   claim result.gauges.size == district.gauges.size
   claim every number, gauge in district.gauges {
     result.gauges[number].max_gap == gauge.max_gap
+      and result.gauges[number].highest == gauge.highest
       and result.gauges[number].series.readings
         == state.series(gauge.name).readings.filter(reading => reading.level >= gauge.lowest)
   }
 
   claim every number, gauge in result.gauges {
-    gauge.series.covers(now, gauge.max_gap) == is_up_to_date(district, state, number, now)
+    gauge.series.covers(now, gauge.max_gap, gauge.highest)
+      == is_up_to_date(district, state, number, now)
   }
 
   gauges = district.gauges.map(gauge => Gauge {
     series: state.series(gauge.name).at_or_above(gauge.lowest),
     max_gap: gauge.max_gap,
+    highest: gauge.highest,
   })
 
   Conditions { now, drain_time: district.drain_time, gauges }
@@ -88,7 +91,8 @@ fn refuse(reason: Str, now: Minute, max_size: Int) -> Text {
 
 pub spec fn is_up_to_date(district: District, state: State, number: Size, now: Minute) -> Bool {
   district.gauges.get(number) is some(gauge) and any reading in state.series(gauge.name).readings {
-    reading.level >= gauge.lowest and reading.at <= now <= reading.at + gauge.max_gap
+    gauge.lowest <= reading.level <= gauge.highest
+      and reading.at <= now <= reading.at + gauge.max_gap
   }
 }
 
@@ -107,7 +111,7 @@ pub fn respond(line: Str, district: District, state: State, now: Minute) -> Text
   }
 
   // **No all-clear is sent** while a gauge that threatens the place is overdue by its own limit,
-  // whatever it has sent from below its lowest level.
+  // whatever it has sent from below its lowest level or above its highest.
   claim if result.starts_with("CLEAR") {
     parse(line) is some(question)
       and district.site_at(question.position) is some(site)

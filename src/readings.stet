@@ -48,20 +48,24 @@ pub fn Series.at_or_above(take self, lowest: Level) -> Series {
   self
 }
 
-// Whether a reading was taken at this minute, or at most `max_gap` before it.
-pub spec fn Series.covers(self, minute: Int, max_gap: Int) -> Bool {
-  any reading in @readings { reading.at <= minute <= reading.at + max_gap }
+// Whether a reading that isn't above `highest` was taken at this minute, or at most `max_gap`
+// before it.
+pub spec fn Series.covers(self, minute: Int, max_gap: Int, highest: Level) -> Bool {
+  any reading in @readings {
+    reading.level <= highest and reading.at <= minute <= reading.at + max_gap
+  }
 }
 
-// Returns the first minute, from `since` on, for which a reading is missing.
-pub fn Series.first_gap(self, since: Int, max_gap: Minutes) -> Int {
-  claim result >= since and not @covers(result, max_gap)
-  claim every minute in since..result { @covers(minute, max_gap) }
+// Returns the first minute, from `since` on, for which a reading is missing. One that's above
+// `highest` counts as missing.
+pub fn Series.first_gap(self, since: Int, max_gap: Minutes, highest: Level) -> Int {
+  claim result >= since and not @covers(result, max_gap, highest)
+  claim every minute in since..result { @covers(minute, max_gap, highest) }
 
   var gap = since
   for reading in @readings {
     if reading.at > gap { break }
-    gap = max(gap, reading.at + max_gap + 1)
+    if reading.level <= highest { gap = max(gap, reading.at + max_gap + 1) }
   }
 
   gap

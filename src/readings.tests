@@ -23,7 +23,17 @@ test "a gap begins when a reading is overdue, even if later ones came" {
   var series = Series {}
   for at in [100, 160, 300] { series.record(Reading { at, level: 20 }) }
 
-  expect series.first_gap(99, max_gap: 60) == 99
-  expect series.first_gap(100, max_gap: 60) == 221
-  expect series.first_gap(300, max_gap: 60) == 361
+  expect series.first_gap(99, max_gap: 60, highest: 20) == 99
+  expect series.first_gap(100, max_gap: 60, highest: 20) == 221
+  expect series.first_gap(300, max_gap: 60, highest: 20) == 361
+}
+
+test "a reading above the highest level fills no gap" {
+  var series = Series {}
+  for (at, level) in [(100, Level(20)), (160, Level(20.01)), (220, Level(20))] {
+    series.record(Reading { at, level })
+  }
+
+  expect series.first_gap(100, max_gap: 60, highest: 20) == 161
+  expect series.first_gap(100, max_gap: 60, highest: 20.01) == 281
 }
