@@ -28,6 +28,7 @@
 - A saved reading that the map puts below its gauge's `lowest_level` is still kept, so it takes a higher revision to replace it.
 - A suspect reading fills no gap, and doesn't count for `for=`, or for the age of CLEAR or UNKNOWN. It brings `readings=missing` only if it leaves a gap, so a place that `highest_level` doesn't come near stays CLEAR until the gauge is overdue.
 - For FLOOD, WATCH and the road, and for their ages, times and depths, a suspect reading counts as one of exactly `highest_level`.
+- However long a gauge sends only suspect readings, its last believed one is kept, to give UNKNOWN its age. If a new map leaves it with no believed reading, that's `age=unknown`.
 - A suspect report with a higher revision replaces the saved reading, like any other correction.
 - A report that's wrong in several ways gets the first of `signature`, `malformed`, `gauge`, `future` or `expired`, `low` and `conflict`.
 - While the clock is earlier than a gauge's newest reading, even a suspect one, that gauge gives no all-clear.

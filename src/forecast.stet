@@ -47,7 +47,7 @@ pub spec fn is_safe(place: Place, conditions: Conditions, margin: Drop) -> Bool 
 // When this threat's gauge last gave a reading that isn't suspect.
 pub spec fn last_believed(conditions: Conditions, threat: Threat) -> Minute? {
   gauge = try conditions.gauges.get(threat.gauge)
-  gauge.series.readings.last_where(reading => not (reading.level > gauge.highest))?.at
+  gauge.series.last_read_at(gauge.highest)
 }
 
 // The river may have risen just after that reading, and its water may come at the fastest.
@@ -69,7 +69,7 @@ pub spec fn is_quietest(at: Int, threats: [Threat], conditions: Conditions) -> B
 
 fn last_read_at(conditions: Conditions, threat: Threat) -> Minute? {
   gauge = conditions.gauges[threat.gauge]
-  gauge.series.readings.last_where(reading => reading.level <= gauge.highest)?.at
+  gauge.series.last_read_at(gauge.highest)
 }
 
 fn has_no_gap(conditions: Conditions, threat: Threat) -> Bool {

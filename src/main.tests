@@ -1039,3 +1039,16 @@ test "a suspect reading ponds no deeper than the highest level, and cuts the roa
     },
   )
 }
+
+test "a gauge that's stuck too high is still as old as its last believed reading" {
+  with_hill(up_to("25.00"), 3, () => {
+    for hours in 3..=48 by 3 {
+      report_suspect(0m, "99.99")
+      if hours > 4 {
+        expect send(hill) == "UNKNOWN age={hours}h readings=missing road=none"
+      }
+
+      move_clock(3h)
+    }
+  })
+}

@@ -34,11 +34,25 @@ pub fn Series.record(edit self, reading: Reading) fails Conflict {
   }
 }
 
-pub fn Series.forget_before(edit self, minute: Int) {
-  claim every held in old @readings { @readings.has(held) == (held.at >= minute) }
+// When the newest reading that isn't above `highest` was taken.
+pub fn Series.last_read_at(self, highest: Level) -> Minute? {
+  claim (result is none) == every held in @readings { held.level > highest }
+  claim if result is some(at) {
+    (any held in @readings { held.level <= highest and held.at == at })
+      and every held in @readings { held.level > highest or held.at <= at }
+  }
 
-  expired = @readings.find_where(held => held.at >= minute) else @readings.size
-  @readings.remove_range(0, expired)
+  @readings.last_where(held => held.level <= highest)?.at
+}
+
+// Keeps the newest reading that isn't above `highest`, however old, since it gives the gauge's age.
+pub fn Series.forget_before(edit self, minute: Int, highest: Level) {
+  claim every held in old @readings {
+    @readings.has(held) == (held.at >= minute or held.at == (old self).last_read_at(highest))
+  }
+
+  spared = @last_read_at(highest)
+  @readings.retain(held => held.at >= minute or held.at == spared)
 }
 
 pub fn Series.at_or_above(take self, lowest: Level) -> Series {

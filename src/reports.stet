@@ -40,16 +40,16 @@ fn parse(line: Str) -> Report? {
   Report { gauge, reading }
 }
 
-fn save(report: Report, memory: Int) fails Refusal {
-  claim before State.record(_, gauge, reading, kept_for) {
-    gauge == report.gauge and reading == report.reading and kept_for == memory
+fn save(report: Report, memory: Int, highest: Level) fails Refusal {
+  claim before State.record(_, gauge, reading, kept_for, limit) {
+    gauge == report.gauge and reading == report.reading and kept_for == memory and limit == highest
   }
 
   claim if succeeds { saved_state.Database.change returned _ }
 
   database.change(
     rules.no_caller(),
-    (state, _) => state.record(report.gauge, report.reading, memory),
+    (state, _) => state.record(report.gauge, report.reading, memory, highest),
   ) catch e {
     match e {
       Conflict(_) => fail Refusal.conflict
@@ -66,7 +66,7 @@ fn accept(line: Str, key: settings.Secret, district: District, now: Minute) -> (
     fails Refusal {
   // **What's saved** is what the signed part says. It's of a gauge on the map, isn't from the
   // future or below that gauge's lowest level, and is kept for that gauge's own memory.
-  claim before save(report, memory) {
+  claim before save(report, memory, highest) {
     signed_part(line, key) is some(message)
       and parse(message) == report
       and report.reading.at <= now
@@ -74,10 +74,11 @@ fn accept(line: Str, key: settings.Secret, district: District, now: Minute) -> (
         gauge.name == report.gauge
           and report.reading.level >= gauge.lowest
           and memory == district.memory(number)
+          and highest == gauge.highest
       }
   }
 
-  claim if succeeds { save(result.0, _) returned _ }
+  claim if succeeds { save(result.0, _, _) returned _ }
   claim if succeeds {
     any gauge in district.gauges {
       gauge.name == result.0.gauge and result.1 == (result.0.reading.level > gauge.highest)
@@ -95,8 +96,9 @@ fn accept(line: Str, key: settings.Secret, district: District, now: Minute) -> (
   // A reading with a mistyped date would otherwise pass for a fresh one when that date came.
   if report.reading.at > now { fail :future }
   if report.reading.level < district.gauges[gauge].lowest { fail :low }
-  save(report, memory)
-  (report, report.reading.level > district.gauges[gauge].highest)
+  highest = district.gauges[gauge].highest
+  save(report, memory, highest)
+  (report, report.reading.level > highest)
 }
 
 // Replies OK only once the reading is on disk.

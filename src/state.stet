@@ -2,6 +2,7 @@
 import server/saved_state
 import server/store
 import ./readings { Reading, Series }
+import ./units { highest_level, Level }
 
 pub type State { gauges: store.Table<Text, Series> = store.Table() }
 
@@ -17,8 +18,15 @@ pub fn State.new() -> State { State {} }
 
 pub fn State.series(self, gauge: Str) -> Series { @gauges.get(gauge) else Series.new() }
 
-// Also drops the readings that are more than `memory` minutes older than this one.
-pub fn State.record(edit self, gauge: Str, reading: Reading, memory: Int) {
+// Also drops the readings that are more than `memory` minutes older than this one, but for the
+// newest that isn't above `highest`.
+pub fn State.record(
+  edit self,
+  gauge: Str,
+  reading: Reading,
+  memory: Int,
+  highest: Level = highest_level,
+) {
   // **Nothing else is lost.** A reading goes only if it's that old, or if this one corrects it.
   claim if succeeds and memory >= 0 { @series(gauge).readings.has(reading) }
   claim every held in (old self).series(gauge).readings {
@@ -31,6 +39,6 @@ pub fn State.record(edit self, gauge: Str, reading: Reading, memory: Int) {
 
   var series = @series(gauge)
   series.record(reading)
-  series.forget_before(reading.at - memory)
+  series.forget_before(reading.at - memory, highest)
   @gauges.put(gauge, series)
 }
