@@ -2,11 +2,14 @@
 // never deletes a reading. Its map is one row of cells, and its heights are whole metres.
 import random
 
-// `max_gap` and `lowest` are its gauge's, and `column` is its channel's.
-pub data ModelStation { max_gap: Int?, column: Int?, lowest: Int? = none }
+// `max_gap`, `lowest` and `highest` are its gauge's, and `column` is its channel's.
+pub data ModelStation { max_gap: Int?, column: Int?, lowest: Int? = none, highest: Int? = none }
 
 pub data ModelStretch { from: Int, to: Int, fastest: Int, slowest: Int, fall: Int }
-pub data ModelReading { station: Int, at: Int, level: Int }
+
+// The server may have deleted a reading that `is_spent`. That may only show in the age of UNKNOWN,
+// if a new map leaves the gauge with no later reading to believe.
+pub data ModelReading { station: Int, at: Int, level: Int, is_spent: Bool = false }
 
 // One road runs east along the whole row, at the height `road`.
 pub data Basin {
@@ -45,9 +48,10 @@ pub fn random_basin(edit rng: random.Rng) -> Basin {
   Basin { ground, stations, stretches, drain: rng.below(60), road: 12 + rng.below(4) }
 }
 
-pub fn Basin.draw_lowest_levels(edit self, edit rng: random.Rng) {
+pub fn Basin.draw_limits(edit self, edit rng: random.Rng) {
   for edit station in @stations {
     station.lowest = if rng.below(3) == 0 { none } else { 8 + rng.below(3) }
+    station.highest = if rng.below(3) == 0 { none } else { 10 + rng.below(8) }
   }
 }
 
@@ -55,13 +59,18 @@ pub fn Basin.is_too_low(self, station: Int, level: Int) -> Bool {
   @stations[station].lowest is some(lowest) and level < lowest
 }
 
+pub fn Basin.is_suspect(self, station: Int, level: Int) -> Bool {
+  @stations[station].highest is some(highest) and level > highest
+}
+
 pub fn Basin.map_text(self) -> Text {
   var stations = List<Text>()
-  for index, ModelStation { max_gap, column, lowest } in @stations {
+  for index, ModelStation { max_gap, column, lowest, highest } in @stations {
     var fields = "\"name\": \"s{index}\""
     floor = if lowest is some(level) { ", \"lowest_level\": {level}" } else { "" }
+    ceiling = if highest is some(level) { ", \"highest_level\": {level}" } else { "" }
     if max_gap is some(gap) {
-      fields.add(", \"gauge\": \{\"max_gap_minutes\": {gap}{floor}}")
+      fields.add(", \"gauge\": \{\"max_gap_minutes\": {gap}{floor}{ceiling}}")
     }
 
     if column is some(x) {
@@ -123,6 +132,22 @@ pub fn Basin.oldest_accepted(self, station: Int) -> Int {
   }
 
   (@stations[station].max_gap else panic("it has a gauge")) + slowest + @drain
+}
+
+pub fn Basin.record(edit self, station: Int, at: Int, level: Int) {
+  @readings.push(ModelReading { station, at, level })
+  too_old = at - @oldest_accepted(station)
+  last_heard = @readings
+    .filter(
+      each => each.station == station and not each.is_spent and not @is_suspect(station, each.level)
+    )
+    .map(each => each.at)
+    .max()
+  for edit each in @readings {
+    if each.station == station and each.at < too_old and each.at != last_heard {
+      each.is_spent = true
+    }
+  }
 }
 
 // Whether both columns are channels, and the second is downstream of the first.
@@ -202,8 +227,19 @@ fn Basin.sources(self, spots: [(Int, Int)]) -> List<Source> {
 
 fn Basin.believed(self, source: Source) -> List<ModelReading> {
   @readings.filter(
-    each => each.station == source.station and not @is_too_low(each.station, each.level)
+    each => each.station == source.station
+      and not @is_too_low(each.station, each.level)
+      and not @is_suspect(each.station, each.level)
   )
+}
+
+// A higher river is never shallower, so a suspect reading warns as one at the highest level would.
+fn Basin.warning_readings(self, source: Source) -> List<ModelReading> {
+  highest = @stations[source.station].highest else return @believed(source)
+  @believed(source)
+    + @readings
+      .filter(each => each.station == source.station and @is_suspect(each.station, each.level))
+      .map(each => ModelReading { ..each, level: highest })
 }
 
 fn Basin.times_read(self, source: Source) -> List<Int> {
@@ -214,7 +250,7 @@ data Surge { opens: Int, closes: Int, level: Int, read_at: Int }
 
 fn Basin.surges(self, sources: [Source], rise: Int, now: Int) -> List<Surge> {
   sources.flat_map(source => {
-    @believed(source)
+    @warning_readings(source)
       .filter(
         reading => reading.level + rise > source.floods_above
           and now - reading.at <= source.max_gap + source.slowest + @drain
@@ -281,7 +317,8 @@ fn Basin.about_home(self, cell: Int, now: Int) -> Text {
 
   var age = 0, waits = List<Int>()
   for source in sources {
-    newest = @times_read(source).max() else return "UNKNOWN age=unknown{caveat}"
+    kept = @believed(source).filter(reading => not reading.is_spent)
+    newest = kept.map(reading => reading.at).max() else return "UNKNOWN age=unknown{caveat}"
     age = max(age, now - newest)
     waits.push(max(newest + source.fastest - now, 0))
   }

@@ -7,7 +7,7 @@ import server/scenarios {
   checkpoint, power_loss, send_sigterm, set_disk_fault, start, move_clock, udp_connect_to,
   write_bytes,
 }
-import ./basin_model { Basin, ModelReading }
+import ./basin_model { Basin }
 import ./helpers { example_ground, example_map, grid_text }
 
 with scenarios
@@ -331,8 +331,9 @@ fn report_at_random(edit basin: Basin, station: Int, edit rng: random.Rng) {
   } else if basin.is_too_low(station, level) {
     expect reply == "ERR low"
   } else {
-    expect reply == "OK s{station} {stamp}"
-    basin.readings.push(ModelReading { station, at, level })
+    ending = if basin.is_suspect(station, level) { " suspect" } else { "" }
+    expect reply == "OK s{station} {stamp}{ending}"
+    basin.record(station, at, level)
   }
 }
 
@@ -342,7 +343,7 @@ fn compare_with_model(seed: u32, may_follow_valley: Bool) {
   var basin = basin_model.random_basin(edit rng)
   while basin.lost_gauge() is not none { basin = basin_model.random_basin(edit rng) }
 
-  basin.draw_lowest_levels(edit rng)
+  basin.draw_limits(edit rng)
   basin.follows_valley = may_follow_valley
   ground = grid_text([basin.ground.map(height => "{height}").join(" ")])
   with_district(ground, basin.map_text(), () => {
@@ -356,7 +357,7 @@ fn compare_with_model(seed: u32, may_follow_valley: Bool) {
 
       if rng.below(30) == 0 {
         power_loss()
-        basin.draw_lowest_levels(edit rng)
+        basin.draw_limits(edit rng)
         if may_follow_valley { basin.follows_valley = not basin.follows_valley }
         scenarios.write_file("map.json", basin.map_text())
         start([])
