@@ -3,7 +3,7 @@
 pub type Metres = Decimal(2)
 
 // A height above the map's datum, of water, ground or anything that's built on it.
-pub type Level = Metres where lowest_level <= it <= highest_level
+pub type Level = Metres where lowest_level <= it <= 9_000
 pub const lowest_level: Metres = -500
 pub const highest_level: Metres = 9_000
 
