@@ -1,6 +1,7 @@
 // Decides what to tell someone about a place, and says how old that news is.
 import ./flood { Conditions, Flood, Place, Threat }
-import ./units { Drop, Metres, Minute }
+import ./readings { Reading }
+import ./units { Drop, Level, Metres, Minute }
 
 pub type Outlook =
   | flood(Flood)
@@ -283,6 +284,71 @@ pub proof fn silence_is_never_clear(
   claim for_place(place, conditions, margin).outlook is not :clear(_)
 }
 
+// Whether a reading from one of the place's gauges floods it, and that gauge's highest level could
+// give this depth there.
+pub spec fn could_give(depth: Metres, place: Place, conditions: Conditions) -> Bool {
+  any threat in place.threats {
+    threat.gauge < conditions.gauges.size
+      and depth <= conditions.gauges[threat.gauge].highest - threat.travel.fall - place.ground
+      and any reading in conditions.readings_for(threat) {
+        flood.floods(place, conditions, 0, threat, reading)
+      }
+  }
+}
+
+// **No water is deeper** than the highest level of a gauge that it comes from could give.
+pub proof fn no_depth_is_beyond_the_highest_level(
+  place: Place,
+  lowered: Place?,
+  conditions: Conditions,
+  margin: Drop,
+) {
+  require conditions.has_gauges_for(place)
+  require if lowered is some(other) { conditions.has_gauges_for(other) }
+
+  spec told = with_valley(place, lowered, conditions, margin)
+  claim if told.outlook is :flood(found) { could_give(found.depth, lowered else place, conditions) }
+  claim if told.ponded is some(depth) { could_give(depth, place, conditions) }
+}
+
+// Whether `after` is `before` with more readings that are above `highest`, which may have replaced
+// others.
+pub spec fn has_gained_suspects(after: [Reading], before: [Reading], highest: Level) -> Bool {
+  (every reading in after { reading.level > highest or before.has(reading) })
+    and every reading in before {
+      any other in after {
+        other == reading or (other.at == reading.at and other.level > highest)
+      }
+    }
+}
+
+pub spec fn differs_by_suspects(after: Conditions, before: Conditions) -> Bool {
+  after.now == before.now
+    and after.drain_time == before.drain_time
+    and after.gauges.size == before.gauges.size
+    and every index, gauge in before.gauges {
+      after.gauges[index].max_gap == gauge.max_gap
+        and after.gauges[index].highest == gauge.highest
+        and has_gained_suspects(
+          after.gauges[index].series.readings,
+          gauge.series.readings,
+          gauge.highest,
+        )
+    }
+}
+
+// **A suspect reading never helps** to make a home or a road safe, even by replacing another.
+pub proof fn suspects_never_make_safe(
+  place: Place,
+  before: Conditions,
+  after: Conditions,
+  margin: Drop,
+) {
+  require differs_by_suspects(after, before)
+
+  claim if is_safe(place, after, margin) { is_safe(place, before, margin) }
+}
+
 // Whether `later` is what's known after time has passed. Each gauge still has its newest reading of
 // `before`, and any reading that's new to it was taken since that one.
 pub spec fn has_moved_on(later: Conditions, before: Conditions) -> Bool {
@@ -317,6 +383,11 @@ pub proof fn no_flood_comes_sooner_than_promised(
   }
 
   if for_place(place, before, margin).outlook is :clear(until) {
+    prove every threat in place.threats {
+      before.readings_for(threat).last() is some(newest)
+        and until <= newest.at + threat.travel.fastest
+    }
+
     prove every threat in place.threats {
       every index, reading in later.readings_for(threat) {
         if flood.floods(place, later, 0, threat, reading) {

@@ -156,6 +156,31 @@ pub proof fn higher_readings_stay_higher(district: District, low: State, high: S
   claim flood.is_no_lower(conditions_in(district, high, now), conditions_in(district, low, now))
 }
 
+// **Suspect readings** that are saved never give CLEAR or an open road where there was none before.
+pub proof fn saved_suspects_never_make_safe(
+  district: District,
+  before: State,
+  after: State,
+  now: Minute,
+  place: Place,
+) {
+  require every gauge in district.gauges {
+    forecast.has_gained_suspects(
+      after.series(gauge.name).readings,
+      before.series(gauge.name).readings,
+      gauge.highest,
+    )
+  }
+
+  spec with_them = conditions_in(district, after, now)
+  spec without = conditions_in(district, before, now)
+  claim if forecast.is_safe(place, with_them, district.margin) {
+    forecast.is_safe(place, without, district.margin)
+  }
+
+  forecast.suspects_never_make_safe(place, without, with_them, district.margin)
+}
+
 // **A crest is kept until it has passed.** A reading that's older than its gauge's memory floods no
 // place in the district, and fills no gap that matters to one, so deleting it takes away neither.
 pub proof fn old_readings_are_spent(
