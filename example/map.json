@@ -2,7 +2,7 @@
   "drain_minutes": 720,
   "margin": 0.30,
   "stations": [
-    {"name": "border", "gauge": {"max_gap_minutes": 240, "lowest_level": 16.00}},
+    {"name": "border", "gauge": {"max_gap_minutes": 240, "lowest_level": 16.00, "highest_level": 26.00}},
     {"name": "ferry"},
     {"name": "bazar", "channel": [[25.299, 89.634], [25.333, 89.634], [25.333, 89.641], [25.299, 89.641]]}
   ],

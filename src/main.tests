@@ -1053,3 +1053,16 @@ test "a gauge that's stuck too high is still as old as its last believed reading
     }
   })
 }
+
+test "in the example, a slipped decimal point is pointed out, and leaves the upland dry" {
+  with_server(() => {
+    report_quiet_day()
+    at = time_ago(20m)
+    expect report("border", at, "236.5") == "OK border {at} suspect"
+    expect send(village) == "FLOOD age=20m arrives=9h-11h40m depth=3.60m road=cut:9h {school}"
+    expect send("WHEN 25.308 89.604") == "WATCH age=20m road=watch {school}"
+
+    expect report("border", at, "23.65", revision: 1) == "OK border {at}"
+    expect send(village) == "FLOOD age=20m arrives=9h-11h40m depth=1.25m road=cut:9h {school}"
+  })
+}

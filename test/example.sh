@@ -30,7 +30,10 @@ done
 expect "$(ask)" "CLEAR age=3h* road=open shelter=High-School"
 expect "$(GAUGE_KEY="somebody else's key" "$example/report.sh" "$PORT" border now 30)" "ERR signature"
 expect "$("$example/report.sh" "$PORT" border now -99.99)" "ERR low"
-expect "$("$example/report.sh" "$PORT" border "20 minutes ago" 23.65)" "OK border *"
+at=$(date -u -d "20 minutes ago" +%Y-%m-%dT%H:%M:00.000Z)
+expect "$("$example/report.sh" "$PORT" border "$at" 236.5)" "OK border $at suspect"
+expect "$(ask)" "FLOOD age=2?m arrives=* depth=3.60m road=cut:* shelter=High-School"
+expect "$("$example/report.sh" "$PORT" border "$at" 23.65 1)" "OK border $at"
 
 kill -KILL "$server"
 wait "$server" || true

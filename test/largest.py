@@ -22,7 +22,7 @@ def embanked_district(rng, fall=0.05):
     def station(i):
         north, south = 26 - i / STATIONS, 26 - (i + 1) / STATIONS
         channel = [[north, 89.99], [north, 90], [south, 90], [south, 89.99]]
-        return {"name": f"s{i}", "gauge": {"max_gap_minutes": 60}, "channel": channel}
+        return {"name": f"s{i}", "gauge": {"max_gap_minutes": 60, "highest_level": 23.5}, "channel": channel}
 
     def stretch(i):
         return {"from": f"s{i}", "to": f"s{i + 1}", "fastest_minutes": 10, "slowest_minutes": 15, "fall": fall}
@@ -100,12 +100,13 @@ def connect():
     return client
 
 
-def report(client, gauge, minutes_ago, level):
+def report(client, gauge, minutes_ago, level, revision=0):
     at = time.strftime("%Y-%m-%dT%H:%M:00Z", time.gmtime(time.time() - 60 * minutes_ago))
-    message = f"LEVEL s{gauge} {at} {level} 0".encode()
+    message = f"LEVEL s{gauge} {at} {level} {revision}".encode()
     client.send(message + b" " + hmac.new(KEY, message, "sha256").hexdigest().encode())
     reply = client.recv(512)
     assert reply.startswith(b"OK"), reply
+    return reply
 
 
 def ask_from_many_phones(warning, detail):
@@ -142,6 +143,12 @@ with serving(valley_district(rng)):
     phone.send(b"WHEN 25.0005 89.5005".ljust(60))
     details = dict(word.split("=") for word in phone.recv(512).decode().split()[1:])
     assert round(100 * (float(details["ponded"][:-1]) - float(details["depth"][:-1]))) == 2 * (STATIONS - 1), details
+
+    # A slipped decimal point makes it no deeper, since the river was at its highest level already.
+    assert report(connect(), 0, 5, "235.00", revision=1).endswith(b" suspect")
+    phone.send(b"WHEN 25.0005 89.5005".ljust(60))
+    later = dict(word.split("=") for word in phone.recv(512).decode().split()[1:])
+    assert (later["depth"], later["ponded"]) == (details["depth"], details["ponded"]), later
 
 for follow_valley in [False, True]:
     with serving({**surveyed_district(), "follow_valley": follow_valley}):
