@@ -53,7 +53,7 @@ Send `LEVEL gauge time metres revision signature`. The time is RFC 3339, and the
 
 **Senders must repeat a report until there's a reply.** Reports share their port with questions, so a crowd of questions can push them out, just when they matter most. On the largest map with 64 reaches, 2,000 questions a second pushed out about 7 reports in 10.
 
-The reply is `OK gauge time` once the reading is on disk. Otherwise it's `ERR` and one of `signature`, `malformed`, `gauge` (not on the map), `future`, `expired` (too old to matter), `low` (below the gauge's `lowest_level`, even if it's a correction), `conflict` (it needs a higher revision) or `unsaved` (try again).
+The reply is `OK gauge time` once the reading is on disk, or `OK gauge time suspect` if it's also above the gauge's `highest_level`. **Check a suspect reading,** and if it's wrong, send the right one with a higher revision. A report that isn't saved gets `ERR` and one of `signature`, `malformed`, `gauge` (not on the map), `future`, `expired` (too old to matter), `low` (below the gauge's `lowest_level`, even if it's a correction), `conflict` (it needs a higher revision) or `unsaved` (try again).
 
 ## The map
 `--ground` is an ESRI ASCII grid in degrees, with no holes and up to a million cells. `--map` is JSON, like example/map.json. Positions are `[latitude, longitude]`, and all heights and readings are in metres above one datum. Restart the server after changing either file.
@@ -63,11 +63,16 @@ The reply is `OK gauge time` once the reading is on disk. Otherwise it's `ERR` a
 | `drain_minutes` | How long water stays on the land after the river drops. |
 | `margin` | How near to a flood, in metres, the river has to come for a WATCH. |
 | `follow_valley` | Whether a flood gets lower and later as it goes down the valley, as is told below. It's `true` or `false`, and false if it's left out. |
-| `stations` | Up to 64 named points on the rivers, from upstream down. One may have a `gauge`, whose readings are missing if they're more than `max_gap_minutes` apart. Keep that under twice the usual interval, so that one lost reading is noticed. **Give every gauge a `lowest_level`,** a little below the lowest that its river ever falls, or a dead sensor's 0.00 or -99.99 is believed and gives CLEAR. A report below it is refused, and a saved reading counts as missing for as long as the map puts it below. The server won't start if a gauge's water gets to no channel, at its own station or down the stretches. A station that's on the map has a `channel`, which outlines its part of the river from bank to bank. It may be narrower than a cell, but has to hold at least one cell's centre. Keep it on the river's side of the embankments. |
+| `stations` | Up to 64 named points on the rivers, from upstream down. One may have a `gauge`, whose readings are missing if they're more than `max_gap_minutes` apart. Keep that under twice the usual interval, so that one lost reading is noticed. **Give every gauge a `lowest_level`,** a little below the lowest that its river ever falls, or a dead sensor's 0.00 or -99.99 is believed and gives CLEAR. A report below it is refused, and a saved reading counts as missing for as long as the map puts it below. A gauge may also have a `highest_level`, as is told below, which can't be below its `lowest_level`. The server won't start if a gauge's water gets to no channel, at its own station or down the stretches. A station that's on the map has a `channel`, which outlines its part of the river from bank to bank. It may be narrower than a cell, but has to hold at least one cell's centre. Keep it on the river's side of the embankments. |
 | `stretches` | The river `from` one station `to` another, with its `fastest_minutes`, its `slowest_minutes`, and the `fall` of its surface. |
 | `embankments` | Each `crest` is a line of `[latitude, longitude, height]`. Leave a gap for a breach. Any gap counts, so run an embankment right into the high ground or the embankment that it ends against. |
 | `culverts` | Sluices, pipes and narrow canals, `from` one position `to` another, with the height of their `sill`. |
 | `roads` | Each `surface` is a line like a crest, which ends at the road's `shelter`. Give a road on an embankment the crest's own positions, since one that's drawn on the river's side is reached through the water there. |
+
+### A gauge's highest level
+Decimal points slip, and without a `highest_level`, 236.5 for 23.65 floods every hill. A reading above `highest_level` is suspect, and one that's exactly at it isn't. It's saved, and its sender is told. It counts as missing, so it fills no gap and doesn't renew a CLEAR. But the river may really be that high, so until it's corrected or has drained, **it still warns as a reading of exactly `highest_level` would,** and no deeper. Saved readings are judged by the map in use, so the level can be changed at any restart.
+
+**Choose a level that the river could never reach,** such as a metre or two above its record flood, and not its danger level. If it's too low, a real flood above it is told as too shallow, and places that only the extra height would flood get no FLOOD. They can even stay CLEAR until the gauge is overdue. So if a suspect reading turns out to be right, raise the level and restart at once. If it's too high, a mistyped reading warns more places, of deeper water.
 
 ### Where rivers meet
 Water gets into another station's channel whenever it gets into any ground that the channel runs through. It keeps its own river's level and times, fills that whole channel, and goes on over its banks or into the next channel. So a big flood crosses a khal or backs up a tributary, and its gauges have to be heard from before the land there is CLEAR. Draw a tributary's channel right up to the river's, so that they're joined even through a high bank. But a channel that's drawn across an embankment, even slightly, can take water past it. So where a khal has a sluice, end its channel at the embankment, and give the sluice as a culvert.
@@ -91,13 +96,14 @@ On a million cells with 4 reaches, the server took 2 s and 240 MB to start, and 
 With `follow_valley`, and a road down the whole valley, 4 reaches took 2 s and 370 MB, and answered about 7,000 questions a second. For 64 reaches it was about 20 s, 1.6 GB and 150 a second, or 50 a second with a stretch between every two. 64 rivers side by side took 1.9 GB. Those times are on four cores. On one, the slowest of these maps took 40 s to start.
 
 ## What's proved
-**The forecast,** given a place's barriers and travel times. With `follow_valley`, those are the lowered water's, and the next list says what's added:
+**The forecast,** given a place's barriers and travel times. With `follow_valley`, those are the lowered water's, and the next list says what's added. A suspect reading counts as one of `highest_level` for a warning, and as missing for a gap, for `for=` and for the age of an all-clear:
 - With travel times unchanged, higher readings, or more of them, never take away a flood warning or make it shallower.
 - A flood is forecast exactly when a reading that hasn't yet drained tops both the barrier and the ground. The depth is the greatest that such a reading gives.
 - The window opens at the soonest that any such reading's water could come, counting from the reading before it at the fastest travel. It closes when the first of them must have come, at the slowest.
 - The all-clear comes exactly when no reading comes within the margin, and each of the place's gauges has no gap in all the time whose water could still matter, and no reading that's ahead of the clock. A road is `open` on exactly the same terms.
 - The time in `for=` ends exactly when a rise just after some gauge's newest reading could first arrive. Whatever the gauges read next, no later forecast has the water arriving sooner, unless older readings are corrected or filled in.
 - An all-clear is as old as its quietest gauge, and a warning as old as the newest reading that raises it.
+- Adding suspect readings, or replacing others with them, never gives an all-clear or an open road where there was none. No depth, ponded or not, is more than the `highest_level` of a gauge that floods the place could give. Both hold with `follow_valley` too.
 
 **With `follow_valley`,** given a place's barriers and travel times both with it and without:
 - A place is `CLEAR`, or a road `open`, exactly when it would be so both for the lowered water and without `follow_valley`. So following the valley never gives either where it wouldn't be given without.
@@ -109,15 +115,16 @@ With `follow_valley`, and a road down the whole valley, 4 reaches took 2 s and 3
 - With `follow_valley`, given each channel's barriers and what each cell is beside, no gauge whose water has a path to a home or to its way to shelter is left out or given a higher barrier. It has the travel to a cell that gives the home its ground, and to each part of the way. Finding those barriers, travels and cells at startup is only tested.
 - Without `follow_valley`, and for ponded water, given the links between channels, a flood goes on from each channel that it fills, and never fills one that's downstream of where it started. Making those links is only tested, and so are finding which channels are downstream and keeping water from passing straight into them.
 - Every stretch carries each gauge above it, with a window that's wide enough for that stretch, and no more fall than it has. That the window is no wider, and the fall no less, is only tested.
-- Each gauge is judged by its own `max_gap_minutes`, and by just those of its own saved readings that aren't below its `lowest_level`.
+- Each gauge is judged by its own `max_gap_minutes` and `highest_level`, and by just those of its own saved readings that aren't below its `lowest_level`.
 - Without `follow_valley`, and for ponded water, given each reach's gauges, its barriers and the levels at which it fills the others, no gauge whose water has a path to a home or to its way to shelter, directly or through other channels, is left out, or given a higher barrier or another gauge's travel times. Handing each reach those at startup is only tested, and so is that a place's barrier isn't too low.
 - The way to shelter always counts the ground at the house, however near or high the road is. Finding the rest of the way is only tested.
 
 **Replies and readings:**
-- However short a reply to a question has to be, it begins with a warning and an age. It says `FLOOD` or `CLEAR` exactly when that place's forecast does, and never `CLEAR` while one of the place's gauges is overdue, whatever it has sent from below its `lowest_level`. Telling `WATCH` from `UNKNOWN` is only tested, and so is turning a reading's time into the figure in `age=`.
+- However short a reply to a question has to be, it begins with a warning and an age. It says `FLOOD` or `CLEAR` exactly when that place's forecast does, and never `CLEAR` while one of the place's gauges is overdue, whatever it has sent from below its `lowest_level` or above its `highest_level`. Telling `WATCH` from `UNKNOWN` is only tested, and so is turning a reading's time into the figure in `age=`.
 - The details for `arrives=`, `depth=` and `for=` are made from the forecast's own figures. Spelling minutes as `2h5m`, the time in `road=cut:`, and putting the details into the reply, `road=` included, are only tested.
 - Saving a reading removes only the one that it corrects, and those of its gauge that are too old to flood any place or to fill a gap that matters, in any part of the valley.
 - A reading is saved only if its signature is right and it isn't below its gauge's `lowest_level`, and is confirmed only after the store has taken it. The key is read only to check its length and a signature, and a wrong signature always gets `ERR signature`.
+- A report that's saved is found to be suspect exactly when it's above its gauge's `highest_level`. Putting `suspect` into the reply is only tested.
 
 The proofs take the store's library on trust, and say nothing of a call that panics. Indexes and arithmetic that aren't proved safe are checked at run time. If such a check fails, the datagram gets no reply, or the server doesn't start.
 
@@ -127,7 +134,7 @@ The proofs take the store's library on trust, and say nothing of a call that pan
 - **That a flood gets into just the channels that it should.** It's compared with pouring water over random maps of four channels, and tried on winding khals and on narrow channels that join in high ground.
 - **That a flood follows the valley.** Each place's level and times are compared with pouring water over random maps with falls, culverts and four channels, and the nearest channel with measuring to every cell. Embankments and narrow channels are tried on examples, and on random maps with no fall, where following the valley has to change nothing.
 - **That the walk to a road counts all the ground that it crosses, and crosses no river.** It's tried on random raised roads, roads on embankments and winding rivers.
-- **The whole server, from the map to the reply.** It's compared with a model that never deletes a reading, on random rivers with several unlike gauges and reaches, late, lost and too low readings, and power failures, with and without `follow_valley`. That model's map is one row of cells, with no embankments.
+- **The whole server, from the map to the reply.** It's compared with a model that forecasts from every reading ever sent, on random rivers with several unlike gauges and reaches, late, lost, too low and suspect readings, and power failures, with and without `follow_valley`. That model's map is one row of cells, with no embankments.
 - Reading the map, questions and reports, and placing a position and finding its ground's height.
-- That a map is refused if a gauge's water gets to no channel.
+- That a map is refused if a gauge's water gets to no channel, or its `highest_level` is below its `lowest_level`.
 - That a valid report is accepted, and that a confirmed reading survives a crash.
