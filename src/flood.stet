@@ -109,13 +109,15 @@ pub fn find(place: Place, conditions: Conditions, margin: Drop) -> Flood? {
   for threat in place.threats {
     Gauge { series, max_gap, highest } = conditions.gauges[threat.gauge]
     travel = threat.travel
+    highest_here = highest - travel.fall + margin
+    if highest_here <= max(threat.barrier, place.ground) { continue }
 
     // The river may have risen at any time since the reading before, if there was one.
-    var rising_since = 0
+    var rising_since = 0, surges: Flood? = none
     for index, reading in series.readings {
       invariant rising_since == if index == 0 { 0 } else { series.readings[index - 1].at }
 
-      level = min(reading.level, highest) - travel.fall + margin
+      level = reading.level - travel.fall + margin
       still_counts = reading.at + max_gap >= conditions.memory_start(threat)
       if still_counts and level > max(threat.barrier, place.ground) {
         surge = Flood {
@@ -125,11 +127,16 @@ pub fn find(place: Place, conditions: Conditions, margin: Drop) -> Flood? {
           read_at: reading.at,
         }
 
-        found = if found is some(flood) { combine(flood, surge) } else { surge }
+        surges = if surges is some(flood) { combine(flood, surge) } else { surge }
       }
 
       rising_since = reading.at
     }
+
+    // Limiting each reading's level instead would make a reply in a flood about 15% slower.
+    as_read = surges else continue
+    limited = Flood { ..as_read, depth: min(as_read.depth, highest_here - place.ground) }
+    found = if found is some(flood) { combine(flood, limited) } else { limited }
   }
 
   found
