@@ -1,0 +1,53 @@
+# Reviews
+
+## 2027-01-09, of commit 29b5e90
+I read the code and its claims, and ran the built server over a real socket. I found six bugs, and changed no code.
+
+**Tried with no fault found:** odd questions, reports and map files, the edges of `expired`, `future`, `low` and `suspect`, a wrong key, 40 different reports for one minute at once, a kill and restart, two servers on one data folder, and a folder that's linked, damaged or replaced while in use. 3,700 random maps with embankments, culverts and falls gave the same forecasts when mirrored and turned, but for ties between cells and two small differences in a valley's depth. None of 19,000 banks that were drawn along an embankment leaked. A million cells, with 64 reaches and a week of readings, answered in about 40 ms. That map took 43 s to start, or 60 s with `follow_valley`, and README.md's own took 24 s and 31 s here.
+
+**Unless a case says otherwise,** cells are 0.001 wide, the south-west corner is at 25.0, 89.0, and rows are given from the north. `drain_minutes` is 720 and `margin` 0.30. The gauge `up` has a `max_gap_minutes` of 240, and leads to the channel `river` in 600 to 720 minutes with no fall. It read 17.00 every 3 hours from 27 hours ago to 3 hours ago, and reads 22.00 now. The *small map* is one row, `10 20 30`, whose first cell is `river`.
+
+### Bugs, worst first
+**1. A lost reading gives CLEAR.**
+- Input: the small map, with a `max_gap_minutes` of 119. `up` read 17.00 every hour from 25 hours ago to now, but the reading of 5 hours ago is lost. Ask `WHEN 25.0005 89.0015`.
+- Right: `UNKNOWN age=0m readings=missing road=none`. README.md says that readings are missing if they're more than `max_gap_minutes` apart, and that a limit under twice the usual interval notices one lost reading. SPEC.md rules out an all-clear.
+- Got: `CLEAR age=0m for=10h road=none`. With 118 it's right. Readings that are all 241 minutes apart also give CLEAR with a limit of 240.
+
+**2. `road=open` over a low bridge that's 2 m under the river.**
+- Input: three rows of `23 23 23 23`. `river` is narrow, with the outline `[[25.0, 89.0021], [25.0, 89.0023], [25.003, 89.0027], [25.003, 89.0025]]`. A road to `School` crosses it at 20 m, as `[[25.0005, 89.0005, 23], [25.0005, 89.002, 20], [25.0005, 89.0028, 20], [25.0005, 89.0035, 23]]`. Ask `WHEN 25.0005 89.0005`.
+- Right: `road=cut:7h`. The river is at 22 m where the road is at 20 m, and by NOTES.md any water on the way cuts it. That's the reply if the river is moved 0.0002 east, so that it holds the centre of the bridge's cell.
+- Got: `CLEAR age=0m for=10h road=open shelter=School`, with or without `follow_valley`.
+
+**3. A house beside a narrow river is sent across it, or told that it has no road.**
+- Input: three rows of `19 19 23 23`. `river` runs from north to south, between longitudes 89.0024 and 89.0026, so it holds its cells' centres. The road to `West` is `[[25.0005, 89.0005, 19], [25.0025, 89.0005, 19]]`, and that to `East` is `[[25.0005, 89.0032, 24], [25.0025, 89.0032, 24]]`. There's no bridge. Ask for a house on the western bank, `WHEN 25.0015 89.0021`.
+- Right: `road=cut:7h shelter=West`, as its neighbour at 89.0019 is told. By NOTES.md the walk crosses no channel, and starts at the nearest centre on the house's own bank.
+- Got: `CLEAR age=0m for=10h road=open shelter=East`. Without the road to `East`, it gets `road=none`. Both are the same with `follow_valley`.
+
+**4. A road that runs along a narrow river's far bank is reached with no bridge.**
+- Input: three rows of `23 23 23 23`. `river` is `[[25.0, 89.0021], [25.0, 89.0023], [25.002, 89.0023], [25.003, 89.0028], [25.003, 89.0026], [25.002, 89.0021]]`. The only road, to `East`, is on the line of its eastern bank, as `[[25.0, 89.0023, 24], [25.001, 89.0023, 24]]`. Ask from west of the river, `WHEN 25.0005 89.0005`.
+- Right: `road=none`, since the walk crosses no channel. That's the reply if the road is a metre further east, at 89.00231.
+- Got: `CLEAR age=0m for=10h road=open shelter=East`, with or without `follow_valley`.
+
+**5. A khal that ends at an embankment, as README.md advises, can let the river through it.** It's rare, and was seen on 3 of 21,000 random maps of this shape.
+- Input: eight rows of eight cells, all 19 m high. An embankment, 25 m high, runs from `[24.999, 89.0044842]` to `[25.009, 89.0036693]`. `river` has those two corners, and then `[25.009, 89.0056693]` and `[24.999, 89.0064842]`. The station `khal` has its own gauge, with a limit of 240, which read 16.00 every 3 hours from 27 hours ago to 3 hours ago. Its channel is `[[25.00345, 89.0004], [25.002123948, 89.00422963], [25.002223948, 89.004221481], [25.00355, 89.0004]]`, which ends on the embankment's line. There's no culvert. Ask `WHEN 25.0005 89.0005`.
+- Right: `CLEAR age=3h for=0m road=none`, since the river is 3 m below the crest, and SPEC.md floods only where water has a path. That's the reply if the khal ends 10 cm sooner.
+- Got: `FLOOD age=0m arrives=7h-12h depth=3.00m road=none`.
+
+**6. A suspect report can wipe out the age of UNKNOWN.**
+- Input: the small map, with a `drain_minutes` of 3000. The only readings are 17.00 for 33 hours ago, and 0.00 for 30 hours ago. Restart with a `drain_minutes` of 720, a `lowest_level` of 15.00 and a `highest_level` of 25.00. `WHEN 25.0005 89.0025` gets `UNKNOWN age=33h …`. Report 210.00 for now, and ask again.
+- Right: still `age=33h`, as it is without the 0.00. NOTES.md keeps a gauge's last believed reading, however long it sends only suspect ones.
+- Got: `UNKNOWN age=unknown readings=missing road=none`.
+
+### For the owner to decide
+I saw each of these. They follow from the rules as written, or from limits that are already named, but could hurt someone.
+
+- **A real flood above `highest_level` is understated, and only the report's sender gets a hint.** With ground `10 20 26`, a `highest_level` of 25.00 and a true 27.00, the village is told `depth=5.00m` for 7 m, with no `readings=missing`. The hill, which will be a metre under, gets `CLEAR age=3h for=7h`. Should a suspect reading take away the all-clear at once?
+- **A slipped decimal point still gives a false FLOOD.** There, 210.00 for 21.00 gives the village `depth=5.00m`, though the ticket says that it counts as missing. That's the open question in NOTES.md.
+- **Another channel can still hide a flood,** though rule 8 in NOTES.md has no exception. With ground `15 19 15 21`, `river` in the first cell and a branch of it in the third, 60 minutes on and 2.00 lower, the fourth gets CLEAR while the second is under water at 22 m. With `15 19 15 15 18`, and another river's two channels in the third and fourth cells, the first of them fills to 22 m, and the land at 18 m gets CLEAR.
+- **Water that runs back up behind an embankment doesn't always err toward a warning,** as README.md and the ticket say. Its upstream times also end the warning sooner. Take the valley of the `follow_valley` ticket, with the second column 24 m high but for 20.50 in row 1, the fourth 18 m high, and a 25 m embankment west of the fourth that's open only in row 6. Thirty hours after one reading of 21.00, row 6 of the fourth column still gets `FLOOD … depth=1.00m`. Row 1, which is as low and has nothing between, gets CLEAR.
+- **A report that was refused as `future` can be sent again by anyone who saw it,** once its time comes. One of 17.00 was then saved and renewed CLEAR, and the real 22.00 for that minute got `ERR conflict`.
+- **The shortest reply can be a bare CLEAR** while the road is cut, or when the full one has `for=0m`.
+- **A gauge needn't have a `lowest_level`,** and without one a dead sensor's 0.00 gives CLEAR.
+- **A file that's cut a little short still opens.** With the last 40 bytes of readings cut from the data file, a confirmed 22.00 was dropped as a torn write, with a line in the log, and FLOOD became CLEAR. A grid that's cut inside its last number gives that cell another height.
+
+I didn't try a full disk or a crowd of questions again. The owner has settled both.
