@@ -96,37 +96,45 @@ On a million cells with 4 reaches, the server took 2 s and 240 MB to start, and 
 With `follow_valley`, and a road down the whole valley, 4 reaches took 2 s and 370 MB, and answered about 7,000 questions a second. For 64 reaches it was about 20 s, 1.6 GB and 150 a second, or 50 a second with a stretch between every two. 64 rivers side by side took 1.9 GB. Those times are on four cores. On one, the slowest of these maps took 40 s to start.
 
 ## What's proved
-**The forecast,** given a place's barriers and travel times. With `follow_valley`, those are the lowered water's, and the next list says what's added. A suspect reading counts as one of `highest_level` for a warning, and as missing for a gap, for `for=` and for the age of an all-clear:
-- With travel times unchanged, higher readings, or more of them, never take away a flood warning or make it shallower.
-- A flood is forecast exactly when a reading that hasn't yet drained tops both the barrier and the ground. The depth is the greatest that such a reading gives.
-- The window opens at the soonest that any such reading's water could come, counting from the reading before it at the fastest travel. It closes when the first of them must have come, at the slowest.
-- The all-clear comes exactly when no reading comes within the margin, and each of the place's gauges has no gap in all the time whose water could still matter, and no reading that's ahead of the clock. A road is `open` on exactly the same terms.
-- The time in `for=` ends exactly when a rise just after some gauge's newest reading could first arrive. Whatever the gauges read next, no later forecast has the water arriving sooner, unless older readings are corrected or filled in.
+The forecast is proved from what the server has worked out about a place: its ground, its gauges' travel times, and its *barriers*, which are the levels that water has to top to get there. Working those out from the map is mostly only tested. **So it isn't proved that the right places flood, or that `road=open` means a dry way to shelter.** REVIEWS.md lists known faults in both.
+
+These rules hold for as long as the map stays the same. A place's gauges are those whose water has any path to it. A suspect reading warns as one of `highest_level` would, and otherwise counts as missing, so a real flood above that level is deeper and wider than is told.
+
+**The forecast.** With `follow_valley`, this is for the water as it falls down the valley, and the next list adds trapped water.
+- Higher readings, or more of them, never take away a `FLOOD` or make it shallower.
+- A place gets `FLOOD` exactly when a reading that hasn't yet drained tops both its barrier and its ground. The depth is the greatest that such a reading gives.
+- The window opens at the soonest that such a reading's water could come, counting from the reading before it at the fastest travel. It closes when the first of them must have come, at the slowest.
+- A place is `CLEAR`, or a road `open`, exactly when no reading that hasn't drained comes within the margin, and none of its gauges has a gap that still matters or a reading that's ahead of the clock. A gap here is a whole minute in which the gauge was overdue. **So readings that are just one minute more than `max_gap_minutes` apart aren't noticed as missing,** though they should be.
+- `for=` ends exactly when a rise that no gauge has seen yet could first arrive. Whatever the gauges read next, no later `FLOOD` arrives sooner, unless older readings are corrected or filled in. It promises nothing about the road, or about trapped water.
 - An all-clear is as old as its quietest gauge, and a warning as old as the newest reading that raises it.
-- Adding suspect readings, or replacing others with them, never gives an all-clear or an open road where there was none. No depth, ponded or not, is more than the `highest_level` of a gauge that floods the place could give. Both hold with `follow_valley` too.
+- A suspect reading never gives `CLEAR` or an open road where there was none, even if it replaces another reading.
+- No depth, ponded or not, is more than the `highest_level` of a gauge that floods the place could give.
 
-**With `follow_valley`,** given a place's barriers and travel times both with it and without:
-- A place is `CLEAR`, or a road `open`, exactly when it would be so both for the lowered water and without `follow_valley`. So following the valley never gives either where it wouldn't be given without.
-- A place that isn't flooded is to be watched exactly when a reading comes within the margin either way, and that warning is as old as the newest such reading.
-- The ponded depth is exactly the depth without `follow_valley`, and is given exactly when that's deeper than the forecast. A higher river never lowers the greater of the two. Putting `ponded=` into the reply is only tested.
+**With `follow_valley`:**
+- A place is `CLEAR`, or a road `open`, exactly when it's safe from both the falling water and trapped water. So turning it on never gives a new all-clear.
+- A place that isn't flooded is to be watched exactly when either water comes within the margin. That warning is as old as the newest reading that does so.
+- The ponded depth is the depth without `follow_valley`, and is worked out exactly when that's deeper than the forecast. A higher river never lowers the greater of the two.
 
-**From the map to a place:**
-- Given the links, and the water's fall in each cell, the barrier that's found is exactly the lowest on any path from the river. Making the links and finding the falls are only tested.
-- With `follow_valley`, given each channel's barriers and what each cell is beside, no gauge whose water has a path to a home or to its way to shelter is left out or given a higher barrier. It has the travel to a cell that gives the home its ground, and to each part of the way. Finding those barriers, travels and cells at startup is only tested.
-- Without `follow_valley`, and for ponded water, given the links between channels, a flood goes on from each channel that it fills, and never fills one that's downstream of where it started. Making those links is only tested, and so are finding which channels are downstream and keeping water from passing straight into them.
-- Every stretch carries each gauge above it, with a window that's wide enough for that stretch, and no more fall than it has. That the window is no wider, and the fall no less, is only tested.
+**From the map to a place.** Each of these steps is proved alone. Reading the map, finding where water can step from cell to cell or from channel to channel, and handing each step's results to the next are only tested.
+- Each stretch carries the water of every gauge above it, with a window that's wide enough, and no more fall than it has. That the window is no wider, and the fall no less, is only tested.
+- The search for a barrier finds exactly the lowest on any path from the river.
+- A flood goes on from each channel that it fills, but never into one that's downstream of where it started. For water that falls down the valley, that's only tested, and so are its fall and its times in each cell.
+- Once water is found to have a path to a home or its way to shelter, its gauge is never left out, or given a higher barrier or another gauge's travel times. With `follow_valley`, the times are those for the home's own ground, and for each part of the way. That a barrier isn't too low is only tested.
 - Each gauge is judged by its own `max_gap_minutes` and `highest_level`, and by just those of its own saved readings that aren't below its `lowest_level`.
-- Without `follow_valley`, and for ponded water, given each reach's gauges, its barriers and the levels at which it fills the others, no gauge whose water has a path to a home or to its way to shelter, directly or through other channels, is left out, or given a higher barrier or another gauge's travel times. Handing each reach those at startup is only tested, and so is that a place's barrier isn't too low.
-- The way to shelter always counts the ground at the house, however near or high the road is. Finding the rest of the way is only tested.
+- A way to shelter always counts the ground at the house, however near or high the road is. Whether there's a way, where it goes, and that it crosses no river are only tested.
 
-**Replies and readings:**
-- However short a reply to a question has to be, it begins with a warning and an age. It says `FLOOD` or `CLEAR` exactly when that place's forecast does, and never `CLEAR` while one of the place's gauges is overdue, whatever it has sent from below its `lowest_level` or above its `highest_level`. Telling `WATCH` from `UNKNOWN` is only tested, and so is turning a reading's time into the figure in `age=`.
-- The details for `arrives=`, `depth=` and `for=` are made from the forecast's own figures. Spelling minutes as `2h5m`, the time in `road=cut:`, and putting the details into the reply, `road=` included, are only tested.
-- Saving a reading removes only the one that it corrects, and those of its gauge that are too old to flood any place or to fill a gap that matters, in any part of the valley.
-- A reading is saved only if its signature is right and it isn't below its gauge's `lowest_level`, and is confirmed only after the store has taken it. The key is read only to check its length and a signature, and a wrong signature always gets `ERR signature`.
-- A report that's saved is found to be suspect exactly when it's above its gauge's `highest_level`. Putting `suspect` into the reply is only tested.
+**Replies.** Their wording is mostly only tested. That includes telling `WATCH` from `UNKNOWN`, working out the hours and minutes that are shown, and adding the details after the age, or the word `suspect`.
+- However short a reply to a question has to be, it begins with a warning and an age. It says `FLOOD` or `CLEAR` exactly when that place's forecast does.
+- It never says `CLEAR` while one of the place's gauges is overdue, whatever that has sent from below its `lowest_level` or above its `highest_level`.
+- `arrives=`, `depth=` and `for=` are made from the forecast's own figures.
 
-The proofs take the store's library on trust, and say nothing of a call that panics. Indexes and arithmetic that aren't proved safe are checked at run time. If such a check fails, the datagram gets no reply, or the server doesn't start.
+**Readings:**
+- A reading is saved only if its signature is right and it isn't below its gauge's `lowest_level`. It's confirmed only after the store has taken it.
+- A wrong signature always gets `ERR signature`. The key is read only by the code that checks its length or a signature.
+- A report that's saved is found to be suspect exactly when it's above its gauge's `highest_level`.
+- Saving a reading removes only the one that it corrects, and those of its gauge that are too old to flood any place or to fill a gap that matters.
+
+The proofs take the store's library on trust, and don't show that a reply is always sent. Indexes and arithmetic that aren't proved safe are checked at run time. If such a check fails, the datagram gets no reply, or the server doesn't start.
 
 ## What's only tested
 - **That no low path around an embankment is overlooked, and none is made up.** Each cell is split exactly into the patches that its embankments keep apart. Those are compared with a separate model, on random embankments that bend, cross, touch and overlap.
