@@ -3,7 +3,7 @@
 ## 2027-01-09, of commit 29b5e90
 I read the code and its claims, and ran the built server over a real socket. I found six bugs, and changed no code.
 
-**Tried with no fault found:** odd questions, reports and map files, the edges of `expired`, `future`, `low` and `suspect`, a wrong key, 40 different reports for one minute at once, a kill and restart, two servers on one data folder, and a folder that's linked, damaged or replaced while in use. 3,700 random maps with embankments, culverts and falls gave the same forecasts when mirrored and turned, but for ties between cells and two small differences in a valley's depth. None of 19,000 banks that were drawn along an embankment leaked. A million cells, with 64 reaches and a week of readings, answered in about 40 ms. That map took 43 s to start, or 60 s with `follow_valley`, and README.md's own took 24 s and 31 s here.
+**Tried with no fault found:** odd questions, reports and map files, the edges of `expired`, `future`, `low` and `suspect`, a wrong key, 40 different reports for one minute at once, a kill and restart, two servers on one data folder, and a folder that's linked, damaged or replaced while in use. 3,700 random maps with embankments, culverts and falls gave the same forecasts when mirrored and turned, but for positions that tie between cells, and two maps where a valley's depth differed by one stretch's fall. I didn't trace those two, and didn't compare the roads. None of 19,000 banks that were drawn along an embankment leaked. A million cells, with 64 reaches and a week of readings, answered in about 40 ms. That map took 43 s to start, or 60 s with `follow_valley`, and README.md's own took 24 s and 31 s here.
 
 **Unless a case says otherwise,** cells are 0.001 wide, the south-west corner is at 25.0, 89.0, and rows are given from the north. `drain_minutes` is 720 and `margin` 0.30. The gauge `up` has a `max_gap_minutes` of 240, and leads to the channel `river` in 600 to 720 minutes with no fall. It read 17.00 every 3 hours from 27 hours ago to 3 hours ago, and reads 22.00 now. The *small map* is one row, `10 20 30`, whose first cell is `river`.
 
