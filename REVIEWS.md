@@ -51,3 +51,38 @@ I saw each of these. They follow from the rules as written, or from limits that 
 - **A file that's cut a little short still opens.** With the last 40 bytes of readings cut from the data file, a confirmed 22.00 was dropped as a torn write, with a line in the log, and FLOOD became CLEAR. A grid that's cut inside its last number gives that cell another height.
 
 I didn't try a full disk or a crowd of questions again. The owner has settled both.
+
+## 2027-01-09, a second review, of commit 9c469ce
+I looked where the first review didn't, in the built server, and changed no code. I found three more bugs. The six above are still open.
+
+**Tried with no fault found:** time zones, odd spaces, empty and oversized datagrams, and misspelled or repeated map fields. No confirmed reading was lost when the server was killed or stopped 30 times while 8 senders were reporting. Two weeks of readings, one a minute, were saved in 18 s. A million cells with 5,000 roads, 1,000 embankments and 10,000 culverts started in 4 s, and a 50,000-point embankment and road on a coarse grid in 10 s. On 5,000 random maps with roads, no flooded home had an open road, and `follow_valley` with no fall changed no warning, depth or road. Drawing their river as one channel or as three changed no home's warning or depth. It did change the road for some houses on a third of them, mostly ones in the river or its cells, as in bug 3. I didn't trace those.
+
+The defaults are the first review's. Where there's a `khal`, it has its own gauge, as in bug 5.
+
+### Bugs, worst first
+**7. A sluice that ends on its embankment's line can do nothing, for a false CLEAR.** README.md says to end the khal there, so that's a natural place to end its culvert.
+- Input: three rows of `19 19 19 19 15`, whose last column is `river`. An embankment, 25 m high, runs from `[24.999, 89.0032]` to `[25.004, 89.0032]`. `khal` is `[[25.0014, 89.0002], [25.0014, 89.0032], [25.0016, 89.0032], [25.0016, 89.0002]]`. A culvert with a sill of 18 runs from the river, at `[25.0015, 89.0045]`, to the khal's end, at `[25.0015, 89.0032]`. Ask `WHEN 25.0005 89.0005`.
+- Right: `FLOOD age=0m arrives=7h-12h depth=3.00m road=none`, since the river is 4 m over the sill, or else a map that's refused. That's the reply if the map is mirrored from east to west, or the culvert is a metre longer.
+- Got: `CLEAR age=3h for=0m road=none`, with or without `follow_valley`.
+
+**8. A sluice that opens well inside a khal can fail to fill it, where the khal runs through high ground.** That gave a false CLEAR on 101 of 2,456 random maps of this kind. Here are two of its forms. In both, ask `WHEN 25.0038 89.0005`.
+- Input, with the sluice in one of the river's cells: a row of `19 23 23 15`, and then three of `23 23 23 15`. `river` is all that's east of longitude 89.0024. An embankment, 25 m high, runs from `[24.999, 89.0023]` to `[25.005, 89.0023]`. `khal` runs along behind it and turns west, as `[[25.0004, 89.0021], [25.0004, 89.0022], [25.0036, 89.0022], [25.0036, 89.0002], [25.0034, 89.0002], [25.0034, 89.0021]]`. A culvert with a sill of 18 runs from `[25.0005, 89.0027]` to the middle of the khal, at `[25.0005, 89.00215]`.
+- Input, with the sluice to one side of the khal: a row of `19 23 23 23 15`, and then three of `23 23 23 23 15`, whose last column is `river`. The embankment runs from `[24.999, 89.0032]` to `[25.005, 89.0032]`. `khal` is `[[25.0019, 89.0002], [25.0019, 89.0032], [25.0026, 89.0032], [25.0026, 89.0002]]`. The culvert runs from `[25.00195, 89.0045]` to `[25.00195, 89.0031]`.
+- Right: `FLOOD age=0m arrives=7h-12h depth=3.00m road=none`. The water has a path through the culvert and along the khal, and rules 2 and 8 in NOTES.md say that it's never overlooked. That's the reply if the first river begins at 89.0026, or the second culvert is at latitude 25.0021.
+- Got: `CLEAR age=3h for=0m road=none` for both, with or without `follow_valley`.
+
+**9. With `follow_valley`, an embankment on the far bank turns FLOOD into WATCH.**
+- Input: three rows of `24 15 21.5 21.5`. In the second column, `river` is the part north of latitude 25.0017, and `low` is the rest. The stretch from `river` to `low` takes 120 to 180 minutes, and falls 1.00. An embankment, 25 m high, runs along the western bank, from `[24.999, 89.0009]` to `[25.004, 89.0009]`. Ask on the eastern bank, `WHEN 25.0015 89.0035`.
+- Right: `FLOOD age=0m arrives=7h-12h depth=0.50m road=none`, as it is without the embankment. Both channels run through the middle row, and by NOTES.md a tie goes to the station that's listed first.
+- Got: `WATCH age=0m road=none ponded=0.50m`. On ground of 19 m, it's told a metre too shallow and two hours too late.
+- This may be the difference that the first review left untraced. Mirroring and turning changed a depth by one stretch's fall on 9 of about 4,000 random maps. With their embankments taken out it did so on just one, where two channels met exactly on a cell's centre.
+
+### For the owner to decide
+I saw each of these. They follow from the rules as written, or from a slip that the server accepts, but could hurt someone.
+
+- **The warning of trapped water can end before the flood has come.** It keeps the upstream times, though rule 4 keeps a crest until it has passed. Take the rows `10 21 21` and `10 19 21` with `follow_valley`. `river` is the first row's first cell, and `low` the second's, 1,440 to 1,800 minutes on and 2.00 lower. `up` has read 17.00 for 60 hours, but for one 22.00. After 27 hours, the south-eastern cell gets `WATCH … ponded=1.00m`. After 30, it gets `CLEAR age=0m for=34h`, while its neighbour gets `FLOOD … arrives=1h-12h`.
+- **`for=` can be read as time to leave, but the road may go a day sooner.** In a valley with those stretches, a high house whose road runs upstream got `CLEAR age=3h for=31h road=open`. The next reading gave `road=cut:7h`. Should `road=open` have a time of its own?
+- **An embankment on one bank can hide a flood on the other,** since near it only the river's middle counts. Take three rows of `23 23 23 23`, and then two of `19 19 23 23`. `river` is `[[25.0, 89.0018], [25.0, 89.0024], [25.003, 89.0024], [25.004, 89.0028], [25.005, 89.0028], [25.005, 89.0022], [25.004, 89.0022], [25.003, 89.0018]]`. `WHEN 25.0005 89.0017`, 10 m from its western bank, gets `FLOOD … depth=3.00m`. With an embankment east of the river, at longitude 89.0029, it gets CLEAR. Rule 2 has no such exception.
+- **A house behind an embankment in a narrow river's cell takes the next cell's height, even a hill's.** Take rows of `24 24 19 19`, `river` from 89.0024 to 89.0026, and a 21 m embankment at 89.0023. The river is a metre over it, but `WHEN 25.0015 89.0021`, in a 19 m cell, gets CLEAR.
+- **A reading that's sent for the wrong time or gauge can't be withdrawn.** One of 17.00 filled a real gap, and turned UNKNOWN into CLEAR. Correcting it to 0 gets `ERR low`, and correcting it to a suspect level gives a false FLOOD.
+- **Two slips in a map are accepted without a word.** A channel whose four corners are given in a Z, and not around its edge, loses half its water, and a flooded place got CLEAR. An embankment that's given as `[longitude, latitude]` lies off the map and is ignored, for a false FLOOD.
