@@ -1066,3 +1066,48 @@ test "in the example, a slipped decimal point is pointed out, and leaves the upl
     expect send(village) == "FLOOD age=20m arrives=9h-11h40m depth=1.25m road=cut:9h {school}"
   })
 }
+
+// The tests from here on run with and without `follow_valley`. `more` is any other fields of the
+// map, each with a comma after it.
+fn either_way(map: Str, more: Str = "") -> Text {
+  map.replace(`"margin"`, "\"follow_valley\": {each(false, true)}, {more} \"margin\"")
+}
+
+// The gauge has been read every hour until an hour ago, but the reading of five hours ago is lost.
+fn with_lost_reading(max_gap: Int, scenario: fn()) {
+  map = either_way(one_river("").replace("240", "{max_gap}"))
+  with_district(grid_text(["10 20 30"]), map, () => {
+    start_server()
+    for hours in 1..=25 {
+      if hours != 5 {
+        expect report("up", time_ago(1h * hours), "17.00").starts_with("OK")
+      }
+    }
+
+    scenario()
+  })
+}
+
+test "readings that are a minute too far apart leave a gap, until the lost one is sent" {
+  with_lost_reading(119, () => {
+    expect report("up", time_ago(0m), "17.00").starts_with("OK")
+    expect send(lowland) == "UNKNOWN age=0m readings=missing road=none"
+
+    expect report("up", time_ago(5h), "17.00").starts_with("OK")
+    expect send(lowland) == "CLEAR age=0m for=10h road=none"
+  })
+}
+
+test "readings that are exactly as far apart as is allowed leave no gap" {
+  with_lost_reading(120, () => {
+    expect report("up", time_ago(0m), "17.00").starts_with("OK")
+    expect send(lowland) == "CLEAR age=0m for=10h road=none"
+  })
+}
+
+test "a flood is told with a gap of one minute, as with any other" {
+  with_lost_reading(119, () => {
+    report_spate()
+    expect send(lowland) == "FLOOD age=0m readings=missing arrives=9h-12h depth=2.00m road=none"
+  })
+}
