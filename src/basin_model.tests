@@ -264,11 +264,14 @@ fn Basin.surges(self, sources: [Source], rise: Int, now: Int) -> List<Surge> {
   })
 }
 
+// Each reading has to be followed in time by another, or by now, back to the first that matters.
 fn Basin.lacks_readings(self, sources: [Source], now: Int) -> Bool {
   for source in sources {
-    times = @times_read(source)
-    for minute in now - source.slowest - @drain..=now {
-      if not times.any(at => 0 <= minute - at <= source.max_gap) { return true }
+    since = now - source.slowest - @drain
+    times = @times_read(source).sorted()
+    first = times.find_last_where(at => at <= since) else return true
+    for i in first..times.size {
+      if (times.get(i + 1) else now) - times[i] > source.max_gap { return true }
     }
   }
 

@@ -284,6 +284,29 @@ pub proof fn silence_is_never_clear(
   claim for_place(place, conditions, margin).outlook is not :clear(_)
 }
 
+// **Readings that are too far apart** rule out an all-clear, for a home or a road, until the water
+// between them would have passed and drained. Only suspect readings lie between these two.
+pub proof fn a_gap_is_never_safe(
+  place: Place,
+  conditions: Conditions,
+  margin: Drop,
+  threat: Threat,
+  earlier: Reading,
+  later: Reading,
+) {
+  require conditions.has_gauges_for(place) and place.threats.has(threat)
+  require conditions.readings_for(threat).has(later)
+  require later.at - earlier.at > conditions.gauges[threat.gauge].max_gap
+  require later.at + threat.travel.slowest + conditions.drain_time > conditions.now
+  require every reading in conditions.readings_for(threat) {
+    reading.at <= earlier.at
+      or reading.at >= later.at
+      or reading.level > conditions.gauges[threat.gauge].highest
+  }
+
+  claim not is_safe(place, conditions, margin)
+}
+
 // Whether a reading from one of the place's gauges floods it, and that gauge's highest level could
 // give this depth there.
 pub spec fn could_give(depth: Metres, place: Place, conditions: Conditions) -> Bool {

@@ -38,6 +38,17 @@ test "losing any one reading takes away the all-clear, since it might have been 
   expect forecast_at(1_010, [gauge_with(levels)]).outlook == :unknown
 }
 
+test "a gap of any length matters until its water would have passed and drained" {
+  // The village's water takes up to 240 minutes to come, and 100 to drain.
+  (apart, ended_ago) = (each(59..=63), each(0, 1, 200, 339, 340, 341))
+  now = 1_000 + apart + ended_ago
+  resumed =
+    List.filled_by(ended_ago / 60 + 1, hour => (Minute(1_000 + apart + 60 * hour), Level(19)))
+  levels = steady(19) + resumed
+  expect (forecast_at(now, [gauge_with(levels)]).outlook is :clear(_))
+    == (apart <= 60 or ended_ago >= 340)
+}
+
 test "a gauge that has never been read leaves the outlook unknown, but hides no flood" {
   expect forecast_at(1_010, [gauge_with(steady(19)), gauge_with([])], between_rivers)
     == Forecast { outlook: :unknown, read_at: none, is_complete: false }
