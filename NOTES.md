@@ -6,7 +6,7 @@
 ## What must always hold
 1. With travel times unchanged, a higher river never gives me a shallower forecast.
 2. My ground floods in the model only when water has a path to it, and a low path around an embankment is never overlooked.
-3. Missing readings never give me an all-clear, for my home or for my road.
+3. Missing readings never give me an all-clear, for my home or for my road. Nor do readings that still matter and are further apart than their gauge allows.
 4. A crest that has passed the gauge is still in my forecast until it has passed me and drained. With `follow_valley`, that's until it has passed my part of the valley.
 5. Even the shortest reply tells me the warning and its age.
 6. Nobody without the key can change a reading, and a reading that was confirmed isn't lost in a crash.

@@ -104,7 +104,7 @@ These rules hold for as long as the map stays the same. A place's gauges are tho
 - Higher readings, or more of them, never take away a `FLOOD` or make it shallower.
 - A place gets `FLOOD` exactly when a reading that hasn't yet drained tops both its barrier and its ground. The depth is the greatest that such a reading gives.
 - The window opens at the soonest that such a reading's water could come, counting from the reading before it at the fastest travel. It closes when the first of them must have come, at the slowest.
-- A place is `CLEAR`, or a road `open`, exactly when no reading that hasn't drained comes within the margin, and none of its gauges has a gap that still matters or a reading that's ahead of the clock. A gap here is a whole minute in which the gauge was overdue. **So readings that are just one minute more than `max_gap_minutes` apart aren't noticed as missing,** though they should be.
+- A place is `CLEAR`, or a road `open`, exactly when no reading that hasn't drained comes within the margin, and none of its gauges has a gap that still matters or a reading that's ahead of the clock. Two readings that are more than `max_gap_minutes` apart leave a gap, even if it's by one minute, and it matters until the later one's water would have passed and drained.
 - `for=` ends exactly when a rise that no gauge has seen yet could first arrive. Whatever the gauges read next, no later `FLOOD` arrives sooner, unless older readings are corrected or filled in. It promises nothing about the road, or about trapped water.
 - An all-clear is as old as its quietest gauge, and a warning as old as the newest reading that raises it.
 - A suspect reading never gives `CLEAR` or an open road where there was none, even if it replaces another reading.

@@ -8,11 +8,6 @@ I read the code and its claims, and ran the built server over a real socket. I f
 **Unless a case says otherwise,** cells are 0.001 wide, the south-west corner is at 25.0, 89.0, and rows are given from the north. `drain_minutes` is 720 and `margin` 0.30. The gauge `up` has a `max_gap_minutes` of 240, and leads to the channel `river` in 600 to 720 minutes with no fall. It read 17.00 every 3 hours from 27 hours ago to 3 hours ago, and reads 22.00 now. The *small map* is one row, `10 20 30`, whose first cell is `river`.
 
 ### Bugs, worst first
-**1. A lost reading gives CLEAR.**
-- Input: the small map, with a `max_gap_minutes` of 119. `up` read 17.00 every hour from 25 hours ago to now, but the reading of 5 hours ago is lost. Ask `WHEN 25.0005 89.0015`.
-- Right: `UNKNOWN age=0m readings=missing road=none`. README.md says that readings are missing if they're more than `max_gap_minutes` apart, and that a limit under twice the usual interval notices one lost reading. SPEC.md rules out an all-clear.
-- Got: `CLEAR age=0m for=10h road=none`. With 118 it's right. Readings that are all 241 minutes apart also give CLEAR with a limit of 240.
-
 **2. `road=open` over a low bridge that's 2 m under the river.**
 - Input: three rows of `23 23 23 23`. `river` is narrow, with the outline `[[25.0, 89.0021], [25.0, 89.0023], [25.003, 89.0027], [25.003, 89.0025]]`. A road to `School` crosses it at 20 m, as `[[25.0005, 89.0005, 23], [25.0005, 89.002, 20], [25.0005, 89.0028, 20], [25.0005, 89.0035, 23]]`. Ask `WHEN 25.0005 89.0005`.
 - Right: `road=cut:7h`. The river is at 22 m where the road is at 20 m, and by NOTES.md any water on the way cuts it. That's the reply if the river is moved 0.0002 east, so that it holds the centre of the bridge's cell.

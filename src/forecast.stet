@@ -16,14 +16,15 @@ pub data Forecast {
   ponded: Metres? = none,  // how deep trapped water could get, if that's more than the outlook says
 }
 
-// Whether readings cover every minute whose water could be at the place now or on its way there. A
+// Whether readings cover all the time whose water could be at the place now or on its way there. A
 // reading from the future means that the clock has been set back, and then no age can be trusted.
 pub spec fn is_observed(conditions: Conditions, threat: Threat) -> Bool {
   gauge = conditions.gauges.get(threat.gauge) else return false
   since = conditions.now - threat.travel.slowest - conditions.drain_time
-  (every minute in since..=conditions.now {
-    gauge.series.covers(minute, gauge.max_gap, gauge.highest)
-  })
+  gauge.series.covers(conditions.now, gauge.max_gap, gauge.highest)
+    and (every minute in since..=conditions.now {
+      gauge.series.covers_up_to(minute, since, gauge.max_gap, gauge.highest)
+    })
     and gauge.series.readings.last() is some(newest)
     and newest.at <= conditions.now
 }
@@ -305,6 +306,15 @@ pub proof fn a_gap_is_never_safe(
   }
 
   claim not is_safe(place, conditions, margin)
+
+  spec gauge = conditions.gauges[threat.gauge]
+  prove not gauge.series.covers_up_to(
+    later.at,
+    conditions.memory_start(threat),
+    gauge.max_gap,
+    gauge.highest,
+  )
+  prove not is_observed(conditions, threat)
 }
 
 // Whether a reading from one of the place's gauges floods it, and that gauge's highest level could

@@ -436,7 +436,10 @@ test "each gauge is overdue by its own limit" {
     move_clock(1m)
     expect send(town) == "UNKNOWN age=1h1m readings=missing road=none"
 
+    // The first of these is a minute late, and the second fills the gap that it leaves.
     _ = report("hill", time_ago(0m), "16")
+    expect send(town) == "UNKNOWN age=1h1m readings=missing road=none"
+    _ = report("hill", time_ago(1m), "16")
     expect send(town) == "CLEAR age=1h1m for=19m road=none"
   })
 }

@@ -70,15 +70,32 @@ pub spec fn Series.covers(self, minute: Int, max_gap: Int, highest: Level) -> Bo
   }
 }
 
-// Returns the first minute, from `since` on, for which a reading is missing. One that's above
-// `highest` counts as missing.
+// Whether this minute is covered, and so is all the time that leads up to it from the minute
+// before, unless that's before `since`. A reading that's a minute late covers its own minute, but
+// not that.
+pub spec fn Series.covers_up_to(
+  self,
+  minute: Int,
+  since: Int,
+  max_gap: Int,
+  highest: Level,
+) -> Bool {
+  any reading in @readings {
+    reading.level <= highest
+      and reading.at <= max(minute - 1, since)
+      and minute <= reading.at + max_gap
+  }
+}
+
+// Returns the first minute, from `since` on, for which a reading is missing or came too late. One
+// that's above `highest` counts as missing.
 pub fn Series.first_gap(self, since: Int, max_gap: Minutes, highest: Level) -> Int {
-  claim result >= since and not @covers(result, max_gap, highest)
-  claim every minute in since..result { @covers(minute, max_gap, highest) }
+  claim result >= since and not @covers_up_to(result, since, max_gap, highest)
+  claim every minute in since..result { @covers_up_to(minute, since, max_gap, highest) }
 
   var gap = since
   for reading in @readings {
-    if reading.at > gap { break }
+    if reading.at > max(gap - 1, since) { break }
     if reading.level <= highest { gap = max(gap, reading.at + max_gap + 1) }
   }
 
