@@ -519,9 +519,9 @@ fn with_columns(row: Str, stations: [Text], stretches: [Text], scenario: fn()) {
 
 fn ask_about(column: Int) -> Text { send("WHEN 25.0015 89.00{column - 1}5") }
 
-// Reports a level every three hours, from 27 hours ago.
-fn report_steady(gauge: Str, metres: Str, until_hours_ago: Int = 3) {
-  for hours in until_hours_ago..=27 by 3 {
+// Reports a level every three hours.
+fn report_steady(gauge: Str, metres: Str, until_hours_ago: Int = 3, from_hours_ago: Int = 27) {
+  for hours in until_hours_ago..=from_hours_ago by 3 {
     expect report(gauge, time_ago(1h * hours), metres).starts_with("OK")
   }
 }
@@ -1112,5 +1112,71 @@ test "a flood is told with a gap of one minute, as with any other" {
   with_lost_reading(119, () => {
     report_spate()
     expect send(lowland) == "FLOOD age=0m readings=missing arrives=9h-12h depth=2.00m road=none"
+  })
+}
+
+// Each line of longitude has an embankment along it, which is 25 m high.
+fn embankments_at(longitudes: [Str]) -> Text {
+  lines = longitudes.map(east => "\{\"crest\": [[24.999, {east}, 25], [25.006, {east}, 25]]}")
+  "\"embankments\": [{lines.join(", ")}],"
+}
+
+fn culvert(from: Str, to: Str, sill: Str) -> Text {
+  "\"culverts\": [\{\"from\": {from}, \"to\": {to}, \"sill\": {sill}}],"
+}
+
+// The outline of a river that runs from the grid's northern edge to its southern.
+fn between(west: Str, east: Str, rows: Int) -> Text {
+  "[[25, {west}], [25.00{rows}, {west}], [25.00{rows}, {east}], [25, {east}]]"
+}
+
+// The river has just risen to 22 m. Any khal has its own gauge, which last read low 3 hours ago.
+fn with_spate(rows: [Str], river: Str, khal: Str?, more: Str, scenario: fn()) {
+  var stations: List<Text> = [gauge_at("up"), "\{\"name\": \"river\", \"channel\": {river}}"]
+  if khal is some(outline) {
+    stations.push(gauge_at("khal").replace(`"gauge"`, "\"channel\": {outline}, \"gauge\""))
+  }
+
+  with_district(
+    grid_text(rows),
+    either_way(map_of(stations, [stretch("up", "river")]), more),
+    () => {
+      start_server()
+      report_steady("up", "17.00")
+
+      // The khal's older readings have expired, since its water takes no time to come.
+      if khal is not none { report_steady("khal", "16.00", from_hours_ago: 15) }
+      report_spate()
+      scenario()
+    },
+  )
+}
+
+const three_metres_under = "FLOOD age=0m arrives=7h-12h depth=3.00m"
+
+fn reply_behind_sluice(is_open: Bool) -> Text {
+  "{if is_open { three_metres_under } else { "CLEAR age=3h for=0m" }} road=none"
+}
+
+test "a sluice fills a khal that shares a high cell with the river" {
+  khal = `
+    [[25.0004, 89.0021], [25.0004, 89.0022], [25.0036, 89.0022], [25.0036, 89.0002],
+     [25.0034, 89.0002], [25.0034, 89.0021]]
+    `
+  sill = each("18", "22.50")
+  more = embankments_at(["89.0023"]) + culvert("[25.0005, 89.0027]", "[25.0005, 89.00215]", sill)
+  rows = ["19 23 23 15", "23 23 23 15", "23 23 23 15", "23 23 23 15"]
+  with_spate(rows, between("89.0024", "89.004", 4), khal, more, () => {
+    expect send("WHEN 25.0038 89.0005") == reply_behind_sluice(is_open: sill == "18")
+  })
+}
+
+test "a sluice fills a khal from one side of it, in a high cell that the khal's middle misses" {
+  khal = "[[25.0019, 89.0002], [25.0019, 89.0032], [25.0026, 89.0032], [25.0026, 89.0002]]"
+  sill = each("18", "22.50")
+  more = embankments_at(["89.0032"]) + culvert("[25.00195, 89.0045]", "[25.00195, 89.0031]", sill)
+  rows = ["19 23 23 23 15", "23 23 23 23 15", "23 23 23 23 15", "23 23 23 23 15"]
+  with_spate(rows, between("89.004", "89.005", 4), khal, more, () => {
+    expect send("WHEN 25.0038 89.0005") == reply_behind_sluice(is_open: sill == "18")
   })
 }
