@@ -373,6 +373,76 @@ test "a narrow channel that's drawn a little over an embankment doesn't flood wh
   expect district.reply((4_500, 4_500)) == dry
 }
 
+// Returns a dot between two lines that run east of the river's middle. It's often close to one.
+fn any_dot_between(river: sketch.Winding, near: Int, far: Int, edit rng: random.Rng) -> sketch.Dot {
+  dots = dots_along(
+    river.beside([near + 19, far - 19, near + 19 + rng.below(far - near - 38)][rng.below(3)])
+  )
+  dots[rng.below(dots.size)]
+}
+
+// A khal runs through high ground, from `near` to `far` east of the river's middle. In the north it
+// turns east to the only low cell, which has `by_the_khal` in it.
+fn with_khal_beside(river: sketch.Winding, wall: Int, near: Int, far: Int) -> Sketch {
+  turn: List<sketch.Dot> = [
+    (2_500 + far, 100),
+    (5_400, 100),
+    (5_400, 600),
+    (5_600, 600),
+    (5_600, 0),
+  ]
+  Sketch {
+    rows: List.filled_by(6, row => "23 23 23 23 23 {if row == 0 { 19 } else { 23 }}"),
+    channel: river.outline(),
+    crests: [river.beside(wall)],
+    khals: [river.beside(near) + river.beside(far)[1..].reversed() + turn],
+  }
+}
+
+const by_the_khal = (5_900, 900)
+
+test "a sluice from anywhere in a river to anywhere in a khal fills it, just above its sill" (
+  seed: u32,
+) {
+  var rng = random.new(seed)
+  river = winding_river(edit rng).within_grid()
+  wall = river.half_width + [0, 40, 200][rng.below(3)]
+  near = wall + [0, 40][rng.below(2)]
+  width = 50 + rng.below(900)
+  from = any_dot_between(river, -river.half_width, river.half_width, edit rng)
+  to = any_dot_between(river, near, near + width, edit rng)
+  district = Sketch {
+    ..with_khal_beside(river, wall, near, near + width),
+    culverts: [each((from, to), (to, from))],
+  }
+
+  expect district.replies_both_ways([by_the_khal]) == [flooded, flooded]
+  expect district.replies_both_ways([by_the_khal], level: 20) == [dry, dry]
+}
+
+test "a culvert that ends on a khal's very edge fills it, and one that stops short doesn't" {
+  (x, reply) = each((3_000, flooded), (4_000, flooded), (2_990, dry), (4_010, dry))
+  district = Sketch {
+    rows: ["15 23 23 23 23", "15 23 23 23 23", "15 23 23 19 23"],
+    channel: [(0, 0), (1_000, 0), (1_000, 3_000), (0, 3_000)],
+    khals: [[(3_000, 0), (4_000, 0), (4_000, 3_000), (3_000, 3_000)]],
+    culverts: [((500, 500), (x, 500))],
+  }
+
+  expect district.replies_both_ways([(3_500, 2_500)]) == [reply, reply]
+}
+
+test "a culvert behind an embankment isn't in the river, though the bank is drawn over its end" {
+  district = Sketch {
+    rows: List.filled(3, "15 19 19"),
+    channel: [(0, 0), (1_250, 0), (1_250, 3_000), (0, 3_000)],
+    crests: [[(1_200, 0), (1_200, 3_000)]],
+    culverts: [((1_220, 1_500), (2_500, 1_500))],
+  }
+
+  expect district.replies_both_ways([(2_500, 500)]) == [dry, dry]
+}
+
 test "a raised road isn't open to someone who would have to wade to it" {
   district = Sketch {
     rows: List.filled(3, "15 19 19 23"),

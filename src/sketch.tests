@@ -4,7 +4,7 @@ import ./district { District }
 import ./geometry { Point, Segment }
 import ./grid
 import ./helpers { grid_text, is_inside }
-import ./map_file { Embankment, GaugeEntry, MapFile, Profile, RoadEntry, Spot, StationEntry }
+import ./map_file { CulvertEntry, Embankment, GaugeEntry, MapFile, Profile, RoadEntry, Spot, StationEntry }
 import ./questions
 import ./readings { Reading }
 import ./river { Stretch }
@@ -16,7 +16,7 @@ pub type Dot = (Int, Int)
 // Its embankments and roads are all 24 m high. The roads lead to the shelters S0, S1 and so on.
 // `khals` are the channels of other stations, whose gauges read 0. A stretch joins two stations by
 // their numbers, in which the khals follow the channel's 0. If the stretches have a `fall`, the
-// flood follows the valley.
+// flood follows the valley. The culverts' sills are all 20 m high.
 pub data Sketch {
   rows: List<Text>,
   channel: List<Dot>,
@@ -25,6 +25,7 @@ pub data Sketch {
   khals: List<List<Dot>> = [],
   stretches: List<(Int, Int)> = [],
   fall: Drop = 0,
+  culverts: List<(Dot, Dot)> = [],
 }
 
 fn Sketch.spot(self, dot: Dot) -> Spot {
@@ -52,6 +53,7 @@ fn Sketch.map(self, follow_valley: Bool) -> MapFile {
       Stretch { from: "s{from}", to: "s{to}", fastest_minutes: 0, slowest_minutes: 0, fall: @fall }
     }),
     embankments: @crests.map(line => Embankment { crest: @profile(line) }),
+    culverts: @culverts.map(((from, to)) => CulvertEntry { from: @spot(from), to: @spot(to), sill: 20 }),
     roads: List.filled_by(@roads.size, i => {
       RoadEntry { shelter: "S{i}", surface: @profile(@roads[i]) }
     }),
@@ -152,6 +154,7 @@ fn Sketch.transposed(self) -> Sketch {
     khals: @khals.map(line => transposed(line)),
     stretches: @stretches,
     fall: @fall,
+    culverts: @culverts.map(((from, to)) => ((from.1, from.0), (to.1, to.0))),
   }
 }
 
