@@ -15,6 +15,7 @@
 9. Following the valley never gives me CLEAR, or an open road, where I wouldn't have had it without.
 10. A suspect reading, which is one above its gauge's `highest_level`, never helps to give me an all-clear, for my home or my road.
 11. I'm never told of deeper water than a gauge's `highest_level` could give from that gauge.
+12. If the river can get to my home through a sluice or over an open bank, I'm warned, and an embankment with no way through or around it still keeps me dry.
 
 ## Other rules
 - Times are whole minutes. Two readings of a gauge in the same minute are the same reading.
@@ -36,6 +37,7 @@
 - No embankment ever breaks, and without `follow_valley`, water loses neither height nor time as it crosses land. So the depth is the most that the forecast level could give, and the window is when the river tops the barrier.
 - The narrowest gap in an embankment lets through as much as a wide one.
 - Water that's above a culvert's sill runs into and out of the cells at its ends, however high they are, but not across an embankment there. So a culvert that ends in a ridge's cell opens the ridge at that height. A house in such a cell keeps its own ground.
+- A culvert that ends in a channel, or within two thousandths of a cell of its outline, takes water into and out of that channel. A sliver of the outline that an embankment cuts off from the channel's middle doesn't count.
 - A channel's cells are those whose centres are inside its outline. Where an embankment divides one, only the part that holds the centre is the channel.
 - A bank in a channel's cell is as low as the riverbed. So a house there, or one on the foreshore whose nearest cell on its side is the channel's, gets FLOOD at an ordinary level, and water can run along behind an embankment there.
 - A channel also floods any other cell that it runs through, once it's above that cell's ground. Within about a cell of an embankment, that's only where the middle of the river runs, which is looked for every quarter of a cell.

@@ -60,12 +60,6 @@ The defaults are the first review's. Where there's a `khal`, it has its own gaug
 - Right: `FLOOD age=0m arrives=7h-12h depth=3.00m road=none`, since the river is 4 m over the sill, or else a map that's refused. That's the reply if the map is mirrored from east to west, or the culvert is a metre longer.
 - Got: `CLEAR age=3h for=0m road=none`, with or without `follow_valley`.
 
-**8. A sluice that opens well inside a khal can fail to fill it, where the khal runs through high ground.** That gave a false CLEAR on 101 of 2,456 random maps of this kind. Here are two of its forms. In both, ask `WHEN 25.0038 89.0005`.
-- Input, with the sluice in one of the river's cells: a row of `19 23 23 15`, and then three of `23 23 23 15`. `river` is all that's east of longitude 89.0024. An embankment, 25 m high, runs from `[24.999, 89.0023]` to `[25.005, 89.0023]`. `khal` runs along behind it and turns west, as `[[25.0004, 89.0021], [25.0004, 89.0022], [25.0036, 89.0022], [25.0036, 89.0002], [25.0034, 89.0002], [25.0034, 89.0021]]`. A culvert with a sill of 18 runs from `[25.0005, 89.0027]` to the middle of the khal, at `[25.0005, 89.00215]`.
-- Input, with the sluice to one side of the khal: a row of `19 23 23 23 15`, and then three of `23 23 23 23 15`, whose last column is `river`. The embankment runs from `[24.999, 89.0032]` to `[25.005, 89.0032]`. `khal` is `[[25.0019, 89.0002], [25.0019, 89.0032], [25.0026, 89.0032], [25.0026, 89.0002]]`. The culvert runs from `[25.00195, 89.0045]` to `[25.00195, 89.0031]`.
-- Right: `FLOOD age=0m arrives=7h-12h depth=3.00m road=none`. The water has a path through the culvert and along the khal, and rules 2 and 8 in NOTES.md say that it's never overlooked. That's the reply if the first river begins at 89.0026, or the second culvert is at latitude 25.0021.
-- Got: `CLEAR age=3h for=0m road=none` for both, with or without `follow_valley`.
-
 **9. With `follow_valley`, an embankment on the far bank turns FLOOD into WATCH.**
 - Input: three rows of `24 15 21.5 21.5`. In the second column, `river` is the part north of latitude 25.0017, and `low` is the rest. The stretch from `river` to `low` takes 120 to 180 minutes, and falls 1.00. An embankment, 25 m high, runs along the western bank, from `[24.999, 89.0009]` to `[25.004, 89.0009]`. Ask on the eastern bank, `WHEN 25.0015 89.0035`.
 - Right: `FLOOD age=0m arrives=7h-12h depth=0.50m road=none`, as it is without the embankment. Both channels run through the middle row, and by NOTES.md a tie goes to the station that's listed first.

@@ -1,6 +1,6 @@
 // Where a station's part of the river lies on the grid. A river can be narrower than a cell, so the
 // cells whose centres it holds don't tell all of it.
-import ./geometry { Point, Segment }
+import ./geometry { Point, Segment, slack }
 import ./grid { cell_size, Grid }
 import ./terrain { Terrain }
 import ./units { Level, lowest_level }
@@ -8,37 +8,65 @@ import ./units { Level, lowest_level }
 // How far apart the middle of a river is looked for.
 const survey_spacing = cell_size / 4
 
-// Rounding can leave an outline this far short of a slanting one that it ends on.
-const slack = 2
-
 // `cells` are those whose centres are inside the outline.
 pub data Channel { station: Size, outline: List<Point>, cells: List<Size> }
 
-// The sides of channels' outlines, by each cell whose centre they pass within a cell's width of.
-pub type Banks { near: Map<Size, List<Segment>> }
+// Returns the channels that hold each cell.
+pub fn owners_of(channels: [Channel]) -> Map<Size, List<Size>> {
+  var owners = Map<Size, List<Size>>()
+  for number, channel in channels {
+    for cell in channel.cells { owners.get_or_insert(cell, []).push(number) }
+  }
+
+  owners
+}
+
+// One side of a channel's outline.
+data Bank { channel: Size, side: Segment }
+
+pub type Banks {
+  near: Map<Size, List<Bank>>,    // by each cell whose centre they pass within a cell's width of
+  owners: Map<Size, List<Size>>,  // the channels that hold each cell's centre
+}
 
 pub fn Banks.new(grid: Grid, channels: [Channel]) -> Banks {
-  var near = Map<Size, List<Segment>>()
-  for channel in channels {
-    for side in geometry.sides_of(channel.outline) {
-      for cell in grid.cells_beside(side) { near.get_or_insert(cell, []).push(side) }
+  var near = Map<Size, List<Bank>>()
+  for channel, Channel { outline, .. } in channels {
+    for side in geometry.sides_of(outline) {
+      for cell in grid.cells_beside(side) {
+        near.get_or_insert(cell, []).push(Bank { channel, side })
+      }
     }
   }
 
-  Banks { near }
+  Banks { near, owners: owners_of(channels) }
+}
+
+// Whether a point on the map is inside any channel's outline. Channels may overlap, so each is
+// followed by itself, from the centre of the point's cell.
+pub fn Banks.enclose(self, grid: Grid, point: Point) -> Bool {
+  cell = grid.cell_holding(point)
+  banks = @near.get(cell) else return @owners.has(cell)
+  step = Segment { from: grid.centre(cell), to: grid.nearest_in(cell, point) }
+  var inside = Set.of(@owners.get(cell) else [])
+  for Bank { channel, side } in banks {
+    if step.crosses(side) and not inside.add(channel) { inside.swap_remove(channel) }
+  }
+
+  not inside.is_empty()
 }
 
 // Whether a walk goes into a river and out again. It has to stay within a cell's width of the
 // centre of `cell`.
 pub fn Banks.lie_across(self, walk: Segment, cell: Size) -> Bool {
-  @near.get(cell) is some(sides) and sides.count(side => walk.crosses(side)) >= 2
+  @near.get(cell) is some(banks) and banks.count(bank => walk.crosses(bank.side)) >= 2
 }
 
 // Returns how far the water goes from one point toward another, which is half a cell away at most.
 fn Banks.water_toward(self, grid: Grid, from: Point, to: Point) -> Point {
   var way = Segment { from, to }
-  if @near.get(grid.cell_holding(from)) is some(sides) {
-    for side in sides { way = way.stopped_by(side) }
+  if @near.get(grid.cell_holding(from)) is some(banks) {
+    for bank in banks { way = way.stopped_by(bank.side) }
   }
 
   way.to
@@ -63,16 +91,16 @@ fn Banks.midstream(self, grid: Grid, span: Segment) -> Point? {
 // Whether a bank runs through this cell, and not just along its edge.
 fn Banks.run_through(self, grid: Grid, cell: Size) -> Bool {
   (north_west, south_east) = grid.corners(cell)
-  @near.get(cell) is some(sides) and sides.any(side => {
-    side.touches(north_west.moved(1, 1), south_east.moved(-1, -1))
+  @near.get(cell) is some(banks) and banks.any(bank => {
+    bank.side.touches(north_west.moved(1, 1), south_east.moved(-1, -1))
   })
 }
 
 // Returns the points at which a short step, which starts on the map, crosses or touches a bank.
 fn Banks.meetings(self, grid: Grid, step: Segment) -> List<Point> {
   var points = List<Point>()
-  sides = @near.get(grid.cell_holding(step.from)) else return points
-  for side in sides {
+  banks = @near.get(grid.cell_holding(step.from)) else return points
+  for Bank { side, .. } in banks {
     if step.crosses(side) { points.push(step.stopped_by(side).to) }
     for point in [step.from, step.point_at(1, 2)] {
       if side.touches(point.moved(-slack, -slack), point.moved(slack, slack)) {
@@ -98,10 +126,10 @@ pub fn Course.new(channel: Channel, terrain: Terrain) -> Course {
   grid = terrain.grid
   banks = Banks(grid, [channel])
   var patches = Set.of(channel.cells), touched = Set<Size>()
-  for cell, sides in banks.near {
+  for cell, near in banks.near {
     if terrain.has_wall_near(cell) { continue }
     (north_west, south_east) = grid.corners(cell)
-    if sides.any(side => side.touches(north_west, south_east)) { touched.add(cell) }
+    if near.any(bank => bank.side.touches(north_west, south_east)) { touched.add(cell) }
     if banks.run_through(grid, cell) { patches.add(cell) }
   }
 
@@ -128,13 +156,32 @@ pub fn Course.new(channel: Channel, terrain: Terrain) -> Course {
   Course { patches, touched, banks, steps, open_water }
 }
 
+fn Course.open_water_near(self, point: Point, grid: Grid) -> List<Point> {
+  grid.cells_near(point, cell_size).flat_map(cell => @open_water.get(cell) else [])
+}
+
+// Opens the channel to a culvert that ends in it or on its outline, and returns the patch where
+// they meet. An end that an embankment cuts off from the open water isn't in the channel.
+pub fn Course.admit(edit self, end: Point, terrain: Terrain) -> Size? {
+  grid = terrain.grid
+  if not @banks.near.has(grid.cell_holding(end)) { return none }
+  mouth = try ([end] + end.ring(slack)).first_where(point => {
+    grid.contains(point) and @banks.enclose(grid, point) and terrain.is_open(end, point)
+  })
+
+  if not @open_water_near(mouth, grid).any(water => terrain.is_open(water, mouth)) { return none }
+  patch = terrain.patch_at(mouth)
+  @patches.add(patch)
+  @touched.add(patch)
+  patch
+}
+
 // Returns the cell with the river's nearest open water to a point on its outline, and what water
 // has to top between the two, or none if there's no open water near it. A cell's height is only
 // surely the riverbed's if no bank runs through it.
 fn Course.sill_at(self, point: Point, terrain: Terrain) -> (Size, Level)? {
   grid = terrain.grid
-  nearby = grid.cells_near(point, cell_size).flat_map(cell => @open_water.get(cell) else [])
-  nearest = try nearby.min_by(other => other.squared_distance(point))
+  nearest = try @open_water_near(point, grid).min_by(other => other.squared_distance(point))
   cell = grid.cell_holding(nearest)
   bed = if @banks.run_through(grid, cell) { lowest_level } else { terrain.ground_of(cell) }
   (cell, max(bed, terrain.crest_along(Segment { from: nearest, to: point }) else lowest_level))

@@ -1,7 +1,7 @@
 // How one channel's water gets into others, over land or straight from one into the next. It fills
 // each that it gets into, and goes on from there just as that channel's own water would.
 import ./barriers { Link, Links }
-import ./channel { Channel, Course, Junction }
+import ./channel { Channel, Course, Junction, owners_of }
 import ./terrain { Terrain }
 import ./units { Barrier, Level, lowest_level }
 
@@ -9,16 +9,6 @@ import ./units { Barrier, Level, lowest_level }
 // `from` is a patch or a channel's source, as in `Terrain.links`, and `is_on_land` says that it's
 // in no channel.
 pub data Inlet { from: Size, to: Size, sill: Level, is_on_land: Bool }
-
-// Returns the channels that hold each cell.
-fn owners_of(channels: [Channel]) -> Map<Size, List<Size>> {
-  var owners = Map<Size, List<Size>>()
-  for number, channel in channels {
-    for cell in channel.cells { owners.get_or_insert(cell, []).push(number) }
-  }
-
-  owners
-}
 
 // Takes out every link into a channel's cell, and returns the ways into each channel.
 pub fn cut_inlets(edit links: Links, channels: [Channel], courses: [Course]) -> List<List<Inlet>> {

@@ -50,15 +50,38 @@ fn pieces_of(ground: Grid, profile: Profile) -> List<(Segment, Level)> {
   })
 }
 
-fn culvert_end(terrain: Terrain, water: Set<Size>, spot: Spot) -> Site {
-  terrain.site_at(point_of(terrain.grid, spot), water)
+// Returns the patches that a culvert's end opens onto, and opens any channel that it's in.
+fn culvert_end(
+  terrain: Terrain,
+  water: Set<Size>,
+  edit courses: List<Course>,
+  spot: Spot,
+) -> Set<Size> {
+  end = point_of(terrain.grid, spot)
+  site = terrain.site_at(end, water)
     else fail BadMap { problem: "the culvert at {spot.0}, {spot.1} doesn't open onto a cell" }
+  var patches = Set.of(site.patches)
+  for edit course in courses { patches.add(course.admit(end, terrain) else continue) }
+
+  patches
 }
 
-fn culverts_of(terrain: Terrain, water: Set<Size>, entry: CulvertEntry) -> List<Culvert> {
-  inlet = culvert_end(terrain, water, entry.from)
-  outlet = culvert_end(terrain, water, entry.to)
-  inlet.patches.flat_map(from => outlet.patches.map(to => Culvert { from, to, sill: entry.sill }))
+fn culverts_of(
+  terrain: Terrain,
+  water: Set<Size>,
+  edit courses: List<Course>,
+  entries: [CulvertEntry],
+) -> List<Culvert> {
+  var culverts = List<Culvert>()
+  for entry in entries {
+    inlet = culvert_end(terrain, water, edit courses, entry.from)
+    outlet = culvert_end(terrain, water, edit courses, entry.to)
+    for from in inlet {
+      culverts.append(outlet.map(to => Culvert { from, to, sill: entry.sill }))
+    }
+  }
+
+  culverts
 }
 
 fn channel_of(ground: Grid, station: Size, name: Str, spots: [Spot]) -> Channel {
@@ -189,11 +212,11 @@ pub fn District.new(take ground: Grid, map: MapFile) -> District fails BadMap {
   joined_walls = walls + joints(ground, walls)
   terrain = Terrain(ground, joined_walls)
   water = Set.of(channels.flat_map(each => each.cells))
-  culverts = map.culverts.flat_map(entry => culverts_of(terrain, water, entry))
+  var courses = channels.map(each => Course(each, terrain))
+  culverts = culverts_of(terrain, water, edit courses, map.culverts)
   banks = Banks(terrain.grid, channels)
   network = Roads(terrain, map.roads.map(entry => road_of(terrain, banks, entry)), water, banks)
   downstream = channels_below(channels, stations, map.stretches)
-  courses = channels.map(each => Course(each, terrain))
   var links = terrain.links(culverts, courses.map(course => course.touched))
   var inlets = crossings.cut_inlets(edit links, channels, courses)
   crossings.add_junctions(edit inlets, courses, terrain)

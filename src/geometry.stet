@@ -4,6 +4,9 @@ import ./fraction { Fraction }
 // This limit keeps the products in `turn` from overflowing.
 const max_coordinate = 1_000_000_000
 
+// Rounding can leave a point this far from a slanting line that it was drawn on.
+pub const slack = 2
+
 pub type Coordinate = Int where -max_coordinate <= it <= max_coordinate
 
 // x grows to the east, and y to the south.
@@ -110,6 +113,13 @@ pub fn Segment.samples(self, spacing: Int) -> List<Point> {
 }
 
 pub fn Point.moved(self, east: Int, south: Int) -> Point { Point { x: @x + east, y: @y + south } }
+
+// Returns the points that are just this far away on one axis, and no further on the other.
+pub fn Point.ring(self, distance: Size) -> List<Point> {
+  List.filled_by(2 * distance, i => i - distance).flat_map(at => {
+    [@moved(at, -distance), @moved(distance, at), @moved(-at, distance), @moved(-distance, -at)]
+  })
+}
 
 pub fn Point.transposed(self) -> Point { Point { x: @y, y: @x } }
 

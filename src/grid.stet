@@ -130,6 +130,15 @@ pub fn Grid.corners(self, cell: Size) -> (Point, Point) {
   (Point { x, y }, Point { x: x + cell_size, y: y + cell_size })
 }
 
+// Returns the cell's nearest point to this one. Its eastern and southern edges aren't in it.
+pub fn Grid.nearest_in(self, cell: Size, point: Point) -> Point {
+  (north_west, south_east) = @corners(cell)
+  Point {
+    x: point.x.clamp(north_west.x, south_east.x - 1),
+    y: point.y.clamp(north_west.y, south_east.y - 1),
+  }
+}
+
 // Returns the cells whose centres are in this box, edges included.
 fn Grid.cells_between(self, north_west: Point, south_east: Point) -> List<Size> {
   half = cell_size / 2

@@ -4,7 +4,9 @@ import ./district { District }
 import ./geometry { Point, Segment }
 import ./grid
 import ./helpers { grid_text, is_inside }
-import ./map_file { CulvertEntry, Embankment, GaugeEntry, MapFile, Profile, RoadEntry, Spot, StationEntry }
+import ./map_file {
+  CulvertEntry, Embankment, GaugeEntry, MapFile, Profile, RoadEntry, Spot, StationEntry,
+}
 import ./questions
 import ./readings { Reading }
 import ./river { Stretch }
@@ -53,7 +55,11 @@ fn Sketch.map(self, follow_valley: Bool) -> MapFile {
       Stretch { from: "s{from}", to: "s{to}", fastest_minutes: 0, slowest_minutes: 0, fall: @fall }
     }),
     embankments: @crests.map(line => Embankment { crest: @profile(line) }),
-    culverts: @culverts.map(((from, to)) => CulvertEntry { from: @spot(from), to: @spot(to), sill: 20 }),
+    culverts: @culverts.map(((from, to)) => CulvertEntry {
+      from: @spot(from),
+      to: @spot(to),
+      sill: 20,
+    }),
     roads: List.filled_by(@roads.size, i => {
       RoadEntry { shelter: "S{i}", surface: @profile(@roads[i]) }
     }),

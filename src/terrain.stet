@@ -119,6 +119,11 @@ pub fn Terrain.crest_along(self, step: Segment) -> Level? {
     .max()
 }
 
+// Whether no embankment stands between two points on the map.
+pub fn Terrain.is_open(self, from: Point, to: Point) -> Bool {
+  @crest_along(Segment { from, to }) is none
+}
+
 // Returns the nearest cell that's on the point's own side of every embankment. The cell that the
 // point lies in won't do, since a house on the river's side may share it with protected land.
 pub fn Terrain.cell_at(self, point: Point) -> Size? {
