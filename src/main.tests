@@ -1180,3 +1180,18 @@ test "a sluice fills a khal from one side of it, in a high cell that the khal's 
     expect send("WHEN 25.0038 89.0005") == reply_behind_sluice(is_open: sill == "18")
   })
 }
+
+test "a sluice that ends on its embankment's line opens behind it, but not one that stops short" {
+  khal = "[[25.0014, 89.0002], [25.0014, 89.0032], [25.0016, 89.0032], [25.0016, 89.0002]]"
+  (end, sill, is_open) = each(
+    ("[25.0015, 89.0032]", "18", true),
+    ("[25.0015, 89.0032]", "22.50", false),
+    ("[25.0015, 89.0033]", "18", false),
+  )
+  in_river = "[25.0015, 89.0045]"
+  more =
+    embankments_at(["89.0032"]) + each(culvert(in_river, end, sill), culvert(end, in_river, sill))
+  with_spate(["19 19 19 19 15"; 3], between("89.004", "89.005", 3), khal, more, () => {
+    expect send("WHEN 25.0005 89.0005") == reply_behind_sluice(is_open)
+  })
+}
