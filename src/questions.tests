@@ -346,6 +346,17 @@ test "an embankment across a khal's mouth holds until the river is above it" {
   expect district.reply((3_500, 2_500), level: 25).starts_with("FLOOD")
 }
 
+test "an embankment between two channels holds where all three end at the edge of the map" {
+  district = Sketch {
+    rows: List.filled(2, "23 19 19"),
+    channel: [(300, 0), (700, 0), (700, 2_000), (300, 2_000)],
+    khals: [[(700, 0), (1_700, 0), (1_700, 2_000), (700, 2_000)]],
+    crests: [[(700, 0), (700, 2_000)]],
+  }
+
+  expect district.replies_both_ways([(2_500, 500)]) == [dry, dry]
+}
+
 test "a flood in a khal doesn't go straight down it, where its narrow channels join" {
   upper: List<sketch.Dot> = [(1_400, 400), (3_300, 400), (3_300, 600), (1_400, 600)]
   lower: List<sketch.Dot> = [(3_300, 400), (5_600, 400), (5_600, 600), (3_300, 600)]
