@@ -109,7 +109,10 @@ fn Banks.meetings(self, grid: Grid, step: Segment) -> List<Point> {
     }
   }
 
-  points.filter(point => grid.contains(point))
+  // A point on the map's eastern or southern edge would be past an embankment that ends there.
+  points
+    .filter(point => grid.contains(point))
+    .map(point => grid.nearest_in(grid.cell_holding(point), point))
 }
 
 // The patches that a channel lies on. Near an embankment just the river's middle counts, since a
