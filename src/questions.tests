@@ -384,12 +384,15 @@ test "a narrow channel that's drawn a little over an embankment doesn't flood wh
   expect district.reply((4_500, 4_500)) == dry
 }
 
+fn any_dot_along(line: [sketch.Dot], edit rng: random.Rng) -> sketch.Dot {
+  dots = dots_along(line)
+  dots[rng.below(dots.size)]
+}
+
 // Returns a dot between two lines that run east of the river's middle. It's often close to one.
 fn any_dot_between(river: sketch.Winding, near: Int, far: Int, edit rng: random.Rng) -> sketch.Dot {
-  dots = dots_along(
-    river.beside([near + 19, far - 19, near + 19 + rng.below(far - near - 38)][rng.below(3)])
-  )
-  dots[rng.below(dots.size)]
+  east = [near + 19, far - 19, near + 19 + rng.below(far - near - 38)][rng.below(3)]
+  any_dot_along(river.beside(east), edit rng)
 }
 
 // A khal runs through high ground, from `near` to `far` east of the river's middle. In the north it
@@ -452,6 +455,66 @@ test "a culvert behind an embankment isn't in the river, though the bank is draw
   }
 
   expect district.replies_both_ways([(2_500, 500)]) == [dry, dry]
+}
+
+test "a culvert's end on an embankment opens on both sides, whichever way the embankment runs" (
+  seed: u32,
+) {
+  var rng = random.new(seed)
+  line = winding_river(edit rng).course
+  end = any_dot_along(line, edit rng)
+
+  // The river is along one edge of the grid, and the house is at the other.
+  (bank, house, toward_river) = each((0, (5_900, 900), -1), (5, (100, 900), 1))
+  district = Sketch {
+    rows: List.filled(6, "19 19 19 19 19 19"),
+    channel: filling(bank, 0),
+    crests: [line],
+  }
+
+  // The other end is in the river, or behind the embankment, or at the very same spot.
+  other = each((1_000 * bank + 500, 500), house, end)
+  sluiced = Sketch { ..district, culverts: [(other, end)] }
+  expect sluiced.replies_both_ways([house]) == [flooded, flooded]
+  expect sluiced.replies_both_ways([house], level: 20) == [dry, dry]
+
+  // The embankment slants by up to five to one, so this is at least three units from it.
+  in_front = (end.0 + 25 * toward_river, end.1)
+  short = Sketch { ..district, culverts: [((1_000 * bank + 500, 500), in_front)] }
+  expect short.replies_both_ways([house]) == [dry, dry]
+}
+
+test "a culvert's end is on an embankment's line if it's within two thousandths of a cell" {
+  (wall, offset) = (each(2_000, 2_200, 2_500), each(-4..=4))
+  district = Sketch {
+    rows: ["15 19 19 19"],
+    channel: filling(0, 0),
+    crests: [[(wall, 0), (wall, 1_000)]],
+  }
+
+  from_river = Sketch { ..district, culverts: [((500, 500), (wall + offset, 500))] }
+  expect from_river.replies_both_ways([(3_500, 500)])
+    .all(reply => reply == if offset >= -2 { flooded } else { dry })
+
+  from_land = Sketch { ..district, culverts: [((3_500, 500), (wall + offset, 500))] }
+  expect from_land.replies_both_ways([(3_500, 500)])
+    .all(reply => reply == if offset <= 2 { flooded } else { dry })
+}
+
+test "a sluice that ends on an embankment fills a khal that runs along it through high ground" (
+  seed: u32,
+) {
+  var rng = random.new(seed)
+  river = winding_river(edit rng).within_grid()
+  wall = river.half_width + each(0, 200)
+  from = any_dot_between(river, -river.half_width, river.half_width, edit rng)
+  district = Sketch {
+    ..with_khal_beside(river, wall, wall, wall + 50 + rng.below(900)),
+    culverts: [(from, any_dot_along(river.beside(wall), edit rng))],
+  }
+
+  expect district.replies_both_ways([by_the_khal]) == [flooded, flooded]
+  expect district.replies_both_ways([by_the_khal], level: 20) == [dry, dry]
 }
 
 test "a raised road isn't open to someone who would have to wade to it" {
