@@ -46,7 +46,7 @@
 - Water in a channel's cell is in that channel, so going on from there into the next is passing straight, as is going by a culvert between them or where their outlines meet. Water that has come out onto the land between them isn't.
 - Each piece of an embankment or a road is as high as the lower of its ends. No water goes around an embankment's end that's off the map.
 - Positions are rounded to a thousandth of a cell, and any gap that's left lets water through. But an embankment that ends within that distance of the side of a slanting one is joined to it.
-- A position takes the height of the nearest cell on its own side of every embankment, within a cell's width. If an embankment touches the position's own cell, the ground that it stands on counts too, and the lower gives the depth. That's left out behind an embankment in a channel's cell, whose height is the riverbed's, unless there's no other cell to use. A culvert's ends are placed in the same way.
+- A position takes the height of the nearest cell on its own side of every embankment, within a cell's width. If an embankment touches the position's own cell, the ground that it stands on counts too, and the lower gives the depth. That's left out behind an embankment in a channel's cell, whose height is the riverbed's, unless there's no other cell to use. A culvert's ends are placed in the same way, once for each side if they're on an embankment's line.
 - The way to shelter is the shortest walk to any road, without crossing a channel, and then the rest of that road, even if another would stay open longer. Any water on it cuts it, even in a narrow strip between embankments, or on the ground at the house or right beside a raised road.
 - The walk goes to the centre of the position's cell, or the nearest on its own bank, then north, south, east or west from centre to centre, and straight to the road once that's within a cell's width. Where it crosses the bank in a channel's cell, that's taken to be as high as the cell beside it.
 - A datagram gets no reply if it's over 512 bytes, isn't UTF-8, or doesn't begin with WHEN or LEVEL, in capitals or not.

@@ -66,7 +66,7 @@ The reply is `OK gauge time` once the reading is on disk, or `OK gauge time susp
 | `stations` | Up to 64 named points on the rivers, from upstream down. One may have a `gauge`, whose readings are missing if they're more than `max_gap_minutes` apart. Keep that under twice the usual interval, so that one lost reading is noticed. **Give every gauge a `lowest_level`,** a little below the lowest that its river ever falls, or a dead sensor's 0.00 or -99.99 is believed and gives CLEAR. A report below it is refused, and a saved reading counts as missing for as long as the map puts it below. A gauge may also have a `highest_level`, as is told below, which can't be below its `lowest_level`. The server won't start if a gauge's water gets to no channel, at its own station or down the stretches. A station that's on the map has a `channel`, which outlines its part of the river from bank to bank. It may be narrower than a cell, but has to hold at least one cell's centre. Keep it on the river's side of the embankments. |
 | `stretches` | The river `from` one station `to` another, with its `fastest_minutes`, its `slowest_minutes`, and the `fall` of its surface. |
 | `embankments` | Each `crest` is a line of `[latitude, longitude, height]`. Leave a gap for a breach. Any gap counts, so run an embankment right into the high ground or the embankment that it ends against. |
-| `culverts` | Sluices, pipes and narrow canals, `from` one position `to` another, with the height of their `sill`. Water that's above the sill gets into any channel that an end is in, wherever in the channel that is. |
+| `culverts` | Sluices, pipes and narrow canals, `from` one position `to` another, with the height of their `sill`. Water that's above the sill gets into any channel that an end is in, wherever in the channel that is. **An end that's on an embankment's line opens on both sides of it,** at the sill. That's within two thousandths of a cell, north to south and east to west, which is about 20 cm if cells are 0.001 wide. An end that's further from the line opens on its own side alone. |
 | `roads` | Each `surface` is a line like a crest, which ends at the road's `shelter`. Give a road on an embankment the crest's own positions, since one that's drawn on the river's side is reached through the water there. |
 
 ### A gauge's highest level
@@ -75,7 +75,7 @@ Decimal points slip, and without a `highest_level`, 236.5 for 23.65 floods every
 **Choose a level that the river could never reach,** such as a metre or two above its record flood, and not its danger level. If it's too low, a real flood above it is told as too shallow, and places that only the extra height would flood get no FLOOD. They can even stay CLEAR until the gauge is overdue. So if a suspect reading turns out to be right, raise the level and restart at once. If it's too high, a mistyped reading warns more places, of deeper water.
 
 ### Where rivers meet
-Water gets into another station's channel whenever it gets into any ground that the channel runs through. It keeps its own river's level and times, fills that whole channel, and goes on over its banks or into the next channel. So a big flood crosses a khal or backs up a tributary, and its gauges have to be heard from before the land there is CLEAR. Draw a tributary's channel right up to the river's, so that they're joined even through a high bank. But a channel that's drawn across an embankment, even slightly, can take water past it. So where a khal has a sluice, end its channel at the embankment, and give the sluice as a culvert.
+Water gets into another station's channel whenever it gets into any ground that the channel runs through. It keeps its own river's level and times, fills that whole channel, and goes on over its banks or into the next channel. So a big flood crosses a khal or backs up a tributary, and its gauges have to be heard from before the land there is CLEAR. Draw a tributary's channel right up to the river's, so that they're joined even through a high bank. But a channel that's drawn across an embankment, even slightly, can take water past it. So where a khal has a sluice, end its channel at the embankment, and give the sluice as a culvert that ends in the khal or on that line.
 
 **The way down a river is by the stretches alone,** with their fall and their time. Water never enters a channel that's downstream, by one or more stretches, of the one that it started from. Nor does it pass straight from any channel into one that's downstream of that. So a flood that spills into another river isn't followed down that river to its next channel. Places there are warned only if the water can also get to them another way, or once that river's own gauges read high.
 
@@ -138,7 +138,7 @@ The proofs take the store's library on trust, and don't show that a reply is alw
 
 ## What's only tested
 - **That no low path around an embankment is overlooked, and none is made up.** Each cell is split exactly into the patches that its embankments keep apart. Those are compared with a separate model, on random embankments that bend, cross, touch and overlap.
-- **That water gets through culverts, and out of rivers that are narrower than a cell.** Both are tried on random maps, including sluices from anywhere in a river to anywhere in a khal.
+- **That water gets through culverts, and out of rivers that are narrower than a cell.** Both are tried on random maps, including sluices from anywhere in a river to anywhere in a khal, and ones that end on an embankment.
 - **That a flood gets into just the channels that it should.** It's compared with pouring water over random maps of four channels, and tried on winding khals and on narrow channels that join in high ground.
 - **That a flood follows the valley.** Each place's level and times are compared with pouring water over random maps with falls, culverts and four channels, and the nearest channel with measuring to every cell. Embankments and narrow channels are tried on examples, and on random maps with no fall, where following the valley has to change nothing.
 - **That the walk to a road counts all the ground that it crosses, and crosses no river.** It's tried on random raised roads, roads on embankments and winding rivers.

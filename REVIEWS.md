@@ -55,11 +55,6 @@ I looked where the first review didn't, in the built server, and changed no code
 The defaults are the first review's. Where there's a `khal`, it has its own gauge, as in bug 5.
 
 ### Bugs, worst first
-**7. A sluice that ends on its embankment's line can do nothing, for a false CLEAR.** README.md says to end the khal there, so that's a natural place to end its culvert.
-- Input: three rows of `19 19 19 19 15`, whose last column is `river`. An embankment, 25 m high, runs from `[24.999, 89.0032]` to `[25.004, 89.0032]`. `khal` is `[[25.0014, 89.0002], [25.0014, 89.0032], [25.0016, 89.0032], [25.0016, 89.0002]]`. A culvert with a sill of 18 runs from the river, at `[25.0015, 89.0045]`, to the khal's end, at `[25.0015, 89.0032]`. Ask `WHEN 25.0005 89.0005`.
-- Right: `FLOOD age=0m arrives=7h-12h depth=3.00m road=none`, since the river is 4 m over the sill, or else a map that's refused. That's the reply if the map is mirrored from east to west, or the culvert is a metre longer.
-- Got: `CLEAR age=3h for=0m road=none`, with or without `follow_valley`.
-
 **9. With `follow_valley`, an embankment on the far bank turns FLOOD into WATCH.**
 - Input: three rows of `24 15 21.5 21.5`. In the second column, `river` is the part north of latitude 25.0017, and `low` is the rest. The stretch from `river` to `low` takes 120 to 180 minutes, and falls 1.00. An embankment, 25 m high, runs along the western bank, from `[24.999, 89.0009]` to `[25.004, 89.0009]`. Ask on the eastern bank, `WHEN 25.0015 89.0035`.
 - Right: `FLOOD age=0m arrives=7h-12h depth=0.50m road=none`, as it is without the embankment. Both channels run through the middle row, and by NOTES.md a tie goes to the station that's listed first.

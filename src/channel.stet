@@ -103,9 +103,7 @@ fn Banks.meetings(self, grid: Grid, step: Segment) -> List<Point> {
   for Bank { side, .. } in banks {
     if step.crosses(side) { points.push(step.stopped_by(side).to) }
     for point in [step.from, step.point_at(1, 2)] {
-      if side.touches(point.moved(-slack, -slack), point.moved(slack, slack)) {
-        points.push_unique(point)
-      }
+      if side.runs_through(point) { points.push_unique(point) }
     }
   }
 

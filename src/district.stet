@@ -58,10 +58,16 @@ fn culvert_end(
   spot: Spot,
 ) -> Set<Size> {
   end = point_of(terrain.grid, spot)
-  site = terrain.site_at(end, water)
-    else fail BadMap { problem: "the culvert at {spot.0}, {spot.1} doesn't open onto a cell" }
-  var patches = Set.of(site.patches)
-  for edit course in courses { patches.add(course.admit(end, terrain) else continue) }
+  if not terrain.grid.contains(end) {
+    fail BadMap { problem: "the culvert at {spot.0}, {spot.1} doesn't open onto a cell" }
+  }
+
+  var patches = Set<Size>()
+  for point in terrain.openings_at(end) {
+    site = terrain.site_at(point, water) else panic("it's on the map")
+    patches.extend(site.patches)
+    for edit course in courses { patches.add(course.admit(point, terrain) else continue) }
+  }
 
   patches
 }
@@ -76,8 +82,11 @@ fn culverts_of(
   for entry in entries {
     inlet = culvert_end(terrain, water, edit courses, entry.from)
     outlet = culvert_end(terrain, water, edit courses, entry.to)
-    for from in inlet {
-      culverts.append(outlet.map(to => Culvert { from, to, sill: entry.sill }))
+
+    // The two sides of one end are joined too, even if the water can't go by way of the other end.
+    opened = inlet.union(outlet).keys()
+    for i, from in opened {
+      culverts.append(opened[i..].map(to => Culvert { from, to, sill: entry.sill }))
     }
   }
 

@@ -85,6 +85,11 @@ pub fn Segment.touches(self, north_west: Point, south_east: Point) -> Bool {
     and corners.any(corner => @turn(corner) >= 0)
 }
 
+// Whether the point is on the segment, allowing for rounding.
+pub fn Segment.runs_through(self, point: Point) -> Bool {
+  @touches(point.moved(-slack, -slack), point.moved(slack, slack))
+}
+
 // The larger of its width and its height.
 pub fn Segment.span(self) -> Int { max((@to.x - @from.x).abs(), (@to.y - @from.y).abs()) }
 

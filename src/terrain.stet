@@ -4,7 +4,7 @@
 // patches, and raises the sill of each link that crosses it. The patch at a cell's centre has the
 // cell's number, and the other patches are numbered after the last cell.
 import ./barriers { Link, Links }
-import ./geometry { Point, Segment }
+import ./geometry { Point, Segment, slack }
 import ./grid { cell_size, Grid }
 import ./patches { Passage, Patches, Wall }
 import ./units { Level, lowest_level }
@@ -122,6 +122,21 @@ pub fn Terrain.crest_along(self, step: Segment) -> Level? {
 // Whether no embankment stands between two points on the map.
 pub fn Terrain.is_open(self, from: Point, to: Point) -> Bool {
   @crest_along(Segment { from, to }) is none
+}
+
+// Returns the highest crest whose line a point on the map is on, allowing for rounding.
+pub fn Terrain.crest_at(self, point: Point) -> Level? {
+  walls = try @walls_near.get(@grid.cell_holding(point))
+  walls.filter(wall => wall.line.runs_through(point)).map(wall => wall.crest).max()
+}
+
+// Returns the points at which a culvert's end opens. One that's on an embankment's line doesn't say
+// which side is meant, so it opens on both.
+pub fn Terrain.openings_at(self, end: Point) -> List<Point> {
+  require @grid.contains(end)
+
+  if @crest_at(end) is none { return [end] }
+  end.ring(slack + 1).filter(point => @grid.contains(point))
 }
 
 // Returns the nearest cell that's on the point's own side of every embankment. The cell that the
