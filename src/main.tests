@@ -1195,3 +1195,20 @@ test "a sluice that ends on its embankment's line opens behind it, but not one t
     expect send("WHEN 25.0005 89.0005") == reply_behind_sluice(is_open)
   })
 }
+
+test "an embankment on the far bank hides no flood, and one along the river's edge still holds" {
+  river = `
+    [[25.0, 89.0018], [25.0, 89.0024], [25.003, 89.0024], [25.004, 89.0028], [25.005, 89.0028],
+     [25.005, 89.0022], [25.004, 89.0022], [25.003, 89.0018]]
+    `
+  (longitudes, warning) = each<(List<Str>, Str)>(
+    ([], three_metres_under),
+    (["89.0029"], three_metres_under),
+    (["89.0018"], "CLEAR age=0m for=10h"),
+    (["89.0018", "89.0029"], "CLEAR age=0m for=10h"),
+  )
+  rows = ["23 23 23 23", "23 23 23 23", "23 23 23 23", "19 19 23 23", "19 19 23 23"]
+  with_spate(rows, river, none, embankments_at(longitudes), () => {
+    expect send("WHEN 25.0005 89.0005") == "{warning} road=none"
+  })
+}
