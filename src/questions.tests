@@ -241,6 +241,86 @@ test "however narrow a river is, it floods the land between its embankments, and
   expect district.replies_both_ways(behind).all(reply => reply == dry)
 }
 
+// A third of the cells are low.
+fn patchy_rows(edit rng: random.Rng, high: Int) -> List<Text> {
+  ground = List.filled_by(36, _ => if rng.below(3) == 0 { "19" } else { "{high}" })
+  ground.chunks(6).map(row => row.join(" "))
+}
+
+fn is_low(rows: [Text], dot: sketch.Dot) -> Bool {
+  rows[dot.1 / 1_000].words().get(dot.0 / 1_000) == "19"
+}
+
+test "a river floods all the low ground along an open bank, whatever stands on the other" (
+  seed: u32,
+) {
+  var rng = random.new(seed)
+  river = winding_river(edit rng)
+  (rows, side) = (patchy_rows(edit rng, high: 23), each(-1, 1))
+
+  // The embankment stands back from the far bank, or on it, or a little way into the river.
+  setback = river.half_width + [300, 40, 0, -10][rng.below(4)]
+  district = Sketch { rows, channel: river.outline(), crests: [river.beside(-side * setback)] }
+  houses = dots_along(river.beside(side * (river.half_width - 10))).filter(dot => is_low(rows, dot))
+  expect district.replies_both_ways(houses).all(reply => reply == flooded)
+}
+
+test "once an embankment along a river's edge is topped, all the low ground behind it floods" (
+  seed: u32,
+) {
+  var rng = random.new(seed)
+  river = winding_river(edit rng)
+  (rows, side) = (patchy_rows(edit rng, high: 30), each(-1, 1))
+  setback = river.half_width + [0, 0, -1, -10][rng.below(4)]
+  district = Sketch { rows, channel: river.outline(), crests: [river.beside(side * setback)] }
+
+  // These are in low cells of land that the bank runs through.
+  land = river.centres_beyond(side * (river.half_width + 1))
+  houses = dots_along(river.beside(side * (river.half_width + 20))).filter(((x, y)) => {
+    centre = (x / 1_000 * 1_000 + 500, y / 1_000 * 1_000 + 500)
+    is_low(rows, centre) and land.has(centre) and (x - centre.0).abs() < 450
+  })
+
+  expect district.replies_both_ways(houses, level: 25).all(reply => reply == flooded_to("6.00"))
+}
+
+// The river's western bank runs through low ground, which the rest of it misses.
+fn clipping_low_ground(bank: Int) -> Sketch {
+  Sketch {
+    rows: ["23 23 23", "19 19 23", "23 23 23"],
+    channel: [(bank, 0), (2_700, 0), (2_700, 3_000), (bank, 3_000)],
+  }
+}
+
+test "a river gets through a narrow breach in an embankment along its edge" {
+  (bank, y) = (each(1_800, 2_000), 1_037 + 100 * each(0..10))
+  x = bank + each(0, 10)
+  district = Sketch {
+    ..clipping_low_ground(bank),
+    crests: [[(x, 0), (x, y)], [(x, y + 10), (x, 3_000)]],
+  }
+
+  expect district.replies_both_ways([(500, 1_500)]) == [flooded, flooded]
+}
+
+test "an embankment along a river's edge holds if it ends just where the high ground begins" {
+  bank = each(1_800, 1_950)
+  x = bank + each(0, 10)
+  district = Sketch { ..clipping_low_ground(bank), crests: [[(x, 1_000), (x, 2_000)]] }
+  expect district.replies_both_ways([(500, 1_500)]) == [dry, dry]
+}
+
+test "a flood gets into a khal by an open bank, whatever stands on the other" {
+  district = Sketch {
+    rows: ["15 19 23 23", "23 23 23 23", "23 23 19 23"],
+    channel: filling(0, 0),
+    khals: [[(1_800, 0), (2_700, 0), (2_700, 3_000), (1_800, 3_000)]],
+    crests: each<List<List<sketch.Dot>>>([], [[(2_800, 0), (2_800, 3_000)]]),
+  }
+
+  expect district.replies_both_ways([(2_500, 2_500)]) == [flooded, flooded]
+}
+
 test "a flood fills the whole of any khal that it meets, and cuts the roads along it" (seed: u32) {
   var rng = random.new(seed)
   khal = winding_river(edit rng)
@@ -735,6 +815,20 @@ test "land is beside a narrow channel even where that holds no cell's centre" {
   lowered = flooded_to("2.00", ponded: "3.00")
   expect district.replies_both_ways([(1_500, 500), (2_500, 500)])
     == [flooded, lowered, flooded, lowered]
+}
+
+test "an embankment doesn't change which channel a cell is beside" {
+  // Both channels run through the middle row, and the tie goes to the first.
+  district = Sketch {
+    rows: List.filled(3, "24 15 19 19"),
+    channel: [(1_000, 0), (2_000, 0), (2_000, 1_300), (1_000, 1_300)],
+    khals: [[(1_000, 1_300), (2_000, 1_300), (2_000, 3_000), (1_000, 3_000)]],
+    stretches: [(0, 1)],
+    fall: 1,
+    crests: each<List<List<sketch.Dot>>>([], [[(900, -1_000), (900, 4_000)]]),
+  }
+
+  expect district.replies_both_ways([(3_500, 1_500)]) == [flooded, flooded]
 }
 
 test "a barrier that's higher than any level, once the fall is added, still lets nothing past" {
