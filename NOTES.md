@@ -40,7 +40,7 @@
 - A culvert that ends in a channel, or within two thousandths of a cell of its outline, takes water into and out of that channel. A sliver of the outline that an embankment cuts off from the channel's middle doesn't count.
 - A channel's cells are those whose centres are inside its outline. Where an embankment divides one, only the part that holds the centre is the channel.
 - A bank in a channel's cell is as low as the riverbed. So a house there, or one on the foreshore whose nearest cell on its side is the channel's, gets FLOOD at an ordinary level, and water can run along behind an embankment there.
-- A channel also floods any other cell that it runs through, once it's above that cell's ground. Within about a cell of an embankment, that's only where the middle of the river runs, which is looked for every quarter of a cell.
+- A channel also floods any other cell that it runs through, once it's above that cell's ground. It also has to top any embankment between the middle of the river and that part of its bank, or within two thousandths of a cell of the bank. So a bank may be drawn a little behind an embankment.
 - Water gets into another station's channel from that same ground, or by topping one of the channel's cells. A cell that the outline only runs along the edge of isn't a way in.
 - Channels whose outlines touch or overlap, to within two thousandths of a cell, are open to each other there, however high the land is. Water only has to top any embankment between them, and the ground of a cell that one of them fills completely.
 - Water in a channel's cell is in that channel, so going on from there into the next is passing straight, as is going by a culvert between them or where their outlines meet. Water that has come out onto the land between them isn't.

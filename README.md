@@ -139,6 +139,7 @@ The proofs take the store's library on trust, and don't show that a reply is alw
 ## What's only tested
 - **That no low path around an embankment is overlooked, and none is made up.** Each cell is split exactly into the patches that its embankments keep apart. Those are compared with a separate model, on random embankments that bend, cross, touch and overlap.
 - **That water gets through culverts, and out of rivers that are narrower than a cell.** Both are tried on random maps, including sluices from anywhere in a river to anywhere in a khal, and ones that end on an embankment.
+- **That a river floods its open banks, whatever stands on the other side,** and that an embankment along its edge holds until it's topped. Both are tried on random winding rivers.
 - **That a flood gets into just the channels that it should.** It's compared with pouring water over random maps of four channels, and tried on winding khals and on narrow channels that join in high ground.
 - **That a flood follows the valley.** Each place's level and times are compared with pouring water over random maps with falls, culverts and four channels, and the nearest channel with measuring to every cell. Embankments and narrow channels are tried on examples, and on random maps with no fall, where following the valley has to change nothing.
 - **That the walk to a road counts all the ground that it crosses, and crosses no river.** It's tried on random raised roads, roads on embankments and winding rivers.

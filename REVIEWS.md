@@ -54,19 +54,11 @@ I looked where the first review didn't, in the built server, and changed no code
 
 The defaults are the first review's. Where there's a `khal`, it has its own gauge, as in bug 5.
 
-### Bugs, worst first
-**9. With `follow_valley`, an embankment on the far bank turns FLOOD into WATCH.**
-- Input: three rows of `24 15 21.5 21.5`. In the second column, `river` is the part north of latitude 25.0017, and `low` is the rest. The stretch from `river` to `low` takes 120 to 180 minutes, and falls 1.00. An embankment, 25 m high, runs along the western bank, from `[24.999, 89.0009]` to `[25.004, 89.0009]`. Ask on the eastern bank, `WHEN 25.0015 89.0035`.
-- Right: `FLOOD age=0m arrives=7h-12h depth=0.50m road=none`, as it is without the embankment. Both channels run through the middle row, and by NOTES.md a tie goes to the station that's listed first.
-- Got: `WATCH age=0m road=none ponded=0.50m`. On ground of 19 m, it's told a metre too shallow and two hours too late.
-- This may be the difference that the first review left untraced. Mirroring and turning changed a depth by one stretch's fall on 9 of about 4,000 random maps. With their embankments taken out it did so on just one, where two channels met exactly on a cell's centre.
-
 ### For the owner to decide
 I saw each of these. They follow from the rules as written, or from a slip that the server accepts, but could hurt someone.
 
 - **The warning of trapped water can end before the flood has come.** It keeps the upstream times, though rule 4 keeps a crest until it has passed. Take the rows `10 21 21` and `10 19 21` with `follow_valley`. `river` is the first row's first cell, and `low` the second's, 1,440 to 1,800 minutes on and 2.00 lower. `up` has read 17.00 for 60 hours, but for one 22.00. After 27 hours, the south-eastern cell gets `WATCH … ponded=1.00m`. After 30, it gets `CLEAR age=0m for=34h`, while its neighbour gets `FLOOD … arrives=1h-12h`.
 - **`for=` can be read as time to leave, but the road may go a day sooner.** In a valley with those stretches, a high house whose road runs upstream got `CLEAR age=3h for=31h road=open`. The next reading gave `road=cut:7h`. Should `road=open` have a time of its own?
-- **An embankment on one bank can hide a flood on the other,** since near it only the river's middle counts. Take three rows of `23 23 23 23`, and then two of `19 19 23 23`. `river` is `[[25.0, 89.0018], [25.0, 89.0024], [25.003, 89.0024], [25.004, 89.0028], [25.005, 89.0028], [25.005, 89.0022], [25.004, 89.0022], [25.003, 89.0018]]`. `WHEN 25.0005 89.0017`, 10 m from its western bank, gets `FLOOD … depth=3.00m`. With an embankment east of the river, at longitude 89.0029, it gets CLEAR. Rule 2 has no such exception.
 - **A house behind an embankment in a narrow river's cell takes the next cell's height, even a hill's.** Take rows of `24 24 19 19`, `river` from 89.0024 to 89.0026, and a 21 m embankment at 89.0023. The river is a metre over it, but `WHEN 25.0015 89.0021`, in a 19 m cell, gets CLEAR.
 - **A reading that's sent for the wrong time or gauge can't be withdrawn.** One of 17.00 filled a real gap, and turned UNKNOWN into CLEAR. Correcting it to 0 gets `ERR low`, and correcting it to a suspect level gives a false FLOOD.
 - **Two slips in a map are accepted without a word.** A channel whose four corners are given in a Z, and not around its edge, loses half its water, and a flooded place got CLEAR. An embankment that's given as `[longitude, latitude]` lies off the map and is ignored, for a false FLOOD.

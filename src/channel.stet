@@ -88,6 +88,23 @@ fn Banks.midstream(self, grid: Grid, span: Segment) -> Point? {
   if grid.contains(centred) { centred } else { none }
 }
 
+// Returns a point that's straight out from a point on a bank, at most halfway across the river.
+fn Banks.offshore(self, grid: Grid, point: Point, side: Segment) -> Point {
+  if side.span() == 0 { return point }
+  for reach in [cell_size / 2, -cell_size / 2] {
+    to = point.moved(
+      (side.from.y - side.to.y) * reach / side.span(),
+      (side.to.x - side.from.x) * reach / side.span(),
+    )
+    afloat = Segment { from: point, to }.point_at(2 * slack, cell_size / 2)
+    if grid.contains(afloat) and @enclose(grid, afloat) {
+      return Segment { from: point, to: @water_toward(grid, afloat, to) }.point_at(1, 2)
+    }
+  }
+
+  point
+}
+
 // Whether a bank runs through this cell, and not just along its edge.
 fn Banks.run_through(self, grid: Grid, cell: Size) -> Bool {
   (north_west, south_east) = grid.corners(cell)
@@ -113,37 +130,40 @@ fn Banks.meetings(self, grid: Grid, step: Segment) -> List<Point> {
     .map(point => grid.nearest_in(grid.cell_holding(point), point))
 }
 
-// The patches that a channel lies on. Near an embankment just the river's middle counts, since a
-// bank that's drawn along one may stray behind it.
+// The patches that a channel lies on, each with the crest that's between it and the open water, or
+// `lowest_level`. So a bank that's drawn along an embankment may stray behind it.
 pub type Course {
-  pub readonly patches: Set<Size>,  // its own cells, and all else that it runs through
-  pub readonly touched: Set<Size>,  // what it runs through or beside, and floods above their ground
+  pub readonly patches: Map<Size, Level>,  // its own cells, and all else that it runs through
+  pub readonly touched: Map<Size, Level>,  // what it runs through or beside, and so can flood
   banks: Banks,
   steps: List<Segment>,                // its outline, in short pieces that start on the map
   open_water: Map<Size, List<Point>>,  // points in the river and clear of its banks, by their cell
 }
 
+// Where a river meets a patch, and whether it runs through it, and not just along its edge.
+data Contact { patch: Size, crest: Level = lowest_level, runs_through: Bool = true }
+
+fn keep_lowest(edit crests: Map<Size, Level>, patch: Size, crest: Level) {
+  edit known = crests.get_or_insert(patch, crest)
+  known = min(known, crest)
+}
+
+fn Course.add(edit self, contact: Contact) {
+  keep_lowest(edit @touched, contact.patch, contact.crest)
+  if contact.runs_through { keep_lowest(edit @patches, contact.patch, contact.crest) }
+}
+
 pub fn Course.new(channel: Channel, terrain: Terrain) -> Course {
   grid = terrain.grid
   banks = Banks(grid, [channel])
-  var patches = Set.of(channel.cells), touched = Set<Size>()
-  for cell, near in banks.near {
-    if terrain.has_wall_near(cell) { continue }
-    (north_west, south_east) = grid.corners(cell)
-    if near.any(bank => bank.side.touches(north_west, south_east)) { touched.add(cell) }
-    if banks.run_through(grid, cell) { patches.add(cell) }
-  }
-
-  var open_water = Map<Size, List<Point>>()
+  var open_water = Map<Size, List<Point>>(), contacts = List<Contact>()
   for cell in channel.cells {
     if banks.near.has(cell) { open_water[cell] = [grid.centre(cell)] }
   }
 
   for span in grid.spans_across(channel.outline, survey_spacing) {
     point = banks.midstream(grid, span) else continue
-    patch = terrain.patch_at(point)
-    patches.add(patch)
-    touched.add(patch)
+    contacts.push(Contact { patch: terrain.patch_at(point) })
     open_water.get_or_insert(grid.cell_holding(point), []).push(point)
   }
 
@@ -154,11 +174,58 @@ pub fn Course.new(channel: Channel, terrain: Terrain) -> Course {
       .filter(step => grid.contains(step.from))
   })
 
-  Course { patches, touched, banks, steps, open_water }
+  patches = Map.of(channel.cells, cell => (cell, Level(lowest_level)))
+  var course = Course { patches, touched: Map(), banks, steps, open_water }
+  for cell, _ in course.banks.near { contacts.append(course.contacts_in(cell, terrain)) }
+  for contact in contacts { course.add(contact) }
+
+  course
+}
+
+// Returns where the banks meet a cell's patches.
+fn Course.contacts_in(self, cell: Size, terrain: Terrain) -> List<Contact> {
+  (north_west, south_east) = terrain.grid.corners(cell)
+  walls = terrain.wall_lines_near(cell)
+  var contacts = List<Contact>()
+  for Bank { side, .. } in @banks.near[cell] {
+    if not side.touches(north_west, south_east) { continue }
+    runs_through = side.touches(north_west.moved(1, 1), south_east.moved(-1, -1))
+    if walls.is_empty() {
+      contacts.push_unique(Contact { patch: cell, runs_through })
+      continue
+    }
+
+    for on_bank in side.points_in(north_west, south_east, walls) {
+      point = terrain.grid.nearest_in(cell, on_bank)
+      crest = @crest_before(point, side, terrain) else lowest_level
+      contacts.push_unique(Contact { patch: terrain.patch_at(point), crest, runs_through })
+    }
+  }
+
+  contacts
+}
+
+// Returns the highest crest between a point on a bank and the open water. The way goes straight out
+// from the bank first, since a slanting one could slip past the end of an embankment along it.
+fn Course.crest_before(self, point: Point, side: Segment, terrain: Terrain) -> Level? {
+  offshore = @banks.offshore(terrain.grid, point, side)
+  turn = if terrain.grid.contains(offshore) { offshore } else { point }
+  water = @nearest_open_water(turn, terrain.grid) else turn
+  [
+    terrain.crest_at(point),
+    terrain.crest_along(Segment { from: point, to: offshore }),
+    terrain.crest_along(Segment { from: turn, to: water }),
+  ]
+    .filter_map(crest => crest)
+    .max()
 }
 
 fn Course.open_water_near(self, point: Point, grid: Grid) -> List<Point> {
   grid.cells_near(point, cell_size).flat_map(cell => @open_water.get(cell) else [])
+}
+
+fn Course.nearest_open_water(self, point: Point, grid: Grid) -> Point? {
+  try @open_water_near(point, grid).min_by(water => water.squared_distance(point))
 }
 
 // Opens the channel to a culvert that ends in it or on its outline, and returns the patch where
@@ -172,8 +239,7 @@ pub fn Course.admit(edit self, end: Point, terrain: Terrain) -> Size? {
 
   if not @open_water_near(mouth, grid).any(water => terrain.is_open(water, mouth)) { return none }
   patch = terrain.patch_at(mouth)
-  @patches.add(patch)
-  @touched.add(patch)
+  @add(Contact { patch })
   patch
 }
 
@@ -182,7 +248,7 @@ pub fn Course.admit(edit self, end: Point, terrain: Terrain) -> Size? {
 // surely the riverbed's if no bank runs through it.
 fn Course.sill_at(self, point: Point, terrain: Terrain) -> (Size, Level)? {
   grid = terrain.grid
-  nearest = try @open_water_near(point, grid).min_by(other => other.squared_distance(point))
+  nearest = try @nearest_open_water(point, grid)
   cell = grid.cell_holding(nearest)
   bed = if @banks.run_through(grid, cell) { lowest_level } else { terrain.ground_of(cell) }
   (cell, max(bed, terrain.crest_along(Segment { from: nearest, to: point }) else lowest_level))

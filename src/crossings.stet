@@ -15,10 +15,10 @@ pub fn cut_inlets(edit links: Links, channels: [Channel], courses: [Course]) -> 
   owners = owners_of(channels)
   first_source = links.size - channels.size
   var inlets = courses.map(course => {
-    course.patches.map(from => Inlet {
+    course.patches.map((from, crest) => Inlet {
       from,
       to: from,
-      sill: lowest_level,
+      sill: crest,
       is_on_land: not owners.has(from),
     })
   })

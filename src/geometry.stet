@@ -98,8 +98,8 @@ pub fn Segment.point_at(self, part: Int, whole: Int) -> Point {
   require whole > 0
 
   Point {
-    x: @from.x + (@to.x - @from.x) * part / whole,
-    y: @from.y + (@to.y - @from.y) * part / whole,
+    x: @from.x + Int(i128(@to.x - @from.x) * part / whole),
+    y: @from.y + Int(i128(@to.y - @from.y) * part / whole),
   }
 }
 
@@ -107,6 +107,35 @@ pub fn Segment.nearest_to(self, point: Point) -> Point {
   whole = @from.squared_distance(@to)
   part = (point.x - @from.x) * (@to.x - @from.x) + (point.y - @from.y) * (@to.y - @from.y)
   if whole == 0 { @from } else { @point_at(part.clamp(0, whole), whole) }
+}
+
+// Returns a point in each piece of this segment that's in a box, once it's cut wherever one of the
+// lines crosses it or ends beside it.
+pub fn Segment.points_in(
+  self,
+  north_west: Point,
+  south_east: Point,
+  lines: [Segment],
+) -> List<Point> {
+  edges = sides_of([
+    north_west,
+    Point { x: south_east.x, y: north_west.y },
+    south_east,
+    Point { x: north_west.x, y: south_east.y },
+  ])
+
+  var cuts: List<Point> = [@from, @to]
+  for line in edges + lines {
+    cuts.extend([@stopped_by(line).to, @nearest_to(line.from), @nearest_to(line.to)])
+  }
+
+  cuts.retain(
+    cut => north_west.x <= cut.x <= south_east.x and north_west.y <= cut.y <= south_east.y
+  )
+  cuts.sort_by_int(cut => cut.squared_distance(@from))
+  cuts.dedup()
+  if cuts.size < 2 { return cuts }
+  List.filled_by(cuts.size - 1, i => Segment { from: cuts[i], to: cuts[i + 1] }.point_at(1, 2))
 }
 
 // Returns evenly spaced points from one end to the other, at most `spacing` apart on either axis.

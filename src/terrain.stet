@@ -93,7 +93,9 @@ pub fn Terrain.patch_at(self, point: Point) -> Size {
 
 pub fn Terrain.is_walled(self, cell: Size) -> Bool { @walled.has(cell) }
 
-pub fn Terrain.has_wall_near(self, cell: Size) -> Bool { @walls_near.has(cell) }
+pub fn Terrain.wall_lines_near(self, cell: Size) -> List<Segment> {
+  (@walls_near.get(cell) else return []).map(wall => wall.line)
+}
 
 // Returns the patches that a step passes through.
 pub fn Terrain.patches_along(self, step: Segment) -> List<Size> {
@@ -109,10 +111,11 @@ fn Terrain.crest_between(self, cell: Size, point: Point) -> Level? {
   (try @walls_near.get(cell)).filter(wall => step.crosses(wall.line)).map(wall => wall.crest).max()
 }
 
-// Returns the highest crest that's crossed by a step between two points on the map.
+// Returns the highest crest that's crossed by a step, which may end a little way off the map.
 pub fn Terrain.crest_along(self, step: Segment) -> Level? {
   step.samples(cell_size)
     .filter_map(point => {
+      if not @grid.contains(point) { return none }
       walls = try @walls_near.get(@grid.cell_holding(point))
       walls.filter(wall => step.crosses(wall.line)).map(wall => wall.crest).max()
     })
@@ -191,8 +194,8 @@ fn add_links(edit links: Links, passages: [Passage], floors: [Level]) {
 }
 
 // Returns the links that leave each patch. After the last patch comes one source for each of
-// `streams`, which is linked to the patches that it runs through.
-pub fn Terrain.links(self, culverts: [Culvert], streams: [Set<Size>] = []) -> Links {
+// `streams`, which is linked to the patches that it runs through, over the crest that's given.
+pub fn Terrain.links(self, culverts: [Culvert], streams: [Map<Size, Level>] = []) -> Links {
   floors = @floors(culverts)
   var links = List.filled(floors.size, List<Link>())
   for from in 0..@grid.ground.size {
@@ -214,7 +217,9 @@ pub fn Terrain.links(self, culverts: [Culvert], streams: [Set<Size>] = []) -> Li
     links[to].push(Link { to: from, sill })
   }
 
-  for stream in streams { links.push(stream.map(to => Link { to, sill: floors[to] })) }
+  for stream in streams {
+    links.push(stream.map((to, crest) => Link { to, sill: max(floors[to], crest) }))
+  }
 
   links
 }
