@@ -284,6 +284,38 @@ test "once an embankment along a river's edge is topped, all the low ground behi
   expect district.replies_both_ways(houses, level: 25).all(reply => reply == flooded_to("6.00"))
 }
 
+test "an embankment along a narrow river's edge holds at the inside of a bend" {
+  course: List<sketch.Dot> = [
+    (2_500, 0),
+    (2_500, 500),
+    (2_066, 1_543),
+    (2_748, 2_553),
+    (2_961, 3_516),
+    (4_416, 4_552),
+    (3_866, 5_676),
+    (3_866, 6_000),
+  ]
+  river = sketch.Winding { course, half_width: 59 }
+  district = Sketch {
+    rows: List.filled(6, "19 19 19 19 19 19"),
+    channel: river.outline(),
+    crests: [river.beside(-49)],
+  }
+
+  expect district.replies_both_ways([(500, 500)]) == [dry, dry]
+}
+
+test "a khal that ends on a slanting embankment lets nothing through at its corners" {
+  district = Sketch {
+    rows: List.filled(8, "19 19 19 19 19 19 19 19"),
+    channel: [(4_484, 9_000), (3_669, -1_000), (5_669, -1_000), (6_484, 9_000)],
+    khals: [[(400, 4_550), (4_230, 5_876), (4_221, 5_776), (400, 4_450)]],
+    crests: [[(4_484, 9_000), (3_669, -1_000)]],
+  }
+
+  expect district.replies_both_ways([(500, 7_500)]) == [dry, dry]
+}
+
 // The river's western bank runs through low ground, which the rest of it misses.
 fn clipping_low_ground(bank: Int) -> Sketch {
   Sketch {
