@@ -316,6 +316,27 @@ test "a khal that ends on a slanting embankment lets nothing through at its corn
   expect district.replies_both_ways([(500, 7_500)]) == [dry, dry]
 }
 
+test "an embankment along a river's edge holds, even where the bank strays behind it" (seed: u32) {
+  var rng = random.new(seed)
+  winding = winding_river(edit rng)
+  river = if rng.below(2) == 0 { winding } else { winding.within_grid() }
+  side = each(-1, 1)
+
+  // If it strayed over a cell's centre, that cell would be the channel's.
+  setback = river.half_width + [0, -1, -10][rng.below(3)]
+  land = river.centres_beyond(side * (river.half_width + 1))
+  if land != river.centres_beyond(side * (setback - 1)) { return }
+
+  district = Sketch {
+    rows: List.filled(6, "19 19 19 19 19 19"),
+    channel: river.outline(),
+    crests: [river.beside(side * setback)],
+  }
+
+  behind = dots_along(river.beside(side * (river.half_width + 20)))
+  expect district.replies_both_ways(behind, level: 24).all(reply => reply == dry)
+}
+
 // The river's western bank runs through low ground, which the rest of it misses.
 fn clipping_low_ground(bank: Int) -> Sketch {
   Sketch {
