@@ -23,11 +23,6 @@ I read the code and its claims, and ran the built server over a real socket. I f
 - Right: `road=none`, since the walk crosses no channel. That's the reply if the road is a metre further east, at 89.00231.
 - Got: `CLEAR age=0m for=10h road=open shelter=East`, with or without `follow_valley`.
 
-**5. A khal that ends at an embankment, as README.md advises, can let the river through it.** It's rare, and was seen on 3 of 21,000 random maps of this shape.
-- Input: eight rows of eight cells, all 19 m high. An embankment, 25 m high, runs from `[24.999, 89.0044842]` to `[25.009, 89.0036693]`. `river` has those two corners, and then `[25.009, 89.0056693]` and `[24.999, 89.0064842]`. The station `khal` has its own gauge, with a limit of 240, which read 16.00 every 3 hours from 27 hours ago to 3 hours ago. Its channel is `[[25.00345, 89.0004], [25.002123948, 89.00422963], [25.002223948, 89.004221481], [25.00355, 89.0004]]`, which ends on the embankment's line. There's no culvert. Ask `WHEN 25.0005 89.0005`.
-- Right: `CLEAR age=3h for=0m road=none`, since the river is 3 m below the crest, and SPEC.md floods only where water has a path. That's the reply if the khal ends 10 cm sooner.
-- Got: `FLOOD age=0m arrives=7h-12h depth=3.00m road=none`.
-
 **6. A suspect report can wipe out the age of UNKNOWN.**
 - Input: the small map, with a `drain_minutes` of 3000. The only readings are 17.00 for 33 hours ago, and 0.00 for 30 hours ago. Restart with a `drain_minutes` of 720, a `lowest_level` of 15.00 and a `highest_level` of 25.00. `WHEN 25.0005 89.0025` gets `UNKNOWN age=33h …`. Report 210.00 for now, and ask again.
 - Right: still `age=33h`, as it is without the 0.00. NOTES.md keeps a gauge's last believed reading, however long it sends only suspect ones.

@@ -72,20 +72,43 @@ fn Banks.water_toward(self, grid: Grid, from: Point, to: Point) -> Point {
   way.to
 }
 
+// Returns the middle of the water that's within half a cell of a point, on one axis.
+fn Banks.centred(self, grid: Grid, point: Point, is_upright: Bool) -> Point {
+  (east, south) = if is_upright { (0, cell_size / 2) } else { (cell_size / 2, 0) }
+  across = Segment {
+    from: @water_toward(grid, point, point.moved(-east, -south)),
+    to: @water_toward(grid, point, point.moved(east, south)),
+  }
+
+  across.point_at(1, 2)
+}
+
+// Returns how far a point is from the nearest bank, up to half a cell, or 0 if it's on land.
+fn Banks.clearance(self, grid: Grid, point: Point) -> Int {
+  if not @enclose(grid, point) { return 0 }
+  banks = @near.get(grid.cell_holding(point)) else return cell_size / 2
+  nearest = banks.map(bank => bank.side.nearest_to(point).squared_distance(point)).min() else 0
+  min(nearest.isqrt(), cell_size / 2)
+}
+
 // Returns a point in the middle of the river, given a line from one bank to another.
 fn Banks.midstream(self, grid: Grid, span: Segment) -> Point? {
   middle = span.point_at(1, 2)
   if span.span() < 2 or not grid.contains(middle) { return none }
 
-  // The line may just graze one bank, so the point is centred the other way too.
-  (east, south) = if span.from.y == span.to.y { (0, cell_size / 2) } else { (cell_size / 2, 0) }
-  across = Segment {
-    from: @water_toward(grid, middle, Point { x: middle.x - east, y: middle.y - south }),
-    to: @water_toward(grid, middle, Point { x: middle.x + east, y: middle.y + south }),
+  // The line may just graze one bank, so the point is centred the other way too. At a bend or a
+  // corner that can still leave it by a bank, so it's centred again until it's well clear.
+  var tried = List<Point>(), point = middle, is_upright = span.from.y == span.to.y
+  for _ in 0..4 {
+    point = @centred(grid, point, is_upright)
+    if not grid.contains(point) { break }
+    tried.push(point)
+    is_upright = not is_upright
   }
 
-  centred = across.point_at(1, 2)
-  if grid.contains(centred) { centred } else { none }
+  clearances = tried.map(each => @clearance(grid, each))
+  widest = try clearances.max()
+  tried[try clearances.find_where(clearance => 4 * clearance >= 3 * widest)]
 }
 
 // Returns a point that's straight out from a point on a bank, at most halfway across the river.
