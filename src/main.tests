@@ -1212,3 +1212,37 @@ test "an embankment on the far bank hides no flood, and one along the river's ed
     expect send("WHEN 25.0005 89.0005") == "{warning} road=none"
   })
 }
+
+// A narrow river runs through the centres of the third column, with no bridge.
+fn with_narrow_river(row: Str, shelters: [Str], scenario: fn()) {
+  roads = shelters.map(shelter => {
+    (east, height) = if shelter == "West" { ("89.0005", 19) } else { ("89.0032", 24) }
+    surface = "[[25.0005, {east}, {height}], [25.0025, {east}, {height}]]"
+    "\{\"shelter\": \"{shelter}\", \"surface\": {surface}}"
+  })
+
+  more = "\"roads\": [{roads.join(", ")}],"
+  with_spate([row; 3], between("89.0024", "89.0026", 3), none, more, scenario)
+}
+
+const on_west_bank = "WHEN 25.0015 89.0021"
+const on_east_bank = "WHEN 25.0015 89.0029"
+
+test "a house beside a narrow river is sent to the shelter on its own side, or to none" {
+  (shelters, west, east) = each<(List<Str>, Str, Str)>(
+    (["West", "East"], "cut:7h shelter=West", "cut:7h shelter=East"),
+    (["West"], "cut:7h shelter=West", "none"),
+    (["East"], "none", "cut:7h shelter=East"),
+  )
+  with_narrow_river("19 19 19 19", shelters, () => {
+    expect send(on_west_bank) == "{three_metres_under} road={west}"
+    expect send(on_east_bank) == "{three_metres_under} road={east}"
+  })
+}
+
+test "a dry house beside a narrow river is told that its own way will be cut" {
+  with_narrow_river("19 19 23 23", ["West", "East"], () => {
+    expect send(on_west_bank) == "CLEAR age=0m for=10h road=cut:7h shelter=West"
+    expect send(on_east_bank) == "CLEAR age=0m for=10h road=open shelter=East"
+  })
+}
