@@ -756,6 +756,47 @@ test "with no bridge, a road is reached from its own side of any river, and neve
   expect district.replies_both_ways(far_side, level: 18).all(reply => reply == dry)
 }
 
+test "a house by any river is sent to the road on its own bank, however near the other is" (
+  seed: u32,
+) {
+  var rng = random.new(seed)
+  river = winding_river(edit rng).within_grid()
+  side = each(-1, 1)
+
+  // Its own road runs along the bank, or along the edge of the map.
+  own = each(river.beside(side * (river.half_width + 100)), [
+    (3_000 + 2_900 * side, 0),
+    (3_000 + 2_900 * side, 6_000),
+  ])
+  other = river.beside(-side * (river.half_width + 100))
+  district = Sketch { rows: List.filled(6, "19 19 19 19 19 19"), channel: river.outline() }
+  houses = [20, 200].flat_map(back => dots_along(river.beside(side * (river.half_width + back))))
+  expect Sketch { ..district, roads: [own, other] }.replies_both_ways(houses, level: 18)
+    .all(reply => reply == open)
+  expect Sketch { ..district, roads: [other] }.replies_both_ways(houses, level: 18)
+    .all(reply => reply == dry)
+}
+
+// The western bank is too narrow to hold a cell's centre.
+const by_the_edge = Sketch {
+  rows: List.filled(3, "19 19"),
+  channel: [(400, 0), (600, 0), (600, 3_000), (400, 3_000)],
+  roads: [[(100, 500), (100, 2_500)], [(700, 500), (700, 2_500)]],
+}
+
+test "a house on a strip of bank that holds no cell's centre goes straight to the road there" {
+  expect by_the_edge.replies_both_ways([(300, 1_500)], level: 18) == [open, open]
+  expect by_the_edge.reply((300, 1_500)).ends_with("road=cut:now shelter=S0")
+  expect Sketch { ..by_the_edge, roads: by_the_edge.roads[1..] }.reply((300, 1_500), level: 18)
+    == dry
+}
+
+test "a position in a river has the road that's nearest its cell's centre, even where channels overlap" {
+  overlapping: List<sketch.Dot> = [(450, 1_000), (750, 1_000), (750, 2_000), (450, 2_000)]
+  district = Sketch { ..by_the_edge, khals: each<List<List<sketch.Dot>>>([], [overlapping]) }
+  expect district.reply((420, 1_500), level: 18).ends_with("road=open shelter=S1")
+}
+
 test "a road on the far bank is out of reach, even if it's within a cell's width" {
   district = Sketch { ..narrow_river, roads: [[(2_000, 3_000), (2_000, 5_000)]] }
   expect district.reply((1_500, 3_500), level: 18) == dry
