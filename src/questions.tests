@@ -3,7 +3,7 @@ import json
 import random
 import ./helpers { grid_text }
 import ./map_file { MapFile }
-import ./sketch { dots_along, Sketch, winding_river }
+import ./sketch { centre_by, dots_along, Sketch, winding_river }
 import ./units { Level }
 
 type Height = Int where 0 <= it <= 9
@@ -261,7 +261,11 @@ test "a river floods all the low ground along an open bank, whatever stands on t
   // The embankment stands back from the far bank, or on it, or a little way into the river.
   setback = river.half_width + [300, 40, 0, -10][rng.below(4)]
   district = Sketch { rows, channel: river.outline(), crests: [river.beside(-side * setback)] }
-  houses = dots_along(river.beside(side * (river.half_width - 10))).filter(dot => is_low(rows, dot))
+
+  // A cell whose centre is then behind it gives its height to no house in front of it.
+  astray = river.centres_astray(-side * setback)
+  houses = dots_along(river.beside(side * (river.half_width - 10)))
+    .filter(dot => is_low(rows, dot) and not astray.has(centre_by(dot)))
   expect district.replies_both_ways(houses).all(reply => reply == flooded)
 }
 
@@ -276,9 +280,9 @@ test "once an embankment along a river's edge is topped, all the low ground behi
 
   // These are in low cells of land that the bank runs through.
   land = river.centres_beyond(side * (river.half_width + 1))
-  houses = dots_along(river.beside(side * (river.half_width + 20))).filter(((x, y)) => {
-    centre = (x / 1_000 * 1_000 + 500, y / 1_000 * 1_000 + 500)
-    is_low(rows, centre) and land.has(centre) and (x - centre.0).abs() < 450
+  houses = dots_along(river.beside(side * (river.half_width + 20))).filter(dot => {
+    centre = centre_by(dot)
+    is_low(rows, centre) and land.has(centre) and (dot.0 - centre.0).abs() < 450
   })
 
   expect district.replies_both_ways(houses, level: 25).all(reply => reply == flooded_to("6.00"))
@@ -324,8 +328,7 @@ test "an embankment along a river's edge holds, even where the bank strays behin
 
   // If it strayed over a cell's centre, that cell would be the channel's.
   setback = river.half_width + [0, -1, -10][rng.below(3)]
-  land = river.centres_beyond(side * (river.half_width + 1))
-  if land != river.centres_beyond(side * (setback - 1)) { return }
+  if not river.centres_astray(side * setback).is_empty() { return }
 
   district = Sketch {
     rows: List.filled(6, "19 19 19 19 19 19"),

@@ -139,6 +139,14 @@ pub fn Winding.centres_beyond(self, east: Int) -> List<Dot> {
     .filter(((x, y)) => is_inside(Point { x, y }, land))
 }
 
+// Returns the cells' centres that are in the river, but behind an embankment `east` of its middle.
+pub fn Winding.centres_astray(self, east: Int) -> List<Dot> {
+  land = @centres_beyond(east.sign() * (@half_width + 1))
+  @centres_beyond(east - east.sign()).filter(centre => not land.has(centre))
+}
+
+pub fn centre_by(dot: Dot) -> Dot { (dot.0 / 1_000 * 1_000 + 500, dot.1 / 1_000 * 1_000 + 500) }
+
 // Returns dots all along a line, but none that's off the grid or on the edge of a cell.
 pub fn dots_along(line: [Dot]) -> List<Dot> {
   points = line.map(((x, y)) => Point { x, y })
