@@ -16,6 +16,7 @@
 10. A suspect reading, which is one above its gauge's `highest_level`, never helps to give me an all-clear, for my home or my road.
 11. I'm never told of deeper water than a gauge's `highest_level` could give from that gauge.
 12. If the river can get to my home through a sluice or over an open bank, I'm warned, and an embankment with no way through or around it still keeps me dry.
+13. The walk from my house to its road never crosses a river.
 
 ## Other rules
 - Times are whole minutes. Two readings of a gauge in the same minute are the same reading.
@@ -49,6 +50,7 @@
 - A position takes the height of the nearest cell on its own side of every embankment, within a cell's width. If an embankment touches the position's own cell, the ground that it stands on counts too, and the lower gives the depth. That's left out behind an embankment in a channel's cell, whose height is the riverbed's, unless there's no other cell to use. A culvert's ends are placed in the same way, once for each side if they're on an embankment's line.
 - The way to shelter is the shortest walk to any road, without crossing a channel, and then the rest of that road, even if another would stay open longer. Any water on it cuts it, even in a narrow strip between embankments, or on the ground at the house or right beside a raised road.
 - The walk goes to the centre of the position's cell, or the nearest on its own bank, then north, south, east or west from centre to centre, and straight to the road once that's within a cell's width. Where it crosses the bank in a channel's cell, that's taken to be as high as the cell beside it.
+- A house that's outside every outline never walks by way of a channel's cell. If the nearest centre on its own bank leads to no road, or there's none within a cell's width, it goes straight to a road that's that near, or else straight to the nearest centre within four cells that leads to one.
 - A datagram gets no reply if it's over 512 bytes, isn't UTF-8, or doesn't begin with WHEN or LEVEL, in capitals or not.
 - Reports and questions share one port, and nobody's pace is limited. Whoever holds the one shared key may report for any gauge, and anyone may ask.
 - Replies aren't signed or encrypted.

@@ -13,11 +13,6 @@ I read the code and its claims, and ran the built server over a real socket. I f
 - Right: `road=cut:7h`. The river is at 22 m where the road is at 20 m, and by NOTES.md any water on the way cuts it. That's the reply if the river is moved 0.0002 east, so that it holds the centre of the bridge's cell.
 - Got: `CLEAR age=0m for=10h road=open shelter=School`, with or without `follow_valley`.
 
-**3. A house beside a narrow river is sent across it, or told that it has no road.**
-- Input: three rows of `19 19 23 23`. `river` runs from north to south, between longitudes 89.0024 and 89.0026, so it holds its cells' centres. The road to `West` is `[[25.0005, 89.0005, 19], [25.0025, 89.0005, 19]]`, and that to `East` is `[[25.0005, 89.0032, 24], [25.0025, 89.0032, 24]]`. There's no bridge. Ask for a house on the western bank, `WHEN 25.0015 89.0021`.
-- Right: `road=cut:7h shelter=West`, as its neighbour at 89.0019 is told. By NOTES.md the walk crosses no channel, and starts at the nearest centre on the house's own bank.
-- Got: `CLEAR age=0m for=10h road=open shelter=East`. Without the road to `East`, it gets `road=none`. Both are the same with `follow_valley`.
-
 **4. A road that runs along a narrow river's far bank is reached with no bridge.**
 - Input: three rows of `23 23 23 23`. `river` is `[[25.0, 89.0021], [25.0, 89.0023], [25.002, 89.0023], [25.003, 89.0028], [25.003, 89.0026], [25.002, 89.0021]]`. The only road, to `East`, is on the line of its eastern bank, as `[[25.0, 89.0023, 24], [25.001, 89.0023, 24]]`. Ask from west of the river, `WHEN 25.0005 89.0005`.
 - Right: `road=none`, since the walk crosses no channel. That's the reply if the road is a metre further east, at 89.00231.

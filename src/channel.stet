@@ -62,6 +62,14 @@ pub fn Banks.lie_across(self, walk: Segment, cell: Size) -> Bool {
   @near.get(cell) is some(banks) and banks.count(bank => walk.crosses(bank.side)) >= 2
 }
 
+// Whether a walk of any length on the map crosses a bank.
+pub fn Banks.are_met(self, grid: Grid, walk: Segment) -> Bool {
+  walk.samples(cell_size).any(point => {
+    @near.get(grid.cell_holding(point)) is some(banks)
+      and banks.any(bank => walk.crosses(bank.side))
+  })
+}
+
 // Returns how far the water goes from one point toward another, which is half a cell away at most.
 fn Banks.water_toward(self, grid: Grid, from: Point, to: Point) -> Point {
   var way = Segment { from, to }

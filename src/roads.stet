@@ -9,6 +9,9 @@ import ./units { Level }
 // would otherwise take the walk over an embankment that the road is on.
 const verge = 5
 
+// How far a walk may go along a spit of land, inside a river's bend, to get to a cell's centre.
+const longest_spit = 4 * cell_size
+
 // A patch on the way, and the height at which people cross it.
 pub data Footing { patch: Size, surface: Level }
 
@@ -18,24 +21,23 @@ pub data Way { shelter: Text, footings: List<Footing> }
 // its end.
 data Leg { line: Segment, surface: Level, passed: Size }
 
-// The straight walk from a cell's centre to a road, and what's left of the leg that it gets to.
+// The straight walk to a road, and what's left of the leg that it gets to.
 data Approach { walk: Segment, squared_distance: Int, rest: Leg }
 
 // `approaches` has each cell whose centre is within a cell's width of the road, on the same bank.
 // So a walk from centre to centre never crosses a road.
-pub type Road { way: Way, approaches: Map<Size, Approach> }
+pub type Road { way: Way, legs: List<Leg>, approaches: Map<Size, Approach> }
 
 // Returns none if the leg is too far away, or across a river.
-fn approach_to(leg: Leg, cell: Size, terrain: Terrain, banks: Banks) -> Approach? {
-  centre = terrain.grid.centre(cell)
-  direct = Segment { from: centre, to: leg.line.nearest_to(centre) }
-  squared_distance = centre.squared_distance(direct.to)
+fn approach_to(leg: Leg, from: Point, grid: Grid, banks: Banks) -> Approach? {
+  direct = Segment { from, to: leg.line.nearest_to(from) }
+  squared_distance = from.squared_distance(direct.to)
   distance = squared_distance.isqrt()
   if distance > cell_size + verge { return none }
 
-  end = if distance > verge { direct.point_at(distance - verge, distance) } else { centre }
-  walk = Segment { from: centre, to: end }
-  if banks.lie_across(walk, cell) { return none }
+  end = if distance > verge { direct.point_at(distance - verge, distance) } else { from }
+  walk = Segment { from, to: end }
+  if banks.lie_across(walk, grid.cell_holding(walk.point_at(1, 2))) { return none }
   Approach {
     walk,
     squared_distance,
@@ -62,7 +64,7 @@ fn footings_under(line: Segment, surface: Level, terrain: Terrain) -> List<Footi
 
 // Returns a road, from straight pieces that have to be on the map.
 pub fn lay_road(terrain: Terrain, banks: Banks, shelter: Str, pieces: [(Segment, Level)]) -> Road {
-  var footings = List<Footing>(), approaches = Map<Size, Approach>()
+  var footings = List<Footing>(), legs = List<Leg>(), approaches = Map<Size, Approach>()
   for (line, surface) in pieces {
     points = line.samples(cell_size / 2)
     for i in 1..points.size {
@@ -70,8 +72,9 @@ pub fn lay_road(terrain: Terrain, banks: Banks, shelter: Str, pieces: [(Segment,
       for footing in footings_under(step, surface, terrain) { tread(edit footings, footing) }
 
       leg = Leg { line: step, surface, passed: footings.size }
+      legs.push(leg)
       for cell in terrain.grid.cells_near(step.point_at(1, 2), cell_size + cell_size / 2) {
-        approach = approach_to(leg, cell, terrain, banks) else continue
+        approach = approach_to(leg, terrain.grid.centre(cell), terrain.grid, banks) else continue
         if approaches.get(cell) is some(best)
             and best.squared_distance < approach.squared_distance {
           continue
@@ -82,7 +85,7 @@ pub fn lay_road(terrain: Terrain, banks: Banks, shelter: Str, pieces: [(Segment,
     }
   }
 
-  Road { way: Way { shelter, footings }, approaches }
+  Road { way: Way { shelter, footings }, legs, approaches }
 }
 
 fn tread(edit footings: List<Footing>, footing: Footing) {
@@ -103,12 +106,19 @@ fn footings_on(walk: Segment, cell: Size, terrain: Terrain, river: Set<Size>) ->
   })
 }
 
+// Returns the other patches on the way from a cell to the end of the leg that it joins.
+fn Approach.footings(self, cell: Size, terrain: Terrain, river: Set<Size>) -> List<Footing> {
+  footings_on(@walk, cell, terrain, river) + footings_under(@rest.line, @rest.surface, terrain)
+}
+
 type Step = walk_to(Size) | join(road: Size, footing: Size)
 
 pub type Roads {
   ways: List<Way>,
   river: Set<Size>,
   banks: Banks,
+  // with their road's number, by the cell that their middle is in
+  legs: Map<Size, List<(Size, Leg)>>,
   next_steps: List<Step?>,
   // The other patches on a cell's step, if it leads to a road or may cross an embankment.
   crossed: Map<Size, List<Footing>>,
@@ -117,8 +127,12 @@ pub type Roads {
 // Searches outward from the roads. Nobody walks through a cell of `river` or from bank to bank,
 // though a road may be a bridge. Where roads overlap, the first is taken.
 pub fn Roads.new(terrain: Terrain, roads: [Road], river: Set<Size>, take banks: Banks) -> Roads {
-  var approaches = List<(Size, Size, Approach)>()
+  var approaches = List<(Size, Size, Approach)>(), legs = Map<Size, List<(Size, Leg)>>()
   for number, road in roads {
+    for leg in road.legs {
+      legs.get_or_insert(terrain.grid.cell_holding(leg.line.point_at(1, 2)), []).push((number, leg))
+    }
+
     for cell, approach in road.approaches { approaches.push((cell, number, approach)) }
   }
 
@@ -128,10 +142,8 @@ pub fn Roads.new(terrain: Terrain, roads: [Road], river: Set<Size>, take banks: 
   var crossed = Map<Size, List<Footing>>()
   for (cell, number, approach) in approaches {
     if next_steps[cell] is not none { continue }
-    Approach { walk, rest, .. } = approach
-    next_steps[cell] = :join(number, rest.passed)
-    crossed[cell] =
-      footings_on(walk, cell, terrain, river) + footings_under(rest.line, rest.surface, terrain)
+    next_steps[cell] = :join(number, approach.rest.passed)
+    crossed[cell] = approach.footings(cell, terrain, river)
     if not river.has(cell) { reached.push_back(cell) }
   }
 
@@ -149,17 +161,45 @@ pub fn Roads.new(terrain: Terrain, roads: [Road], river: Set<Size>, take banks: 
     }
   }
 
-  Roads { ways: roads.map(road => road.way), river, banks, next_steps, crossed }
+  Roads { ways: roads.map(road => road.way), river, banks, legs, next_steps, crossed }
 }
 
-// Returns the site's cell, or if a narrow river is in the way, the nearest on the site's own bank.
-fn Roads.first_cell(self, grid: Grid, start: Site) -> Size? {
-  nearby = grid.cells_near(start.point, cell_size)
+// Returns the cells of land within this distance of a point, nearest first.
+fn Roads.land_near(self, grid: Grid, point: Point, distance: Int) -> List<Size> {
+  grid.cells_near(point, distance)
     .filter(cell => not @river.has(cell))
-    .sorted_by(cell => grid.centre(cell).squared_distance(start.point))
-  ([start.cell] + nearby).first_where(cell => {
-    not @banks.lie_across(Segment { from: start.point, to: grid.centre(cell) }, cell)
+    .sorted_by(cell => grid.centre(cell).squared_distance(point))
+}
+
+// Returns the site's cell, or if a river is in the way, the nearest on the site's own bank. Only a
+// position that's in a river may start from the river's cell.
+fn Roads.first_cell(self, grid: Grid, start: Site, is_on_land: Bool) -> Size? {
+  ([start.cell] + @land_near(grid, start.point, cell_size)).first_where(cell => {
+    not (is_on_land and @river.has(cell))
+      and not @banks.lie_across(Segment { from: start.point, to: grid.centre(cell) }, cell)
   })
+}
+
+// Returns the nearest cell that leads to a road, and that a point on land can get straight to.
+fn Roads.cell_along_bank(self, grid: Grid, point: Point) -> Size? {
+  @land_near(grid, point, longest_spit).first_where(cell => {
+    @next_steps[cell] is not none
+      and not @banks.are_met(grid, Segment { from: point, to: grid.centre(cell) })
+  })
+}
+
+// Returns the way from a site straight to the nearest road, if one is within a cell's width.
+fn Roads.straight_way_from(self, terrain: Terrain, start: Site) -> Way? {
+  approaches = terrain.grid.cells_near(start.point, 2 * cell_size)
+    .flat_map(cell => @legs.get(cell) else [])
+    .filter_map(
+      ((number, leg)) => (number, try approach_to(leg, start.point, terrain.grid, @banks))
+    )
+  (number, approach) = try approaches.min_by(((road, each)) => (each.squared_distance, road))
+  var footings = approach.footings(start.cell, terrain, @river)
+  footings.push(on_the_ground(terrain, start.cell))
+  footings.extend(@ways[number].footings[approach.rest.passed..])
+  Way { shelter: @ways[number].shelter, footings }
 }
 
 // Returns none if no road can be reached on foot.
@@ -171,9 +211,21 @@ pub fn Roads.way_from(self, terrain: Terrain, start: Site) -> Way? {
     }
   }
 
-  var cell = try @first_cell(terrain.grid, start)
-  setting_out = Segment { from: start.point, to: terrain.grid.centre(cell) }
   var footings = start.patches.map(patch => on_the_ground(terrain, patch))
+  is_on_land = not @banks.enclose(terrain.grid, start.point)
+  var first = @first_cell(terrain.grid, start, is_on_land)
+
+  // A narrow strip of bank may hold no cell's centre, or none that leads to a road.
+  if is_on_land and not (first is some(near) and @next_steps[near] is not none) {
+    if @straight_way_from(terrain, start) is some(rest) {
+      return Way { shelter: rest.shelter, footings: footings + rest.footings }
+    }
+
+    first = @cell_along_bank(terrain.grid, start.point)
+  }
+
+  var cell = try first
+  setting_out = Segment { from: start.point, to: terrain.grid.centre(cell) }
   footings.append(footings_on(setting_out, cell, terrain, @river))
   loop {
     tread(edit footings, on_the_ground(terrain, cell))
