@@ -806,6 +806,23 @@ test "a road on the far bank is out of reach, even if it's within a cell's width
   expect district.reply((2_500, 3_500), level: 18) == open
 }
 
+test "a road on the very line of a narrow river's bank is reached from that bank alone" {
+  district = Sketch {
+    rows: List.filled(3, "23 23 23 23"),
+    channel: [
+      (2_100, 3_000),
+      (2_300, 3_000),
+      (2_300, 1_000),
+      (2_800, 0),
+      (2_600, 0),
+      (2_100, 1_000),
+    ],
+    roads: [[(2_300, 3_000), (2_300, 2_000)]],
+  }
+
+  expect district.replies_both_ways([(500, 2_500), (3_500, 2_500)]) == [dry, open, dry, open]
+}
+
 test "the nearer of two roads is taken, even if it's nearer by less than a cell" {
   (x, shelter) = each((7_300, "S1"), (7_450, "S0"))
   district = Sketch {
