@@ -780,6 +780,29 @@ test "a house by any river is sent to the road on its own bank, however near the
     .all(reply => reply == dry)
 }
 
+test "a road along any river's edge is reached from that side, and never from the other" (
+  seed: u32,
+) {
+  var rng = random.new(seed)
+  river = winding_river(edit rng).within_grid()
+  side = each(-1, 1)
+
+  // It's drawn on the bank's line, or a little to either side of that, but well short of the
+  // middle.
+  inland = [-min(river.half_width / 5, 10), -1, 0, 1, 10][rng.below(5)]
+  district = Sketch {
+    rows: List.filled(6, "19 19 19 19 19 19"),
+    channel: river.outline(),
+    roads: [river.beside(side * (river.half_width + inland))],
+  }
+
+  for (bank, reply) in [(side, open), (-side, dry)] {
+    houses = river.centres_beyond(bank * (river.half_width + 1))
+      + dots_along(river.beside(bank * (river.half_width + 20)))
+    expect district.replies_both_ways(houses, level: 18).all(each => each == reply)
+  }
+}
+
 // The western bank is too narrow to hold a cell's centre.
 const by_the_edge = Sketch {
   rows: List.filled(3, "19 19"),
