@@ -142,7 +142,7 @@ The proofs take the store's library on trust, and don't show that a reply is alw
 - **That a river floods its open banks, whatever stands on the other side,** and that an embankment along its edge holds until it's topped. Both are tried on random winding rivers.
 - **That a flood gets into just the channels that it should.** It's compared with pouring water over random maps of four channels, and tried on winding khals and on narrow channels that join in high ground.
 - **That a flood follows the valley.** Each place's level and times are compared with pouring water over random maps with falls, culverts and four channels, and the nearest channel with measuring to every cell. Embankments and narrow channels are tried on examples, and on random maps with no fall, where following the valley has to change nothing.
-- **That the walk to a road counts all the ground that it crosses, and crosses no river.** It's tried on random raised roads, roads on embankments and winding rivers.
+- **That the walk to a road counts all the ground that it crosses, and crosses no river.** It's tried on random raised roads, roads on embankments and winding rivers, with houses and roads right by their banks.
 - **The whole server, from the map to the reply.** It's compared with a model that forecasts from every reading ever sent, on random rivers with several unlike gauges and reaches, late, lost, too low and suspect readings, and power failures, with and without `follow_valley`. That model's map is one row of cells, with no embankments.
 - Reading the map, questions and reports, and placing a position and finding its ground's height.
 - That a map is refused if a gauge's water gets to no channel, or its `highest_level` is below its `lowest_level`.

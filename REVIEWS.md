@@ -13,11 +13,6 @@ I read the code and its claims, and ran the built server over a real socket. I f
 - Right: `road=cut:7h`. The river is at 22 m where the road is at 20 m, and by NOTES.md any water on the way cuts it. That's the reply if the river is moved 0.0002 east, so that it holds the centre of the bridge's cell.
 - Got: `CLEAR age=0m for=10h road=open shelter=School`, with or without `follow_valley`.
 
-**4. A road that runs along a narrow river's far bank is reached with no bridge.**
-- Input: three rows of `23 23 23 23`. `river` is `[[25.0, 89.0021], [25.0, 89.0023], [25.002, 89.0023], [25.003, 89.0028], [25.003, 89.0026], [25.002, 89.0021]]`. The only road, to `East`, is on the line of its eastern bank, as `[[25.0, 89.0023, 24], [25.001, 89.0023, 24]]`. Ask from west of the river, `WHEN 25.0005 89.0005`.
-- Right: `road=none`, since the walk crosses no channel. That's the reply if the road is a metre further east, at 89.00231.
-- Got: `CLEAR age=0m for=10h road=open shelter=East`, with or without `follow_valley`.
-
 **6. A suspect report can wipe out the age of UNKNOWN.**
 - Input: the small map, with a `drain_minutes` of 3000. The only readings are 17.00 for 33 hours ago, and 0.00 for 30 hours ago. Restart with a `drain_minutes` of 720, a `lowest_level` of 15.00 and a `highest_level` of 25.00. `WHEN 25.0005 89.0025` gets `UNKNOWN age=33h …`. Report 210.00 for now, and ask again.
 - Right: still `age=33h`, as it is without the 0.00. NOTES.md keeps a gauge's last believed reading, however long it sends only suspect ones.

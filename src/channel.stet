@@ -70,6 +70,30 @@ pub fn Banks.are_met(self, grid: Grid, walk: Segment) -> Bool {
   })
 }
 
+fn Banks.is_land(self, grid: Grid, point: Point) -> Bool {
+  grid.contains(point) and not @enclose(grid, point)
+}
+
+// Returns the point itself if it's on land, or else the nearest land, if a bank is near.
+fn Banks.ashore(self, grid: Grid, point: Point) -> Point? {
+  if @is_land(grid, point) { return point }
+  edges = (try @near.get(grid.cell_holding(point))).map(bank => bank.side.nearest_to(point))
+  for edge in edges.sorted_by(each => each.squared_distance(point)) {
+    if edge.ring(slack).first_where(each => @is_land(grid, each)) is some(land) { return land }
+  }
+
+  none
+}
+
+// Whether a walk from the land has to cross a river. One that ends just inside an outline is taken
+// to end on the nearer bank, since a road may be drawn along that.
+pub fn Banks.cut_off(self, grid: Grid, walk: Segment) -> Bool {
+  @are_met(grid, walk)
+    and @is_land(grid, walk.from)
+    and @ashore(grid, walk.to) is some(to)
+    and @are_met(grid, Segment { ..walk, to })
+}
+
 // Returns how far the water goes from one point toward another, which is half a cell away at most.
 fn Banks.water_toward(self, grid: Grid, from: Point, to: Point) -> Point {
   var way = Segment { from, to }

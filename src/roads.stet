@@ -38,6 +38,7 @@ fn approach_to(leg: Leg, from: Point, grid: Grid, banks: Banks) -> Approach? {
   end = if distance > verge { direct.point_at(distance - verge, distance) } else { from }
   walk = Segment { from, to: end }
   if banks.lie_across(walk, grid.cell_holding(walk.point_at(1, 2))) { return none }
+  if banks.cut_off(grid, direct) { return none }
   Approach {
     walk,
     squared_distance,
