@@ -340,12 +340,20 @@ test "an embankment along a river's edge holds, even where the bank strays behin
   expect district.replies_both_ways(behind, level: 24).all(reply => reply == dry)
 }
 
-// The river's western bank runs through low ground, which the rest of it misses.
+// The river's western bank runs through low ground, which its middle and its only cell are clear
+// of.
 fn clipping_low_ground(bank: Int) -> Sketch {
   Sketch {
-    rows: ["23 23 23", "19 19 23", "23 23 23"],
-    channel: [(bank, 0), (2_700, 0), (2_700, 3_000), (bank, 3_000)],
+    rows: ["23 23 23", "19 19 23", "23 23 23", "23 23 23"],
+    channel: [(bank, 0), (2_400, 0), (2_400, 3_000), (2_700, 3_200), (2_700, 4_000), (bank, 4_000)],
   }
+}
+
+test "a river floods its own side of an embankment along its edge" {
+  x = 1_800 + each(0, 10)
+  district = Sketch { ..clipping_low_ground(1_800), crests: [[(x, 0), (x, 4_000)]] }
+  expect district.replies_both_ways([(1_900, 1_500), (1_700, 1_500)])
+    == [flooded, dry, flooded, dry]
 }
 
 test "a river gets through a narrow breach in an embankment along its edge" {
@@ -353,14 +361,14 @@ test "a river gets through a narrow breach in an embankment along its edge" {
   x = bank + each(0, 10)
   district = Sketch {
     ..clipping_low_ground(bank),
-    crests: [[(x, 0), (x, y)], [(x, y + 10), (x, 3_000)]],
+    crests: [[(x, 0), (x, y)], [(x, y + 10), (x, 4_000)]],
   }
 
   expect district.replies_both_ways([(500, 1_500)]) == [flooded, flooded]
 }
 
 test "an embankment along a river's edge holds if it ends just where the high ground begins" {
-  bank = each(1_800, 1_950)
+  bank = each(1_800, 1_950, 2_000)
   x = bank + each(0, 10)
   district = Sketch { ..clipping_low_ground(bank), crests: [[(x, 1_000), (x, 2_000)]] }
   expect district.replies_both_ways([(500, 1_500)]) == [dry, dry]
