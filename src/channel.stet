@@ -252,27 +252,41 @@ fn Course.contacts_in(self, cell: Size, terrain: Terrain) -> List<Contact> {
 
     for on_bank in side.points_in(north_west, south_east, walls) {
       point = terrain.grid.nearest_in(cell, on_bank)
-      crest = @crest_before(point, side, terrain) else lowest_level
-      contacts.push_unique(Contact { patch: terrain.patch_at(point), crest, runs_through })
+      for contact in @contacts_at(point, side, runs_through, terrain) {
+        contacts.push_unique(contact)
+      }
     }
   }
 
   contacts
 }
 
-// Returns the highest crest between a point on a bank and the open water. The way goes straight out
-// from the bank first, since a slanting one could slip past the end of an embankment along it.
-fn Course.crest_before(self, point: Point, side: Segment, terrain: Terrain) -> Level? {
-  offshore = @banks.offshore(terrain.grid, point, side)
-  turn = if terrain.grid.contains(offshore) { offshore } else { point }
-  water = @nearest_open_water(turn, terrain.grid) else turn
-  [
-    terrain.crest_at(point),
-    terrain.crest_along(Segment { from: point, to: offshore }),
-    terrain.crest_along(Segment { from: turn, to: water }),
-  ]
-    .filter_map(crest => crest)
-    .max()
+// Returns the contact at a point on a bank, and if that's embanked, the one on the river's side.
+// The way to the open water goes straight out from the bank first, since a slanting one could slip
+// past the end of an embankment along it.
+fn Course.contacts_at(
+  self,
+  point: Point,
+  side: Segment,
+  runs_through: Bool,
+  terrain: Terrain,
+) -> List<Contact> {
+  grid = terrain.grid
+  outward = Segment { from: point, to: @banks.offshore(grid, point, side) }
+  turn = if grid.contains(outward.to) { outward.to } else { point }
+  onward = Segment { from: turn, to: @nearest_open_water(turn, grid) else turn }
+  beyond = terrain.crest_along(onward) else lowest_level
+  on_bank = Contact { patch: terrain.patch_at(point), crest: beyond, runs_through }
+  crest = [terrain.crest_at(point), terrain.crest_along(outward)].filter_map(each => each).max()
+    else return [on_bank]
+
+  var contacts: List<Contact> = [Contact { ..on_bank, crest: max(crest, beyond) }]
+  afloat = Segment { from: point, to: turn }.samples(2 * slack)
+  if afloat.first_where(each => each != point and terrain.is_open(each, turn)) is some(inside) {
+    contacts.push(Contact { patch: terrain.patch_at(inside), crest: beyond })
+  }
+
+  contacts
 }
 
 fn Course.open_water_near(self, point: Point, grid: Grid) -> List<Point> {
