@@ -326,8 +326,8 @@ test "an embankment along a river's edge holds, even where the bank strays behin
   river = if rng.below(2) == 0 { winding } else { winding.within_grid() }
   side = each(-1, 1)
 
-  // If it strayed over a cell's centre, that cell would be the channel's.
-  setback = river.half_width + [0, -1, -10][rng.below(3)]
+  // The river's middle and its cells' centres have to stay in front of the embankment.
+  setback = river.half_width - [0, 1, min(river.half_width / 3, 10)][rng.below(3)]
   if not river.centres_astray(side * setback).is_empty() { return }
 
   district = Sketch {
