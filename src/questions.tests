@@ -854,6 +854,17 @@ test "a road on the very line of a narrow river's bank is reached from that bank
   expect district.replies_both_ways([(500, 2_500), (3_500, 2_500)]) == [dry, open, dry, open]
 }
 
+test "a road between two channels that touch isn't reached across either" {
+  district = Sketch {
+    rows: List.filled(3, "23 23 23 23"),
+    channel: [(2_000, 0), (2_600, 0), (2_600, 3_000), (2_000, 3_000)],
+    khals: [[(1_400, 0), (2_000, 0), (2_000, 3_000), (1_800, 3_000), (1_800, 800), (1_400, 800)]],
+    roads: [[(2_000, 1_500), (2_000, 2_500)]],
+  }
+
+  expect district.replies_both_ways([(500, 2_500), (3_500, 2_500)]).all(reply => reply == dry)
+}
+
 test "the nearer of two roads is taken, even if it's nearer by less than a cell" {
   (x, shelter) = each((7_300, "S1"), (7_450, "S0"))
   district = Sketch {
