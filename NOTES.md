@@ -51,7 +51,7 @@
 - The way to shelter is the shortest walk to any road, without crossing a channel, and then the rest of that road, even if another would stay open longer. Any water on it cuts it, even in a narrow strip between embankments, or on the ground at the house or right beside a raised road.
 - The walk goes to the centre of the position's cell, or the nearest on its own bank, then north, south, east or west from centre to centre, and straight to the road once that's within a cell's width. Where it crosses the bank in a channel's cell, that's taken to be as high as the cell beside it.
 - A house that's outside every outline never walks by way of a channel's cell. If the nearest centre on its own bank leads to no road, or there's none within a cell's width, it goes straight to a road that's that near, or else straight to the nearest centre within four cells that leads to one.
-- Where a road is drawn inside a channel's outline, it's reached from the nearer bank alone.
+- A road that's drawn along a bank, or up to a fiftieth of a cell into the water, is reached from that bank alone. Further out it's a bridge, which is reached from either.
 - A datagram gets no reply if it's over 512 bytes, isn't UTF-8, or doesn't begin with WHEN or LEVEL, in capitals or not.
 - Reports and questions share one port, and nobody's pace is limited. Whoever holds the one shared key may report for any gauge, and anyone may ask.
 - Replies aren't signed or encrypted.

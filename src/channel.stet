@@ -8,6 +8,9 @@ import ./units { Level, lowest_level }
 // How far apart the middle of a river is looked for.
 const survey_spacing = cell_size / 4
 
+// A road that's drawn along a bank may be this far into the water.
+const shallows = cell_size / 50
+
 // `cells` are those whose centres are inside the outline.
 pub data Channel { station: Size, outline: List<Point>, cells: List<Size> }
 
@@ -74,24 +77,21 @@ fn Banks.is_land(self, grid: Grid, point: Point) -> Bool {
   grid.contains(point) and not @enclose(grid, point)
 }
 
-// Returns the point itself if it's on land, or else the nearest land, if a bank is near.
-fn Banks.ashore(self, grid: Grid, point: Point) -> Point? {
-  if @is_land(grid, point) { return point }
+// Returns the nearest point on a bank, if any is near.
+fn Banks.nearest_to(self, grid: Grid, point: Point) -> Point? {
   edges = (try @near.get(grid.cell_holding(point))).map(bank => bank.side.nearest_to(point))
-  for edge in edges.sorted_by(each => each.squared_distance(point)) {
-    if edge.ring(slack).first_where(each => @is_land(grid, each)) is some(land) { return land }
-  }
-
-  none
+  try edges.min_by(each => each.squared_distance(point))
 }
 
-// Whether a walk from the land has to cross a river. One that ends just inside an outline is taken
-// to end on the nearer bank, since a road may be drawn along that.
+// Whether a walk from the land crosses a river to get to a road. One that ends at the water's edge
+// is taken to end on that bank, and one that ends further out is joining a bridge.
 pub fn Banks.cut_off(self, grid: Grid, walk: Segment) -> Bool {
-  @are_met(grid, walk)
-    and @is_land(grid, walk.from)
-    and @ashore(grid, walk.to) is some(to)
-    and @are_met(grid, Segment { ..walk, to })
+  if not @are_met(grid, walk) or not @is_land(grid, walk.from) { return false }
+  if @is_land(grid, walk.to) { return true }
+  edge = @nearest_to(grid, walk.to) else return false
+  if edge.squared_distance(walk.to) > shallows * shallows { return false }
+  to = edge.ring(slack).first_where(each => @is_land(grid, each)) else return true
+  @are_met(grid, Segment { ..walk, to })
 }
 
 // Returns how far the water goes from one point toward another, which is half a cell away at most.
@@ -118,9 +118,8 @@ fn Banks.centred(self, grid: Grid, point: Point, is_upright: Bool) -> Point {
 // Returns how far a point is from the nearest bank, up to half a cell, or 0 if it's on land.
 fn Banks.clearance(self, grid: Grid, point: Point) -> Int {
   if not @enclose(grid, point) { return 0 }
-  banks = @near.get(grid.cell_holding(point)) else return cell_size / 2
-  nearest = banks.map(bank => bank.side.nearest_to(point).squared_distance(point)).min() else 0
-  min(nearest.isqrt(), cell_size / 2)
+  edge = @nearest_to(grid, point) else return cell_size / 2
+  min(edge.squared_distance(point).isqrt(), cell_size / 2)
 }
 
 // Returns a point in the middle of the river, given a line from one bank to another.

@@ -118,7 +118,7 @@ pub type Roads {
   ways: List<Way>,
   river: Set<Size>,
   banks: Banks,
-  // with their road's number, by the cell that their middle is in
+  // The legs whose middles are in each cell, with their roads' numbers.
   legs: Map<Size, List<(Size, Leg)>>,
   next_steps: List<Step?>,
   // The other patches on a cell's step, if it leads to a road or may cross an embankment.
