@@ -8,7 +8,7 @@ import ./units { Level, lowest_level }
 // How far apart the middle of a river is looked for.
 const survey_spacing = cell_size / 4
 
-// A road that's drawn along a bank may be this far into the water.
+// A road or an embankment that's drawn along a bank may be this far into the water.
 const shallows = cell_size / 50
 
 // `cells` are those whose centres are inside the outline.
@@ -115,11 +115,11 @@ fn Banks.centred(self, grid: Grid, point: Point, is_upright: Bool) -> Point {
   across.point_at(1, 2)
 }
 
-// Returns how far a point is from the nearest bank, up to half a cell, or 0 if it's on land.
+// Returns how far a point is from the nearest bank, up to `shallows`, or 0 if it's on land.
 fn Banks.clearance(self, grid: Grid, point: Point) -> Int {
   if not @enclose(grid, point) { return 0 }
-  edge = @nearest_to(grid, point) else return cell_size / 2
-  min(edge.squared_distance(point).isqrt(), cell_size / 2)
+  edge = @nearest_to(grid, point) else return shallows
+  min(edge.squared_distance(point).isqrt(), shallows)
 }
 
 // Returns a point in the middle of the river, given a line from one bank to another.
