@@ -142,21 +142,25 @@ fn Banks.midstream(self, grid: Grid, span: Segment) -> Point? {
   tried[try clearances.find_where(clearance => 4 * clearance >= 3 * widest)]
 }
 
-// Returns a point that's straight out from a point on a bank, at most halfway across the river.
+// Returns a point that's straight out from a point on a bank, at most halfway across the river. By
+// the map's edge, the water may lie off it.
 fn Banks.offshore(self, grid: Grid, point: Point, side: Segment) -> Point {
   if side.span() == 0 { return point }
+  var off_map: Point? = none
   for reach in [cell_size / 2, -cell_size / 2] {
     to = point.moved(
       (side.from.y - side.to.y) * reach / side.span(),
       (side.to.x - side.from.x) * reach / side.span(),
     )
     afloat = Segment { from: point, to }.point_at(2 * slack, cell_size / 2)
-    if grid.contains(afloat) and @enclose(grid, afloat) {
+    if not grid.contains(afloat) {
+      off_map = Segment { from: point, to }.point_at(1, 2)
+    } else if @enclose(grid, afloat) {
       return Segment { from: point, to: @water_toward(grid, afloat, to) }.point_at(1, 2)
     }
   }
 
-  point
+  off_map else point
 }
 
 // Whether a bank runs through this cell, and not just along its edge.

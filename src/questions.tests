@@ -309,6 +309,18 @@ test "an embankment along a narrow river's edge holds at the inside of a bend" {
   expect district.replies_both_ways([(500, 500)]) == [dry, dry]
 }
 
+test "an embankment along a wide river's edge holds where the two slant off the map" {
+  course: List<sketch.Dot> = [(2_500, -1_000), (2_500, 500), (2_252, 5_599), (4_124, 6_519)]
+  river = sketch.Winding { course, half_width: 443 }
+  district = Sketch {
+    rows: List.filled(6, "19 19 19 19 19 19"),
+    channel: river.outline(),
+    crests: [river.beside(433)],
+  }
+
+  expect district.replies_both_ways([(5_500, 500)]) == [dry, dry]
+}
+
 test "a khal that ends on a slanting embankment lets nothing through at its corners" {
   district = Sketch {
     rows: List.filled(8, "19 19 19 19 19 19 19 19"),
