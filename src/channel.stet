@@ -115,11 +115,11 @@ fn Banks.centred(self, grid: Grid, point: Point, is_upright: Bool) -> Point {
   across.point_at(1, 2)
 }
 
-// Returns how far a point is from the nearest bank, up to `shallows`, or 0 if it's on land.
+// Returns how far a point is from the nearest bank, or 0 if it's on land.
 fn Banks.clearance(self, grid: Grid, point: Point) -> Int {
   if not @enclose(grid, point) { return 0 }
-  edge = @nearest_to(grid, point) else return shallows
-  min(edge.squared_distance(point).isqrt(), shallows)
+  edge = @nearest_to(grid, point) else return cell_size / 2
+  edge.squared_distance(point).isqrt()
 }
 
 // Returns a point in the middle of the river, given a line from one bank to another.
@@ -128,18 +128,18 @@ fn Banks.midstream(self, grid: Grid, span: Segment) -> Point? {
   if span.span() < 2 or not grid.contains(middle) { return none }
 
   // The line may just graze one bank, so the point is centred the other way too. At a bend or a
-  // corner that can still leave it by a bank, so it's centred again until it's well clear.
-  var tried = List<Point>(), point = middle, is_upright = span.from.y == span.to.y
+  // corner that can still leave it by a bank, so it's centred again until it's past the shallows.
+  var tried = List<(Point, Int)>(), point = middle, is_upright = span.from.y == span.to.y
   for _ in 0..4 {
     point = @centred(grid, point, is_upright)
     if not grid.contains(point) { break }
-    tried.push(point)
+    clearance = @clearance(grid, point)
+    if clearance >= shallows { return point }
+    tried.push((point, clearance))
     is_upright = not is_upright
   }
 
-  clearances = tried.map(each => @clearance(grid, each))
-  widest = try clearances.max()
-  tried[try clearances.find_where(clearance => 4 * clearance >= 3 * widest)]
+  tried.max_by(((_, clearance)) => clearance)?.0
 }
 
 // Returns a point that's straight out from a point on a bank, at most halfway across the river. By
