@@ -1,7 +1,7 @@
 # Notes
 
 ## Open questions
-- Should a suspect reading still raise a warning? The ticket for `highest_level` says that it counts as missing. But if that were all, with a `highest_level` of 25.00, a village that's told FLOOD at 25.00 would be told CLEAR at 25.01, against rule 1 and SPEC.md. So it's missing for the all-clear, but still warns as a reading of exactly `highest_level` would. The cost is that a slipped decimal point gives a false warning, up to that level, until it's corrected or has drained.
+- Which comes first for a position inside an outline: that its answer stays as it was, or rule 13? Its walk may go by a centre on land, and from there it could cross the river to a road on the far bank's line. Rule 13 comes first, so on such a map it gets that land's new way, as a house there does.
 
 ## What must always hold
 1. With travel times unchanged, a higher river never gives me a shallower forecast.
@@ -49,8 +49,8 @@
 - Positions are rounded to a thousandth of a cell, and any gap that's left lets water through. But an embankment that ends within that distance of the side of a slanting one is joined to it.
 - A position takes the height of the nearest cell on its own side of every embankment, within a cell's width. If an embankment touches the position's own cell, the ground that it stands on counts too, and the lower gives the depth. That's left out behind an embankment in a channel's cell, whose height is the riverbed's, unless there's no other cell to use. A culvert's ends are placed in the same way, once for each side if they're on an embankment's line.
 - The way to shelter is the shortest walk to any road, without crossing a channel, and then the rest of that road, even if another would stay open longer. Any water on it cuts it, even in a narrow strip between embankments, or on the ground at the house or right beside a raised road.
-- The walk goes to the centre of the position's cell, or the nearest on its own bank, then north, south, east or west from centre to centre, and straight to the road once that's within a cell's width. Where it crosses the bank in a channel's cell, that's taken to be as high as the cell beside it.
-- A house that's outside every outline never walks by way of a channel's cell. If the nearest centre on its own bank leads to no road, or there's none within a cell's width, it goes straight to a road that's that near, or else straight to the nearest centre within four cells that leads to one.
+- The walk goes to the centre of the position's cell, or the nearest on its own bank if a river is in the way, then north, south, east or west from centre to centre, and straight to the road once that's within a cell's width. Where it crosses the bank in a channel's cell, that's taken to be as high as the cell beside it.
+- A house that's outside every outline never makes for the centre of a channel's cell. If the nearest centre on its own bank leads to no road, or there's none within a cell's width, it goes straight to a road that's that near, or else straight to the nearest centre within four cells that leads to one.
 - A road that's drawn along a bank, or up to a fiftieth of a cell into the water, is reached from that bank alone. Further out it's a bridge, which is reached from either.
 - A datagram gets no reply if it's over 512 bytes, isn't UTF-8, or doesn't begin with WHEN or LEVEL, in capitals or not.
 - Reports and questions share one port, and nobody's pace is limited. Whoever holds the one shared key may report for any gauge, and anyone may ask.

@@ -95,6 +95,8 @@ On a million cells with 4 reaches, the server took 2 s and 240 MB to start, and 
 
 With `follow_valley`, and a road down the whole valley, 4 reaches took 2 s and 370 MB, and answered about 7,000 questions a second. For 64 reaches it was about 20 s, 1.6 GB and 150 a second, or 50 a second with a stretch between every two. 64 rivers side by side took 1.9 GB. Those times are on four cores. On one, the slowest of these maps took 40 s to start.
 
+Banks that run along embankments take longer. With a bank, its embankment and a road on that of 50,000 points each, a million cells took 5 s to start. On 10,000 cells, where those points crowd together, it took 50 s, and a question from beside the river took 9 ms.
+
 ## What's proved
 The forecast is proved from what the server has worked out about a place: its ground, its gauges' travel times, and its *barriers*, which are the levels that water has to top to get there. Working those out from the map is mostly only tested. **So it isn't proved that the right places flood, or that `road=open` means a dry way to shelter.** REVIEWS.md lists known faults in both.
 

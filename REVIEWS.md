@@ -1,7 +1,8 @@
 # Reviews
+Bugs that have been fixed and questions that have been settled are taken out. The rest keep their numbers.
 
 ## 2027-01-09, of commit 29b5e90
-I read the code and its claims, and ran the built server over a real socket. I found six bugs, and changed no code.
+I read the code and its claims, and ran the built server over a real socket. I changed no code.
 
 **Tried with no fault found:** odd questions, reports and map files, the edges of `expired`, `future`, `low` and `suspect`, a wrong key, 40 different reports for one minute at once, a kill and restart, two servers on one data folder, and a folder that's linked, damaged or replaced while in use. 3,700 random maps with embankments, culverts and falls gave the same forecasts when mirrored and turned, but for positions that tie between cells, and two maps where a valley's depth differed by one stretch's fall. I didn't trace those two, and didn't compare the roads. None of 19,000 banks that were drawn along an embankment leaked. A million cells, with 64 reaches and a week of readings, answered in about 40 ms. That map took 43 s to start, or 60 s with `follow_valley`, and README.md's own took 24 s and 31 s here.
 
@@ -22,7 +23,6 @@ I read the code and its claims, and ran the built server over a real socket. I f
 I saw each of these. They follow from the rules as written, or from limits that are already named, but could hurt someone.
 
 - **A real flood above `highest_level` is understated, and only the report's sender gets a hint.** With ground `10 20 26`, a `highest_level` of 25.00 and a true 27.00, the village is told `depth=5.00m` for 7 m, with no `readings=missing`. The hill, which will be a metre under, gets `CLEAR age=3h for=7h`. Should a suspect reading take away the all-clear at once?
-- **A slipped decimal point still gives a false FLOOD.** There, 210.00 for 21.00 gives the village `depth=5.00m`, though the ticket says that it counts as missing. That's the open question in NOTES.md.
 - **Another channel can still hide a flood,** though rule 8 in NOTES.md has no exception. With ground `15 19 15 21`, `river` in the first cell and a branch of it in the third, 60 minutes on and 2.00 lower, the fourth gets CLEAR while the second is under water at 22 m. With `15 19 15 15 18`, and another river's two channels in the third and fourth cells, the first of them fills to 22 m, and the land at 18 m gets CLEAR.
 - **Water that runs back up behind an embankment doesn't always err toward a warning,** as README.md and the ticket say. Its upstream times also end the warning sooner. Take the valley of the `follow_valley` ticket, with the second column 24 m high but for 20.50 in row 1, the fourth 18 m high, and a 25 m embankment west of the fourth that's open only in row 6. Thirty hours after one reading of 21.00, row 6 of the fourth column still gets `FLOOD … depth=1.00m`. Row 1, which is as low and has nothing between, gets CLEAR.
 - **A report that was refused as `future` can be sent again by anyone who saw it,** once its time comes. One of 17.00 was then saved and renewed CLEAR, and the real 22.00 for that minute got `ERR conflict`.
@@ -33,11 +33,11 @@ I saw each of these. They follow from the rules as written, or from limits that 
 I didn't try a full disk or a crowd of questions again. The owner has settled both.
 
 ## 2027-01-09, a second review, of commit 9c469ce
-I looked where the first review didn't, in the built server, and changed no code. I found three more bugs. The six above are still open.
+I looked where the first review didn't, in the built server, and changed no code.
 
-**Tried with no fault found:** time zones, odd spaces, empty and oversized datagrams, and misspelled or repeated map fields. No confirmed reading was lost when the server was killed or stopped 30 times while 8 senders were reporting. Two weeks of readings, one a minute, were saved in 18 s. A million cells with 5,000 roads, 1,000 embankments and 10,000 culverts started in 4 s, and a 50,000-point embankment and road on a coarse grid in 10 s. On 5,000 random maps with roads, no flooded home had an open road, and `follow_valley` with no fall changed no warning, depth or road. Drawing their river as one channel or as three changed no home's warning or depth. It did change the road for some houses on a third of them, mostly ones in the river or its cells, as in bug 3. I didn't trace those.
+**Tried with no fault found:** time zones, odd spaces, empty and oversized datagrams, and misspelled or repeated map fields. No confirmed reading was lost when the server was killed or stopped 30 times while 8 senders were reporting. Two weeks of readings, one a minute, were saved in 18 s. A million cells with 5,000 roads, 1,000 embankments and 10,000 culverts started in 4 s, and a 50,000-point embankment and road on a coarse grid in 10 s. On 5,000 random maps with roads, no flooded home had an open road, and `follow_valley` with no fall changed no warning, depth or road. Drawing their river as one channel or as three changed no home's warning or depth. It did change the road for some houses on a third of them, mostly ones in the river or its cells. I didn't trace those, and the way from such a house has changed since.
 
-The defaults are the first review's. Where there's a `khal`, it has its own gauge, as in bug 5.
+The defaults are the first review's.
 
 ### For the owner to decide
 I saw each of these. They follow from the rules as written, or from a slip that the server accepts, but could hurt someone.
