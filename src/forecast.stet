@@ -307,6 +307,7 @@ pub proof fn a_gap_is_never_safe(
 
   claim not is_safe(place, conditions, margin)
 
+  // No reading covers the time just before the later one.
   spec gauge = conditions.gauges[threat.gauge]
   prove not gauge.series.covers_up_to(
     later.at,
@@ -314,7 +315,6 @@ pub proof fn a_gap_is_never_safe(
     gauge.max_gap,
     gauge.highest,
   )
-  prove not is_observed(conditions, threat)
 }
 
 // Whether a reading from one of the place's gauges floods it, and that gauge's highest level could
