@@ -95,7 +95,7 @@ pub fn Series.first_gap(self, since: Int, max_gap: Minutes, highest: Level) -> I
 
   var gap = since
   for reading in @readings {
-    if reading.at > max(gap - 1, since) { break }
+    if reading.at >= gap and reading.at > since { break }
     if reading.level <= highest { gap = max(gap, reading.at + max_gap + 1) }
   }
 
