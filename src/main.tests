@@ -1,82 +1,18 @@
 // These tests run the real main on a simulated network, disk and clock.
-import codec
-import random
-import sha256
-import time
 import server/scenarios {
   checkpoint, power_loss, send_sigterm, set_disk_fault, start, move_clock, udp_connect_to,
   write_bytes,
 }
-import ./basin_model { Basin }
 import ./helpers { example_ground, example_map, grid_text }
+import ./scenes/scene {
+  report, report_quiet_day, school, send, signed, start_server, time_ago, village, with_example,
+  with_files,
+}
 
 with scenarios
 
-const test_key = "a key for the tests"
-
-// Installs the server, without starting it.
-fn with_district(ground: Str, map: Str, scenario: fn()) {
-  files: List<(Str, [u8])> = [("ground.asc", ground), ("map.json", map)]
-  scenarios.run(main, autostart: false, files: files, scenario)
-}
-
-fn with_map(map: Str, scenario: fn()) { with_district(example_ground, map, scenario) }
-
-fn start_server(key: Str = test_key) {
-  start([
-    "GAUGE_KEY={key}",
-    "--listen",
-    "127.0.0.1:8090",
-    "--ground",
-    "ground.asc",
-    "--map",
-    "map.json",
-  ])
-}
-
-fn with_server(scenario: fn()) {
-  with_map(example_map, () => {
-    start_server()
-    scenario()
-  })
-}
-
-// Sends a datagram, and returns the reply, which is empty if there wasn't one.
-fn send(request: [u8], client: Str = "phone", patience: Duration = 2s) -> Text {
-  udp_connect_to(client, 8090)
-  write_bytes(client, request, patience).bytes().utf8_lossy()
-}
-
-// The start of the minute that it was on the server's clock that long ago.
-fn time_ago(age: Duration) -> Text {
-  time.format(Moment.from_ms(checkpoint().at / 60_000 * 60_000) - age)
-}
-
-fn signed(message: Str, key: Str = test_key) -> Text {
-  "{message} {codec.hex(sha256.hmac_bytes(key, message))}"
-}
-
-// This waits longer than a question does, since a simulated disk may take seconds to sync.
-fn report(gauge: Str, at: Str, metres: Str, revision: Int = 0, client: Str = "gauge") -> Text {
-  send(signed("LEVEL {gauge} {at} {metres} {revision}"), client, patience: 10s)
-}
-
-// The example's village floods when the gauge at the border reads over 23.40, and its road is cut
-// over 22.60.
-const village = "WHEN 25.315 89.623"
-const school = "shelter=High-School"
-
-// Reports a day of low water, every three hours until an hour ago.
-fn report_quiet_day(except: Int? = none) {
-  for i in 0..9 {
-    if i != except {
-      expect report("border", time_ago(1h + 3h * i), "21").starts_with("OK")
-    }
-  }
-}
-
 test "a flood comes, passes the gauge, arrives and drains" {
-  with_server(() => {
+  with_example(() => {
     expect send(village) == "UNKNOWN age=unknown readings=missing road=unknown {school}"
     report_quiet_day()
     expect send(village) == "CLEAR age=1h for=9h road=open {school}"
@@ -103,7 +39,7 @@ test "a flood comes, passes the gauge, arrives and drains" {
 }
 
 test "the road can be cut while the village stays dry" {
-  with_server(() => {
+  with_example(() => {
     report_quiet_day()
     _ = report("border", time_ago(30m), "22.60")
     expect send(village) == "CLEAR age=30m for=9h30m road=watch {school}"
@@ -114,21 +50,8 @@ test "the road can be cut while the village stays dry" {
   })
 }
 
-test "a reply is at most three times its request on the network" {
-  with_map(example_map.replace("High-School", "S".repeat(40)), () => {
-    start_server()
-    _ = report("border", time_ago(20m), "23.65")
-    for padding in 0..10 {
-      question = "{village} 999{" ".repeat(padding)}"
-      reply = send(question)
-      expect reply.size + 28 <= 3 * (question.size + 28) and reply.contains("road=cut:now")
-      expect reply.contains("shelter") == (padding >= 1)
-    }
-  })
-}
-
 test "a lost reading or a silent gauge takes away the all-clear" {
-  with_server(() => {
+  with_example(() => {
     report_quiet_day(except: 4)
     expect send(village) == "UNKNOWN age=1h readings=missing road=unknown {school}"
 
@@ -140,140 +63,8 @@ test "a lost reading or a silent gauge takes away the all-clear" {
   })
 }
 
-test "correcting a mistyped reading ends its false alarm, and a replay doesn't bring it back" {
-  with_server(() => {
-    report_quiet_day()
-    at = time_ago(0m)
-    _ = report("border", at, "27")
-    expect send(village).starts_with("FLOOD")
-
-    _ = report("border", at, "21", revision: 1)
-    expect report("border", at, "27") == "ERR conflict"
-    expect send(village).starts_with("CLEAR")
-  })
-}
-
-test "a question may ask for a short reply, and be typed loosely" {
-  with_server(() => {
-    _ = report("border", time_ago(20m), "23.65")
-    expect send("{village} 0") == "FLOOD age=20m"
-    expect send("when 25.315000001, 89.623 30\r\n") == "FLOOD age=20m readings=missing"
-  })
-}
-
-test "a question that can't be answered still gets a warning and an age" {
-  with_server(() => {
-    report_quiet_day()
-    for question in ["WHEN", "WHEN 25.315", "WHEN here now", "{village} -1", "{village} 9 9"] {
-      expect send(question) == "UNKNOWN age=unknown error=malformed"
-    }
-
-    for question in ["WHEN 89.623 25.315", "WHEN 25.3321 89.623", "WHEN 1e300 0"] {
-      expect send(question) == "UNKNOWN age=unknown error=off-map"
-    }
-  })
-}
-
-test "questions are answered while the disk is stuck or full" {
-  with_server(() => {
-    report_quiet_day()
-    set_disk_fault(each(:slow(10s), :full))
-    (_, answer) = tasks.all(() => report("border", time_ago(0m), "21"), () => send(village))
-    expect answer.starts_with("CLEAR age=1h")
-  })
-}
-
-test "a confirmed reading survives a power failure" {
-  with_server(() => {
-    at = time_ago(1h)
-    expect report("border", at, "21.50") == "OK border {at}"
-
-    power_loss()
-    start([])
-    expect send(village) == "UNKNOWN age=1h readings=missing road=unknown {school}"
-    expect report("border", at, "21.40") == "ERR conflict"
-    expect report("border", at, "21.50") == "OK border {at}"
-  })
-}
-
-// A simulation may end while the server is still restarting, and a datagram that's sent then is
-// lost.
-fn wait_until_listening() { expect scenarios.becomes_true(10s, () => send("WHEN") != "") }
-
-test "whatever fails while a reading is saved, it's kept if it was confirmed" {
-  with_server(() => {
-    at = time_ago(1h)
-    reply = simulate(() => report("border", at, "21.50"))
-    if reply.starts_with("OK") {
-      wait_until_listening()
-      expect report("border", at, "21.40", client: "other") == "ERR conflict"
-    }
-  })
-}
-
-test "a reading is kept if the server is killed just after confirming it" {
-  with_server(() => {
-    at = time_ago(1h)
-    reply = simulate(
-      replay: "crash(end_of_work, 1), order(75392973)",
-      () => report("border", at, "21.50"),
-    )
-    expect reply == "OK border {at}"
-    wait_until_listening()
-    expect report("border", at, "21.40", client: "other") == "ERR conflict"
-  })
-}
-
-test "a reading that can't be saved isn't confirmed" {
-  with_server(() => {
-    set_disk_fault(:full)
-    expect report("border", time_ago(1h), "21.50") == "ERR unsaved"
-  })
-}
-
-test "of two different levels that are reported at once, just one is confirmed" {
-  with_server(() => {
-    at = time_ago(1h)
-    replies = simulate(
-      only: [],
-      () => tasks.map(["21", "22"], level => report("border", at, level, client: level)),
-    )
-    expect replies.sorted() == ["ERR conflict", "OK border {at}"]
-  })
-}
-
-test "a reading that's malformed or from the future is refused" {
-  with_server(() => {
-    for metres in ["", "high", "21.505", "9000.01", "-500.01", "21 22"] {
-      expect report("border", time_ago(1h), metres) == "ERR malformed"
-    }
-
-    expect report("border", "1969-12-31T23:59:00Z", "21") == "ERR malformed"
-    expect report("border", time_ago(1h), "21", revision: 65_536) == "ERR malformed"
-    expect report("border", time_ago(-2m), "21") == "ERR future"
-  })
-}
-
-test "a reading that's unsigned, altered or signed with another key changes nothing" {
-  with_server(() => {
-    at = time_ago(1h)
-    message = "LEVEL border {at} 21.50 0"
-    genuine = signed(message)
-    forgeries: List<Text> = [
-      "LEVEL",
-      message,
-      signed(message, key: "somebody else's key"),
-      genuine.replace("21.50", "11.50"),
-      genuine[..genuine.size - 2],
-    ]
-    for forgery in forgeries { expect send(forgery) == "ERR signature" }
-
-    expect send("{signed("LEVEL border {at} 22.00 0")}\r\n") == "OK border {at}"
-  })
-}
-
 test "the server won't start without a long enough key" {
-  with_map(example_map, () => {
+  with_files(example_ground, example_map, () => {
     since = checkpoint()
     start_server(each("", "fifteen bytes.."))
     expect since.exit_codes() == [2] and since.was_logged("GAUGE_KEY")
@@ -282,105 +73,19 @@ test "the server won't start without a long enough key" {
 
 test "the server won't start with a wrong map, or one with a misspelled field" {
   (from, to, problem) = each(("culverts", "culvert", "culvert"), ("89.629]", "89.7]", "culvert at"))
-  with_map(example_map.replace(from, to), () => {
+  with_files(example_ground, example_map.replace(from, to), () => {
     since = checkpoint()
     start_server()
     expect since.exit_codes() == [2] and since.was_logged(problem)
   })
 }
 
-test "a reading is refused if it's of no gauge on the map, or too old to matter" {
-  with_server(() => {
-    expect report(each("ferry", "nowhere"), time_ago(1h), "21") == "ERR gauge"
-
-    // It stands for 4 hours, travels for up to 12, and takes 12 more to drain.
-    expect report("border", time_ago(28h), "21").starts_with("OK")
-    expect report("border", time_ago(28h + 1m), "21") == "ERR expired"
-  })
-}
-
-test "a datagram that isn't a request gets no reply" {
-  with_server(() => {
-    for datagram in ["ERR malformed", " ", "LEVEL ".repeat(100)] { expect send(datagram) == "" }
-    expect send([0xff, 0xfe]) == ""
-  })
-}
-
 test "the server stops cleanly when it's told to" {
-  with_server(() => {
+  with_example(() => {
     since = checkpoint()
     send_sigterm()
     expect since.exit_codes() == [0]
   })
-}
-
-fn minute_now() -> Int { checkpoint().at / 60_000 }
-
-// Reports a reading to both the server and the model. It's mostly low water, and mostly on time.
-fn report_at_random(edit basin: Basin, station: Int, edit rng: random.Rng) {
-  oldest = basin.oldest_accepted(station)
-  age = if rng.below(10) == 0 { [rng.below(oldest), oldest, oldest + 1][rng.below(3)] } else { 0 }
-  level = if rng.below(12) == 0 { 12 + rng.below(7) } else { [8, 9].get(rng.below(16)) else 10 }
-  at = minute_now() - age
-  if basin.readings.any(reading => reading.station == station and reading.at == at) { return }
-
-  stamp = time_ago(1m * age)
-  reply = report("s{station}", stamp, "{level}")
-  if age > oldest {
-    expect reply == "ERR expired"
-  } else if basin.is_too_low(station, level) {
-    expect reply == "ERR low"
-  } else {
-    ending = if basin.is_suspect(station, level) { " suspect" } else { "" }
-    expect reply == "OK s{station} {stamp}{ending}"
-    basin.record(station, at, level)
-  }
-}
-
-// Each power failure may bring another map.
-fn compare_with_model(seed: u32, may_follow_valley: Bool) {
-  var rng = random.new(seed)
-  var basin = basin_model.random_basin(edit rng)
-  while basin.lost_gauge() is not none { basin = basin_model.random_basin(edit rng) }
-
-  basin.draw_limits(edit rng)
-  basin.follows_valley = may_follow_valley
-  ground = grid_text([basin.ground.map(height => "{height}").join(" ")])
-  with_district(ground, basin.map_text(), () => {
-    start_server()
-    for _ in 0..30 {
-      for station, entry in copy basin.stations {
-        if entry.max_gap is not none and rng.below(15) > 0 {
-          report_at_random(edit basin, station, edit rng)
-        }
-      }
-
-      if rng.below(30) == 0 {
-        power_loss()
-        basin.draw_limits(edit rng)
-        if may_follow_valley { basin.follows_valley = not basin.follows_valley }
-        scenarios.write_file("map.json", basin.map_text())
-        start([])
-      }
-
-      move_clock(1m * rng.below(32))
-      for cell in [rng.below(10), rng.below(10)] {
-        expect send("WHEN 25.0005 89.00{cell}5") == basin.reply(cell, minute_now())
-      }
-    }
-  })
-}
-
-test "with any gauges and reaches, every reply agrees with a model that forgets nothing" (
-  seed: u32,
-) {
-  set_time_limit(120s)
-  compare_with_model(seed, may_follow_valley: false)
-}
-
-test "every reply agrees with that model as following the valley is turned on and off" (seed: u32) {
-  set_time_limit(120s)
-  compare_with_model(seed, may_follow_valley: true)
 }
 
 // Two gauges feed the town's reach, and the village's is ten hours further down. The first gauge
@@ -410,7 +115,7 @@ fn report_both_low(age: Duration) {
 
 // Starts the server with 13 hours of low water, of which the last reading is an hour old.
 fn with_two_rivers(scenario: fn()) {
-  with_district(grid_text(["15 19 30 30 15 18"]), two_rivers, () => {
+  with_files(grid_text(["15 19 30 30 15 18"]), two_rivers, () => {
     start_server()
     for hours in reverse 1..14 { report_both_low(1h * hours) }
 
@@ -449,26 +154,6 @@ test "a gauge's reading travels by its own stretches" {
     _ = report("hill", time_ago(0m), "23.50")
     expect send(town) == "FLOOD age=0m arrives=10m-1h30m depth=1.50m road=none"
     expect send(far_village) == "FLOOD age=0m arrives=9h10m-11h30m depth=1.50m road=none"
-  })
-}
-
-test "whatever the key is, someone without it gets the same replies" {
-  key = each(test_key, "another key, which is longer")
-  with_map(example_map, () => {
-    since = checkpoint()
-    start_server(key)
-    message = "LEVEL border {time_ago(1h)} 25.00 0"
-    for forgery in [
-      message,
-      "{message} 00",
-      signed(message, key: key[..15]),
-      signed("LEVEL x", key: ""),
-    ] {
-      expect send(forgery) == "ERR signature"
-    }
-
-    expect send(village) == "UNKNOWN age=unknown readings=missing road=unknown {school}"
-    expect not since.was_logged(key)
   })
 }
 
@@ -514,7 +199,7 @@ fn map_of(stations: [Text], stretches: [Text]) -> Text {
 }
 
 fn with_columns(row: Str, stations: [Text], stretches: [Text], scenario: fn()) {
-  with_district(grid_text([row, row, row]), map_of(stations, stretches), scenario)
+  with_files(grid_text([row, row, row]), map_of(stations, stretches), scenario)
 }
 
 fn ask_about(column: Int) -> Text { send("WHEN 25.0015 89.00{column - 1}5") }
@@ -576,19 +261,19 @@ fn one_river(more: Str) -> Text {
   map_of([gauge_at("up", more), channel_at("main", 1)], [stretch("up", "main")])
 }
 
-// Starts the server with low water, of which the last reading is six hours old.
-fn with_overdue_gauge(more: Str, scenario: fn()) {
-  with_district(grid_text(["15 19 19"; 3]), one_river(more), () => {
-    start_server()
-    report_steady("up", "17.00", until_hours_ago: 6)
-    scenario()
-  })
-}
-
 fn restart_with(map: Str) {
   send_sigterm()
   scenarios.write_file("map.json", map)
   start([])
+}
+
+// Starts the server with low water, of which the last reading is six hours old.
+fn with_overdue_gauge(more: Str, scenario: fn()) {
+  with_files(grid_text(["15 19 19"; 3]), one_river(more), () => {
+    start_server()
+    report_steady("up", "17.00", until_hours_ago: 6)
+    scenario()
+  })
 }
 
 test "a dead sensor's report is refused, and gives no all-clear" {
@@ -765,7 +450,7 @@ fn live_through_history(has_khal: Bool, crest_hours_ago: Int? = none) {
 }
 
 fn with_valley(rows: [Str], map: Str, newest: Str?, scenario: fn()) {
-  with_district(grid_text(rows), map, () => {
+  with_files(grid_text(rows), map, () => {
     start_server()
     live_through_history(has_khal: map.contains("khal"))
     if newest is some(metres) { expect report("up", time_ago(0m), metres).starts_with("OK") }
@@ -799,7 +484,7 @@ test "a flood is lower and later down the valley, for as long as the map says so
 
 test "the server won't start unless follow_valley is true or false" {
   map = valley_map().replace("true", each(`"yes"`, `"true"`, "1", "null", "[]"))
-  with_district(grid_text(sloping), map, () => {
+  with_files(grid_text(sloping), map, () => {
     since = checkpoint()
     start_server()
     expect since.exit_codes() == [2] and since.was_logged("follow_valley")
@@ -839,7 +524,7 @@ test "water that leaves the river at the top still falls as it comes down over t
 }
 
 test "a crest stays until it has passed that part of the valley and drained" {
-  with_district(grid_text(high_bank), valley_map(), () => {
+  with_files(grid_text(high_bank), valley_map(), () => {
     start_server()
     live_through_history(has_khal: false, crest_hours_ago: 30)
     expect ask_in_valley(6, 3) == "FLOOD age=30h arrives=now depth=1.00m road=none"
@@ -906,7 +591,7 @@ const lowest_is_15 = `"lowest_level": 15.00,`
 fn up_to(highest: Str) -> Text { one_river("{lowest_is_15} \"highest_level\": {highest},") }
 
 fn with_hill(map: Str, until_hours_ago: Int, scenario: fn()) {
-  with_district(grid_text(["10 20 30"]), map, () => {
+  with_files(grid_text(["10 20 30"]), map, () => {
     start_server()
     report_steady("up", "17.00", until_hours_ago)
     scenario()
@@ -959,7 +644,7 @@ test "a report that's too high gets any refusal that it would otherwise" {
 }
 
 test "the server won't start with a highest level that's below the lowest" {
-  with_district(grid_text(["10 20 30"]), up_to("14.99"), () => {
+  with_files(grid_text(["10 20 30"]), up_to("14.99"), () => {
     since = checkpoint()
     start_server()
     expect since.exit_codes() == [2] and since.was_logged("highest_level can't be below")
@@ -974,7 +659,7 @@ test "a highest level may equal the lowest, or stand alone, or be left out" {
     (one_river(`"highest_level": 25.00,`), "25.01", " suspect"),
     (one_river(""), "9000.00", ""),
   )
-  with_district(grid_text(["10 20 30"]), map, () => {
+  with_files(grid_text(["10 20 30"]), map, () => {
     start_server()
     at = time_ago(0m)
     expect report("up", at, metres) == "OK up {at}{ending}"
@@ -1058,7 +743,7 @@ test "a gauge that's stuck too high is still as old as its last believed reading
 }
 
 test "in the example, a slipped decimal point is pointed out, and leaves the upland dry" {
-  with_server(() => {
+  with_example(() => {
     report_quiet_day()
     at = time_ago(20m)
     expect report("border", at, "236.5") == "OK border {at} suspect"
@@ -1079,7 +764,7 @@ fn either_way(map: Str, more: Str = "") -> Text {
 // The gauge has been read every hour until an hour ago, but the reading of five hours ago is lost.
 fn with_lost_reading(max_gap: Int, scenario: fn()) {
   map = either_way(one_river("").replace("240", "{max_gap}"))
-  with_district(grid_text(["10 20 30"]), map, () => {
+  with_files(grid_text(["10 20 30"]), map, () => {
     start_server()
     for hours in 1..=25 {
       if hours != 5 {
@@ -1137,19 +822,15 @@ fn with_spate(rows: [Str], river: Str, khal: Str?, more: Str, scenario: fn()) {
     stations.push(gauge_at("khal").replace(`"gauge"`, "\"channel\": {outline}, \"gauge\""))
   }
 
-  with_district(
-    grid_text(rows),
-    either_way(map_of(stations, [stretch("up", "river")]), more),
-    () => {
-      start_server()
-      report_steady("up", "17.00")
+  with_files(grid_text(rows), either_way(map_of(stations, [stretch("up", "river")]), more), () => {
+    start_server()
+    report_steady("up", "17.00")
 
-      // The khal's older readings have expired, since its water takes no time to come.
-      if khal is not none { report_steady("khal", "16.00", from_hours_ago: 15) }
-      report_spate()
-      scenario()
-    },
-  )
+    // The khal's older readings have expired, since its water takes no time to come.
+    if khal is not none { report_steady("khal", "16.00", from_hours_ago: 15) }
+    report_spate()
+    scenario()
+  })
 }
 
 const three_metres_under = "FLOOD age=0m arrives=7h-12h depth=3.00m"
