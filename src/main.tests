@@ -11,58 +11,6 @@ import ./scenes/scene {
 
 with scenarios
 
-test "a flood comes, passes the gauge, arrives and drains" {
-  with_example(() => {
-    expect send(village) == "UNKNOWN age=unknown readings=missing road=unknown {school}"
-    report_quiet_day()
-    expect send(village) == "CLEAR age=1h for=9h road=open {school}"
-
-    _ = report("border", time_ago(30m), "23.20")
-    expect send(village) == "WATCH age=30m road=cut:9h {school}"
-
-    _ = report("border", time_ago(0m), "23.65")
-    expect send(village) == "FLOOD age=0m arrives=9h30m-12h depth=1.25m road=cut:9h {school}"
-
-    // The hollow in the upland is lower than the village, but the water has no way in.
-    expect send("WHEN 25.308 89.604") == "CLEAR age=0m for=10h road=open {school}"
-
-    for hours in 3..=27 by 3 {
-      move_clock(3h)
-      _ = report("border", time_ago(0m), "21")
-      expect send(village).starts_with("FLOOD age={hours}h ")
-    }
-
-    expect send(village) == "FLOOD age=27h arrives=now depth=1.25m road=cut:now {school}"
-    move_clock(2h)
-    expect send(village) == "CLEAR age=2h for=8h road=open {school}"
-  })
-}
-
-test "the road can be cut while the village stays dry" {
-  with_example(() => {
-    report_quiet_day()
-    _ = report("border", time_ago(30m), "22.60")
-    expect send(village) == "CLEAR age=30m for=9h30m road=watch {school}"
-
-    _ = report("border", time_ago(0m), "22.61")
-    expect send(village) == "CLEAR age=0m for=10h road=cut:9h30m {school}"
-    expect send("WHEN 25.315 89.639").ends_with(" road=none")
-  })
-}
-
-test "a lost reading or a silent gauge takes away the all-clear" {
-  with_example(() => {
-    report_quiet_day(except: 4)
-    expect send(village) == "UNKNOWN age=1h readings=missing road=unknown {school}"
-
-    _ = report("border", time_ago(13h), "21")
-    expect send(village).starts_with("CLEAR")
-
-    move_clock(3h + 1m)
-    expect send(village) == "UNKNOWN age=4h1m readings=missing road=unknown {school}"
-  })
-}
-
 test "the server won't start without a long enough key" {
   with_files(example_ground, example_map, () => {
     since = checkpoint()
@@ -85,89 +33,6 @@ test "the server stops cleanly when it's told to" {
     since = checkpoint()
     send_sigterm()
     expect since.exit_codes() == [0]
-  })
-}
-
-// Two gauges feed the town's reach, and the village's is ten hours further down. The first gauge
-// may be silent for four hours, but the second for just one, and a station without one lies
-// between.
-const two_rivers = `
-  {"drain_minutes": 60, "margin": 0,
-   "stations": [
-     {"name": "border", "gauge": {"max_gap_minutes": 240}},
-     {"name": "ferry"},
-     {"name": "hill", "gauge": {"max_gap_minutes": 60}},
-     {"name": "town", "channel": [[25, 89], [26, 89], [26, 89.001], [25, 89.001]]},
-     {"name": "village", "channel": [[25, 89.004], [26, 89.004], [26, 89.005], [25, 89.005]]}],
-   "stretches": [
-     {"from": "border", "to": "ferry", "fastest_minutes": 40, "slowest_minutes": 60, "fall": 0.5},
-     {"from": "ferry", "to": "town", "fastest_minutes": 40, "slowest_minutes": 60, "fall": 0.5},
-     {"from": "hill", "to": "town", "fastest_minutes": 70, "slowest_minutes": 90, "fall": 3},
-     {"from": "town", "to": "village", "fastest_minutes": 540, "slowest_minutes": 600, "fall": 1}]}
-  `
-
-const town = "WHEN 25.0005 89.0015"
-const far_village = "WHEN 25.0005 89.0055"
-
-fn report_both_low(age: Duration) {
-  for gauge in ["border", "hill"] { expect report(gauge, time_ago(age), "16").starts_with("OK") }
-}
-
-// Starts the server with 13 hours of low water, of which the last reading is an hour old.
-fn with_two_rivers(scenario: fn()) {
-  with_files(grid_text(["15 19 30 30 15 18"]), two_rivers, () => {
-    start_server()
-    for hours in reverse 1..14 { report_both_low(1h * hours) }
-
-    scenario()
-  })
-}
-
-test "a crest is kept until it has passed the furthest village, though it has left the nearest" {
-  with_two_rivers(() => {
-    _ = report("border", time_ago(1m), "22")
-    for hours in 0..=17 {
-      report_both_low(0m)
-      expect send(town).starts_with(if hours < 4 + 2 + 1 { "FLOOD" } else { "CLEAR" })
-      expect send(far_village).starts_with(if hours < 4 + 12 + 1 { "FLOOD" } else { "CLEAR" })
-      move_clock(1h)
-    }
-  })
-}
-
-test "each gauge is overdue by its own limit" {
-  with_two_rivers(() => {
-    expect send(town) == "CLEAR age=1h for=10m road=none"
-    move_clock(1m)
-    expect send(town) == "UNKNOWN age=1h1m readings=missing road=none"
-
-    // The first of these is a minute late, and the second fills the gap that it leaves.
-    _ = report("hill", time_ago(0m), "16")
-    expect send(town) == "UNKNOWN age=1h1m readings=missing road=none"
-    _ = report("hill", time_ago(1m), "16")
-    expect send(town) == "CLEAR age=1h1m for=19m road=none"
-  })
-}
-
-test "a gauge's reading travels by its own stretches" {
-  with_two_rivers(() => {
-    _ = report("hill", time_ago(0m), "23.50")
-    expect send(town) == "FLOOD age=0m arrives=10m-1h30m depth=1.50m road=none"
-    expect send(far_village) == "FLOOD age=0m arrives=9h10m-11h30m depth=1.50m road=none"
-  })
-}
-
-test "readings that are reported at once are all kept, even if the power then fails" {
-  with_two_rivers(() => {
-    senders = [("border", 10m), ("border", 20m), ("hill", 10m), ("hill", 20m)]
-    replies = simulate(only: [], () => tasks.map(senders, ((gauge, age)) => {
-      report(gauge, time_ago(age), "17", client: "{gauge}-{age}")
-    }))
-
-    expect replies.all(reply => reply.starts_with("OK"))
-    power_loss()
-    start([])
-    for (gauge, age) in senders { expect report(gauge, time_ago(age), "18") == "ERR conflict" }
   })
 }
 
@@ -255,8 +120,6 @@ test "a gauge with no channel of its own is used once a stretch leads to one" {
   })
 }
 
-const lowest_is_12 = `"lowest_level": 12.00,`
-
 fn one_river(more: Str) -> Text {
   map_of([gauge_at("up", more), channel_at("main", 1)], [stretch("up", "main")])
 }
@@ -265,58 +128,6 @@ fn restart_with(map: Str) {
   send_sigterm()
   scenarios.write_file("map.json", map)
   start([])
-}
-
-// Starts the server with low water, of which the last reading is six hours old.
-fn with_overdue_gauge(more: Str, scenario: fn()) {
-  with_files(grid_text(["15 19 19"; 3]), one_river(more), () => {
-    start_server()
-    report_steady("up", "17.00", until_hours_ago: 6)
-    scenario()
-  })
-}
-
-test "a dead sensor's report is refused, and gives no all-clear" {
-  with_overdue_gauge(lowest_is_12, () => {
-    at = time_ago(3h)
-    for metres in ["-99.99", "11.99"] { expect report("up", at, metres) == "ERR low" }
-    expect ask_about(2) == "UNKNOWN age=6h readings=missing road=none"
-
-    expect report("up", at, "12.00") == "OK up {at}"
-    expect ask_about(2) == "CLEAR age=3h for=7h road=none"
-  })
-}
-
-test "a saved reading counts as missing for as long as the map puts it too low" {
-  with_overdue_gauge("", () => {
-    at = time_ago(3h)
-    expect report("up", at, "0.00") == "OK up {at}"
-    expect ask_about(2) == "CLEAR age=3h for=7h road=none"
-
-    restart_with(one_river(lowest_is_12))
-    expect ask_about(2) == "UNKNOWN age=6h readings=missing road=none"
-
-    // It's still saved, even once the gauge's readings have been written again.
-    expect report("up", at, "17.00") == "ERR conflict"
-    expect report("up", time_ago(7h), "17.00").starts_with("OK")
-    restart_with(one_river(""))
-    expect ask_about(2) == "CLEAR age=3h for=7h road=none"
-  })
-}
-
-test "a report that's too low corrects nothing, and only a conflict is found after that" {
-  with_overdue_gauge(lowest_is_12, () => {
-    at = time_ago(3h)
-    expect report("up", at, "22.00") == "OK up {at}"
-    for revision in [0, 1] { expect report("up", at, "0.00", revision) == "ERR low" }
-    expect ask_about(2).starts_with("FLOOD")
-
-    expect send("LEVEL up {at} 0.00 1 00") == "ERR signature"
-    expect report("up", at, "-500.01") == "ERR malformed"
-    expect report("main", at, "0.00") == "ERR gauge"
-    expect report("up", time_ago(-2m), "0.00") == "ERR future"
-    expect report("up", time_ago(29h), "0.00") == "ERR expired"
-  })
 }
 
 // A khal lies between the main river and the fourth column, and a ridge between that and the sixth.
@@ -583,137 +394,15 @@ test "a cell that's as near to two channels is beside the one that's listed firs
   })
 }
 
-// The tests from here on have one row of cells: a channel, a village that's 20 m high, and a hill.
-const lowland = "WHEN 25.0005 89.0015"
-const hill = "WHEN 25.0005 89.0025"
 const lowest_is_15 = `"lowest_level": 15.00,`
 
 fn up_to(highest: Str) -> Text { one_river("{lowest_is_15} \"highest_level\": {highest},") }
-
-fn with_hill(map: Str, until_hours_ago: Int, scenario: fn()) {
-  with_files(grid_text(["10 20 30"]), map, () => {
-    start_server()
-    report_steady("up", "17.00", until_hours_ago)
-    scenario()
-  })
-}
-
-fn report_suspect(age: Duration, metres: Str, revision: Int = 0) {
-  at = time_ago(age)
-  expect report("up", at, metres, revision) == "OK up {at} suspect"
-}
-
-test "a reading that's exactly at the highest level isn't suspect" {
-  with_hill(up_to("25.00"), 3, () => {
-    at = time_ago(0m)
-    expect report("up", at, "25.00") == "OK up {at}"
-    expect send(lowland) == "FLOOD age=0m arrives=7h-12h depth=5.00m road=none"
-    expect send(hill) == "CLEAR age=0m for=10h road=none"
-  })
-}
-
-test "a suspect report is saved, and is repeated and corrected like any other" {
-  with_hill(up_to("25.00"), 3, () => {
-    at = time_ago(0m)
-    for _ in 0..2 { report_suspect(0m, "210.00") }
-
-    power_loss()
-    start([])
-    expect report("up", at, "21.00") == "ERR conflict"
-    expect report("up", at, "21.00", revision: 1) == "OK up {at}"
-    expect report("up", at, "210.00") == "ERR conflict"
-    expect send(lowland) == "FLOOD age=0m arrives=7h-12h depth=1.00m road=none"
-    expect send(hill) == "CLEAR age=0m for=10h road=none"
-  })
-}
-
-test "a report that's too high gets any refusal that it would otherwise" {
-  with_hill(up_to("25.00"), 3, () => {
-    at = time_ago(0m)
-    expect report("up", time_ago(-1h), "210.00") == "ERR future"
-    expect report("up", time_ago(30h), "210.00") == "ERR expired"
-    expect send(signed("LEVEL up {at} 210.00 0", key: "somebody else's key")) == "ERR signature"
-    expect report("up", at, "14.99") == "ERR low"
-    expect report("up", at, "9000.01") == "ERR malformed"
-    expect report("main", at, "210.00") == "ERR gauge"
-    expect report("up", time_ago(3h), "210.00") == "ERR conflict"
-    set_disk_fault(:full)
-    expect report("up", at, "210.00") == "ERR unsaved"
-    expect send(lowland) == "CLEAR age=3h for=7h road=none"
-  })
-}
 
 test "the server won't start with a highest level that's below the lowest" {
   with_files(grid_text(["10 20 30"]), up_to("14.99"), () => {
     since = checkpoint()
     start_server()
     expect since.exit_codes() == [2] and since.was_logged("highest_level can't be below")
-  })
-}
-
-test "a highest level may equal the lowest, or stand alone, or be left out" {
-  (map, metres, ending) = each<(Text, Str, Str)>(
-    (up_to("15.00"), "15.00", ""),
-    (up_to("15.00"), "15.01", " suspect"),
-    (one_river(`"highest_level": 25.00,`), "-500.00", ""),
-    (one_river(`"highest_level": 25.00,`), "25.01", " suspect"),
-    (one_river(""), "9000.00", ""),
-  )
-  with_files(grid_text(["10 20 30"]), map, () => {
-    start_server()
-    at = time_ago(0m)
-    expect report("up", at, metres) == "OK up {at}{ending}"
-  })
-}
-
-test "suspect readings count as missing" {
-  with_hill(up_to("25.00"), 6, () => {
-    report_suspect(3h, "25.01")
-    report_suspect(0m, "210.00")
-    expect send(hill) == "UNKNOWN age=6h readings=missing road=none"
-    expect send(lowland) == "FLOOD age=0m readings=missing arrives=4h-9h depth=5.00m road=none"
-  })
-}
-
-test "a river above the highest level is no shallower than at it, and no deeper" {
-  with_hill(up_to("25.00"), 3, () => {
-    report_suspect(0m, each("25.01", "210.00", "9000.00"))
-    expect send(lowland) == "FLOOD age=0m arrives=7h-12h depth=5.00m road=none"
-
-    // The hill is answered as if that reading had never come.
-    expect send(hill) == "CLEAR age=3h for=7h road=none"
-    move_clock(1h + 1m)
-    expect send(hill) == "UNKNOWN age=4h1m readings=missing road=none"
-  })
-}
-
-test "a mistyped correction doesn't turn a warning into an all-clear" {
-  (highest, warning) = each(
-    ("20.00", "WATCH age=0m road=none"),
-    ("22.00", "FLOOD age=0m arrives=7h-12h depth=2.00m road=none"),
-  )
-  with_hill(up_to(highest), 3, () => {
-    expect report("up", time_ago(0m), highest).starts_with("OK")
-    expect send(lowland) == warning
-
-    report_suspect(0m, "220.00", revision: 1)
-    expect send(lowland) == warning
-  })
-}
-
-test "a saved reading is judged by the highest level of the map in use" {
-  with_hill(one_river(lowest_is_15), 6, () => {
-    at = time_ago(0m)
-    flooded = "FLOOD age=0m readings=missing arrives=4h-12h depth=5.00m road=none"
-    expect report("up", at, "35.00") == "OK up {at}"
-    expect send(hill) == flooded
-
-    restart_with(up_to("25.00"))
-    expect send(hill) == "UNKNOWN age=6h readings=missing road=none"
-    report_suspect(0m, "35.00")
-
-    restart_with(up_to("40.00"))
-    expect send(hill) == flooded
   })
 }
 
@@ -729,75 +418,10 @@ test "a suspect reading ponds no deeper than the highest level, and cuts the roa
   )
 }
 
-test "a gauge that's stuck too high is still as old as its last believed reading" {
-  with_hill(up_to("25.00"), 3, () => {
-    for hours in 3..=48 by 3 {
-      report_suspect(0m, "99.99")
-      if hours > 4 {
-        expect send(hill) == "UNKNOWN age={hours}h readings=missing road=none"
-      }
-
-      move_clock(3h)
-    }
-  })
-}
-
-test "in the example, a slipped decimal point is pointed out, and leaves the upland dry" {
-  with_example(() => {
-    report_quiet_day()
-    at = time_ago(20m)
-    expect report("border", at, "236.5") == "OK border {at} suspect"
-    expect send(village) == "FLOOD age=20m arrives=9h-11h40m depth=3.60m road=cut:9h {school}"
-    expect send("WHEN 25.308 89.604") == "WATCH age=20m road=watch {school}"
-
-    expect report("border", at, "23.65", revision: 1) == "OK border {at}"
-    expect send(village) == "FLOOD age=20m arrives=9h-11h40m depth=1.25m road=cut:9h {school}"
-  })
-}
-
 // The tests from here on run with and without `follow_valley`. `more` is any other fields of the
 // map, each with a comma after it.
 fn either_way(map: Str, more: Str = "") -> Text {
   map.replace(`"margin"`, "\"follow_valley\": {each(false, true)}, {more} \"margin\"")
-}
-
-// The gauge has been read every hour until an hour ago, but the reading of five hours ago is lost.
-fn with_lost_reading(max_gap: Int, scenario: fn()) {
-  map = either_way(one_river("").replace("240", "{max_gap}"))
-  with_files(grid_text(["10 20 30"]), map, () => {
-    start_server()
-    for hours in 1..=25 {
-      if hours != 5 {
-        expect report("up", time_ago(1h * hours), "17.00").starts_with("OK")
-      }
-    }
-
-    scenario()
-  })
-}
-
-test "readings that are a minute too far apart leave a gap, until the lost one is sent" {
-  with_lost_reading(119, () => {
-    expect report("up", time_ago(0m), "17.00").starts_with("OK")
-    expect send(lowland) == "UNKNOWN age=0m readings=missing road=none"
-
-    expect report("up", time_ago(5h), "17.00").starts_with("OK")
-    expect send(lowland) == "CLEAR age=0m for=10h road=none"
-  })
-}
-
-test "readings that are exactly as far apart as is allowed leave no gap" {
-  with_lost_reading(120, () => {
-    expect report("up", time_ago(0m), "17.00").starts_with("OK")
-    expect send(lowland) == "CLEAR age=0m for=10h road=none"
-  })
-}
-
-test "a flood is told with a gap of one minute, as with any other" {
-  with_lost_reading(119, () => {
-    report_spate()
-    expect send(lowland) == "FLOOD age=0m readings=missing arrives=9h-12h depth=2.00m road=none"
-  })
 }
 
 // Each line of longitude has an embankment along it, which is 25 m high.

@@ -2,6 +2,7 @@
 import tasks
 import server/scenarios { power_loss, set_disk_fault, start }
 import ./scene { report, report_quiet_day, school, send, time_ago, village, with_example }
+import ./two_rivers { with_two_rivers }
 
 with scenarios
 
@@ -70,5 +71,19 @@ test "of two different levels that are reported at once, just one is confirmed" 
       () => tasks.map(["21", "22"], level => report("border", at, level, client: level)),
     )
     expect replies.sorted() == ["ERR conflict", "OK border {at}"]
+  })
+}
+
+test "readings that are reported at once are all kept, even if the power then fails" {
+  with_two_rivers(() => {
+    senders = [("border", 10m), ("border", 20m), ("hill", 10m), ("hill", 20m)]
+    replies = simulate(only: [], () => tasks.map(senders, ((gauge, age)) => {
+      report(gauge, time_ago(age), "17", client: "{gauge}-{age}")
+    }))
+
+    expect replies.all(reply => reply.starts_with("OK"))
+    power_loss()
+    start([])
+    for (gauge, age) in senders { expect report(gauge, time_ago(age), "18") == "ERR conflict" }
   })
 }

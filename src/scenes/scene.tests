@@ -2,9 +2,10 @@
 import codec
 import sha256
 import time
-import server/scenarios { checkpoint, start, udp_connect_to, write_bytes }
+import server/scenarios { checkpoint, send_sigterm, start, udp_connect_to, write_bytes }
 import ../helpers { example_ground, example_map }
 import ../main
+import ./plan { Plan }
 
 pub const test_key = "a key for the tests"
 
@@ -24,6 +25,19 @@ pub fn start_server(key: Str = test_key) {
     "--map",
     "map.json",
   ])
+}
+
+pub fn with_plan(plan: Plan, scenario: fn()) {
+  with_files(plan.ground_text(), plan.map_text(), () => {
+    start_server()
+    scenario()
+  })
+}
+
+pub fn restart_with(plan: Plan) {
+  send_sigterm()
+  scenarios.write_file("map.json", plan.map_text())
+  start([])
 }
 
 // Sends a datagram, and returns the reply, which is empty if there wasn't one.
@@ -46,6 +60,30 @@ pub fn report(gauge: Str, at: Str, metres: Str, revision: Int = 0, client: Str =
   send(signed("LEVEL {gauge} {at} {metres} {revision}"), client, patience: 10s)
 }
 
+// Reports a reading that was taken that long ago, and has to be saved.
+pub fn supply(gauge: Str, age: Duration, metres: Str) {
+  expect report(gauge, time_ago(age), metres).starts_with("OK")
+}
+
+// Returns the ages of readings that are three hours apart, from `newest` to `oldest` hours ago.
+pub fn every_three_hours(newest: Int = 3, oldest: Int = 27) -> List<Duration> {
+  List.filled_by((oldest - newest) / 3 + 1, i => 1h * (newest + 3 * i))
+}
+
+pub fn supply_steady(gauge: Str, metres: Str, ages: [Duration] = every_three_hours()) {
+  for age in ages { supply(gauge, age, metres) }
+}
+
+// Starts the server, and has the gauge `up` read 17.00 at each of these ages.
+pub fn with_low_water(plan: Plan, ages: [Duration] = every_three_hours(), scenario: fn()) {
+  with_plan(plan, () => {
+    supply_steady("up", "17.00", ages)
+    scenario()
+  })
+}
+
+pub fn supply_spate() { supply("up", 0m, "22.00") }
+
 // Starts the server on the district in example/.
 pub fn with_example(scenario: fn()) {
   with_files(example_ground, example_map, () => {
@@ -62,8 +100,6 @@ pub const school = "shelter=High-School"
 // Reports a day of low water, every three hours until an hour ago.
 pub fn report_quiet_day(except: Int? = none) {
   for i in 0..9 {
-    if i != except {
-      expect report("border", time_ago(1h + 3h * i), "21").starts_with("OK")
-    }
+    if i != except { supply("border", 1h + 3h * i, "21") }
   }
 }
