@@ -41,10 +41,21 @@ pub fn box(west: F64, east: F64, north: F64 = 25.003, south: F64 = 25.0) -> List
   [(south, west), (north, west), (north, east), (south, east)]
 }
 
+// Returns a station whose channel fills one column, counted from 1.
+pub fn channel_at(name: Str, column: Int, north: F64 = 25.003, south: F64 = 25.0) -> Station {
+  east = 89.0 + F64(column) / 1e3
+  Station { name, channel: box(east - 0.001, east, north, south) }
+}
+
 pub fn gauge_at(name: Str, gauge: Gauge = Gauge {}) -> Station { Station { name, gauge } }
 
 pub fn stretch(from: Str, to: Str, minutes: (Int, Int) = (600, 720), fall: Drop = 0) -> Stretch {
   Stretch { from, to, fastest_minutes: minutes.0, slowest_minutes: minutes.1, fall }
+}
+
+// Returns an embankment that runs north along this longitude, and is 25 m high.
+pub fn embankment_at(longitude: F64) -> Embankment {
+  Embankment { crest: [(24.999, longitude, 25), (25.006, longitude, 25)] }
 }
 
 // The gauge `up` leads to the channel `river`.

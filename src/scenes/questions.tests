@@ -3,8 +3,10 @@ import json
 import server/scenarios
 import ../helpers { example_ground, example_map }
 import ../map_file { MapFile }
+import ./plan { channel_at, Gauge, Plan, Station }
 import ./scene {
-  report, report_quiet_day, send, start_server, time_ago, village, with_example, with_files,
+  every_three_hours, supply, supply_steady, with_plan, report, report_quiet_day, send, start_server,
+  time_ago, village, with_example, with_files,
 }
 
 with scenarios
@@ -49,5 +51,19 @@ test "a reply is at most three times its request on the network" {
       expect reply.size + 28 <= 3 * (question.size + 28) and reply.contains("road=cut:now")
       expect reply.contains("shelter") == (padding >= 1)
     }
+  })
+}
+
+test "a decimal comma in the longitude doesn't get another place's answer" {
+  gauged = Station { ..channel_at("main", 3), gauge: Gauge {} }
+  with_plan(Plan { rows: List.filled(3, "24 19 15"), stations: [gauged] }, () => {
+    // Older readings than these have expired, since the gauge is in the channel itself.
+    supply_steady("main", "17", every_three_hours(oldest: 15))
+    supply("main", 0m, "22.00")
+    for question in ["WHEN 25.0015 89,0015", "WHEN 25.0015 89, 0015", "WHEN 25.0015,89.0015,60"] {
+      expect send(question) == "UNKNOWN age=unknown error=malformed"
+    }
+
+    expect send("WHEN 25.0015, 89.0015 0") == "FLOOD age=0m"
   })
 }

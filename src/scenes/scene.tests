@@ -84,6 +84,17 @@ pub fn with_low_water(plan: Plan, ages: [Duration] = every_three_hours(), scenar
 
 pub fn supply_spate() { supply("up", 0m, "22.00") }
 
+// Starts the server just after `up` has risen from low water to 22.00.
+pub fn with_spate(plan: Plan, scenario: fn()) {
+  with_low_water(plan, () => {
+    supply_spate()
+    scenario()
+  })
+}
+
+// What that spate does to ground that's 19 m high.
+pub const three_metres_under = "FLOOD age=0m arrives=7h-12h depth=3.00m"
+
 // Starts the server on the district in example/.
 pub fn with_example(scenario: fn()) {
   with_files(example_ground, example_map, () => {
