@@ -3,7 +3,10 @@ import json
 import random
 import ./helpers { grid_text }
 import ./map_file { MapFile }
-import ./sketch { centre_by, dots_along, Sketch, winding_river }
+import ./sketch {
+  box, centre_by, Dot, dots_along, dry, filling, flooded, flooded_to, is_low, patchy_rows, plain,
+  Sketch, Winding, winding_river,
+}
 import ./units { Level }
 
 type Height = Int where 0 <= it <= 9
@@ -114,86 +117,75 @@ test "however it's spaced, a question is about the place that was meant, or it's
   }
 }
 
-// The grid's western column is a channel, whose gauge reads 22 at minute 1,000. Each line of
-// latitudes and longitudes is an embankment with a crest of 24.
-fn ask_in_spate(question: Str, rows: [Str], crests: [List<(F64, F64)>]) -> Text {
-  embankments = crests.map(line => {
-    `{"crest": ` + "{line.map(((north, east)) => [north, east, 24.0])}" + `}`
-  })
-
-  map = `
-    {"drain_minutes": 0, "margin": 0, "embankments": [EMBANKMENTS],
-     "stations": [{"name": "ghat", "gauge": {"max_gap_minutes": 60},
-                   "channel": [[25, 89], [25.1, 89], [25.1, 89.001], [25, 89.001]]}]}
-    `.replace("EMBANKMENTS", embankments.join(", "))
-  var state = State.new()
-  state.record("ghat", Reading { at: 1_000, level: 22 }, memory: 60)
-  respond(question, District(grid.parse(grid_text(rows)), json.decode<MapFile>(map)), state, 1_000)
+// The river fills the western column, and runs on off the map to the north.
+fn embanked(rows: List<Text>, crests: List<List<Dot>>) -> Sketch {
+  Sketch { rows, channel: box((0, -90_000), (1_000, 1_000 * rows.size)), crests }
 }
-
-const flooded = "FLOOD age=0m arrives=now depth=3.00m road=none"
-const dry = "CLEAR age=0m for=0m road=none"
 
 test "water gets through a breach beside a bend, until it's closed" {
-  rows = ["15 19 19 19 19 19 19 19 19 19"; 12]
-  north: List<(F64, F64)> = [(25.013, 89.00499), (25.00984, 89.00242), (25.00979, 89.00244)]
-  south: List<(F64, F64)> = [(25.0097, 89.00247), (25.00418, 89.00456), (24.999, 89.00245)]
-  expect ask_in_spate("WHEN 25.0055 89.0085", rows, [north, south]) == flooded
-  expect ask_in_spate("WHEN 25.0055 89.0085", rows, [north + south]) == dry
+  rows = List.filled<Text>(12, "15 19 19 19 19 19 19 19 19 19")
+  north: List<Dot> = [(4_990, -1_000), (2_420, 2_160), (2_440, 2_210)]
+  south: List<Dot> = [(2_470, 2_300), (4_560, 7_820), (2_450, 13_000)]
+  expect embanked(rows, [north, south]).reply((8_500, 6_500)) == flooded
+  expect embanked(rows, [north + south]).reply((8_500, 6_500)) == dry
 }
 
-const beside_upland = ["15 19 19 19 19", "15 19 19 19 19", "15 26 26 26 19"]
-
-const short_of_upland: List<(F64, F64)> = [
-  (25.004, 89.0012),
-  (25.00145, 89.0012),
-  (25.00145, 89.0042),
-]
+const short_of_upland = embanked(
+  ["15 19 19 19 19", "15 19 19 19 19", "15 26 26 26 19"],
+  [[(1_200, -1_000), (1_200, 1_550), (4_200, 1_550)]],
+)
 
 test "water follows a strip between an embankment and high ground, until that's closed" {
-  spur: List<(F64, F64)> = [(25.00145, 89.003), (25.001, 89.003)]
-  expect ask_in_spate("WHEN 25.0025 89.0025", beside_upland, [short_of_upland]) == flooded
-  expect ask_in_spate("WHEN 25.0025 89.0025", beside_upland, [short_of_upland, spur]) == dry
+  expect short_of_upland.reply((2_500, 500)) == flooded
+
+  spur: List<Dot> = [(3_000, 1_550), (3_000, 2_000)]
+  closed = Sketch { ..short_of_upland, crests: short_of_upland.crests + [spur] }
+  expect closed.reply((2_500, 500)) == dry
 }
 
 test "a house in that strip is flooded, though the nearest cell on its side is the high ground" {
-  expect ask_in_spate("WHEN 25.0012 89.0025", beside_upland, [short_of_upland]) == flooded
-  expect ask_in_spate("WHEN 25.0009 89.0025", beside_upland, [short_of_upland]) == dry
+  expect short_of_upland.replies([(2_500, 1_800), (2_500, 2_100)]) == [flooded, dry]
 }
 
-fn due_north(longitude: F64) -> List<(F64, F64)> { [(24.9, longitude), (25.1, longitude)] }
+// Returns a line that comes from far to the north of the map.
+fn due_south(x: Int, until: Int = 90_000) -> List<Dot> { [(x, -90_000), (x, until)] }
 
 test "a house on the river's side is as low as the foreshore, though it's in a high cell" {
-  rows = ["15 19 23 19"]
-  expect ask_in_spate("WHEN 25.0005 89.0021", rows, [due_north(89.0022)]) == flooded
-  expect ask_in_spate("WHEN 25.0005 89.0023", rows, [due_north(89.0022)]) == dry
+  district = embanked(["15 19 23 19"], [due_south(2_200)])
+  expect district.replies([(2_100, 500), (2_300, 500)]) == [flooded, dry]
 }
 
 test "a house behind an embankment in the channel's cell isn't as low as the riverbed" {
-  (rows, question) = (["15 19", "15 19"], "WHEN 25.0015 89.0009")
-  expect ask_in_spate(question, rows, [due_north(89.0008)]) == dry
-  expect ask_in_spate(question, rows, [[(25.1, 89.0008), (25.001, 89.0008)]]) == flooded
+  rows = List.filled<Text>(2, "15 19")
+  house = (900, 500)
+  expect embanked(rows, [due_south(800)]).reply(house) == dry
+  expect embanked(rows, [due_south(800, until: 1_000)]).reply(house) == flooded
 }
 
 test "a house that's hemmed in between embankments floods only if its own strip does" {
-  (rows, question) = (["15 19 19"], "WHEN 25.0005 89.002")
-  expect ask_in_spate(question, rows, [due_north(89.0019), due_north(89.0021)]) == dry
+  house = (2_000, 500)
+  expect embanked(["15 19 19"], [due_south(1_900), due_south(2_100)]).reply(house) == dry
 
-  breached: List<(F64, F64)> = [(25.1, 89.0019), (25.0001, 89.0019)]
-  expect ask_in_spate(question, rows, [breached, due_north(89.0021)]) == flooded
+  breached = due_south(1_900, until: 900)
+  expect embanked(["15 19 19"], [breached, due_south(2_100)]).reply(house) == flooded
+}
+
+// Rounds as the grid does when it places a position.
+fn rounded(x: F64, y: F64) -> Dot {
+  (x.round().to_int() else panic("it's small"), y.round().to_int() else panic("it's small"))
 }
 
 test "an embankment that ends on a slanting one is joined to it, however the two are rounded" {
-  rows = ["15 19 19 19"; 3]
-  slanting: List<(F64, F64)> = [(25.0031, 89.0013004), (25.0003, 89.0041007)]
+  rows = List.filled<Text>(3, "15 19 19 19")
+  house = (3_500, 2_900)
+  slanting: List<Dot> = [rounded(1_300.4, -100.0), rounded(4_100.7, 2_700.0)]
   along = F64(each(30..=60)) / 97.0
-  junction = (25.0031 - 0.0028 * along, 89.0013004 + 0.0028003 * along)
-  expect ask_in_spate("WHEN 25.0001 89.0035", rows, [slanting, [(24.999, 89.002), junction]]) == dry
+  junction = rounded(1_300.4 + 2_800.3 * along, -100.0 + 2_800.0 * along)
+  expect embanked(rows, [slanting, [(2_000, 4_000), junction]]).reply(house) == dry
 
   // A gap of a two-hundredth of a cell is still a breach.
-  short = (junction.0 - 0.000005, junction.1)
-  expect ask_in_spate("WHEN 25.0001 89.0035", rows, [slanting, [(24.999, 89.002), short]])
-    == flooded
+  short = (junction.0, junction.1 + 5)
+  expect embanked(rows, [slanting, [(2_000, 4_000), short]]).reply(house) == flooded
 }
 
 // The river holds the centre of just one cell, in the north. It then passes east of the centres,
@@ -211,12 +203,11 @@ test "a river floods its banks where it's too narrow to hold a cell's centre" {
 test "however narrow a river is, it floods all the low ground that it runs through" (seed: u32) {
   var rng = random.new(seed)
   river = winding_river(edit rng)
-  ground = List.filled_by(36, _ => if rng.below(3) == 0 { "19" } else { "23" })
-  district = Sketch { rows: ground.chunks(6).map(row => row.join(" ")), channel: river.outline() }
+  rows = patchy_rows(edit rng, high: 23)
+  district = Sketch { rows, channel: river.outline() }
   houses = [-1, 0, 1].flat_map(side => dots_along(river.beside(side * (river.half_width - 10))))
-  for i, reply in district.replies_both_ways(houses) {
-    (x, y) = houses[i % houses.size]
-    expect reply == if ground[y / 1_000 * 6 + x / 1_000] == "19" { flooded } else { dry }
+  for i, reply in district.replies(houses) {
+    expect reply == if is_low(rows, houses[i]) { flooded } else { dry }
   }
 }
 
@@ -235,20 +226,10 @@ test "however narrow a river is, it floods the land between its embankments, and
   }
 
   between = dots_along(river.course).filter(((_, y)) => y / 1_000 % 2 == 1)
-  expect district.replies_both_ways(between).all(reply => reply == flooded)
+  expect district.replies(between).all(reply => reply == flooded)
 
   behind = [-1, 1].flat_map(side => dots_along(river.beside(side * (setback + 20))))
-  expect district.replies_both_ways(behind).all(reply => reply == dry)
-}
-
-// A third of the cells are low.
-fn patchy_rows(edit rng: random.Rng, high: Int) -> List<Text> {
-  ground = List.filled_by(36, _ => if rng.below(3) == 0 { "19" } else { "{high}" })
-  ground.chunks(6).map(row => row.join(" "))
-}
-
-fn is_low(rows: [Text], dot: sketch.Dot) -> Bool {
-  rows[dot.1 / 1_000].words().get(dot.0 / 1_000) == "19"
+  expect district.replies(behind).all(reply => reply == dry)
 }
 
 test "a river floods all the low ground along an open bank, whatever stands on the other" (
@@ -266,7 +247,7 @@ test "a river floods all the low ground along an open bank, whatever stands on t
   astray = river.centres_astray(-side * setback)
   houses = dots_along(river.beside(side * (river.half_width - 10)))
     .filter(dot => is_low(rows, dot) and not astray.has(centre_by(dot)))
-  expect district.replies_both_ways(houses).all(reply => reply == flooded)
+  expect district.replies(houses).all(reply => reply == flooded)
 }
 
 test "once an embankment along a river's edge is topped, all the low ground behind it floods" (
@@ -285,11 +266,11 @@ test "once an embankment along a river's edge is topped, all the low ground behi
     is_low(rows, centre) and land.has(centre) and (dot.0 - centre.0).abs() < 450
   })
 
-  expect district.replies_both_ways(houses, level: 25).all(reply => reply == flooded_to("6.00"))
+  expect district.replies(houses, level: 25).all(reply => reply == flooded_to("6.00"))
 }
 
 test "an embankment along a narrow river's edge holds at the inside of a bend" {
-  course: List<sketch.Dot> = [
+  course: List<Dot> = [
     (2_500, 0),
     (2_500, 500),
     (2_066, 1_543),
@@ -299,26 +280,18 @@ test "an embankment along a narrow river's edge holds at the inside of a bend" {
     (3_866, 5_676),
     (3_866, 6_000),
   ]
-  river = sketch.Winding { course, half_width: 59 }
-  district = Sketch {
-    rows: List.filled(6, "19 19 19 19 19 19"),
-    channel: river.outline(),
-    crests: [river.beside(-49)],
-  }
+  river = Winding { course, half_width: 59 }
+  district = Sketch { rows: plain, channel: river.outline(), crests: [river.beside(-49)] }
 
-  expect district.replies_both_ways([(500, 500)]) == [dry, dry]
+  expect district.reply((500, 500)) == dry
 }
 
 test "an embankment along a wide river's edge holds where the two slant off the map" {
-  course: List<sketch.Dot> = [(2_500, -1_000), (2_500, 500), (2_252, 5_599), (4_124, 6_519)]
-  river = sketch.Winding { course, half_width: 443 }
-  district = Sketch {
-    rows: List.filled(6, "19 19 19 19 19 19"),
-    channel: river.outline(),
-    crests: [river.beside(433)],
-  }
+  course: List<Dot> = [(2_500, -1_000), (2_500, 500), (2_252, 5_599), (4_124, 6_519)]
+  river = Winding { course, half_width: 443 }
+  district = Sketch { rows: plain, channel: river.outline(), crests: [river.beside(433)] }
 
-  expect district.replies_both_ways([(5_500, 500)]) == [dry, dry]
+  expect district.reply((5_500, 500)) == dry
 }
 
 test "a khal that ends on a slanting embankment lets nothing through at its corners" {
@@ -329,7 +302,7 @@ test "a khal that ends on a slanting embankment lets nothing through at its corn
     crests: [[(4_484, 9_000), (3_669, -1_000)]],
   }
 
-  expect district.replies_both_ways([(500, 7_500)]) == [dry, dry]
+  expect district.reply((500, 7_500)) == dry
 }
 
 test "an embankment along a river's edge holds, even where the bank strays behind it" (seed: u32) {
@@ -343,13 +316,13 @@ test "an embankment along a river's edge holds, even where the bank strays behin
   if not river.centres_astray(side * setback).is_empty() { return }
 
   district = Sketch {
-    rows: List.filled(6, "19 19 19 19 19 19"),
+    rows: plain,
     channel: river.outline(),
     crests: [river.beside(side * setback)],
   }
 
   behind = dots_along(river.beside(side * (river.half_width + 20)))
-  expect district.replies_both_ways(behind, level: 24).all(reply => reply == dry)
+  expect district.replies(behind, level: 24).all(reply => reply == dry)
 }
 
 // The river's western bank runs through low ground, which its middle and its only cell are clear
@@ -364,8 +337,7 @@ fn clipping_low_ground(bank: Int) -> Sketch {
 test "a river floods its own side of an embankment along its edge" {
   x = 1_800 + each(0, 10)
   district = Sketch { ..clipping_low_ground(1_800), crests: [[(x, 0), (x, 4_000)]] }
-  expect district.replies_both_ways([(1_900, 1_500), (1_700, 1_500)])
-    == [flooded, dry, flooded, dry]
+  expect district.replies([(1_900, 1_500), (1_700, 1_500)]) == [flooded, dry]
 }
 
 test "a river gets through a narrow breach in an embankment along its edge" {
@@ -376,25 +348,25 @@ test "a river gets through a narrow breach in an embankment along its edge" {
     crests: [[(x, 0), (x, y)], [(x, y + 10), (x, 4_000)]],
   }
 
-  expect district.replies_both_ways([(500, 1_500)]) == [flooded, flooded]
+  expect district.reply((500, 1_500)) == flooded
 }
 
 test "an embankment along a river's edge holds if it ends just where the high ground begins" {
   bank = each(1_800, 1_950, 2_000)
   x = bank + each(0, 10)
   district = Sketch { ..clipping_low_ground(bank), crests: [[(x, 1_000), (x, 2_000)]] }
-  expect district.replies_both_ways([(500, 1_500)]) == [dry, dry]
+  expect district.reply((500, 1_500)) == dry
 }
 
 test "a flood gets into a khal by an open bank, whatever stands on the other" {
   district = Sketch {
     rows: ["15 19 23 23", "23 23 23 23", "23 23 19 23"],
     channel: filling(0, 0),
-    khals: [[(1_800, 0), (2_700, 0), (2_700, 3_000), (1_800, 3_000)]],
-    crests: each<List<List<sketch.Dot>>>([], [[(2_800, 0), (2_800, 3_000)]]),
+    khals: [box((1_800, 0), (2_700, 3_000))],
+    crests: each<List<List<Dot>>>([], [[(2_800, 0), (2_800, 3_000)]]),
   }
 
-  expect district.replies_both_ways([(2_500, 2_500)]) == [flooded, flooded]
+  expect district.reply((2_500, 2_500)) == flooded
 }
 
 test "a flood fills the whole of any khal that it meets, and cuts the roads along it" (seed: u32) {
@@ -406,13 +378,13 @@ test "a flood fills the whole of any khal that it meets, and cuts the roads alon
   (north, south) = (1_000 * row, 1_000 * row + 1_000)
   district = Sketch {
     rows: List.filled_by(6, other => ["19 ", "23 "][(other + row) % 2].repeat(6)),
-    channel: [(0, north), (800, north), (800, south), (0, south)],
+    channel: box((0, north), (800, south)),
     khals: [khal.outline()],
   }
 
   houses = dots_along(khal.course)
-  for i, reply in district.replies_both_ways(houses) {
-    expect reply == if (houses[i % houses.size].1 / 1_000 + row) % 2 == 0 { flooded } else { dry }
+  for i, reply in district.replies(houses) {
+    expect reply == if (houses[i].1 / 1_000 + row) % 2 == 0 { flooded } else { dry }
   }
 
   // This house is on a ridge, and the walk to its road goes down into a row that only the khal
@@ -427,7 +399,7 @@ test "a flood fills the whole of any khal that it meets, and cuts the roads alon
 fn khal_through_ridge(bank: Int, mouth: Int) -> Sketch {
   Sketch {
     rows: List.filled(3, "15 23 23 19"),
-    channel: [(0, 0), (bank, 0), (bank, 3_000), (0, 3_000)],
+    channel: box((0, 0), (bank, 3_000)),
     khals: [
       [
         (mouth, 1_400),
@@ -444,15 +416,14 @@ fn khal_through_ridge(bank: Int, mouth: Int) -> Sketch {
 test "a river backs up a narrow khal that joins it in high ground, but not one that stops short" {
   bank = each(1_000, 1_200)
   house = (3_500, 2_500)
-  expect khal_through_ridge(bank, bank - each(0, 50)).replies_both_ways([house])
-    == [flooded, flooded]
-  expect khal_through_ridge(bank, bank + 20).replies_both_ways([house]) == [dry, dry]
+  expect khal_through_ridge(bank, bank - each(0, 50)).reply(house) == flooded
+  expect khal_through_ridge(bank, bank + 20).reply(house) == dry
 }
 
 test "however narrow a river is, a flood backs up it from one channel into the next" (seed: u32) {
   var rng = random.new(seed)
   (north, south) = winding_river(edit rng).cut_at(2 + rng.below(4))
-  whole = sketch.Winding { ..north, course: north.course + south.course[1..] }
+  whole = Winding { ..north, course: north.course + south.course[1..] }
   setback = whole.half_width + each(0, 40, 9_000)
   district = Sketch {
     rows: List.filled_by(6, row => ["19 ", "23 ", "23 ", "23 ", "23 ", "23 "][row].repeat(6)),
@@ -461,7 +432,7 @@ test "however narrow a river is, a flood backs up it from one channel into the n
     crests: [whole.beside(-setback), whole.beside(setback)],
   }
 
-  expect district.replies_both_ways([(2_500, 500)]) == [flooded, flooded]
+  expect district.reply((2_500, 500)) == flooded
 }
 
 test "a khal that ends on a slanting bank is joined to it, unless an embankment is between" (
@@ -469,7 +440,7 @@ test "a khal that ends on a slanting bank is joined to it, unless an embankment 
 ) {
   var rng = random.new(seed)
   (top, bottom) = (1_000 + rng.below(400), 1_000 + rng.below(400))
-  bank: List<sketch.Dot> = [(top, 0), (bottom, 3_000)]
+  bank: List<Dot> = [(top, 0), (bottom, 3_000)]
   (y, width) = (1_100 + rng.below(600), 20 + rng.below(200))
   mouth = [y + width, y].map(at => (top + (bottom - top) * at / 3_000 + rng.below(2), at))
   district = Sketch {
@@ -479,16 +450,16 @@ test "a khal that ends on a slanting bank is joined to it, unless an embankment 
   }
 
   house = (3_500, 2_500)
-  expect district.replies_both_ways([house]) == [flooded, flooded]
+  expect district.reply(house) == flooded
 
   // The river's bank may be drawn a little behind the embankment.
   shift = each(-10, 0)
   closed = Sketch { ..district, crests: [bank.map(((x, at)) => (x + shift, at))] }
-  expect closed.replies_both_ways([house]) == [dry, dry]
+  expect closed.reply(house) == dry
 
   // One that leaves a gap at the mouth doesn't close it.
   gapped = Sketch { ..district, crests: [[bank[0], mouth[1]], [mouth[0], bank[1]]] }
-  expect gapped.replies_both_ways([house]) == [flooded, flooded]
+  expect gapped.reply(house) == flooded
 }
 
 test "an embankment across a khal's mouth holds until the river is above it" {
@@ -505,22 +476,18 @@ test "an embankment across a khal's mouth holds until the river is above it" {
 test "an embankment between two channels holds where all three end at the edge of the map" {
   district = Sketch {
     rows: List.filled(2, "23 19 19"),
-    channel: [(300, 0), (700, 0), (700, 2_000), (300, 2_000)],
-    khals: [[(700, 0), (1_700, 0), (1_700, 2_000), (700, 2_000)]],
+    channel: box((300, 0), (700, 2_000)),
+    khals: [box((700, 0), (1_700, 2_000))],
     crests: [[(700, 0), (700, 2_000)]],
   }
 
-  expect district.replies_both_ways([(2_500, 500)]) == [dry, dry]
+  expect district.reply((2_500, 500)) == dry
 }
 
 test "a flood in a khal doesn't go straight down it, where its narrow channels join" {
-  upper: List<sketch.Dot> = [(1_400, 400), (3_300, 400), (3_300, 600), (1_400, 600)]
-  lower: List<sketch.Dot> = [(3_300, 400), (5_600, 400), (5_600, 600), (3_300, 600)]
-  district = Sketch {
-    rows: ["15 19 23 23 23 19"],
-    channel: [(0, 0), (1_000, 0), (1_000, 1_000), (0, 1_000)],
-    khals: [upper, lower],
-  }
+  upper = box((1_400, 400), (3_300, 600))
+  lower = box((3_300, 400), (5_600, 600))
+  district = Sketch { rows: ["15 19 23 23 23 19"], channel: filling(0, 0), khals: [upper, lower] }
 
   expect district.reply((5_500, 900)) == flooded
   expect Sketch { ..district, stretches: [(1, 2)] }.reply((5_500, 900)) == dry
@@ -530,7 +497,7 @@ test "a narrow channel that's drawn a little over an embankment doesn't flood wh
   // The bend's tip moves across a quarter of a cell.
   tip = 2_000 + 5 * each(0..50)
   course: List<(Int, Int)> = [(500, -1_000), (500, 500), (tip, 2_070), (500, 3_700), (500, 6_000)]
-  river = sketch.Winding { course, half_width: 100 }
+  river = Winding { course, half_width: 100 }
   district = Sketch {
     rows: List.filled(5, "19 19 19 19 19"),
     channel: river.beside(-100) + river.beside(110).reversed(),
@@ -540,27 +507,21 @@ test "a narrow channel that's drawn a little over an embankment doesn't flood wh
   expect district.reply((4_500, 4_500)) == dry
 }
 
-fn any_dot_along(line: [sketch.Dot], edit rng: random.Rng) -> sketch.Dot {
+fn any_dot_along(line: [Dot], edit rng: random.Rng) -> Dot {
   dots = dots_along(line)
   dots[rng.below(dots.size)]
 }
 
 // Returns a dot between two lines that run east of the river's middle. It's often close to one.
-fn any_dot_between(river: sketch.Winding, near: Int, far: Int, edit rng: random.Rng) -> sketch.Dot {
+fn any_dot_between(river: Winding, near: Int, far: Int, edit rng: random.Rng) -> Dot {
   east = [near + 19, far - 19, near + 19 + rng.below(far - near - 38)][rng.below(3)]
   any_dot_along(river.beside(east), edit rng)
 }
 
 // A khal runs through high ground, from `near` to `far` east of the river's middle. In the north it
 // turns east to the only low cell, which has `by_the_khal` in it.
-fn with_khal_beside(river: sketch.Winding, wall: Int, near: Int, far: Int) -> Sketch {
-  turn: List<sketch.Dot> = [
-    (2_500 + far, 100),
-    (5_400, 100),
-    (5_400, 600),
-    (5_600, 600),
-    (5_600, 0),
-  ]
+fn with_khal_beside(river: Winding, wall: Int, near: Int, far: Int) -> Sketch {
+  turn: List<Dot> = [(2_500 + far, 100), (5_400, 100), (5_400, 600), (5_600, 600), (5_600, 0)]
   Sketch {
     rows: List.filled_by(6, row => "23 23 23 23 23 {if row == 0 { 19 } else { 23 }}"),
     channel: river.outline(),
@@ -586,31 +547,31 @@ test "a sluice from anywhere in a river to anywhere in a khal fills it, just abo
     culverts: [each((from, to), (to, from))],
   }
 
-  expect district.replies_both_ways([by_the_khal]) == [flooded, flooded]
-  expect district.replies_both_ways([by_the_khal], level: 20) == [dry, dry]
+  expect district.reply(by_the_khal) == flooded
+  expect district.reply(by_the_khal, level: 20) == dry
 }
 
 test "a culvert that ends on a khal's very edge fills it, and one that stops short doesn't" {
   (x, reply) = each((3_000, flooded), (4_000, flooded), (2_990, dry), (4_010, dry))
   district = Sketch {
     rows: ["15 23 23 23 23", "15 23 23 23 23", "15 23 23 19 23"],
-    channel: [(0, 0), (1_000, 0), (1_000, 3_000), (0, 3_000)],
-    khals: [[(3_000, 0), (4_000, 0), (4_000, 3_000), (3_000, 3_000)]],
+    channel: filling(0, 0, rows: 3),
+    khals: [filling(3, 0, rows: 3)],
     culverts: [((500, 500), (x, 500))],
   }
 
-  expect district.replies_both_ways([(3_500, 2_500)]) == [reply, reply]
+  expect district.reply((3_500, 2_500)) == reply
 }
 
 test "a culvert behind an embankment isn't in the river, though the bank is drawn over its end" {
   district = Sketch {
     rows: List.filled(3, "15 19 19"),
-    channel: [(0, 0), (1_250, 0), (1_250, 3_000), (0, 3_000)],
+    channel: box((0, 0), (1_250, 3_000)),
     crests: [[(1_200, 0), (1_200, 3_000)]],
     culverts: [((1_220, 1_500), (2_500, 1_500))],
   }
 
-  expect district.replies_both_ways([(2_500, 500)]) == [dry, dry]
+  expect district.reply((2_500, 500)) == dry
 }
 
 test "a culvert's end on an embankment opens on both sides, whichever way the embankment runs" (
@@ -622,22 +583,18 @@ test "a culvert's end on an embankment opens on both sides, whichever way the em
 
   // The river is along one edge of the grid, and the house is at the other.
   (bank, house, toward_river) = each((0, (5_900, 900), -1), (5, (100, 900), 1))
-  district = Sketch {
-    rows: List.filled(6, "19 19 19 19 19 19"),
-    channel: filling(bank, 0),
-    crests: [line],
-  }
+  district = Sketch { rows: plain, channel: filling(bank, 0), crests: [line] }
 
   // The other end is in the river, or behind the embankment, or at the very same spot.
   other = each((1_000 * bank + 500, 500), house, end)
   sluiced = Sketch { ..district, culverts: [(other, end)] }
-  expect sluiced.replies_both_ways([house]) == [flooded, flooded]
-  expect sluiced.replies_both_ways([house], level: 20) == [dry, dry]
+  expect sluiced.reply(house) == flooded
+  expect sluiced.reply(house, level: 20) == dry
 
   // The embankment slants by up to five to one, so this is at least three units from it.
   in_front = (end.0 + 25 * toward_river, end.1)
   short = Sketch { ..district, culverts: [((1_000 * bank + 500, 500), in_front)] }
-  expect short.replies_both_ways([house]) == [dry, dry]
+  expect short.reply(house) == dry
 }
 
 test "a culvert's end is on an embankment's line if it's within two thousandths of a cell" {
@@ -649,12 +606,10 @@ test "a culvert's end is on an embankment's line if it's within two thousandths 
   }
 
   from_river = Sketch { ..district, culverts: [((500, 500), (wall + offset, 500))] }
-  expect from_river.replies_both_ways([(3_500, 500)])
-    .all(reply => reply == if offset >= -2 { flooded } else { dry })
+  expect from_river.reply((3_500, 500)) == if offset >= -2 { flooded } else { dry }
 
   from_land = Sketch { ..district, culverts: [((3_500, 500), (wall + offset, 500))] }
-  expect from_land.replies_both_ways([(3_500, 500)])
-    .all(reply => reply == if offset <= 2 { flooded } else { dry })
+  expect from_land.reply((3_500, 500)) == if offset <= 2 { flooded } else { dry }
 }
 
 test "a sluice that ends on an embankment fills a khal that runs along it through high ground" (
@@ -669,14 +624,14 @@ test "a sluice that ends on an embankment fills a khal that runs along it throug
     culverts: [(from, any_dot_along(river.beside(wall), edit rng))],
   }
 
-  expect district.replies_both_ways([by_the_khal]) == [flooded, flooded]
-  expect district.replies_both_ways([by_the_khal], level: 20) == [dry, dry]
+  expect district.reply(by_the_khal) == flooded
+  expect district.reply(by_the_khal, level: 20) == dry
 }
 
 test "a raised road isn't open to someone who would have to wade to it" {
   district = Sketch {
     rows: List.filled(3, "15 19 19 23"),
-    channel: [(0, 0), (1_000, 0), (1_000, 3_000), (0, 3_000)],
+    channel: filling(0, 0, rows: 3),
     roads: [[(2_500, 500), (2_500, 2_500)]],
   }
 
@@ -689,7 +644,7 @@ const open = "CLEAR age=0m for=0m road=open shelter=S0"
 test "a road along the river is reached from the land, on an embankment or on the bare bank" {
   on_embankment = Sketch {
     rows: List.filled(3, "19 19 15"),
-    channel: [(2_000, 0), (3_000, 0), (3_000, 3_000), (2_000, 3_000)],
+    channel: filling(2, 0, rows: 3),
     crests: [[(2_000, 0), (2_000, 3_000)]],
     roads: [[(2_000, 500), (2_000, 2_500)]],
   }
@@ -698,7 +653,7 @@ test "a road along the river is reached from the land, on an embankment or on th
 
   on_bank = Sketch {
     rows: List.filled(3, "19 19 15"),
-    channel: [(2_300, 0), (3_000, 0), (3_000, 3_000), (2_300, 3_000)],
+    channel: box((2_300, 0), (3_000, 3_000)),
     roads: [[(2_100, 500), (2_100, 2_500)]],
   }
 
@@ -707,12 +662,12 @@ test "a road along the river is reached from the land, on an embankment or on th
 
 test "a raised road is open exactly when all the ground from the house to it is dry" (seed: u32) {
   var rng = random.new(seed)
-  ground = List.filled_by(36, _ => if rng.below(3) == 0 { "19" } else { "23" })
+  rows = patchy_rows(edit rng, high: 23)
   road_column = 1 + rng.below(5)
   road_x = 1_000 * road_column + 10 + rng.below(980)
   district = Sketch {
-    rows: ground.chunks(6).map(row => row.join(" ")),
-    channel: [(0, 0), (1_000, 0), (1_000, 6_000), (0, 6_000)],
+    rows,
+    channel: filling(0, 0, rows: 6),
     roads: [[(road_x, 0), (road_x, 6_000)]],
   }
 
@@ -720,7 +675,7 @@ test "a raised road is open exactly when all the ground from the house to it is 
     (1_000 * (1 + i % 5) + 1 + rng.below(999), 1_000 * (i / 5) + 1 + rng.below(999))
   })
 
-  replies = district.replies_both_ways(houses)
+  replies = district.replies(houses)
   for i, reply in replies {
     (row, column) = (i / 5, 1 + i % 5)
     on_the_way = replies[5 * row + min(column, road_column) - 1..5 * row + max(column, road_column)]
@@ -731,9 +686,9 @@ test "a raised road is open exactly when all the ground from the house to it is 
 
 // A winding river with an embankment on each side, and a road along the whole of one of them.
 // `side` is -1 for the western one, and 1 for the eastern.
-fn with_crest_road(river: sketch.Winding, setback: Int, side: Int) -> Sketch {
+fn with_crest_road(river: Winding, setback: Int, side: Int) -> Sketch {
   Sketch {
-    rows: List.filled(6, "19 19 19 19 19 19"),
+    rows: plain,
     channel: river.outline(),
     crests: [river.beside(-setback), river.beside(setback)],
     roads: [river.beside(side * setback)],
@@ -747,11 +702,11 @@ test "a road on an embankment is open to all the land behind it, whichever way i
   river = winding_river(edit rng).within_grid()
   (setback, side) = (river.half_width + each(0, 40, 700), each(-1, 1))
   houses = river.centres_beyond(side * (setback + 1))
-  expect with_crest_road(river, setback, side).replies_both_ways(houses).all(reply => reply == open)
+  expect with_crest_road(river, setback, side).replies(houses).all(reply => reply == open)
 }
 
 test "a road beyond a narrow river can't be reached on foot, and one on this side can" {
-  west: List<sketch.Dot> = [(200, 3_500), (200, 4_500)]
+  west: List<Dot> = [(200, 3_500), (200, 4_500)]
   one_road = Sketch { ..narrow_river, roads: [west] }
   expect one_road.reply((2_500, 3_500), level: 18) == dry
 
@@ -765,18 +720,14 @@ test "with no bridge, a road is reached from its own side of any river, and neve
 ) {
   var rng = random.new(seed)
   river = winding_river(edit rng).within_grid()
-  district = Sketch {
-    rows: List.filled(6, "19 19 19 19 19 19"),
-    channel: river.outline(),
-    roads: [[(200, 0), (200, 6_000)]],
-  }
+  district = Sketch { rows: plain, channel: river.outline(), roads: [[(200, 0), (200, 6_000)]] }
 
   this_side = river.centres_beyond(-river.half_width - 1)
-  expect district.replies_both_ways(this_side, level: 18).all(reply => reply == open)
+  expect district.replies(this_side, level: 18).all(reply => reply == open)
 
   far_side =
     river.centres_beyond(river.half_width + 1) + dots_along(river.beside(river.half_width + 20))
-  expect district.replies_both_ways(far_side, level: 18).all(reply => reply == dry)
+  expect district.replies(far_side, level: 18).all(reply => reply == dry)
 }
 
 test "a house by any river is sent to the road on its own bank, however near the other is" (
@@ -792,12 +743,11 @@ test "a house by any river is sent to the road on its own bank, however near the
     (3_000 + 2_900 * side, 6_000),
   ])
   other = river.beside(-side * (river.half_width + 100))
-  district = Sketch { rows: List.filled(6, "19 19 19 19 19 19"), channel: river.outline() }
+  district = Sketch { rows: plain, channel: river.outline() }
   houses = [20, 200].flat_map(back => dots_along(river.beside(side * (river.half_width + back))))
-  expect Sketch { ..district, roads: [own, other] }.replies_both_ways(houses, level: 18)
+  expect Sketch { ..district, roads: [own, other] }.replies(houses, level: 18)
     .all(reply => reply == open)
-  expect Sketch { ..district, roads: [other] }.replies_both_ways(houses, level: 18)
-    .all(reply => reply == dry)
+  expect Sketch { ..district, roads: [other] }.replies(houses, level: 18).all(reply => reply == dry)
 }
 
 test "a road along any river's edge is reached from that side, and never from the other" (
@@ -811,7 +761,7 @@ test "a road along any river's edge is reached from that side, and never from th
   // middle.
   inland = [-min(river.half_width / 5, 10), -1, 0, 1, 10][rng.below(5)]
   district = Sketch {
-    rows: List.filled(6, "19 19 19 19 19 19"),
+    rows: plain,
     channel: river.outline(),
     roads: [river.beside(side * (river.half_width + inland))],
   }
@@ -819,27 +769,27 @@ test "a road along any river's edge is reached from that side, and never from th
   for (bank, reply) in [(side, open), (-side, dry)] {
     houses = river.centres_beyond(bank * (river.half_width + 1))
       + dots_along(river.beside(bank * (river.half_width + 20)))
-    expect district.replies_both_ways(houses, level: 18).all(each => each == reply)
+    expect district.replies(houses, level: 18).all(each => each == reply)
   }
 }
 
 // The western bank is too narrow to hold a cell's centre.
 const by_the_edge = Sketch {
   rows: List.filled(3, "19 19"),
-  channel: [(400, 0), (600, 0), (600, 3_000), (400, 3_000)],
+  channel: box((400, 0), (600, 3_000)),
   roads: [[(100, 500), (100, 2_500)], [(700, 500), (700, 2_500)]],
 }
 
 test "a house on a strip of bank that holds no cell's centre goes straight to the road there" {
-  expect by_the_edge.replies_both_ways([(300, 1_500)], level: 18) == [open, open]
+  expect by_the_edge.reply((300, 1_500), level: 18) == open
   expect by_the_edge.reply((300, 1_500)).ends_with("road=cut:now shelter=S0")
   expect Sketch { ..by_the_edge, roads: by_the_edge.roads[1..] }.reply((300, 1_500), level: 18)
     == dry
 }
 
 test "a position in a river has the road that's nearest its cell's centre, even where channels overlap" {
-  overlapping: List<sketch.Dot> = [(450, 1_000), (750, 1_000), (750, 2_000), (450, 2_000)]
-  district = Sketch { ..by_the_edge, khals: each<List<List<sketch.Dot>>>([], [overlapping]) }
+  overlapping = box((450, 1_000), (750, 2_000))
+  district = Sketch { ..by_the_edge, khals: each<List<List<Dot>>>([], [overlapping]) }
   expect district.reply((420, 1_500), level: 18).ends_with("road=open shelter=S1")
 }
 
@@ -863,25 +813,25 @@ test "a road on the very line of a narrow river's bank is reached from that bank
     roads: [[(2_300, 3_000), (2_300, 2_000)]],
   }
 
-  expect district.replies_both_ways([(500, 2_500), (3_500, 2_500)]) == [dry, open, dry, open]
+  expect district.replies([(500, 2_500), (3_500, 2_500)]) == [dry, open]
 }
 
 test "a road between two channels that touch isn't reached across either" {
   district = Sketch {
     rows: List.filled(3, "23 23 23 23"),
-    channel: [(2_000, 0), (2_600, 0), (2_600, 3_000), (2_000, 3_000)],
+    channel: box((2_000, 0), (2_600, 3_000)),
     khals: [[(1_400, 0), (2_000, 0), (2_000, 3_000), (1_800, 3_000), (1_800, 800), (1_400, 800)]],
     roads: [[(2_000, 1_500), (2_000, 2_500)]],
   }
 
-  expect district.replies_both_ways([(500, 2_500), (3_500, 2_500)]).all(reply => reply == dry)
+  expect district.replies([(500, 2_500), (3_500, 2_500)]).all(reply => reply == dry)
 }
 
 test "the nearer of two roads is taken, even if it's nearer by less than a cell" {
   (x, shelter) = each((7_300, "S1"), (7_450, "S0"))
   district = Sketch {
     rows: ["15 19 19 19 19 19 19 19"],
-    channel: [(0, 0), (1_000, 0), (1_000, 1_000), (0, 1_000)],
+    channel: filling(0, 0),
     roads: [[(1_600, 0), (1_600, 1_000)], [(x, 0), (x, 1_000)]],
   }
 
@@ -892,7 +842,7 @@ test "water between a house and its own cell's centre cuts its way" {
   // The house is hemmed in, and a strip just south of it is open to the river.
   district = Sketch {
     rows: List.filled(3, "15 19 19"),
-    channel: [(0, 0), (1_000, 0), (1_000, 3_000), (0, 3_000)],
+    channel: filling(0, 0, rows: 3),
     crests: [
       [(1_000, 900), (3_000, 900)],
       [(1_000, 0), (1_000, 1_100), (3_000, 1_100)],
@@ -903,12 +853,6 @@ test "water between a house and its own cell's centre cuts its way" {
 
   expect district.reply((2_500, 1_050)) == "CLEAR age=0m for=0m road=cut:now shelter=S0"
   expect district.reply((2_500, 1_300)) == open
-}
-
-// Returns the outline of a channel that fills one cell.
-fn filling(column: Int, row: Int) -> List<sketch.Dot> {
-  (x, y) = (1_000 * column, 1_000 * row)
-  [(x, y), (x + 1_000, y), (x + 1_000, y + 1_000), (x, y + 1_000)]
 }
 
 // The river has a channel at each end of the row, and the eastern one is a metre lower.
@@ -923,36 +867,26 @@ fn falling_east(row: Str, wall_x: Int) -> Sketch {
   }
 }
 
-fn flooded_to(depth: Str, ponded: Str? = none) -> Text {
-  ending = if ponded is some(metres) { " ponded={metres}m" } else { "" }
-  "FLOOD age=0m arrives=now depth={depth}m road=none{ending}"
-}
-
 test "a house beside an embankment has the level of the cell that gives it its ground" {
   (row, reply) = each(
     ("15 19 18 30", flooded_to("3.00", ponded: "4.00")),
     ("15 18 19 30", flooded_to("4.00")),
     ("15 19 19 30", flooded_to("2.00", ponded: "3.00")),
   )
-  expect falling_east(row, 2_200).replies_both_ways([(2_100, 500)]) == [reply, reply]
+  expect falling_east(row, 2_200).reply((2_100, 500)) == reply
 }
 
 test "an embankment is judged by the level in the cell that the water goes over it into" {
   // It stands within the last cell that's beside the first channel, or at its edge, or in the next.
   (wall_x, holds_until) = each((2_900, Level(24)), (3_000, Level(25)), (3_100, Level(25)))
   district = falling_east("15 19 19 19 30 15", wall_x)
-  for reply in district.replies_both_ways([(3_500, 500)], holds_until) {
-    expect not reply.starts_with("FLOOD")
-  }
-
-  for reply in district.replies_both_ways([(3_500, 500)], holds_until + 0.01) {
-    expect reply.starts_with("FLOOD")
-  }
+  expect not district.reply((3_500, 500), holds_until).starts_with("FLOOD")
+  expect district.reply((3_500, 500), holds_until + 0.01).starts_with("FLOOD")
 }
 
 test "where two narrow channels join, an embankment is judged by the level in the one that's entered" {
-  upper: List<sketch.Dot> = [(1_400, 400), (3_000, 400), (3_000, 600), (1_400, 600)]
-  lower: List<sketch.Dot> = [(3_000, 400), (5_600, 400), (5_600, 600), (3_000, 600)]
+  upper = box((1_400, 400), (3_000, 600))
+  lower = box((3_000, 400), (5_600, 600))
   district = Sketch {
     rows: ["15 19 30 30 30 19", "30 30 30 30 30 30", "30 30 30 30 15 30"],
     channel: filling(0, 0),
@@ -963,10 +897,10 @@ test "where two narrow channels join, an embankment is judged by the level in th
   }
 
   watch = "WATCH age=0m road=none ponded=6.00m"
-  expect district.replies_both_ways([(5_500, 900)], level: 25) == [watch, watch]
+  expect district.reply((5_500, 900), level: 25) == watch
 
   flood = flooded_to("5.01", ponded: "6.01")
-  expect district.replies_both_ways([(5_500, 900)], level: 25.01) == [flood, flood]
+  expect district.reply((5_500, 900), level: 25.01) == flood
 }
 
 test "land is beside a narrow channel even where that holds no cell's centre" {
@@ -981,22 +915,21 @@ test "land is beside a narrow channel even where that holds no cell's centre" {
   }
 
   lowered = flooded_to("2.00", ponded: "3.00")
-  expect district.replies_both_ways([(1_500, 500), (2_500, 500)])
-    == [flooded, lowered, flooded, lowered]
+  expect district.replies([(1_500, 500), (2_500, 500)]) == [flooded, lowered]
 }
 
 test "an embankment doesn't change which channel a cell is beside" {
   // Both channels run through the middle row, and the tie goes to the first.
   district = Sketch {
     rows: List.filled(3, "24 15 19 19"),
-    channel: [(1_000, 0), (2_000, 0), (2_000, 1_300), (1_000, 1_300)],
-    khals: [[(1_000, 1_300), (2_000, 1_300), (2_000, 3_000), (1_000, 3_000)]],
+    channel: box((1_000, 0), (2_000, 1_300)),
+    khals: [box((1_000, 1_300), (2_000, 3_000))],
     stretches: [(0, 1)],
     fall: 1,
-    crests: each<List<List<sketch.Dot>>>([], [[(900, -1_000), (900, 4_000)]]),
+    crests: each<List<List<Dot>>>([], [[(900, -1_000), (900, 4_000)]]),
   }
 
-  expect district.replies_both_ways([(3_500, 1_500)]) == [flooded, flooded]
+  expect district.reply((3_500, 1_500)) == flooded
 }
 
 test "a barrier that's higher than any level, once the fall is added, still lets nothing past" {

@@ -66,33 +66,96 @@ fn Sketch.map(self, follow_valley: Bool) -> MapFile {
   }
 }
 
-// Returns the reply for each house, just after the river was read at this level.
-fn Sketch.replies(self, houses: [Dot], level: Level = 22) -> List<Text> {
-  in_valley = @replies_with(houses, level, follow_valley: true)
-
-  // The same paths exist either way, so a valley that doesn't fall changes nothing.
-  if @fall == 0 {
-    expect in_valley == @replies_with(houses, level, follow_valley: false)
-  }
-
-  in_valley
+pub fn Sketch.district(self, follow_valley: Bool = false) -> District {
+  District(grid.parse(grid_text(@rows.map(row => row[..]))), @map(follow_valley))
 }
 
-fn Sketch.replies_with(self, houses: [Dot], level: Level, follow_valley: Bool) -> List<Text> {
-  district = District(grid.parse(grid_text(@rows.map(row => row[..]))), @map(follow_valley))
+// Returns the readings at minute 1,000, when the river has just been read at this level.
+pub fn Sketch.state(self, level: Level) -> State {
   var state = State.new()
   state.record("s0", Reading { at: 1_000, level }, memory: 60)
   for i in 1..=@khals.size {
     state.record("s{i}", Reading { at: 1_000, level: 0 }, memory: 60)
   }
 
+  state
+}
+
+fn Sketch.ask(self, houses: [Dot], level: Level, follow_valley: Bool) -> List<Text> {
+  (district, state) = (@district(follow_valley), @state(level))
   houses.map(house => {
     (latitude, longitude) = @spot(house)
     questions.respond("WHEN {latitude} {longitude}", district, state, 1_000)
   })
 }
 
+fn Sketch.replies_as_drawn(self, houses: [Dot], level: Level) -> List<Text> {
+  in_valley = @ask(houses, level, follow_valley: true)
+
+  // The same paths exist either way, so a valley that doesn't fall changes nothing.
+  if @fall == 0 {
+    expect in_valley == @ask(houses, level, follow_valley: false)
+  }
+
+  in_valley
+}
+
+// Returns the same district with its rows as columns, so that a river runs from west to east.
+fn Sketch.transposed(self) -> Sketch {
+  heights = @rows.map(row => row.words().list())
+  Sketch {
+    rows: List.filled_by(heights[0].size, x => heights.map(row => row[x]).join(" ")),
+    channel: transposed(@channel),
+    crests: @crests.map(line => transposed(line)),
+    roads: @roads.map(line => transposed(line)),
+    khals: @khals.map(line => transposed(line)),
+    stretches: @stretches,
+    fall: @fall,
+    culverts: @culverts.map(((from, to)) => ((from.1, from.0), (to.1, to.0))),
+  }
+}
+
+fn transposed(dots: [Dot]) -> List<Dot> { dots.map(((x, y)) => (y, x)) }
+
+// Returns the reply for each house, just after the river was read at this level. It has to be the
+// same when the district is transposed.
+pub fn Sketch.replies(self, houses: [Dot], level: Level = 22) -> List<Text> {
+  replies = @replies_as_drawn(houses, level)
+  expect replies == @transposed().replies_as_drawn(transposed(houses), level)
+  replies
+}
+
 pub fn Sketch.reply(self, house: Dot, level: Level = 22) -> Text { @replies([house], level)[0] }
+
+pub const flooded = "FLOOD age=0m arrives=now depth=3.00m road=none"
+pub const dry = "CLEAR age=0m for=0m road=none"
+
+pub fn flooded_to(depth: Str, ponded: Str? = none) -> Text {
+  ending = if ponded is some(metres) { " ponded={metres}m" } else { "" }
+  "FLOOD age=0m arrives=now depth={depth}m road=none{ending}"
+}
+
+pub fn box(north_west: Dot, south_east: Dot) -> List<Dot> {
+  [north_west, (south_east.0, north_west.1), south_east, (north_west.0, south_east.1)]
+}
+
+// Returns the outline of a channel that fills one cell, or several from there south.
+pub fn filling(column: Int, row: Int, rows: Int = 1) -> List<Dot> {
+  box((1_000 * column, 1_000 * row), (1_000 * (column + 1), 1_000 * (row + rows)))
+}
+
+// A grid of 6 by 6 cells that are all low.
+pub const plain: List<Text> = List.filled(6, "19 19 19 19 19 19")
+
+// Returns a grid of 6 by 6 cells, of which about a third are low.
+pub fn patchy_rows(edit rng: random.Rng, high: Int) -> List<Text> {
+  ground = List.filled_by(36, _ => if rng.below(3) == 0 { "19" } else { "{high}" })
+  ground.chunks(6).map(row => row.join(" "))
+}
+
+pub fn is_low(rows: [Text], dot: Dot) -> Bool {
+  rows[dot.1 / 1_000].words().get(dot.0 / 1_000) == "19"
+}
 
 // A river that winds from north to south across a grid of 6 by 6 cells. It may be much narrower
 // than a cell, but it holds one centre, as a map's channel has to.
@@ -155,26 +218,4 @@ pub fn dots_along(line: [Dot]) -> List<Dot> {
     .flat_map(piece => piece.samples(300))
     .map(point => (Int(point.x), Int(point.y)))
     .filter(((x, y)) => [x, y].all(at => 0 < at < 6_000 and at % 1_000 != 0))
-}
-
-// Returns the same district with its rows as columns, so that a river runs from west to east.
-fn Sketch.transposed(self) -> Sketch {
-  heights = @rows.map(row => row.words().list())
-  Sketch {
-    rows: List.filled_by(heights[0].size, x => heights.map(row => row[x]).join(" ")),
-    channel: transposed(@channel),
-    crests: @crests.map(line => transposed(line)),
-    roads: @roads.map(line => transposed(line)),
-    khals: @khals.map(line => transposed(line)),
-    stretches: @stretches,
-    fall: @fall,
-    culverts: @culverts.map(((from, to)) => ((from.1, from.0), (to.1, to.0))),
-  }
-}
-
-fn transposed(dots: [Dot]) -> List<Dot> { dots.map(((x, y)) => (y, x)) }
-
-// Returns the replies for these houses, and then for the same ones with the district transposed.
-pub fn Sketch.replies_both_ways(self, houses: [Dot], level: Level = 22) -> List<Text> {
-  @replies(houses, level) + @transposed().replies(transposed(houses), level)
 }
