@@ -1,17 +1,17 @@
 // A district that's drawn in a Point's units, and asked about by latitude and longitude.
 import random
-import ./district { District }
-import ./geometry { Point, Segment }
-import ./grid
-import ./helpers { grid_text, is_inside }
-import ./map_file {
+import ../district { District }
+import ../geometry { Point, Segment }
+import ../grid { Grid }
+import ../helpers { grid_text, is_inside }
+import ../map_file {
   CulvertEntry, Embankment, GaugeEntry, MapFile, Profile, RoadEntry, Spot, StationEntry,
 }
-import ./questions
-import ./readings { Reading }
-import ./river { Stretch }
-import ./state { State }
-import ./units { Drop, Level }
+import ../questions
+import ../readings { Reading }
+import ../river { Stretch }
+import ../state { State }
+import ../units { Drop, Level }
 
 pub type Dot = (Int, Int)
 
@@ -38,7 +38,9 @@ fn Sketch.profile(self, line: [Dot]) -> Profile {
   line.map(dot => (@spot(dot).0, @spot(dot).1, Level(24)))
 }
 
-fn Sketch.map(self, follow_valley: Bool) -> MapFile {
+pub fn Sketch.grid(self) -> Grid { grid.parse(grid_text(@rows.map(row => row[..]))) }
+
+pub fn Sketch.map(self, follow_valley: Bool) -> MapFile {
   outlines = [@channel] + @khals
   stations = List.filled_by(outlines.size, i => StationEntry {
     name: "s{i}",
@@ -67,7 +69,7 @@ fn Sketch.map(self, follow_valley: Bool) -> MapFile {
 }
 
 pub fn Sketch.district(self, follow_valley: Bool = false) -> District {
-  District(grid.parse(grid_text(@rows.map(row => row[..]))), @map(follow_valley))
+  District(@grid(), @map(follow_valley))
 }
 
 // Returns the readings at minute 1,000, when the river has just been read at this level.
@@ -155,6 +157,13 @@ pub fn patchy_rows(edit rng: random.Rng, high: Int) -> List<Text> {
 
 pub fn is_low(rows: [Text], dot: Dot) -> Bool {
   rows[dot.1 / 1_000].words().get(dot.0 / 1_000) == "19"
+}
+
+// The river holds the centre of just one cell, in the north. It then passes east of the centres,
+// through a ridge and into the lowland.
+pub const narrow_river = Sketch {
+  rows: ["23 19 23", "23 23 23", "23 23 23", "19 19 19", "19 19 19"],
+  channel: [(1_300, 0), (1_700, 0), (1_900, 1_500), (1_900, 5_000), (1_600, 5_000), (1_600, 1_500)],
 }
 
 // A river that winds from north to south across a grid of 6 by 6 cells. It may be much narrower
