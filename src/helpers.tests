@@ -1,6 +1,7 @@
 // What several modules' tests share.
 import ./flood { Conditions, Gauge, Place, Threat, Travel }
 import ./geometry { Point, Segment }
+import ./patches { Wall }
 import ./readings { Reading, Series }
 import ./units { highest_level, Level, Minute }
 
@@ -29,6 +30,14 @@ pub fn grid_text(rows: [Str]) -> Text {
   header =
     "ncols {rows[0].words().count()} nrows {rows.size} xllcorner 89 yllcorner 25 cellsize 0.001"
   "{header}\n{rows.join("\n")}"
+}
+
+pub fn line(from: (Int, Int), to: (Int, Int)) -> Segment {
+  Segment { from: Point { x: from.0, y: from.1 }, to: Point { x: to.0, y: to.1 } }
+}
+
+pub fn wall(from: (Int, Int), to: (Int, Int), crest: Level = 15) -> Wall {
+  Wall { line: line(from, to), crest }
 }
 
 // Whether the point is inside the polygon that has these corners.

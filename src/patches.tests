@@ -1,7 +1,4 @@
-fn wall(from: (Int, Int), to: (Int, Int), crest: Level = 15) -> Wall {
-  line = Segment { from: Point { x: from.0, y: from.1 }, to: Point { x: to.0, y: to.1 } }
-  Wall { line, crest }
-}
+import ./helpers { wall }
 
 // The grid's first cell. The patch at its centre is 0, and the others are numbered from 100.
 fn split_by(walls: List<Wall>) -> Patches { Patches(Point { x: 500, y: 500 }, walls, 0, 100) }

@@ -1,5 +1,5 @@
 import ./channel { Channel }
-import ./helpers { grid_text }
+import ./helpers { grid_text, line, wall }
 import ./patches { Wall }
 
 // Cells 0 to 4 are above cells 5 to 9, and a river runs through cells 3 and 8.
@@ -10,10 +10,6 @@ fn fields(walls: List<Wall> = []) -> Terrain {
 fn banks() -> Banks {
   outline = [(3, 0), (4, 0), (4, 2), (3, 2)].map(((x, y)) => Point { x: 1_000 * x, y: 1_000 * y })
   Banks(fields().grid, [Channel { station: 0, outline, cells: [3, 8] }])
-}
-
-fn line(from: (Int, Int), to: (Int, Int)) -> Segment {
-  Segment { from: Point { x: from.0, y: from.1 }, to: Point { x: to.0, y: to.1 } }
 }
 
 // Each road runs along the northern row, from the middle of one cell to the middle of another.
@@ -51,7 +47,7 @@ test "a river is crossed only by a bridge" {
 }
 
 test "a road that's hemmed in between embankments counts the cells on both sides" {
-  walls = [900, 1_100].map(y => Wall { line: line((0, y), (3_000, y)), crest: 20 })
+  walls = [900, 1_100].map(y => wall((0, y), (3_000, y), crest: 20))
   road = lay_road(fields(walls), banks(), "school", [(line((400, 1_000), (400, 1_000)), 19)])
   expect road.way.summary().starts_with("0@19.00 5@19.00")
 }

@@ -1,15 +1,10 @@
 import random
 import ./barriers
-import ./helpers { grid_text }
+import ./helpers { grid_text, wall }
 
 // The river runs down the western column, and home is in the middle of the eastern side.
 const flat = ["10 12 11", "10 12 11", "10 12 11"]
 const home = 5
-
-fn wall(from: (Int, Int), to: (Int, Int), crest: Level = 15) -> Wall {
-  line = Segment { from: Point { x: from.0, y: from.1 }, to: Point { x: to.0, y: to.1 } }
-  Wall { line, crest }
-}
 
 fn terrain_of(rows: [Str], walls: List<Wall>) -> Terrain {
   Terrain(grid.parse(grid_text(rows)), walls)
