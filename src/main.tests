@@ -3,8 +3,10 @@ import json
 import server/scenarios { checkpoint, send_sigterm }
 import ./helpers { example_ground, example_map }
 import ./river { Stretch }
-import ./scenes/plan { channel_at, Gauge, gauge_at, Plan, small_map, Station, stretch }
-import ./scenes/scene { start_server, test_key, with_example, with_files }
+import ./scenes/plan { channel_at, Gauge, gauge_at, lowland, Plan, small_map, Station, stretch }
+import ./scenes/scene {
+  send, start_server, test_key, two_metres_under, with_example, with_files, with_spate,
+}
 
 with scenarios
 
@@ -47,6 +49,26 @@ test "the server won't start unless follow_valley is true or false" {
 test "the server won't start with a highest level that's below the lowest" {
   plan = small_map(Gauge { lowest_level: 15, highest_level: 14.99 })
   expect_refusal(plan.ground_text(), plan.map_text(), "highest_level can't be below")
+}
+
+// The small map's two stations, and more below the river that have no gauge or channel.
+fn small_map_plus(count: Int) -> Plan {
+  var plan = small_map()
+  for i in 0..count {
+    plan.stations.push(Station { name: "s{i}" })
+    plan.stretches.push(stretch("river", "s{i}", (60, 60)))
+  }
+
+  plan
+}
+
+test "a map may have 64 stations" {
+  with_spate(small_map_plus(62), () => { expect send(lowland) == "{two_metres_under} road=none" })
+}
+
+test "the server won't start with 65 stations" {
+  plan = small_map_plus(63)
+  expect_refusal(plan.ground_text(), plan.map_text(), "at most 64")
 }
 
 test "the server stops cleanly when it's told to" {

@@ -8,8 +8,10 @@ expect() {
   [[ $1 == $2 ]] || { echo "got '$1', and expected '$2'"; exit 1; }
 }
 
+map=(--ground "$example/ground.asc" --map "$example/map.json")
+
 start() {
-  "$PROGRAM" --listen "127.0.0.1:$PORT" --ground "$example/ground.asc" --map "$example/map.json" &
+  "$PROGRAM" --listen "127.0.0.1:$PORT" "${map[@]}" &
   server=$!
   for _ in {1..20}; do
     if "$example/send.sh" "$PORT" WHEN >/dev/null 2>&1; then return; fi
@@ -39,6 +41,12 @@ kill -KILL "$server"
 wait "$server" || true
 start
 expect "$(ask)" "FLOOD age=2?m arrives=* depth=1.25m road=cut:* shelter=High-School"
+expect "$(ask 0)" "FLOOD age=2?m"
+
+# A second server can't share the data folder, and doesn't disturb the first.
+code=0
+timeout 30 "$PROGRAM" --listen "127.0.0.1:$((PORT + 1))" "${map[@]}" || code=$?
+expect "$code" 3
 expect "$(ask 0)" "FLOOD age=2?m"
 
 kill "$server"

@@ -1,8 +1,9 @@
 // Embankments beside a river, with and without `follow_valley`.
 import server/scenarios
-import ../map_file { Spot }
-import ./plan { embankment_at, one_river, Plan }
-import ./scene { send, three_metres_under, with_spate }
+import ../map_file { Embankment, Spot }
+import ../units { Level }
+import ./plan { embankment_at, lowland, one_river, Plan, small_map }
+import ./scene { send, three_metres_under, two_metres_under, with_spate }
 
 with scenarios
 
@@ -30,5 +31,18 @@ test "an embankment on the far bank hides no flood, and one along the river's ed
 
   with_spate(plan.either_way(), () => {
     expect send("WHEN 25.0005 89.0005") == "{warning} road=none"
+  })
+}
+
+test "an embankment is as high as its lower end, whichever that is" {
+  (lower, warning) = each<(Level, Str)>(
+    (21.99, two_metres_under),
+    (22.00, "WATCH age=0m"),
+    (22.30, "CLEAR age=0m for=10h"),
+  )
+  (south, north) = each<(Level, Level)>((lower, 25), (25, lower))
+  embankment = Embankment { crest: [(24.999, 89.0012, south), (25.006, 89.0012, north)] }
+  with_spate(Plan { ..small_map(), embankments: [embankment] }.either_way(), () => {
+    expect send(lowland) == "{warning} road=none"
   })
 }

@@ -3,10 +3,10 @@ import json
 import server/scenarios
 import ../helpers { example_ground, example_map }
 import ../map_file { MapFile }
-import ./plan { channel_at, Gauge, Plan, Station }
+import ./plan { channel_at, Gauge, lowland, Plan, small_map, Station }
 import ./scene {
-  every_three_hours, supply, supply_steady, with_plan, report, report_quiet_day, send, start_server,
-  time_ago, village, with_example, with_files,
+  with_low_water, every_three_hours, supply, supply_steady, with_plan, report, report_quiet_day,
+  send, start_server, time_ago, village, with_example, with_files,
 }
 
 with scenarios
@@ -65,5 +65,13 @@ test "a decimal comma in the longitude doesn't get another place's answer" {
     }
 
     expect send("WHEN 25.0015, 89.0015 0") == "FLOOD age=0m"
+  })
+}
+
+test "a question of 512 bytes is answered, and a longer one isn't" {
+  with_low_water(small_map(), () => {
+    supply("up", 1h, "22")
+    expect send(lowland.pad_end(512)) == "FLOOD age=1h arrives=7h-11h depth=2.00m road=none"
+    expect send(lowland.pad_end(513)) == ""
   })
 }

@@ -1,9 +1,11 @@
 // Which reports are accepted, and what their senders are told.
-import server/scenarios { checkpoint }
+import time
+import server/scenarios { checkpoint, move_clock }
 import ../helpers { example_ground, example_map }
+import ./plan { lowland, small_map }
 import ./scene {
-  report, report_quiet_day, school, send, signed, start_server, test_key, time_ago, village,
-  with_example, with_files,
+  supply_steady, with_plan, report, report_quiet_day, school, send, signed, start_server, test_key,
+  time_ago, village, with_example, with_files,
 }
 
 with scenarios
@@ -78,5 +80,18 @@ test "whatever the key is, someone without it gets the same replies" {
 
     expect send(village) == "UNKNOWN age=unknown readings=missing road=unknown {school}"
     expect not since.was_logged(key)
+  })
+}
+
+test "a report may be typed loosely and in any time zone, and counts for its minute" {
+  with_plan(small_map(), () => {
+    noon = time.parse("2027-01-09T12:00:00Z") else panic("it's a time")
+    move_clock(noon - Moment.from_ms(checkpoint().at))
+    supply_steady("up", "17.00")
+
+    expect send(signed("level up 2027-01-09T17:00:45+06:00 22 0"))
+      == "OK up 2027-01-09T11:00:00.000Z"
+    expect send(lowland) == "FLOOD age=1h arrives=7h-11h depth=2.00m road=none"
+    expect send(signed("LEVEL up 2027-01-09T11:00:00Z 21.00 0")) == "ERR conflict"
   })
 }

@@ -41,3 +41,27 @@ test "a dry house beside a narrow river is told that its own way will be cut" {
     expect send(on_east_bank) == "CLEAR age=0m for=10h road=open shelter=East"
   })
 }
+
+const clear = "CLEAR age=0m for=10h"
+
+test "a road that's over a fiftieth of a cell into the water is a bridge, and reached from either bank" {
+  (longitude, from_the_west) = each((89.00258, "none"), (89.00257, "open shelter=East"))
+  with_narrow_river("23 23 23 23", [road_north("East", longitude, 24)], () => {
+    expect send(on_east_bank) == "{clear} road=open shelter=East"
+    expect send(on_west_bank) == "{clear} road={from_the_west}"
+  })
+}
+
+test "a house on a strip of bank has a road only if a centre of land is within four cells" {
+  (rows, question, road) =
+    each((5, "WHEN 25.0044 89.0001", "open shelter=School"), (6, "WHEN 25.0054 89.0001", "none"))
+  river = box(89.00049, 89.002, north: 25.0 + F64(rows) / 1e3, south: 25.001)
+  plan = Plan {
+    ..one_river(List.filled(rows, "23 23"), river),
+    roads: [
+      RoadEntry { shelter: "School", surface: [(25.0002, 89.0001, 24), (25.0002, 89.0019, 24)] },
+    ],
+  }
+
+  with_spate(plan.either_way(), () => { expect send(question) == "{clear} road={road}" })
+}

@@ -92,7 +92,8 @@ pub fn with_spate(plan: Plan, scenario: fn()) {
   })
 }
 
-// What that spate does to ground that's 19 m high.
+// What that spate does to ground that's 20 m and 19 m high.
+pub const two_metres_under = "FLOOD age=0m arrives=7h-12h depth=2.00m"
 pub const three_metres_under = "FLOOD age=0m arrives=7h-12h depth=3.00m"
 
 // Starts the server on the district in example/.
