@@ -3,7 +3,7 @@
 // embankments split a cell, each of its patches is a cell of its own here.
 part proofs/barriers
 
-import ./units { Barrier, Drop, Level, lowest_level }
+import ./units { Barrier, Drop, Level, min_level }
 
 // Water can run along a link, to the cell `to`, once it's above the sill.
 pub data Link { to: Size, sill: Level }
@@ -76,16 +76,16 @@ pub fn lowest_barriers(links: Links, river: [Size], falls: [Drop?] = []) -> List
 
   var barriers: List<Barrier?> = List.filled(links.size, none), waiting = Heap<Visit>()
   for done, cell in river {
-    invariant every source in river[..done] { barriers[source] == lowest_level }
+    invariant every source in river[..done] { barriers[source] == min_level }
 
     proof path_starts(links, falls, river, cell)
-    barriers[cell] = lowest_level
-    waiting.push(Visit { cell, barrier: lowest_level }, is_lower)
+    barriers[cell] = min_level
+    waiting.push(Visit { cell, barrier: min_level }, is_lower)
   }
 
   while waiting.pop(is_lower) is some(visit) {
     invariant barriers.size == links.size and have_paths(links, falls, river, barriers)
-    invariant every source in river { barriers[source] == lowest_level }
+    invariant every source in river { barriers[source] == min_level }
     invariant every other in 0..links.size {
       is_in_hand(links, falls, barriers, waiting.items(), other)
     }

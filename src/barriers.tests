@@ -38,7 +38,7 @@ test "each step is judged by the fall in the cell that it enters" {
   // The way to cell 3 is by cell 1, or over a higher sill by cell 2, where the water falls less.
   links = links_of([(0, 1, 2), (1, 3, 0), (0, 2, 4), (2, 3, 0), (3, 4, 0), (4, 5, 0)])
   expect lowest_barriers(links, [0], [0, 3, 0.5, 1, none, 0, 0, 0])[..6]
-    == [lowest_level, 5, 4.5, 4.5, none, none]
+    == [min_level, 5, 4.5, 4.5, none, none]
 }
 
 test "the barriers agree with pouring water that's lower in some cells, and kept out of others" (

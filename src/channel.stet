@@ -3,7 +3,7 @@
 import ./geometry { Point, Segment, slack }
 import ./grid { cell_size, Grid }
 import ./terrain { Terrain }
-import ./units { Level, lowest_level }
+import ./units { Level, min_level }
 
 // How far apart the middle of a river is looked for.
 const survey_spacing = cell_size / 4
@@ -189,7 +189,7 @@ fn Banks.meetings(self, grid: Grid, step: Segment) -> List<Point> {
 }
 
 // The patches that a channel lies on, each with the crest that's between it and the open water, or
-// `lowest_level`. So a bank that's drawn along an embankment may stray behind it.
+// `min_level`. So a bank that's drawn along an embankment may stray behind it.
 pub type Course {
   pub readonly patches: Map<Size, Level>,  // its own cells, and all else that it runs through
   pub readonly touched: Map<Size, Level>,  // what it runs through or beside, and so can flood
@@ -199,7 +199,7 @@ pub type Course {
 }
 
 // Where a river meets a patch, and whether it runs through it, and not just along its edge.
-data Contact { patch: Size, crest: Level = lowest_level, runs_through: Bool = true }
+data Contact { patch: Size, crest: Level = min_level, runs_through: Bool = true }
 
 fn keep_lowest(edit crests: Map<Size, Level>, patch: Size, crest: Level) {
   edit known = crests.get_or_insert(patch, crest)
@@ -232,7 +232,7 @@ pub fn Course.new(channel: Channel, terrain: Terrain) -> Course {
       .filter(step => grid.contains(step.from))
   })
 
-  patches = Map.of(channel.cells, cell => (cell, Level(lowest_level)))
+  patches = Map.of(channel.cells, cell => (cell, Level(min_level)))
   var course = Course { patches, touched: Map(), banks, steps, open_water }
   for cell, _ in course.banks.near { contacts.append(course.contacts_in(cell, terrain)) }
   for contact in contacts { course.add(contact) }
@@ -278,7 +278,7 @@ fn Course.contacts_at(
   outward = Segment { from: point, to: @banks.offshore(grid, point, side) }
   turn = if grid.contains(outward.to) { outward.to } else { point }
   onward = Segment { from: turn, to: @nearest_open_water(turn, grid) else turn }
-  beyond = terrain.crest_along(onward) else lowest_level
+  beyond = terrain.crest_along(onward) else min_level
   on_bank = Contact { patch: terrain.patch_at(point), crest: beyond, runs_through }
   crest = [terrain.crest_at(point), terrain.crest_along(outward)].filter_map(each => each).max()
     else return [on_bank]
@@ -322,8 +322,8 @@ fn Course.sill_at(self, point: Point, terrain: Terrain) -> (Size, Level)? {
   grid = terrain.grid
   nearest = try @nearest_open_water(point, grid)
   cell = grid.cell_holding(nearest)
-  bed = if @banks.run_through(grid, cell) { lowest_level } else { terrain.ground_of(cell) }
-  (cell, max(bed, terrain.crest_along(Segment { from: nearest, to: point }) else lowest_level))
+  bed = if @banks.run_through(grid, cell) { min_level } else { terrain.ground_of(cell) }
+  (cell, max(bed, terrain.crest_along(Segment { from: nearest, to: point }) else min_level))
 }
 
 // Water passes either way between these cells of two channels, once it's above the sill.

@@ -3,7 +3,7 @@
 import ./barriers { Link, Links }
 import ./channel { Channel, Course, Junction, owners_of }
 import ./terrain { Terrain }
-import ./units { Barrier, Level, lowest_level }
+import ./units { Barrier, Level, min_level }
 
 // Water that has got to `from` runs into a channel, at the patch `to`, once it's above the sill.
 // `from` is a patch or a channel's source, as in `Terrain.links`, and `is_on_land` says that it's
@@ -92,7 +92,7 @@ pub fn filling_levels(links: Links, start: Size, downstream: Set<Size>) -> List<
   }
 
   // **No other channel stops it.** It goes on from each that it fills, by every link.
-  claim result[start] == lowest_level
+  claim result[start] == min_level
   claim every from, outgoing in links {
     every link in outgoing {
       if result[from] is some(level) and not downstream.has(link.to) {
@@ -119,7 +119,7 @@ pub fn join_channels(
   var gates = List<Size>()
   for entered, channel in channels {
     source = first_source + entered
-    links[source].append(channel.cells.map(to => Link { to, sill: lowest_level }))
+    links[source].append(channel.cells.map(to => Link { to, sill: min_level }))
     var gate_at = Map<Size, Size>()
     for Inlet { from, to, sill, is_on_land } in inlets[entered] {
       // The way straight down a river is left to the stretches. A cell can be in several channels,
@@ -136,7 +136,7 @@ pub fn join_channels(
       for start in starts {
         gate = gate_at.get_or_insert(to, links.size)
         if gate == links.size {
-          links.push([Link { to: source, sill: lowest_level }])
+          links.push([Link { to: source, sill: min_level }])
           gates.push(to)
         }
 

@@ -11,7 +11,7 @@ import ./patches { Wall }
 import ./river { Descent, Feeds, Station, Stretch }
 import ./roads { Footing, Road, Roads }
 import ./terrain { Culvert, joints, Site, Terrain }
-import ./units { Barrier, Drop, highest_level, Level, lowest_level, Minutes }
+import ./units { Barrier, Drop, Level, max_level, min_level, Minutes }
 import ./valley { Target, Valley }
 
 // A reading below `lowest` counts as missing, and one above `highest` is suspect.
@@ -123,8 +123,8 @@ spec fn is_numbered(station: Station, entry: StationEntry, gauges: [GaugeSite]) 
     and number < gauges.size
     and gauges[number].name == entry.name
     and gauges[number].max_gap == gauge.max_gap_minutes
-    and gauges[number].lowest == (gauge.lowest_level else lowest_level)
-    and gauges[number].highest == (gauge.highest_level else highest_level)
+    and gauges[number].lowest == (gauge.lowest_level else min_level)
+    and gauges[number].highest == (gauge.highest_level else max_level)
 }
 
 fn number_gauges(entries: [StationEntry]) -> (List<Station>, List<GaugeSite>) {
@@ -138,8 +138,8 @@ fn number_gauges(entries: [StationEntry]) -> (List<Station>, List<GaugeSite>) {
       gauges.push(GaugeSite {
         name: entry.name,
         max_gap: gauge.max_gap_minutes,
-        lowest: gauge.lowest_level else lowest_level,
-        highest: gauge.highest_level else highest_level,
+        lowest: gauge.lowest_level else min_level,
+        highest: gauge.highest_level else max_level,
       })
     }
   }
@@ -333,12 +333,12 @@ fn District.threats(self, footings: [Footing]) -> List<Threat> {
 
 pub fn District.place(self, site: Site) -> Place {
   // **No gauge is left out,** and none is given another's travel.
-  claim every patch in site.patches { @are_all_threats(result.threats, patch, lowest_level) }
+  claim every patch in site.patches { @are_all_threats(result.threats, patch, min_level) }
   claim every threat in result.threats { @carries(threat.gauge, threat.travel) }
 
   Place {
     ground: site.patches.map(patch => @terrain.ground_of(patch)).min() else panic("it has a patch"),
-    threats: @threats(site.patches.map(patch => Footing { patch, surface: lowest_level })),
+    threats: @threats(site.patches.map(patch => Footing { patch, surface: min_level })),
   }
 }
 
@@ -355,14 +355,14 @@ pub fn District.place_in_valley(self, site: Site) -> Place? {
       and (every patch in site.patches { place.ground <= @terrain.ground_of(patch) })
       and any judged_in in site.patches {
         place.ground == @terrain.ground_of(judged_in) and every patch in site.patches {
-          @are_all_valley_threats(place.threats, Target { patch, surface: lowest_level, judged_in })
+          @are_all_valley_threats(place.threats, Target { patch, surface: min_level, judged_in })
         }
       }
   }
 
   if @valleys.is_empty() { return none }
   judged_in = site.patches.min_by(patch => @terrain.ground_of(patch)) else panic("it has a patch")
-  targets = site.patches.map(patch => Target { patch, surface: lowest_level, judged_in })
+  targets = site.patches.map(patch => Target { patch, surface: min_level, judged_in })
   Place { ground: @terrain.ground_of(judged_in), threats: valley.threats(@valleys, targets) }
 }
 
@@ -372,7 +372,7 @@ pub fn District.place_in_valley(self, site: Site) -> Place? {
 pub fn District.way_to_shelter(self, site: Site) -> (Text, Place, Place?)? {
   claim if result is some((_, place, _)) {
     @roads.way_from(@terrain, site) is some(way)
-      and place.ground == lowest_level
+      and place.ground == min_level
       and (every footing in way.footings {
         @are_all_threats(place.threats, footing.patch, footing.surface)
       })
@@ -383,7 +383,7 @@ pub fn District.way_to_shelter(self, site: Site) -> (Text, Place, Place?)? {
   claim if result is some((_, _, lowered)) { (lowered is none) == @valleys.is_empty() }
   claim if result is some((_, _, some(place))) {
     @roads.way_from(@terrain, site) is some(way)
-      and place.ground == lowest_level
+      and place.ground == min_level
       and (every each in way.footings {
         @are_all_valley_threats(place.threats, Target {
           patch: each.patch,
@@ -395,7 +395,7 @@ pub fn District.way_to_shelter(self, site: Site) -> (Text, Place, Place?)? {
   }
 
   way = try @roads.way_from(@terrain, site)
-  place = Place { ground: lowest_level, threats: @threats(way.footings) }
+  place = Place { ground: min_level, threats: @threats(way.footings) }
   if @valleys.is_empty() { return (way.shelter, place, none) }
 
   targets = way.footings.map(each => Target {
@@ -404,7 +404,7 @@ pub fn District.way_to_shelter(self, site: Site) -> (Text, Place, Place?)? {
     judged_in: each.patch,
   })
 
-  (way.shelter, place, Place { ground: lowest_level, threats: valley.threats(@valleys, targets) })
+  (way.shelter, place, Place { ground: min_level, threats: valley.threats(@valleys, targets) })
 }
 
 // Returns how many minutes a reading of this gauge can go on mattering, anywhere on the map.

@@ -3,10 +3,10 @@ import ./flood { Conditions, Gauge, Place, Threat, Travel }
 import ./geometry { Point, Segment }
 import ./patches { Wall }
 import ./readings { Reading, Series }
-import ./units { highest_level, Level, Minute }
+import ./units { Level, max_level, Minute }
 
 // A gauge that's read at least hourly.
-pub fn gauge_with(levels: [(Minute, Level)], highest: Level = highest_level) -> Gauge {
+pub fn gauge_with(levels: [(Minute, Level)], highest: Level = max_level) -> Gauge {
   var series = Series.new()
   for (at, level) in levels { series.record(Reading { at, level }) }
 

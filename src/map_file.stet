@@ -20,7 +20,7 @@ pub data GaugeEntry {
 } where are_in_order(lowest_level, highest_level), "highest_level can't be below lowest_level"
 
 fn are_in_order(lowest: Level?, highest: Level?) -> Bool {
-  (lowest else units.lowest_level) <= (highest else units.highest_level)
+  (lowest else units.min_level) <= (highest else units.max_level)
 }
 
 // A station's `channel` is the outline of the water that's at this station's level. A station

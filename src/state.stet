@@ -2,7 +2,7 @@
 import server/saved_state
 import server/store
 import ./readings { Reading, Series }
-import ./units { highest_level, Level }
+import ./units { Level, max_level }
 
 pub type State { gauges: store.Table<Text, Series> = store.Table() }
 
@@ -25,7 +25,7 @@ pub fn State.record(
   gauge: Str,
   reading: Reading,
   memory: Int,
-  highest: Level = highest_level,
+  highest: Level = max_level,
 ) {
   // **Nothing else is lost.** A reading goes only if it's that old, or if this one corrects it.
   claim if succeeds and memory >= 0 { @series(gauge).readings.has(reading) }

@@ -7,7 +7,7 @@ import ./barriers { Link, Links }
 import ./geometry { Point, Segment, slack }
 import ./grid { cell_size, Grid }
 import ./patches { Passage, Patches, Wall }
-import ./units { Level, lowest_level }
+import ./units { Level, min_level }
 
 // A sluice, a pipe or a canal that's too narrow to show in the grid. Water runs either way.
 pub data Culvert { from: Size, to: Size, sill: Level }
@@ -189,7 +189,7 @@ fn Terrain.floors(self, culverts: [Culvert]) -> List<Level> {
 
 fn add_links(edit links: Links, passages: [Passage], floors: [Level]) {
   for Passage { from, to, crest } in passages {
-    links[from].push_unique(Link { to, sill: max(floors[to], crest else lowest_level) })
+    links[from].push_unique(Link { to, sill: max(floors[to], crest else min_level) })
   }
 }
 

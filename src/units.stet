@@ -3,16 +3,18 @@
 pub type Metres = Decimal(2)
 
 // A height above the map's datum, of water, ground or anything that's built on it.
-pub type Level = Metres where lowest_level <= it <= 9_000
-pub const lowest_level: Metres = -500
-pub const highest_level: Metres = 9_000
+pub type Level = Metres where min_level <= it <= 9_000
+
+// The ends of that range.
+pub const min_level: Metres = -500
+pub const max_level: Metres = 9_000
 
 // How far one level is below another.
 pub type Drop = Metres where 0 <= it <= 9_500
 
 // A level that water has to be above. If the water falls on its way, it may be past the highest
 // Level.
-pub type Barrier = Metres where lowest_level <= it <= 18_500
+pub type Barrier = Metres where min_level <= it <= 18_500
 
 // A whole minute, counted from 1970 in UTC. The range ends with the year 9999.
 pub type Minute = Int where 0 <= it <= 4_223_371_679

@@ -59,9 +59,9 @@ proof fn path_is_witness(
 
 proof fn path_starts(links: Links, falls: [Drop?], river: [Size], cell: Size) {
   require river.has(cell)
-  claim has_path(links, falls, river, cell, lowest_level)
+  claim has_path(links, falls, river, cell, min_level)
 
-  path_is_witness(links, falls, river, Trail { cells: [cell] }, cell, lowest_level)
+  path_is_witness(links, falls, river, Trail { cells: [cell] }, cell, min_level)
 }
 
 proof fn path_extends(
@@ -89,7 +89,7 @@ proof fn path_extends(
 
 spec fn is_finished(links: Links, falls: [Drop?], river: [Size], barriers: [Barrier?]) -> Bool {
   barriers.size == links.size
-    and (every source in river { is_at_most(barriers, source, lowest_level) })
+    and (every source in river { is_at_most(barriers, source, min_level) })
     and every cell in 0..links.size {
       if barriers[cell] is some(barrier) { are_followed(links[cell], falls, barrier, barriers) }
     }
