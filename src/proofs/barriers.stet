@@ -2,17 +2,17 @@
 // followed, and then no path can be lower, by induction along that path.
 part of barriers
 
-spec fn have_paths(links: Links, falls: [Drop?], river: [Size], barriers: [Barrier?]) -> Bool {
-  every cell in 0..barriers.size {
-    if barriers[cell] is some(barrier) { has_path(links, falls, river, cell, barrier) }
+spec fn have_paths(links: Links, falls: [Drop?], starts: [Size], barriers: [Barrier?]) -> Bool {
+  every node in 0..barriers.size {
+    if barriers[node] is some(barrier) { has_path(links, falls, starts, node, barrier) }
   }
 }
 
-spec fn is_at_most(barriers: [Barrier?], cell: Int, height: Barrier) -> Bool {
-  0 <= cell < barriers.size and barriers[cell] is some(barrier) and barrier <= height
+spec fn is_at_most(barriers: [Barrier?], node: Int, height: Barrier) -> Bool {
+  0 <= node < barriers.size and barriers[node] is some(barrier) and barrier <= height
 }
 
-// Whether these links, from a cell with this barrier, lead to no lower path than those recorded.
+// Whether these links, from a node with this barrier, lead to no lower path than those recorded.
 spec fn are_followed(
   outgoing: [Link],
   falls: [Drop?],
@@ -30,89 +30,89 @@ spec fn are_followed(
   }
 }
 
-// If the search has reached this cell, its links have been followed or are waiting to be.
+// If the search has reached this node, its links have been followed or are waiting to be.
 spec fn is_in_hand(
   links: Links,
   falls: [Drop?],
   barriers: [Barrier?],
   waiting: [Visit],
-  cell: Size,
+  node: Size,
 ) -> Bool {
-  cell < links.size
-    and cell < barriers.size
-    and if barriers[cell] is some(barrier) {
-      waiting.has(Visit { cell, barrier }) or are_followed(links[cell], falls, barrier, barriers)
+  node < links.size
+    and node < barriers.size
+    and if barriers[node] is some(barrier) {
+      waiting.has(Visit { node, barrier }) or are_followed(links[node], falls, barrier, barriers)
     }
 }
 
 proof fn path_is_witness(
   links: Links,
   falls: [Drop?],
-  river: [Size],
+  starts: [Size],
   path: Trail,
-  cell: Int,
+  node: Int,
   height: Barrier,
 ) {
-  require is_path(links, falls, river, path.cells, cell, height)
-  claim has_path(links, falls, river, cell, height)
+  require is_path(links, falls, starts, path.nodes, node, height)
+  claim has_path(links, falls, starts, node, height)
 }
 
-proof fn path_starts(links: Links, falls: [Drop?], river: [Size], cell: Size) {
-  require river.has(cell)
-  claim has_path(links, falls, river, cell, min_level)
+proof fn path_starts(links: Links, falls: [Drop?], starts: [Size], node: Size) {
+  require starts.has(node)
+  claim has_path(links, falls, starts, node, min_level)
 
-  path_is_witness(links, falls, river, Trail { cells: [cell] }, cell, min_level)
+  path_is_witness(links, falls, starts, Trail { nodes: [node] }, node, min_level)
 }
 
 proof fn path_extends(
   links: Links,
   falls: [Drop?],
-  river: [Size],
-  cell: Size,
+  starts: [Size],
+  node: Size,
   height: Barrier,
   link: Link,
   next: Barrier,
 ) {
-  require cell < links.size
-    and links[cell].has(link)
-    and has_path(links, falls, river, cell, height)
+  require node < links.size
+    and links[node].has(link)
+    and has_path(links, falls, starts, node, height)
   require next >= height and passes(link, falls, next)
-  claim has_path(links, falls, river, link.to, next)
+  claim has_path(links, falls, starts, link.to, next)
   prove every path: Trail {
-    if is_path(links, falls, river, path.cells, cell, height) {
-      has_path(links, falls, river, link.to, next)
+    if is_path(links, falls, starts, path.nodes, node, height) {
+      has_path(links, falls, starts, link.to, next)
     }
   } by {
-    path_is_witness(links, falls, river, Trail { cells: path.cells + [link.to] }, link.to, next)
+    path_is_witness(links, falls, starts, Trail { nodes: path.nodes + [link.to] }, link.to, next)
   }
 }
 
-spec fn is_finished(links: Links, falls: [Drop?], river: [Size], barriers: [Barrier?]) -> Bool {
+spec fn is_finished(links: Links, falls: [Drop?], starts: [Size], barriers: [Barrier?]) -> Bool {
   barriers.size == links.size
-    and (every source in river { is_at_most(barriers, source, min_level) })
-    and every cell in 0..links.size {
-      if barriers[cell] is some(barrier) { are_followed(links[cell], falls, barrier, barriers) }
+    and (every start in starts { is_at_most(barriers, start, min_level) })
+    and every node in 0..links.size {
+      if barriers[node] is some(barrier) { are_followed(links[node], falls, barrier, barriers) }
     }
 }
 
 proof fn no_path_is_lower(
   links: Links,
   falls: [Drop?],
-  river: [Size],
+  starts: [Size],
   barriers: [Barrier?],
   path: [Size],
-  cell: Int,
+  node: Int,
   height: Barrier,
 ) {
-  require is_finished(links, falls, river, barriers)
-    and is_path(links, falls, river, path, cell, height)
-  claim is_at_most(barriers, cell, height)
+  require is_finished(links, falls, starts, barriers)
+    and is_path(links, falls, starts, path, node, height)
+  claim is_at_most(barriers, node, height)
 
   if path.size > 1 {
     no_path_is_lower(
       links,
       falls,
-      river,
+      starts,
       barriers,
       path[..path.size - 1],
       path[path.size - 2],
@@ -124,28 +124,30 @@ proof fn no_path_is_lower(
 proof fn is_exact_at(
   links: Links,
   falls: [Drop?],
-  river: [Size],
+  starts: [Size],
   barriers: [Barrier?],
-  cell: Int,
+  node: Int,
   height: Barrier,
 ) {
-  require is_finished(links, falls, river, barriers) and have_paths(links, falls, river, barriers)
-  require 0 <= cell < links.size
-  claim is_at_most(barriers, cell, height) == has_path(links, falls, river, cell, height)
+  require is_finished(links, falls, starts, barriers) and have_paths(links, falls, starts, barriers)
+  require 0 <= node < links.size
+  claim is_at_most(barriers, node, height) == has_path(links, falls, starts, node, height)
   prove every path: Trail {
-    if is_path(links, falls, river, path.cells, cell, height) { is_at_most(barriers, cell, height) }
+    if is_path(links, falls, starts, path.nodes, node, height) {
+      is_at_most(barriers, node, height)
+    }
   } by {
-    no_path_is_lower(links, falls, river, barriers, path.cells, cell, height)
+    no_path_is_lower(links, falls, starts, barriers, path.nodes, node, height)
   }
 }
 
-proof fn search_is_exact(links: Links, falls: [Drop?], river: [Size], barriers: [Barrier?]) {
-  require is_finished(links, falls, river, barriers) and have_paths(links, falls, river, barriers)
-  claim every cell in 0..links.size {
+proof fn search_is_exact(links: Links, falls: [Drop?], starts: [Size], barriers: [Barrier?]) {
+  require is_finished(links, falls, starts, barriers) and have_paths(links, falls, starts, barriers)
+  claim every node in 0..links.size {
     every height: Barrier {
-      is_at_most(barriers, cell, height) == has_path(links, falls, river, cell, height)
+      is_at_most(barriers, node, height) == has_path(links, falls, starts, node, height)
     }
   } by {
-    is_exact_at(links, falls, river, barriers, cell, height)
+    is_exact_at(links, falls, starts, barriers, node, height)
   }
 }
