@@ -8,8 +8,9 @@ import ./units { Level, min_level }
 // How far apart the middle of a river is looked for.
 const survey_spacing = cell_size / 4
 
-// A road or an embankment that's drawn along a bank may be this far into the water.
-const shallows = cell_size / 50
+// An embankment that's drawn along a bank may stray into the water. A point that's this far from
+// the banks is taken to be in front of it.
+const wanted_clearance = cell_size / 50
 
 // `cells` are those whose centres are inside the outline.
 pub data Channel { station: Size, outline: List<Point>, cells: List<Size> }
@@ -25,10 +26,11 @@ pub fn owners_of(channels: [Channel]) -> Map<Size, List<Size>> {
 }
 
 // One side of a channel's outline.
-data Bank { channel: Size, side: Segment }
+pub data Bank { channel: Size, side: Segment }
 
 pub type Banks {
-  near: Map<Size, List<Bank>>,    // by each cell whose centre they pass within a cell's width of
+  // By each cell whose centre they pass within a cell's width of.
+  pub readonly near: Map<Size, List<Bank>>,
   owners: Map<Size, List<Size>>,  // the channels that hold each cell's centre
 }
 
@@ -59,39 +61,10 @@ pub fn Banks.enclose(self, grid: Grid, point: Point) -> Bool {
   not inside.is_empty()
 }
 
-// Whether a walk goes into a river and out again. It has to stay within a cell's width of the
-// centre of `cell`.
-pub fn Banks.lie_across(self, walk: Segment, cell: Size) -> Bool {
-  @near.get(cell) is some(banks) and banks.count(bank => walk.crosses(bank.side)) >= 2
-}
-
-// Whether a walk of any length on the map crosses a bank.
-pub fn Banks.are_met(self, grid: Grid, walk: Segment) -> Bool {
-  walk.samples(cell_size).any(point => {
-    @near.get(grid.cell_holding(point)) is some(banks)
-      and banks.any(bank => walk.crosses(bank.side))
-  })
-}
-
-fn Banks.is_land(self, grid: Grid, point: Point) -> Bool {
-  grid.contains(point) and not @enclose(grid, point)
-}
-
 // Returns the nearest point on a bank, if any is near.
-fn Banks.nearest_to(self, grid: Grid, point: Point) -> Point? {
+pub fn Banks.nearest_to(self, grid: Grid, point: Point) -> Point? {
   edges = (try @near.get(grid.cell_holding(point))).map(bank => bank.side.nearest_to(point))
   try edges.min_by(each => each.squared_distance(point))
-}
-
-// Whether a walk from the land crosses a river to get to a road. One that ends at the water's edge
-// is taken to end on that bank, and one that ends further out is joining a bridge.
-pub fn Banks.cut_off(self, grid: Grid, walk: Segment) -> Bool {
-  if not @are_met(grid, walk) or not @is_land(grid, walk.from) { return false }
-  if @is_land(grid, walk.to) { return true }
-  edge = @nearest_to(grid, walk.to) else return false
-  if edge.squared_distance(walk.to) > shallows * shallows { return false }
-  to = edge.ring(slack).first_where(each => @is_land(grid, each)) else return true
-  @are_met(grid, Segment { ..walk, to })
 }
 
 // Returns how far the water goes from one point toward another, which is half a cell away at most.
@@ -128,13 +101,13 @@ fn Banks.midstream(self, grid: Grid, span: Segment) -> Point? {
   if span.span() < 2 or not grid.contains(middle) { return none }
 
   // The line may just graze one bank, so the point is centred the other way too. At a bend or a
-  // corner that can still leave it by a bank, so it's centred again until it's past the shallows.
+  // corner that can still leave it by a bank, so it's centred again until it's well clear.
   var tried = List<(Point, Int)>(), point = middle, is_upright = span.from.y == span.to.y
   for _ in 0..4 {
     point = @centred(grid, point, is_upright)
     if not grid.contains(point) { break }
     clearance = @clearance(grid, point)
-    if clearance >= shallows { return point }
+    if clearance >= wanted_clearance { return point }
     tried.push((point, clearance))
     is_upright = not is_upright
   }

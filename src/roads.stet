@@ -4,6 +4,7 @@ import ./geometry { Point, Segment }
 import ./grid { cell_size, Grid }
 import ./terrain { Site, Terrain }
 import ./units { Level }
+import ./walks
 
 // A walk ends this far short of a road's line. Rounding can move the line by nearly as much, and
 // would otherwise take the walk over an embankment that the road is on.
@@ -37,8 +38,8 @@ fn approach_to(leg: Leg, from: Point, grid: Grid, banks: Banks) -> Approach? {
 
   end = if distance > verge { direct.point_at(distance - verge, distance) } else { from }
   walk = Segment { from, to: end }
-  if banks.lie_across(walk, grid.cell_holding(walk.point_at(1, 2))) { return none }
-  if banks.cut_off(grid, direct) { return none }
+  if walks.crosses_two_banks(walk, grid.cell_holding(walk.point_at(1, 2)), banks) { return none }
+  if walks.ends_on_far_bank(direct, grid, banks) { return none }
   Approach {
     walk,
     squared_distance,
@@ -152,7 +153,7 @@ pub fn Roads.new(terrain: Terrain, roads: [Road], river: Set<Size>, take banks: 
     for beside in terrain.grid.side_neighbours(cell) {
       if next_steps[beside] is not none or river.has(beside) { continue }
       walk = Segment { from: terrain.grid.centre(beside), to: terrain.grid.centre(cell) }
-      if banks.lie_across(walk, cell) { continue }
+      if walks.crosses_two_banks(walk, cell, banks) { continue }
       next_steps[beside] = :walk_to(cell)
       if terrain.is_walled(beside) or terrain.is_walled(cell) {
         crossed[beside] = footings_on(walk, beside, terrain, river)
@@ -177,7 +178,11 @@ fn Roads.land_near(self, grid: Grid, point: Point, distance: Int) -> List<Size> 
 fn Roads.first_cell(self, grid: Grid, start: Site, is_on_land: Bool) -> Size? {
   ([start.cell] + @land_near(grid, start.point, cell_size)).first_where(cell => {
     not (is_on_land and @river.has(cell))
-      and not @banks.lie_across(Segment { from: start.point, to: grid.centre(cell) }, cell)
+      and not walks.crosses_two_banks(
+        Segment { from: start.point, to: grid.centre(cell) },
+        cell,
+        @banks,
+      )
   })
 }
 
@@ -185,7 +190,7 @@ fn Roads.first_cell(self, grid: Grid, start: Site, is_on_land: Bool) -> Size? {
 fn Roads.cell_along_bank(self, grid: Grid, point: Point) -> Size? {
   @land_near(grid, point, longest_spit).first_where(cell => {
     @next_steps[cell] is not none
-      and not @banks.are_met(grid, Segment { from: point, to: grid.centre(cell) })
+      and not walks.crosses_any_bank(Segment { from: point, to: grid.centre(cell) }, grid, @banks)
   })
 }
 
