@@ -1,7 +1,8 @@
 // How one channel's water gets into others, over land or straight from one into the next. It fills
 // each that it gets into, and goes on from there just as that channel's own water would.
 import ./barriers { Link, Links }
-import ./channel { Channel, Course, Junction, owners_of }
+import ./channel { Channel, owners_of }
+import ./course { Course, Junction }
 import ./terrain { Terrain }
 import ./units { Barrier, Level, min_level }
 

@@ -1,7 +1,8 @@
 // All that's known of a district before any reading comes. The barriers are worked out once, at
 // startup, so a question only has to look them up.
 import ./barriers { Links }
-import ./channel { Banks, Channel, Course }
+import ./channel { Banks, Channel }
+import ./course { Course }
 import ./crossings { Inlet }
 import ./flood { Place, Threat, Travel }
 import ./geometry { Point, Segment }

@@ -3,7 +3,7 @@
 // for all the way, and can't share the search from another channel that it gets into.
 import parallel
 import ./barriers { Links }
-import ./channel { Course }
+import ./course { Course }
 import ./flood { Threat, Travel }
 import ./nearest
 import ./river { Descent, Feeds }
