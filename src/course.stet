@@ -9,27 +9,34 @@ import ./units { Level, min_level }
 // How far apart the middle of a river is looked for.
 const survey_spacing = cell_size / 4
 
-// The patches that a channel lies on, each with the crest that's between it and the open water, or
-// `min_level`. So a bank that's drawn along an embankment may stray behind it.
+// Patches, each with the crest that's between it and a channel's open water, if there's any. So a
+// bank that's drawn along an embankment may stray behind it.
+pub type Crests = Map<Size, Level?>
+
 pub type Course {
-  pub readonly patches: Map<Size, Level>,  // its own cells, and all else that it runs through
-  pub readonly touched: Map<Size, Level>,  // what it runs through or beside, and so can flood
-  banks: Banks,
+  // The channel's own cells, and all else that it runs through. Water gets into it from these.
+  pub readonly lies_on: Crests,
+
+  // What it runs through, or just along the edge of. Its water gets out onto these.
+  pub readonly can_flood: Crests,
+
+  banks: Banks,                        // this channel's alone
   steps: List<Segment>,                // its outline, in short pieces that start on the map
   open_water: Map<Size, List<Point>>,  // points in the river and clear of its banks, by their cell
 }
 
 // Where a river meets a patch, and whether it runs through it, and not just along its edge.
-data Contact { patch: Size, crest: Level = min_level, runs_through: Bool = true }
+data Contact { patch: Size, crest: Level? = none, runs_through: Bool = true }
 
-fn keep_lowest(edit crests: Map<Size, Level>, patch: Size, crest: Level) {
+// Water takes the lowest way, and one with no crest is lower than any.
+fn keep_lowest(edit crests: Crests, patch: Size, crest: Level?) {
   edit known = crests.get_or_insert(patch, crest)
-  known = min(known, crest)
+  known = if known is some(one) and crest is some(other) { min(one, other) } else { none }
 }
 
 fn Course.add(edit self, contact: Contact) {
-  keep_lowest(edit @touched, contact.patch, contact.crest)
-  if contact.runs_through { keep_lowest(edit @patches, contact.patch, contact.crest) }
+  keep_lowest(edit @can_flood, contact.patch, contact.crest)
+  if contact.runs_through { keep_lowest(edit @lies_on, contact.patch, contact.crest) }
 }
 
 pub fn Course.new(channel: Channel, terrain: Terrain) -> Course {
@@ -53,8 +60,8 @@ pub fn Course.new(channel: Channel, terrain: Terrain) -> Course {
       .filter(step => grid.contains(step.from))
   })
 
-  patches = Map.of(channel.cells, cell => (cell, Level(min_level)))
-  var course = Course { patches, touched: Map(), banks, steps, open_water }
+  lies_on: Crests = Map.of(channel.cells, cell => (cell, none))
+  var course = Course { lies_on, can_flood: Map(), banks, steps, open_water }
   for cell, _ in course.banks.near { contacts.append(course.contacts_in(cell, terrain)) }
   for contact in contacts { course.add(contact) }
 
@@ -99,12 +106,12 @@ fn Course.contacts_at(
   outward = Segment { from: point, to: survey.offshore(point, side, grid, @banks) }
   turn = if grid.contains(outward.to) { outward.to } else { point }
   onward = Segment { from: turn, to: @nearest_open_water(turn, grid) else turn }
-  beyond = terrain.crest_along(onward) else min_level
+  beyond = terrain.crest_along(onward)
   on_bank = Contact { patch: terrain.patch_at(point), crest: beyond, runs_through }
   crest = [terrain.crest_at(point), terrain.crest_along(outward)].filter_map(each => each).max()
     else return [on_bank]
 
-  var contacts: List<Contact> = [Contact { ..on_bank, crest: max(crest, beyond) }]
+  var contacts: List<Contact> = [Contact { ..on_bank, crest: max(crest, beyond else crest) }]
   afloat = Segment { from: point, to: turn }.samples(survey.past_rounding)
   if afloat.first_where(each => each != point and terrain.is_open(each, turn)) is some(inside) {
     contacts.push(Contact { patch: terrain.patch_at(inside), crest: beyond })

@@ -16,10 +16,10 @@ pub fn cut_inlets(edit links: Links, channels: [Channel], courses: [Course]) -> 
   owners = owners_of(channels)
   first_source = links.size - channels.size
   var inlets = courses.map(course => {
-    course.patches.map((from, crest) => Inlet {
+    course.lies_on.map((from, crest) => Inlet {
       from,
       to: from,
-      sill: crest,
+      sill: crest else min_level,
       is_on_land: not owners.has(from),
     })
   })

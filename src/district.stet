@@ -227,7 +227,7 @@ pub fn District.new(take ground: Grid, map: MapFile) -> District fails BadMap {
   banks = Banks(terrain.grid, channels)
   network = Roads(terrain, map.roads.map(entry => road_of(terrain, banks, entry)), water, banks)
   downstream = channels_below(channels, stations, map.stretches)
-  var links = terrain.links(culverts, courses.map(course => course.touched))
+  var links = terrain.links(culverts, courses.map(course => course.can_flood))
   var inlets = crossings.cut_inlets(edit links, channels, courses)
   crossings.add_junctions(edit inlets, courses, terrain)
   reaches = reaches_of(channels, downstream, feeds, terrain, links, inlets)

@@ -195,7 +195,7 @@ fn add_links(edit links: Links, passages: [Passage], floors: [Level]) {
 
 // Returns the links that leave each patch. After the last patch comes one source for each of
 // `streams`, which is linked to the patches that it runs through, over the crest that's given.
-pub fn Terrain.links(self, culverts: [Culvert], streams: [Map<Size, Level>] = []) -> Links {
+pub fn Terrain.links(self, culverts: [Culvert], streams: [Map<Size, Level?>] = []) -> Links {
   floors = @floors(culverts)
   var links = List.filled(floors.size, List<Link>())
   for from in 0..@grid.ground.size {
@@ -218,7 +218,7 @@ pub fn Terrain.links(self, culverts: [Culvert], streams: [Map<Size, Level>] = []
   }
 
   for stream in streams {
-    links.push(stream.map((to, crest) => Link { to, sill: max(floors[to], crest) }))
+    links.push(stream.map((to, crest) => Link { to, sill: max(floors[to], crest else min_level) }))
   }
 
   links

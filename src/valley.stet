@@ -29,7 +29,7 @@ pub fn valleys_of(
   links: Links,
   gates: [Size],
 ) -> List<Valley> {
-  cells = courses.map(course => course.patches.map((patch, _) => terrain.cell_of(patch)))
+  cells = courses.map(course => course.lies_on.map((patch, _) => terrain.cell_of(patch)))
   parallel.filled_by(courses.size, start => {
     var onward = List<Descent>(), groups = List<List<Size>>(), source_falls = List<Drop?>()
     for number, descent in descents[start] {
