@@ -1,5 +1,5 @@
 // Where one channel meets the ground, the embankments and other channels.
-import ./channel { Bank, Banks, Channel }
+import ./channel { Bank, Channel, Water }
 import ./geometry { Point, Segment, slack }
 import ./grid { cell_size, Grid }
 import ./survey
@@ -20,7 +20,7 @@ pub type Course {
   // What it runs through, or just along the edge of. Its water gets out onto these.
   pub readonly can_flood: Crests,
 
-  banks: Banks,                        // this channel's alone
+  water: Water,                        // this channel's alone
   steps: List<Segment>,                // its outline, in short pieces that start on the map
   open_water: Map<Size, List<Point>>,  // points in the river and clear of its banks, by their cell
 }
@@ -41,14 +41,14 @@ fn Course.add(edit self, contact: Contact) {
 
 pub fn Course.new(channel: Channel, terrain: Terrain) -> Course {
   grid = terrain.grid
-  banks = Banks(grid, [channel])
+  water = Water(grid, [channel])
   var open_water = Map<Size, List<Point>>(), contacts = List<Contact>()
   for cell in channel.cells {
-    if banks.near.has(cell) { open_water[cell] = [grid.centre(cell)] }
+    if water.banks_near.has(cell) { open_water[cell] = [grid.centre(cell)] }
   }
 
   for span in grid.spans_across(channel.outline, survey_spacing) {
-    point = survey.midstream(span, grid, banks) else continue
+    point = survey.midstream(span, grid, water) else continue
     contacts.push(Contact { patch: terrain.patch_at(point) })
     open_water.get_or_insert(grid.cell_holding(point), []).push(point)
   }
@@ -61,8 +61,8 @@ pub fn Course.new(channel: Channel, terrain: Terrain) -> Course {
   })
 
   lies_on: Crests = Map.of(channel.cells, cell => (cell, none))
-  var course = Course { lies_on, can_flood: Map(), banks, steps, open_water }
-  for cell, _ in course.banks.near { contacts.append(course.contacts_in(cell, terrain)) }
+  var course = Course { lies_on, can_flood: Map(), water, steps, open_water }
+  for cell, _ in course.water.banks_near { contacts.append(course.contacts_in(cell, terrain)) }
   for contact in contacts { course.add(contact) }
 
   course
@@ -73,7 +73,7 @@ fn Course.contacts_in(self, cell: Size, terrain: Terrain) -> List<Contact> {
   (north_west, south_east) = terrain.grid.corners(cell)
   walls = terrain.wall_lines_near(cell)
   var contacts = List<Contact>()
-  for Bank { side, .. } in @banks.near[cell] {
+  for Bank { side, .. } in @water.banks_near[cell] {
     if not side.touches(north_west, south_east) { continue }
     runs_through = survey.runs_through(side, cell, terrain.grid)
     if walls.is_empty() {
@@ -103,7 +103,7 @@ fn Course.contacts_at(
   terrain: Terrain,
 ) -> List<Contact> {
   grid = terrain.grid
-  outward = Segment { from: point, to: survey.offshore(point, side, grid, @banks) }
+  outward = Segment { from: point, to: survey.offshore(point, side, grid, @water) }
   turn = if grid.contains(outward.to) { outward.to } else { point }
   onward = Segment { from: turn, to: @nearest_open_water(turn, grid) else turn }
   beyond = terrain.crest_along(onward)
@@ -125,19 +125,19 @@ fn Course.open_water_near(self, point: Point, grid: Grid) -> List<Point> {
 }
 
 fn Course.nearest_open_water(self, point: Point, grid: Grid) -> Point? {
-  try @open_water_near(point, grid).min_by(water => water.squared_distance(point))
+  try @open_water_near(point, grid).min_by(each => each.squared_distance(point))
 }
 
 // Opens the channel to a culvert that ends in it or on its outline, and returns the patch where
 // they meet. An end that an embankment cuts off from the open water isn't in the channel.
 pub fn Course.admit(edit self, end: Point, terrain: Terrain) -> Size? {
   grid = terrain.grid
-  if not @banks.near.has(grid.cell_holding(end)) { return none }
+  if not @water.banks_near.has(grid.cell_holding(end)) { return none }
   mouth = try ([end] + end.ring(slack)).first_where(point => {
-    grid.contains(point) and @banks.enclose(grid, point) and terrain.is_open(end, point)
+    grid.contains(point) and @water.covers(grid, point) and terrain.is_open(end, point)
   })
 
-  if not @open_water_near(mouth, grid).any(water => terrain.is_open(water, mouth)) { return none }
+  if not @open_water_near(mouth, grid).any(each => terrain.is_open(each, mouth)) { return none }
   patch = terrain.patch_at(mouth)
   @add(Contact { patch })
   patch
@@ -150,7 +150,7 @@ fn Course.sill_at(self, point: Point, terrain: Terrain) -> (Size, Level)? {
   grid = terrain.grid
   nearest = try @nearest_open_water(point, grid)
   cell = grid.cell_holding(nearest)
-  bed = if survey.any_bank_runs_through(cell, grid, @banks) {
+  bed = if survey.any_bank_runs_through(cell, grid, @water) {
     min_level
   } else {
     terrain.ground_of(cell)
@@ -164,7 +164,7 @@ pub data Junction { cell: Size, other_cell: Size, sill: Level }
 
 // Returns the places where this outline runs into the other.
 pub fn Course.junctions_with(self, other: Course, terrain: Terrain) -> Set<Junction> {
-  meetings = @steps.flat_map(step => survey.meetings(step, terrain.grid, other.banks))
+  meetings = @steps.flat_map(step => survey.meetings(step, terrain.grid, other.water))
   Set.of(meetings.filter_map(point => {
     (cell, sill) = try @sill_at(point, terrain)
     (other_cell, other_sill) = try other.sill_at(point, terrain)

@@ -1,7 +1,7 @@
 // How one channel's water gets into others, over land or straight from one into the next. It fills
 // each that it gets into, and goes on from there just as that channel's own water would.
 import ./barriers { Link, Links }
-import ./channel { Channel, owners_of }
+import ./channel { Channel, Water }
 import ./course { Course, Junction }
 import ./terrain { Terrain }
 import ./units { Barrier, Level, min_level }
@@ -12,22 +12,21 @@ import ./units { Barrier, Level, min_level }
 pub data Inlet { from: Size, to: Size, sill: Level, is_on_land: Bool }
 
 // Takes out every link into a channel's cell, and returns the ways into each channel.
-pub fn cut_inlets(edit links: Links, channels: [Channel], courses: [Course]) -> List<List<Inlet>> {
-  owners = owners_of(channels)
-  first_source = links.size - channels.size
+pub fn cut_inlets(edit links: Links, water: Water, courses: [Course]) -> List<List<Inlet>> {
+  first_source = links.size - courses.size
   var inlets = courses.map(course => {
     course.lies_on.map((from, crest) => Inlet {
       from,
       to: from,
       sill: crest else min_level,
-      is_on_land: not owners.has(from),
+      is_on_land: not water.holds(from),
     })
   })
 
   for from, edit outgoing in links {
     for Link { to, sill } in outgoing {
-      entered = owners.get(to) else continue
-      left: read List<Size>? = owners.get(from)
+      entered = water.owners.get(to) else continue
+      left: read List<Size>? = water.owners.get(from)
       for number in entered {
         if left is some(others) and others.has(number) { continue }
         inlets[number].push(Inlet {
@@ -39,7 +38,7 @@ pub fn cut_inlets(edit links: Links, channels: [Channel], courses: [Course]) -> 
       }
     }
 
-    outgoing.retain(link => not owners.has(link.to))
+    outgoing.retain(link => not water.holds(link.to))
   }
 
   inlets
@@ -112,10 +111,10 @@ pub fn filling_levels(links: Links, start: Size, downstream: Set<Size>) -> List<
 pub fn join_channels(
   edit links: Links,
   channels: [Channel],
+  water: Water,
   downstream: [Set<Size>],
   inlets: [List<Inlet>],
 ) -> List<Size> {
-  owners = owners_of(channels)
   first_source = links.size - channels.size
   var gates = List<Size>()
   for entered, channel in channels {
@@ -128,7 +127,7 @@ pub fn join_channels(
       starts: List<Size> = if is_on_land {
         [from]
       } else {
-        left: List<Size> = owners.get(from) else [from - first_source]
+        left: List<Size> = water.owners.get(from) else [from - first_source]
         left
           .filter(number => number != entered and not downstream[number].has(entered))
           .map(number => first_source + number)

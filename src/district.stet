@@ -1,7 +1,7 @@
 // All that's known of a district before any reading comes. The barriers are worked out once, at
 // startup, so a question only has to look them up.
 import ./barriers { Links }
-import ./channel { Banks, Channel }
+import ./channel { Channel, Water }
 import ./course { Course }
 import ./crossings { Inlet }
 import ./flood { Place, Threat, Travel }
@@ -31,7 +31,7 @@ pub type District {
   pub readonly drain_time: Minutes,
   pub readonly margin: Drop,
   terrain: Terrain,
-  water: Set<Size>,  // the cells of every channel
+  water: Water,
   reaches: List<Reach>,
   valleys: List<Valley>,  // one for each reach, or none unless the map follows the valley
   roads: Roads,
@@ -54,7 +54,7 @@ fn pieces_of(ground: Grid, profile: Profile) -> List<(Segment, Level)> {
 // Returns the patches that a culvert's end opens onto, and opens any channel that it's in.
 fn culvert_end(
   terrain: Terrain,
-  water: Set<Size>,
+  water: Water,
   edit courses: List<Course>,
   spot: Spot,
 ) -> Set<Size> {
@@ -75,7 +75,7 @@ fn culvert_end(
 
 fn culverts_of(
   terrain: Terrain,
-  water: Set<Size>,
+  water: Water,
   edit courses: List<Course>,
   entries: [CulvertEntry],
 ) -> List<Culvert> {
@@ -104,7 +104,7 @@ fn channel_of(ground: Grid, station: Size, name: Str, spots: [Spot]) -> Channel 
   Channel { station, outline, cells }
 }
 
-fn road_of(terrain: Terrain, banks: Banks, entry: RoadEntry) -> Road {
+fn road_of(terrain: Terrain, water: Water, entry: RoadEntry) -> Road {
   pieces = pieces_of(terrain.grid, entry.surface)
   if not pieces.all(
     ((line, _)) => terrain.grid.contains(line.from) and terrain.grid.contains(line.to)
@@ -112,7 +112,7 @@ fn road_of(terrain: Terrain, banks: Banks, entry: RoadEntry) -> Road {
     fail BadMap { problem: "a road to {entry.shelter} leaves the map" }
   }
 
-  roads.lay_road(terrain, banks, entry.shelter, pieces)
+  roads.lay_road(terrain, water, entry.shelter, pieces)
 }
 
 // Whether the station has a gauge's number just if the map gives it a gauge, and that number leads
@@ -221,20 +221,19 @@ pub fn District.new(take ground: Grid, map: MapFile) -> District fails BadMap {
     .map(((line, crest)) => Wall { line, crest })
   joined_walls = walls + joints(ground, walls)
   terrain = Terrain(ground, joined_walls)
-  water = Set.of(channels.flat_map(each => each.cells))
+  water = Water(terrain.grid, channels)
   var courses = channels.map(each => Course(each, terrain))
   culverts = culverts_of(terrain, water, edit courses, map.culverts)
-  banks = Banks(terrain.grid, channels)
-  network = Roads(terrain, map.roads.map(entry => road_of(terrain, banks, entry)), water, banks)
+  network = Roads(terrain, map.roads.map(entry => road_of(terrain, water, entry)), water)
   downstream = channels_below(channels, stations, map.stretches)
   var links = terrain.links(culverts, courses.map(course => course.can_flood))
-  var inlets = crossings.cut_inlets(edit links, channels, courses)
+  var inlets = crossings.cut_inlets(edit links, water, courses)
   crossings.add_junctions(edit inlets, courses, terrain)
   reaches = reaches_of(channels, downstream, feeds, terrain, links, inlets)
   var valleys = List<Valley>()
   if map.follow_valley {
     descents = descents_between(channels, feeds, stations, map.stretches)
-    gates = crossings.join_channels(edit links, channels, downstream, inlets)
+    gates = crossings.join_channels(edit links, channels, water, downstream, inlets)
     valleys = valley.valleys_of(terrain, courses, descents, links, gates)
   }
 
@@ -372,7 +371,7 @@ pub fn District.place_in_valley(self, site: Site) -> Place? {
 // the same place for water that follows the valley, if the map's does.
 pub fn District.way_to_shelter(self, site: Site) -> (Text, Place, Place?)? {
   claim if result is some((_, place, _)) {
-    @roads.way_from(@terrain, site) is some(way)
+    @roads.way_from(@terrain, @water, site) is some(way)
       and place.ground == min_level
       and (every footing in way.footings {
         @are_all_threats(place.threats, footing.patch, footing.surface)
@@ -383,7 +382,7 @@ pub fn District.way_to_shelter(self, site: Site) -> (Text, Place, Place?)? {
   // **Each part of the way** is judged in its own cell of the valley.
   claim if result is some((_, _, lowered)) { (lowered is none) == @valleys.is_empty() }
   claim if result is some((_, _, some(place))) {
-    @roads.way_from(@terrain, site) is some(way)
+    @roads.way_from(@terrain, @water, site) is some(way)
       and place.ground == min_level
       and (every each in way.footings {
         @are_all_valley_threats(place.threats, Target {
@@ -395,7 +394,7 @@ pub fn District.way_to_shelter(self, site: Site) -> (Text, Place, Place?)? {
       and every threat in place.threats { @carries_in_valley(threat.gauge, threat.travel) }
   }
 
-  way = try @roads.way_from(@terrain, site)
+  way = try @roads.way_from(@terrain, @water, site)
   place = Place { ground: min_level, threats: @threats(way.footings) }
   if @valleys.is_empty() { return (way.shelter, place, none) }
 

@@ -1,5 +1,5 @@
 // The way from each cell to a shelter: on foot to the nearest road, and then along it to its end.
-import ./channel { Banks }
+import ./channel { Water }
 import ./geometry { Point, Segment }
 import ./grid { cell_size, Grid }
 import ./terrain { Site, Terrain }
@@ -30,7 +30,7 @@ data Approach { walk: Segment, squared_distance: Int, rest: Leg }
 pub type Road { way: Way, legs: List<Leg>, approaches: Map<Size, Approach> }
 
 // Returns none if the leg is too far away, or across a river.
-fn approach_to(leg: Leg, from: Point, grid: Grid, banks: Banks) -> Approach? {
+fn approach_to(leg: Leg, from: Point, grid: Grid, water: Water) -> Approach? {
   direct = Segment { from, to: leg.line.nearest_to(from) }
   squared_distance = from.squared_distance(direct.to)
   distance = squared_distance.isqrt()
@@ -38,8 +38,8 @@ fn approach_to(leg: Leg, from: Point, grid: Grid, banks: Banks) -> Approach? {
 
   end = if distance > verge { direct.point_at(distance - verge, distance) } else { from }
   walk = Segment { from, to: end }
-  if walks.crosses_two_banks(walk, grid.cell_holding(walk.point_at(1, 2)), banks) { return none }
-  if walks.ends_on_far_bank(direct, grid, banks) { return none }
+  if walks.crosses_two_banks(walk, grid.cell_holding(walk.point_at(1, 2)), water) { return none }
+  if walks.ends_on_far_bank(direct, grid, water) { return none }
   Approach {
     walk,
     squared_distance,
@@ -65,7 +65,7 @@ fn footings_under(line: Segment, surface: Level, terrain: Terrain) -> List<Footi
 }
 
 // Returns a road, from straight pieces that have to be on the map.
-pub fn lay_road(terrain: Terrain, banks: Banks, shelter: Str, pieces: [(Segment, Level)]) -> Road {
+pub fn lay_road(terrain: Terrain, water: Water, shelter: Str, pieces: [(Segment, Level)]) -> Road {
   var footings = List<Footing>(), legs = List<Leg>(), approaches = Map<Size, Approach>()
   for (line, surface) in pieces {
     points = line.samples(cell_size / 2)
@@ -76,7 +76,7 @@ pub fn lay_road(terrain: Terrain, banks: Banks, shelter: Str, pieces: [(Segment,
       leg = Leg { line: step, surface, passed: footings.size }
       legs.push(leg)
       for cell in terrain.grid.cells_near(step.point_at(1, 2), cell_size + cell_size / 2) {
-        approach = approach_to(leg, terrain.grid.centre(cell), terrain.grid, banks) else continue
+        approach = approach_to(leg, terrain.grid.centre(cell), terrain.grid, water) else continue
         if approaches.get(cell) is some(best)
             and best.squared_distance < approach.squared_distance {
           continue
@@ -99,26 +99,24 @@ fn on_the_ground(terrain: Terrain, patch: Size) -> Footing {
 }
 
 // Returns the other patches that a straight walk to or from a cell's centre passes through. The
-// height of a cell of `river` is the riverbed's, so its bank is taken to be as high as this cell.
-fn footings_on(walk: Segment, cell: Size, terrain: Terrain, river: Set<Size>) -> List<Footing> {
+// height of a channel's cell is the riverbed's, so its bank is taken to be as high as this cell.
+fn footings_on(walk: Segment, cell: Size, terrain: Terrain, water: Water) -> List<Footing> {
   terrain.patches_along(walk).filter(patch => patch != cell).map(patch => {
     ground = terrain.ground_of(patch)
-    is_bank = river.has(terrain.cell_of(patch))
+    is_bank = water.holds(terrain.cell_of(patch))
     Footing { patch, surface: if is_bank { max(ground, terrain.ground_of(cell)) } else { ground } }
   })
 }
 
 // Returns the other patches on the way from a cell to the end of the leg that it joins.
-fn Approach.footings(self, cell: Size, terrain: Terrain, river: Set<Size>) -> List<Footing> {
-  footings_on(@walk, cell, terrain, river) + footings_under(@rest.line, @rest.surface, terrain)
+fn Approach.footings(self, cell: Size, terrain: Terrain, water: Water) -> List<Footing> {
+  footings_on(@walk, cell, terrain, water) + footings_under(@rest.line, @rest.surface, terrain)
 }
 
 type Step = walk_to(Size) | join(road: Size, footing: Size)
 
 pub type Roads {
   ways: List<Way>,
-  river: Set<Size>,
-  banks: Banks,
   // The legs whose middles are in each cell, with their roads' numbers.
   legs: Map<Size, List<(Size, Leg)>>,
   next_steps: List<Step?>,
@@ -126,9 +124,9 @@ pub type Roads {
   crossed: Map<Size, List<Footing>>,
 }
 
-// Searches outward from the roads. Nobody walks through a cell of `river` or from bank to bank,
+// Searches outward from the roads. Nobody walks through a channel's cell or from bank to bank,
 // though a road may be a bridge. Where roads overlap, the first is taken.
-pub fn Roads.new(terrain: Terrain, roads: [Road], river: Set<Size>, take banks: Banks) -> Roads {
+pub fn Roads.new(terrain: Terrain, roads: [Road], water: Water) -> Roads {
   var approaches = List<(Size, Size, Approach)>(), legs = Map<Size, List<(Size, Leg)>>()
   for number, road in roads {
     for leg in road.legs {
@@ -145,71 +143,69 @@ pub fn Roads.new(terrain: Terrain, roads: [Road], river: Set<Size>, take banks: 
   for (cell, number, approach) in approaches {
     if next_steps[cell] is not none { continue }
     next_steps[cell] = :join(number, approach.rest.passed)
-    crossed[cell] = approach.footings(cell, terrain, river)
-    if not river.has(cell) { reached.push_back(cell) }
+    crossed[cell] = approach.footings(cell, terrain, water)
+    if not water.holds(cell) { reached.push_back(cell) }
   }
 
   while reached.pop_front() is some(cell) {
     for beside in terrain.grid.side_neighbours(cell) {
-      if next_steps[beside] is not none or river.has(beside) { continue }
+      if next_steps[beside] is not none or water.holds(beside) { continue }
       walk = Segment { from: terrain.grid.centre(beside), to: terrain.grid.centre(cell) }
-      if walks.crosses_two_banks(walk, cell, banks) { continue }
+      if walks.crosses_two_banks(walk, cell, water) { continue }
       next_steps[beside] = :walk_to(cell)
       if terrain.is_walled(beside) or terrain.is_walled(cell) {
-        crossed[beside] = footings_on(walk, beside, terrain, river)
+        crossed[beside] = footings_on(walk, beside, terrain, water)
       }
 
       reached.push_back(beside)
     }
   }
 
-  Roads { ways: roads.map(road => road.way), river, banks, legs, next_steps, crossed }
+  Roads { ways: roads.map(road => road.way), legs, next_steps, crossed }
 }
 
 // Returns the cells of land within this distance of a point, nearest first.
-fn Roads.land_near(self, grid: Grid, point: Point, distance: Int) -> List<Size> {
+fn land_near(grid: Grid, water: Water, point: Point, distance: Int) -> List<Size> {
   grid.cells_near(point, distance)
-    .filter(cell => not @river.has(cell))
+    .filter(cell => not water.holds(cell))
     .sorted_by(cell => grid.centre(cell).squared_distance(point))
 }
 
 // Returns the site's cell, or if a river is in the way, the nearest on the site's own bank. Only a
 // position that's in a river may start from the river's cell.
-fn Roads.first_cell(self, grid: Grid, start: Site, is_on_land: Bool) -> Size? {
-  ([start.cell] + @land_near(grid, start.point, cell_size)).first_where(cell => {
-    not (is_on_land and @river.has(cell))
+fn first_cell(grid: Grid, water: Water, start: Site, is_on_land: Bool) -> Size? {
+  ([start.cell] + land_near(grid, water, start.point, cell_size)).first_where(cell => {
+    not (is_on_land and water.holds(cell))
       and not walks.crosses_two_banks(
         Segment { from: start.point, to: grid.centre(cell) },
         cell,
-        @banks,
+        water,
       )
   })
 }
 
 // Returns the nearest cell that leads to a road, and that a point on land can get straight to.
-fn Roads.cell_along_bank(self, grid: Grid, point: Point) -> Size? {
-  @land_near(grid, point, longest_spit).first_where(cell => {
+fn Roads.cell_along_bank(self, grid: Grid, water: Water, point: Point) -> Size? {
+  land_near(grid, water, point, longest_spit).first_where(cell => {
     @next_steps[cell] is not none
-      and not walks.crosses_any_bank(Segment { from: point, to: grid.centre(cell) }, grid, @banks)
+      and not walks.crosses_any_bank(Segment { from: point, to: grid.centre(cell) }, grid, water)
   })
 }
 
 // Returns the way from a site straight to the nearest road, if one is within a cell's width.
-fn Roads.straight_way_from(self, terrain: Terrain, start: Site) -> Way? {
+fn Roads.straight_way_from(self, terrain: Terrain, water: Water, start: Site) -> Way? {
   approaches = terrain.grid.cells_near(start.point, 2 * cell_size)
     .flat_map(cell => @legs.get(cell) else [])
-    .filter_map(
-      ((number, leg)) => (number, try approach_to(leg, start.point, terrain.grid, @banks))
-    )
+    .filter_map(((number, leg)) => (number, try approach_to(leg, start.point, terrain.grid, water)))
   (number, approach) = try approaches.min_by(((road, each)) => (each.squared_distance, road))
-  var footings = approach.footings(start.cell, terrain, @river)
+  var footings = approach.footings(start.cell, terrain, water)
   footings.push(on_the_ground(terrain, start.cell))
   footings.extend(@ways[number].footings[approach.rest.passed..])
   Way { shelter: @ways[number].shelter, footings }
 }
 
 // Returns none if no road can be reached on foot.
-pub fn Roads.way_from(self, terrain: Terrain, start: Site) -> Way? {
+pub fn Roads.way_from(self, terrain: Terrain, water: Water, start: Site) -> Way? {
   // **The way begins at the door,** on the ground, however near or high the road is.
   claim if result is some(way) {
     every patch in start.patches {
@@ -218,21 +214,21 @@ pub fn Roads.way_from(self, terrain: Terrain, start: Site) -> Way? {
   }
 
   var footings = start.patches.map(patch => on_the_ground(terrain, patch))
-  is_on_land = not @banks.enclose(terrain.grid, start.point)
-  var first = @first_cell(terrain.grid, start, is_on_land)
+  is_on_land = not water.covers(terrain.grid, start.point)
+  var first = first_cell(terrain.grid, water, start, is_on_land)
 
   // A narrow strip of bank may hold no cell's centre, or none that leads to a road.
   if is_on_land and not (first is some(near) and @next_steps[near] is not none) {
-    if @straight_way_from(terrain, start) is some(rest) {
+    if @straight_way_from(terrain, water, start) is some(rest) {
       return Way { shelter: rest.shelter, footings: footings + rest.footings }
     }
 
-    first = @cell_along_bank(terrain.grid, start.point)
+    first = @cell_along_bank(terrain.grid, water, start.point)
   }
 
   var cell = try first
   setting_out = Segment { from: start.point, to: terrain.grid.centre(cell) }
-  footings.append(footings_on(setting_out, cell, terrain, @river))
+  footings.append(footings_on(setting_out, cell, terrain, water))
   loop {
     tread(edit footings, on_the_ground(terrain, cell))
     if @crossed.get(cell) is some(others) { footings.extend(others) }

@@ -7,21 +7,24 @@ fn fields(walls: List<Wall> = []) -> Terrain {
   Terrain(grid.parse(grid_text(["11 12 13 5 14", "15 16 17 5 18"])), walls)
 }
 
-fn banks() -> Banks {
+fn river() -> Water {
   outline = [(3, 0), (4, 0), (4, 2), (3, 2)].map(((x, y)) => Point { x: 1_000 * x, y: 1_000 * y })
-  Banks(fields().grid, [Channel { station: 0, outline, cells: [3, 8] }])
+  Water(fields().grid, [Channel { station: 0, outline, cells: [3, 8] }])
 }
 
 // Each road runs along the northern row, from the middle of one cell to the middle of another.
 fn way_from(start: Size, plans: [(Str, Int, Int)]) -> Way? {
   laid = plans.map(((shelter, from, to)) => {
-    lay_road(fields(), banks(), shelter, [
+    lay_road(fields(), river(), shelter, [
       (line((from * 1_000 + 500, 500), (to * 1_000 + 500, 500)), 20),
     ])
   })
 
-  Roads(fields(), laid, Set.of<Size>([3, 8]), banks())
-    .way_from(fields(), Site { point: fields().grid.centre(start), patches: [start], cell: start })
+  Roads(fields(), laid, river()).way_from(fields(), river(), Site {
+    point: fields().grid.centre(start),
+    patches: [start],
+    cell: start,
+  })
 }
 
 fn Way.summary(self) -> Text {
@@ -48,11 +51,11 @@ test "a river is crossed only by a bridge" {
 
 test "a road that's hemmed in between embankments counts the cells on both sides" {
   walls = [900, 1_100].map(y => wall((0, y), (3_000, y), crest: 20))
-  road = lay_road(fields(walls), banks(), "school", [(line((400, 1_000), (400, 1_000)), 19)])
+  road = lay_road(fields(walls), river(), "school", [(line((400, 1_000), (400, 1_000)), 19)])
   expect road.way.summary().starts_with("0@19.00 5@19.00")
 }
 
 test "a road counts a cell whose corner it clips" {
-  road = lay_road(fields(), banks(), "school", [(line((900, 850), (1_150, 1_100)), 19)])
+  road = lay_road(fields(), river(), "school", [(line((900, 850), (1_150, 1_100)), 19)])
   expect road.way.summary() == "0@19.00 1@19.00 6@19.00 school"
 }

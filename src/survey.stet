@@ -1,5 +1,5 @@
 // Finds the open water between one channel's banks, and where those banks run.
-import ./channel { Bank, Banks }
+import ./channel { Bank, Water }
 import ./geometry { Point, Segment, slack }
 import ./grid { cell_size, Grid }
 
@@ -16,35 +16,35 @@ const centring_tries = 4
 pub const past_rounding = 2 * slack
 
 // Returns how far the water goes from one point toward another, which is half a cell away at most.
-fn water_toward(from: Point, to: Point, grid: Grid, banks: Banks) -> Point {
+fn water_toward(from: Point, to: Point, grid: Grid, water: Water) -> Point {
   var way = Segment { from, to }
-  if banks.near.get(grid.cell_holding(from)) is some(near) {
-    for bank in near { way = way.stopped_by(bank.side) }
+  if water.banks_near.get(grid.cell_holding(from)) is some(banks) {
+    for bank in banks { way = way.stopped_by(bank.side) }
   }
 
   way.to
 }
 
 // Returns the middle of the water that's within half a cell of a point, on one axis.
-fn centred(point: Point, is_upright: Bool, grid: Grid, banks: Banks) -> Point {
+fn centred(point: Point, is_upright: Bool, grid: Grid, water: Water) -> Point {
   (east, south) = if is_upright { (0, cell_size / 2) } else { (cell_size / 2, 0) }
   across = Segment {
-    from: water_toward(point, point.moved(-east, -south), grid, banks),
-    to: water_toward(point, point.moved(east, south), grid, banks),
+    from: water_toward(point, point.moved(-east, -south), grid, water),
+    to: water_toward(point, point.moved(east, south), grid, water),
   }
 
   across.point_at(1, 2)
 }
 
 // Returns how far a point is from the nearest bank, or 0 if it's on land.
-fn clearance_at(point: Point, grid: Grid, banks: Banks) -> Int {
-  if not banks.enclose(grid, point) { return 0 }
-  edge = banks.nearest_to(grid, point) else return cell_size / 2
+fn clearance_at(point: Point, grid: Grid, water: Water) -> Int {
+  if not water.covers(grid, point) { return 0 }
+  edge = water.nearest_edge(grid, point) else return cell_size / 2
   edge.squared_distance(point).isqrt()
 }
 
 // Returns a point in the middle of the river, given a line from one bank to another.
-pub fn midstream(span: Segment, grid: Grid, banks: Banks) -> Point? {
+pub fn midstream(span: Segment, grid: Grid, water: Water) -> Point? {
   middle = span.point_at(1, 2)
   if span.span() < 2 or not grid.contains(middle) { return none }
 
@@ -52,9 +52,9 @@ pub fn midstream(span: Segment, grid: Grid, banks: Banks) -> Point? {
   // corner that can still leave it by a bank, so it's centred again until it's well clear.
   var tried = List<(Point, Int)>(), point = middle, is_upright = span.from.y == span.to.y
   for _ in 0..centring_tries {
-    point = centred(point, is_upright, grid, banks)
+    point = centred(point, is_upright, grid, water)
     if not grid.contains(point) { break }
-    clearance = clearance_at(point, grid, banks)
+    clearance = clearance_at(point, grid, water)
     if clearance >= wanted_clearance { return point }
     tried.push((point, clearance))
     is_upright = not is_upright
@@ -65,7 +65,7 @@ pub fn midstream(span: Segment, grid: Grid, banks: Banks) -> Point? {
 
 // Returns a point that's straight out from a point on a bank, at most halfway across the river. By
 // the map's edge, the water may lie off it.
-pub fn offshore(point: Point, side: Segment, grid: Grid, banks: Banks) -> Point {
+pub fn offshore(point: Point, side: Segment, grid: Grid, water: Water) -> Point {
   if side.span() == 0 { return point }
   var off_map: Point? = none
   for reach in [cell_size / 2, -cell_size / 2] {
@@ -76,8 +76,8 @@ pub fn offshore(point: Point, side: Segment, grid: Grid, banks: Banks) -> Point 
     afloat = Segment { from: point, to }.point_at(past_rounding, cell_size / 2)
     if not grid.contains(afloat) {
       off_map = Segment { from: point, to }.point_at(1, 2)
-    } else if banks.enclose(grid, afloat) {
-      return Segment { from: point, to: water_toward(afloat, to, grid, banks) }.point_at(1, 2)
+    } else if water.covers(grid, afloat) {
+      return Segment { from: point, to: water_toward(afloat, to, grid, water) }.point_at(1, 2)
     }
   }
 
@@ -90,15 +90,16 @@ pub fn runs_through(side: Segment, cell: Size, grid: Grid) -> Bool {
   side.touches(north_west.moved(1, 1), south_east.moved(-1, -1))
 }
 
-pub fn any_bank_runs_through(cell: Size, grid: Grid, banks: Banks) -> Bool {
-  banks.near.get(cell) is some(near) and near.any(bank => runs_through(bank.side, cell, grid))
+pub fn any_bank_runs_through(cell: Size, grid: Grid, water: Water) -> Bool {
+  water.banks_near.get(cell) is some(banks)
+    and banks.any(bank => runs_through(bank.side, cell, grid))
 }
 
 // Returns the points at which a short step, which starts on the map, crosses or touches a bank.
-pub fn meetings(step: Segment, grid: Grid, banks: Banks) -> List<Point> {
+pub fn meetings(step: Segment, grid: Grid, water: Water) -> List<Point> {
   var points = List<Point>()
-  near = banks.near.get(grid.cell_holding(step.from)) else return points
-  for Bank { side, .. } in near {
+  banks = water.banks_near.get(grid.cell_holding(step.from)) else return points
+  for Bank { side, .. } in banks {
     if step.crosses(side) { points.push(step.stopped_by(side).to) }
     for point in [step.from, step.point_at(1, 2)] {
       if side.runs_through(point) { points.push_unique(point) }

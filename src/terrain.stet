@@ -4,6 +4,7 @@
 // patches, and raises the sill of each link that crosses it. The patch at a cell's centre has the
 // cell's number, and the other patches are numbered after the last cell.
 import ./barriers { Link, Links }
+import ./channel { Water }
 import ./geometry { Point, Segment, slack }
 import ./grid { cell_size, Grid }
 import ./patches { Passage, Patches, Wall }
@@ -152,12 +153,12 @@ pub fn Terrain.cell_at(self, point: Point) -> Size? {
 
 // The grid doesn't say which side of an embankment a cell's height was measured on. So in a cell
 // that a wall touches, a point counts both its own patch and the nearest cell on its side. But the
-// land in a cell of `river` isn't as low as the riverbed. Returns none off the map.
-pub fn Terrain.site_at(self, point: Point, river: Set<Size>) -> Site? {
+// land in a channel's cell isn't as low as the riverbed. Returns none off the map.
+pub fn Terrain.site_at(self, point: Point, water: Water) -> Site? {
   if not @grid.contains(point) { return none }
   (own_cell, patch) = (@grid.cell_holding(point), @patch_at(point))
   cell = @cell_at(point) else return Site { point, patches: [patch], cell: own_cell }
-  is_riverside = river.has(own_cell) and patch != own_cell
+  is_riverside = water.holds(own_cell) and patch != own_cell
   if patch == cell or is_riverside or not @walled.has(own_cell) {
     return Site { point, patches: [cell], cell }
   }
