@@ -113,7 +113,10 @@ fn Approach.footings(self, cell: Size, terrain: Terrain, water: Water) -> List<F
   footings_on(@walk, cell, terrain, water) + footings_under(@rest.line, @rest.surface, terrain)
 }
 
-type Step = walk_to(Size) | join(road: Size, footing: Size)
+// Where a walk gets onto a road, and how many of the road's footings lie behind it there.
+data Entrance { road: Size, passed: Size }
+
+type Step = walk_to(Size) | join(Entrance)
 
 pub type Roads {
   ways: List<Way>,
@@ -142,7 +145,7 @@ pub fn Roads.new(terrain: Terrain, roads: [Road], water: Water) -> Roads {
   var crossed = Map<Size, List<Footing>>()
   for (cell, number, approach) in approaches {
     if next_steps[cell] is not none { continue }
-    next_steps[cell] = :join(number, approach.rest.passed)
+    next_steps[cell] = :join(Entrance { road: number, passed: approach.rest.passed })
     crossed[cell] = approach.footings(cell, terrain, water)
     if not water.holds(cell) { reached.push_back(cell) }
   }
@@ -171,37 +174,66 @@ fn land_near(grid: Grid, water: Water, point: Point, distance: Int) -> List<Size
     .sorted_by(cell => grid.centre(cell).squared_distance(point))
 }
 
-// Returns the site's cell, or if a river is in the way, the nearest on the site's own bank. Only a
-// position that's in a river may start from the river's cell.
-fn first_cell(grid: Grid, water: Water, start: Site, is_on_land: Bool) -> Size? {
-  ([start.cell] + land_near(grid, water, start.point, cell_size)).first_where(cell => {
-    not (is_on_land and water.holds(cell))
-      and not walks.crosses_two_banks(
-        Segment { from: start.point, to: grid.centre(cell) },
-        cell,
-        water,
-      )
+// Returns the first of these nearby cells whose centre isn't across a river from the point.
+fn first_on_this_side(cells: [Size], point: Point, grid: Grid, water: Water) -> Size? {
+  try cells.first_where(cell => {
+    not walks.crosses_two_banks(Segment { from: point, to: grid.centre(cell) }, cell, water)
   })
 }
+
+fn Roads.leads_to_road(self, cell: Size) -> Bool { @next_steps[cell] is not none }
 
 // Returns the nearest cell that leads to a road, and that a point on land can get straight to.
 fn Roads.cell_along_bank(self, grid: Grid, water: Water, point: Point) -> Size? {
   land_near(grid, water, point, longest_spit).first_where(cell => {
-    @next_steps[cell] is not none
+    @leads_to_road(cell)
       and not walks.crosses_any_bank(Segment { from: point, to: grid.centre(cell) }, grid, water)
   })
 }
 
-// Returns the way from a site straight to the nearest road, if one is within a cell's width.
-fn Roads.straight_way_from(self, terrain: Terrain, water: Water, start: Site) -> Way? {
-  approaches = terrain.grid.cells_near(start.point, 2 * cell_size)
+// Returns the nearest road's number and the straight walk to it, if one is within a cell's width.
+fn Roads.road_near(self, grid: Grid, water: Water, point: Point) -> (Size, Approach)? {
+  approaches = grid.cells_near(point, 2 * cell_size)
     .flat_map(cell => @legs.get(cell) else [])
-    .filter_map(((number, leg)) => (number, try approach_to(leg, start.point, terrain.grid, water)))
-  (number, approach) = try approaches.min_by(((road, each)) => (each.squared_distance, road))
-  var footings = approach.footings(start.cell, terrain, water)
-  footings.push(on_the_ground(terrain, start.cell))
-  footings.extend(@ways[number].footings[approach.rest.passed..])
-  Way { shelter: @ways[number].shelter, footings }
+    .filter_map(((number, leg)) => (number, try approach_to(leg, point, grid, water)))
+  try approaches.min_by(((number, approach)) => (approach.squared_distance, number))
+}
+
+// What a walk makes for first: a cell's centre, or a road.
+type Outset = to_centre(Size) | to_road(Size, Approach)
+
+fn Roads.outset_from(self, grid: Grid, water: Water, start: Site) -> Outset? {
+  var cells = [start.cell] + land_near(grid, water, start.point, cell_size)
+
+  // Only a position that's in a river may make for the centre of a channel's cell.
+  if water.covers(grid, start.point) {
+    return :to_centre(try first_on_this_side(cells, start.point, grid, water))
+  }
+
+  cells.retain(cell => not water.holds(cell))
+  if first_on_this_side(cells, start.point, grid, water) is some(cell) and @leads_to_road(cell) {
+    return :to_centre(cell)
+  }
+
+  // A narrow strip of bank may hold no cell's centre, or none that leads to a road.
+  if @road_near(grid, water, start.point) is some((number, approach)) {
+    return :to_road(number, approach)
+  }
+
+  :to_centre(try @cell_along_bank(grid, water, start.point))
+}
+
+// Walks from a cell's centre to a road, and adds the footings on the way.
+fn Roads.walk_from(self, first: Size, terrain: Terrain, edit footings: List<Footing>) -> Entrance? {
+  var cell = first
+  loop {
+    tread(edit footings, on_the_ground(terrain, cell))
+    if @crossed.get(cell) is some(others) { footings.extend(others) }
+    match try @next_steps[cell] {
+      :walk_to(next) => cell = next
+      :join(entrance) => return entrance
+    }
+  }
 }
 
 // Returns none if no road can be reached on foot.
@@ -214,31 +246,20 @@ pub fn Roads.way_from(self, terrain: Terrain, water: Water, start: Site) -> Way?
   }
 
   var footings = start.patches.map(patch => on_the_ground(terrain, patch))
-  is_on_land = not water.covers(terrain.grid, start.point)
-  var first = first_cell(terrain.grid, water, start, is_on_land)
-
-  // A narrow strip of bank may hold no cell's centre, or none that leads to a road.
-  if is_on_land and not (first is some(near) and @next_steps[near] is not none) {
-    if @straight_way_from(terrain, water, start) is some(rest) {
-      return Way { shelter: rest.shelter, footings: footings + rest.footings }
+  entrance = match try @outset_from(terrain.grid, water, start) {
+    :to_centre(cell) => {
+      walk = Segment { from: start.point, to: terrain.grid.centre(cell) }
+      footings.append(footings_on(walk, cell, terrain, water))
+      try @walk_from(cell, terrain, edit footings)
     }
-
-    first = @cell_along_bank(terrain.grid, water, start.point)
-  }
-
-  var cell = try first
-  setting_out = Segment { from: start.point, to: terrain.grid.centre(cell) }
-  footings.append(footings_on(setting_out, cell, terrain, water))
-  loop {
-    tread(edit footings, on_the_ground(terrain, cell))
-    if @crossed.get(cell) is some(others) { footings.extend(others) }
-    match try @next_steps[cell] {
-      :walk_to(next) => cell = next
-      :join(number, index) => {
-        road = @ways[number]
-        footings.extend(road.footings[index..])
-        return Way { shelter: road.shelter, footings }
-      }
+    :to_road(number, approach) => {
+      footings.append(approach.footings(start.cell, terrain, water))
+      footings.push(on_the_ground(terrain, start.cell))
+      Entrance { road: number, passed: approach.rest.passed }
     }
   }
+
+  road = @ways[entrance.road]
+  footings.extend(road.footings[entrance.passed..])
+  Way { shelter: road.shelter, footings }
 }
