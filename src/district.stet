@@ -2,18 +2,17 @@
 // startup, so a question only has to look them up.
 import ./barriers { Links }
 import ./channel { Channel, Water }
-import ./course { Course }
 import ./crossings { Inlet }
 import ./flood { Place, Threat, Travel }
-import ./geometry { Point, Segment }
 import ./grid { BadMap, Grid, Position }
-import ./map_file { CulvertEntry, MapFile, Profile, RoadEntry, Spot, StationEntry }
-import ./patches { Wall }
+import ./layout
+import ./map_file { MapFile, StationEntry }
 import ./river { Descent, Feeds, Station, Stretch }
-import ./roads { Footing, Road, Roads }
-import ./terrain { Culvert, joints, Site, Terrain }
+import ./roads { Footing, Roads }
+import ./terrain { Site, Terrain }
 import ./units { Barrier, Drop, Level, max_level, min_level, Minutes }
 import ./valley { Target, Valley }
+import ./waterways { Waterways }
 
 // A reading below `lowest` counts as missing, and one above `highest` is suspect.
 pub data GaugeSite { name: Text, max_gap: Minutes, lowest: Level, highest: Level }
@@ -35,84 +34,6 @@ pub type District {
   reaches: List<Reach>,
   valleys: List<Valley>,  // one for each reach, or none unless the map follows the valley
   roads: Roads,
-}
-
-fn point_of(ground: Grid, spot: Spot) -> Point {
-  (latitude, longitude) = spot
-  ground.point_of(Position { latitude, longitude })
-    else fail BadMap { problem: "{latitude}, {longitude} is nowhere near the grid" }
-}
-
-// Splits a line into straight pieces, each as high as the lower of its ends.
-fn pieces_of(ground: Grid, profile: Profile) -> List<(Segment, Level)> {
-  points = profile.map(((latitude, longitude, _)) => point_of(ground, (latitude, longitude)))
-  List.filled_by(profile.size - 1, i => {
-    (Segment { from: points[i], to: points[i + 1] }, min(profile[i].2, profile[i + 1].2))
-  })
-}
-
-// Returns the patches that a culvert's end opens onto, and opens any channel that it's in.
-fn culvert_end(
-  terrain: Terrain,
-  water: Water,
-  edit courses: List<Course>,
-  spot: Spot,
-) -> Set<Size> {
-  end = point_of(terrain.grid, spot)
-  if not terrain.grid.contains(end) {
-    fail BadMap { problem: "the culvert at {spot.0}, {spot.1} doesn't open onto a cell" }
-  }
-
-  var patches = Set<Size>()
-  for point in terrain.openings_at(end) {
-    site = terrain.site_at(point, water) else panic("it's on the map")
-    patches.extend(site.patches)
-    for edit course in courses { patches.add(course.admit(point, terrain) else continue) }
-  }
-
-  patches
-}
-
-fn culverts_of(
-  terrain: Terrain,
-  water: Water,
-  edit courses: List<Course>,
-  entries: [CulvertEntry],
-) -> List<Culvert> {
-  var culverts = List<Culvert>()
-  for entry in entries {
-    inlet = culvert_end(terrain, water, edit courses, entry.from)
-    outlet = culvert_end(terrain, water, edit courses, entry.to)
-
-    // The two sides of one end are joined too, even if the water can't go by way of the other end.
-    opened = inlet.union(outlet).keys()
-    for i, from in opened {
-      culverts.append(opened[i..].map(to => Culvert { from, to, sill: entry.sill }))
-    }
-  }
-
-  culverts
-}
-
-fn channel_of(ground: Grid, station: Size, name: Str, spots: [Spot]) -> Channel {
-  outline = spots.map(spot => point_of(ground, spot))
-  cells = ground.cells_inside(outline)
-  if cells.is_empty() {
-    fail BadMap { problem: "the channel of {name} holds no cell's centre" }
-  }
-
-  Channel { station, outline, cells }
-}
-
-fn road_of(terrain: Terrain, water: Water, entry: RoadEntry) -> Road {
-  pieces = pieces_of(terrain.grid, entry.surface)
-  if not pieces.all(
-    ((line, _)) => terrain.grid.contains(line.from) and terrain.grid.contains(line.to)
-  ) {
-    fail BadMap { problem: "a road to {entry.shelter} leaves the map" }
-  }
-
-  roads.lay_road(terrain, water, entry.shelter, pieces)
 }
 
 // Whether the station has a gauge's number just if the map gives it a gauge, and that number leads
@@ -195,18 +116,9 @@ fn reaches_of(
   reaches
 }
 
-pub fn District.new(take ground: Grid, map: MapFile) -> District fails BadMap {
-  (stations, gauges) = number_gauges(map.stations)
-  var channels = List<Channel>()
-  for index, entry in map.stations {
-    if entry.channel is some(outline) {
-      channels.push(channel_of(ground, index, entry.name, outline))
-    }
-  }
-
-  feeds = river.trace_feeds(stations, map.stretches)
+// Refuses a gauge whose readings would be confirmed and then warn nobody, or a map with no river.
+fn check_rivers(gauges: [GaugeSite], channels: [Channel], feeds: [Feeds]) {
   for number, gauge in gauges {
-    // Its readings would be confirmed, and then warn nobody.
     if not channels.any(each => feeds[each.station].has(number)) {
       fail BadMap { problem: "no station has a channel at or below the gauge {gauge.name}" }
     }
@@ -215,18 +127,22 @@ pub fn District.new(take ground: Grid, map: MapFile) -> District fails BadMap {
   if channels.is_empty() {
     fail BadMap { problem: "no station has a channel on the map" }
   }
+}
 
-  walls = map.embankments
-    .flat_map(embankment => pieces_of(ground, embankment.crest))
-    .map(((line, crest)) => Wall { line, crest })
-  joined_walls = walls + joints(ground, walls)
-  terrain = Terrain(ground, joined_walls)
+pub fn District.new(take ground: Grid, map: MapFile) -> District fails BadMap {
+  (stations, gauges) = number_gauges(map.stations)
+  channels = layout.channels_of(ground, map.stations)
+  feeds = river.trace_feeds(stations, map.stretches)
+  check_rivers(gauges, channels, feeds)
+
+  terrain = layout.terrain_of(ground, map.embankments)
   water = Water(terrain.grid, channels)
-  var courses = channels.map(each => Course(each, terrain))
-  culverts = culverts_of(terrain, water, edit courses, map.culverts)
-  network = Roads(terrain, map.roads.map(entry => road_of(terrain, water, entry)), water)
+  waterways = Waterways(terrain, water, channels, layout.pipes_of(terrain.grid, map.culverts))
+  roads = layout.roads_of(terrain, water, map.roads)
+
+  courses = waterways.courses
   downstream = channels_below(channels, stations, map.stretches)
-  var links = terrain.links(culverts, courses.map(course => course.can_flood))
+  var links = terrain.links(waterways.culverts, courses.map(course => course.can_flood))
   var inlets = crossings.cut_inlets(edit links, water, courses)
   crossings.add_junctions(edit inlets, courses, terrain)
   reaches = reaches_of(channels, downstream, feeds, terrain, links, inlets)
@@ -245,7 +161,7 @@ pub fn District.new(take ground: Grid, map: MapFile) -> District fails BadMap {
     water,
     reaches,
     valleys,
-    roads: network,
+    roads,
   }
 }
 

@@ -2,6 +2,7 @@ import json
 import random
 import ./basin_model
 import ./helpers { example_ground, example_map, grid_text }
+import ./map_file { CulvertEntry, Spot }
 
 fn district_of(map: Str, ground: Str = example_ground) -> District {
   District(grid.parse(ground), json.decode_strict<MapFile>(map))
