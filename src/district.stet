@@ -1,12 +1,11 @@
 // All that's known of a district before any reading comes. The barriers are worked out once, at
 // startup, so a question only has to look them up.
-import ./barriers { Links }
 import ./channel { Channel, Water }
-import ./crossings { Inlet }
 import ./flood { Place, Threat, Travel }
 import ./grid { BadMap, Grid, Position }
 import ./layout
 import ./map_file { MapFile, StationEntry }
+import ./network { Network, Spread }
 import ./river { Descent, Feeds, Station, Stretch }
 import ./roads { Footing, Roads }
 import ./terrain { Site, Terrain }
@@ -19,11 +18,7 @@ pub data GaugeSite { name: Text, max_gap: Minutes, lowest: Level, highest: Level
   where lowest <= highest
 
 // A part of the river that's on the map.
-data Reach {
-  feeds: Feeds,
-  barriers: List<Barrier?>,  // between it and each patch, on paths that enter no other reach
-  fills: List<Barrier?>,     // the level above which its water fills each reach
-}
+data Reach { feeds: Feeds, spread: Spread }
 
 pub type District {
   pub readonly gauges: List<GaugeSite>,
@@ -94,23 +89,10 @@ fn descents_between(
   })
 }
 
-fn reaches_of(
-  channels: [Channel],
-  downstream: [Set<Size>],
-  feeds: [Feeds],
-  terrain: Terrain,
-  links: Links,
-  inlets: [List<Inlet>],
-) -> List<Reach> {
-  var reaches = List<Reach>(), between = Links()
-  for i, each in channels {
-    reached = barriers.lowest_barriers(links, each.cells + [terrain.patch_count() + i])
-    between.push(crossings.links_from(reached, downstream[i], inlets))
-    reaches.push(Reach { feeds: feeds[each.station], barriers: reached, fills: [] })
-  }
-
-  for i, edit reach in reaches {
-    reach.fills = crossings.filling_levels(between, i, downstream[i])
+fn reaches_of(channels: [Channel], feeds: [Feeds], network: Network) -> List<Reach> {
+  var reaches = List<Reach>()
+  for number, spread in take network.spreads(channels) {
+    reaches.push(Reach { feeds: feeds[channels[number].station], spread })
   }
 
   reaches
@@ -140,17 +122,13 @@ pub fn District.new(take ground: Grid, map: MapFile) -> District fails BadMap {
   waterways = Waterways(terrain, water, channels, layout.pipes_of(terrain.grid, map.culverts))
   roads = layout.roads_of(terrain, water, map.roads)
 
-  courses = waterways.courses
-  downstream = channels_below(channels, stations, map.stretches)
-  var links = terrain.links(waterways.culverts, courses.map(course => course.can_flood))
-  var inlets = crossings.cut_inlets(edit links, water, courses)
-  crossings.add_junctions(edit inlets, courses, terrain)
-  reaches = reaches_of(channels, downstream, feeds, terrain, links, inlets)
-  var valleys = List<Valley>()
-  if map.follow_valley {
+  network = Network(terrain, water, waterways, channels_below(channels, stations, map.stretches))
+  reaches = reaches_of(channels, feeds, network)
+  valleys: List<Valley> = if map.follow_valley {
     descents = descents_between(channels, feeds, stations, map.stretches)
-    gates = crossings.join_channels(edit links, channels, water, downstream, inlets)
-    valleys = valley.valleys_of(terrain, courses, descents, links, gates)
+    valley.valleys_of(terrain, waterways.courses, descents, network.joined(channels, water))
+  } else {
+    []
   }
 
   District {
@@ -192,9 +170,9 @@ spec fn Reach.is_among(self, threats: [Threat], barrier: Barrier) -> Bool {
 // or by filling another, with a barrier that's no higher than it takes to wet a surface there.
 pub spec fn District.are_all_threats(self, threats: [Threat], patch: Size, surface: Level) -> Bool {
   every number, reach in @reaches {
-    if patch < reach.barriers.size and reach.barriers[patch] is some(barrier) {
+    if patch < reach.spread.barriers.size and reach.spread.barriers[patch] is some(barrier) {
       reach.is_among(threats, max(barrier, surface)) and every other in @reaches {
-        if number < other.fills.size and other.fills[number] is some(sill) {
+        if number < other.spread.fills.size and other.spread.fills[number] is some(sill) {
           other.is_among(threats, max(sill, max(barrier, surface)))
         }
       }
@@ -204,7 +182,7 @@ pub spec fn District.are_all_threats(self, threats: [Threat], patch: Size, surfa
 
 // Returns the level above which this reach puts water on any of these footings.
 fn Reach.level_that_wets(self, footings: [Footing]) -> Barrier? {
-  footings.filter_map(footing => max(try @barriers[footing.patch], footing.surface)).min()
+  footings.filter_map(footing => max(try @spread.barriers[footing.patch], footing.surface)).min()
 }
 
 // Returns the level above which this reach's water gets to a place, directly or by filling another.
@@ -212,14 +190,14 @@ fn Reach.level_that_wets(self, footings: [Footing]) -> Barrier? {
 fn Reach.level_by_any_way(self, own: Barrier?, levels: [Barrier?]) -> Barrier? {
   claim if own is some(level) { result is some(found) and found <= level }
   claim every number, its in levels {
-    if its is some(level) and number < @fills.size and @fills[number] is some(sill) {
+    if its is some(level) and number < @spread.fills.size and @spread.fills[number] is some(sill) {
       result is some(found) and found <= max(sill, level)
     }
   }
 
   var lowest = own
   for number, level in levels {
-    by_that_way = max(@fills[number] else continue, level else continue)
+    by_that_way = max(@spread.fills[number] else continue, level else continue)
     lowest = min(by_that_way, lowest else by_that_way)
   }
 

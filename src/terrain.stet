@@ -179,7 +179,7 @@ fn Terrain.walled_passages(self, from: Size, to: Size) -> List<Passage>? {
 
 // Returns the height above which water gets into each patch. However high a cell is, its ground
 // dips to the sill of any culvert that opens there.
-fn Terrain.floors(self, culverts: [Culvert]) -> List<Level> {
+pub fn Terrain.floors(self, culverts: [Culvert]) -> List<Level> {
   var floors = List.filled_by(@patch_count(), patch => @ground_of(patch))
   for Culvert { from, to, sill } in culverts {
     for end in [from, to] { floors[end] = min(floors[end], sill) }
@@ -194,9 +194,8 @@ fn add_links(edit links: Links, passages: [Passage], floors: [Level]) {
   }
 }
 
-// Returns the links that leave each patch. After the last patch comes one source for each of
-// `streams`, which is linked to the patches that it runs through, over the crest that's given.
-pub fn Terrain.links(self, culverts: [Culvert], streams: [Map<Size, Level?>] = []) -> Links {
+// Returns the links that leave each patch.
+pub fn Terrain.links(self, culverts: [Culvert]) -> Links {
   floors = @floors(culverts)
   var links = List.filled(floors.size, List<Link>())
   for from in 0..@grid.ground.size {
@@ -216,10 +215,6 @@ pub fn Terrain.links(self, culverts: [Culvert], streams: [Map<Size, Level?>] = [
   for Culvert { from, to, sill } in culverts {
     links[from].push(Link { to, sill })
     links[to].push(Link { to: from, sill })
-  }
-
-  for stream in streams {
-    links.push(stream.map((to, crest) => Link { to, sill: max(floors[to], crest else min_level) }))
   }
 
   links

@@ -2,10 +2,10 @@
 // to the channel that the cell is beside. That depends on where the water started, so it's searched
 // for all the way, and can't share the search from another channel that it gets into.
 import parallel
-import ./barriers { Links }
 import ./course { Course }
 import ./flood { Threat, Travel }
 import ./nearest
+import ./network { JoinedNetwork }
 import ./river { Descent, Feeds }
 import ./terrain { Terrain }
 import ./units { Barrier, Drop, Level, Metres, Minutes }
@@ -20,33 +20,26 @@ pub type Valley {
 // patch `judged_in`.
 pub data Target { patch: Size, surface: Level, judged_in: Size }
 
-// Returns each channel's valley. `links` and `gates` are from `crossings.join_channels`, and
-// `descents` lead from each channel to each, if that's itself or downstream.
+// Returns each channel's valley. `descents` lead from each channel to each, if that's itself or
+// downstream.
 pub fn valleys_of(
   terrain: Terrain,
   courses: [Course],
   descents: [List<Descent?>],
-  links: Links,
-  gates: [Size],
+  joined: JoinedNetwork,
 ) -> List<Valley> {
   cells = courses.map(course => course.lies_on.map((patch, _) => terrain.cell_of(patch)))
   parallel.filled_by(courses.size, start => {
-    var onward = List<Descent>(), groups = List<List<Size>>(), source_falls = List<Drop?>()
+    var onward = List<Descent>(), groups = List<List<Size>>()
     for number, descent in descents[start] {
-      // The water never enters a channel that's downstream of its own.
-      source_falls.push(if descent is none or number == start { 0 } else { none })
       onward.push(descent else continue)
       groups.push(cells[number])
     }
 
     by_cell = nearest.groups_by_cell(terrain.grid.columns, terrain.grid.rows, groups)
     beside = List.filled_by(terrain.patch_count(), patch => by_cell[terrain.cell_of(patch)])
-    var falls: List<Drop?> = beside.map(number => onward[number].fall)
-    falls.append(source_falls)
-    for patch in gates { falls.push(falls[patch]) }
-
-    reached = barriers.lowest_barriers(links, [terrain.patch_count() + start], falls)
-    Valley { descents: onward, beside, barriers: reached }
+    falls: List<Drop?> = beside.map(number => onward[number].fall)
+    Valley { descents: onward, beside, barriers: joined.barriers_from(start, falls) }
   })
 }
 
