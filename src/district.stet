@@ -2,6 +2,7 @@
 // startup, so a question only has to look them up.
 import ./channel { Channel, Water }
 import ./flood { Place, Threat, Travel }
+import ./forecast { Exposure }
 import ./grid { BadMap, Grid, Position }
 import ./layout
 import ./map_file { MapFile, StationEntry }
@@ -225,7 +226,8 @@ fn District.threats(self, footings: [Footing]) -> List<Threat> {
   threats
 }
 
-pub fn District.place(self, site: Site) -> Place {
+// Returns a site as level water threatens it.
+pub fn District.level_place(self, site: Site) -> Place {
   // **No gauge is left out,** and none is given another's travel.
   claim every patch in site.patches { @are_all_threats(result.threats, patch, min_level) }
   claim every threat in result.threats { @carries(threat.gauge, threat.travel) }
@@ -240,8 +242,8 @@ pub spec fn District.are_all_valley_threats(self, threats: [Threat], target: Tar
   every each in @valleys { each.is_among(threats, target) }
 }
 
-// Returns the same place for water that follows the valley, or none if the map's water doesn't.
-pub fn District.place_in_valley(self, site: Site) -> Place? {
+// Returns a site as valley water threatens it, or none if the map doesn't follow the valley.
+pub fn District.valley_place(self, site: Site) -> Place? {
   // **No gauge is left out,** and each has the travel to a patch that gives the place its ground.
   claim (result is none) == @valleys.is_empty()
   claim if result is some(place) {
@@ -260,11 +262,17 @@ pub fn District.place_in_valley(self, site: Site) -> Place? {
   Place { ground: @terrain.ground_of(judged_in), threats: valley.threats(@valleys, targets) }
 }
 
-// Returns the site's shelter, and the whole way there as one place, which floods when any part of
-// the way does. That place has no ground of its own, so a depth there means nothing. Last is
-// the same place for water that follows the valley, if the map's does.
-pub fn District.way_to_shelter(self, site: Site) -> (Text, Place, Place?)? {
-  claim if result is some((_, place, _)) {
+pub fn District.exposure_of(self, site: Site) -> Exposure {
+  Exposure { level_water: @level_place(site), valley_water: @valley_place(site) }
+}
+
+// The whole way to a shelter counts as one place, which floods when any part of the way does. It
+// has no ground of its own, so a depth there means nothing.
+pub data Route { shelter: Text, exposure: Exposure }
+
+// Returns none if no road can be reached on foot.
+pub fn District.way_to_shelter(self, site: Site) -> Route? {
+  claim if result is some(Route { exposure: Exposure { level_water: place, .. }, .. }) {
     @roads.way_from(@terrain, @water, site) is some(way)
       and place.ground == min_level
       and (every footing in way.footings {
@@ -274,8 +282,8 @@ pub fn District.way_to_shelter(self, site: Site) -> (Text, Place, Place?)? {
   }
 
   // **Each part of the way** is judged in its own cell of the valley.
-  claim if result is some((_, _, lowered)) { (lowered is none) == @valleys.is_empty() }
-  claim if result is some((_, _, some(place))) {
+  claim if result is some(route) { (route.exposure.valley_water is none) == @valleys.is_empty() }
+  claim if result is some(route) and route.exposure.valley_water is some(place) {
     @roads.way_from(@terrain, @water, site) is some(way)
       and place.ground == min_level
       and (every each in way.footings {
@@ -289,16 +297,20 @@ pub fn District.way_to_shelter(self, site: Site) -> (Text, Place, Place?)? {
   }
 
   way = try @roads.way_from(@terrain, @water, site)
-  place = Place { ground: min_level, threats: @threats(way.footings) }
-  if @valleys.is_empty() { return (way.shelter, place, none) }
+  level_water = Place { ground: min_level, threats: @threats(way.footings) }
+  valley_water: Place? = if @valleys.is_empty() {
+    none
+  } else {
+    targets = way.footings.map(each => Target {
+      patch: each.patch,
+      surface: each.surface,
+      judged_in: each.patch,
+    })
 
-  targets = way.footings.map(each => Target {
-    patch: each.patch,
-    surface: each.surface,
-    judged_in: each.patch,
-  })
+    Place { ground: min_level, threats: valley.threats(@valleys, targets) }
+  }
 
-  (way.shelter, place, Place { ground: min_level, threats: valley.threats(@valleys, targets) })
+  Route { shelter: way.shelter, exposure: Exposure { level_water, valley_water } }
 }
 
 // Returns how many minutes a reading of this gauge can go on mattering, anywhere on the map.

@@ -9,12 +9,12 @@ fn district_of(map: Str, ground: Str = example_ground) -> District {
 }
 
 fn District.place_at(self, latitude: F64, longitude: F64) -> Place {
-  @place(@site_at(Position { latitude, longitude }) else panic("it's on the map"))
+  @level_place(@site_at(Position { latitude, longitude }) else panic("it's on the map"))
 }
 
 fn District.in_valley_at(self, latitude: F64, longitude: F64) -> Place {
   site = @site_at(Position { latitude, longitude }) else panic("it's on the map")
-  @place_in_valley(site) else panic("the map follows the valley")
+  @valley_place(site) else panic("the map follows the valley")
 }
 
 fn barriers_of(place: Place) -> List<Level> { place.threats.map(threat => threat.barrier) }
@@ -50,8 +50,9 @@ test "a way is cut at its weakest point, and what lies behind the traveller does
   ]
   (latitude, longitude, level) = each(cases)
   site = district.site_at(Position { latitude, longitude }) else panic("it's on the map")
-  expect district.way_to_shelter(site) is some(("High-School", way, none))
-    and barriers_of(way) == [level]
+  route = district.way_to_shelter(site) else panic("there's a road")
+  expect route.shelter == "High-School" and route.exposure.valley_water is none
+  expect barriers_of(route.exposure.level_water) == [level]
 }
 
 test "land between two rivers is threatened by both, and so is land beyond one" {
@@ -333,8 +334,8 @@ fn level_that_cuts_way(latitude: F64, road: Str) -> List<Level> {
     `
   district = district_of(map.replace("ROAD", road), grid_text(["15 19 19"; 3]))
   site = district.site_at(Position { latitude, longitude: 89.0025 }) else panic("it's on the map")
-  (_, way, _) = district.way_to_shelter(site) else panic("there's a road")
-  barriers_of(way)
+  route = district.way_to_shelter(site) else panic("there's a road")
+  barriers_of(route.exposure.level_water)
 }
 
 test "water in a narrow strip cuts a road or a walk that crosses it, and no other" {

@@ -165,64 +165,74 @@ pub fn for_place(place: Place, conditions: Conditions, margin: Drop) -> Forecast
   Forecast { outlook: if is_complete { :clear(until) } else { :unknown }, read_at, is_complete }
 }
 
-// `lowered` is the same place for water that follows the valley, if the map's does. Then the
-// forecast for `place` is a worst case, since water that's trapped can rise to the level that it
-// left the river at.
-pub fn with_valley(
-  place: Place,
-  lowered: Place?,
-  conditions: Conditions,
-  margin: Drop,
-) -> Forecast {
-  require conditions.has_gauges_for(place)
-  require if lowered is some(other) { conditions.has_gauges_for(other) }
+// A home or a way, as each of two waters threatens it. Level water keeps the level and the times of
+// the channel that it left. Valley water gets lower and later as it goes, and is none unless the
+// map follows the valley. Level water is then a worst case, which trapped water can rise to.
+pub data Exposure { level_water: Place, valley_water: Place? }
 
-  spec without = for_place(place, conditions, margin)
-  spec home = lowered else place
-  spec within = for_place(home, conditions, margin)
+// The place for the water that's expected, and so gives the flood and the time to wait.
+pub spec fn Exposure.expected(self) -> Place { @valley_water else @level_water }
 
-  claim if lowered is none { result == without }
+pub fn Exposure.has_gauges_in(self, conditions: Conditions) -> Bool {
+  conditions.has_gauges_for(@level_water)
+    and if @valley_water is some(place) { conditions.has_gauges_for(place) } else { true }
+}
+
+// Returns the forecast that's told, which allows for both waters.
+pub fn for_exposure(exposure: Exposure, conditions: Conditions, margin: Drop) -> Forecast {
+  require exposure.has_gauges_in(conditions)
+
+  spec level_water = exposure.level_water
+  spec expected_water = exposure.expected()
+  spec for_level = for_place(level_water, conditions, margin)
+  spec for_expected = for_place(expected_water, conditions, margin)
+
+  claim if exposure.valley_water is none { result == for_level }
 
   // **Following the valley never gives an all-clear** where there'd be none without.
-  claim if result.outlook is :clear(_) { without.outlook is :clear(_) }
+  claim if result.outlook is :clear(_) { for_level.outlook is :clear(_) }
   claim (result.outlook is :clear(_))
-    == (is_safe(place, conditions, margin) and is_safe(home, conditions, margin))
-  claim result.is_complete == (without.is_complete and within.is_complete)
+    == (is_safe(level_water, conditions, margin) and is_safe(expected_water, conditions, margin))
+  claim result.is_complete == (for_level.is_complete and for_expected.is_complete)
 
-  // **A flood and the time to wait** are the lowered water's, with its age.
-  claim (result.outlook is :flood(_)) == any_reading_floods(home, conditions, 0)
-  claim if result.outlook is :flood(_) | :clear(_) { result.outlook == within.outlook }
-  claim if result.outlook is not :watch { result.read_at == within.read_at }
+  // **A flood and the time to wait** are the expected water's, with its age.
+  claim (result.outlook is :flood(_)) == any_reading_floods(expected_water, conditions, 0)
+  claim if result.outlook is :flood(_) | :clear(_) { result.outlook == for_expected.outlook }
+  claim if result.outlook is not :watch { result.read_at == for_expected.read_at }
 
   // **Any other near miss,** of either water, is to be watched, and is as old as the newest.
   claim (result.outlook is :flood(_) | :watch)
-    == (any_reading_floods(place, conditions, margin)
-      or any_reading_floods(home, conditions, margin))
+    == (any_reading_floods(level_water, conditions, margin)
+      or any_reading_floods(expected_water, conditions, margin))
   claim if result.outlook is :watch {
     result.read_at is some(at)
-      and [place, home].all(each => (flood.find(each, conditions, margin)?.read_at else 0) <= at)
-      and [place, home].any(each => flood.find(each, conditions, margin)?.read_at == at)
+      and [level_water, expected_water].all(
+        each => (flood.find(each, conditions, margin)?.read_at else 0) <= at
+      )
+      and [level_water, expected_water].any(
+        each => flood.find(each, conditions, margin)?.read_at == at
+      )
   }
 
-  // **Ponded water** is as deep as the flood without the valley, unless the outlook says as much.
-  claim if without.outlook is :flood(pond)
+  // **Ponded water** is as deep as level water's flood, unless the outlook says as much.
+  claim if for_level.outlook is :flood(pond)
       and not (result.outlook is :flood(found) and found.depth >= pond.depth) {
     result.ponded == pond.depth
   } else {
     result.ponded is none
   }
 
-  worst = for_place(place, conditions, margin)
-  likely = for_place(lowered else return worst, conditions, margin)
-  is_complete = worst.is_complete and likely.is_complete
-  pond: Metres? = if worst.outlook is :flood(found) { found.depth } else { none }
-  if likely.outlook is :flood(found) {
+  level = for_place(exposure.level_water, conditions, margin)
+  valley = for_place(exposure.valley_water else return level, conditions, margin)
+  is_complete = level.is_complete and valley.is_complete
+  pond: Metres? = if level.outlook is :flood(found) { found.depth } else { none }
+  if valley.outlook is :flood(found) {
     ponded = if pond is some(depth) and depth > found.depth { pond } else { none }
-    return Forecast { ..likely, is_complete, ponded }
+    return Forecast { ..valley, is_complete, ponded }
   }
 
-  if flood.find(place, conditions, margin) is some(near_miss) {
-    read_at = if likely.outlook is :watch and likely.read_at is some(at) {
+  if flood.find(exposure.level_water, conditions, margin) is some(near_miss) {
+    read_at = if valley.outlook is :watch and valley.read_at is some(at) {
       max(at, near_miss.read_at)
     } else {
       near_miss.read_at
@@ -231,13 +241,13 @@ pub fn with_valley(
     return Forecast { outlook: :watch, read_at, is_complete, ponded: pond }
   }
 
-  outlook: Outlook = if likely.outlook is :clear(_) and not is_complete {
+  outlook: Outlook = if valley.outlook is :clear(_) and not is_complete {
     :unknown
   } else {
-    likely.outlook
+    valley.outlook
   }
 
-  Forecast { outlook, read_at: likely.read_at, is_complete }
+  Forecast { outlook, read_at: valley.read_at, is_complete }
 }
 
 // The greatest depth that a forecast tells of.
@@ -247,25 +257,22 @@ pub spec fn deepest(forecast: Forecast) -> Metres {
 
 // **A higher river** never takes away a flood warning, or makes it or the ponded water shallower.
 pub proof fn higher_river_keeps_the_warning(
-  place: Place,
-  lowered: Place?,
+  exposure: Exposure,
   low: Conditions,
   high: Conditions,
   margin: Drop,
 ) {
-  require low.has_gauges_for(place) and flood.is_no_lower(high, low)
-  require if lowered is some(other) { low.has_gauges_for(other) }
+  require exposure.has_gauges_in(low) and flood.is_no_lower(high, low)
 
-  claim if with_valley(place, lowered, low, margin).outlook is :flood(before) {
-    with_valley(place, lowered, high, margin).outlook is :flood(after)
-      and after.depth >= before.depth
+  claim if for_exposure(exposure, low, margin).outlook is :flood(before) {
+    for_exposure(exposure, high, margin).outlook is :flood(after) and after.depth >= before.depth
   }
 
-  claim deepest(with_valley(place, lowered, high, margin))
-    >= deepest(with_valley(place, lowered, low, margin))
+  claim deepest(for_exposure(exposure, high, margin))
+    >= deepest(for_exposure(exposure, low, margin))
 
   // The ponded depth is that of level water.
-  flood.higher_is_never_shallower(place, low, high, 0)
+  flood.higher_is_never_shallower(exposure.level_water, low, high, 0)
 }
 
 // **Silence** from any gauge whose water could reach the place rules out an all-clear, and suspect
@@ -331,17 +338,18 @@ pub spec fn could_give(depth: Metres, place: Place, conditions: Conditions) -> B
 
 // **No water is deeper** than the highest level of a gauge that it comes from could give.
 pub proof fn no_depth_is_beyond_the_highest_level(
-  place: Place,
-  lowered: Place?,
+  exposure: Exposure,
   conditions: Conditions,
   margin: Drop,
 ) {
-  require conditions.has_gauges_for(place)
-  require if lowered is some(other) { conditions.has_gauges_for(other) }
+  require exposure.has_gauges_in(conditions)
 
-  spec told = with_valley(place, lowered, conditions, margin)
-  claim if told.outlook is :flood(found) { could_give(found.depth, lowered else place, conditions) }
-  claim if told.ponded is some(depth) { could_give(depth, place, conditions) }
+  spec told = for_exposure(exposure, conditions, margin)
+  claim if told.outlook is :flood(found) {
+    could_give(found.depth, exposure.expected(), conditions)
+  }
+
+  claim if told.ponded is some(depth) { could_give(depth, exposure.level_water, conditions) }
 }
 
 // Whether `after` is `before` with more readings that are above `highest`, which may have replaced
@@ -431,21 +439,19 @@ pub proof fn no_flood_comes_sooner_than_promised(
   }
 }
 
-// The same holds when the flood follows the valley.
-pub proof fn no_flood_comes_down_the_valley_sooner_than_promised(
-  place: Place,
-  lowered: Place,
+// The same holds of the forecast that's told, whether or not the flood follows the valley.
+pub proof fn no_flood_is_told_sooner_than_promised(
+  exposure: Exposure,
   before: Conditions,
   later: Conditions,
   margin: Drop,
 ) {
-  require before.has_gauges_for(place) and before.has_gauges_for(lowered)
-  require has_moved_on(later, before)
+  require exposure.has_gauges_in(before) and has_moved_on(later, before)
 
-  claim if with_valley(place, lowered, before, margin).outlook is :clear(until)
-      and with_valley(place, lowered, later, margin).outlook is :flood(found) {
+  claim if for_exposure(exposure, before, margin).outlook is :clear(until)
+      and for_exposure(exposure, later, margin).outlook is :flood(found) {
     found.earliest >= until
   }
 
-  no_flood_comes_sooner_than_promised(lowered, before, later, margin)
+  no_flood_comes_sooner_than_promised(exposure.expected(), before, later, margin)
 }

@@ -95,13 +95,14 @@ const down_the_valley = Place {
 }
 
 // Hourly readings of 19 up to minute 1,000, apart from those that are given.
-fn valley_forecast(changes: [(Minute, Level)], lowered: Place = down_the_valley) -> Forecast {
+fn valley_forecast(changes: [(Minute, Level)], valley_water: Place = down_the_valley) -> Forecast {
   levels = List.filled_by(10, hour => {
     at = Minute(460 + 60 * hour)
     changes.first_where(change => change.0 == at) else (at, Level(19))
   })
 
-  with_valley(village, lowered, conditions_at(1_000, [gauge_with(levels)]), 0.30)
+  exposure = Exposure { level_water: village, valley_water }
+  for_exposure(exposure, conditions_at(1_000, [gauge_with(levels)]), 0.30)
 }
 
 test "the valley gives the flood and the time to wait, and level water the ponded depth" {
@@ -111,7 +112,7 @@ test "the valley gives the flood and the time to wait, and level water the ponde
   expect forecast.outlook
     == :flood(Flood { earliest: 1_240, latest: 1_360, depth: 3, read_at: 1_000 })
   expect forecast.ponded == 4
-  expect valley_forecast([(1_000, 23)], lowered: village).ponded is none
+  expect valley_forecast([(1_000, 23)], valley_water: village).ponded is none
 }
 
 test "what only level water would flood or come near is to be watched" {
@@ -133,7 +134,9 @@ test "a crest stays for the valley's times, after it would have drained without 
 
 test "a gap matters for the valley's times" {
   conditions = conditions_at(1_000, [gauge_with(steady(19))])
-  expect with_valley(village, none, conditions, 0.30).outlook is :clear(_)
-  expect with_valley(village, down_the_valley, conditions, 0.30)
+  exposure = Exposure { level_water: village, valley_water: down_the_valley }
+  expect for_exposure(Exposure { ..exposure, valley_water: none }, conditions, 0.30).outlook
+    is :clear(_)
+  expect for_exposure(exposure, conditions, 0.30)
     == Forecast { outlook: :unknown, read_at: 1_000, is_complete: false }
 }

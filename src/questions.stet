@@ -1,7 +1,7 @@
 // Answers someone who asks about a place: `WHEN latitude longitude [max_bytes]`.
 import ./district { District }
 import ./flood { Conditions, Gauge, Place, Threat }
-import ./forecast { Forecast }
+import ./forecast { Exposure, Forecast }
 import ./grid { Position }
 import ./readings { Reading }
 import ./reply
@@ -62,25 +62,19 @@ fn conditions_in(district: District, state: State, now: Minute) -> Conditions {
   Conditions { now, drain_time: district.drain_time, gauges }
 }
 
-fn forecast_at(district: District, site: Site, conditions: Conditions) -> Forecast {
-  lowered = district.place_in_valley(site)
-  forecast.with_valley(district.place(site), lowered, conditions, district.margin)
-}
-
 fn road_details(district: District, site: Site, conditions: Conditions) -> List<Text> {
   // **A road is open** exactly when no reading of its own gauges is missing, or comes near wetting
   // it, both for level water and for any that follows the valley.
   claim (result.first() == "road=open")
-    == (district.way_to_shelter(site) is some((_, way, lowered))
-      and forecast.is_safe(way, conditions, district.margin)
-      and if lowered is some(other) { forecast.is_safe(other, conditions, district.margin) })
+    == (district.way_to_shelter(site) is some(way)
+      and forecast.is_safe(way.exposure.level_water, conditions, district.margin)
+      and if way.exposure.valley_water is some(place) {
+        forecast.is_safe(place, conditions, district.margin)
+      })
 
-  (shelter, way, lowered) = district.way_to_shelter(site) else return ["road=none"]
-  status = reply.road_status(
-    forecast.with_valley(way, lowered, conditions, district.margin),
-    conditions.now,
-  )
-  ["road={status}", "shelter={shelter}"]
+  route = district.way_to_shelter(site) else return ["road=none"]
+  on_the_way = forecast.for_exposure(route.exposure, conditions, district.margin)
+  ["road={reply.road_status(on_the_way, conditions.now)}", "shelter={route.shelter}"]
 }
 
 // Even a refusal begins as a forecast does, so that no client can take it for an all-clear.
@@ -99,9 +93,11 @@ pub spec fn is_up_to_date(district: District, state: State, number: Size, now: M
 pub fn respond(line: Str, district: District, state: State, now: Minute) -> Text {
   // **Every reply** begins with the warning for the place that was asked about, and its age.
   claim if parse(line) is some(question) and district.site_at(question.position) is some(site) {
-    here = forecast.with_valley(
-      district.place(site),
-      district.place_in_valley(site),
+    here = forecast.for_exposure(
+      Exposure {
+        level_water: district.level_place(site),
+        valley_water: district.valley_place(site),
+      },
       conditions_in(district, state, now),
       district.margin,
     )
@@ -115,7 +111,7 @@ pub fn respond(line: Str, district: District, state: State, now: Minute) -> Text
   claim if result.starts_with("CLEAR") {
     parse(line) is some(question)
       and district.site_at(question.position) is some(site)
-      and every threat in district.place(site).threats {
+      and every threat in district.level_place(site).threats {
         is_up_to_date(district, state, threat.gauge, now)
       }
   }
@@ -125,7 +121,7 @@ pub fn respond(line: Str, district: District, state: State, now: Minute) -> Text
     parse(line) is some(question)
       and district.site_at(question.position) is some(site)
       and forecast.is_safe(
-        district.place(site),
+        district.level_place(site),
         conditions_in(district, state, now),
         district.margin,
       )
@@ -137,7 +133,7 @@ pub fn respond(line: Str, district: District, state: State, now: Minute) -> Text
   site = district.site_at(question.position) else return refuse("off-map", now, max_size)
 
   conditions = conditions_in(district, state, now)
-  here = forecast_at(district, site, conditions)
+  here = forecast.for_exposure(district.exposure_of(site), conditions, district.margin)
   var details = reply.place_details(here, now) + road_details(district, site, conditions)
   if here.ponded is some(depth) { details.push("ponded={depth}m") }
   reply.compose(here, now, details, max_size)
