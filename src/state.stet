@@ -2,7 +2,7 @@
 import server/saved_state
 import server/store
 import ./readings { Reading, Series }
-import ./units { Level, max_level }
+import ./units { Level }
 
 pub type State { gauges: store.Table<Text, Series> = store.Table() }
 
@@ -20,13 +20,7 @@ pub fn State.series(self, gauge: Str) -> Series { @gauges.get(gauge) else Series
 
 // Also drops the readings that are more than `memory` minutes older than this one, but for the
 // newest that isn't above `highest`.
-pub fn State.record(
-  edit self,
-  gauge: Str,
-  reading: Reading,
-  memory: Int,
-  highest: Level = max_level,
-) {
+pub fn State.record(edit self, gauge: Str, reading: Reading, memory: Int, highest: Level) {
   // **Nothing else is lost.** A reading goes only if it's that old, or if this one corrects it.
   claim if succeeds and memory >= 0 { @series(gauge).readings.has(reading) }
   claim every held in (old self).series(gauge).readings {

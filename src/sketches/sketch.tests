@@ -11,7 +11,7 @@ import ../questions
 import ../readings { Reading }
 import ../river { Stretch }
 import ../state { State }
-import ../units { Drop, Level }
+import ../units { Drop, Level, max_level }
 
 pub type Dot = (Int, Int)
 
@@ -75,9 +75,9 @@ pub fn Sketch.district(self, follow_valley: Bool = false) -> District {
 // Returns the readings at minute 1,000, when the river has just been read at this level.
 pub fn Sketch.state(self, level: Level) -> State {
   var state = State.new()
-  state.record("s0", Reading { at: 1_000, level }, memory: 60)
+  state.record("s0", Reading { at: 1_000, level }, memory: 60, highest: max_level)
   for i in 1..=@khals.size {
-    state.record("s{i}", Reading { at: 1_000, level: 0 }, memory: 60)
+    state.record("s{i}", Reading { at: 1_000, level: 0 }, memory: 60, highest: max_level)
   }
 
   state
