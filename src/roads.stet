@@ -174,11 +174,21 @@ fn land_near(grid: Grid, water: Water, point: Point, distance: Int) -> List<Size
     .sorted_by(cell => grid.centre(cell).squared_distance(point))
 }
 
-// Returns the first of these nearby cells whose centre isn't across a river from the point.
-fn first_on_this_side(cells: [Size], point: Point, grid: Grid, water: Water) -> Size? {
-  try cells.first_where(cell => {
-    not walks.crosses_two_banks(Segment { from: point, to: grid.centre(cell) }, cell, water)
-  })
+// Whether a point can get straight to a nearby cell's centre, with no river in between.
+fn is_on_same_side(cell: Size, point: Point, grid: Grid, water: Water) -> Bool {
+  not walks.crosses_two_banks(Segment { from: point, to: grid.centre(cell) }, cell, water)
+}
+
+// Returns the nearest cell of land on the point's own side, if one is within a cell's width.
+fn nearest_land(grid: Grid, water: Water, point: Point) -> Size? {
+  land_near(grid, water, point, cell_size)
+    .first_where(cell => is_on_same_side(cell, point, grid, water))
+}
+
+// Returns the site's cell, or if a river is in the way, the nearest land.
+fn nearest_cell(grid: Grid, water: Water, start: Site) -> Size? {
+  if is_on_same_side(start.cell, start.point, grid, water) { return start.cell }
+  nearest_land(grid, water, start.point)
 }
 
 fn Roads.leads_to_road(self, cell: Size) -> Bool { @next_steps[cell] is not none }
@@ -203,17 +213,16 @@ fn Roads.road_near(self, grid: Grid, water: Water, point: Point) -> (Size, Appro
 type Outset = to_centre(Size) | to_road(Size, Approach)
 
 fn Roads.outset_from(self, grid: Grid, water: Water, start: Site) -> Outset? {
-  var cells = [start.cell] + land_near(grid, water, start.point, cell_size)
+  if water.covers(grid, start.point) { return :to_centre(try nearest_cell(grid, water, start)) }
 
-  // Only a position that's in a river may make for the centre of a channel's cell.
-  if water.covers(grid, start.point) {
-    return :to_centre(try first_on_this_side(cells, start.point, grid, water))
+  // Nobody on land makes for the centre of a channel's cell.
+  nearest = if water.holds(start.cell) {
+    nearest_land(grid, water, start.point)
+  } else {
+    nearest_cell(grid, water, start)
   }
 
-  cells.retain(cell => not water.holds(cell))
-  if first_on_this_side(cells, start.point, grid, water) is some(cell) and @leads_to_road(cell) {
-    return :to_centre(cell)
-  }
+  if nearest is some(cell) and @leads_to_road(cell) { return :to_centre(cell) }
 
   // A narrow strip of bank may hold no cell's centre, or none that leads to a road.
   if @road_near(grid, water, start.point) is some((number, approach)) {
