@@ -2,7 +2,7 @@
 
 ## What must always hold
 1. With travel times unchanged, a higher river never gives me a shallower forecast.
-2. My ground floods in the model only when water has a path to it, so an embankment with no way through or around it keeps me dry. No path to my home or my road is overlooked, whether it goes around an embankment, through a sluice, over an open bank or across another river. The exception is a channel that's downstream of the one that the water started from or is in. The water isn't followed into that, so it can hide a flood.
+2. My ground floods in the model only when water has a path to it, so an embankment with no way through or around it keeps me dry. No path to my home or my road is overlooked, whether it goes around an embankment, through a sluice, over an open bank or across another river. The exception is a channel that's downstream of the one that the water started from or is in. The water isn't followed into that, so it can hide a flood. Two of README.md's known limits also break this rule today: a low bridge over a narrow river, and a house behind an embankment in a narrow river's cell.
 3. Missing readings never give me an all-clear, for my home or my road. A reading is missing if it's overdue, below its gauge's `lowest_level` or suspect, which means above its `highest_level`. So is one between two that still matter and are further apart than their gauge allows.
 4. A crest that has passed the gauge is still in my forecast until it has passed me and drained. With `follow_valley`, that's until it has passed my part of the valley. The exceptions are trapped water, and water that runs back up behind an embankment. Both keep the upstream times, so their warnings can end too soon.
 5. Even the shortest reply tells me the warning and its age.
@@ -19,7 +19,7 @@
 - A reading that couldn't be saved isn't used, however high it is. With a full disk, replies stay CLEAR until that gauge is overdue.
 - A saved reading that the map puts below its gauge's `lowest_level` is still kept, so it takes a higher revision to replace it.
 - A suspect reading doesn't count for `for=`, or for the age of CLEAR or UNKNOWN, but it does for the ages and times of FLOOD, WATCH and the road. It brings `readings=missing` only if it leaves a gap.
-- However long a gauge sends only suspect readings, its last believed one is kept, to give UNKNOWN its age. If a new map leaves it with no believed reading, that's `age=unknown`.
+- However long a gauge sends only suspect readings, its last believed one is kept, to give UNKNOWN its age. If a new map leaves it with no believed reading, that's `age=unknown`. So it can be if the map puts just the last one below `lowest_level`, which is a known limit.
 - While the clock is earlier than a gauge's newest reading, even a suspect one, that gauge gives no all-clear.
 
 ### Datagrams

@@ -88,7 +88,7 @@ Water that's trapped behind something can still rise to the level that it left t
 
 **Time spent crossing the plain away from the river still isn't counted, and water that cuts across a bend may come sooner than is said.**
 
-Water that gets behind an embankment far downstream, and then runs back up behind it, is told at the upstream level and times. That's deeper and sooner than it could be, so it errs toward a warning.
+Water that gets behind an embankment far downstream, and then runs back up behind it, is told at the upstream level and times. So it's told as deeper and sooner than it could be, but its warning also ends too soon.
 
 ### Size
 On a million cells with 4 reaches, the server took 2 s and 240 MB to start, and answered about 20,000 questions a second. With 64 reaches, each with a gauge that's read every 15 minutes, that was 16 s, 830 MB and 300 a second.
@@ -97,8 +97,28 @@ With `follow_valley`, and a road down the whole valley, 4 reaches took 2 s and 3
 
 Banks that run along embankments take longer. With a bank, its embankment and a road on that of 50,000 points each, a million cells took 5 s to start. On 10,000 cells, where those points crowd together, it took 50 s, and a question from beside the river took 9 ms.
 
+## Known limits
+The worst come first. Those at the top can give a wrong all-clear.
+
+1. **A low bridge can get `road=open` while it's under water.** That happens where the river is too narrow to hold the centre of the bridge's cell.
+2. **Another channel can hide a flood.** Water isn't followed into a channel that's downstream of the one that it started from or is in. So land beyond a lower branch of the same river, or further down a river that it has spilled into, can get CLEAR.
+3. **A real flood above a gauge's `highest_level` is told as too shallow,** and only the report's sender gets a hint. Places that only the extra height would flood can stay CLEAR until the gauge is overdue.
+4. **With `follow_valley`, two warnings can end too soon,** since they keep the upstream times. The WATCH for trapped water can turn to CLEAR before the flood has come, and water that runs back up behind an embankment is gone from the forecast while it's still there.
+5. **A house behind an embankment, in a narrow river's cell, takes the next cell's height.** If that's a hill, the house gets CLEAR though the river is over the embankment.
+6. **`for=` isn't the time that's left to leave.** It says nothing of the road, and one that runs upstream can be cut a day sooner.
+7. **The shortest reply can be a bare CLEAR** while the road is cut, or when the full reply has `for=0m`.
+8. **A dead sensor's 0.00 gives CLEAR** if its gauge has no `lowest_level`, and the server doesn't insist on one.
+9. **A reading that's sent for the wrong time or gauge can't be withdrawn.** It can fill a real gap and so turn UNKNOWN into CLEAR, and all that can be done is to correct its level.
+10. **A report that was refused as `future` can be sent again by anyone who saw it,** once its time comes. It's then saved, and the real reading for that minute gets `ERR conflict`.
+11. **Two slips in a map are accepted without a word.** A channel whose corners are given in a Z, and not around its edge, loses half its water, which can give a wrong CLEAR. An embankment that's given as `[longitude, latitude]` lies off the map and is ignored, which can give a wrong FLOOD.
+12. **A file that's cut a little short can still open.** After a crash, a data file that has lost its end loses its newest readings, with just a line in the log. A grid that's cut inside its last number gives that cell another height.
+13. **A road that's over a fiftieth of a cell into the water is taken for a bridge.** People on the far bank are then sent to it, though it may only run along this one.
+14. **A house on a pocket of bank can get `road=none`** though there's a road on its side of the river. That happens if no road is within a cell's width, and no centre of land that leads to one is in sight within four cells.
+15. **A channel that's drawn across an embankment, even slightly, can take water past it,** which gives a wrong FLOOD.
+16. **A suspect report can turn the age of UNKNOWN into `age=unknown`.** That happens if the gauge has long been silent, and a new map has put its last reading below `lowest_level`.
+
 ## What's proved
-The forecast is proved from what the server has worked out about a place: its ground, its gauges' travel times, and its *barriers*, which are the levels that water has to top to get there. Working those out from the map is mostly only tested. **So it isn't proved that the right places flood, or that `road=open` means a dry way to shelter.** REVIEWS.md lists known faults in both.
+The forecast is proved from what the server has worked out about a place: its ground, its gauges' travel times, and its *barriers*, which are the levels that water has to top to get there. Working those out from the map is mostly only tested. **So it isn't proved that the right places flood, or that `road=open` means a dry way to shelter.** The known limits include faults in both.
 
 These rules hold for as long as the map stays the same. A place's gauges are those whose water has any path to it. A suspect reading warns as one of `highest_level` would, and otherwise counts as missing, so a real flood above that level is deeper and wider than is told.
 
